@@ -1,0 +1,22 @@
+test "a student at the cutoff has an even chance" (cutoff: Rank, spread: Spread) {
+  expect Curve(cutoff, spread).chance(cutoff) == 50
+}
+
+test "the chance follows the normal distribution" {
+  curve = Curve(16_000, 1024)  // Each doubling of the rank is one standard deviation.
+  normal = [
+    (1000, 100),
+    (4000, 98),
+    (8000, 84),
+    (11_314, 69),
+    (22_627, 31),
+    (32_000, 16),
+    (64_000, 2),
+  ]
+  for (rank, percent) in normal { expect (Int(curve.chance(rank)) - percent).abs() <= 3 }
+}
+
+test "the furthest ranks get 1% and 99%" {
+  expect Curve(1, 64).chance(ranks.max_rank) == 1
+  expect Curve(ranks.max_rank, 64).chance(1) == 99
+}
