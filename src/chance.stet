@@ -9,47 +9,40 @@ pub type Chance = u8 where 1 <= it <= 99
 // of a Position.
 pub type Spread = Int where 64 <= it < 1 << 16
 
-// The curve is flat from four spreads away. Distances are scaled so that this is `reach`.
+// The curve is flat from four spreads away. Distances are scaled so that this is `reach`, whose
+// square still fits in a 16-bit vector lane.
 const spreads_in_reach = 4
-const reach = 1024
-const slope_bits = 12
+const reach = 255
 
-type Slope = i16 where 1 <= it <= 1 << 14
-
-// One program's chance, as a function of rank.
-pub type Curve { center: Position, slope: Slope }
+// One program's chance, as a function of rank. The slope scales a distance, in 65,536ths.
+pub type Curve { center: Position, slope: u16 }
 
 pub fn Curve.new(cutoff: Rank, spread: Spread) -> Curve {
-  Curve {
-    center: position(cutoff),
-    slope: i16((reach << slope_bits) / (spreads_in_reach * spread)),
-  }
+  Curve { center: position(cutoff), slope: u16((reach << 16) / (spreads_in_reach * spread)) }
 }
 
 pub fn Curve.chance(self, rank: Rank) -> Chance { chance_at(@center, @slope, position(rank)) }
 
-// An S-curve that stays within three points of the normal distribution's, and needs only
-// multiplications and shifts.
-inline fn chance_at(center: Position, slope: Slope, student: Position) -> Chance {
-  lead = i32(center) - i32(student)
-  upset = tail(nearness(max(lead, -lead), slope))
-  u8(if lead >= 0 { 99 - upset } else { 1 + upset })
+// An S-curve that stays within three points of the normal distribution's, and needs only 16-bit
+// multiplications.
+inline fn chance_at(center: Position, slope: u16, student: Position) -> Chance {
+  upset = tail(u16(max(center, student) - min(center, student)), slope)
+  u8(if student <= center { 99 - upset } else { 1 + upset })
 }
 
-// Falls from `reach` at the cutoff to 0 at four spreads from it.
-inline fn nearness(distance: i32, slope: Slope) -> i32 {
-  require 0 <= distance < 1 << 15
+// Falls as a fourth power, from 49 at the cutoff to 0 at four spreads from it.
+inline fn tail(distance: u16, slope: u16) -> u16 {
+  claim result <= 49
 
-  reach - min((distance * i32(slope)) >> slope_bits, reach)
+  near = nearness(distance, slope)
+  high_half(high_half(near * near, near * near), 50)
 }
 
-// Returns 49 * (near / reach)^4, rounded.
-inline fn tail(near: i32) -> i32 {
-  require 0 <= near <= reach
-
-  squared = (near * near) >> 8
-  (squared * squared * 49 + (1 << 23)) >> 24
+inline fn nearness(distance: u16, slope: u16) -> u16 {
+  reach - min(high_half(distance, slope), reach)
 }
+
+inline fn high_half(a: u16, b: u16) -> u16 { u16((u32(a) * u32(b)) >> 16) }
 
 pub proof fn better_rank_never_lowers_chance(curve: Curve, better: Rank, worse: Rank) {
   require better <= worse
@@ -60,22 +53,61 @@ pub proof fn better_rank_never_lowers_chance(curve: Curve, better: Rank, worse: 
   chance_falls(curve.center, curve.slope, position(better), position(worse))
 }
 
-proof fn chance_falls(center: Position, slope: Slope, better: Position, worse: Position) {
+proof fn chance_falls(center: Position, slope: u16, better: Position, worse: Position) {
   require better <= worse
 
   claim chance_at(center, slope, better) >= chance_at(center, slope, worse)
 
   if worse <= center {
-    tail_falls(i32(center - worse), i32(center - better), slope)
+    tail_falls(u16(center - worse), u16(center - better), slope)
   } else if center < better {
-    tail_falls(i32(better - center), i32(worse - center), slope)
+    tail_falls(u16(better - center), u16(worse - center), slope)
   }
 }
 
-proof fn tail_falls(closer: i32, further: i32, slope: Slope) {
-  require 0 <= closer <= further < 1 << 15
+proof fn tail_falls(closer: u16, further: u16, slope: u16) {
+  require closer <= further
 
-  claim tail(nearness(closer, slope)) >= tail(nearness(further, slope))
+  claim tail(closer, slope) >= tail(further, slope)
 
   prove nearness(closer, slope) >= nearness(further, slope)
+}
+
+// Many programs' curves, with a list for each field so that vector loads can read them.
+pub type Curves { pub readonly centers: List<Position>, pub readonly slopes: List<u16> }
+  where centers.size == slopes.size
+
+pub fn Curves.new(curves: [Curve]) -> Curves {
+  claim result.holds(curves)
+
+  Curves { centers: curves.map(curve => curve.center), slopes: curves.map(curve => curve.slope) }
+}
+
+pub spec fn Curves.holds(self, curves: [Curve]) -> Bool {
+  @centers.size == curves.size
+    and every at, curve in curves { @centers[at] == curve.center and @slopes[at] == curve.slope }
+}
+
+// Returns a student's chance at every program.
+pub fn Curves.chances(self, rank: Rank) -> List<Chance> {
+  claim result.size == @centers.size
+  claim every at, chance in result {
+    chance == chance_at(@centers[at], @slopes[at], position(rank))
+  }
+
+  var chances = List<Chance>.filled(@centers.size, 1)
+  fill_chances(@centers, @slopes, position(rank), edit chances)
+  chances
+}
+
+simd fn fill_chances(
+  centers: [Position],
+  slopes: [u16],
+  student: Position,
+  edit chances: [Chance],
+) {
+  require centers.size == chances.size, slopes.size == chances.size
+  claim every at, chance in chances { chance == chance_at(centers[at], slopes[at], student) }
+
+  for at in 0..chances.size { chances[at] = chance_at(centers[at], slopes[at], student) }
 }

@@ -20,3 +20,9 @@ test "the furthest ranks get 1% and 99%" {
   expect Curve(1, 64).chance(ranks.max_rank) == 1
   expect Curve(ranks.max_rank, 64).chance(1) == 99
 }
+
+// The copies make the list long enough for both whole vectors and a remainder.
+test "the vector loop agrees with one curve at a time" (some_curves: List<Curve>, rank: Rank) {
+  curves = List.filled(11, some_curves).flat_map(copies => copies)
+  expect Curves(curves).chances(rank) == curves.map(curve => curve.chance(rank))
+}
