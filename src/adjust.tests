@@ -1,0 +1,36 @@
+import ./helpers { program_with }
+
+fn adjusted_alone(program: Program) -> Adjusted? { adjusted_cutoffs([program])[0] }
+
+test "recent years count for more, and a gap counts for nothing" {
+  expect adjusted_alone(program_with([1000, 0, 1800]))
+    == Adjusted { average: 1300.0, hardest: 1000.0, easiest: 1800.0 }
+}
+
+test "more seats ease the cutoff, and fewer tighten it" {
+  expect adjusted_alone(program_with([1000], seats: 160))?.average == 2000.0
+  expect adjusted_alone(program_with([1000], seats: 5))?.average.round() == 841.0
+}
+
+expect adjusted_alone(program_with([])) is none
+
+fn plain_adjusted(program: Program) -> Adjusted? {
+  var cutoffs = List<F64>(), sum = 0.0, weights = 0.0
+  for year, year_weight in [5.0, 4.0, 3.0, 2.0, 1.0] {
+    past = program.history[year] else continue
+    cutoff = F64(past.cutoff) * (F64(program.seats) / F64(past.seats)).sqrt().sqrt()
+    cutoffs.push(cutoff)
+    sum += year_weight * cutoff
+    weights += year_weight
+  }
+
+  Adjusted {
+    average: sum / weights,
+    hardest: try cutoffs.min_by(cutoff => cutoff),
+    easiest: try cutoffs.max_by(cutoff => cutoff),
+  }
+}
+
+test "the vector loops agree with one program at a time" (all: List<Program>) {
+  expect adjusted_cutoffs(all) == all.map(plain_adjusted)
+}

@@ -1,0 +1,20 @@
+// What advisers know about a program.
+import ./ranks { Rank }
+
+// How many past years count.
+pub const history_years = 5
+
+pub type Seats = Int where it >= 1
+
+// One year's admissions. The cutoff is the rank of the last student who got in.
+pub data Admissions { cutoff: Rank, seats: Seats }
+
+pub data Program {
+  code: Text,
+  university: Text,
+  name: Text,
+  seats: Seats,                           // This year's intake.
+  history: [Admissions?; history_years],  // Last year comes first.
+}
+
+pub fn Program.has_history(self) -> Bool { @history.any(year => year is not none) }
