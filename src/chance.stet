@@ -73,6 +73,20 @@ proof fn tail_falls(closer: u16, further: u16, slope: u16) {
   prove nearness(closer, slope) >= nearness(further, slope)
 }
 
+pub type Label = remote | ambitious | likely | safe
+
+pub const lowest_ambitious = 15
+pub const lowest_likely = 50
+pub const lowest_safe = 90
+
+pub fn label(chance: Chance, has_history: Bool) -> Label {
+  claim (result is :safe) == (chance >= 90 and has_history)
+
+  if chance >= lowest_safe and has_history { return :safe }
+  if chance >= lowest_likely { return :likely }
+  if chance >= lowest_ambitious { :ambitious } else { :remote }
+}
+
 // Many programs' curves, with a list for each field so that vector loads can read them.
 pub type Curves { pub readonly centers: List<Position>, pub readonly slopes: List<u16> }
   where centers.size == slopes.size

@@ -26,3 +26,10 @@ test "the vector loop agrees with one curve at a time" (some_curves: List<Curve>
   curves = List.filled(11, some_curves).flat_map(copies => copies)
   expect Curves(curves).chances(rank) == curves.map(curve => curve.chance(rank))
 }
+
+test "labels change at 15%, 50% and 90%" {
+  expect label(14, true) == :remote and label(15, true) == :ambitious
+  expect label(49, true) == :ambitious and label(50, true) == :likely
+  expect label(89, true) == :likely and label(90, true) == :safe
+  expect label(99, false) == :likely
+}

@@ -1,0 +1,112 @@
+// Forecasts each program's cutoff, and how far off that may be.
+import unicode
+import ./adjust { Adjusted }
+import ./chance { Curve, Spread }
+import ./programs { Program }
+import ./ranks { Rank, max_rank, position }
+
+pub table Warning | text: Str {
+  no_history      | "no history"
+  thin            | "thin history"
+  erratic         | "erratic history"
+}
+
+pub data Forecast { cutoff: Rank, curve: Curve, warnings: List<Warning> }
+
+// With no past cutoffs at all, there's nothing to forecast from.
+pub data NoHistory {}
+
+// What's unknown even if every past cutoff agrees, in the steps of a Position.
+type Doubt = Int where 64 <= it <= 2048
+
+const doubt_of_full_history = 86      // 6%
+const doubt_of_new_program = 388      // 30%
+const doubt_of_new_university = 1024  // A factor of two.
+
+const full_weight = 15
+const enough_years = 3
+const erratic_ratio = 1.5
+
+// Returns a forecast for each program, in the same order.
+pub fn forecasts(all: [Program]) -> List<Forecast> {
+  claim if succeeds { result.size == all.size }
+
+  adjusted = adjust.adjusted_cutoffs(all)
+  peers = Peers(all, adjusted)
+  var found = List<Forecast>()
+  for at, program in all {
+    found.push(
+      if adjusted[at] is some(own) { from_history(program, own) } else { peers.forecast(program) }
+    )
+  }
+
+  found
+}
+
+fn from_history(program: Program, adjusted: Adjusted) -> Forecast {
+  // New seats may not ease the cutoff at all, so the unadjusted ones count as bad cases too.
+  var hardest = nearest_rank(adjusted.hardest), weight = 0
+  for year, admissions in program.history {
+    past = admissions else continue
+    hardest = min(hardest, past.cutoff)
+    weight += adjust.weight(year)
+  }
+
+  var warnings = List<Warning>()
+  if is_thin(program) { warnings.push(:thin) }
+  if adjusted.easiest > erratic_ratio * adjusted.hardest { warnings.push(:erratic) }
+
+  cutoff = nearest_rank(adjusted.average)
+  doubt = doubt_of_full_history * full_weight / weight
+  Forecast { cutoff, curve: Curve(cutoff, spread(cutoff, hardest, doubt)), warnings }
+}
+
+fn is_thin(program: Program) -> Bool {
+  program.history.count(year => year is not none) < enough_years or program.history[0] is none
+}
+
+// A cut in intake can push a cutoff past rank 1, which still means that only the best get in.
+fn nearest_rank(cutoff: F64) -> Rank { cutoff.round().to_int_clamped(1, max_rank) }
+
+// The hardest cutoff is never more than one spread from the expected one.
+fn spread(cutoff: Rank, hardest: Rank, doubt: Doubt) -> Spread {
+  swing = Int(position(cutoff)) - position(hardest)
+  (swing * swing + doubt * doubt).isqrt()
+}
+
+// The expected cutoffs of the programs that have a history, hardest first.
+type Peers { by_university: Map<Text, List<Rank>>, everywhere: List<Rank> }
+
+fn Peers.new(all: [Program], adjusted: [Adjusted?]) -> Peers {
+  var peers = Peers { by_university: Map(), everywhere: [] }
+  for at, program in all {
+    own = adjusted[at] else continue
+    cutoff = nearest_rank(own.average)
+    peers.by_university.get_or_insert(unicode.name_key(program.university), []).push(cutoff)
+    peers.everywhere.push(cutoff)
+  }
+
+  for _, edit cutoffs in peers.by_university { cutoffs.sort() }
+  peers.everywhere.sort()
+  peers
+}
+
+// A program with no history is taken to be a typical one of its university, or else of them all.
+fn Peers.forecast(self, program: Program) -> Forecast {
+  if @by_university.get(unicode.name_key(program.university)) is some(cutoffs) {
+    return typical_of(cutoffs, doubt_of_new_program)
+  }
+
+  if @everywhere.is_empty() { fail NoHistory {} }
+  typical_of(@everywhere, doubt_of_new_university)
+}
+
+fn typical_of(sorted_cutoffs: [Rank], doubt: Doubt) -> Forecast {
+  last = sorted_cutoffs.size - 1
+  (median, quartile) = (sorted_cutoffs[last / 2], sorted_cutoffs[last / 4])
+  Forecast {
+    cutoff: median,
+    curve: Curve(median, spread(median, quartile, doubt)),
+    warnings: [:no_history],
+  }
+}

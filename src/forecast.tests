@@ -1,0 +1,58 @@
+import ./helpers { program_with }
+
+fn forecast_of(cutoffs: [Int], seats: Int = 10) -> Forecast {
+  forecasts([program_with(cutoffs, seats)])[0]
+}
+
+test "a steady history gives its own cutoff and a steep curve" {
+  steady = forecast_of([5000, 5000, 5000, 5000, 5000])
+  expect steady.cutoff == 5000 and steady.warnings.is_empty()
+  expect steady.curve.chance(4717) == 84 and steady.curve.chance(5000) == 50
+}
+
+test "a history is thin with under three years, or without last year" {
+  expect forecast_of([5000, 5000]).warnings == [:thin]
+  expect forecast_of([0, 5000, 5000, 5000, 5000]).warnings == [:thin]
+  expect forecast_of([5000, 0, 5000, 0, 5000]).warnings.is_empty()
+}
+
+test "a history is erratic if one cutoff is over one and a half times another" {
+  expect forecast_of([4000, 6000, 5000]).warnings.is_empty()
+  expect forecast_of([4000, 6001, 5000]).warnings == [:erratic]
+  expect forecast_of([4000, 9000]).warnings == [:thin, :erratic]
+}
+
+test "a swing that a change of intake explains isn't erratic" {
+  var program = program_with([1000, 1000, 1000])
+  program.history[1] = programs.Admissions { cutoff: 2000, seats: 160 }
+  expect forecasts([program])[0].warnings.is_empty()
+}
+
+test "a thin or erratic history makes the same lead less sure" {
+  steady = forecast_of([5000, 5000, 5000, 5000, 5000]).curve.chance(4500)
+  expect forecast_of([5000]).curve.chance(4500) < steady
+  expect forecast_of([5000, 5000, 5000, 3500, 8000]).curve.chance(4500) < steady
+}
+
+test "a cutoff stays a rank after an extreme change of intake" {
+  expect forecast_of([1], seats: 1).cutoff == 1
+  expect forecast_of([max_rank], seats: Int.max_value()).cutoff == max_rank
+}
+
+test "a new program borrows its university's median cutoff, or else everyone's" {
+  north = [3000, 1000, 2000, 0].map(cutoff => program_with([cutoff]))
+  south = [8000, 9000].map(cutoff => Program { ..program_with([cutoff]), university: "South" })
+  found = forecasts(north + south + [Program { ..program_with([]), university: "West" }])
+  expect found[3].cutoff == 2000 and found[3].warnings == [:no_history]
+  expect found[6].cutoff == 3000 and found[6].warnings == [:no_history]
+}
+
+expect forecasts([program_with([])]) fails NoHistory {}
+expect forecasts([]).is_empty()
+
+test "missing a past cutoff by one place is never safe" (program: Program) {
+  for admissions in program.history {
+    past = admissions else continue
+    expect forecasts([program])[0].curve.chance(min(past.cutoff + 1, max_rank)) < 90
+  }
+}
