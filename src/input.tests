@@ -1,0 +1,73 @@
+const one_program = "code,university,name,seats\nA1,North,Law,12\n"
+
+fn history_of(rows: Str) -> [Admissions?; history_years] {
+  var all = read_programs(one_program)
+  _ = add_history(edit all, "code,year,cutoff,seats\n{rows}", 2027)
+  all[0].history
+}
+
+test "a spreadsheet's habits are accepted" {
+  expect read_programs(
+    "\u{feff}Seats, Name ,note,CODE,university\r\n12, Law,x,A1,North\r\n,,,,\r\n"
+  ) == read_programs(one_program)
+}
+
+test "history may come in any order, and only the last five years count" {
+  expect history_of("A1,2022,500,9\na1,2026,100,10\nA1,2021,600,8\n") == [
+    Admissions { cutoff: 100, seats: 10 },
+    none,
+    none,
+    none,
+    Admissions { cutoff: 500, seats: 9 },
+  ]
+}
+
+test "history for an unknown program is reported once" {
+  var all = read_programs(one_program)
+  expect add_history(edit all, "code,year,cutoff,seats\nB2,2026,1,1\nB2,2025,1,1\n", 2027) == ["B2"]
+}
+
+test "mistakes in the programs are refused" {
+  expect read_programs("") fails BadInput { line: 1, problem: "there's no code column" }
+  expect read_programs("{one_program}a1,South,Art,3") fails BadInput {
+    line: 3,
+    problem: "program a1 is listed twice",
+  }
+
+  expect read_programs("{one_program} ,South,Art,3") fails BadInput {
+    line: 3,
+    problem: "code: can't be blank",
+  }
+
+  expect read_programs("{one_program}B2,South,Art,0") fails BadInput {
+    line: 3,
+    problem: "seats: must be at least 1",
+  }
+
+  expect read_programs("{one_program}B2,South") fails BadInput {
+    line: 3,
+    problem: "a row has a different number of cells than the header",
+  }
+}
+
+test "mistakes in the history are refused" {
+  expect history_of("A1,2027,100,10") fails BadInput {
+    line: 2,
+    problem: "year 2027 isn't before 2027",
+  }
+
+  expect history_of("A1,2026,100,10\nA1,2026,100,10") fails BadInput {
+    line: 3,
+    problem: "program A1 has two cutoffs for 2026",
+  }
+
+  expect history_of("A1,2026,0,10") fails BadInput {
+    line: 2,
+    problem: "cutoff: must be 1 to 2000000000",
+  }
+
+  expect history_of("A1,2026,many,10") fails BadInput {
+    line: 2,
+    problem: "cutoff: must be a whole number",
+  }
+}
