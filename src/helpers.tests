@@ -7,5 +7,13 @@ pub fn program_with(cutoffs: [Int], seats: Seats = 10) -> Program {
     if cutoff != 0 { history[year] = Admissions { cutoff, seats: 10 } }
   }
 
-  Program { code: "A1", university: "North", name: "Law", seats, history }
+  Program {
+    code: "A1",
+    university: "North",
+    name: "Law",
+    field: "law",
+    requirements: [],
+    seats,
+    history,
+  }
 }

@@ -4,14 +4,41 @@ import unicode
 import ./programs { Admissions, Program, Seats, history_years }
 import ./ranks { Rank }
 import ./sheet { BadInput, Name }
+import ./students { Keyword, Requirement, Student }
 
 pub type Year = Int where 1000 <= it <= 9999
 
-data ProgramRow { code: Name, university: Name, name: Name, seats: Seats }
+data ProgramRow {
+  code: Name,
+  university: Name,
+  name: Name,
+  field: Name,
+  seats: Seats,
+  requires: Text,
+}
+
 data HistoryRow { code: Name, year: Year, cutoff: Rank, seats: Seats }
+data StudentRow { student: Name, rank: Rank, subjects: Text, interests: Text }
 
 ProgramRow is csv.Csv
 HistoryRow is csv.Csv
+StudentRow is csv.Csv
+
+fn keywords(text: Str) -> List<Keyword> {
+  text.split(';').map(word => unicode.name_key(word)).filter(word => not word.is_empty())
+}
+
+// Reads text such as "physics; chemistry|biology". It's none if an alternative is blank.
+fn parse_requirements(text: Str) -> List<Requirement>? {
+  var requirements = List<Requirement>()
+  for part in keywords(text) {
+    alternatives = part.split('|').map(subject => unicode.name_key(subject))
+    if alternatives.any(subject => subject.is_empty()) { return none }
+    requirements.push(Requirement { alternatives })
+  }
+
+  requirements
+}
 
 // The programs have no history until `add_history` is called.
 pub fn read_programs(text: Str) -> List<Program> {
@@ -21,10 +48,14 @@ pub fn read_programs(text: Str) -> List<Program> {
       fail BadInput { line, problem: "program {row.code} is listed twice" }
     }
 
+    requirements = parse_requirements(row.requires)
+      else fail BadInput { line, problem: "requires: a | needs a subject on each side" }
     all.push(Program {
       code: row.code,
       university: row.university,
       name: row.name,
+      field: unicode.name_key(row.field),
+      requirements,
       seats: row.seats,
       history: [none; history_years],
     })
@@ -58,4 +89,22 @@ pub fn add_history(edit all: [Program], text: Str, this_year: Year) -> List<Text
   })
 
   unknown.keys()
+}
+
+pub fn read_students(text: Str) -> List<Student> {
+  var all = List<Student>(), names = Set<Text>()
+  sheet.each_row<StudentRow>(text, (row, line) => {
+    if not names.add(unicode.name_key(row.student)) {
+      fail BadInput { line, problem: "student {row.student} is listed twice" }
+    }
+
+    all.push(Student {
+      name: row.student,
+      rank: row.rank,
+      subjects: keywords(row.subjects),
+      interests: keywords(row.interests),
+    })
+  })
+
+  all
 }

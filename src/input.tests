@@ -1,4 +1,4 @@
-const one_program = "code,university,name,seats\nA1,North,Law,12\n"
+const one_program = "code,university,name,seats,field,requires\nA1,North,Law,12,law,\n"
 
 fn history_of(rows: Str) -> [Admissions?; history_years] {
   var all = read_programs(one_program)
@@ -8,7 +8,7 @@ fn history_of(rows: Str) -> [Admissions?; history_years] {
 
 test "a spreadsheet's habits are accepted" {
   expect read_programs(
-    "\u{feff}Seats, Name ,note,CODE,university\r\n12, Law,x,A1,North\r\n,,,,\r\n"
+    "\u{feff}Seats, Name ,note,CODE,university,field,requires\r\n12, Law,x,A1,North,LAW,\r\n,,,,,,\r\n"
   ) == read_programs(one_program)
 }
 
@@ -29,17 +29,17 @@ test "history for an unknown program is reported once" {
 
 test "mistakes in the programs are refused" {
   expect read_programs("") fails BadInput { line: 1, problem: "there's no code column" }
-  expect read_programs("{one_program}a1,South,Art,3") fails BadInput {
+  expect read_programs("{one_program}a1,South,Art,3,art,") fails BadInput {
     line: 3,
     problem: "program a1 is listed twice",
   }
 
-  expect read_programs("{one_program} ,South,Art,3") fails BadInput {
+  expect read_programs("{one_program} ,South,Art,3,art,") fails BadInput {
     line: 3,
     problem: "code: can't be blank",
   }
 
-  expect read_programs("{one_program}B2,South,Art,0") fails BadInput {
+  expect read_programs("{one_program}B2,South,Art,0,art,") fails BadInput {
     line: 3,
     problem: "seats: must be at least 1",
   }
@@ -69,5 +69,47 @@ test "mistakes in the history are refused" {
   expect history_of("A1,2026,many,10") fails BadInput {
     line: 2,
     problem: "cutoff: must be a whole number",
+  }
+}
+
+const student_headings = "student,rank,subjects,interests\n"
+
+fn is_eligible(requires: Str, subjects: Str) -> Bool {
+  program = read_programs("{one_program}B2,South,Art,3,art,{requires}")[1]
+  read_students("{student_headings}Ann,1,{subjects},")[0].meets(program.requirements)
+}
+
+test "a student needs every requirement, and one of each one's alternatives" {
+  expect is_eligible("", "")
+  expect is_eligible("Physics; chemistry | biology;", "BIOLOGY ;physics")
+  expect is_eligible("物理;化学|生物", "物理;化学")
+  expect not is_eligible("physics;chemistry|biology", "chemistry;biology")
+  expect not is_eligible("physics;chemistry|biology", "physics")
+  expect not is_eligible("physics", "astrophysics")
+}
+
+test "requirements that are missing or broken are never taken to mean none" {
+  expect read_programs("code,university,name,seats,field\n") fails BadInput {
+    line: 1,
+    problem: "there's no requires column",
+  }
+
+  expect is_eligible("physics|", "") fails BadInput {
+    line: 3,
+    problem: "requires: a | needs a subject on each side",
+  }
+}
+
+test "students are read with their interests, and only once" {
+  expect read_students("{student_headings}Ann,70,Art,Law; Medicine")
+    == [Student { name: "Ann", rank: 70, subjects: ["art"], interests: ["law", "medicine"] }]
+  expect read_students("{student_headings}Ann,1,,\nann,2,,") fails BadInput {
+    line: 3,
+    problem: "student ann is listed twice",
+  }
+
+  expect read_students("{student_headings}Ann,,,") fails BadInput {
+    line: 2,
+    problem: "rank: is empty, but must be a whole number",
   }
 }

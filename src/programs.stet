@@ -1,5 +1,6 @@
 // What advisers know about a program.
 import ./ranks { Rank }
+import ./students { Keyword, Requirement }
 
 // How many past years count.
 pub const history_years = 5
@@ -13,6 +14,8 @@ pub data Program {
   code: Text,
   university: Text,
   name: Text,
+  field: Keyword,
+  requirements: List<Requirement>,
   seats: Seats,                           // This year's intake.
   history: [Admissions?; history_years],  // Last year comes first.
 }

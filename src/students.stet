@@ -1,0 +1,22 @@
+// Students, and the subjects that a program asks of them.
+import ./ranks { Rank }
+
+// A subject or a field, spelled as `unicode.name_key` gives it.
+pub type Keyword = Text
+
+pub data Student { name: Text, rank: Rank, subjects: List<Keyword>, interests: List<Keyword> }
+
+// Any one of these subjects will do.
+pub data Requirement { alternatives: List<Keyword> }
+
+pub spec fn Student.qualifies(self, requirements: [Requirement]) -> Bool {
+  every requirement in requirements {
+    any subject in requirement.alternatives { @subjects.has(subject) }
+  }
+}
+
+pub fn Student.meets(self, requirements: [Requirement]) -> Bool {
+  claim result == @qualifies(requirements)
+
+  requirements.all(requirement => requirement.alternatives.any(subject => @subjects.has(subject)))
+}
