@@ -4,8 +4,9 @@ import io
 import system
 import ./catalog { Catalog }
 import ./input { Year }
-import ./report
+import ./report { Layout }
 import ./sheet
+import ./students { Student }
 
 // Estimates students' chances at university programs, and builds their application lists.
 data Options {
@@ -15,6 +16,8 @@ data Options {
 
 type Command =
   | cutoffs(programs: cli.File, history: cli.File)  // forecast every program's cutoff
+  // show each student's chance at every program
+  | estimates(programs: cli.File, history: cli.File, students: cli.File)
 
 Options is cli.Cli { year as "--year YEAR", command as "COMMAND" }
 
@@ -50,6 +53,11 @@ fn load_catalog(programs_file: cli.File, history_file: cli.File, year: Year) -> 
   }
 }
 
+fn load_students(file: cli.File) -> List<Student> {
+  text = read_text(file)
+  input.read_students(text) catch e { fail mistake_in(file, e) }
+}
+
 fn print(text: Str) {
   io.with_stdout(add => add(text)) catch e {
     fail Failure.write_failed("the output is incomplete: {e.text()}")
@@ -60,6 +68,11 @@ fn run(options: Options) {
   match options.command {
     :cutoffs(programs, history) =>
       print(report.cutoffs(load_catalog(programs, history, options.year)))
+    :estimates(programs, history, students) => {
+      known = load_catalog(programs, history, options.year)
+      layout = Layout(known)
+      for student in load_students(students) { print(layout.estimates(known, student)) }
+    }
   }
 }
 

@@ -20,8 +20,19 @@ const history_csv = """
   S1,2024,8000,10
   """
 
+const students_csv = """
+  student,rank,subjects,interests
+  Ann,500,physics,science
+  Bo,9600,,
+  """
+
 fn with_tool(scene: fn()) {
-  scenarios.run(main, autostart: false, files: [("p", programs_csv), ("h", history_csv)], scene)
+  scenarios.run(
+    main,
+    autostart: false,
+    files: [("p", programs_csv), ("h", history_csv), ("s", students_csv)],
+    scene,
+  )
 }
 
 fn refused(message: Str) -> CommandResult {
@@ -42,6 +53,29 @@ test "cutoffs prints each forecast, most selective first" with scenarios {
   })
 }
 
+test "estimates prints each student's chance at every program" with scenarios {
+  expected = """
+    Ann, rank 500
+    chance  label       cutoff  code  university  name     warnings
+       99%  safe          1000  N1    North       Law
+       99%  likely        1000  N3    North       Biology  no history
+       99%  safe          3000  N2    North       Physics  thin history
+       99%  safe          9600  S1    South       Art      erratic history
+
+    Bo, rank 9600
+    chance  label       cutoff  code  university  name     warnings
+        1%  remote        1000  N1    North       Law
+        1%  remote        1000  N3    North       Biology  no history
+         -  ineligible    3000  N2    North       Physics  thin history
+       50%  likely        9600  S1    South       Art      erratic history
+
+
+    """
+  with_tool(() => {
+    expect run_command("estimates p h s --year 2027") == CommandResult { stdout: expected }
+  })
+}
+
 test "history for an unknown program gets a warning" with scenarios {
   with_tool(() => {
     write_file("h", "{history_csv}\nZ9,2026,5,5")
@@ -58,6 +92,7 @@ test "a mistake names its file, and prints no results" with scenarios {
     expect run_command("cutoffs p h --year 2026") == refused("h:2: year 2026 isn't before 2026")
     expect run_command("cutoffs p h --year 2072")
       == refused("h: no program has a cutoff in the five years before 2072")
+    expect run_command("estimates p h p --year 2027") == refused("p:1: there's no student column")
     expect run_command("cutoffs p h").exit_code == 2
     expect run_command("--help").stdout.contains("usage")
   })
