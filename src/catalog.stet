@@ -3,6 +3,7 @@ import ./chance { Chance, Curves, Label }
 import ./forecast { Forecast }
 import ./programs { Program }
 import ./ranks { Rank }
+import ./students { Keyword }
 
 pub data Entry { program: Program, forecast: Forecast }
 
@@ -13,7 +14,11 @@ pub fn Entry.label(self, estimate: Chance) -> Label {
 }
 
 // The most selective program comes first.
-pub type Catalog { pub readonly entries: List<Entry>, curves: Curves }
+pub type Catalog {
+  pub readonly entries: List<Entry>,
+  curves: Curves,
+  entries_by_field: Map<Keyword, List<Size>>,
+}
   claim @curves.holds(@entries.map(entry => entry.forecast.curve))
 
 pub fn Catalog.new(all: [Program]) -> Catalog {
@@ -21,7 +26,12 @@ pub fn Catalog.new(all: [Program]) -> Catalog {
   var entries = List.filled_by(all.size, at => Entry { program: all[at], forecast: forecasts[at] })
   entries.sort_by(entry => (entry.forecast.cutoff, entry.program.code[..]))
   curves = Curves(entries.map(entry => entry.forecast.curve))
-  Catalog { entries, curves }
+  var entries_by_field = Map<Keyword, List<Size>>()
+  for at, entry in entries {
+    entries_by_field.get_or_insert(entry.program.field, []).push(at)
+  }
+
+  Catalog { entries, curves, entries_by_field }
 }
 
 // Returns the chance at each entry, whatever subjects it requires.
@@ -31,3 +41,6 @@ pub fn Catalog.chances(self, rank: Rank) -> List<Chance> {
 
   @curves.chances(rank)
 }
+
+// Returns indexes into `entries`.
+pub fn Catalog.in_field(self, field: Str) -> [Size] { @entries_by_field.get(field) else [] }

@@ -1,0 +1,129 @@
+import ./helpers { program_with }
+import ./programs { Program }
+import ./students { Requirement }
+
+fn steady(code: Str, cutoff: Int, field: Str = "law") -> Program {
+  Program { ..program_with([cutoff; 5]), code, field }
+}
+
+// Programs with cutoffs from 8,000 up to 12,000, enough to fill every band for rank 10,000.
+fn ladder() -> List<Program> {
+  List.filled_by(200, step => steady("P{step}", 8000 + 20 * step))
+}
+
+fn student_with(rank: Int, interests: List<Text> = []) -> Student {
+  Student { name: "Ann", rank, subjects: [], interests }
+}
+
+fn labels(all: [Program], rank: Int, length: Length) -> List<Label> {
+  build(Catalog(all), student_with(rank), length).map(choice => choice.label)
+}
+
+fn codes(all: [Program], student: Student, length: Length) -> List<Text> {
+  known = Catalog(all)
+  build(known, student, length).map(choice => known.entries[choice.entry].program.code)
+}
+
+test "a list runs from ambitious to safe, and the shortest is safe" {
+  expect labels(ladder(), 10_000, 1) == [:safe]
+  expect labels(ladder(), 10_000, 3) == [:ambitious, :likely, :safe]
+  full = labels(ladder(), 10_000, 45)
+  expect full
+    == List.filled(14, Label.ambitious)
+      + List.filled(14, Label.likely)
+      + List.filled(17, Label.safe)
+}
+
+test "the best student gets the most selective programs, and the last gets none" {
+  expect codes(ladder(), student_with(1), 4) == ["P0", "P1", "P2", "P3"]
+  expect codes(ladder(), student_with(50_000), 4).is_empty()
+  expect codes([], student_with(1), 4).is_empty()
+}
+
+test "a new program is listed by its cutoff, and doesn't count as the safe choice" {
+  all = [Program { ..program_with([]), code: "new" }, steady("old", 5000)]
+  expect labels(all, 1, 2) == [:likely, :safe]
+  expect codes(all, student_with(1), 1) == ["old"]
+}
+
+test "programs outside the interests only make up the safe choices, and come last" {
+  all = ladder() + [steady("art", 40_000, field: "art")]
+  expect codes(all, student_with(1, interests: ["art"]), 45) == ["art", "P0", "P1"]
+}
+
+test "ties are broken by code, whatever the order of the file" {
+  expect codes([steady("B", 100), steady("A", 100)], student_with(1), 2) == ["A", "B"]
+}
+
+// With few subjects and fields, and cutoffs that are close together, every band gets programs.
+type Subject = physics | history | biology
+type Field = law | art | medicine
+type Offset = Int where 0 <= it <= 40
+type Years = Int where 0 <= it <= 5
+data Sketch { offset: Offset, years: Years, field: Field, needs: List<(Subject, Subject)> }
+
+fn program_from(index: Int, sketch: Sketch) -> Program {
+  Program {
+    ..program_with(List.filled(sketch.years, 900 + 10 * sketch.offset)),
+    code: "P{index}",
+    field: sketch.field.name,
+    requirements: sketch.needs.first_items(2)
+      .map(((a, b)) => Requirement { alternatives: [a.name, b.name] }),
+  }
+}
+
+// Follows README.md, one program at a time.
+fn plain_build(known: Catalog, student: Student, length: Int) -> List<Choice> {
+  var open = List<Choice>()
+  for at, entry in known.entries {
+    program = entry.program
+    if program.requirements.any(
+      need => not need.alternatives.any(each => student.subjects.has(each))
+    ) {
+      continue
+    }
+
+    percent = entry.forecast.curve.chance(student.rank)
+    if percent < 15 { continue }
+    is_safe = percent >= 90 and program.history != [none; 5]
+    open.push(Choice {
+      entry: at,
+      chance: percent,
+      label: if is_safe { :safe } else if percent >= 50 { :likely } else { :ambitious },
+      is_of_interest: student.interests.is_empty() or student.interests.has(program.field),
+    })
+  }
+
+  open.sort_by(choice => not choice.is_of_interest)
+  var picked = open.filter(choice => choice.label is :safe)
+  picked.truncate(if length <= 3 { 1 } else if length <= 6 { 2 } else { 3 })
+  for _ in 0..length {
+    for (low, high) in [(70, 89), (30, 49), (97, 99), (50, 69), (15, 29), (90, 96)] {
+      next = open.first_where(
+        choice => choice.is_of_interest and low <= choice.chance <= high and not picked.has(choice)
+      ) else continue
+      if picked.size < length { picked.push(next) }
+    }
+  }
+
+  open.filter(choice => picked.has(choice))
+}
+
+test "a list matches a plain model" (
+  sketches: [Sketch; 40],
+  offset: Offset,
+  subjects: List<Subject>,
+  interests: List<Field>,
+  extra_length: Offset,
+) {
+  all = List.filled_by(40, index => program_from(index, sketches[index])) + [steady("last", 1000)]
+  known = Catalog(all)
+  student = Student {
+    name: "Ann",
+    rank: 800 + 10 * offset,
+    subjects: subjects.map(subject => Text(subject.name)),
+    interests: interests.map(field => Text(field.name)),
+  }
+
+  expect build(known, student, 1 + extra_length) == plain_build(known, student, 1 + extra_length)
+}
