@@ -3,7 +3,7 @@ import ./chance { Chance, Curves, Label }
 import ./forecast { Forecast }
 import ./programs { Program }
 import ./ranks { Rank }
-import ./students { Keyword }
+import ./students { Keyword, Student }
 
 pub data Entry { program: Program, forecast: Forecast }
 
@@ -44,3 +44,21 @@ pub fn Catalog.chances(self, rank: Rank) -> List<Chance> {
 
 // Returns indexes into `entries`.
 pub fn Catalog.in_field(self, field: Str) -> [Size] { @entries_by_field.get(field) else [] }
+
+// Returns the students' subjects that no program asks for.
+pub fn Catalog.unknown_subjects(self, all: [Student]) -> List<Keyword> {
+  var asked_for = Set<Keyword>(), taken = Set<Keyword>()
+  for entry in @entries {
+    for requirement in entry.program.requirements { asked_for.extend(requirement.alternatives) }
+  }
+
+  for student in all { taken.extend(student.subjects) }
+  taken.difference(asked_for).keys()
+}
+
+// Returns the students' interests that are no program's field.
+pub fn Catalog.unknown_interests(self, all: [Student]) -> List<Keyword> {
+  var interests = Set<Keyword>()
+  for student in all { interests.extend(student.interests) }
+  interests.keys().filter(field => not @entries_by_field.has(field))
+}

@@ -2,6 +2,7 @@
 import cli
 import io
 import system
+import ./application { Length }
 import ./catalog { Catalog }
 import ./input { Year }
 import ./report { Layout }
@@ -18,7 +19,14 @@ type Command =
   | cutoffs(programs: cli.File, history: cli.File)  // forecast every program's cutoff
   // show each student's chance at every program
   | estimates(programs: cli.File, history: cli.File, students: cli.File)
+  // build each student's application list
+  | lists(programs: cli.File, history: cli.File, students: cli.File, ListOptions)
 
+data ListOptions {
+  length: Length = 45,  // the most choices that a list may have
+}
+
+ListOptions is cli.Cli { length as "--length N" }
 Options is cli.Cli { year as "--year YEAR", command as "COMMAND" }
 
 type Failure = bad_input(Text) | write_failed(Text)
@@ -53,9 +61,20 @@ fn load_catalog(programs_file: cli.File, history_file: cli.File, year: Year) -> 
   }
 }
 
-fn load_students(file: cli.File) -> List<Student> {
+fn load_students(file: cli.File, known: Catalog) -> List<Student> {
   text = read_text(file)
-  input.read_students(text) catch e { fail mistake_in(file, e) }
+  all = input.read_students(text) catch e { fail mistake_in(file, e) }
+
+  // A mistyped word would otherwise take programs off a list without a sign.
+  for subject in known.unknown_subjects(all) {
+    warn("{file.text()}: no program asks for the subject {subject}")
+  }
+
+  for field in known.unknown_interests(all) {
+    warn("{file.text()}: no program is in the field {field}")
+  }
+
+  all
 }
 
 fn print(text: Str) {
@@ -71,7 +90,14 @@ fn run(options: Options) {
     :estimates(programs, history, students) => {
       known = load_catalog(programs, history, options.year)
       layout = Layout(known)
-      for student in load_students(students) { print(layout.estimates(known, student)) }
+      for student in load_students(students, known) { print(layout.estimates(known, student)) }
+    }
+    :lists(programs, history, students, limits) => {
+      known = load_catalog(programs, history, options.year)
+      layout = Layout(known)
+      for student in load_students(students, known) {
+        print(layout.list(student, application.build(known, student, limits.length)))
+      }
     }
   }
 }

@@ -76,6 +76,45 @@ test "estimates prints each student's chance at every program" with scenarios {
   })
 }
 
+test "lists prints each student's choices, and what's wrong with the list" with scenarios {
+  expected = """
+    Ann, rank 500
+    choice  chance  label       cutoff  code  university  name     warnings
+         1     99%  likely        1000  N3    North       Biology  no history
+         2     99%  safe          3000  N2    North       Physics  thin history
+         3     99%  safe          1000  N1    North       Law
+    warning: from choice 3 on, these are safe programs outside this student's interests
+
+    Bo, rank 9600
+    choice  chance  label       cutoff  code  university  name     warnings
+         1     50%  likely        9600  S1    South       Art      erratic history
+    warning: no program is safe for this student
+
+    Cy, rank 90000
+    warning: no program that fits this student's subjects and interests is within reach
+
+
+    """
+  with_tool(() => {
+    write_file("s", "{students_csv}\nCy,90000,,")
+    expect run_command("lists p h s --year 2027 --length 6") == CommandResult { stdout: expected }
+    expect run_command("lists p h s --year 2027 --length 0").exit_code == 2
+  })
+}
+
+test "a subject or an interest that matches nothing gets one warning" with scenarios {
+  expected = """
+    chances: warning: s: no program asks for the subject phyiscs
+    chances: warning: s: no program is in the field lwa
+
+    """
+  with_tool(() => {
+    write_file("s", "{students_csv}\nCy,1,phyiscs,lwa\nDi,2,phyiscs,lwa")
+    ran = run_command("lists p h s --year 2027")
+    expect ran.exit_code == 0 and ran.stderr == expected
+  })
+}
+
 test "history for an unknown program gets a warning" with scenarios {
   with_tool(() => {
     write_file("h", "{history_csv}\nZ9,2026,5,5")

@@ -1,6 +1,7 @@
 // Lays out the results.
 import printf
 import unicode
+import ./application { Choice }
 import ./catalog { Catalog, Entry }
 import ./chance { Chance, Label }
 import ./students { Student }
@@ -57,4 +58,34 @@ pub fn Layout.estimates(self, known: Catalog, student: Student) -> Text {
 
   out.add("\n")
   out
+}
+
+// A student's application list.
+pub fn Layout.list(self, student: Student, choices: [Choice]) -> Text {
+  var out = title(student)
+  if not choices.is_empty() {
+    out.add("choice  {verdict("chance", "label")}{@program_heading}")
+  }
+
+  for at, choice in choices {
+    out.add("{"{at + 1}".pad_start(6)}  {verdict_for(choice.chance, choice.label)}")
+    out.add(@program_lines[choice.entry])
+  }
+
+  if list_warning(choices) is some(warning) { out.add("warning: {warning}\n") }
+  out.add("\n")
+  out
+}
+
+fn list_warning(choices: [Choice]) -> Text? {
+  if choices.is_empty() {
+    return "no program that fits this student's subjects and interests is within reach"
+  }
+
+  if not choices.any(choice => choice.label is :safe) {
+    return "no program is safe for this student"
+  }
+
+  first_outside = try choices.find_where(choice => not choice.is_of_interest)
+  "from choice {first_outside + 1} on, these are safe programs outside this student's interests"
 }
