@@ -5,13 +5,14 @@ import system
 import ./application { Length }
 import ./catalog { Catalog }
 import ./input { Year }
-import ./report { Layout }
+import ./report { Format, Layout }
 import ./sheet
 import ./students { Student }
 
 // Estimates students' chances at university programs, and builds their application lists.
 data Options {
   year: Year,  // the year that the students are applying in
+  format: Format = :text,
   command: Command,
 }
 
@@ -27,7 +28,10 @@ data ListOptions {
 }
 
 ListOptions is cli.Cli { length as "--length N" }
-Options is cli.Cli { year as "--year YEAR", command as "COMMAND" }
+
+Options is cli.Cli {
+  year as "--year YEAR", format as "--format", command as "COMMAND"
+}
 
 type Failure = bad_input(Text) | write_failed(Text)
 
@@ -83,21 +87,33 @@ fn print(text: Str) {
   }
 }
 
+fn print_students(all: [Student], add_student: fn(edit Text, Student)) {
+  for student in all {
+    var out = ""
+    add_student(edit out, student)
+    print(out)
+  }
+}
+
 fn run(options: Options) {
   match options.command {
     :cutoffs(programs, history) =>
-      print(report.cutoffs(load_catalog(programs, history, options.year)))
+      print(Layout(load_catalog(programs, history, options.year), options.format).cutoffs())
     :estimates(programs, history, students) => {
       known = load_catalog(programs, history, options.year)
-      layout = Layout(known)
-      for student in load_students(students, known) { print(layout.estimates(known, student)) }
+      all = load_students(students, known)
+      layout = Layout(known, options.format)
+      print(layout.preamble(is_numbered: false))
+      print_students(all, (edit out, student) => layout.add_estimates(edit out, known, student))
     }
     :lists(programs, history, students, limits) => {
       known = load_catalog(programs, history, options.year)
-      layout = Layout(known)
-      for student in load_students(students, known) {
-        print(layout.list(student, application.build(known, student, limits.length)))
-      }
+      all = load_students(students, known)
+      layout = Layout(known, options.format)
+      print(layout.preamble(is_numbered: true))
+      print_students(all, (edit out, student) => {
+        layout.add_list(edit out, student, application.build(known, student, limits.length))
+      })
     }
   }
 }

@@ -102,6 +102,48 @@ test "lists prints each student's choices, and what's wrong with the list" with 
   })
 }
 
+test "each command can write CSV, in which no name runs as a formula" with scenarios {
+  cutoffs = """
+    \u{feff}cutoff,code,university,name,warnings
+    1000,N1,North,Law,
+    1000,N3,North,Biology,no history
+    3000,N2,North,Physics,thin history
+    9600,S1,South,Art,erratic history
+
+    """
+  estimates = """
+    \u{feff}student,chance,label,cutoff,code,university,name,warnings
+    "'=Bo, Jr",1,remote,1000,N1,North,Law,
+    "'=Bo, Jr",1,remote,1000,N3,North,Biology,no history
+    "'=Bo, Jr",,ineligible,3000,N2,North,Physics,thin history
+    "'=Bo, Jr",50,likely,9600,S1,South,Art,erratic history
+
+    """
+  lists = """
+    \u{feff}student,choice,chance,label,cutoff,code,university,name,warnings
+    "'=Bo, Jr",1,50,likely,9600,S1,South,Art,erratic history
+    "'=Bo, Jr",,,,,,,,no program is safe for this student
+
+    """
+  with_tool(() => {
+    write_file("s", "student,rank,subjects,interests\n\"=Bo, Jr\",9600,,")
+    expect run_command("cutoffs p h --year 2027 --format csv") == CommandResult { stdout: cutoffs }
+    expect run_command("estimates p h s --year 2027 --format csv")
+      == CommandResult { stdout: estimates }
+    expect run_command("lists p h s --year 2027 --format csv") == CommandResult { stdout: lists }
+  })
+}
+
+test "a name can't break a line of text or send codes to the terminal" with scenarios {
+  with_tool(() => {
+    write_file("p", "{programs_csv}\nS2,South,\"a\nb\u{1b}\",art,1,")
+    write_file("s", "student,rank,subjects,interests\n\"c\nd\u{1b}\",1,,")
+    printed = run_command("lists p h s --year 2027").stdout
+    expect printed.contains("a\u{fffd}b\u{fffd}")
+      and printed.starts_with("c\u{fffd}d\u{fffd}, rank 1\n")
+  })
+}
+
 test "a subject or an interest that matches nothing gets one warning" with scenarios {
   expected = """
     chances: warning: s: no program asks for the subject phyiscs

@@ -1,10 +1,16 @@
-// Lays out the results.
+// Lays out the results, as aligned text or as CSV.
+import csv
 import printf
 import unicode
 import ./application { Choice }
 import ./catalog { Catalog, Entry }
 import ./chance { Chance, Label }
 import ./students { Student }
+
+pub type Format = text | csv
+
+// Without this, Excel misreads any letter that isn't ASCII.
+const byte_order_mark = "\u{feff}"
 
 const program_headings: List<Text> = ["cutoff", "code", "university", "name", "warnings"]
 
@@ -18,63 +24,105 @@ fn program_cells(entry: Entry) -> List<Text> {
   ]
 }
 
-// Every program's expected cutoff, under a line of headings.
-pub fn cutoffs(known: Catalog) -> Text {
-  unicode.format_table([program_headings] + known.entries.map(program_cells), [:right])
+// No cell of the line will run as a spreadsheet's formula.
+fn csv_line(cells: [Text]) -> Text {
+  var writer = csv.Writer.for_people(',', line_ending: :lf)
+  writer.write_row(cells)
+  writer.take_text()
 }
 
 // The parts of a line that are the same for every student, so that they're formatted only once.
-pub type Layout { program_heading: Text, program_lines: List<Text> }
+pub type Layout { format: Format, program_heading: Text, program_lines: List<Text> }
 
-pub fn Layout.new(known: Catalog) -> Layout {
-  var lines = cutoffs(known).lines().map(line => "{line}\n")
+pub fn Layout.new(known: Catalog, format: Format) -> Layout {
+  rows = [program_headings] + known.entries.map(program_cells)
+  var lines = match format {
+    :text => unicode.format_table(rows, [:right]).lines().map(line => "{line}\n")
+    :csv => rows.map(row => csv_line(row))
+  }
+
   program_heading = lines.remove(0)
-  Layout { program_heading, program_lines: lines }
+  Layout { format, program_heading, program_lines: lines }
 }
 
-fn verdict(chance: Str, label: Str) -> Text { "{chance.pad_start(6)}  {label.pad_end(10)}  " }
+// Every program's expected cutoff.
+pub fn Layout.cutoffs(self) -> Text {
+  start = if @format is :csv { byte_order_mark } else { "" }
+  "{start}{@program_heading}{@program_lines.join("")}"
+}
 
-fn verdict_for(chance: Chance, label: Label) -> Text { verdict("{chance}%", label.name) }
-
-fn title(student: Student) -> Text {
-  "{printf.replace_control_chars(student.name)}, rank {student.rank}\n"
+// What comes before the first student. CSV has its headings there, and text repeats them.
+pub fn Layout.preamble(self, is_numbered: Bool) -> Text {
+  match @format {
+    :text => ""
+    :csv => "{byte_order_mark}student,{if is_numbered { "choice," } else { "" }}chance,label,{@program_heading}"
+  }
 }
 
 // A student's chance at every program.
-pub fn Layout.estimates(self, known: Catalog, student: Student) -> Text {
-  var out = "{title(student)}{verdict("chance", "label")}{@program_heading}"
+pub fn Layout.add_estimates(self, edit out: Text, known: Catalog, student: Student) {
+  line_start = @begin_student(edit out, student)
+  if @format is :text { out.add("chance  label       {@program_heading}") }
+
+  ineligible = @format.verdict(none, "ineligible")
   for at, chance in known.chances(student.rank) {
     entry = known.entries[at]
-    is_eligible = student.meets(entry.program.requirements)
-    out.add(
-      if is_eligible {
-        verdict_for(chance, entry.label(chance))
-      } else {
-        verdict("-", "ineligible")
-      }
-    )
+    out.add(line_start)
+    if student.meets(entry.program.requirements) {
+      out.add(@format.verdict(chance, entry.label(chance).name))
+    } else {
+      out.add(ineligible)
+    }
+
     out.add(@program_lines[at])
   }
 
-  out.add("\n")
-  out
+  if @format is :text { out.add("\n") }
 }
 
 // A student's application list.
-pub fn Layout.list(self, student: Student, choices: [Choice]) -> Text {
-  var out = title(student)
-  if not choices.is_empty() {
-    out.add("choice  {verdict("chance", "label")}{@program_heading}")
+pub fn Layout.add_list(self, edit out: Text, student: Student, choices: [Choice]) {
+  line_start = @begin_student(edit out, student)
+  if @format is :text and not choices.is_empty() {
+    out.add("choice  chance  label       {@program_heading}")
   }
 
   for at, choice in choices {
-    out.add("{"{at + 1}".pad_start(6)}  {verdict_for(choice.chance, choice.label)}")
+    out.add(line_start)
+    out.add(@format.number(at + 1))
+    out.add(@format.verdict(choice.chance, choice.label.name))
     out.add(@program_lines[choice.entry])
   }
 
-  if list_warning(choices) is some(warning) { out.add("warning: {warning}\n") }
-  out.add("\n")
-  out
+  if list_warning(choices) is some(warning) {
+    match @format {
+      :text => out.add("warning: {warning}\n")
+      :csv => out.add("{line_start},,,,,,,{csv_line([warning])}")
+    }
+  }
+
+  if @format is :text { out.add("\n") }
+}
+
+// Text names the student in a title, and CSV on every line. Returns what each line starts with.
+fn Layout.begin_student(self, edit out: Text, student: Student) -> Text {
+  if @format is :csv { return "{csv_line([student.name]).trim_suffix("\n")}," }
+  out.add("{printf.replace_control_chars(student.name)}, rank {student.rank}\n")
+  ""
+}
+
+fn Format.number(self, choice: Int) -> Text {
+  match self {
+    :text => "{choice}  ".pad_start(8)
+    :csv => "{choice},"
+  }
+}
+
+fn Format.verdict(self, chance: Chance?, label: Str) -> Text {
+  match self {
+    :text => "{(chance.map(percent => "{percent}%") else "-").pad_start(6)}  {label.pad_end(10)}  "
+    :csv => "{chance.map(percent => "{percent}") else ""},{label},"
+  }
 }
 
 fn list_warning(choices: [Choice]) -> Text? {
