@@ -1,0 +1,96 @@
+#!/usr/bin/env python3
+"""Runs the built program, $PROGRAM, on a made-up province, and checks the rules on what it prints."""
+import csv
+import io
+import itertools
+import os
+import random
+import subprocess
+
+PROGRAMS, STUDENTS, CHECKED_STUDENTS, LENGTH = 20_000, 500_000, 5_000, 45
+SUBJECTS = ["physics", "chemistry", "biology", "history", "politics", "geography"]
+REQUIREMENTS = ["", "", "physics", "physics;chemistry", "chemistry|biology", "history;politics|geography"]
+FIELDS = [f"field {number}" for number in range(40)]
+rng = random.Random(1)
+
+
+def write(name, headings, rows):
+    with open(name, "w", newline="") as file:
+        csv.writer(file).writerows([headings.split(","), *rows])
+
+
+def write_students(name, rows):
+    write(name, "student,rank,subjects,interests", rows)
+
+
+def command(name, students_file):
+    files = ["programs.csv", "history.csv", students_file]
+    return [os.environ["PROGRAM"], name, *files, "--year", "2027", "--format", "csv"]
+
+
+def rows_by_student(name, students):
+    write_students("some.csv", students)
+    printed = subprocess.run(command(name, "some.csv"), stdout=subprocess.PIPE, check=True).stdout
+    rows = csv.DictReader(io.StringIO(printed.decode("utf-8-sig")))
+    groups = [list(group) for _, group in itertools.groupby(rows, lambda row: row["student"])]
+    assert [group[0]["student"] for group in groups] == [student[0] for student in students]
+    return groups
+
+
+programs, history, requirements, past_cutoffs = [], [], {}, {}
+for number in range(PROGRAMS):
+    code, university, seats = f"P{number}", number // 20, rng.randint(2, 120)
+    level = 50 + 0.4 * university**2 * rng.uniform(0.8, 1.25)
+    noise = rng.choice([0.03, 0.06, 0.1, 0.3])
+    requirements[code], past_cutoffs[code] = rng.choice(REQUIREMENTS), []
+    field = rng.choice(FIELDS)
+    programs.append([code, f"University {university}", field.title(), field, seats, requirements[code]])
+    for year in range(2027 - rng.choice([0, 1, 2, 3, 5, 5, 5, 5]), 2027):
+        past_cutoffs[code].append(round(level * rng.lognormvariate(0, noise)))
+        history.append([code, year, past_cutoffs[code][-1], max(1, round(seats * rng.uniform(0.8, 1.2)))])
+
+students = [
+    [f"S{rank}", rank, ";".join(rng.sample(SUBJECTS, 3)), ";".join(rng.sample(FIELDS, rng.randint(0, 4)))]
+    for rank in range(1, STUDENTS + 1)
+]
+write("programs.csv", "code,university,name,field,seats,requires", programs)
+write("history.csv", "code,year,cutoff,seats", history)
+write_students("students.csv", students)
+
+
+def is_eligible(code, subjects):
+    needs = [need.split("|") for need in requirements[code].split(";") if need]
+    return all(set(need) & set(subjects.split(";")) for need in needs)
+
+
+def check_label(row, rank):
+    if row["label"] == "safe":
+        cutoffs = past_cutoffs[row["code"]]
+        assert cutoffs and rank <= min(cutoffs), row
+
+
+checked = students[:: STUDENTS // CHECKED_STUDENTS]
+for (_, rank, subjects, _), rows in zip(checked, rows_by_student("lists", checked)):
+    choices = [row for row in rows if row["choice"]]
+    assert len({row["code"] for row in choices}) == len(choices) <= LENGTH, rank
+    if rank < 100_000:
+        assert len(choices) == LENGTH and any(row["label"] == "safe" for row in choices), rank
+    for row in choices:
+        assert is_eligible(row["code"], subjects), row
+        check_label(row, rank)
+
+ranks = [1, 60, 5_000, 5_001, 5_100, 90_000, 400_000, 2_000_000_000]
+estimates = rows_by_student("estimates", [[f"S{rank}", rank, ";".join(SUBJECTS), ""] for rank in ranks])
+for rank, rows in zip(ranks, estimates):
+    assert len(rows) == PROGRAMS
+    for row in rows:
+        check_label(row, rank)
+for better, worse in zip(estimates, estimates[1:]):
+    assert all(a["code"] == b["code"] and int(a["chance"]) >= int(b["chance"]) for a, b in zip(better, worse))
+
+# The whole province's lists come to over a gigabyte, so only their end is kept.
+with subprocess.Popen(command("lists", "students.csv"), stdout=subprocess.PIPE) as running:
+    end = b""
+    while chunk := running.stdout.read(1 << 20):
+        end = (end + chunk[-500:])[-500:]
+assert running.returncode == 0 and end.splitlines()[-1].startswith(b"S%d," % STUDENTS), end
