@@ -1,6 +1,7 @@
 // The command line. This is the only module that reads files or prints.
 import cli
 import io
+import parallel
 import system
 import ./application { Length }
 import ./catalog { Catalog }
@@ -32,6 +33,9 @@ ListOptions is cli.Cli { length as "--length N" }
 Options is cli.Cli {
   year as "--year YEAR", format as "--format", command as "COMMAND"
 }
+
+const lines_per_part = 1000
+const parts_per_batch = 64
 
 type Failure = bad_input(Text) | write_failed(Text)
 
@@ -87,11 +91,17 @@ fn print(text: Str) {
   }
 }
 
-fn print_students(all: [Student], add_student: fn(edit Text, Student)) {
-  for student in all {
-    var out = ""
-    add_student(edit out, student)
-    print(out)
+// Students are worked on in parallel, a batch at a time, so that the output is never all in memory.
+fn print_students(all: [Student], lines_each: Size, add_student: pure fn(edit Text, Student)) {
+  students_per_part = max(1, lines_per_part / (lines_each + 1))
+  for batch in all.chunks(students_per_part * parts_per_batch) {
+    parts = parallel.map(batch.chunks(students_per_part).list(), part => {
+      var out = ""
+      for student in part { add_student(edit out, student) }
+      out
+    })
+
+    for part in parts { print(part) }
   }
 }
 
@@ -104,14 +114,18 @@ fn run(options: Options) {
       all = load_students(students, known)
       layout = Layout(known, options.format)
       print(layout.preamble(is_numbered: false))
-      print_students(all, (edit out, student) => layout.add_estimates(edit out, known, student))
+      print_students(
+        all,
+        known.entries.size,
+        (edit out, student) => layout.add_estimates(edit out, known, student),
+      )
     }
     :lists(programs, history, students, limits) => {
       known = load_catalog(programs, history, options.year)
       all = load_students(students, known)
       layout = Layout(known, options.format)
       print(layout.preamble(is_numbered: true))
-      print_students(all, (edit out, student) => {
+      print_students(all, min(limits.length, known.entries.size), (edit out, student) => {
         layout.add_list(edit out, student, application.build(known, student, limits.length))
       })
     }

@@ -4,7 +4,7 @@ import printf
 import unicode
 import ./application { Choice }
 import ./catalog { Catalog, Entry }
-import ./chance { Chance, Label }
+import ./chance { Label }
 import ./students { Student }
 
 pub type Format = text | csv
@@ -32,7 +32,13 @@ fn csv_line(cells: [Text]) -> Text {
 }
 
 // The parts of a line that are the same for every student, so that they're formatted only once.
-pub type Layout { format: Format, program_heading: Text, program_lines: List<Text> }
+pub type Layout {
+  format: Format,
+  program_heading: Text,
+  program_lines: List<Text>,
+  numbers: List<Text>,         // By a choice's index. A list has at most one for each program.
+  verdicts: List<List<Text>>,  // By label, and then by chance.
+}
 
 pub fn Layout.new(known: Catalog, format: Format) -> Layout {
   rows = [program_headings] + known.entries.map(program_cells)
@@ -42,7 +48,10 @@ pub fn Layout.new(known: Catalog, format: Format) -> Layout {
   }
 
   program_heading = lines.remove(0)
-  Layout { format, program_heading, program_lines: lines }
+  numbers = List.filled_by(lines.size, at => format.number(at + 1))
+  verdicts =
+    Label.all.map(label => List.filled_by(100, chance => format.verdict(chance, label.name)))
+  Layout { format, program_heading, program_lines: lines, numbers, verdicts }
 }
 
 // Every program's expected cutoff.
@@ -69,7 +78,7 @@ pub fn Layout.add_estimates(self, edit out: Text, known: Catalog, student: Stude
     entry = known.entries[at]
     out.add(line_start)
     if student.meets(entry.program.requirements) {
-      out.add(@format.verdict(chance, entry.label(chance).name))
+      out.add(@verdicts[Int(entry.label(chance))][chance])
     } else {
       out.add(ineligible)
     }
@@ -89,8 +98,8 @@ pub fn Layout.add_list(self, edit out: Text, student: Student, choices: [Choice]
 
   for at, choice in choices {
     out.add(line_start)
-    out.add(@format.number(at + 1))
-    out.add(@format.verdict(choice.chance, choice.label.name))
+    out.add(@numbers[at])
+    out.add(@verdicts[Int(choice.label)][choice.chance])
     out.add(@program_lines[choice.entry])
   }
 
@@ -118,7 +127,7 @@ fn Format.number(self, choice: Int) -> Text {
   }
 }
 
-fn Format.verdict(self, chance: Chance?, label: Str) -> Text {
+fn Format.verdict(self, chance: Int?, label: Str) -> Text {
   match self {
     :text => "{(chance.map(percent => "{percent}%") else "-").pad_start(6)}  {label.pad_end(10)}  "
     :csv => "{chance.map(percent => "{percent}") else ""},{label},"
