@@ -11,9 +11,36 @@ pub data Choice { entry: Size, chance: Chance, label: Label, is_of_interest: Boo
 
 const safe_choices_wanted = 3
 
+spec fn is_eligible(known: Catalog, student: Student, at: Int) -> Bool {
+  0 <= at < known.entries.size and student.qualifies(known.entries[at].program.requirements)
+}
+
+spec fn are_allowed(picks: [Size], known: Catalog, student: Student) -> Bool {
+  every at in picks {
+    is_eligible(known, student, at) and picks.count(each => each == at) == 1
+  }
+}
+
 // A student is placed at the first choice whose cutoff they reach. So the most selective comes
 // first, and those outside their interests come last.
 pub fn build(known: Catalog, student: Student, max_length: Length) -> List<Choice> {
+  claim result.size <= max_length
+  claim every choice in result { result.count(each => each.entry == choice.entry) == 1 }
+  claim every choice in result { is_eligible(known, student, choice.entry) }
+  claim every choice in result {
+    entry = known.entries[choice.entry]
+    choice.chance == entry.forecast.curve.chance(student.rank)
+      and choice.label == entry.label(choice.chance)
+  }
+
+  // A student who could be safe somewhere is never left without a safe choice.
+  claim every at, entry in known.entries {
+    if is_eligible(known, student, at)
+        and entry.label(entry.forecast.curve.chance(student.rank)) is :safe {
+      any choice in result { choice.label is :safe }
+    }
+  }
+
   chances = known.chances(student.rank)
   wanted = within_interests(known, student, chances)
 
@@ -35,6 +62,9 @@ pub fn build(known: Catalog, student: Student, max_length: Length) -> List<Choic
 
 // Programs outside the student's interests get the lowest chance, which is in no band.
 fn within_interests(known: Catalog, student: Student, chances: [Chance]) -> List<Chance> {
+  claim result.size == chances.size
+  claim every at, estimate in result { estimate == chances[at] or estimate == 1 }
+
   if student.interests.is_empty() { return copy chances }
 
   var wanted = List<Chance>.filled(chances.size, 1)
@@ -53,8 +83,23 @@ fn pick_safe(
   chances: [Chance],
   count: Int,
 ) {
+  proved require chances.size == known.entries.size, are_allowed(picks, known, student)
+  claim are_allowed(picks, known, student)
+  claim (old picks).size <= picks.size <= max((old picks).size, count)
+  claim every at in picks {
+    (old picks).has(at) or known.entries[at].label(chances[at]) is :safe
+  }
+
+  claim if count > 0 and picks.is_empty() {
+    every at, entry in known.entries {
+      not (is_eligible(known, student, at) and entry.label(chances[at]) is :safe)
+    }
+  }
+
   var start: Size = 0
   while picks.size < count {
+    decreases chances.size - start
+
     at = next_open(picks, known, student, chances, safe_band, start)
     if at == chances.size { return }
     if known.entries[at].label(chances[at]) is :safe { picks.push(at) }
@@ -70,6 +115,11 @@ fn pick_in_turns(
   chances: [Chance],
   count: Int,
 ) {
+  proved require chances.size == known.entries.size, are_allowed(picks, known, student)
+  claim are_allowed(picks, known, student)
+  claim picks.size <= max((old picks).size, count)
+  claim every at in old picks { picks.has(at) }
+
   var starts: [Size; 6] = [0; 6]
   while starts.any(start => start < chances.size) {
     for turn, band in list_bands {
@@ -91,6 +141,13 @@ fn next_open(
   band: Band,
   start: Size,
 ) -> Size {
+  require chances.size == known.entries.size, start <= chances.size
+  claim start <= result <= chances.size
+  claim result == chances.size or (is_eligible(known, student, result) and not picks.has(result))
+  claim every at in start..result {
+    not band.has(chances[at]) or not is_eligible(known, student, at) or picks.has(at)
+  }
+
   var at = band.find(chances, start)
   while at < chances.size {
     if student.meets(known.entries[at].program.requirements) and not picks.has(at) { break }
