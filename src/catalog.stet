@@ -1,7 +1,7 @@
 // All the programs with their forecasts, prepared once for every student.
 import ./chance { Chance, Curves, Label }
 import ./forecast { Forecast }
-import ./programs { Program }
+import ./programs { Admissions, Program }
 import ./ranks { Rank }
 import ./students { Keyword, Student }
 
@@ -20,6 +20,7 @@ pub type Catalog {
   entries_by_field: Map<Keyword, List<Size>>,
 }
   claim @curves.holds(@entries.map(entry => entry.forecast.curve))
+  claim every entry in @entries { entry.forecast.respects(entry.program) }
 
 pub fn Catalog.new(all: [Program]) -> Catalog {
   forecasts = forecast.forecasts(all)
@@ -40,6 +41,27 @@ pub fn Catalog.chances(self, rank: Rank) -> List<Chance> {
   claim every at, entry in @entries { result[at] == entry.forecast.curve.chance(rank) }
 
   @curves.chances(rank)
+}
+
+pub proof fn better_rank_lowers_no_chance(known: Catalog, at: Size, better: Rank, worse: Rank) {
+  require at < known.entries.size, better <= worse
+
+  claim known.chances(better)[at] >= known.chances(worse)[at]
+
+  chance.better_rank_never_lowers_chance(known.entries[at].forecast.curve, better, worse)
+}
+
+pub proof fn missing_a_past_cutoff_is_never_safe(
+  known: Catalog,
+  at: Size,
+  past: Admissions,
+  rank: Rank,
+) {
+  require at < known.entries.size, known.entries[at].program.history.has(past), rank > past.cutoff
+
+  claim known.entries[at].label(known.chances(rank)[at]) is not :safe
+
+  chance.better_rank_never_lowers_chance(known.entries[at].forecast.curve, past.cutoff, rank)
 }
 
 // Returns indexes into `entries`.

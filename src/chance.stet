@@ -73,6 +73,21 @@ proof fn tail_falls(closer: u16, further: u16, slope: u16) {
   prove nearness(closer, slope) >= nearness(further, slope)
 }
 
+pub proof fn one_spread_ahead_is_not_safe(cutoff: Rank, spread: Spread, rank: Rank) {
+  require position(cutoff) - position(rank) <= spread
+
+  claim Curve(cutoff, spread).chance(rank) < lowest_safe
+
+  curve = Curve(cutoff, spread)
+  if position(rank) <= curve.center {
+    distance = u16(curve.center - position(rank))
+    prove Int(curve.slope) * spread * spreads_in_reach <= reach << 16
+    prove Int(curve.slope) * distance <= Int(curve.slope) * spread
+    prove nearness(distance, curve.slope) >= 192
+    prove tail(distance, curve.slope) >= 15
+  }
+}
+
 pub type Label = remote | ambitious | likely | safe
 
 pub const lowest_ambitious = 15

@@ -13,6 +13,13 @@ pub table Warning | text: Str {
 
 pub data Forecast { cutoff: Rank, curve: Curve, warnings: List<Warning> }
 
+// Even a rank that only just got in, in some past year, falls short of safe.
+pub spec fn Forecast.respects(self, program: Program) -> Bool {
+  every year in program.history {
+    if year is some(past) { @curve.chance(past.cutoff) < 90 }
+  }
+}
+
 // With no past cutoffs at all, there's nothing to forecast from.
 pub data NoHistory {}
 
@@ -30,20 +37,28 @@ const erratic_ratio = 1.5
 // Returns a forecast for each program, in the same order.
 pub fn forecasts(all: [Program]) -> List<Forecast> {
   claim if succeeds { result.size == all.size }
+  claim if succeeds {
+    every at, program in all { result[at].respects(program) }
+  }
 
   adjusted = adjust.adjusted_cutoffs(all)
   peers = Peers(all, adjusted)
   var found = List<Forecast>()
   for at, program in all {
-    found.push(
-      if adjusted[at] is some(own) { from_history(program, own) } else { peers.forecast(program) }
-    )
+    if program.has_history() {
+      own = adjusted[at] else panic("a program with a history has adjusted cutoffs")
+      found.push(from_history(program, own))
+    } else {
+      found.push(peers.forecast(program))
+    }
   }
 
   found
 }
 
 fn from_history(program: Program, adjusted: Adjusted) -> Forecast {
+  claim result.respects(program)
+
   // New seats may not ease the cutoff at all, so the unadjusted ones count as bad cases too.
   var hardest = nearest_rank(adjusted.hardest), weight = 0
   for year, admissions in program.history {
@@ -58,6 +73,17 @@ fn from_history(program: Program, adjusted: Adjusted) -> Forecast {
 
   cutoff = nearest_rank(adjusted.average)
   doubt = doubt_of_full_history * full_weight / weight
+  prove every year in program.history {
+    if year is some(past) {
+      Curve(cutoff, spread(cutoff, hardest, doubt)).chance(past.cutoff) < 90
+    }
+  } by {
+    if year is some(past) {
+      ranks.positions_keep_order(hardest, past.cutoff)
+      chance.one_spread_ahead_is_not_safe(cutoff, spread(cutoff, hardest, doubt), past.cutoff)
+    }
+  }
+
   Forecast { cutoff, curve: Curve(cutoff, spread(cutoff, hardest, doubt)), warnings }
 }
 
@@ -70,6 +96,8 @@ fn nearest_rank(cutoff: F64) -> Rank { cutoff.round().to_int_clamped(1, max_rank
 
 // The hardest cutoff is never more than one spread from the expected one.
 fn spread(cutoff: Rank, hardest: Rank, doubt: Doubt) -> Spread {
+  claim result >= position(cutoff) - position(hardest)
+
   swing = Int(position(cutoff)) - position(hardest)
   (swing * swing + doubt * doubt).isqrt()
 }
