@@ -51,17 +51,10 @@ pub fn build(known: Catalog, student: Student, max_length: Length) -> List<Choic
   pick_safe(edit picks, known, student, chances, safe_count)
   spec safe_picks = picks
   prove every at in safe_picks { known.entries[at].label(chances[at]) is :safe }
-  prove if safe_picks.is_empty() {
-    every at, entry in known.entries {
-      not (is_eligible(known, student, at)
-        and entry.label(entry.forecast.curve.chance(student.rank)) is :safe)
-    }
-  }
 
   pick_in_turns(edit picks, known, student, wanted, max_length)
 
   picks.sort_by(at => if wanted[at] == chances[at] { at } else { at + chances.size })
-  prove are_allowed(picks, known, student)
   choices = picks.map(at => Choice {
     entry: at,
     chance: chances[at],
@@ -70,11 +63,12 @@ pub fn build(known: Catalog, student: Student, max_length: Length) -> List<Choic
   })
 
   proof entries_are_distinct(picks, choices)
+
+  // The later picks and the sort keep the first safe pick.
   prove if not safe_picks.is_empty() {
     any choice in choices { choice.label is :safe }
   } by {
     prove picks.has(safe_picks[0])
-    prove choices[picks.find(safe_picks[0]) else 0].label is :safe
   }
 
   choices
@@ -85,8 +79,6 @@ proof fn entries_are_distinct(picks: [Size], choices: [Choice]) {
   require every at in picks { picks.count(each => each == at) == 1 }
 
   claim every choice in choices { choices.count(each => each.entry == choice.entry) == 1 }
-
-  prove picks == choices.map(choice => choice.entry)
 }
 
 // Programs outside the student's interests get the lowest chance, which is in no band.

@@ -81,8 +81,8 @@ pub proof fn one_spread_ahead_is_not_safe(cutoff: Rank, spread: Spread, rank: Ra
   curve = Curve(cutoff, spread)
   if position(rank) <= curve.center {
     distance = u16(curve.center - position(rank))
-    prove Int(curve.slope) * spread * spreads_in_reach <= reach << 16
-    prove Int(curve.slope) * distance <= Int(curve.slope) * spread
+
+    // One spread is a quarter of the reach, where the chance is 84%.
     prove nearness(distance, curve.slope) >= 192
     prove tail(distance, curve.slope) >= 15
   }

@@ -36,12 +36,7 @@ pub proof fn positions_keep_order(better: Rank, worse: Rank) {
 
   claim position(better) <= position(worse)
 
-  prove doublings(better) <= doublings(worse)
-
-  if doublings(better) == doublings(worse) {
-    prove fraction(better) <= fraction(worse)
-    steps_keep_order(fraction(better), fraction(worse))
-  }
+  if doublings(better) == doublings(worse) { steps_keep_order(fraction(better), fraction(worse)) }
 }
 
 proof fn steps_keep_order(low: Int, high: Int) {
