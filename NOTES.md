@@ -16,3 +16,19 @@
 6. I'm never told that a program is safe if my rank would have missed it in one of the last five
    years.
 7. If any program is safe for me and I'm eligible for it, my list has a safe choice.
+
+## Other rules
+- Headings, codes, universities, students, subjects and fields are compared without regard to case
+  or to spaces around them.
+- These stop the run before anything is printed, with the file and line: a missing column, a
+  program or student that's listed twice, two cutoffs for one program and year, and history from
+  `--year` or later. So does a history in which no program has any of the last five years.
+- A rank is from 1 to two billion, a year has four digits, and seats are at least 1. A program that
+  admits nobody this year has to be left out of the programs file.
+- Recent history for a code that isn't a program, a subject that no program asks for and an
+  interest that's no program's field each get one warning on standard error, and the run goes on.
+- Interests aren't ranked: their order makes no difference.
+- Programs with the same expected cutoff are ordered by code. Students keep their file's order.
+- `estimates` shows no chance at a program that the student is ineligible for.
+- CSV output starts with a byte-order mark, and puts a ' before a cell that could run as a formula.
+  A warning about a whole list is a row of its own, with only the student and the warning.
