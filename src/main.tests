@@ -1,5 +1,7 @@
 // These tests run the real main on a simulated machine.
 import server/scenarios { CommandResult, run_command, start_command, write_file }
+import ./plain
+import ./seasons { Season }
 
 const programs_csv = """
   code,university,name,field,seats,requires
@@ -185,4 +187,28 @@ test "a reader that goes away ends the tool with 141" with scenarios {
     process.close_output()
     expect process.wait_for_exit(1m) == 141
   })
+}
+
+fn expect_plain_output(season: Season, format: Format, length: Length) {
+  (known, all) = (season.catalog(), input.read_students(season.students))
+  options = "--year 2027 --format {format.name}"
+  with_tool(() => {
+    write_file("p", season.programs)
+    write_file("h", season.history)
+    write_file("s", season.students)
+    expect run_command("cutoffs p h {options}").stdout == plain.cutoffs(known, format)
+    expect run_command("estimates p h s {options}").stdout == plain.estimates(known, all, format)
+    expect run_command("lists p h s {options} --length {length}").stdout
+      == plain.lists(known, all, format, length)
+  })
+}
+
+test "each command prints what a plain version does" (
+  seed: u64,
+  program_count: u8,
+  format: Format,
+  length: Length,
+) with scenarios {
+  set_time_limit(120s)
+  expect_plain_output(Season(seed, program_count, student_count: 8), format, length)
 }

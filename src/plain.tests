@@ -1,0 +1,108 @@
+// What each command prints, worked out the plain way: one student and one line at a time, with the
+// libraries' own readers and writers.
+import csv
+import printf
+import unicode
+import ./application { Choice, Length }
+import ./catalog { Catalog, Entry }
+import ./report { Format }
+import ./students { Student }
+
+fn csv_line(cells: [Text]) -> Text {
+  var writer = csv.Writer.for_people(',', line_ending: :lf)
+  writer.write_row(cells)
+  writer.take_text()
+}
+
+pub fn table_lines(rows: [List<Text>], format: Format) -> List<Text> {
+  match format {
+    :text => unicode.format_table(rows, [:right]).lines().map(line => "{line}\n")
+    :csv => rows.map(row => csv_line(row))
+  }
+}
+
+// The headings come first.
+fn program_lines(known: Catalog, format: Format) -> List<Text> {
+  var rows: List<List<Text>> = [["cutoff", "code", "university", "name", "warnings"]]
+  for Entry { program, forecast } in known.entries {
+    warnings = forecast.warnings.map(warning => warning.text).join("; ")
+    rows.push(["{forecast.cutoff}", program.code, program.university, program.name, warnings])
+  }
+
+  table_lines(rows, format)
+}
+
+fn name_cell(student: Student) -> Text { csv_line([student.name]).trim_suffix("\n") }
+
+fn title(student: Student) -> Text {
+  "{printf.replace_control_chars(student.name)}, rank {student.rank}\n"
+}
+
+pub fn cutoffs(known: Catalog, format: Format) -> Text {
+  "{if format is :csv { "\u{feff}" } else { "" }}{program_lines(known, format).join("")}"
+}
+
+pub fn estimates(known: Catalog, all: [Student], format: Format) -> Text {
+  lines = program_lines(known, format)
+  var out = if format is :csv { "\u{feff}student,chance,label,{lines[0]}" } else { "" }
+  for student in all {
+    if format is :text { out.add("{title(student)}chance  label       {lines[0]}") }
+    for at, entry in known.entries {
+      chance = entry.forecast.curve.chance(student.rank)
+      is_eligible = student.meets(entry.program.requirements)
+      label = if is_eligible { entry.label(chance).name } else { "ineligible" }
+      out.add(match format {
+        :text => "{(if is_eligible { "{chance}%" } else { "-" }).pad_start(6)}  {label.pad_end(12)}"
+        :csv => "{name_cell(student)},{if is_eligible { "{chance}" } else { "" }},{label},"
+      })
+
+      out.add(lines[at + 1])
+    }
+
+    if format is :text { out.add("\n") }
+  }
+
+  out
+}
+
+pub fn lists(known: Catalog, all: [Student], format: Format, length: Length) -> Text {
+  lines = program_lines(known, format)
+  var out = if format is :csv { "\u{feff}student,choice,chance,label,{lines[0]}" } else { "" }
+  for student in all {
+    choices = application.build(known, student, length)
+    if format is :text { out.add(title(student)) }
+    if format is :text and choices.size > 0 { out.add("choice  chance  label       {lines[0]}") }
+    for at, Choice { entry, chance, label, .. } in choices {
+      out.add(match format {
+        :text => "{"{at + 1}".pad_start(6)}  {"{chance}%".pad_start(6)}  {label.name.pad_end(12)}"
+        :csv => "{name_cell(student)},{at + 1},{chance},{label.name},"
+      })
+
+      out.add(lines[entry + 1])
+    }
+
+    if list_warning(choices) is some(warning) {
+      out.add(match format {
+        :text => "warning: {warning}\n"
+        :csv => "{name_cell(student)},,,,,,,,{csv_line([warning])}"
+      })
+    }
+
+    if format is :text { out.add("\n") }
+  }
+
+  out
+}
+
+fn list_warning(choices: [Choice]) -> Text? {
+  if choices.is_empty() {
+    return "no program that fits this student's subjects and interests is within reach"
+  }
+
+  if not choices.any(choice => choice.label is :safe) {
+    return "no program is safe for this student"
+  }
+
+  first_outside = try choices.find_where(choice => not choice.is_of_interest)
+  "from choice {first_outside + 1} on, these are safe programs outside this student's interests"
+}
