@@ -1,11 +1,12 @@
 // The command line. This is the only module that reads files or prints.
 import cli
 import io
-import parallel
 import system
 import ./application { Length }
+import ./buffers { Buffer }
 import ./catalog { Catalog }
 import ./input { Year }
+import ./pieces
 import ./report { Format, Layout }
 import ./sheet
 import ./students { Student }
@@ -34,8 +35,7 @@ Options is cli.Cli {
   year as "--year YEAR", format as "--format", command as "COMMAND"
 }
 
-const lines_per_part = 1000
-const parts_per_batch = 64
+const lines_per_piece = 4000
 
 type Failure = bad_input(Text) | write_failed(Text)
 
@@ -85,24 +85,21 @@ fn load_students(file: cli.File, known: Catalog) -> List<Student> {
   all
 }
 
-fn print(text: Str) {
-  io.with_stdout(add => add(text)) catch e {
+fn print(bytes: [u8]) {
+  io.with_stdout(add => add(bytes)) catch e {
     fail Failure.write_failed("the output is incomplete: {e.text()}")
   }
 }
 
-// Students are worked on in parallel, a batch at a time, so that the output is never all in memory.
-fn print_students(all: [Student], lines_each: Size, add_student: pure fn(edit Text, Student)) {
-  students_per_part = max(1, lines_per_part / (lines_each + 1))
-  for batch in all.chunks(students_per_part * parts_per_batch) {
-    parts = parallel.map(batch.chunks(students_per_part).list(), part => {
-      var out = ""
-      for student in part { add_student(edit out, student) }
-      out
-    })
-
-    for part in parts { print(part) }
-  }
+fn print_students(all: [Student], lines_each: Size, add_student: pure fn(edit Buffer, Student)) {
+  students_per_piece = max(1, lines_per_piece / (lines_each + 1))
+  pieces.write_in_order(
+    all.size.ceil_div(students_per_piece),
+    (number, edit out) => {
+      for student in all.chunk_up_to(number, students_per_piece) { add_student(edit out, student) }
+    },
+    bytes => print(bytes),
+  )
 }
 
 fn run(options: Options) {

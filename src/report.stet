@@ -3,6 +3,7 @@ import csv
 import printf
 import unicode
 import ./application { Choice }
+import ./buffers { Buffer }
 import ./catalog { Catalog, Entry }
 import ./chance { Label }
 import ./students { Student }
@@ -69,7 +70,7 @@ pub fn Layout.preamble(self, is_numbered: Bool) -> Text {
 }
 
 // A student's chance at every program.
-pub fn Layout.add_estimates(self, edit out: Text, known: Catalog, student: Student) {
+pub fn Layout.add_estimates(self, edit out: Buffer, known: Catalog, student: Student) {
   line_start = @begin_student(edit out, student)
   if @format is :text { out.add("chance  label       {@program_heading}") }
 
@@ -90,7 +91,7 @@ pub fn Layout.add_estimates(self, edit out: Text, known: Catalog, student: Stude
 }
 
 // A student's application list.
-pub fn Layout.add_list(self, edit out: Text, student: Student, choices: [Choice]) {
+pub fn Layout.add_list(self, edit out: Buffer, student: Student, choices: [Choice]) {
   line_start = @begin_student(edit out, student)
   if @format is :text and not choices.is_empty() {
     out.add("choice  chance  label       {@program_heading}")
@@ -114,7 +115,7 @@ pub fn Layout.add_list(self, edit out: Text, student: Student, choices: [Choice]
 }
 
 // Text names the student in a title, and CSV on every line. Returns what each line starts with.
-fn Layout.begin_student(self, edit out: Text, student: Student) -> Text {
+fn Layout.begin_student(self, edit out: Buffer, student: Student) -> Text {
   if @format is :csv { return "{csv_line([student.name]).trim_suffix("\n")}," }
   out.add("{printf.replace_control_chars(student.name)}, rank {student.rank}\n")
   ""

@@ -1,0 +1,34 @@
+type Page { text: Text = "" }
+
+fn Page.add(edit self, bytes: [u8]) { @text.add(bytes.utf8_lossy()) }
+fn Page.contents(self) -> Text { @text }
+
+locked port Printed = Page { add, contents }
+
+data DiskFull {}
+
+fn numbers_below(count: Size) -> Text { List.filled_by(count, number => "{number} ").join("") }
+
+// A slow write makes the other cores run out of buffers.
+fn write_numbers(count: Size, failing_at: Int) {
+  write_in_order(
+    count,
+    (number, edit buffer) => buffer.add("{number} "),
+    bytes => {
+      if bytes == "2 " { _ = tasks.sleep(1s) }
+      if bytes == "{failing_at} " { fail DiskFull {} }
+      Printed.add(bytes)
+    },
+  )
+}
+
+test "pieces are written in order, however the cores interleave" with Printed = Page {} {
+  count = each(0, 1, 30)
+  simulate(only: [], () => write_numbers(count, failing_at: -1))
+  expect Printed.contents() == numbers_below(count)
+}
+
+test "nothing is written after a write has failed" with Printed = Page {} {
+  simulate(only: [], () => { expect write_numbers(30, failing_at: 4) fails DiskFull {} })
+  expect Printed.contents() == numbers_below(4)
+}
