@@ -1,8 +1,11 @@
-// The formats of the advisers' files.
+// The formats of the advisers' files. Each is scanned quickly, and only read in the plain way if
+// that gives up, as it does at any mistake.
 import csv
 import unicode
+import ./names
 import ./programs { Admissions, Program, Seats, history_years }
 import ./ranks { Rank }
+import ./rows { GaveUp }
 import ./sheet { BadInput, Name }
 import ./students { Keyword, Requirement, Student }
 
@@ -42,6 +45,34 @@ fn parse_requirements(text: Str) -> List<Requirement>? {
 
 // The programs have no history until `add_history` is called.
 pub fn read_programs(text: Str) -> List<Program> {
+  tested claim same as plain_read_programs
+
+  scan_programs(text) catch _ { plain_read_programs(text) }
+}
+
+simd fn scan_programs(text: Str) -> List<Program> {
+  var all = List<Program>(), codes = Set<Text>(), requirements = Map<Text, List<Requirement>>()
+  rows.each_in_file(text, ["code", "university", "name", "field", "seats", "requires"], row => {
+    [code, university, name, field, seats, requires] = row
+    if not codes.put(names.key(code)) { fail GaveUp {} }
+    all.push(Program {
+      code: rows.name(code),
+      university: rows.name(university),
+      name: rows.name(name),
+      field: names.key(rows.name(field)),
+      requirements: requirements.get_or_insert_by(
+        requires,
+        () => parse_requirements(requires) else fail GaveUp {},
+      ),
+      seats: Seats.of(rows.number(seats)) else fail GaveUp {},
+      history: [none; history_years],
+    })
+  })
+
+  all
+}
+
+fn plain_read_programs(text: Str) -> List<Program> {
   var all = List<Program>(), codes = Set<Text>()
   sheet.each_row<ProgramRow>(text, (row, line) => {
     if not codes.add(unicode.name_key(row.code)) {
@@ -66,6 +97,45 @@ pub fn read_programs(text: Str) -> List<Program> {
 
 // Returns the codes that match no program, which are either discontinued or mistyped.
 pub fn add_history(edit all: [Program], text: Str, this_year: Year) -> List<Text> {
+  tested claim same as plain_add_history
+
+  scan_history(edit all, text, this_year) catch _ { plain_add_history(edit all, text, this_year) }
+}
+
+simd fn scan_history(edit all: [Program], text: Str, this_year: Year) -> List<Text> {
+  var index_by_code = Map<Text, Size>(), unused = Set<(Text, Year)>(), unknown = Set<Text>()
+  index_by_code.reserve(all.size)
+  for at, program in all { index_by_code[names.key(program.code)] = at }
+
+  // A program's rows usually come together, and then it's only looked up once.
+  var last_code = "", index: Size? = none
+  rows.each_in_file(text, ["code", "year", "cutoff", "seats"], row => {
+    code = rows.name(row[0])
+    year = Year.of(rows.number(row[1])) else fail GaveUp {}
+    cutoff = Rank.of(rows.number(row[2])) else fail GaveUp {}
+    seats = Seats.of(rows.number(row[3])) else fail GaveUp {}
+    if year >= this_year { fail GaveUp {} }
+    if code != last_code {
+      last_code.clear()
+      last_code.add(code)
+      index = index_by_code.get(names.key(code))
+    }
+
+    years_ago = this_year - year
+    if years_ago <= history_years and index is some(at) {
+      if all[at].history[years_ago - 1] is not none { fail GaveUp {} }
+      all[at].history[years_ago - 1] = Admissions { cutoff, seats }
+      return
+    }
+
+    if not unused.put((names.key(code), year)) { fail GaveUp {} }
+    if years_ago <= history_years { unknown.add(code) }
+  })
+
+  unknown.keys()
+}
+
+fn plain_add_history(edit all: [Program], text: Str, this_year: Year) -> List<Text> {
   var index_by_code = Map<Text, Int>(), seen = Set<(Text, Year)>(), unknown = Set<Text>()
   for at, program in all { index_by_code[unicode.name_key(program.code)] = at }
 

@@ -1,3 +1,5 @@
+import ./seasons { Season }
+
 const one_program = "code,university,name,seats,field,requires\nA1,North,Law,12,law,\n"
 
 fn history_of(rows: Str) -> [Admissions?; history_years] {
@@ -111,5 +113,21 @@ test "students are read with their interests, and only once" {
   expect read_students("{student_headings}Ann,,,") fails BadInput {
     line: 2,
     problem: "rank: is empty, but must be a whole number",
+  }
+}
+
+test "a season's programs and history are scanned without giving up" (seed: u64) {
+  season = Season(seed, program_count: 30, student_count: 0)
+  var scanned = scan_programs(season.programs), plain = plain_read_programs(season.programs)
+  history = "{season.history}2026,gone,,5,5\n2001,long gone,,5,5\n"
+  expect scan_history(edit scanned, history, 2027) == plain_add_history(edit plain, history, 2027)
+  expect scanned == plain
+}
+
+test "what the scanner gives up on is still read, or refused" {
+  expect history_of("A1,2026,100.0,+10") == history_of("A1,2026,100,10")
+  expect history_of(each("A1,2001,1,1\na1,2001,1,1", "B,2026,1,1\nb,2026,1,1")) fails BadInput {
+    line: 3,
+    ..,
   }
 }
