@@ -3,7 +3,8 @@ import ./chance { Chance, Curves, Label }
 import ./forecast { Forecast }
 import ./programs { Admissions, Program }
 import ./ranks { Rank }
-import ./students { Keyword, Student }
+import ./roster { Group }
+import ./students { Keyword }
 
 pub data Entry { program: Program, forecast: Forecast }
 
@@ -68,19 +69,19 @@ pub proof fn missing_a_past_cutoff_is_never_safe(
 pub fn Catalog.in_field(self, field: Str) -> [Size] { @entries_by_field.get(field) else [] }
 
 // Returns the students' subjects that no program asks for.
-pub fn Catalog.unknown_subjects(self, all: [Student]) -> List<Keyword> {
+pub fn Catalog.unknown_subjects(self, groups: [Group]) -> List<Keyword> {
   var asked_for = Set<Keyword>(), taken = Set<Keyword>()
   for entry in @entries {
     for requirement in entry.program.requirements { asked_for.extend(requirement.alternatives) }
   }
 
-  for student in all { taken.extend(student.subjects) }
+  for group in groups { taken.add_all(group.subjects) }
   taken.difference(asked_for).keys()
 }
 
 // Returns the students' interests that are no program's field.
-pub fn Catalog.unknown_interests(self, all: [Student]) -> List<Keyword> {
+pub fn Catalog.unknown_interests(self, groups: [Group]) -> List<Keyword> {
   var interests = Set<Keyword>()
-  for student in all { interests.extend(student.interests) }
+  for group in groups { interests.add_all(group.fields) }
   interests.keys().filter(field => not @entries_by_field.has(field))
 }

@@ -1,13 +1,17 @@
 // The formats of the advisers' files. Each is scanned quickly, and only read in the plain way if
 // that gives up, as it does at any mistake.
+import cores
 import csv
 import unicode
+import csv/split
 import ./names
 import ./programs { Admissions, Program, Seats, history_years }
 import ./ranks { Rank }
-import ./rows { GaveUp }
+import ./repeats { Fingerprints }
+import ./roster { Builder, Group }
+import ./rows { Columns, GaveUp }
 import ./sheet { BadInput, Name }
-import ./students { Keyword, Requirement, Student }
+import ./students { Requirement, keywords }
 
 pub type Year = Int where 1000 <= it <= 9999
 
@@ -26,10 +30,6 @@ data StudentRow { student: Name, rank: Rank, subjects: Text, interests: Text }
 ProgramRow is csv.Csv
 HistoryRow is csv.Csv
 StudentRow is csv.Csv
-
-fn keywords(text: Str) -> List<Keyword> {
-  text.split(';').map(word => unicode.name_key(word)).filter(word => not word.is_empty())
-}
 
 // Reads text such as "physics; chemistry|biology". It's none if an alternative is blank.
 fn parse_requirements(text: Str) -> List<Requirement>? {
@@ -161,20 +161,83 @@ fn plain_add_history(edit all: [Program], text: Str, this_year: Year) -> List<Te
   unknown.keys()
 }
 
-pub fn read_students(text: Str) -> List<Student> {
-  var all = List<Student>(), names = Set<Text>()
+// Scans the students on all cores, about `group_bytes` of the file at a time, so that it's never
+// all in memory. `read_at` returns that many bytes from an offset, or fewer at the end.
+pub fn scan_students(
+  group_bytes: Size,
+  read_at: concurrent fn(Size, Size) -> List<u8> fails GaveUp,
+) -> List<Group> {
+  heading_row = whole_rows(0, 1, read_at)
+  columns =
+    Columns(heading_row.utf8() else fail GaveUp {}, ["student", "rank", "subjects", "interests"])
+  (scanned, _) = cores.fold_stream(
+    heading_row.size,
+    (edit at) => {
+      bytes = whole_rows(at, group_bytes, read_at)
+      at += bytes.size
+      if bytes.is_empty() { none } else { some(bytes) }
+    },
+    :in_order,
+    (List<Group>(), List<Fingerprints>()),
+    (take bytes) => scan_group(bytes.utf8() else fail GaveUp {}, columns),
+    (edit all, take next) => {
+      all.0.push(take next.0)
+      all.1.push(take next.1)
+    },
+  )
+
+  if repeats.has_repeat(scanned.1) { fail GaveUp {} }
+  take scanned.0
+}
+
+// Returns the rows from `start` up to the first that ends over `size` bytes on.
+fn whole_rows(
+  start: Size,
+  size: Size,
+  read_at: fn(Size, Size) -> List<u8> fails GaveUp,
+) -> List<u8> {
+  var asked = size + 1024
+  loop {
+    var bytes = read_at(start, asked)
+    if split.split_offsets(bytes, size).first() is some(end) {
+      bytes.truncate(end)
+      return bytes
+    }
+
+    if bytes.size < asked { return bytes }
+    asked *= 2
+  }
+}
+
+simd fn scan_group(text: Str, columns: Columns<4>) -> (Group, Fingerprints) {
+  var builder = Builder(), fingerprints = List<u64>(), scratch = List<u8>()
+  columns.each_row(text, row => {
+    [name, rank, subjects, interests] = row
+    builder.add(
+      rows.name(name),
+      Rank.of(rows.number(rank)) else fail GaveUp {},
+      subjects,
+      interests,
+    )
+    fingerprints.push(repeats.fingerprint(name, edit scratch))
+  })
+
+  (builder.finish(), Fingerprints(fingerprints))
+}
+
+// For a file that `scan_students` has given up on.
+pub fn read_students(text: Str, group_size: Size) -> List<Group> {
+  var groups = List<Group>(), builder = Builder(), keys = Set<Text>()
   sheet.each_row<StudentRow>(text, (row, line) => {
-    if not names.add(unicode.name_key(row.student)) {
+    if not keys.add(unicode.name_key(row.student)) {
       fail BadInput { line, problem: "student {row.student} is listed twice" }
     }
 
-    all.push(Student {
-      name: row.student,
-      rank: row.rank,
-      subjects: keywords(row.subjects),
-      interests: keywords(row.interests),
-    })
+    builder.add(row.student, row.rank, row.subjects, row.interests)
+    if keys.size % group_size == 0 or builder.is_full() {
+      groups.push(replace(edit builder, Builder()).finish())
+    }
   })
 
-  all
+  groups + [builder.finish()]
 }

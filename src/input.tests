@@ -1,4 +1,6 @@
+import ./plain
 import ./seasons { Season }
+import ./students { Student }
 
 const one_program = "code,university,name,seats,field,requires\nA1,North,Law,12,law,\n"
 
@@ -76,9 +78,22 @@ test "mistakes in the history are refused" {
 
 const student_headings = "student,rank,subjects,interests\n"
 
+fn unpacked(groups: [Group]) -> List<Student> {
+  groups.flat_map(group => List.filled_by(group.size(), number => group.student(number)))
+}
+
+fn scanned_students(text: Str, group_bytes: Size) -> List<Student> {
+  unpacked(scan_students(group_bytes, (start, size) => copy text.bytes[start..].first_items(size)))
+}
+
+// The scanner has to give up on whatever the plain reader refuses.
+fn students_in(text: Str) -> List<Student> {
+  scanned_students(text, 10) catch _ { unpacked(read_students(text, 2)) }
+}
+
 fn is_eligible(requires: Str, subjects: Str) -> Bool {
   program = read_programs("{one_program}B2,South,Art,3,art,{requires}")[1]
-  read_students("{student_headings}Ann,1,{subjects},")[0].meets(program.requirements)
+  students_in("{student_headings}Ann,1,{subjects},")[0].meets(program.requirements)
 }
 
 test "a student needs every requirement, and one of each one's alternatives" {
@@ -103,14 +118,14 @@ test "requirements that are missing or broken are never taken to mean none" {
 }
 
 test "students are read with their interests, and only once" {
-  expect read_students("{student_headings}Ann,70,Art,Law; Medicine")
+  expect students_in("{student_headings}Ann,70,Art,Law; Medicine")
     == [Student { name: "Ann", rank: 70, subjects: ["art"], interests: ["law", "medicine"] }]
-  expect read_students("{student_headings}Ann,1,,\nann,2,,") fails BadInput {
+  expect students_in("{student_headings}Ann,1,,\nann,2,,") fails BadInput {
     line: 3,
     problem: "student ann is listed twice",
   }
 
-  expect read_students("{student_headings}Ann,,,") fails BadInput {
+  expect students_in("{student_headings}Ann,,,") fails BadInput {
     line: 2,
     problem: "rank: is empty, but must be a whole number",
   }
@@ -118,10 +133,11 @@ test "students are read with their interests, and only once" {
 
 test "a season's programs and history are scanned without giving up" (seed: u64) {
   season = Season(seed, program_count: 30, student_count: 0)
-  var scanned = scan_programs(season.programs), plain = plain_read_programs(season.programs)
+  var scanned = scan_programs(season.programs), expected = plain_read_programs(season.programs)
   history = "{season.history}2026,gone,,5,5\n2001,long gone,,5,5\n"
-  expect scan_history(edit scanned, history, 2027) == plain_add_history(edit plain, history, 2027)
-  expect scanned == plain
+  expect scan_history(edit scanned, history, 2027)
+    == plain_add_history(edit expected, history, 2027)
+  expect scanned == expected
 }
 
 test "what the scanner gives up on is still read, or refused" {
@@ -130,4 +146,21 @@ test "what the scanner gives up on is still read, or refused" {
     line: 3,
     ..,
   }
+}
+
+fn expect_students(text: Str, group_bytes: Size) {
+  expected =
+    plain.read_students(text).map(each => Student { ..each, subjects: each.subjects.sorted() })
+  expect scanned_students(text, group_bytes) == expected
+  expect unpacked(read_students(text, 7)) == expected
+}
+
+test "students come back as they were, wherever their file is cut" (seed: u64, group_bytes: u8) {
+  expect_students(Season(seed, program_count: 0, student_count: 20).students, 1 + Int(group_bytes))
+}
+
+test "a row may be very long, and a group may have very many subjects and fields" {
+  words = List.filled_by(400, number => "word {number}")
+  lines = words.map(word => "{word},1,{word},{word}\n").join("")
+  expect_students("{student_headings}{lines}Ann,2,,{words.join(";")}\nBo,3,,", each(1, 100_000))
 }

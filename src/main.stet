@@ -8,6 +8,8 @@ import ./catalog { Catalog }
 import ./input { Year }
 import ./pieces
 import ./report { Format, Layout }
+import ./roster { Group }
+import ./rows { GaveUp }
 import ./sheet
 import ./students { Student }
 
@@ -36,6 +38,8 @@ Options is cli.Cli {
 }
 
 const lines_per_piece = 4000
+const group_bytes = 512 * 1024
+const plain_group_size = 8192
 
 type Failure = bad_input(Text) | write_failed(Text)
 
@@ -69,9 +73,31 @@ fn load_catalog(programs_file: cli.File, history_file: cli.File, year: Year) -> 
   }
 }
 
-fn load_students(file: cli.File, known: Catalog) -> List<Student> {
-  text = read_text(file)
-  all = input.read_students(text) catch e { fail mistake_in(file, e) }
+// Fails if the file has a mistake, changes while it's read or can only be read once, like a pipe.
+fn scan_students(path: Path) -> List<Group> {
+  if io.stat(path)?.kind is not some(:file) { fail GaveUp {} }
+  file = io.open(path)
+  file.fail_if_changed(() => input.scan_students(group_bytes, (start, size) => {
+    var bytes = List.filled(size, u8(0))
+    bytes.truncate(file.read_at(start, edit bytes) catch _ { fail GaveUp {} })
+    bytes
+  }))
+}
+
+fn read_students(file: cli.File) -> List<Group> {
+  scan_students(file.path()) catch _ {
+    text = read_text(file)
+    input.scan_students(
+      group_bytes,
+      (start, size) => copy text.bytes[start..].first_items(size),
+    ) catch _ {
+      input.read_students(text, plain_group_size) catch e { fail mistake_in(file, e) }
+    }
+  }
+}
+
+fn load_students(file: cli.File, known: Catalog) -> List<Group> {
+  all = read_students(file)
 
   // A mistyped word would otherwise take programs off a list without a sign.
   for subject in known.unknown_subjects(all) {
@@ -91,15 +117,20 @@ fn print(bytes: [u8]) {
   }
 }
 
-fn print_students(all: [Student], lines_each: Size, add_student: pure fn(edit Buffer, Student)) {
+fn print_students(all: [Group], lines_each: Size, add_student: pure fn(edit Buffer, Student)) {
   students_per_piece = max(1, lines_per_piece / (lines_each + 1))
-  pieces.write_in_order(
-    all.size.ceil_div(students_per_piece),
-    (number, edit out) => {
-      for student in all.chunk_up_to(number, students_per_piece) { add_student(edit out, student) }
-    },
-    bytes => print(bytes),
-  )
+  for group in all {
+    pieces.write_in_order(
+      group.size().ceil_div(students_per_piece),
+      (piece, edit out) => {
+        first = piece * students_per_piece
+        for number in first..min(first + students_per_piece, group.size()) {
+          add_student(edit out, group.student(number))
+        }
+      },
+      bytes => print(bytes),
+    )
+  }
 }
 
 fn run(options: Options) {

@@ -181,6 +181,15 @@ test "a mistake names its file, and prints no results" with scenarios {
   })
 }
 
+test "a mistake among the students is found wherever it is" with scenarios {
+  with_tool(() => {
+    write_file("s", "{students_csv}\nANN,1,,\nCy,0,,")
+    expect run_command("lists p h s --year 2027") == refused("s:4: student ANN is listed twice")
+    write_file("s", concat([students_csv, "\nCy,0,,\n", [0xff]]))
+    expect run_command("lists p h s --year 2027") == refused("s: it isn't UTF-8 text")
+  })
+}
+
 test "a reader that goes away ends the tool with 141" with scenarios {
   with_tool(() => {
     process = start_command("cutoffs p h --year 2027")
@@ -190,7 +199,7 @@ test "a reader that goes away ends the tool with 141" with scenarios {
 }
 
 fn expect_plain_output(season: Season, format: Format, length: Length) {
-  (known, all) = (season.catalog(), input.read_students(season.students))
+  (known, all) = (season.catalog(), plain.read_students(season.students))
   options = "--year 2027 --format {format.name}"
   with_tool(() => {
     write_file("p", season.programs)

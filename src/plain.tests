@@ -6,7 +6,24 @@ import unicode
 import ./application { Choice, Length }
 import ./catalog { Catalog, Entry }
 import ./report { Format }
-import ./students { Student }
+import ./sheet
+import ./students { Student, keywords }
+
+data StudentRow { student: Text, rank: Int, subjects: Text, interests: Text }
+
+StudentRow is csv.Csv
+
+pub fn read_students(text: Str) -> List<Student> {
+  var all = List<Student>()
+  sheet.each_row<StudentRow>(text, (row, _) => all.push(Student {
+    name: row.student,
+    rank: row.rank,
+    subjects: keywords(row.subjects),
+    interests: keywords(row.interests),
+  }))
+
+  all
+}
 
 fn csv_line(cells: [Text]) -> Text {
   var writer = csv.Writer.for_people(',', line_ending: :lf)

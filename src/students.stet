@@ -1,8 +1,14 @@
 // Students, and the subjects that a program asks of them.
+import unicode
 import ./ranks { Rank }
 
 // A subject or a field, spelled as `unicode.name_key` gives it.
 pub type Keyword = Text
+
+// Reads text such as "Physics; chemistry".
+pub fn keywords(text: Str) -> List<Keyword> {
+  text.split(';').map(word => unicode.name_key(word)).filter(word => not word.is_empty())
+}
 
 pub data Student { name: Text, rank: Rank, subjects: List<Keyword>, interests: List<Keyword> }
 
