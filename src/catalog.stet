@@ -17,7 +17,7 @@ pub fn Entry.label(self, estimate: Chance) -> Label {
 // The most selective program comes first.
 pub type Catalog {
   pub readonly entries: List<Entry>,
-  curves: Curves,
+  pub readonly curves: Curves,
   entries_by_field: Map<Keyword, List<Size>>,
 }
   claim @curves.holds(@entries.map(entry => entry.forecast.curve))

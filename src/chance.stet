@@ -129,6 +129,19 @@ pub fn Curves.chances(self, rank: Rank) -> List<Chance> {
   chances
 }
 
+// Returns a student's chance at each program from `start` up to `end`.
+pub fn Curves.chances_between(self, start: Size, end: Size, rank: Rank) -> List<Chance> {
+  require start <= end <= @centers.size
+  claim result.size == end - start
+  claim every at, chance in result {
+    chance == chance_at(@centers[start + at], @slopes[start + at], position(rank))
+  }
+
+  var chances = List<Chance>.filled(end - start, 1)
+  fill_chances(@centers[start..end], @slopes[start..end], position(rank), edit chances)
+  chances
+}
+
 simd fn fill_chances(
   centers: [Position],
   slopes: [u16],

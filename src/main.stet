@@ -3,15 +3,13 @@ import cli
 import io
 import system
 import ./application { Length }
-import ./buffers { Buffer }
 import ./catalog { Catalog }
 import ./input { Year }
-import ./pieces
+import ./printing
 import ./report { Format, Layout }
 import ./roster { Group }
 import ./rows { GaveUp }
 import ./sheet
-import ./students { Student }
 
 // Estimates students' chances at university programs, and builds their application lists.
 data Options {
@@ -37,7 +35,6 @@ Options is cli.Cli {
   year as "--year YEAR", format as "--format", command as "COMMAND"
 }
 
-const lines_per_piece = 4000
 const group_bytes = 512 * 1024
 const plain_group_size = 8192
 
@@ -117,45 +114,26 @@ fn print(bytes: [u8]) {
   }
 }
 
-fn print_students(all: [Group], lines_each: Size, add_student: pure fn(edit Buffer, Student)) {
-  students_per_piece = max(1, lines_per_piece / (lines_each + 1))
-  for group in all {
-    pieces.write_in_order(
-      group.size().ceil_div(students_per_piece),
-      (piece, edit out) => {
-        first = piece * students_per_piece
-        for number in first..min(first + students_per_piece, group.size()) {
-          add_student(edit out, group.student(number))
-        }
-      },
-      bytes => print(bytes),
-    )
-  }
-}
-
 fn run(options: Options) {
   match options.command {
     :cutoffs(programs, history) =>
       print(Layout(load_catalog(programs, history, options.year), options.format).cutoffs())
     :estimates(programs, history, students) => {
       known = load_catalog(programs, history, options.year)
-      all = load_students(students, known)
-      layout = Layout(known, options.format)
-      print(layout.preamble(is_numbered: false))
-      print_students(
-        all,
-        known.entries.size,
-        (edit out, student) => layout.add_estimates(edit out, known, student),
-      )
+      groups = load_students(students, known)
+      printing.estimates(known, groups, options.format, printing.usual_sizes, bytes => print(bytes))
     }
     :lists(programs, history, students, limits) => {
       known = load_catalog(programs, history, options.year)
-      all = load_students(students, known)
-      layout = Layout(known, options.format)
-      print(layout.preamble(is_numbered: true))
-      print_students(all, min(limits.length, known.entries.size), (edit out, student) => {
-        layout.add_list(edit out, student, application.build(known, student, limits.length))
-      })
+      groups = load_students(students, known)
+      printing.lists(
+        known,
+        groups,
+        options.format,
+        limits.length,
+        printing.usual_sizes,
+        bytes => print(bytes),
+      )
     }
   }
 }

@@ -3,10 +3,11 @@ import csv
 import printf
 import unicode
 import ./application { Choice }
-import ./buffers { Buffer }
+import ./buffers { Buffer, Cell, Lines }
 import ./catalog { Catalog, Entry }
-import ./chance { Label }
-import ./students { Student }
+import ./chance { Chance }
+import ./names
+import ./roster { Member }
 
 pub type Format = text | csv
 
@@ -32,13 +33,18 @@ fn csv_line(cells: [Text]) -> Text {
   writer.take_text()
 }
 
+// A verdict is a chance and its label. Its number is the chance, plus this if there's no history.
+const without_history = 100
+const ineligible = 0
+
 // The parts of a line that are the same for every student, so that they're formatted only once.
 pub type Layout {
   format: Format,
   program_heading: Text,
-  program_lines: List<Text>,
-  numbers: List<Text>,         // By a choice's index. A list has at most one for each program.
-  verdicts: List<List<Text>>,  // By label, and then by chance.
+  program_lines: Lines,
+  numbers: List<Cell>,  // By a choice's index. A list has at most one for each program.
+  verdicts: [Cell; 256],
+  first_verdicts: List<u8>,  // What to add to the chance at each program.
 }
 
 pub fn Layout.new(known: Catalog, format: Format) -> Layout {
@@ -49,16 +55,34 @@ pub fn Layout.new(known: Catalog, format: Format) -> Layout {
   }
 
   program_heading = lines.remove(0)
-  numbers = List.filled_by(lines.size, at => format.number(at + 1))
-  verdicts =
-    Label.all.map(label => List.filled_by(100, chance => format.verdict(chance, label.name)))
-  Layout { format, program_heading, program_lines: lines, numbers, verdicts }
+  var starts: List<Size> = [0]
+  for at, line in lines { starts.push(starts[at] + line.size) }
+
+  var verdicts = [Cell(format.verdict(none, "ineligible")); 256]
+  for percent in u8(1)..=99 {
+    verdicts[percent] = Cell(format.verdict(percent, chance.label(percent, true).name))
+    verdicts[without_history + percent] =
+      Cell(format.verdict(percent, chance.label(percent, false).name))
+  }
+
+  Layout {
+    format,
+    program_heading,
+    program_lines: Lines(lines.join("").into_bytes(), starts),
+    numbers: List.filled_by(lines.size, at => Cell(format.number(at + 1))),
+    verdicts,
+    first_verdicts: known.entries.map(entry => if entry.program.has_history() {
+      u8(0)
+    } else {
+      without_history
+    }),
+  }
 }
 
 // Every program's expected cutoff.
-pub fn Layout.cutoffs(self) -> Text {
+pub fn Layout.cutoffs(self) -> List<u8> {
   start = if @format is :csv { byte_order_mark } else { "" }
-  "{start}{@program_heading}{@program_lines.join("")}"
+  concat([start, @program_heading, @program_lines.between(0, @program_lines.count())])
 }
 
 // What comes before the first student. CSV has its headings there, and text repeats them.
@@ -69,56 +93,95 @@ pub fn Layout.preamble(self, is_numbered: Bool) -> Text {
   }
 }
 
-// A student's chance at every program.
-pub fn Layout.add_estimates(self, edit out: Buffer, known: Catalog, student: Student) {
-  line_start = @begin_student(edit out, student)
-  if @format is :text { out.add("chance  label       {@program_heading}") }
+// Roughly how many bytes a line about a program takes.
+pub fn Layout.line_size(self) -> Size {
+  24 + @program_lines.between(0, @program_lines.count()).size / max(1, @program_lines.count())
+}
 
-  ineligible = @format.verdict(none, "ineligible")
-  for at, chance in known.chances(student.rank) {
-    entry = known.entries[at]
-    out.add(line_start)
-    if student.meets(entry.program.requirements) {
-      out.add(@verdicts[Int(entry.label(chance))][chance])
-    } else {
-      out.add(ineligible)
-    }
-
-    out.add(@program_lines[at])
+// A student's chances at the programs from `first` on, which is a multiple of 64. `open` has all
+// that the student is eligible for.
+pub simd fn Layout.add_estimates(
+  self,
+  edit out: Buffer,
+  student: Member,
+  open: [u64],
+  first: Size,
+  chances: [Chance],
+) {
+  if @format is :text and first == 0 {
+    add_title(edit out, student)
+    out.add("chance  label       ")
+    out.add(@program_heading)
   }
 
-  if @format is :text { out.add("\n") }
+  verdicts =
+    verdict_numbers(chances, @first_verdicts[first..first + chances.size], open[first / 64..])
+  out.add_rows(@line_start(student), @verdicts, verdicts, @program_lines, first)
+  if @format is :text and first + chances.size == @program_lines.count() { out.add("\n") }
+}
+
+inline fn verdict_numbers(chances: [Chance], first_verdicts: [u8], open: [u64]) -> List<u8> {
+  require first_verdicts.size == chances.size
+
+  var verdicts = List.filled(chances.size.round_up(64), u8(ineligible))
+  for at in 0..chances.size { verdicts[at] = chances[at] +% first_verdicts[at] }
+  for word in 0..verdicts.size / 64 {
+    edit block = verdicts.chunk(word, 64)
+    members = open[word]
+    for lane in 0..64 {
+      block[lane] = if ((members >> lane) & 1) == 1 { block[lane] } else { ineligible }
+    }
+  }
+
+  verdicts.truncate(chances.size)
+  verdicts
 }
 
 // A student's application list.
-pub fn Layout.add_list(self, edit out: Buffer, student: Student, choices: [Choice]) {
-  line_start = @begin_student(edit out, student)
-  if @format is :text and not choices.is_empty() {
-    out.add("choice  chance  label       {@program_heading}")
+pub fn Layout.add_list(self, edit out: Buffer, student: Member, choices: [Choice]) {
+  if @format is :text {
+    add_title(edit out, student)
+    if not choices.is_empty() {
+      out.add("choice  chance  label       ")
+      out.add(@program_heading)
+    }
   }
 
+  line_start = @line_start(student)
   for at, choice in choices {
     out.add(line_start)
-    out.add(@numbers[at])
-    out.add(@verdicts[Int(choice.label)][choice.chance])
-    out.add(@program_lines[choice.entry])
+    out.add(@numbers[at].text())
+    out.add(@verdicts[@first_verdicts[choice.entry] + choice.chance].text())
+    out.add(@program_lines.between(choice.entry, choice.entry + 1))
   }
 
   if list_warning(choices) is some(warning) {
+    out.add(line_start)
     match @format {
       :text => out.add("warning: {warning}\n")
-      :csv => out.add("{line_start},,,,,,,{csv_line([warning])}")
+      :csv => out.add(",,,,,,,{csv_line([warning])}")
     }
   }
 
   if @format is :text { out.add("\n") }
 }
 
-// Text names the student in a title, and CSV on every line. Returns what each line starts with.
-fn Layout.begin_student(self, edit out: Buffer, student: Student) -> Text {
-  if @format is :csv { return "{csv_line([student.name]).trim_suffix("\n")}," }
-  out.add("{printf.replace_control_chars(student.name)}, rank {student.rank}\n")
-  ""
+// Text names the student in a title.
+fn add_title(edit out: Buffer, student: Member) {
+  if names.is_ordinary(student.name) {
+    out.add(student.name)
+  } else {
+    out.add(printf.replace_control_chars(student.name.utf8_lossy()))
+  }
+
+  out.add(", rank {student.rank}\n")
+}
+
+// CSV names the student at the start of every line.
+fn Layout.line_start(self, student: Member) -> List<u8> {
+  if @format is :text { return [] }
+  if names.is_ordinary(student.name) { return concat([student.name, ","]) }
+  concat([csv_line([student.name.utf8_lossy()]).trim_suffix("\n"), ","])
 }
 
 fn Format.number(self, choice: Int) -> Text {

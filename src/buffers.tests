@@ -1,0 +1,23 @@
+fn lines_of(texts: [Text]) -> Lines {
+  var starts: List<Size> = [0]
+  for at, text in texts { starts.push(starts[at] + text.size) }
+  Lines(texts.join("").into_bytes(), starts)
+}
+
+fn digits(size: Size) -> Text { "123456789".repeat(size / 9 + 1).first_bytes(size) }
+
+test "rows of every size come out whole, whether or not long lines are rare" {
+  texts = List.filled_by(300, size => digits(size)) + List.filled(each(0, 7000), Text("short"))
+  start = "s".repeat(each(0, 1, cell_room, cell_room + 1))
+  var cells = [Cell(""); 256], out = Buffer(), expected = ""
+  for size in 0..=cell_room { cells[size] = Cell("c".repeat(size)) }
+  choices = List.filled_by(299, row => u8(row % (cell_room + 1)))
+  for row, choice in choices { expected.add("{start}{"c".repeat(choice)}{texts[row + 1]}") }
+
+  // The buffer only has to grow the first time.
+  for _ in 0..2 {
+    out.clear()
+    out.add_rows(start, cells, choices, lines_of(texts), first: 1)
+    expect out.contents() == expected
+  }
+}

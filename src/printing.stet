@@ -1,0 +1,80 @@
+// Divides the students' estimates and lists among the cores.
+import ./application { Length }
+import ./catalog { Catalog }
+import ./eligibility { Eligibility, OpenSets }
+import ./pieces
+import ./report { Format, Layout }
+import ./roster { Group }
+
+// How much work is done at once, which makes no difference to what's printed.
+pub data Sizes { piece_bytes: Size where it > 0 }
+
+// A piece fits in a core's cache, along with the lines that it's copied from.
+pub const usual_sizes = Sizes { piece_bytes: 480 * 1024 }
+
+// A piece has all the lines of several students, or else a stripe of one student's lines.
+pub fn estimates<E: Copy>(
+  known: Catalog,
+  groups: [Group],
+  format: Format,
+  sizes: Sizes,
+  write: concurrent fn([u8]) fails E,
+) {
+  layout = Layout(known, format)
+  write(layout.preamble(is_numbered: false))
+  (eligibility, program_count) = (Eligibility(known.entries), known.entries.size)
+  student_bytes = (program_count + 2) * layout.line_size()
+  students_per_piece = max(1, sizes.piece_bytes / student_bytes)
+  stripe_size =
+    max(1, program_count).ceil_div(student_bytes.ceil_div(sizes.piece_bytes)).round_up(64)
+  stripes = max(1, program_count).ceil_div(stripe_size)
+  for group in groups {
+    open_sets = OpenSets(eligibility, group)
+    pieces.write_in_order(
+      group.size().ceil_div(students_per_piece) * stripes,
+      (piece, edit out) => {
+        (first_student, start) =
+          (piece / stripes * students_per_piece, piece % stripes * stripe_size)
+        for number in first_student..min(first_student + students_per_piece, group.size()) {
+          student = group.member(number)
+          chances = known.curves.chances_between(
+            start,
+            min(start + stripe_size, program_count),
+            student.rank,
+          )
+          open_sets.lend(
+            student.subject_set,
+            open => layout.add_estimates(edit out, student, open, start, chances),
+          )
+        }
+      },
+      write,
+    )
+  }
+}
+
+pub fn lists<E: Copy>(
+  known: Catalog,
+  groups: [Group],
+  format: Format,
+  length: Length,
+  sizes: Sizes,
+  write: concurrent fn([u8]) fails E,
+) {
+  layout = Layout(known, format)
+  write(layout.preamble(is_numbered: true))
+  students_per_piece =
+    max(1, sizes.piece_bytes / ((min(length, known.entries.size) + 2) * layout.line_size()))
+  for group in groups {
+    pieces.write_in_order(group.size().ceil_div(students_per_piece), (piece, edit out) => {
+      first = piece * students_per_piece
+      for number in first..min(first + students_per_piece, group.size()) {
+        layout.add_list(
+          edit out,
+          group.member(number),
+          application.build(known, group.student(number), length),
+        )
+      }
+    }, write)
+  }
+}

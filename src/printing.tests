@@ -1,0 +1,33 @@
+import ./input
+import ./plain
+import ./seasons { Season }
+
+type Page { bytes: List<u8> = [] }
+
+fn Page.add(edit self, more: [u8]) { @bytes.extend(more) }
+fn Page.take_text(edit self) -> Text { @bytes.take().utf8_lossy() }
+
+locked port Printed = Page { add, take_text }
+
+test "the sizes make no difference to what's printed" (seed: u64, format: Format)
+    with Printed = Page {} {
+  set_time_limit(120s)
+  season = Season(seed, program_count: 150, student_count: 9)
+  (known, groups, all) = (
+    season.catalog(),
+    input.read_students(season.students, 4),
+    plain.read_students(season.students),
+  )
+  (expected_estimates, expected_lists) =
+    (plain.estimates(known, all, format), plain.lists(known, all, format, 12))
+  for sizes in [
+    Sizes { piece_bytes: 1 },
+    Sizes { piece_bytes: 12_000 },
+    Sizes { piece_bytes: 80_000 },
+  ] {
+    estimates(known, groups, format, sizes, bytes => Printed.add(bytes))
+    expect Printed.take_text() == expected_estimates
+    lists(known, groups, format, 12, sizes, bytes => Printed.add(bytes))
+    expect Printed.take_text() == expected_lists
+  }
+}
