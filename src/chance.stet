@@ -1,6 +1,6 @@
 // Turns a student's distance from a cutoff into a chance of admission. It's all in integers, so
 // that rounding can't put two ranks in the wrong order.
-import ./ranks { Position, Rank, position }
+import ./ranks { Position, Rank, position, position_count }
 
 // A percentage. No estimate is certain either way.
 pub type Chance = u8 where 1 <= it <= 99
@@ -152,4 +152,21 @@ simd fn fill_chances(
   claim every at, chance in chances { chance == chance_at(centers[at], slopes[at], student) }
 
   for at in 0..chances.size { chances[at] = chance_at(centers[at], slopes[at], student) }
+}
+
+// Returns the best position at which each program's chance is under `level`, or `position_count`
+// if there's none. It's a binary search, since chances only fall.
+pub simd fn Curves.first_positions_under(self, level: Chance) -> List<u16> {
+  (centers, slopes) = (@centers[..], @slopes[..])
+  var found = List.filled(centers.size, u16(0))
+  for bit in reverse 0..15 {
+    step = u16(1) << bit
+    for at in 0..found.size {
+      next = min(found[at] +% step, position_count)
+      is_reached = chance_at(centers[at], slopes[at], i16(max(next, 1) - 1)) >= level
+      found[at] = if is_reached { next } else { found[at] }
+    }
+  }
+
+  found
 }

@@ -33,3 +33,14 @@ test "labels change at 15%, 50% and 90%" {
   expect label(89, true) == :likely and label(90, true) == :safe
   expect label(99, false) == :likely
 }
+
+test "the search finds just where a chance falls under a level" (
+  curves: [Curve; 20],
+  level: Chance,
+) {
+  for at, first in Curves(curves).first_positions_under(level) {
+    Curve { center, slope } = curves[at]
+    expect first == position_count or chance_at(center, slope, i16(first)) < level
+    expect first == 0 or chance_at(center, slope, i16(first - 1)) >= level
+  }
+}

@@ -8,7 +8,9 @@ pub type Rank = Int where 1 <= it <= max_rank
 pub const steps_per_doubling = 1024
 
 // A rank's base-2 logarithm, in steps of about 0.07%.
-pub type Position = i16 where 0 <= it < 31 * steps_per_doubling
+pub type Position = i16 where 0 <= it < position_count
+
+pub const position_count = 31 * steps_per_doubling
 
 type Step = i16 where 0 <= it < steps_per_doubling
 
