@@ -128,7 +128,71 @@ simd fn put_rows(
     if at > bytes.size - row_room { return (row, at) }
     edit room = bytes[at..at + row_room]
     head_size = cells[choice].put(edit room, start.put(edit room, 0))
+    texts.prefetch(Int(spans[row] >> 8) + 512)
     at += put_line(edit room, head_size, texts, spans[row], short_size) else return (row, at)
+  }
+
+  (choices.size, at)
+}
+
+pub fn Buffer.add_numbered_rows(
+  edit self,
+  start: [u8],
+  numbers: [Cell],
+  cells: [Cell; 256],
+  choices: [u8],
+  lines: Lines,
+  line_numbers: [u32],
+) {
+  var row: Size = 0
+  while row < choices.size {
+    if start.size <= cell_room {
+      (done, size) = put_numbered_rows(
+        edit @bytes,
+        @size,
+        Cell(start),
+        numbers[row..choices.size],
+        cells,
+        choices[row..],
+        line_numbers[row..],
+        lines.spans,
+        lines.bytes,
+        lines.short_size,
+      )
+      (row, @size) = (row + done, size)
+      if row == choices.size { return }
+    }
+
+    @add(start)
+    @add(numbers[row].text())
+    @add(cells[choices[row]].text())
+    @add(lines.between(line_numbers[row], Int(line_numbers[row]) + 1))
+    row += 1
+  }
+}
+
+simd fn put_numbered_rows(
+  edit bytes: [u8],
+  first_at: Size,
+  start: Cell,
+  numbers: [Cell],
+  cells: [Cell; 256],
+  choices: [u8],
+  line_numbers: [u32],
+  spans: [Span],
+  texts: [u8],
+  short_size: Size,
+) -> (Size, Size) {
+  require line_numbers.size == choices.size, numbers.size == choices.size
+
+  simd512.enable()
+  var at = first_at
+  for row, choice in choices {
+    if at > bytes.size - row_room { return (row, at) }
+    edit room = bytes[at..at + row_room]
+    head_size = cells[choice].put(edit room, numbers[row].put(edit room, start.put(edit room, 0)))
+    at += put_line(edit room, head_size, texts, spans[line_numbers[row]], short_size)
+      else return (row, at)
   }
 
   (choices.size, at)
@@ -140,7 +204,6 @@ inline fn put_line(edit room: [u8], at: Size, texts: [u8], span: Span, short_siz
   text = texts[from..from + far_reach]
   room.prefetch(512)
   room.prefetch(576)
-  text.prefetch(512)
   copy_block<64>(edit room[at..], text)
   copy_block<32>(edit room[at + 64..], text[64..])
   if size > short_size {

@@ -18,7 +18,7 @@ pub fn Entry.label(self, estimate: Chance) -> Label {
 pub type Catalog {
   pub readonly entries: List<Entry>,
   pub readonly curves: Curves,
-  entries_by_field: Map<Keyword, List<Size>>,
+  pub readonly entries_by_field: Map<Keyword, List<Size>>,
 }
   claim @curves.holds(@entries.map(entry => entry.forecast.curve))
   claim every entry in @entries { entry.forecast.respects(entry.program) }

@@ -170,3 +170,28 @@ pub simd fn Curves.first_positions_under(self, level: Chance) -> List<u16> {
 
   found
 }
+
+// Works out a student's chance at each of some programs, in vectors of 16.
+pub inline fn Curves.fill_chances_at(
+  self,
+  indexes: [u32],
+  student: Position,
+  edit chances: [Chance],
+) {
+  require indexes.size == chances.size
+
+  (all_centers, all_slopes) = (@centers[..], @slopes[..])
+  var centers: [Position; 48] = [0; 48], slopes = [u16(0); 48], found: [Chance; 48] = [1; 48]
+  for start in 0..indexes.size by 48 {
+    block = indexes[start..min(start + 48, indexes.size)]
+    for lane, at in block {
+      (centers[lane], slopes[lane]) = (all_centers[at], all_slopes[at])
+    }
+
+    for lane in 0..48 {
+      found[lane] = chance_at(centers[lane], slopes[lane], student)
+    }
+
+    chances[start..start + block.size].copy_from(found[..block.size])
+  }
+}

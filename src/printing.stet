@@ -1,16 +1,18 @@
 // Divides the students' estimates and lists among the cores.
+import cores
 import ./application { Length }
 import ./catalog { Catalog }
 import ./eligibility { Eligibility, OpenSets }
 import ./pieces
+import ./plans { Plan, Planner }
 import ./report { Format, Layout }
 import ./roster { Group }
 
 // How much work is done at once, which makes no difference to what's printed.
-pub data Sizes { piece_bytes: Size where it > 0 }
+pub data Sizes { piece_bytes: Size where it > 0, plan_choices: Size }
 
 // A piece fits in a core's cache, along with the lines that it's copied from.
-pub const usual_sizes = Sizes { piece_bytes: 480 * 1024 }
+pub const usual_sizes = Sizes { piece_bytes: 480 * 1024, plan_choices: 500_000 }
 
 // A piece has all the lines of several students, or else a stripe of one student's lines.
 pub fn estimates<E: Copy>(
@@ -61,20 +63,43 @@ pub fn lists<E: Copy>(
   sizes: Sizes,
   write: concurrent fn([u8]) fails E,
 ) {
-  layout = Layout(known, format)
+  (layout, planner) = (Layout(known, format), Planner(known, length))
   write(layout.preamble(is_numbered: true))
-  students_per_piece =
-    max(1, sizes.piece_bytes / ((min(length, known.entries.size) + 2) * layout.line_size()))
-  for group in groups {
-    pieces.write_in_order(group.size().ceil_div(students_per_piece), (piece, edit out) => {
-      first = piece * students_per_piece
-      for number in first..min(first + students_per_piece, group.size()) {
+  lines_each = planner.most_choices() + 2
+  students_per_piece = max(1, sizes.piece_bytes / 2 / (lines_each * layout.line_size()))
+  var runs = List<Run>(), plans = List.filled(cores.count(), Plan())
+  for number, group in groups {
+    runs.extend(divide(number, group.size(), max(1, sizes.plan_choices / lines_each)))
+  }
+
+  for batch in runs.chunks(plans.size) {
+    plans[..batch.size].parallel_each((at, edit plan) => {
+      planner.fill(edit plan, groups[batch[at].of], batch[at].first, batch[at].count)
+    })
+
+    var parts = List<Run>()
+    for at, run in batch { parts.extend(divide(at, run.count, students_per_piece)) }
+    pieces.write_in_order(parts.size, (piece, edit out) => {
+      part = parts[piece]
+      run = batch[part.of]
+      for number in part.first..part.first + part.count {
         layout.add_list(
           edit out,
-          group.member(number),
-          application.build(known, group.student(number), length),
+          groups[run.of].member(run.first + number),
+          plans[part.of].choices(number),
         )
       }
     }, write)
   }
+}
+
+// Students who are next to each other, in the group or the plan whose number is `of`.
+data Run { of: Size, first: Size, count: Size }
+
+fn divide(of: Size, count: Size, most: Size) -> List<Run> {
+  List.filled_by(count.ceil_div(most), at => Run {
+    of,
+    first: at * most,
+    count: min(most, count - at * most),
+  })
 }

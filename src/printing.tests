@@ -21,9 +21,9 @@ test "the sizes make no difference to what's printed" (seed: u64, format: Format
   (expected_estimates, expected_lists) =
     (plain.estimates(known, all, format), plain.lists(known, all, format, 12))
   for sizes in [
-    Sizes { piece_bytes: 1 },
-    Sizes { piece_bytes: 12_000 },
-    Sizes { piece_bytes: 80_000 },
+    Sizes { piece_bytes: 1, plan_choices: 1000 },
+    Sizes { piece_bytes: 12_000, plan_choices: 42 },
+    Sizes { piece_bytes: 80_000, plan_choices: 1 },
   ] {
     estimates(known, groups, format, sizes, bytes => Printed.add(bytes))
     expect Printed.take_text() == expected_estimates

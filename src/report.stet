@@ -2,11 +2,12 @@
 import csv
 import printf
 import unicode
-import ./application { Choice }
 import ./buffers { Buffer, Cell, Lines }
 import ./catalog { Catalog, Entry }
 import ./chance { Chance }
 import ./names
+import ./picking { Summary }
+import ./plans { Choices }
 import ./roster { Member }
 
 pub type Format = text | csv
@@ -138,24 +139,20 @@ inline fn verdict_numbers(chances: [Chance], first_verdicts: [u8], open: [u64]) 
 }
 
 // A student's application list.
-pub fn Layout.add_list(self, edit out: Buffer, student: Member, choices: [Choice]) {
+pub fn Layout.add_list(self, edit out: Buffer, student: Member, choices: Choices) {
   if @format is :text {
     add_title(edit out, student)
-    if not choices.is_empty() {
+    if not choices.entries.is_empty() {
       out.add("choice  chance  label       ")
       out.add(@program_heading)
     }
   }
 
   line_start = @line_start(student)
-  for at, choice in choices {
-    out.add(line_start)
-    out.add(@numbers[at].text())
-    out.add(@verdicts[@first_verdicts[choice.entry] + choice.chance].text())
-    out.add(@program_lines.between(choice.entry, choice.entry + 1))
-  }
-
-  if list_warning(choices) is some(warning) {
+  var verdicts = List.filled(choices.entries.size, u8(0))
+  for at, entry in choices.entries { verdicts[at] = @first_verdicts[entry] + choices.chances[at] }
+  out.add_numbered_rows(line_start, @numbers, @verdicts, verdicts, @program_lines, choices.entries)
+  if list_warning(choices.summary) is some(warning) {
     out.add(line_start)
     match @format {
       :text => out.add("warning: {warning}\n")
@@ -198,15 +195,13 @@ fn Format.verdict(self, chance: Int?, label: Str) -> Text {
   }
 }
 
-fn list_warning(choices: [Choice]) -> Text? {
-  if choices.is_empty() {
+fn list_warning(summary: Summary) -> Text? {
+  if summary.count == 0 {
     return "no program that fits this student's subjects and interests is within reach"
   }
 
-  if not choices.any(choice => choice.label is :safe) {
-    return "no program is safe for this student"
-  }
-
-  first_outside = try choices.find_where(choice => not choice.is_of_interest)
-  "from choice {first_outside + 1} on, these are safe programs outside this student's interests"
+  if summary.safe_count == 0 { return "no program is safe for this student" }
+  if summary.outside_count == 0 { return none }
+  first_outside = summary.count - summary.outside_count + 1
+  "from choice {first_outside} on, these are safe programs outside this student's interests"
 }

@@ -84,7 +84,12 @@ pub fn Season.new(seed: u64, program_count: Int, student_count: Int) -> Season {
   span = [50, 2000, 100_000][rng.below(3)]
   for number in 0..program_count {
     code = name(edit rng, number)
-    field = if rng.below(30) == 0 { "rare {rng.below(9)}" } else { one_of(edit rng, fields) }
+    field = if rng.below(30) == 0 {
+      "rare {rng.below(3 + number / 50)}"
+    } else {
+      one_of(edit rng, fields)
+    }
+
     programs.add(row(edit rng, [
       code,
       one_of(edit rng, odd_names),
@@ -102,7 +107,7 @@ pub fn Season.new(seed: u64, program_count: Int, student_count: Int) -> Season {
     }
   }
 
-  interests = fields + ["", "lwa", "rare 1", "rare 2"]
+  interests = fields + ["", "lwa", "rare 1", "rare 30", "rare 40"]
   for number in 0..student_count {
     rank = [1, 2_000_000_000].get(rng.below(40)) else (700 + rng.below(1000 + span * 3 / 2))
     students.add(row(edit rng, [

@@ -1,0 +1,36 @@
+import ./application
+import ./input
+import ./seasons { Season }
+
+fn expect_plain_lists(season: Season, lengths: [Length]) {
+  (known, group) = (season.catalog(), input.read_students(season.students, 1000)[0])
+  var plan = Plan()
+  for length in lengths {
+    Planner(known, length).fill(edit plan, group, 0, group.size())
+    for number in 0..group.size() {
+      expected = application.build(known, group.student(number), length)
+      Choices { entries, chances, summary } = plan.choices(number)
+      expect entries == expected.map(choice => u32(choice.entry))
+      expect chances == expected.map(choice => choice.chance)
+      expect summary.outside_count == expected.count(choice => not choice.is_of_interest)
+      expect (summary.safe_count > 0) == expected.any(choice => choice.label is :safe)
+    }
+  }
+}
+
+test "each list is the one that the plain builder makes" (
+  seed: u64,
+  program_count: u8,
+  length: Length,
+) {
+  set_time_limit(120s)
+  expect_plain_lists(Season(seed, program_count, student_count: 30), [length, 1, 4, 7, 45])
+}
+
+// These need several windows, have rare fields, and take each way of putting picks in order.
+test "so is each list from thousands of programs" {
+  set_time_limit(120s)
+  expect_plain_lists(Season(u64(each(0..4)), program_count: 4500, student_count: 30), [
+    45, 100, 500,
+  ])
+}
