@@ -2,12 +2,12 @@
 // than copying its exact length. The next copy overwrites whatever was copied past its end.
 import cpu/simd512
 
-pub const cell_room = 32
+const cell_room = 32
 
 type CellSize = u8 where it <= cell_room
 
 // Text of a few bytes, such as a number.
-pub type Cell { bytes: [u8; cell_room], pub readonly size: CellSize }
+pub type Cell { bytes: [u8; cell_room], size: CellSize }
 
 pub inline fn Cell.new(text: [u8]) -> Cell {
   require text.size <= cell_room
@@ -17,8 +17,10 @@ pub inline fn Cell.new(text: [u8]) -> Cell {
   Cell { bytes, size: u8(text.size) }
 }
 
+fn Cell.text(self) -> [u8] { @bytes[..@size] }
+
 // Returns where the cell ends.
-pub inline fn Cell.put(self, edit to: [u8], at: Size) -> Size {
+inline fn Cell.put(self, edit to: [u8], at: Size) -> Size {
   copy_block<cell_room>(edit to[at..], @bytes)
   at + @size
 }
@@ -72,62 +74,67 @@ pub fn Buffer.add(edit self, more: [u8]) {
 
 const row_room = 3 * cell_room + far_reach
 
-// Adds a row for each of `choices`. It has `start`, the chosen cell and a line, from `first` on.
-pub fn Buffer.add_rows(
-  edit self,
-  start: [u8],
-  cells: [Cell; 256],
-  choices: [u8],
-  lines: Lines,
-  first: Size,
-) {
-  spans = lines.spans[first..first + choices.size]
-  var row: Size = 0
-  while row < choices.size {
-    if start.size <= cell_room {
-      (done, size) = put_rows(
-        edit @bytes,
-        @size,
-        Cell(start),
-        cells,
-        choices[row..],
-        spans[row..],
-        lines.bytes,
-        lines.short_size,
-      )
-      (row, @size) = (row + done, size)
-      if row == choices.size { return }
-    }
+// There is one for each value of a byte.
+pub type Cells = [Cell; 256]
 
-    // This row is too long for blocks, or the buffer has to grow.
-    @add(start)
-    @add(cells[choices[row]].text())
-    @add(lines.between(first + row, first + row + 1))
+// Rows that each have `start`, then a choice of cell, and then one of the lines.
+pub data Rows { start: [u8], cells: read Cells, choices: [u8], lines: read Lines }
+
+// The rows have consecutive lines, from `first_line` on.
+pub fn Buffer.add_rows(edit self, rows: Rows, first_line: Size) {
+  var row: Size = 0
+  loop {
+    (row, @size) = put_rows(edit @bytes, @size, rows, row, first_line)
+    if row == rows.choices.size { return }
+    @add_row_slowly(rows, row, [], first_line + row)
     row += 1
   }
 }
 
-pub fn Cell.text(self) -> [u8] { @bytes[..@size] }
+// Each row has one of `numbers` after its start, and the line that `line_numbers` gives. The lines
+// that are `coming`, of which there are as many, are fetched into the cache meanwhile.
+pub fn Buffer.add_numbered_rows(
+  edit self,
+  rows: Rows,
+  numbers: [Cell],
+  line_numbers: [u32],
+  coming: [u32],
+) {
+  var row: Size = 0
+  loop {
+    (row, @size) = put_numbered_rows(edit @bytes, @size, rows, row, numbers, line_numbers, coming)
+    if row == rows.choices.size { return }
+    @add_row_slowly(rows, row, numbers[row].text(), line_numbers[row])
+    row += 1
+  }
+}
 
-// Returns how many rows it could put, and where they end.
+// For a row that's too long for blocks, or when the buffer has to grow.
+fn Buffer.add_row_slowly(edit self, rows: Rows, row: Size, number: [u8], line: Size) {
+  @add(rows.start)
+  @add(number)
+  @add(rows.cells[rows.choices[row]].text())
+  @add(rows.lines.between(line, line + 1))
+}
+
+// Returns the first row that it couldn't put, and where the others end.
 simd fn put_rows(
   edit bytes: [u8],
   first_at: Size,
-  start: Cell,
-  cells: [Cell; 256],
-  choices: [u8],
-  spans: [Span],
-  texts: [u8],
-  short_size: Size,
+  rows: Rows,
+  first_row: Size,
+  first_line: Size,
 ) -> (Size, Size) {
-  require spans.size == choices.size
-
   simd512.enable()
+  if rows.start.size > cell_room { return (first_row, first_at) }
+  (start, cells, choices) = (Cell(rows.start), rows.cells[..], rows.choices)
+  (texts, short_size) = (rows.lines.bytes[..], rows.lines.short_size)
+  spans = rows.lines.spans[first_line..first_line + choices.size]
   var at = first_at
-  for row, choice in choices {
+  for row in first_row..choices.size {
     if at > bytes.size - row_room { return (row, at) }
     edit room = bytes[at..at + row_room]
-    head_size = cells[choice].put(edit room, start.put(edit room, 0))
+    head_size = cells[choices[row]].put(edit room, start.put(edit room, 0))
     texts.prefetch(Int(spans[row] >> 8) + 512)
     at += put_line(edit room, head_size, texts, spans[row], short_size) else return (row, at)
   }
@@ -135,62 +142,31 @@ simd fn put_rows(
   (choices.size, at)
 }
 
-pub fn Buffer.add_numbered_rows(
-  edit self,
-  start: [u8],
-  numbers: [Cell],
-  cells: [Cell; 256],
-  choices: [u8],
-  lines: Lines,
-  line_numbers: [u32],
-) {
-  var row: Size = 0
-  while row < choices.size {
-    if start.size <= cell_room {
-      (done, size) = put_numbered_rows(
-        edit @bytes,
-        @size,
-        Cell(start),
-        numbers[row..choices.size],
-        cells,
-        choices[row..],
-        line_numbers[row..],
-        lines.spans,
-        lines.bytes,
-        lines.short_size,
-      )
-      (row, @size) = (row + done, size)
-      if row == choices.size { return }
-    }
-
-    @add(start)
-    @add(numbers[row].text())
-    @add(cells[choices[row]].text())
-    @add(lines.between(line_numbers[row], Int(line_numbers[row]) + 1))
-    row += 1
-  }
-}
-
 simd fn put_numbered_rows(
   edit bytes: [u8],
   first_at: Size,
-  start: Cell,
+  rows: Rows,
+  first_row: Size,
   numbers: [Cell],
-  cells: [Cell; 256],
-  choices: [u8],
   line_numbers: [u32],
-  spans: [Span],
-  texts: [u8],
-  short_size: Size,
+  coming: [u32],
 ) -> (Size, Size) {
-  require line_numbers.size == choices.size, numbers.size == choices.size
+  require numbers.size >= rows.choices.size, line_numbers.size == rows.choices.size
+  require coming.size == rows.choices.size
 
   simd512.enable()
+  if rows.start.size > cell_room { return (first_row, first_at) }
+  (start, cells, choices) = (Cell(rows.start), rows.cells[..], rows.choices)
+  (texts, spans, short_size) = (rows.lines.bytes[..], rows.lines.spans[..], rows.lines.short_size)
   var at = first_at
-  for row, choice in choices {
+  for row in first_row..choices.size {
     if at > bytes.size - row_room { return (row, at) }
     edit room = bytes[at..at + row_room]
-    head_size = cells[choice].put(edit room, numbers[row].put(edit room, start.put(edit room, 0)))
+    coming_start = Int(spans[coming[row]] >> 8)
+    texts.prefetch(coming_start)
+    texts.prefetch(coming_start + 64)
+    head_size =
+      cells[choices[row]].put(edit room, numbers[row].put(edit room, start.put(edit room, 0)))
     at += put_line(edit room, head_size, texts, spans[line_numbers[row]], short_size)
       else return (row, at)
   }

@@ -12,12 +12,21 @@ test "rows of every size come out whole, whether or not long lines are rare" {
   var cells = [Cell(""); 256], out = Buffer(), expected = ""
   for size in 0..=cell_room { cells[size] = Cell("c".repeat(size)) }
   choices = List.filled_by(299, row => u8(row % (cell_room + 1)))
+  (numbers, backward) =
+    (List.filled_by(299, row => Cell("{row}.")), List.filled_by(299, row => u32(299 - row)))
   for row, choice in choices { expected.add("{start}{"c".repeat(choice)}{texts[row + 1]}") }
+  for row, choice in choices {
+    expected.add("{start}{row}.{"c".repeat(choice)}{texts[299 - row]}")
+  }
+
+  lines = lines_of(texts)
+  rows = Rows { start, cells, choices, lines }
 
   // The buffer only has to grow the first time.
   for _ in 0..2 {
     out.clear()
-    out.add_rows(start, cells, choices, lines_of(texts), first: 1)
+    out.add_rows(rows, first_line: 1)
+    out.add_numbered_rows(rows, numbers, backward, coming: backward)
     expect out.contents() == expected
   }
 }

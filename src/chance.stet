@@ -171,25 +171,17 @@ pub simd fn Curves.first_positions_under(self, level: Chance) -> List<u16> {
   found
 }
 
-// Works out a student's chance at each of some programs, in vectors of 16.
-pub inline fn Curves.fill_chances_at(
-  self,
-  indexes: [u32],
-  student: Position,
-  edit chances: [Chance],
-) {
-  require indexes.size == chances.size
+// Works out a student's chance at each of the chosen curves.
+pub simd fn fill_chosen_chances(curves: [Curve], chosen: [u32], rank: Rank, edit chances: [u8]) {
+  require chosen.size == chances.size
 
-  (all_centers, all_slopes) = (@centers[..], @slopes[..])
-  var centers: [Position; 48] = [0; 48], slopes = [u16(0); 48], found: [Chance; 48] = [1; 48]
-  for start in 0..indexes.size by 48 {
-    block = indexes[start..min(start + 48, indexes.size)]
-    for lane, at in block {
-      (centers[lane], slopes[lane]) = (all_centers[at], all_slopes[at])
-    }
-
+  student = position(rank)
+  var gathered = [Curve { center: 0, slope: 0 }; 48], found = [u8(0); 48]
+  for start in 0..chosen.size by 48 {
+    block = chosen[start..min(start + 48, chosen.size)]
+    for lane, at in block { gathered[lane] = curves[at] }
     for lane in 0..48 {
-      found[lane] = chance_at(centers[lane], slopes[lane], student)
+      found[lane] = chance_at(gathered[lane].center, gathered[lane].slope, student)
     }
 
     chances[start..start + block.size].copy_from(found[..block.size])

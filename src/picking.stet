@@ -18,7 +18,11 @@ const lowest_safe_band =
 pub data Summary { count: u32 = 0, safe_count: u8 = 0, outside_count: u8 = 0 }
 
 // No word before this one has a program that could be picked.
-pub inline fn first_word(sweep: Sweep) -> Size { sweep.first_words[lowest_band] }
+pub inline fn first_word(sweep: Sweep) -> Size { first_block(sweep, lowest_band) }
+
+inline fn first_block(sweep: Sweep, band: Size) -> Size {
+  sweep.first_words[band] & ~(subsets.block_words - 1)
+}
 
 // Fills `choices` with the indexes of programs, in the list's order. `open` has those that the
 // student is eligible for, and `wanted` those of them that are of interest, less some on return.
@@ -35,7 +39,7 @@ pub inline fn pick(
 
   // Safe choices are picked first, so that nothing crowds them out.
   safe_wanted = min(safe_choices_wanted, length.ceil_div(3))
-  (reaching_safe, start) = (sweep.reaching(lowest_safe_band), sweep.first_words[lowest_safe_band])
+  (reaching_safe, start) = (sweep.reaching(lowest_safe_band), first_block(sweep, lowest_safe_band))
   var count: Size = 0, search = Search { next_word: start }
   while count < safe_wanted and search.has_more(wanted, reaching_safe, without_history) {
     picks[count] = search.take_next()
@@ -74,7 +78,7 @@ type Turn = u8 where it < band_count
 inline fn pick_in_turns(sweep: Sweep, wanted: [u64], edit picks: [u32], first: Size) -> Size {
   var searches = [Search { next_word: 0 }; band_count]
   for band in 0..band_count {
-    searches[band].next_word = sweep.first_words[band]
+    searches[band].next_word = first_block(sweep, band)
     searches[band].look_ahead(wanted, sweep.reaching(band), sweep.above(band))
   }
 

@@ -1,7 +1,6 @@
 // Builds many students' application lists at once, in order of rank.
 import ./application { Length }
 import ./catalog { Catalog }
-import ./chance { Chance, Curves }
 import ./eligibility { Eligibility, OpenSets }
 import ./picking { Summary }
 import ./ranks { position }
@@ -13,7 +12,7 @@ import ./sweep { Sweep, Timetable }
 // What's needed of the catalog, as sets of programs.
 pub type Planner {
   length: Length,
-  curves: Curves,
+  program_count: Size,
   timetable: Timetable,
   eligibility: Eligibility,
   fields: Map<Keyword, Subset>,
@@ -27,7 +26,7 @@ pub fn Planner.new(known: Catalog, length: Length) -> Planner {
   without_history.grow_by(sweep.spare_words, 0)
   Planner {
     length,
-    curves: known.curves,
+    program_count,
     timetable: Timetable(known.curves),
     eligibility: Eligibility(known.entries),
     fields: Map.of_pairs(
@@ -37,25 +36,29 @@ pub fn Planner.new(known: Catalog, length: Length) -> Planner {
   }
 }
 
-pub fn Planner.most_choices(self) -> Size { min(@length, @curves.centers.size) }
+pub fn Planner.most_choices(self) -> Size { min(@length, @program_count) }
 
 // The lists of some students who are next to each other in a group. It can be filled many times.
 pub type Plan {
   most_choices: Size = 0,
   summaries: List<Summary> = [],
-  entries: List<u32> = [],  // Each student has `most_choices` of these, and of `chances`.
-  chances: List<Chance> = [],
+  entries: List<u32> = [],  // Each student has `most_choices` of these.
 }
 
-// `entries` are indexes into the catalog's entries.
-pub data Choices { entries: [u32], chances: [Chance], summary: Summary }
+// `entries` are indexes into the catalog's entries. `next_entries` are as many of the next
+// student's, or any others, and are only good for fetching ahead.
+pub data Choices { entries: [u32], next_entries: [u32], summary: Summary }
 
 pub fn Plan.new() -> Plan { Plan {} }
 
 pub inline fn Plan.choices(self, number: Size) -> Choices {
   (summary, start) = (@summaries[number], number * @most_choices)
   end = start + summary.count
-  Choices { entries: @entries[start..end], chances: @chances[start..end], summary }
+  Choices {
+    entries: @entries[start..end],
+    next_entries: @entries[start + @most_choices..end + @most_choices],
+    summary,
+  }
 }
 
 // Replaces the plan's lists with those of `count` of the group's students, from `first` on.
@@ -63,8 +66,7 @@ pub simd fn Planner.fill(self, edit plan: Plan, group: Group, first: Size, count
   most_choices = @most_choices()
   plan.most_choices = most_choices
   plan.summaries.grow_to(count, Summary {})
-  plan.entries.grow_to(count * most_choices, 0)
-  plan.chances.grow_to(count * most_choices, 1)
+  plan.entries.grow_to((count + 1) * most_choices, 0)
 
   var order = List.filled_by(count, number => (position(group.ranks[first + number]), u32(number)))
   order.sort_by_int(each => each.0)
@@ -73,7 +75,13 @@ pub simd fn Planner.fill(self, edit plan: Plan, group: Group, first: Size, count
   fields = group.fields.map(field => @fields.get(field) else no_programs)
   var current = Sweep(@timetable), wanted = List.filled(@without_history.size, u64(0))
   var picks = List.filled(most_choices + picking.spare_picks, u32(0))
-  for (student_position, number) in order {
+  for at, (student_position, number) in order {
+    // In order of rank, the students' records and lists are scattered.
+    if order.get(at + 4) is some((_, later)) {
+      group.prefetch(first + later)
+      for line in 0..3 { plan.entries.prefetch(later * most_choices + 16 * line) }
+    }
+
     (student, start) = (group.member(first + number), number * most_choices)
     current.move_to(student_position)
     first_word = picking.first_word(current)
@@ -81,8 +89,11 @@ pub simd fn Planner.fill(self, edit plan: Plan, group: Group, first: Size, count
     var summary = Summary {}
     open_sets.lend(student.subject_set, open => {
       if student.has_interests() {
-        wanted[first_word..open.size].fill(0)
-        student.each_interest(field => fields[field].add_allowed(open, edit wanted, first_word))
+        var is_first = true
+        student.each_interest(field => {
+          fields[field].add_allowed(open, edit wanted, first_word, is_replacing: is_first)
+          is_first = false
+        })
       } else {
         wanted[first_word..open.size].copy_from(open[first_word..])
       }
@@ -99,10 +110,5 @@ pub simd fn Planner.fill(self, edit plan: Plan, group: Group, first: Size, count
     })
 
     plan.summaries[number] = summary
-    @curves.fill_chances_at(
-      entries[..summary.count],
-      student_position,
-      edit plan.chances[start..start + summary.count],
-    )
   }
 }

@@ -9,9 +9,8 @@ fn expect_plain_lists(season: Season, lengths: [Length]) {
     Planner(known, length).fill(edit plan, group, 0, group.size())
     for number in 0..group.size() {
       expected = application.build(known, group.student(number), length)
-      Choices { entries, chances, summary } = plan.choices(number)
+      Choices { entries, summary, .. } = plan.choices(number)
       expect entries == expected.map(choice => u32(choice.entry))
-      expect chances == expected.map(choice => choice.chance)
       expect summary.outside_count == expected.count(choice => not choice.is_of_interest)
       expect (summary.safe_count > 0) == expected.any(choice => choice.label is :safe)
     }

@@ -2,9 +2,9 @@
 import csv
 import printf
 import unicode
-import ./buffers { Buffer, Cell, Lines }
+import ./buffers { Buffer, Cell, Cells, Lines, Rows }
 import ./catalog { Catalog, Entry }
-import ./chance { Chance }
+import ./chance { Chance, Curve }
 import ./names
 import ./picking { Summary }
 import ./plans { Choices }
@@ -44,7 +44,8 @@ pub type Layout {
   program_heading: Text,
   program_lines: Lines,
   numbers: List<Cell>,  // By a choice's index. A list has at most one for each program.
-  verdicts: [Cell; 256],
+  verdicts: Cells,
+  curves: List<Curve>,
   first_verdicts: List<u8>,  // What to add to the chance at each program.
 }
 
@@ -72,6 +73,7 @@ pub fn Layout.new(known: Catalog, format: Format) -> Layout {
     program_lines: Lines(lines.join("").into_bytes(), starts),
     numbers: List.filled_by(lines.size, at => Cell(format.number(at + 1))),
     verdicts,
+    curves: known.entries.map(entry => entry.forecast.curve),
     first_verdicts: known.entries.map(entry => if entry.program.has_history() {
       u8(0)
     } else {
@@ -117,7 +119,15 @@ pub simd fn Layout.add_estimates(
 
   verdicts =
     verdict_numbers(chances, @first_verdicts[first..first + chances.size], open[first / 64..])
-  out.add_rows(@line_start(student), @verdicts, verdicts, @program_lines, first)
+  out.add_rows(
+    Rows {
+      start: @line_start(student),
+      cells: @verdicts,
+      choices: verdicts,
+      lines: @program_lines,
+    },
+    first,
+  )
   if @format is :text and first + chances.size == @program_lines.count() { out.add("\n") }
 }
 
@@ -150,8 +160,10 @@ pub fn Layout.add_list(self, edit out: Buffer, student: Member, choices: Choices
 
   line_start = @line_start(student)
   var verdicts = List.filled(choices.entries.size, u8(0))
-  for at, entry in choices.entries { verdicts[at] = @first_verdicts[entry] + choices.chances[at] }
-  out.add_numbered_rows(line_start, @numbers, @verdicts, verdicts, @program_lines, choices.entries)
+  chance.fill_chosen_chances(@curves, choices.entries, student.rank, edit verdicts)
+  for at, entry in choices.entries { verdicts[at] += @first_verdicts[entry] }
+  rows = Rows { start: line_start, cells: @verdicts, choices: verdicts, lines: @program_lines }
+  out.add_numbered_rows(rows, @numbers, choices.entries, coming: choices.next_entries)
   if list_warning(choices.summary) is some(warning) {
     out.add(line_start)
     match @format {

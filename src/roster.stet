@@ -42,6 +42,8 @@ pub inline fn Group.member(self, number: Size) -> Member {
   }
 }
 
+pub inline fn Group.prefetch(self, number: Size) { @records.prefetch(@starts[number]) }
+
 // The same student, with their own copies of everything. Their subjects are in alphabetical order.
 pub fn Group.student(self, number: Size) -> Student {
   member = @member(number)

@@ -1,6 +1,9 @@
 // Sets of programs. In a list of words, bit `at % 64` of word `at / 64` stands for program `at`.
 
-pub fn word_count(program_count: Size) -> Size { program_count.ceil_div(64) }
+// Words come in blocks of one cache line, so that a loop over them has no remainder.
+pub const block_words = 8
+
+pub fn word_count(program_count: Size) -> Size { program_count.ceil_div(64).round_up(block_words) }
 
 pub inline fn has(words: [u64], at: Size) -> Bool { ((words[at / 64] >> (at % 64)) & 1) == 1 }
 pub inline fn add(edit words: [u64], at: Size) { words[at / 64] |= u64(1) << (at % 64) }
@@ -24,19 +27,42 @@ pub fn Subset.new(members: [Size], program_count: Size) -> Subset {
   :dense(words)
 }
 
-// Adds the members that are also `allowed` to `words`. It may skip the words before `first`.
-pub inline fn Subset.add_allowed(self, allowed: [u64], edit words: [u64], first: Size = 0) {
+// Adds the members that are also `allowed` to `words`, or with `is_replacing`, leaves only them.
+// The words before `first`, which starts a block, don't matter.
+pub inline fn Subset.add_allowed(
+  self,
+  allowed: [u64],
+  edit words: [u64],
+  first: Size = 0,
+  is_replacing: Bool = false,
+) {
   match self {
-    :dense(members) =>
-      add_common(members[first..], allowed[first..], edit words[first..members.size])
-    :sparse(members) => for at in members {
-      if has(allowed, at) { add(edit words, at) }
+    :dense(members) => add_common(
+      members[first..],
+      allowed[first..],
+      edit words[first..members.size],
+      if is_replacing { 0 } else { u64.max_value() },
+    )
+    :sparse(members) => {
+      if is_replacing { words[first..].fill(0) }
+      for at in members {
+        if has(allowed, at) { add(edit words, at) }
+      }
     }
   }
 }
 
-inline fn add_common(a: [u64], b: [u64], edit words: [u64]) {
+inline fn add_common(a: [u64], b: [u64], edit words: [u64], kept: u64) {
   require a.size == words.size, b.size == words.size
 
-  for at in 0..words.size { words[at] |= a[at] & b[at] }
+  var start: Size = 0
+  while start + block_words <= words.size {
+    var block = [u64(0); block_words]
+    for lane in 0..block_words {
+      block[lane] = (words[start + lane] & kept) | (a[start + lane] & b[start + lane])
+    }
+
+    for lane in 0..block_words { words[start + lane] = block[lane] }
+    start += block_words
+  }
 }
