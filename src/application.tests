@@ -67,8 +67,8 @@ fn program_from(index: Int, sketch: Sketch) -> Program {
     ..program_with(List.filled(sketch.years, 900 + 10 * sketch.offset)),
     code: "P{index}",
     field: sketch.field.name,
-    requirements: sketch.needs.first_items(2)
-      .map(((a, b)) => Requirement { alternatives: [a.name, b.name] }),
+    requirements: Frozen.of(sketch.needs.first_items(2)
+      .map(((a, b)) => Requirement { alternatives: [a.name, b.name] })),
   }
 }
 

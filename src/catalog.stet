@@ -23,9 +23,11 @@ pub type Catalog {
   claim @curves.holds(@entries.map(entry => entry.forecast.curve))
   claim every entry in @entries { entry.forecast.respects(entry.program) }
 
-pub fn Catalog.new(all: [Program]) -> Catalog {
+pub fn Catalog.new(take all: List<Program>) -> Catalog {
   forecasts = forecast.forecasts(all)
-  var entries = List.filled_by(all.size, at => Entry { program: all[at], forecast: forecasts[at] })
+  var entries = List<Entry>()
+  entries.reserve(all.size)
+  for at, program in take all { entries.push(Entry { program, forecast: forecasts[at] }) }
   entries.sort_by(entry => (entry.forecast.cutoff, entry.program.code[..]))
   curves = Curves(entries.map(entry => entry.forecast.curve))
   var entries_by_field = Map<Keyword, List<Size>>()

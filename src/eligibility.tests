@@ -27,9 +27,9 @@ test "the set has just the programs whose requirements a student meets" (seed: u
 test "there may be very many subjects, which few programs ask for" {
   all = List.filled_by(600, number => Program {
     ..program_with([100]),
-    requirements: List.filled_by(number % 3, step => Requirement {
+    requirements: Frozen.of(List.filled_by(number % 3, step => Requirement {
       alternatives: ["s{number + step}"],
-    }),
+    })),
   })
 
   rows = List.filled_by(300, number => "{number},1,s{number};s{number + 1},\n").join("")

@@ -12,7 +12,7 @@ pub fn program_with(cutoffs: [Int], seats: Seats = 10) -> Program {
     university: "North",
     name: "Law",
     field: "law",
-    requirements: [],
+    requirements: Frozen.of([]),
     seats,
     history,
   }

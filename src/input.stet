@@ -32,7 +32,7 @@ HistoryRow is csv.Csv
 StudentRow is csv.Csv
 
 // Reads text such as "physics; chemistry|biology". It's none if an alternative is blank.
-fn parse_requirements(text: Str) -> List<Requirement>? {
+fn parse_requirements(text: Str) -> Frozen<List<Requirement>>? {
   var requirements = List<Requirement>()
   for part in keywords(text) {
     alternatives = part.split('|').map(subject => unicode.name_key(subject))
@@ -40,7 +40,7 @@ fn parse_requirements(text: Str) -> List<Requirement>? {
     requirements.push(Requirement { alternatives })
   }
 
-  requirements
+  Frozen.of(requirements)
 }
 
 // The programs have no history until `add_history` is called.
@@ -51,7 +51,12 @@ pub fn read_programs(text: Str) -> List<Program> {
 }
 
 simd fn scan_programs(text: Str) -> List<Program> {
-  var all = List<Program>(), codes = Set<Text>(), requirements = Map<Text, List<Requirement>>()
+  var all = List<Program>()
+  var codes = Set<Text>()
+  var requirements = Map<Text, Frozen<List<Requirement>>>()
+  most_rows = min(text.bytes.count(byte => byte == '\n'), text.size / "A,B,C,D,1,".size)
+  all.reserve(most_rows)
+  codes.reserve(most_rows)
   rows.each_in_file(text, ["code", "university", "name", "field", "seats", "requires"], row => {
     [code, university, name, field, seats, requires] = row
     if not codes.put(names.key(code)) { fail GaveUp {} }

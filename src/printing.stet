@@ -63,7 +63,8 @@ pub fn lists<E: Copy>(
   sizes: Sizes,
   write: concurrent fn([u8]) fails E,
 ) {
-  (layout, planner) = (Layout(known, format), Planner(known, length))
+  planner = Planner(known, length)
+  layout = Layout(known, format, planner.most_choices())
   write(layout.preamble(is_numbered: true))
   lines_each = planner.most_choices() + 2
   students_per_piece = max(1, sizes.piece_bytes / 2 / (lines_each * layout.line_size()))

@@ -15,9 +15,9 @@ pub data Program {
   university: Text,
   name: Text,
   field: Keyword,
-  requirements: List<Requirement>,
-  seats: Seats,                           // This year's intake.
-  history: [Admissions?; history_years],  // Last year comes first.
+  requirements: Frozen<List<Requirement>>,  // Many programs have the same ones.
+  seats: Seats,                             // This year's intake.
+  history: [Admissions?; history_years],    // Last year comes first.
 }
 
 pub fn Program.has_history(self) -> Bool { @history.any(year => year is not none) }

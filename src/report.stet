@@ -1,84 +1,61 @@
 // Lays out the results, as aligned text or as CSV.
-import csv
 import printf
-import unicode
 import ./buffers { Buffer, Cell, Cells, Lines, Rows }
-import ./catalog { Catalog, Entry }
+import ./catalog { Catalog }
 import ./chance { Chance, Curve }
 import ./names
 import ./picking { Summary }
 import ./plans { Choices }
 import ./roster { Member }
+import ./tables { Table, csv_line }
 
 pub type Format = text | csv
 
 // Without this, Excel misreads any letter that isn't ASCII.
 const byte_order_mark = "\u{feff}"
 
-const program_headings: List<Text> = ["cutoff", "code", "university", "name", "warnings"]
-
-fn program_cells(entry: Entry) -> List<Text> {
-  [
-    "{entry.forecast.cutoff}",
-    entry.program.code,
-    entry.program.university,
-    entry.program.name,
-    entry.forecast.warnings.map(warning => warning.text).join("; "),
-  ]
-}
-
-// No cell of the line will run as a spreadsheet's formula.
-fn csv_line(cells: [Text]) -> Text {
-  var writer = csv.Writer.for_people(',', line_ending: :lf)
-  writer.write_row(cells)
-  writer.take_text()
-}
-
 // A verdict is a chance and its label. Its number is the chance, plus this if there's no history.
 const without_history = 100
 const ineligible = 0
+
+fn first_verdict(has_history: Bool) -> u8 {
+  if has_history { 0 } else { without_history }
+}
 
 // The parts of a line that are the same for every student, so that they're formatted only once.
 pub type Layout {
   format: Format,
   program_heading: Text,
   program_lines: Lines,
-  numbers: List<Cell>,  // By a choice's index. A list has at most one for each program.
+  numbers: List<Cell>,  // By a choice's index.
   verdicts: Cells,
   curves: List<Curve>,
   first_verdicts: List<u8>,  // What to add to the chance at each program.
 }
 
-pub fn Layout.new(known: Catalog, format: Format) -> Layout {
-  rows = [program_headings] + known.entries.map(program_cells)
-  var lines = match format {
-    :text => unicode.format_table(rows, [:right]).lines().map(line => "{line}\n")
-    :csv => rows.map(row => csv_line(row))
+// It can number up to `most_choices` lines for a student.
+pub fn Layout.new(known: Catalog, format: Format, most_choices: Size = 0) -> Layout {
+  Table { heading, lines } = match format {
+    :text => tables.as_text(known.entries)
+    :csv => tables.as_csv(known.entries)
   }
-
-  program_heading = lines.remove(0)
-  var starts: List<Size> = [0]
-  for at, line in lines { starts.push(starts[at] + line.size) }
 
   var verdicts = [Cell(format.verdict(none, "ineligible")); 256]
   for percent in u8(1)..=99 {
-    verdicts[percent] = Cell(format.verdict(percent, chance.label(percent, true).name))
-    verdicts[without_history + percent] =
-      Cell(format.verdict(percent, chance.label(percent, false).name))
+    for has_history in [true, false] {
+      label = chance.label(percent, has_history)
+      verdicts[first_verdict(has_history) + percent] = Cell(format.verdict(percent, label.name))
+    }
   }
 
   Layout {
     format,
-    program_heading,
-    program_lines: Lines(lines.join("").into_bytes(), starts),
-    numbers: List.filled_by(lines.size, at => Cell(format.number(at + 1))),
+    program_heading: heading,
+    program_lines: lines,
+    numbers: List.filled_by(most_choices, at => Cell(format.number(at + 1))),
     verdicts,
     curves: known.entries.map(entry => entry.forecast.curve),
-    first_verdicts: known.entries.map(entry => if entry.program.has_history() {
-      u8(0)
-    } else {
-      without_history
-    }),
+    first_verdicts: known.entries.map(entry => first_verdict(entry.program.has_history())),
   }
 }
 
