@@ -70,20 +70,28 @@ pub proof fn missing_a_past_cutoff_is_never_safe(
 // Returns indexes into `entries`.
 pub fn Catalog.in_field(self, field: Str) -> [Size] { @entries_by_field.get(field) else [] }
 
-// Returns the students' subjects that no program asks for.
-pub fn Catalog.unknown_subjects(self, groups: [Group]) -> List<Keyword> {
-  var asked_for = Set<Keyword>(), taken = Set<Keyword>()
+// The subjects that any program asks for, and the fields that any is in.
+pub type Vocabulary { subjects: Set<Keyword>, fields: Set<Keyword> }
+
+pub fn Catalog.vocabulary(self) -> Vocabulary {
+  var subjects = Set<Keyword>()
   for entry in @entries {
-    for requirement in entry.program.requirements { asked_for.extend(requirement.alternatives) }
+    for requirement in entry.program.requirements { subjects.extend(requirement.alternatives) }
   }
 
+  Vocabulary { subjects, fields: Set.of(@entries_by_field.keys()) }
+}
+
+// Returns the students' subjects that no program asks for.
+pub fn Vocabulary.unknown_subjects(self, groups: [Group]) -> List<Keyword> {
+  var taken = Set<Keyword>()
   for group in groups { taken.add_all(group.subjects) }
-  taken.difference(asked_for).keys()
+  taken.difference(@subjects).keys()
 }
 
 // Returns the students' interests that are no program's field.
-pub fn Catalog.unknown_interests(self, groups: [Group]) -> List<Keyword> {
+pub fn Vocabulary.unknown_interests(self, groups: [Group]) -> List<Keyword> {
   var interests = Set<Keyword>()
   for group in groups { interests.add_all(group.fields) }
-  interests.keys().filter(field => not @entries_by_field.has(field))
+  interests.difference(@fields).keys()
 }

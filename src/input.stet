@@ -166,33 +166,62 @@ fn plain_add_history(edit all: [Program], text: Str, this_year: Year) -> List<Te
   unknown.keys()
 }
 
+type Job = other | scan(start: Size, List<u8>)
+type Finished<T> = other(T) | scanned(start: Size, Group, Fingerprints)
+
+type Progress<T> {
+  other: T? = none,
+  groups: List<(Size, Group)> = [],
+  names: List<Fingerprints> = [],
+}
+
 // Scans the students on all cores, about `group_bytes` of the file at a time, so that it's never
-// all in memory. `read_at` returns that many bytes from an offset, or fewer at the end.
-pub fn scan_students(
+// all in memory. `read_at` returns that many bytes from an offset, or fewer at the end. One of the
+// cores first runs `other_work`, whose result is returned too.
+pub fn scan_students<T: Copy + Owned>(
   group_bytes: Size,
   read_at: concurrent fn(Size, Size) -> List<u8> fails GaveUp,
-) -> List<Group> {
+  other_work: pure fn() -> T,
+) -> (List<Group>, T) {
   heading_row = whole_rows(0, 1, read_at)
   columns =
     Columns(heading_row.utf8() else fail GaveUp {}, ["student", "rank", "subjects", "interests"])
-  (scanned, _) = cores.fold_stream(
-    heading_row.size,
-    (edit at) => {
-      bytes = whole_rows(at, group_bytes, read_at)
-      at += bytes.size
-      if bytes.is_empty() { none } else { some(bytes) }
+
+  first_offset: Size? = none
+  (progress, _) = cores.fold_stream(
+    first_offset,
+    (edit offset) => {
+      start = offset else {
+        offset = heading_row.size
+        return some(Job.other)
+      }
+
+      bytes = whole_rows(start, group_bytes, read_at)
+      offset = start + bytes.size
+      if bytes.is_empty() { none } else { some(Job.scan(start, bytes)) }
     },
-    :in_order,
-    (List<Group>(), List<Fingerprints>()),
-    (take bytes) => scan_group(bytes.utf8() else fail GaveUp {}, columns),
-    (edit all, take next) => {
-      all.0.push(take next.0)
-      all.1.push(take next.1)
+    :any_order,
+    Progress<T> {},
+    (take job) => match job {
+      :other => Finished<T>.other(other_work())
+      :scan(start, bytes) => {
+        (group, fingerprints) = scan_group(bytes.utf8() else fail GaveUp {}, columns)
+        :scanned(start, group, fingerprints)
+      }
+    },
+    (edit so_far, take finished) => match take finished {
+      :other(result) => so_far.other = result
+      :scanned(start, group, fingerprints) => {
+        so_far.groups.push((start, group))
+        so_far.names.push(fingerprints)
+      }
     },
   )
 
-  if repeats.has_repeat(scanned.1) { fail GaveUp {} }
-  take scanned.0
+  if repeats.has_repeat(progress.names) { fail GaveUp {} }
+  var groups = List<Group>()
+  for (_, group) in (take progress.groups).sorted_by(each => each.0) { groups.push(group) }
+  (groups, take progress.other else panic("the other work was the first job"))
 }
 
 // Returns the rows from `start` up to the first that ends over `size` bytes on.

@@ -3,13 +3,13 @@ import cli
 import io
 import system
 import ./application { Length }
-import ./catalog { Catalog }
+import ./catalog { Catalog, Vocabulary }
 import ./input { Year }
-import ./printing
+import ./printing { EstimatePrinter, ListPrinter }
 import ./report { Format, Layout }
 import ./roster { Group }
 import ./rows { GaveUp }
-import ./sheet
+import ./sheet { BadInput }
 
 // Estimates students' chances at university programs, and builds their application lists.
 data Options {
@@ -44,7 +44,7 @@ fn read_text(file: cli.File) -> Text {
   io.read_text(file.path()) catch e { fail Failure.bad_input(e.unquoted()) }
 }
 
-fn mistake_in(file: cli.File, mistake: sheet.BadInput) -> Failure {
+fn mistake_in(file: cli.File, mistake: BadInput) -> Failure {
   :bad_input("{file.text()}:{mistake.line}: {mistake.problem}")
 }
 
@@ -52,60 +52,101 @@ fn warn(message: Str) {
   io.print_error("chances: warning: {system.unquoted_line(message)}")
 }
 
-fn load_catalog(programs_file: cli.File, history_file: cli.File, year: Year) -> Catalog {
-  (programs_text, history_text) = (read_text(programs_file), read_text(history_file))
-  var all = input.read_programs(programs_text) catch e { fail mistake_in(programs_file, e) }
-  unknown = input.add_history(edit all, history_text, year) catch e {
-    fail mistake_in(history_file, e)
+// What a command needs of the catalog, which is far smaller than the catalog itself.
+type Outcome<T> = ready(T, Vocabulary) | bad_programs(BadInput) | bad_history(BadInput) | no_history
+data Loaded<T> { unknown_codes: List<Text> = [], outcome: Outcome<T> }
+
+fn load<T: Owned>(
+  programs: Str,
+  history: Str,
+  year: Year,
+  prepare: pure fn(Catalog) -> T,
+) -> Loaded<T> {
+  var all = input.read_programs(programs) catch e { return Loaded { outcome: :bad_programs(e) } }
+  unknown_codes = input.add_history(edit all, history, year) catch e {
+    return Loaded { outcome: :bad_history(e) }
   }
 
-  for code in unknown {
-    warn("{history_file.text()}: there's no program {code} this year")
+  known = Catalog(all) catch _ { return Loaded { unknown_codes, outcome: :no_history } }
+  Loaded { unknown_codes, outcome: :ready(prepare(known), known.vocabulary()) }
+}
+
+fn accept<T: Owned>(
+  take loaded: Loaded<T>,
+  programs: cli.File,
+  history: cli.File,
+  year: Year,
+) -> (T, Vocabulary) {
+  for code in loaded.unknown_codes {
+    warn("{history.text()}: there's no program {code} this year")
   }
 
-  Catalog(all) catch _ {
-    fail Failure.bad_input(
-      "{history_file.text()}: no program has a cutoff in the five years before {year}"
+  match take loaded.outcome {
+    :ready(prepared, vocabulary) => (prepared, vocabulary)
+    :bad_programs(mistake) => fail mistake_in(programs, mistake)
+    :bad_history(mistake) => fail mistake_in(history, mistake)
+    :no_history => fail Failure.bad_input(
+      "{history.text()}: no program has a cutoff in the five years before {year}"
     )
   }
 }
 
 // Fails if the file has a mistake, changes while it's read or can only be read once, like a pipe.
-fn scan_students(path: Path) -> List<Group> {
+fn scan_students<T: Copy + Owned>(path: Path, other_work: pure fn() -> T) -> (List<Group>, T) {
   if io.stat(path)?.kind is not some(:file) { fail GaveUp {} }
   file = io.open(path)
-  file.fail_if_changed(() => input.scan_students(group_bytes, (start, size) => {
-    var bytes = List.filled(size, u8(0))
-    bytes.truncate(file.read_at(start, edit bytes) catch _ { fail GaveUp {} })
-    bytes
-  }))
+  file.fail_if_changed(
+    () => input.scan_students(group_bytes, (start, size) => {
+      var bytes = List.filled(size, u8(0))
+      bytes.truncate(file.read_at(start, edit bytes) catch _ { fail GaveUp {} })
+      bytes
+    }, other_work)
+  )
 }
 
 fn read_students(file: cli.File) -> List<Group> {
-  scan_students(file.path()) catch _ {
-    text = read_text(file)
-    input.scan_students(
-      group_bytes,
-      (start, size) => copy text.bytes[start..].first_items(size),
-    ) catch _ {
-      input.read_students(text, plain_group_size) catch e { fail mistake_in(file, e) }
-    }
+  text = read_text(file)
+  (groups, _) = input.scan_students(
+    group_bytes,
+    (start, size) => copy text.bytes[start..].first_items(size),
+    () => true,
+  ) catch _ {
+    return input.read_students(text, plain_group_size) catch e { fail mistake_in(file, e) }
   }
+
+  groups
 }
 
-fn load_students(file: cli.File, known: Catalog) -> List<Group> {
-  all = read_students(file)
+// The catalog is built while the students are scanned, but its mistakes are still reported first.
+fn load_with_students<T: Copy + Owned>(
+  programs: cli.File,
+  history: cli.File,
+  students: cli.File,
+  year: Year,
+  prepare: pure fn(Catalog) -> T,
+) -> (T, List<Group>) {
+  (programs_text, history_text) = (read_text(programs), read_text(history))
+  (scanned, loaded) = {
+    (groups, both) =
+      scan_students(students.path(), () => load(programs_text, history_text, year, prepare))
+    (some(groups), both)
+  } catch _ {
+    (none, load(programs_text, history_text, year, prepare))
+  }
+
+  (prepared, vocabulary) = accept(loaded, programs, history, year)
+  all = take scanned else read_students(students)
 
   // A mistyped word would otherwise take programs off a list without a sign.
-  for subject in known.unknown_subjects(all) {
-    warn("{file.text()}: no program asks for the subject {subject}")
+  for subject in vocabulary.unknown_subjects(all) {
+    warn("{students.text()}: no program asks for the subject {subject}")
   }
 
-  for field in known.unknown_interests(all) {
-    warn("{file.text()}: no program is in the field {field}")
+  for field in vocabulary.unknown_interests(all) {
+    warn("{students.text()}: no program is in the field {field}")
   }
 
-  all
+  (prepared, all)
 }
 
 fn print(bytes: [u8]) {
@@ -115,25 +156,31 @@ fn print(bytes: [u8]) {
 }
 
 fn run(options: Options) {
-  match options.command {
-    :cutoffs(programs, history) =>
-      print(Layout(load_catalog(programs, history, options.year), options.format).cutoffs())
+  Options { year, format, command } = options
+  match command {
+    :cutoffs(programs, history) => {
+      loaded = load(read_text(programs), read_text(history), year, known => Layout(known, format))
+      print(accept(loaded, programs, history, year).0.cutoffs())
+    }
     :estimates(programs, history, students) => {
-      known = load_catalog(programs, history, options.year)
-      groups = load_students(students, known)
-      printing.estimates(known, groups, options.format, printing.usual_sizes, bytes => print(bytes))
+      (printer, groups) = load_with_students(
+        programs,
+        history,
+        students,
+        year,
+        known => EstimatePrinter(known, format),
+      )
+      printer.print(groups, printing.usual_sizes, bytes => print(bytes))
     }
     :lists(programs, history, students, limits) => {
-      known = load_catalog(programs, history, options.year)
-      groups = load_students(students, known)
-      printing.lists(
-        known,
-        groups,
-        options.format,
-        limits.length,
-        printing.usual_sizes,
-        bytes => print(bytes),
+      (printer, groups) = load_with_students(
+        programs,
+        history,
+        students,
+        year,
+        known => ListPrinter(known, format, limits.length),
       )
+      printer.print(groups, printing.usual_sizes, bytes => print(bytes))
     }
   }
 }

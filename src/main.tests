@@ -190,6 +190,20 @@ test "a mistake among the students is found wherever it is" with scenarios {
   })
 }
 
+test "warnings and mistakes about the catalog come before those about the students" with scenarios {
+  warning = "chances: warning: h: there's no program Z9 this year\n"
+  with_tool(() => {
+    write_file("h", "{history_csv}\nZ9,2026,5,5")
+    expect run_command("lists p h x --year 2027").stderr
+      == "{warning}chances: x: no such file or folder\n"
+    expect run_command("lists h h x --year 2027") == refused("h:1: there's no university column")
+    expect run_command("lists p h s --year 2026") == refused("h:2: year 2026 isn't before 2026")
+    write_file("h", "code,year,cutoff,seats\nZ9,2026,5,5")
+    expect run_command("lists p h s --year 2027").stderr
+      == "{warning}chances: h: no program has a cutoff in the five years before 2027\n"
+  })
+}
+
 test "a reader that goes away ends the tool with 141" with scenarios {
   with_tool(() => {
     process = start_command("cutoffs p h --year 2027")

@@ -2,6 +2,7 @@
 import cores
 import ./application { Length }
 import ./catalog { Catalog }
+import ./chance { Curves }
 import ./eligibility { Eligibility, OpenSets }
 import ./pieces
 import ./plans { Plan, Planner }
@@ -14,17 +15,26 @@ pub data Sizes { piece_bytes: Size where it > 0, plan_choices: Size }
 // A piece fits in a core's cache, along with the lines that it's copied from.
 pub const usual_sizes = Sizes { piece_bytes: 480 * 1024, plan_choices: 500_000 }
 
+pub type EstimatePrinter { layout: Layout, curves: Curves, eligibility: Eligibility }
+
+pub fn EstimatePrinter.new(known: Catalog, format: Format) -> EstimatePrinter {
+  EstimatePrinter {
+    layout: Layout(known, format),
+    curves: known.curves,
+    eligibility: Eligibility(known.entries),
+  }
+}
+
 // A piece has all the lines of several students, or else a stripe of one student's lines.
-pub fn estimates<E: Copy>(
-  known: Catalog,
+pub fn EstimatePrinter.print<E: Copy>(
+  self,
   groups: [Group],
-  format: Format,
   sizes: Sizes,
   write: concurrent fn([u8]) fails E,
 ) {
-  layout = Layout(known, format)
+  EstimatePrinter { layout, curves, eligibility } = self
   write(layout.preamble(is_numbered: false))
-  (eligibility, program_count) = (Eligibility(known.entries), known.entries.size)
+  program_count = curves.centers.size
   student_bytes = (program_count + 2) * layout.line_size()
   students_per_piece = max(1, sizes.piece_bytes / student_bytes)
   stripe_size =
@@ -39,11 +49,8 @@ pub fn estimates<E: Copy>(
           (piece / stripes * students_per_piece, piece % stripes * stripe_size)
         for number in first_student..min(first_student + students_per_piece, group.size()) {
           student = group.member(number)
-          chances = known.curves.chances_between(
-            start,
-            min(start + stripe_size, program_count),
-            student.rank,
-          )
+          chances =
+            curves.chances_between(start, min(start + stripe_size, program_count), student.rank)
           open_sets.lend(
             student.subject_set,
             open => layout.add_estimates(edit out, student, open, start, chances),
@@ -55,16 +62,20 @@ pub fn estimates<E: Copy>(
   }
 }
 
-pub fn lists<E: Copy>(
-  known: Catalog,
+pub type ListPrinter { layout: Layout, planner: Planner }
+
+pub fn ListPrinter.new(known: Catalog, format: Format, length: Length) -> ListPrinter {
+  planner = Planner(known, length)
+  ListPrinter { layout: Layout(known, format, planner.most_choices()), planner }
+}
+
+pub fn ListPrinter.print<E: Copy>(
+  self,
   groups: [Group],
-  format: Format,
-  length: Length,
   sizes: Sizes,
   write: concurrent fn([u8]) fails E,
 ) {
-  planner = Planner(known, length)
-  layout = Layout(known, format, planner.most_choices())
+  ListPrinter { layout, planner } = self
   write(layout.preamble(is_numbered: true))
   lines_each = planner.most_choices() + 2
   students_per_piece = max(1, sizes.piece_bytes / 2 / (lines_each * layout.line_size()))

@@ -25,9 +25,9 @@ test "the sizes make no difference to what's printed" (seed: u64, format: Format
     Sizes { piece_bytes: 12_000, plan_choices: 42 },
     Sizes { piece_bytes: 80_000, plan_choices: 1 },
   ] {
-    estimates(known, groups, format, sizes, bytes => Printed.add(bytes))
+    EstimatePrinter(known, format).print(groups, sizes, bytes => Printed.add(bytes))
     expect Printed.take_text() == expected_estimates
-    lists(known, groups, format, 12, sizes, bytes => Printed.add(bytes))
+    ListPrinter(known, format, 12).print(groups, sizes, bytes => Printed.add(bytes))
     expect Printed.take_text() == expected_lists
   }
 }
