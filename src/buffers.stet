@@ -27,6 +27,7 @@ inline fn Cell.put(self, edit to: [u8], at: Size) -> Size {
 
 const usual_reach = 96
 const far_reach = 160
+const lines_overrun = 1024
 
 // A line's start, times 256, plus its size or at most 255.
 type Span = u64
@@ -49,7 +50,7 @@ pub fn Lines.new(take bytes: List<u8>, starts: [Size]) -> Lines {
     long_count += Int(size > usual_reach)
   }
 
-  bytes.grow_by(far_reach, 0)
+  bytes.grow_by(lines_overrun, 0)
   Lines { bytes, spans, short_size: if long_count > spans.size / 32 { 0 } else { usual_reach } }
 }
 
@@ -67,24 +68,52 @@ pub fn Buffer.contents(self) -> [u8] { @bytes[..@size] }
 pub fn Buffer.clear(edit self) { @size = 0 }
 
 pub fn Buffer.add(edit self, more: [u8]) {
-  if @size + more.size + row_room > @bytes.size { @bytes.grow_to(@size + more.size + 4096, 0) }
+  if @size + more.size + batch_room > @bytes.size {
+    @bytes.grow_to(@size + more.size + 8 * batch_room, 0)
+  }
+
   @bytes[@size..@size + more.size].copy_from(more)
   @size += more.size
 }
 
 const row_room = 3 * cell_room + far_reach
 
-// There is one for each value of a byte.
-pub type Cells = [Cell; 256]
+// Cells that are chosen by a byte.
+pub type Cells { all: [Cell; 256], count: Size where it <= 256, widest: Size }
+
+pub fn Cells.new(texts: [Text]) -> Cells {
+  var all = [Cell(""); 256]
+  for at, text in texts { all[at] = Cell(text) }
+  Cells { all, count: texts.size, widest: texts.map(text => text.size).max() else 0 }
+}
 
 // Rows that each have `start`, then a choice of cell, and then one of the lines.
 pub data Rows { start: [u8], cells: read Cells, choices: [u8], lines: read Lines }
 
 // The rows have consecutive lines, from `first_line` on.
 pub fn Buffer.add_rows(edit self, rows: Rows, first_line: Size) {
+  if rows.start.size + rows.cells.widest <= cell_room {
+    @add_rows_with_heads<32>(rows, first_line)
+  } else if rows.start.size <= cell_room {
+    @add_rows_with_heads<64>(rows, first_line)
+  } else {
+    for row in 0..rows.choices.size { @add_row_slowly(rows, row, [], first_line + row) }
+  }
+}
+
+// A head is the rows' start and one of the cells, which are joined so that one copy does for both.
+simd fn Buffer.add_rows_with_heads<head_room>(edit self, rows: Rows, first_line: Size) {
+  var heads = [u8(0); 257 * head_room], head_sizes = [u8(0); 256]
+  start = Cell(rows.start)
+  for choice in 0..rows.cells.count {
+    edit head = heads[choice * head_room..]
+    middle = start.put(edit head, 0)
+    head_sizes[choice] = u8(rows.cells.all[choice].put(edit head, middle))
+  }
+
   var row: Size = 0
   loop {
-    (row, @size) = put_rows(edit @bytes, @size, rows, row, first_line)
+    (row, @size) = put_rows<head_room>(edit @bytes, @size, rows, row, first_line, heads, head_sizes)
     if row == rows.choices.size { return }
     @add_row_slowly(rows, row, [], first_line + row)
     row += 1
@@ -113,33 +142,61 @@ pub fn Buffer.add_numbered_rows(
 fn Buffer.add_row_slowly(edit self, rows: Rows, row: Size, number: [u8], line: Size) {
   @add(rows.start)
   @add(number)
-  @add(rows.cells[rows.choices[row]].text())
+  @add(rows.cells.all[rows.choices[row]].text())
   @add(rows.lines.between(line, line + 1))
 }
 
-// Returns the first row that it couldn't put, and where the others end.
-simd fn put_rows(
+const batch_rows = 4
+const batch_room = batch_rows * 512
+
+// Returns the first row that it couldn't put, and where the others end. It checks for room
+// and fetches ahead once for each batch of rows.
+inline fn put_rows<head_room>(
   edit bytes: [u8],
   first_at: Size,
   rows: Rows,
   first_row: Size,
   first_line: Size,
+  heads: [u8],
+  head_sizes: [u8; 256],
 ) -> (Size, Size) {
+  require heads.size >= 256 * head_room
+
   simd512.enable()
-  if rows.start.size > cell_room { return (first_row, first_at) }
-  (start, cells, choices) = (Cell(rows.start), rows.cells[..], rows.choices)
   (texts, short_size) = (rows.lines.bytes[..], rows.lines.short_size)
-  spans = rows.lines.spans[first_line..first_line + choices.size]
-  var at = first_at
-  for row in first_row..choices.size {
-    if at > bytes.size - row_room { return (row, at) }
-    edit room = bytes[at..at + row_room]
-    head_size = cells[choices[row]].put(edit room, start.put(edit room, 0))
-    texts.prefetch(Int(spans[row] >> 8) + 512)
-    at += put_line(edit room, head_size, texts, spans[row], short_size) else return (row, at)
+  spans = rows.lines.spans[first_line..first_line + rows.choices.size]
+  choices = rows.choices
+  var at = first_at, row = first_row, from = Int(rows.lines.spans[first_line + first_row] >> 8)
+  while row + batch_rows <= choices.size and at <= bytes.size - batch_room {
+    edit room = bytes[at..at + batch_room]
+    text = texts[from..from + lines_overrun]
+    for line in 0..5 { room.prefetch(512 + 64 * line) }
+    for line in 0..4 { text.prefetch(512 + 64 * line) }
+    var put = 0, taken = 0
+
+    // Going through an array makes the compiler unroll the second loop.
+    var batch = [[0, 0]; batch_rows]
+    for step in 0..batch_rows {
+      batch[step] = [Int(choices[row + step]), Int(spans[row + step] & 255)]
+    }
+
+    for step in 0..batch_rows {
+      invariant 0 <= put <= step * 512 and 0 <= taken <= step * 255
+
+      [choice, size] = batch[step]
+      copy_block<head_room>(edit room[put..], heads[choice * head_room..])
+      line_at = put + head_sizes[choice]
+      if not put_line(edit room[line_at..], text[taken..], size, short_size) {
+        return (row + step, at + put)
+      }
+
+      (put, taken) = (line_at + size, taken + size)
+    }
+
+    (at, from, row) = (at + put, from + taken, row + batch_rows)
   }
 
-  (choices.size, at)
+  (row, at)
 }
 
 simd fn put_numbered_rows(
@@ -156,7 +213,7 @@ simd fn put_numbered_rows(
 
   simd512.enable()
   if rows.start.size > cell_room { return (first_row, first_at) }
-  (start, cells, choices) = (Cell(rows.start), rows.cells[..], rows.choices)
+  (start, cells, choices) = (Cell(rows.start), rows.cells.all[..], rows.choices)
   (texts, spans, short_size) = (rows.lines.bytes[..], rows.lines.spans[..], rows.lines.short_size)
   var at = first_at
   for row in first_row..choices.size {
@@ -167,27 +224,27 @@ simd fn put_numbered_rows(
     texts.prefetch(coming_start + 64)
     head_size =
       cells[choices[row]].put(edit room, numbers[row].put(edit room, start.put(edit room, 0)))
-    at += put_line(edit room, head_size, texts, spans[line_numbers[row]], short_size)
-      else return (row, at)
+    span = spans[line_numbers[row]]
+    (from, size) = (Int(span >> 8), Int(span & 255))
+    room.prefetch(512)
+    room.prefetch(576)
+    if not put_line(edit room[head_size..], texts[from..from + far_reach], size, short_size) {
+      return (row, at)
+    }
+
+    at += head_size + size
   }
 
   (choices.size, at)
 }
 
-// Returns where the line ends, or none if it's too long.
-inline fn put_line(edit room: [u8], at: Size, texts: [u8], span: Span, short_size: Size) -> Size? {
-  (from, size) = (Int(span >> 8), Int(span & 255))
-  text = texts[from..from + far_reach]
-  room.prefetch(512)
-  room.prefetch(576)
-  copy_block<64>(edit room[at..], text)
-  copy_block<32>(edit room[at + 64..], text[64..])
-  if size > short_size {
-    if size > far_reach { return none }
-    copy_block<64>(edit room[at + usual_reach..], text[usual_reach..])
-  }
-
-  at + size
+// Returns false if the line is too long.
+inline fn put_line(edit to: [u8], text: [u8], size: Size, short_size: Size) -> Bool {
+  copy_block<64>(edit to, text)
+  copy_block<32>(edit to[64..], text[64..])
+  if size <= short_size { return true }
+  copy_block<64>(edit to[usual_reach..], text[usual_reach..])
+  size <= far_reach
 }
 
 inline fn copy_block<n>(edit to: [u8], from: [u8]) {

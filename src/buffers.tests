@@ -8,10 +8,11 @@ fn digits(size: Size) -> Text { "123456789".repeat(size / 9 + 1).first_bytes(siz
 
 test "rows of every size come out whole, whether or not long lines are rare" {
   texts = List.filled_by(300, size => digits(size)) + List.filled(each(0, 7000), Text("short"))
+  widest = each(cell_room - 1, cell_room)
   start = "s".repeat(each(0, 1, cell_room, cell_room + 1))
-  var cells = [Cell(""); 256], out = Buffer(), expected = ""
-  for size in 0..=cell_room { cells[size] = Cell("c".repeat(size)) }
-  choices = List.filled_by(299, row => u8(row % (cell_room + 1)))
+  cells = Cells(List.filled_by(widest + 1, size => "c".repeat(size)))
+  var out = Buffer(), expected = ""
+  choices = List.filled_by(299, row => u8(row % (widest + 1)))
   (numbers, backward) =
     (List.filled_by(299, row => Cell("{row}.")), List.filled_by(299, row => u32(299 - row)))
   for row, choice in choices { expected.add("{start}{"c".repeat(choice)}{texts[row + 1]}") }

@@ -1,5 +1,6 @@
 // Turns a student's distance from a cutoff into a chance of admission. It's all in integers, so
 // that rounding can't put two ranks in the wrong order.
+import cpu/simd512
 import ./ranks { Position, Rank, position, position_count }
 
 // A percentage. No estimate is certain either way.
@@ -22,6 +23,10 @@ pub fn Curve.new(cutoff: Rank, spread: Spread) -> Curve {
 }
 
 pub fn Curve.chance(self, rank: Rank) -> Chance { chance_at(@center, @slope, position(rank)) }
+
+pub inline fn Curve.chance_from(self, student: Position) -> Chance {
+  chance_at(@center, @slope, student)
+}
 
 // An S-curve that stays within three points of the normal distribution's, and needs only 16-bit
 // multiplications.
@@ -151,6 +156,7 @@ simd fn fill_chances(
   require centers.size == chances.size, slopes.size == chances.size
   claim every at, chance in chances { chance == chance_at(centers[at], slopes[at], student) }
 
+  simd512.enable()
   for at in 0..chances.size { chances[at] = chance_at(centers[at], slopes[at], student) }
 }
 
@@ -162,28 +168,11 @@ pub simd fn Curves.first_positions_under(self, level: Chance) -> List<u16> {
   for bit in reverse 0..15 {
     step = u16(1) << bit
     for at in 0..found.size {
-      next = min(found[at] +% step, position_count)
+      next = min(found[at], position_count - step) + step
       is_reached = chance_at(centers[at], slopes[at], i16(max(next, 1) - 1)) >= level
       found[at] = if is_reached { next } else { found[at] }
     }
   }
 
   found
-}
-
-// Works out a student's chance at each of the chosen curves.
-pub simd fn fill_chosen_chances(curves: [Curve], chosen: [u32], rank: Rank, edit chances: [u8]) {
-  require chosen.size == chances.size
-
-  student = position(rank)
-  var gathered = [Curve { center: 0, slope: 0 }; 48], found = [u8(0); 48]
-  for start in 0..chosen.size by 48 {
-    block = chosen[start..min(start + 48, chosen.size)]
-    for lane, at in block { gathered[lane] = curves[at] }
-    for lane in 0..48 {
-      found[lane] = chance_at(gathered[lane].center, gathered[lane].slope, student)
-    }
-
-    chances[start..start + block.size].copy_from(found[..block.size])
-  }
 }

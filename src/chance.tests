@@ -44,14 +44,3 @@ test "the search finds just where a chance falls under a level" (
     expect first == 0 or chance_at(center, slope, i16(first - 1)) >= level
   }
 }
-
-test "chosen curves get the chances that they'd get alone" (
-  curves: [Curve; 9],
-  count: u8,
-  rank: Rank,
-) {
-  chosen = List.filled_by(count, at => u32(at * at % 9))
-  var chances = List.filled(count, u8(0))
-  fill_chosen_chances(curves, chosen, rank, edit chances)
-  expect chances == chosen.map(at => curves[at].chance(rank))
-}

@@ -160,6 +160,8 @@ inline fn put_in_order(picks: [u32], count: Size, edit choices: [u32]) {
     block = picks[start..start + spare_picks]
     var row = [u32(0); spare_picks], smaller = [u32(0); spare_picks]
     for lane in 0..spare_picks { row[lane] = block[lane] }
+
+    // These can't wrap, as none passes `count`. A guard would double this loop's time.
     for other in picks[..count] {
       for lane in 0..spare_picks {
         smaller[lane] +%= if other < row[lane] { 1 } else { 0 }

@@ -2,12 +2,12 @@
 import cores
 import ./application { Length }
 import ./catalog { Catalog }
-import ./chance { Curves }
 import ./eligibility { Eligibility, OpenSets }
 import ./pieces
 import ./plans { Plan, Planner }
 import ./report { Format, Layout }
 import ./roster { Group }
+import ./verdicts { Judge }
 
 // How much work is done at once, which makes no difference to what's printed.
 pub data Sizes { piece_bytes: Size where it > 0, plan_choices: Size }
@@ -15,12 +15,18 @@ pub data Sizes { piece_bytes: Size where it > 0, plan_choices: Size }
 // A piece fits in a core's cache, along with the lines that it's copied from.
 pub const usual_sizes = Sizes { piece_bytes: 480 * 1024, plan_choices: 500_000 }
 
-pub type EstimatePrinter { layout: Layout, curves: Curves, eligibility: Eligibility }
+pub type EstimatePrinter {
+  layout: Layout,
+  judge: Judge,
+  program_count: Size,
+  eligibility: Eligibility,
+}
 
 pub fn EstimatePrinter.new(known: Catalog, format: Format) -> EstimatePrinter {
   EstimatePrinter {
     layout: Layout(known, format),
-    curves: known.curves,
+    judge: Judge(known),
+    program_count: known.entries.size,
     eligibility: Eligibility(known.entries),
   }
 }
@@ -32,9 +38,8 @@ pub fn EstimatePrinter.print<E: Copy>(
   sizes: Sizes,
   write: concurrent fn([u8]) fails E,
 ) {
-  EstimatePrinter { layout, curves, eligibility } = self
+  EstimatePrinter { layout, judge, program_count, eligibility } = self
   write(layout.preamble(is_numbered: false))
-  program_count = curves.centers.size
   student_bytes = (program_count + 2) * layout.line_size()
   students_per_piece = max(1, sizes.piece_bytes / student_bytes)
   stripe_size =
@@ -49,12 +54,11 @@ pub fn EstimatePrinter.print<E: Copy>(
           (piece / stripes * students_per_piece, piece % stripes * stripe_size)
         for number in first_student..min(first_student + students_per_piece, group.size()) {
           student = group.member(number)
-          chances =
-            curves.chances_between(start, min(start + stripe_size, program_count), student.rank)
-          open_sets.lend(
-            student.subject_set,
-            open => layout.add_estimates(edit out, student, open, start, chances),
-          )
+          open_sets.lend(student.subject_set, open => {
+            found =
+              judge.between(start, min(start + stripe_size, program_count), student.rank, open)
+            layout.add_estimates(edit out, student, start, found)
+          })
         }
       },
       write,
@@ -62,11 +66,15 @@ pub fn EstimatePrinter.print<E: Copy>(
   }
 }
 
-pub type ListPrinter { layout: Layout, planner: Planner }
+pub type ListPrinter { layout: Layout, judge: Judge, planner: Planner }
 
 pub fn ListPrinter.new(known: Catalog, format: Format, length: Length) -> ListPrinter {
   planner = Planner(known, length)
-  ListPrinter { layout: Layout(known, format, planner.most_choices()), planner }
+  ListPrinter {
+    layout: Layout(known, format, planner.most_choices()),
+    judge: Judge(known),
+    planner,
+  }
 }
 
 pub fn ListPrinter.print<E: Copy>(
@@ -75,7 +83,7 @@ pub fn ListPrinter.print<E: Copy>(
   sizes: Sizes,
   write: concurrent fn([u8]) fails E,
 ) {
-  ListPrinter { layout, planner } = self
+  ListPrinter { layout, judge, planner } = self
   write(layout.preamble(is_numbered: true))
   lines_each = planner.most_choices() + 2
   students_per_piece = max(1, sizes.piece_bytes / 2 / (lines_each * layout.line_size()))
@@ -95,11 +103,9 @@ pub fn ListPrinter.print<E: Copy>(
       part = parts[piece]
       run = batch[part.of]
       for number in part.first..part.first + part.count {
-        layout.add_list(
-          edit out,
-          groups[run.of].member(run.first + number),
-          plans[part.of].choices(number),
-        )
+        (student, choices) =
+          (groups[run.of].member(run.first + number), plans[part.of].choices(number))
+        layout.add_list(edit out, student, choices, judge.of_choices(choices.entries, student.rank))
       }
     }, write)
   }
