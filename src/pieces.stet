@@ -18,18 +18,18 @@ type Schedule {
   written: Size = 0,
   filled: List<Piece?>,       // Those that await their turn, by their number modulo this size.
   spare: List<List<Buffer>>,  // By core.
-  is_anyone_waiting: Bool = false,
+  is_waiting: List<Bool>,
 }
 
-const buffer_freed = tasks.Notify.new()
+const buffers_freed = tasks.Notify.new()
 
-locked port Jobs = Schedule { next_job, finish_filling, finish_writing }
+locked port Jobs = Schedule { next_job, finish_filling, finish_writing, take_buffers }
 
-// Returns none if the core has to wait for one of its buffers.
+// Returns none if the core has to wait for its buffers.
 fn Schedule.next_job(edit self, core: Size) -> Job? {
   if @started == @count { return :stop }
   buffer = @spare[core].pop() else {
-    @is_anyone_waiting = true
+    @is_waiting[core] = true
     return none
   }
 
@@ -47,28 +47,66 @@ fn Schedule.finish_filling(edit self, take piece: Piece) -> Piece? {
 
 // Returns the next piece to write, if it's been filled.
 fn Schedule.finish_writing(edit self, take piece: Piece) -> Piece? {
-  @spare[piece.core].push(take piece.buffer)
-  if replace(edit @is_anyone_waiting, false) { buffer_freed.wake_all() }
+  core = piece.core
+  @spare[core].push(take piece.buffer)
+
+  // A wake holds up the output, so a core sleeps until it has all of its buffers back.
+  if @spare[core].size == buffers_per_core and replace(edit @is_waiting[core], false) {
+    buffers_freed.derive(core).wake_all()
+  }
+
   @written += 1
   @filled[@written % @filled.size].take()
 }
 
+fn Schedule.take_buffers(edit self) -> List<List<Buffer>> { @spare.take() }
+
+// It keeps each core's buffers from one call to the next.
+pub type Writer { buffers: List<List<Buffer>> }
+
+pub fn Writer.new() -> Writer {
+  Writer { buffers: List.filled(cores.count(), List.filled(buffers_per_core, Buffer())) }
+}
+
 // Calls `fill` with an empty buffer for each number below `count`, and `write` with each result.
-// Only one call of `write` runs at a time, and none follows one that failed.
-pub fn write_in_order<E: Copy>(
+// Only one call of `write` runs at a time, and none follows one that failed. The Writer can't be
+// used after that.
+pub fn Writer.write_in_order<E: Copy>(
+  edit self,
   count: Size,
   fill: pure fn(Size, edit Buffer),
   write: concurrent fn([u8]) fails E,
 ) {
-  core_count = count.clamp(1, cores.count())
+  @write_beside_chores(count, fill, write, 0, _ => {})
+}
+
+// How many chores can run at once, while one core keeps the output going.
+pub fn most_chores() -> Size { max(1, cores.count() - 1) }
+
+// The same, but the other cores first call `chore` once with each number below `chore_count`.
+pub fn Writer.write_beside_chores<E: Copy>(
+  edit self,
+  count: Size,
+  fill: pure fn(Size, edit Buffer),
+  write: concurrent fn([u8]) fails E,
+  chore_count: Size,
+  chore: concurrent fn(Size),
+) {
+  core_count = max(count, chore_count + 1).clamp(1, cores.count())
   with Jobs = Schedule {
     count,
     filled: List.filled(core_count * buffers_per_core, none),
-    spare: List.filled(core_count, List.filled(buffers_per_core, Buffer())),
+    spare: @buffers.take(),
+    is_waiting: List.filled(core_count, false),
   } {
     cores.each(core_count, core => {
+      for number in 0..chore_count {
+        if (number + 1) % core_count == core { chore(number) }
+      }
+
       loop {
-        :ok(:fill(next)) = buffer_freed.wait_for_item(() => Jobs.next_job(core)) else return
+        :ok(:fill(next)) =
+          buffers_freed.derive(core).wait_for_item(() => Jobs.next_job(core)) else return
         var piece = next
         piece.buffer.clear()
         fill(piece.number, edit piece.buffer)
@@ -81,5 +119,7 @@ pub fn write_in_order<E: Copy>(
         }
       }
     })
+
+    @buffers = Jobs.take_buffers()
   }
 }

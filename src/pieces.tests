@@ -11,7 +11,7 @@ fn numbers_below(count: Size) -> Text { List.filled_by(count, number => "{number
 
 // A slow write makes the other cores run out of buffers.
 fn write_numbers(count: Size, failing_at: Int) {
-  write_in_order(
+  Writer().write_in_order(
     count,
     (number, edit buffer) => buffer.add("{number} "),
     bytes => {
@@ -31,4 +31,18 @@ test "pieces are written in order, however the cores interleave" with Printed = 
 test "nothing is written after a write has failed" with Printed = Page {} {
   simulate(only: [], () => { expect write_numbers(30, failing_at: 4) fails DiskFull {} })
   expect Printed.contents() == numbers_below(4)
+}
+
+test "each chore is done once, however few pieces there are" with Printed = Page {} {
+  simulate(
+    only: [],
+    () => Writer().write_beside_chores(
+      each(0, 9),
+      (_, edit _) => {},
+      _ => {},
+      5,
+      number => Printed.add("{number} "),
+    ),
+  )
+  expect Printed.contents().words().list().sorted() == ["0", "1", "2", "3", "4"]
 }

@@ -1,6 +1,6 @@
 // Divides the students' estimates and lists among the cores.
-import cores
 import ./application { Length }
+import ./buffers { Buffer }
 import ./catalog { Catalog }
 import ./eligibility { Eligibility, OpenSets }
 import ./pieces
@@ -45,9 +45,10 @@ pub fn EstimatePrinter.print<E: Copy>(
   stripe_size =
     max(1, program_count).ceil_div(student_bytes.ceil_div(sizes.piece_bytes)).round_up(64)
   stripes = max(1, program_count).ceil_div(stripe_size)
+  var writer = pieces.Writer()
   for group in groups {
     open_sets = OpenSets(eligibility, group)
-    pieces.write_in_order(
+    writer.write_in_order(
       group.size().ceil_div(students_per_piece) * stripes,
       (piece, edit out) => {
         (first_student, start) =
@@ -83,33 +84,67 @@ pub fn ListPrinter.print<E: Copy>(
   sizes: Sizes,
   write: concurrent fn([u8]) fails E,
 ) {
-  ListPrinter { layout, judge, planner } = self
+  ListPrinter { layout, planner, .. } = self
   write(layout.preamble(is_numbered: true))
   lines_each = planner.most_choices() + 2
   students_per_piece = max(1, sizes.piece_bytes / 2 / (lines_each * layout.line_size()))
-  var runs = List<Run>(), plans = List.filled(cores.count(), Plan())
+  var runs = List<Run>()
   for number, group in groups {
     runs.extend(divide(number, group.size(), max(1, sizes.plan_choices / lines_each)))
   }
 
-  for batch in runs.chunks(plans.size) {
-    plans[..batch.size].parallel_each((at, edit plan) => {
-      planner.fill(edit plan, groups[batch[at].of], batch[at].first, batch[at].count)
-    })
+  // While one batch of runs is printed, the next is planned.
+  var writer = pieces.Writer(), batch: [Run] = [], plans = List.filled(pieces.most_chores(), Plan())
+  with NextPlans = Shelf { plans } {
+    for next_batch in runs.chunks(plans.size).list() + [runs[..0]] {
+      var parts = List<Run>()
+      for at, run in batch { parts.extend(divide(at, run.count, students_per_piece)) }
+      writer.write_beside_chores(
+        parts.size,
+        (piece, edit out) => {
+          part = parts[piece]
+          @add_lists(
+            edit out,
+            groups[batch[part.of].of],
+            batch[part.of].first,
+            plans[part.of],
+            part,
+          )
+        },
+        write,
+        next_batch.size,
+        at => {
+          var plan = NextPlans.exchange(at, Plan())
+          planner.fill(
+            edit plan,
+            groups[next_batch[at].of],
+            next_batch[at].first,
+            next_batch[at].count,
+          )
+          _ = NextPlans.exchange(at, plan)
+        },
+      )
 
-    var parts = List<Run>()
-    for at, run in batch { parts.extend(divide(at, run.count, students_per_piece)) }
-    pieces.write_in_order(parts.size, (piece, edit out) => {
-      part = parts[piece]
-      run = batch[part.of]
-      for number in part.first..part.first + part.count {
-        (student, choices) =
-          (groups[run.of].member(run.first + number), plans[part.of].choices(number))
-        layout.add_list(edit out, student, choices, judge.of_choices(choices.entries, student.rank))
-      }
-    }, write)
+      for at, edit plan in plans { plan = NextPlans.exchange(at, replace(edit plan, Plan())) }
+      batch = next_batch
+    }
   }
 }
+
+// `plan` starts at the group's student `first`, and `part` is some of the plan's students.
+fn ListPrinter.add_lists(self, edit out: Buffer, group: Group, first: Size, plan: Plan, part: Run) {
+  for number in part.first..part.first + part.count {
+    (student, choices) = (group.member(first + number), plan.choices(number))
+    @layout.add_list(edit out, student, choices, @judge.of_choices(choices.entries, student.rank))
+  }
+}
+
+// Plans are passed between the cores, so that their memory is used again.
+type Shelf { plans: List<Plan> }
+
+fn Shelf.exchange(edit self, at: Size, take plan: Plan) -> Plan { replace(edit @plans[at], plan) }
+
+locked port NextPlans = Shelf { exchange }
 
 // Students who are next to each other, in the group or the plan whose number is `of`.
 data Run { of: Size, first: Size, count: Size }
