@@ -1,3 +1,4 @@
+import random
 import ./plain
 import ./seasons { Season }
 import ./students { Student }
@@ -169,4 +170,29 @@ test "a row may be very long, and a group may have very many subjects and fields
   words = List.filled_by(400, number => "word {number}")
   lines = words.map(word => "{word},1,{word},{word}\n").join("")
   expect_students("{student_headings}{lines}Ann,2,,{words.join(";")}\nBo,3,,", each(1, 100_000))
+}
+
+test "the scanners accept a damaged file only if the plain readers do, and agree with them" (
+  seed: u64,
+) {
+  season = Season(seed, program_count: 3, student_count: 3)
+  var rng = random.new(seed)
+  for _ in 0..20 {
+    students = damaged(season.students, edit rng)
+    if (some(scanned_students(students, 1 + rng.below(99))) catch _ { none }) is some(scanned) {
+      expect scanned == unpacked(read_students(students, 2))
+    }
+
+    // The claims on these two compare them with the plain readers.
+    _ = read_programs(damaged(season.programs, edit rng)) catch _ { [] }
+    var all = read_programs(season.programs)
+    _ = add_history(edit all, damaged(season.history, edit rng), 2027) catch _ { [] }
+  }
+}
+
+fn damaged(text: Str, edit rng: random.Rng) -> Text {
+  at = rng.below(text.char_count())
+  added =
+    ["", ",", "\"", "\n", "\r", " ", "0", "1", "-", ";", "|", "\u{feff}", "\u{3000}"][rng.below(13)]
+  "{text.first_chars(at)}{added}{text.trim_prefix(text.first_chars(at + rng.below(3)))}"
 }

@@ -1,5 +1,6 @@
 // The command line. This is the only module that reads files or prints.
 import cli
+import cores
 import io
 import system
 import ./application { Length }
@@ -35,8 +36,12 @@ Options is cli.Cli {
   year as "--year YEAR", format as "--format", command as "COMMAND"
 }
 
+// A group is planned in one sweep, which pays for itself with several thousand students.
 const group_bytes = 512 * 1024
 const plain_group_size = 8192
+
+// With less input than this, starting other cores takes longer than the work.
+const single_core_bytes = 16 * 1024
 
 type Failure = bad_input(Text) | write_failed(Text)
 
@@ -92,8 +97,15 @@ fn accept<T: Owned>(
 }
 
 // Fails if the file has a mistake, changes while it's read or can only be read once, like a pipe.
-fn scan_students<T: Copy + Owned>(path: Path, other_work: pure fn() -> T) -> (List<Group>, T) {
-  if io.stat(path)?.kind is not some(:file) { fail GaveUp {} }
+// `other_bytes` is the size of the programs' file.
+fn scan_students<T: Copy + Owned>(
+  path: Path,
+  other_bytes: Size,
+  other_work: pure fn() -> T,
+) -> (List<Group>, T) {
+  stat = io.stat(path) else fail GaveUp {}
+  if stat.kind is not :file { fail GaveUp {} }
+  if other_bytes + stat.size < single_core_bytes { cores.at_most(1) }
   file = io.open(path)
   file.fail_if_changed(
     () => input.scan_students(group_bytes, (start, size) => {
@@ -127,8 +139,11 @@ fn load_with_students<T: Copy + Owned>(
 ) -> (T, List<Group>) {
   (programs_text, history_text) = (read_text(programs), read_text(history))
   (scanned, loaded) = {
-    (groups, both) =
-      scan_students(students.path(), () => load(programs_text, history_text, year, prepare))
+    (groups, both) = scan_students(
+      students.path(),
+      programs_text.size,
+      () => load(programs_text, history_text, year, prepare),
+    )
     (some(groups), both)
   } catch _ {
     (none, load(programs_text, history_text, year, prepare))
