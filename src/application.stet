@@ -1,4 +1,5 @@
-// Builds a student's application list.
+// Builds one student's application list, in the plain way whose rules are proved. The command gets
+// the same lists far faster from the `plans` module, which the tests compare with this one.
 import ./bands { Band, list_bands, safe_band }
 import ./catalog { Catalog }
 import ./chance { Chance, Label }

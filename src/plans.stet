@@ -63,6 +63,8 @@ pub inline fn Plan.choices(self, number: Size) -> Choices {
 
 // Replaces the plan's lists with those of `count` of the group's students, from `first` on.
 pub simd fn Planner.fill(self, edit plan: Plan, group: Group, first: Size, count: Size) {
+  tested claim every number in 0..count { plan.choices(number).entries.size <= @length }
+
   most_choices = @most_choices()
   plan.most_choices = most_choices
   plan.summaries.grow_to(count, Summary {})

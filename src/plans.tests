@@ -1,5 +1,6 @@
 import ./application
 import ./input
+import ./plain
 import ./seasons { Season }
 
 fn expect_plain_lists(season: Season, lengths: [Length]) {
@@ -32,4 +33,19 @@ test "so is each list from thousands of programs" {
   expect_plain_lists(Season(u64(each(0..4)), program_count: 4500, student_count: 30), [
     45, 100, 500,
   ])
+}
+
+test "no list repeats a program, is too long, or has one that the student is ineligible for" (
+  seed: u64,
+  length: Length,
+) {
+  season = Season(seed, program_count: 100, student_count: 30)
+  (known, group) = (season.catalog(), input.read_students(season.students, 1000)[0])
+  var plan = Plan()
+  Planner(known, length).fill(edit plan, group, 0, group.size())
+  for number, student in plain.read_students(season.students) {
+    entries = plan.choices(number).entries
+    expect Set.of(entries).size == entries.size <= length
+    expect entries.all(at => student.meets(known.entries[at].program.requirements))
+  }
 }

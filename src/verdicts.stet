@@ -13,6 +13,10 @@ type Offset = u8 where it <= without_history
 
 // Returns none if the student is ineligible.
 pub fn meaning(verdict: Size) -> (Chance, Label)? {
+  claim if result is some((percent, label)) {
+    percent == verdict % without_history and (label is :safe) == (90 <= verdict <= 99)
+  }
+
   percent = try Chance.of(verdict % without_history)
   (percent, chance.label(percent, has_history: verdict < without_history))
 }
@@ -24,6 +28,14 @@ data Odds { curve: Curve, offset: u32 where it <= without_history }
 pub type Judge { curves: Curves, offsets: List<Offset>, odds: List<Odds> }
 
 pub fn Judge.new(known: Catalog) -> Judge {
+  claim result.odds.size == known.entries.size and result.offsets.size == known.entries.size
+  claim result.curves == known.curves
+  claim every at, entry in known.entries {
+    result.odds[at].curve == entry.forecast.curve
+      and result.odds[at].offset == result.offsets[at]
+      and result.offsets[at] == if entry.program.has_history() { 0 } else { without_history }
+  }
+
   offsets: List<Offset> =
     known.entries.map(entry => if entry.program.has_history() { 0 } else { without_history })
   odds = List.filled_by(offsets.size, at => Odds {
@@ -37,6 +49,12 @@ pub fn Judge.new(known: Catalog) -> Judge {
 // A student's verdicts at the programs from `start`, which is a multiple of 64, up to `end`. `open`
 // has all the programs that they're eligible for.
 pub simd fn Judge.between(self, start: Size, end: Size, rank: Rank, open: [u64]) -> List<u8> {
+  claim result.size == end - start
+  claim every at, verdict in result {
+    verdict == ineligible
+      or verdict == @curves.chances_between(start, end, rank)[at] + @offsets[start + at]
+  }
+
   (chances, offsets) = (@curves.chances_between(start, end, rank), @offsets[start..end])
   var verdicts = List.filled(chances.size.round_up(64), u8(ineligible))
   for at in 0..chances.size { verdicts[at] = chances[at] + offsets[at] }
@@ -57,6 +75,11 @@ const no_odds = Odds { curve: Curve(1, 64), offset: 0 }
 
 // A student's verdicts at some programs that they're eligible for.
 pub simd fn Judge.of_choices(self, chosen: [u32], rank: Rank) -> List<u8> {
+  claim result.size == chosen.size
+  tested claim every at, entry in chosen {
+    result[at] == @odds[entry].curve.chance(rank) + @odds[entry].offset
+  }
+
   (odds, student) = (@odds[..], position(rank))
   var verdicts = List<u8>(), gathered = [no_odds; lanes], found = [u8(0); lanes]
   for start in 0..chosen.size by lanes {

@@ -88,9 +88,11 @@ for rank, rows in zip(ranks, estimates):
 for better, worse in zip(estimates, estimates[1:]):
     assert all(a["code"] == b["code"] and int(a["chance"]) >= int(b["chance"]) for a, b in zip(better, worse))
 
-# The whole province's lists come to over a gigabyte, so only their end is kept.
+# The whole province's lists come to over a gigabyte, so only their order and their end are checked.
 with subprocess.Popen(command("lists", "students.csv"), stdout=subprocess.PIPE) as running:
-    end = b""
+    end, seen = b"", []
     while chunk := running.stdout.read(1 << 20):
         end = (end + chunk[-500:])[-500:]
+        seen.append(int(end.split(b"\n")[1].split(b",")[0][1:]))
+assert seen == sorted(seen)
 assert running.returncode == 0 and end.splitlines()[-1].startswith(b"S%d," % STUDENTS), end

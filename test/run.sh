@@ -27,5 +27,9 @@ expect_text out '7814  H02   Harbor Tech          Artificial Intelligence  no hi
 expect_exit 2 "$PROGRAM" cutoffs programs.csv missing --year 2027
 expect_text err 'no such file or folder'
 
+# A pipe can only be read once.
+expect_exit 0 "$PROGRAM" lists programs.csv history.csv students.csv --year 2027
+cat students.csv | "$PROGRAM" lists programs.csv history.csv /dev/stdin --year 2027 | cmp - out
+
 expect_exit 0 "$PROGRAM" --help
 expect_text out usage
