@@ -1,6 +1,5 @@
 // Puts output together in memory. Text is copied in blocks of a fixed size, which is far quicker
 // than copying its exact length. The next copy overwrites whatever was copied past its end.
-import cpu/simd512
 
 const cell_room = 32
 
@@ -162,7 +161,6 @@ inline fn put_rows<head_room>(
 ) -> (Size, Size) {
   require heads.size >= 256 * head_room
 
-  simd512.enable()
   (texts, short_size) = (rows.lines.bytes[..], rows.lines.short_size)
   spans = rows.lines.spans[first_line..first_line + rows.choices.size]
   choices = rows.choices
@@ -211,7 +209,6 @@ simd fn put_numbered_rows(
   require numbers.size >= rows.choices.size, line_numbers.size == rows.choices.size
   require coming.size == rows.choices.size
 
-  simd512.enable()
   if rows.start.size > cell_room { return (first_row, first_at) }
   (start, cells, choices) = (Cell(rows.start), rows.cells.all[..], rows.choices)
   (texts, spans, short_size) = (rows.lines.bytes[..], rows.lines.spans[..], rows.lines.short_size)
@@ -250,6 +247,8 @@ inline fn put_line(edit to: [u8], text: [u8], size: Size, short_size: Size) -> B
 inline fn copy_block<n>(edit to: [u8], from: [u8]) {
   require n <= to.size, n <= from.size
 
+  // The compiler makes a version for AVX-512 where it sees arrays of 64 bytes, and no smaller ones.
+  if n < 64 { return to[..n].copy_from(from[..n]) }
   var block = [u8(0); n]
   for at in 0..n { block[at] = from[at] }
   for at in 0..n { to[at] = block[at] }

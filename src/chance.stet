@@ -1,6 +1,5 @@
 // Turns a student's distance from a cutoff into a chance of admission. It's all in integers, so
 // that rounding can't put two ranks in the wrong order.
-import cpu/simd512
 import ./ranks { Position, Rank, position, position_count }
 
 // A percentage. No estimate is certain either way.
@@ -156,7 +155,6 @@ simd fn fill_chances(
   require centers.size == chances.size, slopes.size == chances.size
   claim every at, chance in chances { chance == chance_at(centers[at], slopes[at], student) }
 
-  simd512.enable()
   for at in 0..chances.size { chances[at] = chance_at(centers[at], slopes[at], student) }
 }
 

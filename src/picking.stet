@@ -1,7 +1,6 @@
 // Picks the programs of one student's list, from sets of programs. It follows the same rules as
 // `application.build`.
 import masks
-import cpu/simd512
 import ./bands { list_bands, safe_band }
 import ./subsets
 import ./sweep { Sweep, band_count }
@@ -35,8 +34,6 @@ pub inline fn pick(
   edit picks: [u32],
   edit choices: [u32],
 ) -> Summary {
-  simd512.enable()
-
   // Safe choices are picked first, so that nothing crowds them out.
   safe_wanted = min(safe_choices_wanted, length.ceil_div(3))
   (reaching_safe, start) = (sweep.reaching(lowest_safe_band), first_block(sweep, lowest_safe_band))

@@ -1,8 +1,6 @@
 // Scans CSV quickly, without copying its cells. It gives up on anything that may be a mistake, and
 // the caller then reads the file by the `sheet` module, which decides, and says what's wrong.
-import arrays
 import csv
-import hint
 import masks
 import unicode
 import csv/split
@@ -41,7 +39,8 @@ pub inline fn Columns.each_row(self, text: Str, handle: fn([Str; n]) fails GaveU
   var unescaped = List<Text>()
   while scanner.at < text.size {
     if not scanner.read_row(edit cells) or cells.all(is_blank) { continue }
-    var row = arrays.map(@wanted, column => trimmed(cells[column]))
+    var row = [text; n]
+    for at, column in @wanted { row[at] = trimmed(cells[column]) }
     if scanner.has_doubled_quote {
       unescaped = row.map(cell => cell.replace("\"\"", "\""))
       for at in 0..n { row[at] = unescaped[at] }
@@ -99,7 +98,6 @@ inline fn marks_at(text: Str, at: Size) -> u64 {
 }
 
 fn marks_near_end(text: Str, at: Size) -> u64 {
-  hint.no_inline()
   masks.bitmask_x64(lane => is_mark(byte_at(text, at + lane)))
 }
 

@@ -1,6 +1,5 @@
 // Keeps the set of programs in each band of chances, while going from the best rank to the worst.
 // A program leaves each band only once, so that's far less work than finding them for each student.
-import arrays
 import ./bands { list_bands }
 import ./chance { Chance, Curves }
 import ./ranks { Position, position_count }
@@ -13,7 +12,7 @@ pub const spare_words = 32
 
 // Row `band` has the programs whose chance is in that band or higher, and one more row is empty.
 const empty_row = band_count
-const rows_above: [Size; band_count] = arrays.map(list_bands, band => row_from(band.high + 1))
+const rows_above: List<Size> = list_bands.map(band => row_from(band.high + 1))
 
 fn row_from(chance: u8) -> Size {
   list_bands.find_where(band => band.low == chance) else empty_row
