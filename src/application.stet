@@ -69,6 +69,7 @@ pub fn build(known: Catalog, student: Student, max_length: Length) -> List<Choic
   prove if not safe_picks.is_empty() {
     any choice in choices { choice.label is :safe }
   } by {
+    // The first safe pick is the choice that shows it.
     prove picks.has(safe_picks[0])
   }
 

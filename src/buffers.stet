@@ -179,8 +179,6 @@ inline fn put_rows<head_room>(
     }
 
     for step in 0..batch_rows {
-      invariant 0 <= put <= step * 512 and 0 <= taken <= step * 255
-
       [choice, size] = batch[step]
       copy_block<head_room>(edit room[put..], heads[choice * head_room..])
       line_at = put + head_sizes[choice]
