@@ -28,8 +28,6 @@ The other commands show each program's expected cutoff, and each student's chanc
 command takes `--format csv`. The exit code is 2 for a mistake in the input, and 3 if the output
 couldn't be written.
 
-Lists for 500,000 students and 20,000 programs take about 4 seconds and 260 MB on four cores.
-
 ## The files
 They're CSV in UTF-8, with these headings in any order. Other columns are ignored.
 
@@ -71,18 +69,43 @@ The chances are estimates from a model that hasn't been fitted to real admission
 
 A list that is empty, has no safe choice or goes outside the student's interests ends with a warning.
 
+## Speed
+`bench/season.py tmp/season tmp/chances` makes up 20,000 programs and 500,000 students, and times
+these on them. The times are for four cores, and vary by a third with the machine's load.
+
+| Command | Output | Thrown away | Through a pipe | Memory |
+|-|-|-|-|-|
+| `lists`, as CSV | 1.8 GB | 0.2 s | 0.8 s | 43 MB |
+| `lists`, as text | 2.5 GB | 0.2 s | 1.2 s | 44 MB |
+| `estimates` for 20,000 of the students, as CSV | 32 GB | 0.4 s | 11 s | 22 MB |
+
+- The files are scanned quickly (src/rows.stet), with the students on all cores. A file that has a
+  mistake, or a number such as `5.0`, is read again in a slower, plain way (src/sheet.stet).
+- Lists are picked from sets of programs, for thousands of students at a time and in order of rank,
+  so that each band of chances only has to be updated (src/sweep.stet, src/picking.stet).
+- A program's line is formatted once, and then copied in blocks (src/buffers.stet). All the cores
+  make pieces of output, which are written in order (src/pieces.stet).
+
 ## What's proved, and what's tested
-These are proved of the lists and chances that the program works out from the data it has read:
-- A list never repeats a program, exceeds its length, or has a program whose subject requirements
-  the student doesn't meet.
+These are proved of the chances and labels that the program works out from the data it has read:
 - A better rank never lowers a chance.
 - A program with no history is never labeled safe.
 - Nor is a program whose cutoff the student's rank would have missed in any of the last five years.
-- If some program is safe for a student who is eligible for it, their list has a safe choice.
-- The vector loop for chances gives the same answers as working out one program at a time.
+- The vector loop that `estimates` uses gives the same chances as working out one program at a time.
 
-These are only tested: reading the files (which includes refusing a repeated code, and matching
+That the vector loop in `lists` gives those same chances and labels is only tested.
+
+The rules about lists are proved only of a plain way to build them, in src/application.stet:
+- A list never repeats a program, exceeds its length, or has a program whose subject requirements
+  the student doesn't meet.
+- If some program is safe for a student who is eligible for it, their list has a safe choice.
+
+The command builds its lists in a faster way. That these are the same lists, and so keep those
+rules, is only tested, as is finding the programs that a student is eligible for.
+
+These are only tested too: reading the files (which includes refusing a repeated code, and matching
 history to its program and year), the expected cutoffs and warnings, which other programs a list
-has and in what order, and printing. The vector loops for cutoffs and the choice of programs are
-compared with plain versions, and test/province.py checks the first four rules on printed output.
-Indexes and arithmetic that aren't proved safe are checked at run time.
+has and in what order, and printing. The vector loops for cutoffs, the scanners and each command's
+whole output are compared with plain versions, and test/province.py checks the rules about repeats,
+length, eligibility, better ranks and safe labels on printed output. Indexes and arithmetic that
+aren't proved safe are checked at run time.
