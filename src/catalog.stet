@@ -14,6 +14,10 @@ pub fn Entry.label(self, estimate: Chance) -> Label {
   chance.label(estimate, @program.has_history())
 }
 
+pub spec fn Entry.is_open_to(self, subjects: [Keyword]) -> Bool {
+  every requirement in @program.requirements { requirement.is_met_by(subjects) }
+}
+
 // The most selective program comes first.
 pub type Catalog {
   pub readonly entries: List<Entry>,

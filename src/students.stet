@@ -15,10 +15,12 @@ pub data Student { name: Text, rank: Rank, subjects: List<Keyword>, interests: L
 // Any one of these subjects will do.
 pub data Requirement { alternatives: List<Keyword> }
 
+pub spec fn Requirement.is_met_by(self, subjects: [Keyword]) -> Bool {
+  any subject in @alternatives { subjects.has(subject) }
+}
+
 pub spec fn Student.qualifies(self, requirements: [Requirement]) -> Bool {
-  every requirement in requirements {
-    any subject in requirement.alternatives { @subjects.has(subject) }
-  }
+  every requirement in requirements { requirement.is_met_by(@subjects) }
 }
 
 pub fn Student.meets(self, requirements: [Requirement]) -> Bool {

@@ -3,28 +3,97 @@
 // Words come in blocks of one cache line, so that a loop over them has no remainder.
 pub const block_words = 8
 
-pub fn word_count(program_count: Size) -> Size { program_count.ceil_div(64).round_up(block_words) }
+pub spec fn contains(words: [u64], at: Int) -> Bool {
+  0 <= at < words.size * 64 and has_bit(words[at / 64], at % 64)
+}
 
-pub inline fn has(words: [u64], at: Size) -> Bool { ((words[at / 64] >> (at % 64)) & 1) == 1 }
-pub inline fn add(edit words: [u64], at: Size) { words[at / 64] |= u64(1) << (at % 64) }
-pub inline fn remove(edit words: [u64], at: Size) { words[at / 64] &= ~(u64(1) << (at % 64)) }
+pub fn word_count(program_count: Size) -> Size {
+  claim program_count <= result * 64, result % block_words == 0
+
+  program_count.ceil_div(64).round_up(block_words)
+}
+
+pub inline fn has(words: [u64], at: Size) -> Bool {
+  claim result == contains(words, at)
+
+  ((words[at / 64] >> (at % 64)) & 1) == 1
+}
+
+pub inline fn add(edit words: [u64], at: Size) {
+  claim every other: Int {
+    contains(words, other) == (contains(old words, other) or other == at)
+  }
+
+  words[at / 64] |= u64(1) << (at % 64)
+}
+
+pub inline fn remove(edit words: [u64], at: Size) {
+  claim every other: Int {
+    contains(words, other) == (contains(old words, other) and other != at)
+  }
+
+  words[at / 64] &= ~(u64(1) << (at % 64))
+}
 
 pub inline fn words_where(program_count: Size, is_member: fn(Size) -> Bool) -> List<u64> {
+  claim result.size == word_count(program_count)
+  claim every at: Int {
+    contains(result, at) == (0 <= at < program_count and is_member(at))
+  }
+
   var words = List.filled(word_count(program_count), u64(0))
-  for at in 0..program_count { words[at / 64] |= u64(Int(is_member(at))) << (at % 64) }
+  for at in 0..program_count {
+    invariant every other: Int {
+      contains(words, other) == (0 <= other < at and is_member(other))
+    }
+
+    words[at / 64] |= u64(Int(is_member(at))) << (at % 64)
+  }
+
   words
 }
 
 // A small set lists its members, so that very many of them don't take quadratic space.
 pub type Subset = dense(List<u64>) | sparse(List<Size>)
 
+pub spec fn Subset.contains(self, at: Int) -> Bool {
+  match self {
+    :dense(words) => contains(words, at)
+    :sparse(members) => any member in members { member == at }
+  }
+}
+
 const most_words_per_member = 8
 
 pub fn Subset.new(members: [Size], program_count: Size) -> Subset {
+  claim every at: Int {
+    result.contains(at) == any member in members { member == at }
+  }
+
   if members.size * most_words_per_member < word_count(program_count) { return :sparse(members) }
   var words = List.filled(word_count(program_count), u64(0))
-  for at in members { add(edit words, at) }
+  for done, at in members {
+    invariant every other: Int {
+      contains(words, other) == any member in members[..done] { member == other }
+    }
+
+    add(edit words, at)
+  }
+
   :dense(words)
+}
+
+pub fn by_key(members: Map<Text, List<Size>>, program_count: Size) -> Map<Text, Subset> {
+  claim every key: Text {
+    every at: Size {
+      (result.get(key) is some(subset) and subset.contains(at))
+        == (members.get(key) is some(listed) and any member in listed { member == at })
+    }
+  }
+
+  var found = Map<Text, Subset>()
+  for key, listed in members { found[key] = Subset(listed, program_count) }
+  found
 }
 
 // Adds the members that are also `allowed` to `words`, or with `is_replacing`, leaves only them.
@@ -36,6 +105,19 @@ pub inline fn Subset.add_allowed(
   first: Size = 0,
   is_replacing: Bool = false,
 ) {
+  proved require first % block_words == 0, allowed.size % block_words == 0
+  claim every at: Int {
+    if at >= first * 64 and at < allowed.size * 64 {
+      contains(words, at)
+        == ((contains(old words, at) and not is_replacing)
+          or (@contains(at) and contains(allowed, at)))
+    }
+  }
+
+  claim every at: Int {
+    if at >= allowed.size * 64 and contains(words, at) { contains(old words, at) }
+  }
+
   match self {
     :dense(members) => add_common(
       members[first..],
@@ -45,7 +127,14 @@ pub inline fn Subset.add_allowed(
     )
     :sparse(members) => {
       if is_replacing { words[first..].fill(0) }
-      for at in members {
+      spec kept = words
+      for done, at in members {
+        invariant every other: Int {
+          contains(words, other)
+            == (contains(kept, other)
+              or (contains(allowed, other) and any member in members[..done] { member == other }))
+        }
+
         if has(allowed, at) { add(edit words, at) }
       }
     }
@@ -54,9 +143,16 @@ pub inline fn Subset.add_allowed(
 
 inline fn add_common(a: [u64], b: [u64], edit words: [u64], kept: u64) {
   require a.size == words.size, b.size == words.size
+  proved require b.size % block_words == 0
+  claim every at, word in words { word == ((old words)[at] & kept) | (a[at] & b[at]) }
 
   var start: Size = 0
   while start + block_words <= words.size {
+    invariant start % block_words == 0
+    invariant every at, word in words {
+      word == if at < start { ((old words)[at] & kept) | (a[at] & b[at]) } else { (old words)[at] }
+    }
+
     var block = [u64(0); block_words]
     for lane in 0..block_words {
       block[lane] = (words[start + lane] & kept) | (a[start + lane] & b[start + lane])
