@@ -1,8 +1,9 @@
 // A verdict is a chance with its label, or else that the student is ineligible. There are few
 // enough for each to have a number, so that vector loops can give them.
-import ./catalog { Catalog }
+import ./catalog { Catalog, Entry }
 import ./chance { Chance, Curve, Curves, Label }
 import ./ranks { Rank, position }
+import ./subsets { contains }
 
 // The other verdicts are the chance, plus `without_history` if the program has none.
 const ineligible = 0
@@ -21,20 +22,73 @@ pub fn meaning(verdict: Size) -> (Chance, Label)? {
   (percent, chance.label(percent, has_history: verdict < without_history))
 }
 
+// It means the entry's own chance and label for this rank.
+pub spec fn is_verdict(verdict: u8, entry: Entry, rank: Rank) -> Bool {
+  meaning(verdict) is some((percent, label))
+    and percent == entry.forecast.curve.chance(rank)
+    and label == entry.label(percent)
+}
+
+pub spec fn is_safe(verdict: u8) -> Bool { meaning(verdict) is some((_, :safe)) }
+
+// The program has a history, and this rank would have got in every year of it.
+pub spec fn would_always_have_admitted(entry: Entry, rank: Rank) -> Bool {
+  (any year in entry.program.history { year is not none }) and every year in entry.program.history {
+    if year is some(past) { rank <= past.cutoff }
+  }
+}
+
+// A better rank never lowers a chance, whichever of `between` and `of_choices` gave each verdict.
+pub proof fn better_rank_lowers_no_verdict(entry: Entry, better: (Rank, u8), worse: (Rank, u8)) {
+  require better.0 <= worse.0
+  require is_verdict(better.1, entry, better.0), is_verdict(worse.1, entry, worse.0)
+
+  claim meaning(better.1) is some((high, _)) and meaning(worse.1) is some((low, _)) and high >= low
+
+  chance.better_rank_never_lowers_chance(entry.forecast.curve, better.0, worse.0)
+}
+
+spec fn offset_of(entry: Entry) -> Int {
+  if entry.program.has_history() { 0 } else { without_history }
+}
+
+proof fn sum_is_verdict(verdict: u8, entry: Entry, rank: Rank) {
+  require verdict == entry.forecast.curve.chance(rank) + offset_of(entry)
+  require entry.forecast.respects(entry.program)
+
+  claim is_verdict(verdict, entry, rank)
+  claim if is_safe(verdict) { would_always_have_admitted(entry, rank) }
+
+  prove every year in entry.program.history {
+    if year is some(past) and rank > past.cutoff { entry.forecast.curve.chance(rank) < 90 }
+  } by {
+    if year is some(past) and rank > past.cutoff {
+      chance.better_rank_never_lowers_chance(entry.forecast.curve, past.cutoff, rank)
+    }
+  }
+}
+
 // It's eight bytes, for a single load.
 data Odds { curve: Curve, offset: u32 where it <= without_history }
 
 // It has each program's figures twice: in columns, to go through them all, and together, to choose.
-pub type Judge { curves: Curves, offsets: List<Offset>, odds: List<Odds> }
+pub type Judge {
+  pub readonly entries: ProofOnly<List<Entry>>,
+  curves: Curves,
+  offsets: List<Offset>,
+  odds: List<Odds>,
+}
+  claim @offsets.size == @entries.size and @odds.size == @entries.size
+  claim @curves.holds(@entries.map(entry => entry.forecast.curve))
+  claim every at, entry in @entries {
+    entry.forecast.respects(entry.program)
+      and @offsets[at] == offset_of(entry)
+      and @odds[at].offset == offset_of(entry)
+      and @odds[at].curve == entry.forecast.curve
+  }
 
 pub fn Judge.new(known: Catalog) -> Judge {
-  claim result.odds.size == known.entries.size and result.offsets.size == known.entries.size
-  claim result.curves == known.curves
-  claim every at, entry in known.entries {
-    result.odds[at].curve == entry.forecast.curve
-      and result.odds[at].offset == result.offsets[at]
-      and result.offsets[at] == if entry.program.has_history() { 0 } else { without_history }
-  }
+  claim identical(result.entries, known.entries)
 
   offsets: List<Offset> =
     known.entries.map(entry => if entry.program.has_history() { 0 } else { without_history })
@@ -43,22 +97,36 @@ pub fn Judge.new(known: Catalog) -> Judge {
     offset: offsets[at],
   })
 
-  Judge { curves: known.curves, offsets, odds }
+  Judge { entries: proof_only(known.entries), curves: known.curves, offsets, odds }
 }
 
-// A student's verdicts at the programs from `start`, which is a multiple of 64, up to `end`. `open`
-// has all the programs that they're eligible for.
+// A student's verdicts at the programs from `start` up to `end`. `open` has all the programs that
+// they're eligible for.
 pub simd fn Judge.between(self, start: Size, end: Size, rank: Rank, open: [u64]) -> List<u8> {
-  claim result.size == end - start
+  proved require start % 64 == 0
+  claim result.size == end - start and end <= @entries.size
   claim every at, verdict in result {
-    verdict == ineligible
-      or verdict == @curves.chances_between(start, end, rank)[at] + @offsets[start + at]
+    if contains(open, start + at) {
+      is_verdict(verdict, @entries[start + at], rank)
+    } else {
+      meaning(verdict) is none
+    }
+  }
+
+  claim every at, verdict in result {
+    if is_safe(verdict) { would_always_have_admitted(@entries[start + at], rank) }
   }
 
   (chances, offsets) = (@curves.chances_between(start, end, rank), @offsets[start..end])
   var verdicts = List.filled(chances.size.round_up(64), u8(ineligible))
   for at in 0..chances.size { verdicts[at] = chances[at] + offsets[at] }
+  spec unmasked = verdicts
   for word in 0..verdicts.size / 64 {
+    invariant every at, verdict in verdicts {
+      verdict
+        == if at >= word * 64 or contains(open, start + at) { unmasked[at] } else { ineligible }
+    }
+
     edit block = verdicts.chunk(word, 64)
     members = open[start / 64 + word]
     for lane in 0..64 {
@@ -67,6 +135,15 @@ pub simd fn Judge.between(self, start: Size, end: Size, rank: Rank, open: [u64])
   }
 
   verdicts.truncate(chances.size)
+  prove every at, verdict in verdicts {
+    if contains(open, start + at) {
+      is_verdict(verdict, @entries[start + at], rank)
+        and if is_safe(verdict) { would_always_have_admitted(@entries[start + at], rank) }
+    }
+  } by {
+    sum_is_verdict(verdict, @entries[start + at], rank)
+  }
+
   verdicts
 }
 
@@ -76,13 +153,24 @@ const no_odds = Odds { curve: Curve(1, 64), offset: 0 }
 // A student's verdicts at some programs that they're eligible for.
 pub simd fn Judge.of_choices(self, chosen: [u32], rank: Rank) -> List<u8> {
   claim result.size == chosen.size
-  tested claim every at, entry in chosen {
-    result[at] == @odds[entry].curve.chance(rank) + @odds[entry].offset
+  claim every at, entry in chosen {
+    entry < @entries.size and is_verdict(result[at], @entries[entry], rank)
+  }
+
+  claim every at, entry in chosen {
+    entry < @entries.size
+      and if is_safe(result[at]) { would_always_have_admitted(@entries[entry], rank) }
   }
 
   (odds, student) = (@odds[..], position(rank))
   var verdicts = List<u8>(), gathered = [no_odds; lanes], found = [u8(0); lanes]
   for start in 0..chosen.size by lanes {
+    invariant verdicts.size == start
+    invariant every at in 0..min(verdicts.size, chosen.size) {
+      chosen[at] < odds.size
+        and verdicts[at] == odds[chosen[at]].curve.chance(rank) + odds[chosen[at]].offset
+    }
+
     for lane, at in chosen[start..min(start + lanes, chosen.size)] { gathered[lane] = odds[at] }
     for lane in 0..lanes {
       found[lane] = gathered[lane].curve.chance_from(student) + u8(gathered[lane].offset)
@@ -92,5 +180,13 @@ pub simd fn Judge.of_choices(self, chosen: [u32], rank: Rank) -> List<u8> {
   }
 
   verdicts.truncate(chosen.size)
+  prove every at, entry in chosen {
+    entry < @entries.size
+      and is_verdict(verdicts[at], @entries[entry], rank)
+      and if is_safe(verdicts[at]) { would_always_have_admitted(@entries[entry], rank) }
+  } by {
+    sum_is_verdict(verdicts[at], @entries[entry], rank)
+  }
+
   verdicts
 }
