@@ -121,6 +121,12 @@ pub spec fn Curves.holds(self, curves: [Curve]) -> Bool {
     and every at, curve in curves { @centers[at] == curve.center and @slopes[at] == curve.slope }
 }
 
+pub spec fn Curves.chance(self, at: Int, student: Position) -> Chance {
+  require 0 <= at < @centers.size
+
+  chance_at(@centers[at], @slopes[at], student)
+}
+
 // Returns a student's chance at every program.
 pub fn Curves.chances(self, rank: Rank) -> List<Chance> {
   claim result.size == @centers.size
@@ -158,18 +164,63 @@ simd fn fill_chances(
   for at in 0..chances.size { chances[at] = chance_at(centers[at], slopes[at], student) }
 }
 
+// The first position whose chance is under `level` is one of the `width` from `low` on.
+spec fn is_narrowed(center: Position, slope: u16, level: Chance, low: Int, width: Int) -> Bool {
+  0 <= low <= position_count
+    and width >= 1
+    and (low == 0 or chance_at(center, slope, i16(low - 1)) >= level)
+    and (low + width > position_count or chance_at(center, slope, i16(low + width - 1)) < level)
+}
+
+proof fn narrowed_to_one(center: Position, slope: u16, level: Chance, first: Int) {
+  require is_narrowed(center, slope, level, first, 1)
+
+  claim every student: Position {
+    (chance_at(center, slope, student) >= level) == (student < first)
+  } by {
+    if student < first {
+      chance_falls(center, slope, student, i16(first - 1))
+    } else {
+      chance_falls(center, slope, i16(first), student)
+    }
+  }
+}
+
 // Returns the best position at which each program's chance is under `level`, or `position_count`
 // if there's none. It's a binary search, since chances only fall.
 pub simd fn Curves.first_positions_under(self, level: Chance) -> List<u16> {
+  claim result.size == @centers.size
+  claim every at, first in result {
+    every student: Position { (@chance(at, student) >= level) == (student < first) }
+  }
+
   (centers, slopes) = (@centers[..], @slopes[..])
   var found = List.filled(centers.size, u16(0))
   for bit in reverse 0..15 {
+    invariant every at, low in found { is_narrowed(centers[at], slopes[at], level, low, 1 << bit) }
+
     step = u16(1) << bit
     for at in 0..found.size {
+      invariant every other, low in found {
+        is_narrowed(
+          centers[other],
+          slopes[other],
+          level,
+          low,
+          if other < at { step } else { 2 * step },
+        )
+      }
+
       next = min(found[at], position_count - step) + step
       is_reached = chance_at(centers[at], slopes[at], i16(max(next, 1) - 1)) >= level
       found[at] = if is_reached { next } else { found[at] }
     }
+  }
+
+  prove every at, first in found {
+    every student: Position { (@chance(at, student) >= level) == (student < first) }
+  } by {
+    narrowed_to_one(centers[at], slopes[at], level, first)
   }
 
   found

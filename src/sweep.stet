@@ -2,8 +2,9 @@
 // A program leaves each band only once, so that's far less work than finding them for each student.
 import ./bands { list_bands }
 import ./chance { Chance, Curves }
+import ./counting { Sorted }
 import ./ranks { Position, position_count }
-import ./subsets
+import ./subsets { contains }
 
 pub const band_count = 6
 
@@ -18,40 +19,66 @@ fn row_from(chance: u8) -> Size {
   list_bands.find_where(band => band.low == chance) else empty_row
 }
 
-// When each program drops out of each row.
-pub type Timetable {
-  program_count: Size,
-  drops: List<u32>,       // Bits of a Sweep's rows, in order of position.
-  drops_upto: List<u32>,  // How many of them happen at each position or before it.
-}
-
 pub fn row_size(program_count: Size) -> Size { subsets.word_count(program_count) + spare_words }
 
-pub fn Timetable.new(curves: Curves) -> Timetable {
-  program_count = curves.centers.size
-  positions_by_row = list_bands.map(band => curves.first_positions_under(band.low))
+spec fn is_reached(curves: Curves, row: Int, at: Int, student: Position) -> Bool {
+  0 <= row < band_count
+    and 0 <= at < curves.centers.size
+    and curves.chance(at, student) >= list_bands[row].low
+}
 
-  // This is a counting sort. Each position's start moves up to its end as its drops are placed.
-  var next = List.filled(position_count + 2, u32(0))
-  for positions in positions_by_row {
-    for position in positions { next[Int(position) + 1] += 1 }
+// `ends` has an item for each bit of the first rows, which is the first position that lacks it.
+spec fn are_ends(ends: [u16], curves: Curves, row_count: Int, row_bits: Int) -> Bool {
+  0 <= row_count <= band_count and ends.size == row_count * row_bits and every row in 0..row_count {
+    every at in 0..row_bits {
+      row * row_bits + at < ends.size and every student: Position {
+        (student < ends[row * row_bits + at]) == is_reached(curves, row, at, student)
+      }
+    }
   }
+}
 
-  for position in 1..next.size { next[position] += next[position - 1] }
-  var drops = List.filled(band_count * program_count, u32(0))
-  for row, positions in positions_by_row {
-    first_bit = row * row_size(program_count) * 64
-    for at, position in positions {
-      drops[next[position]] = u32(first_bit + at)
-      next[position] += 1
+// When each program drops out of each row.
+pub type Timetable {
+  pub readonly curves: ProofOnly<Curves>,
+  ends: ProofOnly<List<u16>>,
+  row_size: Size,
+  drops: Sorted,  // Bits of a Sweep's rows, in order of position.
+}
+  claim @curves.centers.size <= @row_size * 64
+  claim are_ends(@ends, @curves, band_count, @row_size * 64)
+  claim @drops.sorts(@ends)
+
+pub fn Timetable.new(curves: Curves) -> Timetable {
+  claim identical(result.curves, curves)
+
+  size = row_size(curves.centers.size)
+  var ends = List<u16>()
+  ends.reserve(band_count * size * 64)
+  for row, band in list_bands {
+    invariant are_ends(ends, curves, row, size * 64)
+
+    // The bits past the last program drop out at once.
+    spec earlier = ends
+    ends.extend(curves.first_positions_under(band.low))
+    ends.grow_by(size * 64 - curves.centers.size, 0)
+    prove every at in 0..size * 64 {
+      every student: Position {
+        (student < ends[earlier.size + at]) == is_reached(curves, row, at, student)
+      }
     }
   }
 
-  Timetable { program_count, drops, drops_upto: next }
+  Timetable {
+    curves: proof_only(curves),
+    ends: proof_only(ends),
+    row_size: size,
+    drops: counting.sort(ends, position_count + 1),
+  }
 }
 
 pub type Sweep {
-  timetable: read Timetable,
+  pub readonly timetable: read Timetable,
   drops_done: Size = 0,
   row_size: Size,
   rows: List<u64>,
@@ -59,32 +86,98 @@ pub type Sweep {
   // The words before these are empty in each row.
   pub readonly first_words: [Size; band_count] = [0; band_count],
 }
+  claim @row_size == @timetable.row_size and @rows.size == (band_count + 1) * @row_size
+  claim @drops_done <= @timetable.drops.order.size
+  claim every bit: Int {
+    contains(@rows, bit)
+      == (0 <= bit < @timetable.ends.size
+        and every done in 0..@drops_done { @timetable.drops.order[done] != bit })
+  }
+  claim every row in 0..band_count { starts_empty(@rows, row * @row_size, @first_words[row]) }
 
-// It has to be moved to a position before it's used.
-pub fn Sweep.new(timetable: Timetable) -> Sweep {
-  var row = subsets.words_where(timetable.program_count, _ => true)
-  row.grow_by(spare_words, 0)
-  var rows = row.repeat(band_count)
-  rows.grow_by(row.size, 0)
-  Sweep { timetable, row_size: row.size, rows }
+spec fn starts_empty(rows: [u64], start: Int, word_count: Int) -> Bool {
+  every bit in start * 64..(start + word_count) * 64 { not contains(rows, bit) }
 }
 
-// It can't go back to a better position.
-pub inline fn Sweep.move_to(edit self, position: Position) {
-  drops = @timetable.drops[@drops_done..@timetable.drops_upto[position]]
-  edit rows = @rows[..]
-  for bit in drops { subsets.remove(edit rows, bit) }
-  @drops_done += drops.size
-  for row in 0..band_count {
-    while rows[row * @row_size + @first_words[row]] == 0
-        and @first_words[row] < @row_size - spare_words {
-      @first_words[row] += 1
+pub spec fn Sweep.has(self, row: Int, at: Int) -> Bool {
+  0 <= at < @row_size * 64 and contains(@rows, row * @row_size * 64 + at)
+}
+
+// Each row has just the programs that a student at this position reaches it at.
+pub spec fn Sweep.is_at(self, student: Position) -> Bool {
+  every row in 0..band_count + 1 {
+    every at: Int {
+      @has(row, at) == is_reached(@timetable.curves, row, at, student)
     }
   }
 }
 
+// It has to be moved to a position before it's used.
+pub fn Sweep.new(timetable: Timetable) -> Sweep {
+  claim identical(result.timetable, timetable)
+
+  var rows = List.filled(band_count * timetable.row_size, u64.max_value())
+  rows.grow_by(timetable.row_size, 0)
+  Sweep { timetable, row_size: timetable.row_size, rows }
+}
+
+// It can't go back to a better position.
+pub inline fn Sweep.move_to(edit self, position: Position) {
+  claim @is_at(position) and identical(@timetable, old @timetable)
+
+  drops = @timetable.drops.order[@drops_done..@timetable.drops.ends[position]]
+  remove_all(edit @rows, drops)
+  @drops_done += drops.size
+  for row in 0..band_count {
+    invariant every each in 0..band_count {
+      starts_empty(@rows, each * @row_size, @first_words[each])
+    }
+
+    @first_words[row] =
+      skip_empty(@rows, row * @row_size, @first_words[row], @row_size - spare_words)
+  }
+
+  prove every bit: Int {
+    contains(@rows, bit) == (0 <= bit < @timetable.ends.size and position < @timetable.ends[bit])
+  }
+}
+
+inline fn remove_all(edit rows: [u64], bits: [u32]) {
+  claim every bit: Int {
+    contains(rows, bit) == (contains(old rows, bit) and every each in bits { each != bit })
+  }
+
+  for done, dropped in bits {
+    invariant every bit: Int {
+      contains(rows, bit)
+        == (contains(old rows, bit) and every each in bits[..done] { each != bit })
+    }
+
+    subsets.remove(edit rows, dropped)
+  }
+}
+
+// Returns how many of the words from `start` are empty, up to `most`, given that `known` are.
+inline fn skip_empty(rows: [u64], start: Size, known: Size, most: Int) -> Size {
+  proved require starts_empty(rows, start, known)
+  claim starts_empty(rows, start, result)
+
+  var count = known
+  while rows[start + count] == 0 and count < most {
+    invariant starts_empty(rows, start, count)
+
+    count += 1
+  }
+
+  count
+}
+
 // The programs whose chance is in one of `list_bands`, or higher.
-pub inline fn Sweep.reaching(self, band: Size) -> [u64] { @rows.chunk(band, @row_size) }
+pub inline fn Sweep.reaching(self, band: Size) -> [u64] {
+  claim every at: Int { contains(result, at) == @has(band, at) }
+
+  @rows.chunk(band, @row_size)
+}
 
 // The programs whose chance is higher than any in the band.
 pub inline fn Sweep.above(self, band: Size) -> [u64] { @reaching(rows_above[band]) }
