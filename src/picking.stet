@@ -2,8 +2,10 @@
 // `application.build`.
 import masks
 import ./bands { list_bands, safe_band }
-import ./subsets
-import ./sweep { Sweep, band_count }
+import ./ordering { are_distinct }
+import ./search { Search }
+import ./subsets { contains }
+import ./sweep { Sweep, band_count, bands_are_apart }
 
 const safe_choices_wanted = 3
 
@@ -17,10 +19,28 @@ const lowest_safe_band =
 pub data Summary { count: u32 = 0, safe_count: u8 = 0, outside_count: u8 = 0 }
 
 // No word before this one has a program that could be picked.
-pub inline fn first_word(sweep: Sweep) -> Size { first_block(sweep, lowest_band) }
+pub inline fn first_word(sweep: Sweep) -> Size {
+  claim result % subsets.block_words == 0
+  claim every at: Int {
+    if is_in_reach(sweep, at) { at >= result * 64 }
+  }
+
+  first_block(sweep, lowest_band)
+}
 
 inline fn first_block(sweep: Sweep, band: Size) -> Size {
+  claim result % subsets.block_words == 0
+  claim every at: Int {
+    if sweep.has(band, at) { at >= result * 64 }
+  }
+
   sweep.first_words[band] & ~(subsets.block_words - 1)
+}
+
+pub spec fn is_in_reach(sweep: Sweep, at: Int) -> Bool { sweep.has(lowest_band, at) }
+
+pub spec fn is_safe(sweep: Sweep, without_history: [u64], at: Int) -> Bool {
+  sweep.has(lowest_safe_band, at) and not contains(without_history, at)
 }
 
 // Fills `choices` with the indexes of programs, in the list's order. `open` has those that the
@@ -34,138 +54,260 @@ pub inline fn pick(
   edit picks: [u32],
   edit choices: [u32],
 ) -> Summary {
+  proved require length >= 1 and sweep.is_nested()
+  proved require every at: Int {
+    if contains(wanted, at) and is_in_reach(sweep, at) { contains(open, at) }
+  }
+
+  claim result.count <= choices.size and are_distinct(choices[..result.count])
+  claim every at in choices[..result.count] { contains(open, at) and is_in_reach(sweep, at) }
+  claim if result.safe_count == 0 {
+    every at: Int {
+      not (contains(open, at) and is_safe(sweep, without_history, at))
+    }
+  } else {
+    any at in choices[..result.count] { is_safe(sweep, without_history, at) }
+  }
+
   // Safe choices are picked first, so that nothing crowds them out.
   safe_wanted = min(safe_choices_wanted, length.ceil_div(3))
-  (reaching_safe, start) = (sweep.reaching(lowest_safe_band), first_block(sweep, lowest_safe_band))
-  var count: Size = 0, search = Search { next_word: start }
-  while count < safe_wanted and search.has_more(wanted, reaching_safe, without_history) {
+  inside_count = pick_safe(sweep, without_history, edit wanted, edit picks, safe_wanted)
+  var outside = [u32(0); safe_choices_wanted]
+  outside_count = pick_safe_outside(
+    sweep,
+    without_history,
+    open,
+    edit wanted,
+    picks[..inside_count],
+    edit outside[..safe_wanted - inside_count],
+  )
+
+  spec safe_picks = picks[..inside_count]
+  count = pick_in_turns(sweep, wanted, edit picks[..choices.size - outside_count], inside_count)
+  prove every at in picks[..count] {
+    contains(open, at) and is_in_reach(sweep, at) and not outside[..outside_count].has(at)
+  }
+
+  ordering.put_in_order(picks, count, edit choices)
+  spec ordered = choices[..count]
+  for at in 0..outside_count {
+    invariant choices[..count] == ordered
+      and every done in 0..at { choices[count + done] == outside[done] }
+    invariant count + at <= choices.size
+
+    choices[count + at] = outside[at]
+  }
+
+  prove choices[..count + outside_count] == ordered + outside[..outside_count]
+  prove if inside_count > 0 { ordered.has(safe_picks[0]) }
+  Summary {
+    count: u32(count + outside_count),
+    safe_count: u8(inside_count + outside_count),
+    outside_count: u8(outside_count),
+  }
+}
+
+// Moves up to `most` of the most selective safe programs from `wanted` to `picks`, and counts them.
+inline fn pick_safe(
+  sweep: Sweep,
+  without_history: [u64],
+  edit wanted: [u64],
+  edit picks: [u32],
+  most: Size,
+) -> Size {
+  claim result <= most and result <= picks.size and are_distinct(picks[..result])
+  claim every at in picks[..result] {
+    is_safe(sweep, without_history, at) and contains(old wanted, at) and not contains(wanted, at)
+  }
+
+  claim every at: Int {
+    if contains(wanted, at) { contains(old wanted, at) }
+  }
+
+  reaching_safe = sweep.reaching(lowest_safe_band)
+  var count: Size = 0, search = Search(first_block(sweep, lowest_safe_band))
+  while count < most and search.has_more(wanted, reaching_safe, without_history) {
+    invariant count <= most and count <= picks.size and are_distinct(picks[..count])
+    invariant every at in picks[..count] {
+      is_safe(sweep, without_history, at) and contains(old wanted, at) and not contains(wanted, at)
+    }
+
+    invariant every at: Int {
+      if contains(wanted, at) { contains(old wanted, at) }
+    }
+
+    invariant every at: Int {
+      if search.holds(at) { is_safe(sweep, without_history, at) and contains(wanted, at) }
+    }
+
     picks[count] = search.take_next()
     subsets.remove(edit wanted, picks[count])
     count += 1
   }
 
-  var outside = [u32(0); safe_choices_wanted], outside_count: Size = 0
-  for word in start..open.size {
-    if count + outside_count == safe_wanted { break }
-    var safe = open[word] & reaching_safe[word] & ~without_history[word]
-    while safe != 0 and count + outside_count < safe_wanted {
-      at = u32(word * 64 + masks.first_set_bit(safe))
-      safe = masks.clear_first_set_bit(safe)
-      if picks[..count].has(at) { continue }
-      outside[outside_count] = at
-      outside_count += 1
+  count
+}
+
+// Fills `outside` with the most selective safe programs that haven't been `picked`, as far as there
+// are any, and counts them. None of them is left in `wanted`.
+inline fn pick_safe_outside(
+  sweep: Sweep,
+  without_history: [u64],
+  open: [u64],
+  edit wanted: [u64],
+  picked: [u32],
+  edit outside: [u32],
+) -> Size {
+  claim result <= outside.size and are_distinct(outside[..result])
+  claim every at in outside[..result] {
+    contains(open, at)
+      and is_safe(sweep, without_history, at)
+      and not picked.has(at)
+      and not contains(wanted, at)
+  }
+
+  claim every at: Int {
+    if contains(wanted, at) { contains(old wanted, at) }
+  }
+
+  claim if picked.size == 0 and result == 0 and outside.size > 0 {
+    every at: Int {
+      not (contains(open, at) and is_safe(sweep, without_history, at))
     }
   }
 
-  safe_count = count + outside_count
-  count = pick_in_turns(sweep, wanted, edit picks[..choices.size - outside_count], count)
-  put_in_order(picks, count, edit choices)
-  for at in 0..outside_count { choices[count + at] = outside[at] }
-  Summary {
-    count: u32(count + outside_count),
-    safe_count: u8(safe_count),
-    outside_count: u8(outside_count),
+  reaching_safe = sweep.reaching(lowest_safe_band)
+  var count: Size = 0
+  for word in first_block(sweep, lowest_safe_band)..open.size {
+    invariant count <= outside.size and are_distinct(outside[..count])
+    invariant every at in outside[..count] {
+      contains(open, at)
+        and is_safe(sweep, without_history, at)
+        and not picked.has(at)
+        and not contains(wanted, at)
+        and at < word * 64
+    }
+
+    invariant every at: Int {
+      if contains(wanted, at) { contains(old wanted, at) }
+    }
+
+    invariant if picked.size == 0 and count == 0 {
+      every at in 0..word * 64 {
+        not (contains(open, at) and is_safe(sweep, without_history, at))
+      }
+    }
+
+    if count == outside.size { break }
+    var safe = open[word] & reaching_safe[word] & ~without_history[word]
+    spec whole = safe
+    prove every bit in 0..64 {
+      has_bit(whole, bit)
+        == (contains(open, word * 64 + bit)
+          and contains(reaching_safe, word * 64 + bit)
+          and not contains(without_history, word * 64 + bit))
+    }
+
+    while safe != 0 and count < outside.size {
+      invariant count <= outside.size and are_distinct(outside[..count])
+      invariant every at in outside[..count] {
+        contains(open, at)
+          and is_safe(sweep, without_history, at)
+          and not picked.has(at)
+          and not contains(wanted, at)
+          and at < word * 64 + 64
+          and not has_bit(safe, at - word * 64)
+      }
+
+      invariant every at: Int {
+        if contains(wanted, at) { contains(old wanted, at) }
+      }
+
+      invariant every bit in 0..64 {
+        if has_bit(safe, bit) { has_bit(whole, bit) }
+      }
+
+      invariant if picked.size == 0 and count == 0 {
+        safe == whole and every at in 0..word * 64 {
+          not (contains(open, at) and is_safe(sweep, without_history, at))
+        }
+      }
+
+      found = u32(word * 64 + masks.first_set_bit(safe))
+      safe = masks.clear_first_set_bit(safe)
+      if picked.has(found) { continue }
+      subsets.remove(edit wanted, found)
+      outside[count] = found
+      count += 1
+    }
   }
+
+  count
 }
 
 type Turn = u8 where it < band_count
 
+// Each search holds only wanted programs of its own band, and is past those that were picked.
+spec fn are_in_step(searches: [Search], sweep: Sweep, wanted: [u64], picked: [u32]) -> Bool {
+  every band, search in searches {
+    (every at: Int {
+      if search.holds(at) { contains(wanted, at) and sweep.is_in(band, at) }
+    })
+      and every at in picked {
+        if contains(wanted, at) and sweep.is_in(band, at) { search.is_past(at) }
+      }
+  }
+}
+
 // Each band in turn adds its most selective program, until `picks` is full or there are no more.
 // Returns how many picks there are then.
 inline fn pick_in_turns(sweep: Sweep, wanted: [u64], edit picks: [u32], first: Size) -> Size {
-  var searches = [Search { next_word: 0 }; band_count]
+  require first <= picks.size
+  proved require sweep.is_nested() and are_distinct(picks[..first])
+  proved require every at in picks[..first] { not contains(wanted, at) }
+  claim first <= result <= picks.size and are_distinct(picks[..result])
+  claim every at in 0..first { picks[at] == (old picks)[at] }
+  claim every at in first..result {
+    contains(wanted, picks[at]) and is_in_reach(sweep, picks[at])
+  }
+
+  var searches = [Search(0); band_count]
   for band in 0..band_count {
-    searches[band].next_word = first_block(sweep, band)
-    searches[band].look_ahead(wanted, sweep.reaching(band), sweep.above(band))
+    invariant are_in_step(searches, sweep, wanted, picks[..first])
+
+    searches[band].look_from(
+      first_block(sweep, band),
+      wanted,
+      sweep.reaching(band),
+      sweep.above(band),
+    )
   }
 
   // The bands that haven't run out are linked in a ring.
   var after: [Turn; band_count] = [1, 2, 3, 4, 5, 0], last: Turn = band_count - 1
   for count in first..picks.size {
+    invariant are_in_step(searches, sweep, wanted, picks[..count]) and are_distinct(picks[..count])
+    invariant every at in 0..first { picks[at] == (old picks)[at] }
+    invariant every at in first..count {
+      contains(wanted, picks[at]) and is_in_reach(sweep, picks[at])
+    }
+
     var band = after[last]
     while searches[band].words_left == 0
         and not searches[band].has_more(wanted, sweep.reaching(band), sweep.above(band)) {
+      invariant are_in_step(searches, sweep, wanted, picks[..count])
+
       if band == last { return count }
       band = after[band]
       after[last] = band
     }
 
+    prove are_in_step(searches, sweep, wanted, picks[..count])
     picks[count] = searches[band].take_next()
+    prove sweep.is_in(band, picks[count])
+    proof bands_are_apart(sweep, band, picks[count])
     last = band
   }
 
   picks.size
-}
-
-const window = sweep.spare_words
-
-// Goes through the programs that are in two sets but not in a third, a window of words at a time.
-type Search {
-  next_word: Size,
-  window_start: u32 = 0,  // The program that the window's first bit stands for.
-  words: [u64; window] = [0; window],
-  words_left: u32 = 0,  // A bit for each of them that isn't empty.
-}
-
-inline fn Search.look_ahead(edit self, a: [u64], b: [u64], excluded: [u64]) {
-  (start, end) = (@next_word, @next_word + window)
-  (a_words, b_words, excluded_words) = (a[start..end], b[start..end], excluded[start..end])
-  var words = [u64(0); window]
-  for lane in 0..window {
-    words[lane] = a_words[lane] & b_words[lane] & ~excluded_words[lane]
-  }
-
-  for lane in 0..window { @words[lane] = words[lane] }
-  @words_left = masks.bitmask_x32(lane => words[lane] != 0)
-  (@window_start, @next_word) = (u32(start * 64), end)
-}
-
-inline fn Search.has_more(edit self, a: [u64], b: [u64], excluded: [u64]) -> Bool {
-  while @words_left == 0 {
-    if @next_word + window >= a.size { return false }
-    @look_ahead(a, b, excluded)
-  }
-
-  true
-}
-
-inline fn Search.take_next(edit self) -> u32 {
-  require @words_left != 0
-
-  lane = @words_left.trailing_zeros()
-  word = @words[lane]
-  rest = masks.clear_first_set_bit(word)
-  @words[lane] = rest
-  @words_left &= @words_left - u32(Int(rest == 0))
-  @window_start + u32(lane * 64 + masks.first_set_bit(word))
-}
-
-// `picks` needs this many items past those that are used.
-pub const spare_picks = 48
-
-// Sorts the first `count` picks into `choices`. Where there are few, counting the smaller ones
-// gives each its place, in vectors and without a branch.
-inline fn put_in_order(picks: [u32], count: Size, edit choices: [u32]) {
-  if count > 8 * spare_picks {
-    choices[..count].copy_from(picks[..count])
-    choices[..count].sort()
-    return
-  }
-
-  var places = [u32(0); spare_picks]
-  for start in 0..count by spare_picks {
-    block = picks[start..start + spare_picks]
-    var row = [u32(0); spare_picks], smaller = [u32(0); spare_picks]
-    for lane in 0..spare_picks { row[lane] = block[lane] }
-
-    // These can't wrap, as none passes `count`. A guard would double this loop's time.
-    for other in picks[..count] {
-      for lane in 0..spare_picks {
-        smaller[lane] +%= if other < row[lane] { 1 } else { 0 }
-      }
-    }
-
-    for lane in 0..spare_picks { places[lane] = smaller[lane] }
-    for lane in 0..min(spare_picks, count - start) { choices[places[lane]] = block[lane] }
-  }
 }

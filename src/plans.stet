@@ -2,6 +2,7 @@
 import ./application { Length }
 import ./catalog { Catalog }
 import ./eligibility { Eligibility, OpenSets }
+import ./ordering
 import ./picking { Summary }
 import ./ranks { position }
 import ./roster { Group }
@@ -76,7 +77,7 @@ pub simd fn Planner.fill(self, edit plan: Plan, group: Group, first: Size, count
   (open_sets, no_programs) = (OpenSets(@eligibility, group), Subset.sparse([]))
   fields = group.fields.map(field => @fields.get(field) else no_programs)
   var current = Sweep(@timetable), wanted = List.filled(@without_history.size, u64(0))
-  var picks = List.filled(most_choices + picking.spare_picks, u32(0))
+  var picks = List.filled(most_choices + ordering.spare_picks, u32(0))
   for at, (student_position, number) in order {
     // In order of rank, the students' records and lists are scattered.
     if order.get(at + 4) is some((_, later)) {

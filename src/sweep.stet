@@ -112,6 +112,30 @@ pub spec fn Sweep.is_at(self, student: Position) -> Bool {
   }
 }
 
+// The program's chance is in one of `list_bands`.
+pub spec fn Sweep.is_in(self, band: Int, at: Int) -> Bool {
+  0 <= band < band_count and @has(band, at) and not @has(rows_above[band], at)
+}
+
+// A program that reaches a band reaches the lower ones too.
+pub spec fn Sweep.is_nested(self) -> Bool {
+  every high in 0..band_count {
+    every low in 0..band_count {
+      every at: Int {
+        if @has(high, at) and list_bands[low].low <= list_bands[high].low { @has(low, at) }
+      }
+    }
+  }
+}
+
+pub proof fn bands_are_apart(sweep: Sweep, band: Int, at: Size) {
+  require sweep.is_nested(), sweep.is_in(band, at)
+
+  claim every other in 0..band_count {
+    if sweep.is_in(other, at) { other == band }
+  }
+}
+
 // It has to be moved to a position before it's used.
 pub fn Sweep.new(timetable: Timetable) -> Sweep {
   claim identical(result.timetable, timetable)
@@ -123,7 +147,7 @@ pub fn Sweep.new(timetable: Timetable) -> Sweep {
 
 // It can't go back to a better position.
 pub inline fn Sweep.move_to(edit self, position: Position) {
-  claim @is_at(position) and identical(@timetable, old @timetable)
+  claim @is_at(position) and @is_nested() and identical(@timetable, old @timetable)
 
   drops = @timetable.drops.order[@drops_done..@timetable.drops.ends[position]]
   remove_all(edit @rows, drops)
@@ -180,4 +204,8 @@ pub inline fn Sweep.reaching(self, band: Size) -> [u64] {
 }
 
 // The programs whose chance is higher than any in the band.
-pub inline fn Sweep.above(self, band: Size) -> [u64] { @reaching(rows_above[band]) }
+pub inline fn Sweep.above(self, band: Size) -> [u64] {
+  claim band < band_count and every at: Int { contains(result, at) == @has(rows_above[band], at) }
+
+  @reaching(rows_above[band])
+}
