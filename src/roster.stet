@@ -1,11 +1,26 @@
 // The students, packed into about 20 bytes each.
 import leb128
 import unicode
-import ./ranks { Rank }
+import ./ranks { Rank, max_rank }
 import ./students { Keyword, Student, keywords }
+
+// A student as they were added to a group. `interests` is packed as in a record.
+pub spec data Listing { name: List<u8>, rank: Int, subject_set: u64, interests: List<u8> }
+
+spec fn Listing.record(self) -> [u8] {
+  leb128.encoding(@subject_set) + leb128.encoding(@interests.size) + @interests + @name
+}
+
+spec fn is_packed(listings: [Listing], records: [u8], starts: [u32]) -> Bool {
+  starts.size == listings.size and every number, listing in listings {
+    end = if number + 1 < starts.size { Int(starts[number + 1]) } else { records.size }
+    starts[number] <= end <= records.size and records[starts[number]..end] == listing.record()
+  }
+}
 
 // Students who are next to each other in their file. Groups are read and planned independently.
 pub type Group {
+  pub readonly listings: ProofOnly<List<Listing>> = proof_only([]),
   pub readonly ranks: List<u32> = [],
 
   // Each of these is in order of first appearance.
@@ -17,6 +32,25 @@ pub type Group {
   // `fields` for each interest, and then the name. The numbers are in LEB128.
   records: List<u8> = [],
   starts: List<u32> = [],
+}
+  claim is_packed(@listings, @records, @starts)
+  claim @ranks.size == @listings.size
+  claim every number, listing in @listings {
+    @ranks[number] == listing.rank and 1 <= listing.rank <= max_rank
+  }
+  claim every listing in @listings { listing.subject_set < @subject_sets.size }
+
+pub spec fn Group.subjects_of(self, number: Int) -> [Keyword] {
+  require 0 <= number < @listings.size
+
+  @subject_sets.key_at(Int(@listings[number].subject_set))
+}
+
+pub spec fn Group.has_at(self, number: Int, member: Member) -> Bool {
+  0 <= number < @listings.size
+    and member.name == @listings[number].name
+    and member.rank == @listings[number].rank
+    and member.subject_set == @listings[number].subject_set
 }
 
 // One student of a group. `subject_set` is a position in its `subject_sets`.
@@ -30,9 +64,17 @@ pub type Member {
 pub fn Group.size(self) -> Size { @ranks.size }
 
 pub inline fn Group.member(self, number: Size) -> Member {
+  claim @has_at(number, result)
+
   end = if number + 1 < @starts.size { Int(@starts[number + 1]) } else { @records.size }
   var at = Int(@starts[number])
+  spec listing = @listings[number]
+  prove @records[at..end] == listing.record()
+  proof leb128.reads_back(@records[at..], listing.subject_set)
   subject_set = read_number(@records, edit at)
+  prove @records[at..end]
+    == leb128.encoding(listing.interests.size) + listing.interests + listing.name
+  proof leb128.reads_back(@records[at..], u64(listing.interests.size))
   interests_size = read_number(@records, edit at)
   Member {
     name: @records[at + interests_size..end],
@@ -62,6 +104,10 @@ pub inline fn Member.each_interest(self, handle: fn(Size)) {
 }
 
 inline fn read_number(bytes: [u8], edit at: Int) -> Size {
+  claim 0 <= old at < bytes.size
+    and result == leb128.first(bytes[old at..])
+    and at == old at + leb128.end(bytes[old at..], 0)
+
   first = bytes[at]
   if first < 0x80 {
     at += 1
@@ -73,10 +119,20 @@ inline fn read_number(bytes: [u8], edit at: Int) -> Size {
 
 // It remembers each spelling that it has met, since a few of them come up again and again.
 pub type Builder {
-  group: Group = Group {},
+  pub readonly group: Group = Group {},
   subject_set_by_cell: Map<Text, Size> = Map(),
   field_by_word: Map<Text, Size?> = Map(),  // A blank word is no field.
   interests: List<u8> = [],
+}
+  claim every cell, number in @subject_set_by_cell { is_set_of(@group.subject_sets, number, cell) }
+
+spec fn is_set_of(sets: Set<List<Keyword>>, number: Int, cell: Str) -> Bool {
+  0 <= number < sets.size and is_permutation(sets.key_at(number), keywords(cell))
+}
+
+spec fn is_start_of(earlier: Set<List<Keyword>>, sets: Set<List<Keyword>>) -> Bool {
+  earlier.size <= sets.size
+    and every number in 0..earlier.size { sets.key_at(number) == earlier.key_at(number) }
 }
 
 pub fn Builder.new() -> Builder { Builder {} }
@@ -87,23 +143,44 @@ pub fn Builder.is_full(self) -> Bool { @group.records.size > u32.max_value() }
 // `subjects` and `interests` are cells of the students' file.
 pub inline fn Builder.add(edit self, name: Str, rank: Rank, subjects: Str, interests: Str) {
   require not @is_full()
+  spec number = old @group.listings.size
+  claim @group.listings.size == number + 1 and @group.listings[..number] == old @group.listings
+  claim @group.listings[number].name == name and @group.listings[number].rank == rank
+  claim is_permutation(@group.subjects_of(number), keywords(subjects))
+  claim every earlier in 0..number {
+    @group.subjects_of(earlier) == (old @group).subjects_of(earlier)
+  }
 
   subject_set = @subject_set_by_cell.get(subjects) else @learn_subjects(subjects)
   @interests.clear()
   for word in interests.split(';') {
     field = @field_by_word.get(word) else @learn_field(word)
-    if field is some(number) { leb128.put(edit @interests, u64(number)) }
+    if field is some(found) { leb128.put(edit @interests, u64(found)) }
   }
 
-  @group.ranks.push(u32(rank))
-  @group.starts.push(u32(@group.records.size))
-  leb128.put(edit @group.records, u64(subject_set))
-  leb128.put(edit @group.records, u64(@interests.size))
-  @group.records.extend(@interests)
-  @group.records.extend(name)
+  @group.push(name, rank, subject_set, @interests)
+}
+
+inline fn Group.push(edit self, name: [u8], rank: Rank, subject_set: Size, interests: [u8]) {
+  proved require subject_set < @subject_sets.size
+  spec listing = Listing { name, rank, subject_set: u64(subject_set), interests }
+  claim @listings == old @listings + [listing] and identical(@subject_sets, old @subject_sets)
+
+  @listings = proof_only(@listings + [listing])
+  @ranks.push(u32(rank))
+  @starts.push(u32(@records.size))
+  leb128.put(edit @records, u64(subject_set))
+  leb128.put(edit @records, u64(interests.size))
+  @records.extend(interests)
+  @records.extend(name)
+  prove @records == old @records + listing.record()
 }
 
 fn Builder.learn_subjects(edit self, cell: Str) -> Size {
+  claim is_set_of(@group.subject_sets, result, cell)
+  claim @group.listings == old @group.listings
+    and is_start_of(old @group.subject_sets, @group.subject_sets)
+
   subjects = keywords(cell)
   @group.subjects.extend(subjects)
   number = position_in(edit @group.subject_sets, subjects.sorted())
@@ -112,6 +189,9 @@ fn Builder.learn_subjects(edit self, cell: Str) -> Size {
 }
 
 fn Builder.learn_field(edit self, word: Str) -> Size? {
+  claim @group.listings == old @group.listings
+    and identical(@group.subject_sets, old @group.subject_sets)
+
   field = unicode.name_key(word)
   number: Size? = if field.is_empty() { none } else { position_in(edit @group.fields, field) }
   @field_by_word[word] = number
@@ -125,6 +205,8 @@ fn position_in<K: Key + Copy + Owned>(edit set: Set<K>, key: read K) -> Size {
 }
 
 pub fn Builder.finish(take self) -> Group {
+  claim identical(result, @group)
+
   var group = take @group
   group.ranks.shrink_to_fit()
   group.records.shrink_to_fit()
