@@ -14,6 +14,8 @@ pub fn Entry.label(self, estimate: Chance) -> Label {
   chance.label(estimate, @program.has_history())
 }
 
+pub spec fn Entry.label_for(self, rank: Rank) -> Label { @label(@forecast.curve.chance(rank)) }
+
 pub spec fn Entry.is_open_to(self, subjects: [Keyword]) -> Bool {
   every requirement in @program.requirements { requirement.is_met_by(subjects) }
 }

@@ -84,7 +84,7 @@ pub type Eligibility {
   every_program: List<u64>,
   hurdles: List<Hurdle>,
 }
-  claim @every_program.size % subsets.block_words == 0
+  claim @every_program.size % subsets.block_words == 0 and @entries.size <= @every_program.size * 64
   claim every at: Int { contains(@every_program, at) == (0 <= at < @entries.size) }
   claim every step, hurdle in @hurdles { hurdle.is_step(step, @entries) }
   claim every entry in @entries { entry.program.requirements.size <= @hurdles.size }
@@ -111,7 +111,7 @@ pub fn Eligibility.new(entries: [Entry]) -> Eligibility {
 
 // The set has just the programs whose requirements the subjects meet.
 pub spec fn is_open_set(open: [u64], entries: [Entry], subjects: [Keyword]) -> Bool {
-  open.size % subsets.block_words == 0 and every at: Int {
+  open.size % subsets.block_words == 0 and entries.size <= open.size * 64 and every at: Int {
     contains(open, at) == (0 <= at < entries.size and entries[at].is_open_to(subjects))
   }
 }

@@ -43,6 +43,26 @@ pub spec fn is_safe(sweep: Sweep, without_history: [u64], at: Int) -> Bool {
   sweep.has(lowest_safe_band, at) and not contains(without_history, at)
 }
 
+// The list has different programs that are open and in reach, with a safe one if any is open.
+pub spec fn is_picked(
+  list: [u32],
+  summary: Summary,
+  sweep: Sweep,
+  without_history: [u64],
+  open: [u64],
+) -> Bool {
+  summary.count == list.size
+    and are_distinct(list)
+    and (every at in list { contains(open, at) and is_in_reach(sweep, at) })
+    and if summary.safe_count == 0 {
+      every at: Int {
+        not (contains(open, at) and is_safe(sweep, without_history, at))
+      }
+    } else {
+      any at in list { is_safe(sweep, without_history, at) }
+    }
+}
+
 // Fills `choices` with the indexes of programs, in the list's order. `open` has those that the
 // student is eligible for, and `wanted` those of them that are of interest, less some on return.
 pub inline fn pick(
@@ -59,15 +79,8 @@ pub inline fn pick(
     if contains(wanted, at) and is_in_reach(sweep, at) { contains(open, at) }
   }
 
-  claim result.count <= choices.size and are_distinct(choices[..result.count])
-  claim every at in choices[..result.count] { contains(open, at) and is_in_reach(sweep, at) }
-  claim if result.safe_count == 0 {
-    every at: Int {
-      not (contains(open, at) and is_safe(sweep, without_history, at))
-    }
-  } else {
-    any at in choices[..result.count] { is_safe(sweep, without_history, at) }
-  }
+  claim result.count <= choices.size
+    and is_picked(choices[..result.count], result, sweep, without_history, open)
 
   // Safe choices are picked first, so that nothing crowds them out.
   safe_wanted = min(safe_choices_wanted, length.ceil_div(3))
@@ -83,6 +96,7 @@ pub inline fn pick(
   )
 
   spec safe_picks = picks[..inside_count]
+  prove every at in safe_picks { not contains(wanted, at) }
   count = pick_in_turns(sweep, wanted, edit picks[..choices.size - outside_count], inside_count)
   prove every at in picks[..count] {
     contains(open, at) and is_in_reach(sweep, at) and not outside[..outside_count].has(at)
@@ -263,8 +277,11 @@ spec fn are_in_step(searches: [Search], sweep: Sweep, wanted: [u64], picked: [u3
 // Returns how many picks there are then.
 inline fn pick_in_turns(sweep: Sweep, wanted: [u64], edit picks: [u32], first: Size) -> Size {
   require first <= picks.size
-  proved require sweep.is_nested() and are_distinct(picks[..first])
-  proved require every at in picks[..first] { not contains(wanted, at) }
+  proved require sweep.is_nested()
+  proved require if first <= picks.size {
+    are_distinct(picks[..first]) and every at in picks[..first] { not contains(wanted, at) }
+  }
+
   claim first <= result <= picks.size and are_distinct(picks[..result])
   claim every at in 0..first { picks[at] == (old picks)[at] }
   claim every at in first..result {

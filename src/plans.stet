@@ -1,38 +1,46 @@
 // Builds many students' application lists at once, in order of rank.
 import ./application { Length }
-import ./catalog { Catalog }
-import ./eligibility { Eligibility, OpenSets }
+import ./catalog { Catalog, Entry }
+import ./eligibility { Eligibility, OpenSets, is_open_set }
 import ./ordering
 import ./picking { Summary }
-import ./ranks { position }
-import ./roster { Group }
+import ./ranks { Rank, position }
+import ./roster { Group, Member }
+import ./rules
 import ./students { Keyword }
-import ./subsets { Subset }
+import ./subsets { Subset, contains }
 import ./sweep { Sweep, Timetable }
 
 // What's needed of the catalog, as sets of programs.
 pub type Planner {
-  length: Length,
+  pub readonly entries: ProofOnly<List<Entry>>,
+  pub readonly length: Length,
   program_count: Size,
   timetable: Timetable,
   eligibility: Eligibility,
   fields: Map<Keyword, Subset>,
   without_history: List<u64>,
 }
+  claim identical(@eligibility.entries, @entries)
+  claim @timetable.curves.holds(@entries.map(entry => entry.forecast.curve))
+  claim every at, entry in @entries {
+    contains(@without_history, at) == not entry.program.has_history()
+  }
 
 pub fn Planner.new(known: Catalog, length: Length) -> Planner {
+  claim identical(result.entries, known.entries) and result.length == length
+
   program_count = known.entries.size
   var without_history =
     subsets.words_where(program_count, at => not known.entries[at].program.has_history())
   without_history.grow_by(sweep.spare_words, 0)
   Planner {
+    entries: proof_only(known.entries),
     length,
     program_count,
     timetable: Timetable(known.curves),
     eligibility: Eligibility(known.entries),
-    fields: Map.of_pairs(
-      known.entries_by_field.map((field, members) => (field, Subset(members, program_count)))
-    ),
+    fields: subsets.by_key(known.entries_by_field, program_count),
     without_history,
   }
 }
@@ -52,7 +60,51 @@ pub data Choices { entries: [u32], next_entries: [u32], summary: Summary }
 
 pub fn Plan.new() -> Plan { Plan {} }
 
+// The list keeps the rules for this student, and its summary says whether it has a safe choice.
+pub spec fn Planner.allows(
+  self,
+  list: [u32],
+  summary: Summary,
+  subjects: [Keyword],
+  rank: Int,
+) -> Bool {
+  opaque
+
+  1 <= rank <= ranks.max_rank
+    and rules.are_kept(list, @entries, subjects, rank, @length)
+    and summary.count == list.size
+    and (summary.safe_count > 0) == rules.has_safe_choice(list, @entries, rank)
+}
+
+spec fn Plan.has(self, number: Int) -> Bool {
+  0 <= number < @summaries.size
+    and @summaries[number].count <= @most_choices
+    and 0 <= number * @most_choices <= @entries.size - @most_choices
+}
+
+spec fn Plan.list(self, number: Int) -> [u32] {
+  require @has(number)
+
+  @entries[number * @most_choices..number * @most_choices + @summaries[number].count]
+}
+
+// The plan's list `number` is one that's allowed for the group's student `first + number`.
+pub spec fn Planner.has_planned(self, plan: Plan, group: Group, first: Int, number: Int) -> Bool {
+  plan.has(number)
+    and 0 <= first + number < group.listings.size
+    and @allows(
+      plan.list(number),
+      plan.summaries[number],
+      group.subjects_of(first + number),
+      group.listings[first + number].rank,
+    )
+}
+
 pub inline fn Plan.choices(self, number: Size) -> Choices {
+  claim if @has(number) {
+    result.entries == @list(number) and result.summary == @summaries[number]
+  }
+
   (summary, start) = (@summaries[number], number * @most_choices)
   end = start + summary.count
   Choices {
@@ -64,7 +116,7 @@ pub inline fn Plan.choices(self, number: Size) -> Choices {
 
 // Replaces the plan's lists with those of `count` of the group's students, from `first` on.
 pub simd fn Planner.fill(self, edit plan: Plan, group: Group, first: Size, count: Size) {
-  tested claim every number in 0..count { plan.choices(number).entries.size <= @length }
+  claim every number in 0..count { @has_planned(plan, group, first, number) }
 
   most_choices = @most_choices()
   plan.most_choices = most_choices
@@ -72,6 +124,7 @@ pub simd fn Planner.fill(self, edit plan: Plan, group: Group, first: Size, count
   plan.entries.grow_to((count + 1) * most_choices, 0)
 
   var order = List.filled_by(count, number => (position(group.ranks[first + number]), u32(number)))
+  spec unsorted = order
   order.sort_by_int(each => each.0)
 
   (open_sets, no_programs) = (OpenSets(@eligibility, group), Subset.sparse([]))
@@ -79,6 +132,9 @@ pub simd fn Planner.fill(self, edit plan: Plan, group: Group, first: Size, count
   var current = Sweep(@timetable), wanted = List.filled(@without_history.size, u64(0))
   var picks = List.filled(most_choices + ordering.spare_picks, u32(0))
   for at, (student_position, number) in order {
+    invariant plan.most_choices == most_choices and identical(current.timetable, @timetable)
+    invariant every done in 0..at { @has_planned(plan, group, first, order[done].1) }
+
     // In order of rank, the students' records and lists are scattered.
     if order.get(at + 4) is some((_, later)) {
       group.prefetch(first + later)
@@ -87,20 +143,11 @@ pub simd fn Planner.fill(self, edit plan: Plan, group: Group, first: Size, count
 
     (student, start) = (group.member(first + number), number * most_choices)
     current.move_to(student_position)
-    first_word = picking.first_word(current)
+    spec before = plan
     edit entries = plan.entries[start..start + most_choices]
     var summary = Summary {}
     open_sets.lend(student.subject_set, open => {
-      if student.has_interests() {
-        var is_first = true
-        student.each_interest(field => {
-          fields[field].add_allowed(open, edit wanted, first_word, is_replacing: is_first)
-          is_first = false
-        })
-      } else {
-        wanted[first_word..open.size].copy_from(open[first_word..])
-      }
-
+      find_wanted(student, fields, open, picking.first_word(current), edit wanted)
       summary = picking.pick(
         current,
         @without_history,
@@ -110,8 +157,101 @@ pub simd fn Planner.fill(self, edit plan: Plan, group: Group, first: Size, count
         edit picks,
         edit entries,
       )
+      proof picks_are_allowed(
+        self,
+        current,
+        open,
+        entries[..summary.count],
+        summary,
+        group.subjects_of(first + number),
+        student.rank,
+      )
     })
 
     plan.summaries[number] = summary
+    prove @has_planned(plan, group, first, number)
+    prove every done in 0..at { @has_planned(plan, group, first, order[done].1) } by {
+      if order[done].1 != number { other_list_is_kept(before, plan, number, order[done].1) }
+    }
   }
+
+  prove every number in 0..count { @has_planned(plan, group, first, number) } by {
+    prove order.has(unsorted[number])
+  }
+}
+
+// Leaves the open programs of the student's interests in `wanted`, from `first_word` on.
+inline fn find_wanted(
+  student: Member,
+  fields: [Subset],
+  open: [u64],
+  first_word: Size,
+  edit wanted: [u64],
+) {
+  proved require first_word % subsets.block_words == 0 and open.size % subsets.block_words == 0
+  claim every at in first_word * 64..open.size * 64 {
+    if contains(wanted, at) { contains(open, at) }
+  }
+
+  if student.has_interests() {
+    var is_first = true
+    student.each_interest(field => {
+      invariant is_first or every at in first_word * 64..open.size * 64 {
+        if contains(wanted, at) { contains(open, at) }
+      }
+
+      fields[field].add_allowed(open, edit wanted, first_word, is_replacing: is_first)
+      is_first = false
+    })
+  } else {
+    wanted[first_word..open.size].copy_from(open[first_word..])
+  }
+}
+
+proof fn other_list_is_kept(before: Plan, after: Plan, changed: Int, other: Int) {
+  spec (size, start) = (before.most_choices, changed * before.most_choices)
+
+  require before.has(other), changed != other
+  require after.most_choices == size, after.entries.size == before.entries.size
+  require other < after.summaries.size, after.summaries[other] == before.summaries[other]
+  require every at, entry in before.entries {
+    start <= at < start + size or after.entries[at] == entry
+  }
+
+  claim after.has(other) and after.list(other) == before.list(other)
+
+  if other < changed {
+    mul_monotonic(other + 1, changed, size)
+  } else {
+    mul_monotonic(changed + 1, other, size)
+  }
+}
+
+// What `picking.pick` claims in terms of sets is what the rules say in terms of programs.
+proof fn picks_are_allowed(
+  planner: Planner,
+  current: Sweep,
+  open: [u64],
+  list: [u32],
+  summary: Summary,
+  subjects: [Keyword],
+  rank: Rank,
+) {
+  require identical(current.timetable, planner.timetable), current.is_at(position(rank))
+  require is_open_set(open, planner.entries, subjects)
+  require picking.is_picked(list, summary, current, planner.without_history, open)
+  require list.size <= planner.length
+
+  claim planner.allows(list, summary, subjects, rank)
+
+  prove every at, entry in planner.entries {
+    planner.timetable.curves.chance(at, position(rank)) == entry.forecast.curve.chance(rank)
+  }
+
+  prove every at, entry in planner.entries {
+    picking.is_in_reach(current, at) == (entry.label_for(rank) is not :remote)
+      and picking.is_safe(current, planner.without_history, at) == (entry.label_for(rank) is :safe)
+  }
+
+  unfold planner.allows(list, summary, subjects, rank)
 }
