@@ -1,7 +1,7 @@
 // Forecasts each program's cutoff, and how far off that may be.
+import unicode
 import ./adjust { Adjusted }
 import ./chance { Curve, Spread }
-import ./names
 import ./programs { Program }
 import ./ranks { Rank, max_rank, position }
 
@@ -110,7 +110,7 @@ fn Peers.new(all: [Program], adjusted: [Adjusted?]) -> Peers {
   for at, program in all {
     own = adjusted[at] else continue
     cutoff = nearest_rank(own.average)
-    peers.by_university.get_or_insert(names.key(program.university), []).push(cutoff)
+    peers.by_university.get_or_insert(unicode.name_key(program.university), []).push(cutoff)
     peers.everywhere.push(cutoff)
   }
 
@@ -121,7 +121,7 @@ fn Peers.new(all: [Program], adjusted: [Adjusted?]) -> Peers {
 
 // A program with no history is taken to be a typical one of its university, or else of them all.
 fn Peers.forecast(self, program: Program) -> Forecast {
-  if @by_university.get(names.key(program.university)) is some(cutoffs) {
+  if @by_university.get(unicode.name_key(program.university)) is some(cutoffs) {
     return typical_of(cutoffs, doubt_of_new_program)
   }
 

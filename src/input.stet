@@ -4,7 +4,6 @@ import cores
 import csv
 import unicode
 import csv/split
-import ./names
 import ./programs { Admissions, Program, Seats, history_years }
 import ./ranks { Rank }
 import ./repeats { Fingerprints }
@@ -59,12 +58,12 @@ simd fn scan_programs(text: Str) -> List<Program> {
   codes.reserve(most_rows)
   rows.each_in_file(text, ["code", "university", "name", "field", "seats", "requires"], row => {
     [code, university, name, field, seats, requires] = row
-    if not codes.put(names.key(code)) { fail GaveUp {} }
+    if not codes.put(unicode.name_key(code)) { fail GaveUp {} }
     all.push(Program {
       code: rows.name(code),
       university: rows.name(university),
       name: rows.name(name),
-      field: names.key(rows.name(field)),
+      field: unicode.name_key(rows.name(field)),
       requirements: requirements.get_or_insert_by(
         requires,
         () => parse_requirements(requires) else fail GaveUp {},
@@ -110,7 +109,7 @@ pub fn add_history(edit all: [Program], text: Str, this_year: Year) -> List<Text
 simd fn scan_history(edit all: [Program], text: Str, this_year: Year) -> List<Text> {
   var index_by_code = Map<Text, Size>(), unused = Set<(Text, Year)>(), unknown = Set<Text>()
   index_by_code.reserve(all.size)
-  for at, program in all { index_by_code[names.key(program.code)] = at }
+  for at, program in all { index_by_code[unicode.name_key(program.code)] = at }
 
   // A program's rows usually come together, and then it's only looked up once.
   var last_code = "", index: Size? = none
@@ -123,7 +122,7 @@ simd fn scan_history(edit all: [Program], text: Str, this_year: Year) -> List<Te
     if code != last_code {
       last_code.clear()
       last_code.add(code)
-      index = index_by_code.get(names.key(code))
+      index = index_by_code.get(unicode.name_key(code))
     }
 
     years_ago = this_year - year
@@ -133,7 +132,7 @@ simd fn scan_history(edit all: [Program], text: Str, this_year: Year) -> List<Te
       return
     }
 
-    if not unused.put((names.key(code), year)) { fail GaveUp {} }
+    if not unused.put((unicode.name_key(code), year)) { fail GaveUp {} }
     if years_ago <= history_years { unknown.add(code) }
   })
 

@@ -1,5 +1,4 @@
 // Shortcuts for ordinary names, which need none of Unicode's tables and no escaping.
-import unicode
 
 const ordinary_ascii =
   ascii_set_where(byte => byte.is_letter() or byte.is_digit() or " &'()./:_".has(byte))
@@ -40,11 +39,4 @@ inline fn starts_with_chinese(bytes: [u8]) -> Bool {
 
 fn starts_with_chinese_punctuation(bytes: [u8]) -> Bool {
   bytes.starts_with("（") or bytes.starts_with("）") or bytes.starts_with("、")
-}
-
-// The key by which names are compared.
-pub fn key(name: Str) -> Text {
-  tested claim same as unicode.name_key
-
-  if is_ordinary(name) { name.lower_ascii() } else { unicode.name_key(name) }
 }

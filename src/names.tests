@@ -1,4 +1,5 @@
 import printf
+import unicode
 import ./plain
 
 // The libraries leave an ordinary name as it is, alone or beside others.

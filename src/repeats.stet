@@ -1,5 +1,6 @@
 // Shows that no two of very many names are the same, without keeping the names.
 import parallel
+import unicode
 import xxh
 import ./names
 
@@ -8,7 +9,7 @@ const bucket_count = 1 << bucket_bits
 
 // Names with the same key have the same fingerprint, which is never 0.
 pub inline fn fingerprint(name: Str, edit scratch: List<u8>) -> u64 {
-  if not names.is_ordinary(name) { return xxh.xxh64(names.key(name)) | 1 }
+  if not names.is_ordinary(name) { return xxh.xxh64(unicode.name_key(name)) | 1 }
   scratch.clear()
   scratch.extend(name)
   for edit byte in scratch { byte = byte.lower_ascii() }

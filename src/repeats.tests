@@ -1,4 +1,3 @@
-import unicode
 import ./seasons { odd_names }
 
 fn fingerprints_of(all: [Text]) -> Fingerprints {
