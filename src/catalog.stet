@@ -1,7 +1,8 @@
 // All the programs with their forecasts, prepared once for every student.
+import unicode
 import ./chance { Chance, Curves, Label }
 import ./forecast { Forecast }
-import ./programs { Admissions, Program }
+import ./programs { Admissions, Program, have_distinct_codes }
 import ./ranks { Rank }
 import ./roster { Group }
 import ./students { Keyword }
@@ -26,15 +27,31 @@ pub type Catalog {
   pub readonly curves: Curves,
   pub readonly entries_by_field: Map<Keyword, List<Size>>,
 }
+  claim have_distinct_codes(@entries.map(entry => entry.program))
   claim @curves.holds(@entries.map(entry => entry.forecast.curve))
   claim every entry in @entries { entry.forecast.respects(entry.program) }
 
 pub fn Catalog.new(take all: List<Program>) -> Catalog {
+  proved require have_distinct_codes(all)
+
+  // It has every program, once.
+  claim if succeeds {
+    is_permutation(result.entries.map(entry => entry.program), all)
+  }
+
   forecasts = forecast.forecasts(all)
   var entries = List<Entry>()
   entries.reserve(all.size)
   for at, program in take all { entries.push(Entry { program, forecast: forecasts[at] }) }
+  spec unsorted = entries
+  prove identical(unsorted.map(entry => entry.program), old all)
   entries.sort_by(entry => (entry.forecast.cutoff, entry.program.code[..]))
+  proof permutation_map(entries, unsorted, entry => entry.program)
+  proof permutation_distinct(
+    entries.map(entry => entry.program),
+    old all,
+    program => unicode.name_key(program.code),
+  )
   curves = Curves(entries.map(entry => entry.forecast.curve))
   var entries_by_field = Map<Keyword, List<Size>>()
   for at, entry in entries {

@@ -4,7 +4,7 @@ import cores
 import csv
 import unicode
 import csv/split
-import ./programs { Admissions, Program, Seats, history_years }
+import ./programs { Admissions, Program, Seats, have_distinct_codes, history_years }
 import ./ranks { Rank }
 import ./repeats { Fingerprints }
 import ./roster { Builder, Group }
@@ -44,12 +44,19 @@ fn parse_requirements(text: Str) -> Frozen<List<Requirement>>? {
 
 // The programs have no history until `add_history` is called.
 pub fn read_programs(text: Str) -> List<Program> {
+  claim if succeeds { have_distinct_codes(result) }
   tested claim same as plain_read_programs
 
   scan_programs(text) catch _ { plain_read_programs(text) }
 }
 
+spec fn are_listed_once(all: [Program], codes: Set<Text>) -> Bool {
+  have_distinct_codes(all) and every program in all { codes.has(unicode.name_key(program.code)) }
+}
+
 simd fn scan_programs(text: Str) -> List<Program> {
+  claim if succeeds { have_distinct_codes(result) }
+
   var all = List<Program>()
   var codes = Set<Text>()
   var requirements = Map<Text, Frozen<List<Requirement>>>()
@@ -57,6 +64,8 @@ simd fn scan_programs(text: Str) -> List<Program> {
   all.reserve(most_rows)
   codes.reserve(most_rows)
   rows.each_in_file(text, ["code", "university", "name", "field", "seats", "requires"], row => {
+    invariant are_listed_once(all, codes)
+
     [code, university, name, field, seats, requires] = row
     if not codes.put(unicode.name_key(code)) { fail GaveUp {} }
     all.push(Program {
@@ -77,8 +86,12 @@ simd fn scan_programs(text: Str) -> List<Program> {
 }
 
 fn plain_read_programs(text: Str) -> List<Program> {
+  claim if succeeds { have_distinct_codes(result) }
+
   var all = List<Program>(), codes = Set<Text>()
   sheet.each_row<ProgramRow>(text, (row, line) => {
+    invariant are_listed_once(all, codes)
+
     if not codes.add(unicode.name_key(row.code)) {
       fail BadInput { line, problem: "program {row.code} is listed twice" }
     }
@@ -99,14 +112,24 @@ fn plain_read_programs(text: Str) -> List<Program> {
   all
 }
 
+spec fn differ_only_in_history(before: [Program], after: [Program]) -> Bool {
+  before.size == after.size and every at, program in after {
+    identical(program, Program { ..before[at], history: program.history })
+  }
+}
+
 // Returns the codes that match no program, which are either discontinued or mistyped.
 pub fn add_history(edit all: [Program], text: Str, this_year: Year) -> List<Text> {
+  claim differ_only_in_history(old all, all)
+  claim if have_distinct_codes(old all) { have_distinct_codes(all) }
   tested claim same as plain_add_history
 
   scan_history(edit all, text, this_year) catch _ { plain_add_history(edit all, text, this_year) }
 }
 
 simd fn scan_history(edit all: [Program], text: Str, this_year: Year) -> List<Text> {
+  claim differ_only_in_history(old all, all)
+
   var index_by_code = Map<Text, Size>(), unused = Set<(Text, Year)>(), unknown = Set<Text>()
   index_by_code.reserve(all.size)
   for at, program in all { index_by_code[unicode.name_key(program.code)] = at }
@@ -114,6 +137,8 @@ simd fn scan_history(edit all: [Program], text: Str, this_year: Year) -> List<Te
   // A program's rows usually come together, and then it's only looked up once.
   var last_code = "", index: Size? = none
   rows.each_in_file(text, ["code", "year", "cutoff", "seats"], row => {
+    invariant differ_only_in_history(old all, all)
+
     code = rows.name(row[0])
     year = Year.of(rows.number(row[1])) else fail GaveUp {}
     cutoff = Rank.of(rows.number(row[2])) else fail GaveUp {}
@@ -140,10 +165,14 @@ simd fn scan_history(edit all: [Program], text: Str, this_year: Year) -> List<Te
 }
 
 fn plain_add_history(edit all: [Program], text: Str, this_year: Year) -> List<Text> {
+  claim differ_only_in_history(old all, all)
+
   var index_by_code = Map<Text, Int>(), seen = Set<(Text, Year)>(), unknown = Set<Text>()
   for at, program in all { index_by_code[unicode.name_key(program.code)] = at }
 
   sheet.each_row<HistoryRow>(text, (row, line) => {
+    invariant differ_only_in_history(old all, all)
+
     code = unicode.name_key(row.code)
     if row.year >= this_year {
       fail BadInput { line, problem: "year {row.year} isn't before {this_year}" }

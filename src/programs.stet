@@ -1,4 +1,5 @@
 // What advisers know about a program.
+import unicode
 import ./ranks { Rank }
 import ./students { Keyword, Requirement }
 
@@ -21,3 +22,8 @@ pub data Program {
 }
 
 pub fn Program.has_history(self) -> Bool { @history.any(year => year is not none) }
+
+// No two have the same code, even in another case.
+pub spec fn have_distinct_codes(all: [Program]) -> Bool {
+  all.all_distinct(program => unicode.name_key(program.code))
+}
