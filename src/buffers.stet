@@ -10,16 +10,19 @@ pub type Cell { bytes: [u8; cell_room], size: CellSize }
 
 pub inline fn Cell.new(text: [u8]) -> Cell {
   require text.size <= cell_room
+  claim result.text() == text
 
   var bytes = [u8(0); cell_room]
   bytes[..text.size].copy_from(text)
   Cell { bytes, size: u8(text.size) }
 }
 
-fn Cell.text(self) -> [u8] { @bytes[..@size] }
+pub fn Cell.text(self) -> [u8] { @bytes[..@size] }
 
 // Returns where the cell ends.
 inline fn Cell.put(self, edit to: [u8], at: Size) -> Size {
+  claim result == at + @size and result <= to.size and to[..result] == (old to)[..at] + @text()
+
   copy_block<cell_room>(edit to[at..], @bytes)
   at + @size
 }
@@ -31,6 +34,8 @@ const lines_overrun = 1024
 // A line's start, times 256, plus its size or at most 255.
 type Span = u64
 
+spec fn start_of(span: Span) -> Int { span >> 8 }
+
 // Lines that are printed many times, end to end.
 pub type Lines {
   bytes: List<u8>,    // It has room for a copy to overrun the last line.
@@ -39,11 +44,39 @@ pub type Lines {
   // A longer line needs a second copy. If many do, it's 0, so that the test stays predictable.
   short_size: Size,
 }
+  claim @short_size <= usual_reach and @spans.size >= 1
+  claim every span in @spans { start_of(span) <= @bytes.size }
+  claim every at in 0..@spans.size - 1 {
+    size = start_of(@spans[at + 1]) - start_of(@spans[at])
+    size >= 0 and @spans[at] & 255 == min(size, 255)
+  }
+
+pub spec fn Lines.line(self, at: Int) -> [u8] {
+  if 0 <= at < @spans.size - 1 {
+    @bytes[start_of(@spans[at])..start_of(@spans[at + 1])]
+  } else {
+    []
+  }
+}
+
+pub spec fn are_bounds(starts: [Size], size: Int) -> Bool {
+  starts.size >= 1
+    and (every start in starts { start <= size })
+    and every at in 1..starts.size { starts[at - 1] <= starts[at] }
+}
 
 // `starts` ends with the end of the last line.
 pub fn Lines.new(take bytes: List<u8>, starts: [Size]) -> Lines {
+  proved require are_bounds(starts, bytes.size)
+  claim result.count() == starts.size - 1
+  claim every at in 0..starts.size - 1 { result.line(at) == bytes[starts[at]..starts[at + 1]] }
+
   var spans = starts.map(start => u64(start) << 8), long_count = 0
   for line in 0..starts.size - 1 {
+    invariant every at, span in spans {
+      span == starts[at] * 256 + if at < line { min(starts[at + 1] - starts[at], 255) } else { 0 }
+    }
+
     size = starts[line + 1] - starts[line]
     spans[line] += u64(min(size, 255))
     long_count += Int(size > usual_reach)
@@ -61,12 +94,15 @@ pub fn Lines.between(self, first: Size, end: Size) -> [u8] {
 
 // It keeps its memory when it's cleared.
 pub type Buffer { bytes: List<u8> = [], size: Size = 0 }
+  claim @size <= @bytes.size
 
 pub fn Buffer.new() -> Buffer { Buffer {} }
 pub fn Buffer.contents(self) -> [u8] { @bytes[..@size] }
 pub fn Buffer.clear(edit self) { @size = 0 }
 
 pub fn Buffer.add(edit self, more: [u8]) {
+  claim @contents() == (old self).contents() + more
+
   if @size + more.size + batch_room > @bytes.size {
     @bytes.grow_to(@size + more.size + 8 * batch_room, 0)
   }
@@ -78,9 +114,14 @@ pub fn Buffer.add(edit self, more: [u8]) {
 const row_room = 3 * cell_room + far_reach
 
 // Cells that are chosen by a byte.
-pub type Cells { all: [Cell; 256], count: Size where it <= 256, widest: Size }
+pub type Cells { all: [Cell; 256], pub readonly count: Size where it <= 256, widest: Size }
+  claim @widest <= cell_room and every cell in @all { cell.size <= @widest }
+
+pub spec fn Cells.text(self, choice: u8) -> [u8] { @all[choice].text() }
 
 pub fn Cells.new(texts: [Text]) -> Cells {
+  claim result.count == texts.size and every at, text in texts { result.text(u8(at)) == text }
+
   var all = [Cell(""); 256]
   for at, text in texts { all[at] = Cell(text) }
   Cells { all, count: texts.size, widest: texts.map(text => text.size).max() else 0 }
@@ -89,22 +130,68 @@ pub fn Cells.new(texts: [Text]) -> Cells {
 // Rows that each have `start`, then a choice of cell, and then one of the lines.
 pub data Rows { start: [u8], cells: read Cells, choices: [u8], lines: read Lines }
 
+pub spec fn Rows.row(self, row: Int, number: [u8], line: Int) -> [u8] {
+  if 0 <= row < @choices.size {
+    @start + number + @cells.text(@choices[row]) + @lines.line(line)
+  } else {
+    []
+  }
+}
+
+// The first `count` rows, with consecutive lines.
+pub spec fn Rows.consecutive(self, first_line: Int, count: Int) -> [u8] {
+  if count <= 0 { return [] }
+  @consecutive(first_line, count - 1) + @row(count - 1, [], first_line + count - 1)
+}
+
+// The first `count` rows, each with its own number and line.
+pub spec fn Rows.numbered(self, numbers: [Cell], line_numbers: [u32], count: Int) -> [u8] {
+  if count <= 0 or count > min(numbers.size, line_numbers.size) { return [] }
+  @numbered(numbers, line_numbers, count - 1)
+    + @row(count - 1, numbers[count - 1].text(), line_numbers[count - 1])
+}
+
+spec fn Rows.are_in_range(self, first_line: Int) -> Bool {
+  first_line + @choices.size <= @lines.count()
+    and every choice in @choices { choice < @cells.count }
+}
+
 // The rows have consecutive lines, from `first_line` on.
 pub fn Buffer.add_rows(edit self, rows: Rows, first_line: Size) {
+  proved require rows.are_in_range(first_line)
+  claim @contents() == (old self).contents() + rows.consecutive(first_line, rows.choices.size)
+
   if rows.start.size + rows.cells.widest <= cell_room {
     @add_rows_with_heads<32>(rows, first_line)
   } else if rows.start.size <= cell_room {
     @add_rows_with_heads<64>(rows, first_line)
   } else {
-    for row in 0..rows.choices.size { @add_row_slowly(rows, row, [], first_line + row) }
+    for row in 0..rows.choices.size {
+      invariant @contents() == (old self).contents() + rows.consecutive(first_line, row)
+
+      @add_row_slowly(rows, row, [], first_line + row)
+    }
   }
 }
 
 // A head is the rows' start and one of the cells, which are joined so that one copy does for both.
+spec fn Rows.has_heads(self, heads: [u8], sizes: [u8], room: Int, count: Int) -> Bool {
+  every choice in 0..min(count, min(256, sizes.size)) {
+    sizes[choice] <= room
+      and sizes[choice] == @start.size + @cells.text(u8(choice)).size
+      and appears_at(heads, @start + @cells.text(u8(choice)), choice * room)
+  }
+}
+
 simd fn Buffer.add_rows_with_heads<head_room>(edit self, rows: Rows, first_line: Size) {
+  proved require rows.are_in_range(first_line) and rows.start.size + rows.cells.widest <= head_room
+  claim @contents() == (old self).contents() + rows.consecutive(first_line, rows.choices.size)
+
   var heads = [u8(0); 257 * head_room], head_sizes = [u8(0); 256]
   start = Cell(rows.start)
   for choice in 0..rows.cells.count {
+    invariant rows.has_heads(heads, head_sizes, head_room, choice)
+
     edit head = heads[choice * head_room..]
     middle = start.put(edit head, 0)
     head_sizes[choice] = u8(rows.cells.all[choice].put(edit head, middle))
@@ -112,7 +199,19 @@ simd fn Buffer.add_rows_with_heads<head_room>(edit self, rows: Rows, first_line:
 
   var row: Size = 0
   loop {
-    (row, @size) = put_rows<head_room>(edit @bytes, @size, rows, row, first_line, heads, head_sizes)
+    invariant row <= rows.choices.size
+    invariant @contents() == (old self).contents() + rows.consecutive(first_line, row)
+
+    (row, @size) = put_rows<head_room>(
+      edit @bytes,
+      @size,
+      rows,
+      row,
+      first_line,
+      heads,
+      head_sizes,
+      proof_only((old self).contents()),
+    )
     if row == rows.choices.size { return }
     @add_row_slowly(rows, row, [], first_line + row)
     row += 1
@@ -128,9 +227,25 @@ pub fn Buffer.add_numbered_rows(
   line_numbers: [u32],
   coming: [u32],
 ) {
+  proved require every line in line_numbers { line < rows.lines.count() }
+  claim @contents()
+    == (old self).contents() + rows.numbered(numbers, line_numbers, rows.choices.size)
+
   var row: Size = 0
   loop {
-    (row, @size) = put_numbered_rows(edit @bytes, @size, rows, row, numbers, line_numbers, coming)
+    invariant row <= rows.choices.size
+    invariant @contents() == (old self).contents() + rows.numbered(numbers, line_numbers, row)
+
+    (row, @size) = put_numbered_rows(
+      edit @bytes,
+      @size,
+      rows,
+      row,
+      numbers,
+      line_numbers,
+      coming,
+      proof_only((old self).contents()),
+    )
     if row == rows.choices.size { return }
     @add_row_slowly(rows, row, numbers[row].text(), line_numbers[row])
     row += 1
@@ -139,6 +254,8 @@ pub fn Buffer.add_numbered_rows(
 
 // For a row that's too long for blocks, or when the buffer has to grow.
 fn Buffer.add_row_slowly(edit self, rows: Rows, row: Size, number: [u8], line: Size) {
+  claim @contents() == (old self).contents() + rows.row(row, number, line)
+
   @add(rows.start)
   @add(number)
   @add(rows.cells.all[rows.choices[row]].text())
@@ -158,14 +275,28 @@ inline fn put_rows<head_room>(
   first_line: Size,
   heads: [u8],
   head_sizes: [u8; 256],
+  earlier: ProofOnly<List<u8>>,
 ) -> (Size, Size) {
   require heads.size >= 256 * head_room
+  proved require first_at <= bytes.size
+    and first_row <= rows.choices.size
+    and rows.are_in_range(first_line)
+  proved require bytes[..first_at] == earlier + rows.consecutive(first_line, first_row)
+  proved require rows.has_heads(heads, head_sizes, head_room, rows.cells.count)
+  claim result.0 <= rows.choices.size and result.1 <= bytes.size
+  claim bytes[..result.1] == earlier + rows.consecutive(first_line, result.0)
 
   (texts, short_size) = (rows.lines.bytes[..], rows.lines.short_size)
   spans = rows.lines.spans[first_line..first_line + rows.choices.size]
   choices = rows.choices
   var at = first_at, row = first_row, from = Int(rows.lines.spans[first_line + first_row] >> 8)
   while row + batch_rows <= choices.size and at <= bytes.size - batch_room {
+    invariant row <= choices.size
+      and 0 <= at <= bytes.size
+      and from == start_of(rows.lines.spans[first_line + row])
+    invariant bytes[..at] == earlier + rows.consecutive(first_line, row)
+
+    spec done = bytes[..at]
     edit room = bytes[at..at + batch_room]
     text = texts[from..from + lines_overrun]
     for line in 0..5 { room.prefetch(512 + 64 * line) }
@@ -179,13 +310,22 @@ inline fn put_rows<head_room>(
     }
 
     for step in 0..batch_rows {
+      invariant 0 <= put <= room.size
+        and from + taken == start_of(rows.lines.spans[first_line + row + step])
+      invariant done + room[..put] == earlier + rows.consecutive(first_line, row + step)
+
       [choice, size] = batch[step]
+      spec before = room[..put]
       copy_block<head_room>(edit room[put..], heads[choice * head_room..])
       line_at = put + head_sizes[choice]
       if not put_line(edit room[line_at..], text[taken..], size, short_size) {
         return (row + step, at + put)
       }
 
+      prove room[..put] == before
+      prove room[put..line_at] == rows.start + rows.cells.text(choices[row + step])
+      prove room[line_at..line_at + size] == rows.lines.line(first_line + row + step)
+      prove room[..line_at + size] == before + rows.row(row + step, [], first_line + row + step)
       (put, taken) = (line_at + size, taken + size)
     }
 
@@ -203,16 +343,26 @@ simd fn put_numbered_rows(
   numbers: [Cell],
   line_numbers: [u32],
   coming: [u32],
+  earlier: ProofOnly<List<u8>>,
 ) -> (Size, Size) {
   require numbers.size >= rows.choices.size, line_numbers.size == rows.choices.size
   require coming.size == rows.choices.size
+  proved require first_at <= bytes.size and first_row <= rows.choices.size
+  proved require every line in line_numbers { line < rows.lines.count() }
+  proved require bytes[..first_at] == earlier + rows.numbered(numbers, line_numbers, first_row)
+  claim result.0 <= rows.choices.size and result.1 <= bytes.size
+  claim bytes[..result.1] == earlier + rows.numbered(numbers, line_numbers, result.0)
 
   if rows.start.size > cell_room { return (first_row, first_at) }
   (start, cells, choices) = (Cell(rows.start), rows.cells.all[..], rows.choices)
   (texts, spans, short_size) = (rows.lines.bytes[..], rows.lines.spans[..], rows.lines.short_size)
   var at = first_at
   for row in first_row..choices.size {
+    invariant at <= bytes.size
+      and bytes[..at] == earlier + rows.numbered(numbers, line_numbers, row)
+
     if at > bytes.size - row_room { return (row, at) }
+    spec before = bytes[..at]
     edit room = bytes[at..at + row_room]
     coming_start = Int(spans[coming[row]] >> 8)
     texts.prefetch(coming_start)
@@ -227,6 +377,10 @@ simd fn put_numbered_rows(
       return (row, at)
     }
 
+    prove room[..head_size] == rows.start + numbers[row].text() + rows.cells.text(choices[row])
+    prove room[head_size..head_size + size] == rows.lines.line(line_numbers[row])
+    prove bytes[..at + head_size + size]
+      == before + rows.row(row, numbers[row].text(), line_numbers[row])
     at += head_size + size
   }
 
@@ -235,6 +389,11 @@ simd fn put_numbered_rows(
 
 // Returns false if the line is too long.
 inline fn put_line(edit to: [u8], text: [u8], size: Size, short_size: Size) -> Bool {
+  proved require short_size <= usual_reach
+  claim if result {
+    size <= min(far_reach, min(to.size, text.size)) and to[..size] == text[..size]
+  }
+
   copy_block<64>(edit to, text)
   copy_block<32>(edit to[64..], text[64..])
   if size <= short_size { return true }
@@ -244,6 +403,7 @@ inline fn put_line(edit to: [u8], text: [u8], size: Size, short_size: Size) -> B
 
 inline fn copy_block<n>(edit to: [u8], from: [u8]) {
   require n <= to.size, n <= from.size
+  claim to[..n] == from[..n] and to[n..] == (old to)[n..]
 
   // The compiler makes a version for AVX-512 where it sees arrays of 64 bytes, and no smaller ones.
   if n < 64 { return to[..n].copy_from(from[..n]) }
