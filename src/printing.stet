@@ -21,6 +21,9 @@ pub type EstimatePrinter {
   program_count: Size,
   eligibility: Eligibility,
 }
+  claim identical(@layout.entries, @judge.entries)
+    and identical(@eligibility.entries, @judge.entries)
+  claim @program_count == @judge.entries.size
 
 pub fn EstimatePrinter.new(known: Catalog, format: Format) -> EstimatePrinter {
   EstimatePrinter {
@@ -68,6 +71,7 @@ pub fn EstimatePrinter.print<E: Copy>(
 }
 
 pub type ListPrinter { layout: Layout, judge: Judge, planner: Planner }
+  claim identical(@layout.entries, @judge.entries) and identical(@planner.entries, @judge.entries)
 
 pub fn ListPrinter.new(known: Catalog, format: Format, length: Length) -> ListPrinter {
   planner = Planner(known, length)

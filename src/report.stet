@@ -1,13 +1,13 @@
 // Lays out the results, as aligned text or as CSV.
 import printf
 import ./buffers { Buffer, Cell, Cells, Lines, Rows }
-import ./catalog { Catalog }
+import ./catalog { Catalog, Entry }
 import ./names
 import ./picking { Summary }
 import ./plans { Choices }
 import ./roster { Member }
 import ./tables { Table, csv_line }
-import ./verdicts
+import ./verdicts { is_ineligible, is_verdict }
 
 pub type Format = text | csv
 
@@ -16,29 +16,61 @@ const byte_order_mark = "\u{feff}"
 
 // The parts of a line that are the same for every student, so that they're formatted only once.
 pub type Layout {
+  pub readonly entries: ProofOnly<List<Entry>>,
   format: Format,
   program_heading: Text,
   program_lines: Lines,
   numbers: List<Cell>,  // By a choice's index.
   verdicts: Cells,
 }
+  claim @program_lines.count() == @entries.size and @verdicts.count == verdicts.count
+  claim every at, entry in @entries { @format.describes(@program_lines.line(at), entry) }
+  claim every at, number in @numbers { number.text() == @format.number(at + 1) }
+  claim every verdict in 0..verdicts.count {
+    @verdicts.text(u8(verdict)) == @format.numbered_verdict(verdict)
+  }
+
+spec fn Format.describes(self, line: [u8], entry: Entry) -> Bool {
+  match self {
+    :text => tables.is_text_line(line, entry)
+    :csv => tables.is_csv_line(line, entry)
+  }
+}
+
+// The row has this student and the program `at`, with their own chance and label there.
+spec fn Layout.is_row_about(self, rows: Rows, row: Int, student: Member, at: Int) -> Bool {
+  0 <= row < rows.choices.size and 0 <= at < @entries.size and {
+    (entry, cell) = (@entries[at], rows.cells.text(rows.choices[row]))
+    rows.start == @line_start(student)
+      and @format.describes(rows.lines.line(at), entry)
+      and cell
+        == if is_ineligible(rows.choices[row]) {
+          @format.verdict(none, "ineligible")
+        } else {
+          @format.verdict(
+            entry.forecast.curve.chance(student.rank),
+            entry.label_for(student.rank).name,
+          )
+        }
+  }
+}
 
 // It can number up to `most_choices` lines for a student.
 pub fn Layout.new(known: Catalog, format: Format, most_choices: Size = 0) -> Layout {
+  claim identical(result.entries, known.entries)
+
   Table { heading, lines } = match format {
     :text => tables.as_text(known.entries)
     :csv => tables.as_csv(known.entries)
   }
 
   Layout {
+    entries: proof_only(known.entries),
     format,
     program_heading: heading,
     program_lines: lines,
     numbers: List.filled_by(most_choices, at => Cell(format.number(at + 1))),
-    verdicts: Cells(List.filled_by(verdicts.count, verdict => match verdicts.meaning(verdict) {
-      some((percent, label)) => format.verdict(percent, label.name)
-      none => format.verdict(none, "ineligible")
-    })),
+    verdicts: Cells(List.filled_by(verdicts.count, verdict => format.numbered_verdict(verdict))),
   }
 }
 
@@ -63,6 +95,18 @@ pub fn Layout.line_size(self) -> Size {
 
 // A student's verdicts at the programs from `first` on.
 pub fn Layout.add_estimates(self, edit out: Buffer, student: Member, first: Size, found: [u8]) {
+  proved require first + found.size <= @entries.size
+  proved require every row, verdict in found {
+    is_ineligible(verdict) or is_verdict(verdict, @entries[first + row], student.rank)
+  }
+
+  claim Buffer.add_rows.calls.size == 1
+  claim before Buffer.add_rows(_, rows, first_line) {
+    rows.choices == found
+      and first_line == first
+      and every row in 0..found.size { @is_row_about(rows, row, student, first + row) }
+  }
+
   if @format is :text and first == 0 {
     add_title(edit out, student)
     out.add("chance  label       ")
@@ -76,6 +120,19 @@ pub fn Layout.add_estimates(self, edit out: Buffer, student: Member, first: Size
 
 // A student's application list, with their verdict at each choice.
 pub fn Layout.add_list(self, edit out: Buffer, student: Member, choices: Choices, found: [u8]) {
+  proved require found.size == choices.entries.size
+  proved require every row, at in choices.entries {
+    at < @entries.size and is_verdict(found[row], @entries[at], student.rank)
+  }
+
+  claim Buffer.add_numbered_rows.calls.size == 1
+  claim before Buffer.add_numbered_rows(_, rows, numbers, lines, _) {
+    rows.choices == found
+      and lines == choices.entries
+      and (every row, number in numbers { number.text() == @format.number(row + 1) })
+      and every row, at in lines { @is_row_about(rows, row, student, at) }
+  }
+
   if @format is :text {
     add_title(edit out, student)
     if not choices.entries.is_empty() {
@@ -111,6 +168,8 @@ fn add_title(edit out: Buffer, student: Member) {
 
 // CSV names the student at the start of every line.
 fn Layout.line_start(self, student: Member) -> List<u8> {
+  claim if @format is :csv and names.is_ordinary(student.name) { result == student.name + "," }
+
   if @format is :text { return [] }
   if names.is_ordinary(student.name) { return concat([student.name, ","]) }
   concat([csv_line([student.name.utf8_lossy()]).trim_suffix("\n"), ","])
@@ -120,6 +179,13 @@ fn Format.number(self, choice: Int) -> Text {
   match self {
     :text => "{choice}  ".pad_start(8)
     :csv => "{choice},"
+  }
+}
+
+fn Format.numbered_verdict(self, verdict: Size) -> Text {
+  match verdicts.meaning(verdict) {
+    some((percent, label)) => @verdict(percent, label.name)
+    none => @verdict(none, "ineligible")
   }
 }
 

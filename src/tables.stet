@@ -2,7 +2,7 @@
 // written directly, and any other is left to the libraries.
 import csv
 import unicode
-import ./buffers { Lines }
+import ./buffers { Lines, are_bounds }
 import ./catalog { Entry }
 import ./names
 
@@ -35,29 +35,63 @@ pub fn csv_line(row: [Text]) -> Text {
   writer.take_text()
 }
 
-pub fn as_csv(entries: [Entry]) -> Table {
-  var text = "", starts: List<Size> = [0]
-  for entry in entries {
-    Entry { program, forecast } = entry
+// The line is about this entry. What the library makes of odd names is left out.
+pub spec fn is_csv_line(line: [u8], entry: Entry) -> Bool {
+  Entry { program, forecast } = entry
+  appears_at(line, "{forecast.cutoff},{program.code},{program.university},{program.name},", 0)
+    or line == csv_line(cells(entry))
+}
 
-    // The semicolon between two warnings needs quotes.
-    if forecast.warnings.size < 2 and name_widths(entry) is not none {
-      text.add("{forecast.cutoff},{program.code},{program.university},{program.name},")
-      for warning in forecast.warnings { text.add(warning.text) }
-      text.push('\n')
-    } else {
-      text.add(csv_line(cells(entry)))
+pub fn as_csv(entries: [Entry]) -> Table {
+  claim result.lines.count() == entries.size
+  claim every at, entry in entries { is_csv_line(result.lines.line(at), entry) }
+
+  var text = "", starts: List<Size> = [0]
+  for at, entry in entries {
+    invariant starts.size == at + 1 and starts[at] == text.size and are_bounds(starts, text.size)
+    invariant every done in 0..at {
+      is_csv_line(text.bytes[starts[done]..starts[done + 1]], entries[done])
     }
 
+    add_csv(edit text, entry)
     starts.push(text.size)
   }
 
   Table { heading: csv_line(headings), lines: Lines(text.into_bytes(), starts) }
 }
 
+fn add_csv(edit text: Text, entry: Entry) {
+  claim (old text).bytes.is_prefix_of(text.bytes)
+    and is_csv_line(text.bytes[old text.size..], entry)
+
+  // The semicolon between two warnings needs quotes.
+  Entry { program, forecast } = entry
+  if forecast.warnings.size >= 2 or name_widths(entry) is none {
+    return text.add(csv_line(cells(entry)))
+  }
+
+  text.add("{forecast.cutoff},{program.code},{program.university},{program.name},")
+  if forecast.warnings.first() is some(warning) { text.add(warning.text) }
+  text.push('\n')
+}
+
 const gap = 2
 
+// The line starts with this entry's cutoff and code. It says nothing of a line with an odd name.
+pub spec fn is_text_line(line: [u8], entry: Entry) -> Bool {
+  name_widths(entry) is none or any indent in 0..line.size {
+    appears_at(
+      line,
+      repeated_byte(' ', indent) + "{entry.forecast.cutoff}  {entry.program.code}",
+      0,
+    )
+  }
+}
+
 pub fn as_text(entries: [Entry]) -> Table {
+  claim result.lines.count() == entries.size
+  claim every at, entry in entries { is_text_line(result.lines.line(at), entry) }
+
   widths = entries.map(entry => name_widths(entry))
 
   // The library gets the odd rows, and a ruler that stands for the widest of the ordinary ones.
@@ -85,14 +119,19 @@ pub fn as_text(entries: [Entry]) -> Table {
 
   var bytes = List<u8>(), starts: List<Size> = [0], odd_count = 0
   for at, entry in entries {
+    invariant starts.size == at + 1 and starts[at] == bytes.size and are_bounds(starts, bytes.size)
+    invariant every done in 0..at {
+      is_text_line(bytes[starts[done]..starts[done + 1]], entries[done])
+    }
+
     if widths[at] is some(found) {
       add_aligned(edit bytes, entry, found, columns)
     } else {
       odd_count += 1
       bytes.extend(odd_lines[odd_count])
+      bytes.push('\n')
     }
 
-    bytes.push('\n')
     starts.push(bytes.size)
   }
 
@@ -103,6 +142,8 @@ fn digits(entry: Entry) -> Size { u64(entry.forecast.cutoff).ilog10() + 1 }
 
 // `columns` are where the code, the university, the name and the warnings start.
 fn add_aligned(edit bytes: List<u8>, entry: Entry, widths: [Size; 3], columns: [Int]) {
+  claim (old bytes).is_prefix_of(bytes) and is_text_line(bytes[old bytes.size..], entry)
+
   bytes.grow_by(columns[0] - gap - digits(entry), ' ')
   bytes.extend_number(entry.forecast.cutoff, 10)
   bytes.grow_by(gap, ' ')
@@ -111,7 +152,16 @@ fn add_aligned(edit bytes: List<u8>, entry: Entry, widths: [Size; 3], columns: [
   bytes.extend(entry.program.university)
   bytes.grow_by(columns[2] - columns[1] - widths[1], ' ')
   bytes.extend(entry.program.name)
-  if entry.forecast.warnings.is_empty() { return }
-  bytes.grow_by(columns[3] - columns[2] - widths[2], ' ')
-  bytes.extend(warnings_cell(entry))
+  if not entry.forecast.warnings.is_empty() {
+    bytes.grow_by(columns[3] - columns[2] - widths[2], ' ')
+    bytes.extend(warnings_cell(entry))
+  }
+
+  bytes.push('\n')
+  prove appears_at(
+    bytes[old bytes.size..],
+    repeated_byte(' ', columns[0] - gap - digits(entry))
+      + "{entry.forecast.cutoff}  {entry.program.code}",
+    0,
+  )
 }

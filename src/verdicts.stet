@@ -24,11 +24,13 @@ pub fn meaning(verdict: Size) -> (Chance, Label)? {
 
 // It means the entry's own chance and label for this rank.
 pub spec fn is_verdict(verdict: u8, entry: Entry, rank: Rank) -> Bool {
-  meaning(verdict) is some((percent, label))
+  verdict < count
+    and meaning(verdict) is some((percent, label))
     and percent == entry.forecast.curve.chance(rank)
     and label == entry.label(percent)
 }
 
+pub spec fn is_ineligible(verdict: u8) -> Bool { verdict < count and meaning(verdict) is none }
 pub spec fn is_safe(verdict: u8) -> Bool { meaning(verdict) is some((_, :safe)) }
 
 // The program has a history, and this rank would have got in every year of it.
@@ -109,7 +111,7 @@ pub simd fn Judge.between(self, start: Size, end: Size, rank: Rank, open: [u64])
     if contains(open, start + at) {
       is_verdict(verdict, @entries[start + at], rank)
     } else {
-      meaning(verdict) is none
+      is_ineligible(verdict)
     }
   }
 
