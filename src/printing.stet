@@ -5,9 +5,10 @@ import ./catalog { Catalog }
 import ./eligibility { Eligibility, OpenSets }
 import ./pieces
 import ./plans { Plan, Planner }
+import ./portions { Block, Grid, Run }
 import ./report { Format, Layout }
 import ./roster { Group }
-import ./verdicts { Judge }
+import ./verdicts { Judge, is_ineligible }
 
 // How much work is done at once, which makes no difference to what's printed.
 pub data Sizes { piece_bytes: Size where it > 0, plan_choices: Size }
@@ -26,6 +27,8 @@ pub type EstimatePrinter {
   claim @program_count == @judge.entries.size
 
 pub fn EstimatePrinter.new(known: Catalog, format: Format) -> EstimatePrinter {
+  claim identical(result.judge.entries, known.entries)
+
   EstimatePrinter {
     layout: Layout(known, format),
     judge: Judge(known),
@@ -34,39 +37,48 @@ pub fn EstimatePrinter.new(known: Catalog, format: Format) -> EstimatePrinter {
   }
 }
 
-// A piece has all the lines of several students, or else a stripe of one student's lines.
 pub fn EstimatePrinter.print<E: Copy>(
   self,
   groups: [Group],
   sizes: Sizes,
   write: concurrent fn([u8]) fails E,
 ) {
-  EstimatePrinter { layout, judge, program_count, eligibility } = self
-  write(layout.preamble(is_numbered: false))
-  student_bytes = (program_count + 2) * layout.line_size()
-  students_per_piece = max(1, sizes.piece_bytes / student_bytes)
-  stripe_size =
-    max(1, program_count).ceil_div(student_bytes.ceil_div(sizes.piece_bytes)).round_up(64)
-  stripes = max(1, program_count).ceil_div(stripe_size)
+  write(@layout.preamble(is_numbered: false))
+  grid = Grid(@program_count, @layout.line_size(), sizes.piece_bytes)
   var writer = pieces.Writer()
   for group in groups {
-    open_sets = OpenSets(eligibility, group)
+    open_sets = OpenSets(@eligibility, group)
     writer.write_in_order(
-      group.size().ceil_div(students_per_piece) * stripes,
-      (piece, edit out) => {
-        (first_student, start) =
-          (piece / stripes * students_per_piece, piece % stripes * stripe_size)
-        for number in first_student..min(first_student + students_per_piece, group.size()) {
-          student = group.member(number)
-          open_sets.lend(student.subject_set, open => {
-            found =
-              judge.between(start, min(start + stripe_size, program_count), student.rank, open)
-            layout.add_estimates(edit out, student, start, found)
-          })
-        }
-      },
+      grid.block_count(group.size()),
+      (piece, edit out) => @add_block(edit out, open_sets, grid.block(group.size(), piece)),
       write,
     )
+  }
+}
+
+fn EstimatePrinter.add_block(self, edit out: Buffer, open_sets: OpenSets, block: Block) {
+  proved require identical(open_sets.eligibility, @eligibility) and block.first_program % 64 == 0
+
+  // Each of the block's students comes once and in order, and is only called ineligible if they
+  // are.
+  claim Layout.add_estimates.calls.size == max(0, block.end_student - block.first_student)
+  claim before Layout.add_estimates(_, _, student, first, found) {
+    (group, number) = (open_sets.group, block.first_student + Layout.add_estimates.calls.size)
+    group.has_at(number, student)
+      and first == block.first_program
+      and first + found.size == block.end_program <= @judge.entries.size
+      and every row, verdict in found {
+        is_ineligible(verdict)
+          == not @judge.entries[first + row].is_open_to(group.subjects_of(number))
+      }
+  }
+
+  for number in block.first_student..block.end_student {
+    student = open_sets.group.member(number)
+    open_sets.lend(student.subject_set, open => {
+      found = @judge.between(block.first_program, block.end_program, student.rank, open)
+      @layout.add_estimates(edit out, student, block.first_program, found)
+    })
   }
 }
 
@@ -74,6 +86,8 @@ pub type ListPrinter { layout: Layout, judge: Judge, planner: Planner }
   claim identical(@layout.entries, @judge.entries) and identical(@planner.entries, @judge.entries)
 
 pub fn ListPrinter.new(known: Catalog, format: Format, length: Length) -> ListPrinter {
+  claim identical(result.planner.entries, known.entries) and result.planner.length == length
+
   planner = Planner(known, length)
   ListPrinter {
     layout: Layout(known, format, planner.most_choices()),
@@ -88,75 +102,91 @@ pub fn ListPrinter.print<E: Copy>(
   sizes: Sizes,
   write: concurrent fn([u8]) fails E,
 ) {
-  ListPrinter { layout, planner, .. } = self
-  write(layout.preamble(is_numbered: true))
-  lines_each = planner.most_choices() + 2
-  students_per_piece = max(1, sizes.piece_bytes / 2 / (lines_each * layout.line_size()))
-  var runs = List<Run>()
-  for number, group in groups {
-    runs.extend(divide(number, group.size(), max(1, sizes.plan_choices / lines_each)))
-  }
+  write(@layout.preamble(is_numbered: true))
+  lines_each = @planner.most_choices() + 2
+  students_per_piece = max(1, sizes.piece_bytes / 2 / (lines_each * @layout.line_size()))
+  runs =
+    portions.into_runs(groups.map(group => group.size()), max(1, sizes.plan_choices / lines_each))
 
   // While one batch of runs is printed, the next is planned.
-  var writer = pieces.Writer(), batch: [Run] = [], plans = List.filled(pieces.most_chores(), Plan())
+  var writer = pieces.Writer(), batch: [Run] = []
+  var plans = List.filled(pieces.most_chores(), RunPlan {})
   with NextPlans = Shelf { plans } {
     for next_batch in runs.chunks(plans.size).list() + [runs[..0]] {
-      var parts = List<Run>()
-      for at, run in batch { parts.extend(divide(at, run.count, students_per_piece)) }
+      if plans[..batch.size].map(plan => plan.run) != batch {
+        panic("each run was planned in its turn")
+      }
+
+      parts = portions.into_runs(batch.map(run => run.count), students_per_piece)
       writer.write_beside_chores(
         parts.size,
-        (piece, edit out) => {
-          part = parts[piece]
-          @add_lists(
-            edit out,
-            groups[batch[part.of].of],
-            batch[part.of].first,
-            plans[part.of],
-            part,
-          )
-        },
+        (piece, edit out) => @add_lists(edit out, groups, plans[parts[piece].of], parts[piece]),
         write,
         next_batch.size,
         at => {
-          var plan = NextPlans.exchange(at, Plan())
-          planner.fill(
-            edit plan,
-            groups[next_batch[at].of],
-            next_batch[at].first,
-            next_batch[at].count,
-          )
+          var plan = NextPlans.exchange(at, RunPlan {})
+          @fill(edit plan, groups, next_batch[at])
           _ = NextPlans.exchange(at, plan)
         },
       )
 
-      for at, edit plan in plans { plan = NextPlans.exchange(at, replace(edit plan, Plan())) }
+      for at, edit plan in plans {
+        plan = NextPlans.exchange(at, replace(edit plan, RunPlan {}))
+      }
+
       batch = next_batch
     }
   }
 }
 
-// `plan` starts at the group's student `first`, and `part` is some of the plan's students.
-fn ListPrinter.add_lists(self, edit out: Buffer, group: Group, first: Size, plan: Plan, part: Run) {
+// A plan stays with its run, so that it can't be printed for other students.
+type RunPlan { run: Run = Run { of: 0, first: 0, count: 0 }, lists: Plan = Plan() }
+
+spec fn ListPrinter.has_filled(self, plan: RunPlan, groups: [Group]) -> Bool {
+  plan.run.of < groups.size and every number in 0..plan.run.count {
+    @planner.has_planned(plan.lists, groups[plan.run.of], plan.run.first, number)
+  }
+}
+
+fn ListPrinter.fill(self, edit plan: RunPlan, groups: [Group], run: Run) {
+  claim plan.run == run and @has_filled(plan, groups)
+
+  plan.run = run
+  @planner.fill(edit plan.lists, groups[run.of], run.first, run.count)
+}
+
+// `part` is some of the plan's students.
+fn ListPrinter.add_lists(self, edit out: Buffer, groups: [Group], plan: RunPlan, part: Run) {
+  require part.first + part.count <= plan.run.count
+
+  // Each of them comes once and in order, with a list that keeps the rules for them.
+  claim Layout.add_list.calls.size == part.count
+  claim before Layout.add_list(_, _, student, choices, _) {
+    number = plan.run.first + part.first + Layout.add_list.calls.size
+    plan.run.of < groups.size
+      and groups[plan.run.of].has_at(number, student)
+      and if @has_filled(plan, groups) {
+        @planner.allows(
+          choices.entries,
+          choices.summary,
+          groups[plan.run.of].subjects_of(number),
+          student.rank,
+        )
+      }
+  }
+
+  group = groups[plan.run.of]
   for number in part.first..part.first + part.count {
-    (student, choices) = (group.member(first + number), plan.choices(number))
+    (student, choices) = (group.member(plan.run.first + number), plan.lists.choices(number))
     @layout.add_list(edit out, student, choices, @judge.of_choices(choices.entries, student.rank))
   }
 }
 
 // Plans are passed between the cores, so that their memory is used again.
-type Shelf { plans: List<Plan> }
+type Shelf { plans: List<RunPlan> }
 
-fn Shelf.exchange(edit self, at: Size, take plan: Plan) -> Plan { replace(edit @plans[at], plan) }
+fn Shelf.exchange(edit self, at: Size, take plan: RunPlan) -> RunPlan {
+  replace(edit @plans[at], plan)
+}
 
 locked port NextPlans = Shelf { exchange }
-
-// Students who are next to each other, in the group or the plan whose number is `of`.
-data Run { of: Size, first: Size, count: Size }
-
-fn divide(of: Size, count: Size, most: Size) -> List<Run> {
-  List.filled_by(count.ceil_div(most), at => Run {
-    of,
-    first: at * most,
-    count: min(most, count - at * most),
-  })
-}
