@@ -166,6 +166,11 @@ test "students come back as they were, wherever their file is cut" (seed: u64, g
   expect_students(Season(seed, program_count: 0, student_count: 20).students, 1 + Int(group_bytes))
 }
 
+test "students keep their file's order, whichever core finishes first" {
+  text = Season(3, program_count: 0, student_count: 12).students
+  simulate(only: [], () => expect_students(text, 1))
+}
+
 test "a row may be very long, and a group may have very many subjects and fields" {
   words = List.filled_by(400, number => "word {number}")
   lines = words.map(word => "{word},1,{word},{word}\n").join("")

@@ -20,6 +20,7 @@ type Schedule {
   spare: List<List<Buffer>>,  // By core.
   is_waiting: List<Bool>,
 }
+  claim @started <= @count
 
 const buffers_freed = tasks.Notify.new()
 
@@ -27,6 +28,11 @@ locked port Jobs = Schedule { next_job, finish_filling, finish_writing, take_buf
 
 // Returns none if the core has to wait for its buffers.
 fn Schedule.next_job(edit self, core: Size) -> Job? {
+  // Each number is handed out once, and no core stops before they all have been.
+  claim @started == old @started + Int(result is some(:fill(_))) and @written == old @written
+  claim if result is some(:fill(piece)) { piece.number == old @started and piece.number < @count }
+  claim if result is some(:stop) { @started == @count }
+
   if @started == @count { return :stop }
   buffer = @spare[core].pop() else {
     @is_waiting[core] = true
@@ -39,14 +45,22 @@ fn Schedule.next_job(edit self, core: Size) -> Job? {
 
 // Gives the piece back if it's the next to be written.
 fn Schedule.finish_filling(edit self, take piece: Piece) -> Piece? {
+  claim @written == old @written
+  claim if result is some(due) { identical(due, piece) and due.number == @written }
+
   if piece.number == @written { return piece }
   place = piece.number % @filled.size
+  if @filled[place] is not none { panic("there's a place for each buffer") }
   @filled[place] = piece
   none
 }
 
 // Returns the next piece to write, if it's been filled.
 fn Schedule.finish_writing(edit self, take piece: Piece) -> Piece? {
+  require piece.number == @written
+  claim @written == old @written + 1
+  claim if result is some(due) { due.number == @written }
+
   core = piece.core
   @spare[core].push(take piece.buffer)
 
@@ -56,10 +70,17 @@ fn Schedule.finish_writing(edit self, take piece: Piece) -> Piece? {
   }
 
   @written += 1
-  @filled[@written % @filled.size].take()
+  due = try @filled[@written % @filled.size].take()
+  if due.number != @written { panic("a piece waits in its own place") }
+  due
 }
 
-fn Schedule.take_buffers(edit self) -> List<List<Buffer>> { @spare.take() }
+// If a piece were lost, the output would otherwise end early without a sign.
+fn Schedule.take_buffers(edit self) -> List<List<Buffer>> {
+  require @written == @count
+
+  @spare.take()
+}
 
 // It keeps each core's buffers from one call to the next.
 pub type Writer { buffers: List<List<Buffer>> }

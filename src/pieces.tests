@@ -46,3 +46,24 @@ test "each chore is done once, however few pieces there are" with Printed = Page
   )
   expect Printed.contents().words().list().sorted() == ["0", "1", "2", "3", "4"]
 }
+
+test "pieces that are filled in reverse are still handed back in order" {
+  var schedule = Schedule {
+    count: 3,
+    filled: List.filled(buffers_per_core, none),
+    spare: [List.filled(buffers_per_core, Buffer())],
+    is_waiting: [false],
+  }
+
+  var started = List<Piece>(), written = List<Size>()
+  while schedule.next_job(0) is some(:fill(piece)) { started.push(piece) }
+  for piece in reverse started {
+    var due = schedule.finish_filling(piece)
+    while take due is some(ready) {
+      written.push(ready.number)
+      due = schedule.finish_writing(ready)
+    }
+  }
+
+  expect written == [0, 1, 2]
+}

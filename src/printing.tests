@@ -31,3 +31,14 @@ test "the sizes make no difference to what's printed" (seed: u64, format: Format
     expect Printed.take_text() == expected_lists
   }
 }
+
+// The cores print one batch while they plan the next, and pass plans and buffers between them.
+test "each student is printed once and in order, however the cores interleave"
+    with Printed = Page {} {
+  set_time_limit(120s)
+  season = Season(7, program_count: 8, student_count: 11)
+  (known, groups) = (season.catalog(), input.read_students(season.students, 5))
+  (printer, sizes) = (ListPrinter(known, :csv, 3), Sizes { piece_bytes: 1, plan_choices: 10 })
+  simulate(only: [], () => printer.print(groups, sizes, bytes => Printed.add(bytes)))
+  expect Printed.take_text() == plain.lists(known, plain.read_students(season.students), :csv, 3)
+}
