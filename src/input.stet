@@ -4,7 +4,10 @@ import cores
 import csv
 import unicode
 import csv/split
-import ./programs { Admissions, Program, Seats, have_distinct_codes, history_years }
+import ./history { Finder }
+import ./programs {
+  Admissions, Program, Seats, differ_only_in_history, have_distinct_codes, history_years,
+}
 import ./ranks { Rank }
 import ./repeats { Fingerprints }
 import ./roster { Builder, Group }
@@ -42,24 +45,38 @@ fn parse_requirements(text: Str) -> Frozen<List<Requirement>>? {
   Frozen.of(requirements)
 }
 
+// Many programs have the same `requires` cell, so each is parsed only once.
+type ParsedRequirements { by_cell: Map<Text, Frozen<List<Requirement>>> = Map() }
+  claim every cell, requirements in @by_cell { parse_requirements(cell) == requirements }
+
+inline fn ParsedRequirements.of_cell(edit self, cell: Str) -> Frozen<List<Requirement>> {
+  claim if succeeds { parse_requirements(cell) == result }
+
+  @by_cell.get_or_insert_by(cell, () => parse_requirements(cell) else fail GaveUp {})
+}
+
+spec fn are_new(all: [Program]) -> Bool {
+  have_distinct_codes(all) and every program in all { not program.has_history() }
+}
+
 // The programs have no history until `add_history` is called.
 pub fn read_programs(text: Str) -> List<Program> {
-  claim if succeeds { have_distinct_codes(result) }
+  claim if succeeds { are_new(result) }
   tested claim same as plain_read_programs
 
   scan_programs(text) catch _ { plain_read_programs(text) }
 }
 
 spec fn are_listed_once(all: [Program], codes: Set<Text>) -> Bool {
-  have_distinct_codes(all) and every program in all { codes.has(unicode.name_key(program.code)) }
+  are_new(all) and every program in all { codes.has(unicode.name_key(program.code)) }
 }
 
 simd fn scan_programs(text: Str) -> List<Program> {
-  claim if succeeds { have_distinct_codes(result) }
+  claim if succeeds { are_new(result) }
 
   var all = List<Program>()
   var codes = Set<Text>()
-  var requirements = Map<Text, Frozen<List<Requirement>>>()
+  var parsed = ParsedRequirements {}
   most_rows = min(text.bytes.count(byte => byte == '\n'), text.size / "A,B,C,D,1,".size)
   all.reserve(most_rows)
   codes.reserve(most_rows)
@@ -73,10 +90,7 @@ simd fn scan_programs(text: Str) -> List<Program> {
       university: rows.name(university),
       name: rows.name(name),
       field: unicode.name_key(rows.name(field)),
-      requirements: requirements.get_or_insert_by(
-        requires,
-        () => parse_requirements(requires) else fail GaveUp {},
-      ),
+      requirements: parsed.of_cell(requires),
       seats: Seats.of(rows.number(seats)) else fail GaveUp {},
       history: [none; history_years],
     })
@@ -86,7 +100,7 @@ simd fn scan_programs(text: Str) -> List<Program> {
 }
 
 fn plain_read_programs(text: Str) -> List<Program> {
-  claim if succeeds { have_distinct_codes(result) }
+  claim if succeeds { are_new(result) }
 
   var all = List<Program>(), codes = Set<Text>()
   sheet.each_row<ProgramRow>(text, (row, line) => {
@@ -112,12 +126,6 @@ fn plain_read_programs(text: Str) -> List<Program> {
   all
 }
 
-spec fn differ_only_in_history(before: [Program], after: [Program]) -> Bool {
-  before.size == after.size and every at, program in after {
-    identical(program, Program { ..before[at], history: program.history })
-  }
-}
-
 // Returns the codes that match no program, which are either discontinued or mistyped.
 pub fn add_history(edit all: [Program], text: Str, this_year: Year) -> List<Text> {
   claim differ_only_in_history(old all, all)
@@ -130,33 +138,18 @@ pub fn add_history(edit all: [Program], text: Str, this_year: Year) -> List<Text
 simd fn scan_history(edit all: [Program], text: Str, this_year: Year) -> List<Text> {
   claim differ_only_in_history(old all, all)
 
-  var index_by_code = Map<Text, Size>(), unused = Set<(Text, Year)>(), unknown = Set<Text>()
-  index_by_code.reserve(all.size)
-  for at, program in all { index_by_code[unicode.name_key(program.code)] = at }
-
-  // A program's rows usually come together, and then it's only looked up once.
-  var last_code = "", index: Size? = none
+  var finder = Finder(all), unused = Set<(Text, Year)>(), unknown = Set<Text>()
   rows.each_in_file(text, ["code", "year", "cutoff", "seats"], row => {
     invariant differ_only_in_history(old all, all)
+    invariant identical(finder.known, old all)
 
     code = rows.name(row[0])
     year = Year.of(rows.number(row[1])) else fail GaveUp {}
     cutoff = Rank.of(rows.number(row[2])) else fail GaveUp {}
     seats = Seats.of(rows.number(row[3])) else fail GaveUp {}
     if year >= this_year { fail GaveUp {} }
-    if code != last_code {
-      last_code.clear()
-      last_code.add(code)
-      index = index_by_code.get(unicode.name_key(code))
-    }
-
     years_ago = this_year - year
-    if years_ago <= history_years and index is some(at) {
-      if all[at].history[years_ago - 1] is not none { fail GaveUp {} }
-      all[at].history[years_ago - 1] = Admissions { cutoff, seats }
-      return
-    }
-
+    if finder.file(edit all, code, years_ago, Admissions { cutoff, seats }) { return }
     if not unused.put((unicode.name_key(code), year)) { fail GaveUp {} }
     if years_ago <= history_years { unknown.add(code) }
   })

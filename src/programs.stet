@@ -27,3 +27,9 @@ pub fn Program.has_history(self) -> Bool { @history.any(year => year is not none
 pub spec fn have_distinct_codes(all: [Program]) -> Bool {
   all.all_distinct(program => unicode.name_key(program.code))
 }
+
+pub spec fn differ_only_in_history(before: [Program], after: [Program]) -> Bool {
+  before.size == after.size and every at, program in after {
+    identical(program, Program { ..before[at], history: program.history })
+  }
+}
