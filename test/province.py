@@ -23,9 +23,9 @@ def write_students(name, rows):
     write(name, "student,rank,subjects,interests", rows)
 
 
-def command(name, students_file):
+def command(name, students_file, *options):
     files = ["programs.csv", "history.csv", students_file]
-    return [os.environ["PROGRAM"], name, *files, "--year", "2027", "--format", "csv"]
+    return [os.environ["PROGRAM"], name, *files, "--year", "2027", "--format", "csv", *options]
 
 
 def rows_by_student(name, students):
@@ -87,6 +87,29 @@ for rank, rows in zip(ranks, estimates):
         check_label(row, rank)
 for better, worse in zip(estimates, estimates[1:]):
     assert all(a["code"] == b["code"] and int(a["chance"]) >= int(b["chance"]) for a, b in zip(better, worse))
+
+# Out of rank order, the province takes many groups, plans and pieces. A few of its students are
+# picked out, to compare their lists with their estimates, which are worked out another way.
+shuffled = rng.sample(students, STUDENTS)
+write_students("shuffled.csv", shuffled)
+sampled = {student[0]: student for student in shuffled[:: STUDENTS // 20]}
+estimated = dict(zip(sampled, rows_by_student("estimates", list(sampled.values()))))
+with subprocess.Popen(command("lists", "shuffled.csv", "--length", "2"), stdout=subprocess.PIPE) as running:
+    rows = csv.DictReader(io.TextIOWrapper(running.stdout, "utf-8-sig", newline=""))
+    lists = itertools.groupby(rows, lambda row: row["student"])
+    for (name, rank, subjects, _), (printed_name, group) in zip(shuffled, lists, strict=True):
+        choices = [row for row in group if row["choice"]]
+        assert printed_name == name and [row["choice"] for row in choices] == ["1", "2"][: len(choices)], name
+        for row in choices:
+            assert is_eligible(row["code"], subjects), row
+            check_label(row, rank)
+        if name in sampled:
+            verdicts = {row["code"]: (row["chance"], row["label"]) for row in estimated[name]}
+            assert all(verdicts[row["code"]] == (row["chance"], row["label"]) for row in choices), name
+            assert all((label != "ineligible") == is_eligible(code, subjects) for code, (_, label) in verdicts.items())
+            could_be_safe = any(label == "safe" for _, label in verdicts.values())
+            assert any(row["label"] == "safe" for row in choices) == could_be_safe, name
+assert running.returncode == 0
 
 # The whole province's lists come to over a gigabyte, so only their order and their end are checked.
 with subprocess.Popen(command("lists", "students.csv"), stdout=subprocess.PIPE) as running:
