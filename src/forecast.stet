@@ -107,11 +107,17 @@ type Peers { by_university: Map<Text, List<Rank>>, everywhere: List<Rank> }
 
 fn Peers.new(all: [Program], adjusted: [Adjusted?]) -> Peers {
   var peers = Peers { by_university: Map(), everywhere: [] }
+  var by_spelling = Map<Text, List<Rank>>()
   for at, program in all {
     own = adjusted[at] else continue
     cutoff = nearest_rank(own.average)
-    peers.by_university.get_or_insert(unicode.name_key(program.university), []).push(cutoff)
+    by_spelling.get_or_insert(program.university, []).push(cutoff)
     peers.everywhere.push(cutoff)
+  }
+
+  // There are far fewer spellings than programs, and a key takes a while to work out.
+  for spelling, cutoffs in by_spelling {
+    peers.by_university.get_or_insert(unicode.name_key(spelling), []).extend(cutoffs)
   }
 
   for _, edit cutoffs in peers.by_university { cutoffs.sort() }

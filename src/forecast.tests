@@ -47,6 +47,18 @@ test "a new program borrows its university's median cutoff, or else everyone's" 
   expect found[6].cutoff == 3000 and found[6].warnings == [:no_history]
 }
 
+test "a university is the same however it's spelled" {
+  all = [
+    (1000, "North"),
+    (2000, "NORTH"),
+    (3000, "north"),
+    (9000, "South"),
+    (9500, "South"),
+    (0, "NoRTH"),
+  ].map(((cutoff, university)) => Program { ..program_with([cutoff]), university })
+  expect forecasts(all)[5].cutoff == 2000
+}
+
 expect forecasts([program_with([])]) fails NoHistory {}
 expect forecasts([]).is_empty()
 
