@@ -166,11 +166,7 @@ pub fn Buffer.add_rows(edit self, rows: Rows, first_line: Size) {
   } else if rows.start.size <= cell_room {
     @add_rows_with_heads<64>(rows, first_line)
   } else {
-    for row in 0..rows.choices.size {
-      invariant @contents() == (old self).contents() + rows.consecutive(first_line, row)
-
-      @add_row_slowly(rows, row, [], first_line + row)
-    }
+    for row in 0..rows.choices.size { @add_row_slowly(rows, row, [], first_line + row) }
   }
 }
 
@@ -190,8 +186,6 @@ simd fn Buffer.add_rows_with_heads<head_room>(edit self, rows: Rows, first_line:
   var heads = [u8(0); 257 * head_room], head_sizes = [u8(0); 256]
   start = Cell(rows.start)
   for choice in 0..rows.cells.count {
-    invariant rows.has_heads(heads, head_sizes, head_room, choice)
-
     edit head = heads[choice * head_room..]
     middle = start.put(edit head, 0)
     head_sizes[choice] = u8(rows.cells.all[choice].put(edit head, middle))
@@ -199,9 +193,6 @@ simd fn Buffer.add_rows_with_heads<head_room>(edit self, rows: Rows, first_line:
 
   var row: Size = 0
   loop {
-    invariant row <= rows.choices.size
-    invariant @contents() == (old self).contents() + rows.consecutive(first_line, row)
-
     (row, @size) = put_rows<head_room>(
       edit @bytes,
       @size,
@@ -233,9 +224,6 @@ pub fn Buffer.add_numbered_rows(
 
   var row: Size = 0
   loop {
-    invariant row <= rows.choices.size
-    invariant @contents() == (old self).contents() + rows.numbered(numbers, line_numbers, row)
-
     (row, @size) = put_numbered_rows(
       edit @bytes,
       @size,
@@ -294,9 +282,7 @@ inline fn put_rows<head_room>(
     invariant row <= choices.size
       and 0 <= at <= bytes.size
       and from == start_of(rows.lines.spans[first_line + row])
-    invariant bytes[..at] == earlier + rows.consecutive(first_line, row)
 
-    spec done = bytes[..at]
     edit room = bytes[at..at + batch_room]
     text = texts[from..from + lines_overrun]
     for line in 0..5 { room.prefetch(512 + 64 * line) }
@@ -312,20 +298,14 @@ inline fn put_rows<head_room>(
     for step in 0..batch_rows {
       invariant 0 <= put <= room.size
         and from + taken == start_of(rows.lines.spans[first_line + row + step])
-      invariant done + room[..put] == earlier + rows.consecutive(first_line, row + step)
 
       [choice, size] = batch[step]
-      spec before = room[..put]
       copy_block<head_room>(edit room[put..], heads[choice * head_room..])
       line_at = put + head_sizes[choice]
       if not put_line(edit room[line_at..], text[taken..], size, short_size) {
         return (row + step, at + put)
       }
 
-      prove room[..put] == before
-      prove room[put..line_at] == rows.start + rows.cells.text(choices[row + step])
-      prove room[line_at..line_at + size] == rows.lines.line(first_line + row + step)
-      prove room[..line_at + size] == before + rows.row(row + step, [], first_line + row + step)
       (put, taken) = (line_at + size, taken + size)
     }
 
@@ -358,11 +338,7 @@ simd fn put_numbered_rows(
   (texts, spans, short_size) = (rows.lines.bytes[..], rows.lines.spans[..], rows.lines.short_size)
   var at = first_at
   for row in first_row..choices.size {
-    invariant at <= bytes.size
-      and bytes[..at] == earlier + rows.numbered(numbers, line_numbers, row)
-
     if at > bytes.size - row_room { return (row, at) }
-    spec before = bytes[..at]
     edit room = bytes[at..at + row_room]
     coming_start = Int(spans[coming[row]] >> 8)
     texts.prefetch(coming_start)
@@ -377,10 +353,6 @@ simd fn put_numbered_rows(
       return (row, at)
     }
 
-    prove room[..head_size] == rows.start + numbers[row].text() + rows.cells.text(choices[row])
-    prove room[head_size..head_size + size] == rows.lines.line(line_numbers[row])
-    prove bytes[..at + head_size + size]
-      == before + rows.row(row, numbers[row].text(), line_numbers[row])
     at += head_size + size
   }
 

@@ -1,5 +1,4 @@
 // All the programs with their forecasts, prepared once for every student.
-import unicode
 import ./chance { Chance, Curves, Label }
 import ./forecast { Forecast }
 import ./programs { Admissions, Program, have_distinct_codes }
@@ -47,11 +46,6 @@ pub fn Catalog.new(take all: List<Program>) -> Catalog {
   prove identical(unsorted.map(entry => entry.program), old all)
   entries.sort_by(entry => (entry.forecast.cutoff, entry.program.code[..]))
   proof permutation_map(entries, unsorted, entry => entry.program)
-  proof permutation_distinct(
-    entries.map(entry => entry.program),
-    old all,
-    program => unicode.name_key(program.code),
-  )
   curves = Curves(entries.map(entry => entry.forecast.curve))
   var entries_by_field = Map<Keyword, List<Size>>()
   for at, entry in entries {

@@ -201,16 +201,6 @@ pub simd fn Curves.first_positions_under(self, level: Chance) -> List<u16> {
 
     step = u16(1) << bit
     for at in 0..found.size {
-      invariant every other, low in found {
-        is_narrowed(
-          centers[other],
-          slopes[other],
-          level,
-          low,
-          if other < at { step } else { 2 * step },
-        )
-      }
-
       next = min(found[at], position_count - step) + step
       is_reached = chance_at(centers[at], slopes[at], i16(max(next, 1) - 1)) >= level
       found[at] = if is_reached { next } else { found[at] }

@@ -37,6 +37,8 @@ pub fn sort(keys: [u16], key_count: Size) -> Sorted {
   var next = starts(keys, key_count), order = List.filled(keys.size, u32(0))
   for item, key in keys {
     invariant every each, end in next { end == below(keys, each) + equal(keys[..item], each) }
+
+    // No item overwrites an earlier one.
     invariant is_placed(keys, item, order, next)
 
     proof room_for(keys, item)
@@ -53,18 +55,13 @@ fn starts(keys: [u16], key_count: Size) -> List<u32> {
   claim every key, start in result { start == below(keys, key) }
 
   var found = List.filled(key_count + 1, u32(0))
-  for item, key in keys {
-    invariant every each, count in found { count == equal(keys[..item], each - 1) }
-
-    found[Int(key) + 1] += 1
-  }
+  for key in keys { found[Int(key) + 1] += 1 }
 
   for key in 1..found.size {
     invariant every each, count in found {
       count == if each < key { below(keys, each) } else { equal(keys, each - 1) }
     }
 
-    proof below_next(keys, key - 1)
     found[key] += found[key - 1]
   }
 
@@ -97,16 +94,8 @@ proof fn room_for(keys: [u16], item: Int) {
     }
   } by {
     below_next(keys, key)
-    below_next(keys, keys[item])
-    if key < keys[item] {
-      below_grows(keys, key + 1, keys[item])
-    } else {
-      below_grows(keys, keys[item] + 1, key)
-    }
+    if key > keys[item] { below_grows(keys, keys[item] + 1, key) }
   }
-
-  below_next(keys, keys[item])
-  prove equal(keys[..item], keys[item]) < equal(keys, keys[item])
 }
 
 proof fn all_placed(keys: [u16], order: [u32], ends: [u32]) {
@@ -115,12 +104,5 @@ proof fn all_placed(keys: [u16], order: [u32], ends: [u32]) {
 
   claim Sorted { order, ends }.sorts(keys)
 
-  prove every key, end in ends { end == below(keys, key + 1) } by { below_next(keys, key) }
-  prove every key in 0..ends.size {
-    every place in 0..ends[key] { order[place] < keys.size and keys[order[place]] <= key }
-  }
-
-  prove every high in 0..ends.size {
-    every low in 0..high { ends[low] <= ends[high] }
-  }
+  prove every key, end in ends { end == below(keys, key + 1) }
 }

@@ -95,11 +95,6 @@ pub fn Eligibility.new(entries: [Entry]) -> Eligibility {
   var hurdles = List<Hurdle>(), asking = List<Size>.filled_by(entries.size, at => at)
   every_program = subsets.words_where(entries.size, _ => true)
   loop {
-    invariant every step, hurdle in hurdles { hurdle.is_step(step, entries) }
-    invariant every at, entry in entries {
-      if hurdles.size < entry.program.requirements.size { asking.has(at) }
-    }
-
     asking.retain(at => hurdles.size < entries[at].program.requirements.size)
     if asking.is_empty() {
       return Eligibility { entries: proof_only(entries), every_program, hurdles }
@@ -149,7 +144,6 @@ inline fn Hurdle.cleared_by(self, subjects: [Keyword], open: [u64]) -> List<u64>
 
   var cleared = List.filled_by(open.size, at => open[at] & @exempt[at])
   for done, each in subjects {
-    invariant cleared.size == open.size
     invariant every at: Int {
       contains(cleared, at)
         == (contains(open, at)

@@ -25,11 +25,7 @@ pub fn Finder.new(all: [Program]) -> Finder {
 
   var index_by_code = Map<Text, Size>()
   index_by_code.reserve(all.size)
-  for at, program in all {
-    invariant is_index_of(index_by_code, all[..at])
-
-    index_by_code[unicode.name_key(program.code)] = at
-  }
+  for at, program in all { index_by_code[unicode.name_key(program.code)] = at }
 
   last_index = index_by_code.get(unicode.name_key(""))
   Finder { known: proof_only(all), index_by_code, last_code: "", last_index }

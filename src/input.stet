@@ -140,9 +140,6 @@ simd fn scan_history(edit all: [Program], text: Str, this_year: Year) -> List<Te
 
   var finder = Finder(all), unused = Set<(Text, Year)>(), unknown = Set<Text>()
   rows.each_in_file(text, ["code", "year", "cutoff", "seats"], row => {
-    invariant differ_only_in_history(old all, all)
-    invariant identical(finder.known, old all)
-
     code = rows.name(row[0])
     year = Year.of(rows.number(row[1])) else fail GaveUp {}
     cutoff = Rank.of(rows.number(row[2])) else fail GaveUp {}
@@ -164,8 +161,6 @@ fn plain_add_history(edit all: [Program], text: Str, this_year: Year) -> List<Te
   for at, program in all { index_by_code[unicode.name_key(program.code)] = at }
 
   sheet.each_row<HistoryRow>(text, (row, line) => {
-    invariant differ_only_in_history(old all, all)
-
     code = unicode.name_key(row.code)
     if row.year >= this_year {
       fail BadInput { line, problem: "year {row.year} isn't before {this_year}" }

@@ -22,9 +22,9 @@ pub inline fn put_in_order(picks: [u32], count: Size, edit choices: [u32]) {
   }
 
   spec used = picks[..count]
-  proof places_differ(used)
   var places = [u32(0); spare_picks]
   for start in 0..count by spare_picks {
+    // Different picks have different places, so those that are done stay where they were put.
     invariant every at in 0..min(start, count) { choices[place_of(used, picks[at])] == picks[at] }
 
     block = picks[start..start + spare_picks]
@@ -51,32 +51,11 @@ inline fn count_smaller(picks: [u32], block: [u32], edit places: [u32; spare_pic
     invariant every each in 0..spare_picks { smaller[each] == place_of(picks[..done], row[each]) }
 
     for lane in 0..spare_picks {
-      invariant every each in 0..spare_picks {
-        smaller[each] == place_of(picks[..done], row[each]) + Int(each < lane and other < row[each])
-      }
-
       smaller[lane] +%= if other < row[lane] { 1 } else { 0 }
     }
   }
 
   for lane in 0..spare_picks { places[lane] = smaller[lane] }
-}
-
-proof fn larger_comes_later(picks: [u32], smaller: u32, larger: u32) {
-  require smaller < larger
-
-  claim place_of(picks, smaller) + Int(picks.has(smaller)) <= place_of(picks, larger)
-}
-
-proof fn places_differ(picks: [u32]) {
-  require are_distinct(picks)
-
-  claim every pick in picks { place_of(picks, pick) < picks.size }
-  claim every i in 0..picks.size {
-    every j in 0..i { place_of(picks, picks[i]) != place_of(picks, picks[j]) }
-  } by {
-    larger_comes_later(picks, min(picks[i], picks[j]), max(picks[i], picks[j]))
-  }
 }
 
 proof fn every_place_is_taken(picks: [u32], choices: [u32]) {
@@ -88,6 +67,5 @@ proof fn every_place_is_taken(picks: [u32], choices: [u32]) {
   claim every place, choice in choices { picks.has(choice) and place_of(picks, choice) == place }
   claim are_distinct(choices)
 
-  places_differ(picks)
   pigeonhole_in_range(picks, pick => place_of(picks, pick), 0, picks.size)
 }

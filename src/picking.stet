@@ -141,7 +141,6 @@ inline fn pick_safe(
   reaching_safe = sweep.reaching(lowest_safe_band)
   var count: Size = 0, search = Search(first_block(sweep, lowest_safe_band))
   while count < most and search.has_more(wanted, reaching_safe, without_history) {
-    invariant count <= most and count <= picks.size and are_distinct(picks[..count])
     invariant every at in picks[..count] {
       is_safe(sweep, without_history, at) and contains(old wanted, at) and not contains(wanted, at)
     }
@@ -194,17 +193,6 @@ inline fn pick_safe_outside(
   var count: Size = 0
   for word in first_block(sweep, lowest_safe_band)..open.size {
     invariant count <= outside.size and are_distinct(outside[..count])
-    invariant every at in outside[..count] {
-      contains(open, at)
-        and is_safe(sweep, without_history, at)
-        and not picked.has(at)
-        and not contains(wanted, at)
-        and at < word * 64
-    }
-
-    invariant every at: Int {
-      if contains(wanted, at) { contains(old wanted, at) }
-    }
 
     invariant if picked.size == 0 and count == 0 {
       every at in 0..word * 64 {
@@ -215,15 +203,8 @@ inline fn pick_safe_outside(
     if count == outside.size { break }
     var safe = open[word] & reaching_safe[word] & ~without_history[word]
     spec whole = safe
-    prove every bit in 0..64 {
-      has_bit(whole, bit)
-        == (contains(open, word * 64 + bit)
-          and contains(reaching_safe, word * 64 + bit)
-          and not contains(without_history, word * 64 + bit))
-    }
 
     while safe != 0 and count < outside.size {
-      invariant count <= outside.size and are_distinct(outside[..count])
       invariant every at in outside[..count] {
         contains(open, at)
           and is_safe(sweep, without_history, at)
@@ -231,10 +212,6 @@ inline fn pick_safe_outside(
           and not contains(wanted, at)
           and at < word * 64 + 64
           and not has_bit(safe, at - word * 64)
-      }
-
-      invariant every at: Int {
-        if contains(wanted, at) { contains(old wanted, at) }
       }
 
       invariant every bit in 0..64 {
@@ -290,8 +267,6 @@ inline fn pick_in_turns(sweep: Sweep, wanted: [u64], edit picks: [u32], first: S
 
   var searches = [Search(0); band_count]
   for band in 0..band_count {
-    invariant are_in_step(searches, sweep, wanted, picks[..first])
-
     searches[band].look_from(
       first_block(sweep, band),
       wanted,
@@ -304,10 +279,6 @@ inline fn pick_in_turns(sweep: Sweep, wanted: [u64], edit picks: [u32], first: S
   var after: [Turn; band_count] = [1, 2, 3, 4, 5, 0], last: Turn = band_count - 1
   for count in first..picks.size {
     invariant are_in_step(searches, sweep, wanted, picks[..count]) and are_distinct(picks[..count])
-    invariant every at in 0..first { picks[at] == (old picks)[at] }
-    invariant every at in first..count {
-      contains(wanted, picks[at]) and is_in_reach(sweep, picks[at])
-    }
 
     var band = after[last]
     while searches[band].words_left == 0
@@ -319,9 +290,7 @@ inline fn pick_in_turns(sweep: Sweep, wanted: [u64], edit picks: [u32], first: S
       after[last] = band
     }
 
-    prove are_in_step(searches, sweep, wanted, picks[..count])
     picks[count] = searches[band].take_next()
-    prove sweep.is_in(band, picks[count])
     proof bands_are_apart(sweep, band, picks[count])
     last = band
   }

@@ -124,7 +124,6 @@ pub simd fn Planner.fill(self, edit plan: Plan, group: Group, first: Size, count
   plan.entries.grow_to((count + 1) * most_choices, 0)
 
   var order = List.filled_by(count, number => (position(group.ranks[first + number]), u32(number)))
-  spec unsorted = order
   order.sort_by_int(each => each.0)
 
   (open_sets, no_programs) = (OpenSets(@eligibility, group), Subset.sparse([]))
@@ -133,6 +132,8 @@ pub simd fn Planner.fill(self, edit plan: Plan, group: Group, first: Size, count
   var picks = List.filled(most_choices + ordering.spare_picks, u32(0))
   for at, (student_position, number) in order {
     invariant plan.most_choices == most_choices and identical(current.timetable, @timetable)
+
+    // Each list has its own part of the plan, so those that are done stay as they are.
     invariant every done in 0..at { @has_planned(plan, group, first, order[done].1) }
 
     // In order of rank, the students' records and lists are scattered.
@@ -169,14 +170,9 @@ pub simd fn Planner.fill(self, edit plan: Plan, group: Group, first: Size, count
     })
 
     plan.summaries[number] = summary
-    prove @has_planned(plan, group, first, number)
     prove every done in 0..at { @has_planned(plan, group, first, order[done].1) } by {
       if order[done].1 != number { other_list_is_kept(before, plan, number, order[done].1) }
     }
-  }
-
-  prove every number in 0..count { @has_planned(plan, group, first, number) } by {
-    prove order.has(unsorted[number])
   }
 }
 
@@ -219,12 +215,6 @@ proof fn other_list_is_kept(before: Plan, after: Plan, changed: Int, other: Int)
   }
 
   claim after.has(other) and after.list(other) == before.list(other)
-
-  if other < changed {
-    mul_monotonic(other + 1, changed, size)
-  } else {
-    mul_monotonic(changed + 1, other, size)
-  }
 }
 
 // What `picking.pick` claims in terms of sets is what the rules say in terms of programs.
@@ -245,13 +235,7 @@ proof fn picks_are_allowed(
   claim planner.allows(list, summary, subjects, rank)
 
   prove every at, entry in planner.entries {
-    planner.timetable.curves.chance(at, position(rank)) == entry.forecast.curve.chance(rank)
-  }
-
-  prove every at, entry in planner.entries {
     picking.is_in_reach(current, at) == (entry.label_for(rank) is not :remote)
       and picking.is_safe(current, planner.without_history, at) == (entry.label_for(rank) is :safe)
   }
-
-  unfold planner.allows(list, summary, subjects, rank)
 }

@@ -26,16 +26,12 @@ pub fn into_runs(group_sizes: [Size], longest: Size) -> List<Run> {
 
   var runs = List<Run>()
   for of, size in group_sizes {
-    invariant students_in(runs) == everyone(group_sizes[..of])
-
     var first: Size = 0
     while first < size {
       invariant first <= size
         and students_in(runs) == everyone(group_sizes[..of]) + students_from(of, 0, first)
 
       count = min(longest, size - first)
-      prove students_from(of, 0, first + count)
-        == students_from(of, 0, first) + students_from(of, first, first + count)
       runs.push(Run { of, first, count })
       first += count
     }

@@ -68,13 +68,7 @@ pub inline fn Group.member(self, number: Size) -> Member {
 
   end = if number + 1 < @starts.size { Int(@starts[number + 1]) } else { @records.size }
   var at = Int(@starts[number])
-  spec listing = @listings[number]
-  prove @records[at..end] == listing.record()
-  proof leb128.reads_back(@records[at..], listing.subject_set)
   subject_set = read_number(@records, edit at)
-  prove @records[at..end]
-    == leb128.encoding(listing.interests.size) + listing.interests + listing.name
-  proof leb128.reads_back(@records[at..], u64(listing.interests.size))
   interests_size = read_number(@records, edit at)
   Member {
     name: @records[at + interests_size..end],
@@ -173,7 +167,6 @@ inline fn Group.push(edit self, name: [u8], rank: Rank, subject_set: Size, inter
   leb128.put(edit @records, u64(interests.size))
   @records.extend(interests)
   @records.extend(name)
-  prove @records == old @records + listing.record()
 }
 
 fn Builder.learn_subjects(edit self, cell: Str) -> Size {

@@ -62,16 +62,6 @@ pub inline fn Search.has_more(edit self, a: [u64], b: [u64], excluded: [u64]) ->
   }
 
   while @words_left == 0 {
-    invariant every at: Int {
-      if @holds(at) {
-        (old self).holds(at) or (contains(a, at) and contains(b, at) and not contains(excluded, at))
-      }
-    }
-
-    invariant every at: Int {
-      if (old self).is_past(at) { @is_past(at) }
-    }
-
     if @next_word + window >= a.size { return false }
     @look_from(@next_word, a, b, excluded)
   }

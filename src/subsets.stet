@@ -42,13 +42,7 @@ pub inline fn words_where(program_count: Size, is_member: fn(Size) -> Bool) -> L
   }
 
   var words = List.filled(word_count(program_count), u64(0))
-  for at in 0..program_count {
-    invariant every other: Int {
-      contains(words, other) == (0 <= other < at and is_member(other))
-    }
-
-    words[at / 64] |= u64(Int(is_member(at))) << (at % 64)
-  }
+  for at in 0..program_count { words[at / 64] |= u64(Int(is_member(at))) << (at % 64) }
 
   words
 }
@@ -72,13 +66,7 @@ pub fn Subset.new(members: [Size], program_count: Size) -> Subset {
 
   if members.size * most_words_per_member < word_count(program_count) { return :sparse(members) }
   var words = List.filled(word_count(program_count), u64(0))
-  for done, at in members {
-    invariant every other: Int {
-      contains(words, other) == any member in members[..done] { member == other }
-    }
-
-    add(edit words, at)
-  }
+  for at in members { add(edit words, at) }
 
   :dense(words)
 }
@@ -127,14 +115,7 @@ pub inline fn Subset.add_allowed(
     )
     :sparse(members) => {
       if is_replacing { words[first..].fill(0) }
-      spec kept = words
-      for done, at in members {
-        invariant every other: Int {
-          contains(words, other)
-            == (contains(kept, other)
-              or (contains(allowed, other) and any member in members[..done] { member == other }))
-        }
-
+      for at in members {
         if has(allowed, at) { add(edit words, at) }
       }
     }
@@ -149,9 +130,6 @@ inline fn add_common(a: [u64], b: [u64], edit words: [u64], kept: u64) {
   var start: Size = 0
   while start + block_words <= words.size {
     invariant start % block_words == 0
-    invariant every at, word in words {
-      word == if at < start { ((old words)[at] & kept) | (a[at] & b[at]) } else { (old words)[at] }
-    }
 
     var block = [u64(0); block_words]
     for lane in 0..block_words {

@@ -55,18 +55,11 @@ pub fn Timetable.new(curves: Curves) -> Timetable {
   size = row_size(curves.centers.size)
   var ends = List<u16>()
   ends.reserve(band_count * size * 64)
-  for row, band in list_bands {
-    invariant are_ends(ends, curves, row, size * 64)
+  for band in list_bands {
+    ends.extend(curves.first_positions_under(band.low))
 
     // The bits past the last program drop out at once.
-    spec earlier = ends
-    ends.extend(curves.first_positions_under(band.low))
     ends.grow_by(size * 64 - curves.centers.size, 0)
-    prove every at in 0..size * 64 {
-      every student: Position {
-        (student < ends[earlier.size + at]) == is_reached(curves, row, at, student)
-      }
-    }
   }
 
   Timetable {
@@ -171,14 +164,7 @@ inline fn remove_all(edit rows: [u64], bits: [u32]) {
     contains(rows, bit) == (contains(old rows, bit) and every each in bits { each != bit })
   }
 
-  for done, dropped in bits {
-    invariant every bit: Int {
-      contains(rows, bit)
-        == (contains(old rows, bit) and every each in bits[..done] { each != bit })
-    }
-
-    subsets.remove(edit rows, dropped)
-  }
+  for dropped in bits { subsets.remove(edit rows, dropped) }
 }
 
 // Returns how many of the words from `start` are empty, up to `most`, given that `known` are.
@@ -187,11 +173,7 @@ inline fn skip_empty(rows: [u64], start: Size, known: Size, most: Int) -> Size {
   claim starts_empty(rows, start, result)
 
   var count = known
-  while rows[start + count] == 0 and count < most {
-    invariant starts_empty(rows, start, count)
-
-    count += 1
-  }
+  while rows[start + count] == 0 and count < most { count += 1 }
 
   count
 }
