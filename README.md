@@ -87,25 +87,54 @@ these on them. The times are for four cores, and vary by a third with the machin
   make pieces of output, which are written in order (src/pieces.stet).
 
 ## What's proved, and what's tested
-These are proved of the chances and labels that the program works out from the data it has read:
-- A better rank never lowers a chance.
-- A program with no history is never labeled safe.
-- Nor is a program whose cutoff the student's rank would have missed in any of the last five years.
-- The vector loop that `estimates` uses gives the same chances as working out one program at a time.
+The proofs are about the code that the commands run, for every run that doesn't panic. They start
+from the programs, history and students as they've been read.
 
-That the vector loop in `lists` gives those same chances and labels is only tested.
-
-The rules about lists are proved only of a plain way to build them, in src/application.stet:
-- A list never repeats a program, exceeds its length, or has a program whose subject requirements
-  the student doesn't meet.
+### Proved
+Of every list that `lists` builds (src/rules.stet, and `Planner.fill` in src/plans.stet):
+- It never has the same program twice, and is never longer than `--length`.
+- It has no program whose subject requirements the student doesn't meet, and none that's remote.
 - If some program is safe for a student who is eligible for it, their list has a safe choice.
 
-The command builds its lists in a faster way. That these are the same lists, and so keep those
-rules, is only tested, as is finding the programs that a student is eligible for.
+Of the chances and labels in both `lists` and `estimates` (src/verdicts.stet):
+- The two commands give a student the same chance and label at a program.
+- A better rank never lowers a chance.
+- A program with no history is never labeled safe. Nor is one whose cutoff the student's rank would
+  have missed in any of the last five years.
+- `estimates` calls a program ineligible just when the student doesn't meet its requirements.
 
-These are only tested too: reading the files (which includes refusing a repeated code, and matching
-history to its program and year), the expected cutoffs and warnings, which other programs a list
-has and in what order, and printing. The vector loops for cutoffs, the scanners and each command's
-whole output are compared with plain versions, and test/province.py checks the rules about repeats,
-length, eligibility, better ranks and safe labels on printed output. Indexes and arithmetic that
-aren't proved safe are checked at run time.
+Of what's been read (src/input.stet, src/catalog.stet, src/history.stet, src/roster.stet):
+- No two programs have the same code, in any case, and the catalog has each program once.
+- Reading the history changes nothing else about a program. The scanner files each row that it finds
+  under its own program and year, and never over another row.
+- A student comes out of their group with the name, rank and subjects that were put in.
+
+Of printing (src/report.stet, src/buffers.stet, src/printing.stet, src/portions.stet):
+- Each row is made of its own choice number, chance, label and program's line, and in CSV, its own
+  student. Copying rows in blocks leaves exactly those bytes, and harms none before them.
+- A program's line starts with its own cutoff and code, if its names are ordinary (src/names.stet).
+  In CSV its university and name follow.
+- Within a piece of output, each student comes once and in order. Dividing students into runs, and
+  estimates into blocks, leaves none out, and repeats or moves none.
+
+### Checked at run time
+A failed check is a bug, and ends the run with exit code 101.
+- Each batch of lists gets back from the other cores the plans for its own students.
+- Pieces are written in order, and none is left over.
+- Indexes and arithmetic that aren't proved safe.
+
+### Only tested
+- **Reading the files:** finding their rows and cells, what a cell means, refusing a repeated student
+  and keeping the students' order. The scanners are compared with the plain readers, on damaged files
+  too, and how the plain reader files the history is only tested. These are the two `tested claim`s:
+  the libraries claim too little about CSV records and names' keys for a proof.
+- **The model:** the expected cutoffs, the spreads and the warnings about history.
+- **The rest of a list:** which other programs it has, their order, how interests count and the
+  warning at its end. Lists are compared with those of a plain builder, src/application.stet.
+- **The rest of the output:** headings, the title that names a student in text, the rest of a
+  program's line, and how odd names are written.
+- **Joining the parts:** that main passes on the options and what it read, that the two `print`
+  methods go through every run and block, and that a plan comes back from another core unchanged.
+  Each command's whole output is compared with a plain version's, and the list printer also runs with
+  its cores interleaved. test/province.py checks the rules and the students' order on a whole
+  province's printed lists.
