@@ -105,15 +105,16 @@ Of the chances and labels in both `lists` and `estimates` (src/verdicts.stet):
 
 Of what's been read (src/input.stet, src/catalog.stet, src/history.stet, src/roster.stet):
 - No two programs have the same code, in any case, and the catalog has each program once.
-- Reading the history changes nothing else about a program. The scanner files each row that it finds
-  under its own program and year, and never over another row.
+- Reading the history changes nothing else about a program. When the scanner files a cutoff, it goes
+  under the program with that code and no other, and never replaces another cutoff.
 - A student comes out of their group with the name, rank and subjects that were put in.
 
 Of printing (src/report.stet, src/buffers.stet, src/printing.stet, src/portions.stet):
 - Each row is made of its own choice number, chance, label and program's line, and in CSV, its own
   student. Copying rows in blocks leaves exactly those bytes, and harms none before them.
-- A program's line starts with its own cutoff and code, if its names are ordinary (src/names.stet).
-  In CSV its university and name follow.
+- In CSV, a program's line starts with its own cutoff, code, university and name, or is what the CSV
+  library makes of them. In text it starts with its cutoff and code, if its names are ordinary
+  (src/names.stet).
 - Within a piece of output, each student comes once and in order. Dividing students into runs, and
   estimates into blocks, leaves none out, and repeats or moves none.
 
@@ -124,15 +125,15 @@ A failed check is a bug, and ends the run with exit code 101.
 - Indexes and arithmetic that aren't proved safe.
 
 ### Only tested
-- **Reading the files:** finding their rows and cells, what a cell means, refusing a repeated student
-  and keeping the students' order. The scanners are compared with the plain readers, on damaged files
-  too, and how the plain reader files the history is only tested. These are the two `tested claim`s:
-  the libraries claim too little about CSV records and names' keys for a proof.
+- **Reading the files:** finding their rows and cells, what a cell means, that every row is used,
+  how the plain reader files the history, refusing a repeated student and keeping the students'
+  order. The scanners are compared with the plain readers, on damaged files too. The two
+  `tested claim`s do that, since the libraries claim too little about CSV records for a proof.
 - **The model:** the expected cutoffs, the spreads and the warnings about history.
 - **The rest of a list:** which other programs it has, their order, how interests count and the
   warning at its end. Lists are compared with those of a plain builder, src/application.stet.
 - **The rest of the output:** headings, the title that names a student in text, the rest of a
-  program's line, and how odd names are written.
+  program's line, and how a number, a label or an odd name is spelled.
 - **Joining the parts:** that main passes on the options and what it read, that the two `print`
   methods go through every run and block, and that a plan comes back from another core unchanged.
   Each command's whole output is compared with a plain version's, and the list printer also runs with
