@@ -155,6 +155,15 @@ test "what the scanner gives up on is still read, or refused" {
   }
 }
 
+test "no program or cutoff is lost after very long headings" {
+  note = "n".repeat(5000)
+  var all =
+    read_programs("code,university,name,seats,field,requires,{note}\nA1,North,Law,12,law,,\n")
+  expect all == read_programs(one_program)
+  _ = add_history(edit all, "code,year,cutoff,seats,{note}\nA1,2026,100,10,\n", 2027)
+  expect all[0].history == history_of("A1,2026,100,10")
+}
+
 fn expect_students(text: Str, group_bytes: Size) {
   expected =
     plain.read_students(text).map(each => Student { ..each, subjects: each.subjects.sorted() })
