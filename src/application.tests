@@ -55,6 +55,10 @@ test "ties are broken by code, whatever the order of the file" {
   expect codes([steady("B", 100), steady("A", 100)], student_with(1), 2) == ["A", "B"]
 }
 
+test "ties are broken by code, whatever its case" {
+  expect codes([steady("B", 100), steady("a", 100)], student_with(1), 1) == ["a"]
+}
+
 // With few subjects and fields, and cutoffs that are close together, every band gets programs.
 type Subject = physics | history | biology
 type Field = law | art | medicine

@@ -32,6 +32,12 @@ test "history for an unknown program is reported once" {
   expect add_history(edit all, "code,year,cutoff,seats\nB2,2026,1,1\nB2,2025,1,1\n", 2027) == ["B2"]
 }
 
+test "an unknown program is reported once, however its code is spelled" {
+  var all = read_programs(one_program)
+  rows = "B2,2026,1,1\nb2,2025,1,1\nB2\u{3000},2024,1,{each("1", "1.0")}\n"
+  expect add_history(edit all, "code,year,cutoff,seats\n{rows}", 2027) == ["B2"]
+}
+
 test "mistakes in the programs are refused" {
   expect read_programs("") fails BadInput { line: 1, problem: "there's no code column" }
   expect read_programs("{one_program}a1,South,Art,3,art,") fails BadInput {
