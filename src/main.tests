@@ -1,4 +1,5 @@
 // These tests run the real main on a simulated machine.
+import random
 import server/scenarios { CommandResult, run_command, start_command, write_file }
 import ./plain
 import ./seasons { Season }
@@ -234,4 +235,74 @@ test "each command prints what a plain version does" (
 ) with scenarios {
   set_time_limit(120s)
   expect_plain_output(Season(seed, program_count, student_count: 8), format, length)
+}
+
+// Each word in angle brackets is put in either case, and may get spaces around it.
+fn respelled(text: Str, edit rng: random.Rng) -> Text {
+  var spelled = ""
+  for part in text.split('>') {
+    (before, marked) = part.cut('<')
+    spelled.add(before)
+    word = marked else continue
+    space = ["", "", " ", "\u{3000}"][rng.below(4)]
+    spelled.add("{space}{if rng.below(2) == 0 { word.upper_ascii() } else { Text(word) }}{space}")
+  }
+
+  spelled
+}
+
+// It has ties, programs with no history, and a code, a subject and a field that match nothing.
+const files_to_respell = [
+  (
+    "p",
+    """
+      <code>,<university>,<name>,<field>,<seats>,<requires>
+      <a>,<north>,Law,<law>,10,
+      <b>,<north>,Law,<law>,10,<physics>|<art>
+      <c>,<north>,Art,<art>,10,<art>;<physics>
+      <d>,<south>,Art,<art>,10,
+      <e>,<south>,Law,<law>,10,
+      """,
+  ),
+  (
+    "h",
+    """
+      <code>,<year>,<cutoff>,<seats>
+      <a>,2026,100,10
+      <b>,2026,100,10
+      <b>,2025,100,10
+      <d>,2026,900,10
+      <z>,2026,5,10
+      <z>,2025,5,10
+      """,
+  ),
+  (
+    "s",
+    """
+      <student>,<rank>,<subjects>,<interests>
+      <ann>,1,<physics>;<latin>,<law>;<law>;<music>
+      <bo>,100,<art>;<physics>;<latin>,<art>;<music>
+      """,
+  ),
+]
+
+fn printed_after_respelling(command: Str, edit rng: random.Rng) -> Text {
+  for (name, text) in files_to_respell { write_file(name, respelled(text, edit rng)) }
+  ran = run_command("{command} --year 2027 --format csv")
+  expect ran.exit_code == 0
+
+  // A wide space stays in a name, which then gets quotes.
+  (ran.stdout + ran.stderr).lower_ascii().replace("\u{3000}", "").replace("\"", "")
+}
+
+test "the case of a word and the spaces around it change only how it's printed" (seed: u64)
+    with scenarios {
+  set_time_limit(120s)
+  var rng = random.new(seed)
+  with_tool(() => {
+    for command in ["estimates p h s", "lists p h s --length 3"] {
+      expect printed_after_respelling(command, edit rng)
+        == printed_after_respelling(command, edit rng)
+    }
+  })
 }
