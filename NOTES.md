@@ -28,7 +28,7 @@
 - Recent history for a code that isn't a program, a subject that no program asks for and an
   interest that's no program's field each get one warning on standard error, and the run goes on.
 - Interests aren't ranked: their order makes no difference.
-- Programs with the same expected cutoff are ordered by code. Students keep their file's order.
+- Programs with the same expected cutoff are ordered by code, in lower case. Students keep their file's order.
 - `estimates` shows no chance at a program that the student is ineligible for.
 - CSV output starts with a byte-order mark, and puts a ' before a cell that could run as a formula.
   A warning about a whole list is a row of its own, with only the student and the warning.

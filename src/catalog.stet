@@ -1,4 +1,5 @@
 // All the programs with their forecasts, prepared once for every student.
+import unicode
 import ./chance { Chance, Curves, Label }
 import ./forecast { Forecast }
 import ./programs { Admissions, Program, have_distinct_codes }
@@ -44,7 +45,7 @@ pub fn Catalog.new(take all: List<Program>) -> Catalog {
   for at, program in take all { entries.push(Entry { program, forecast: forecasts[at] }) }
   spec unsorted = entries
   prove identical(unsorted.map(entry => entry.program), old all)
-  entries.sort_by(entry => (entry.forecast.cutoff, entry.program.code[..]))
+  entries.sort_by(entry => (entry.forecast.cutoff, unicode.name_key(entry.program.code)))
   proof permutation_map(entries, unsorted, entry => entry.program)
   curves = Curves(entries.map(entry => entry.forecast.curve))
   var entries_by_field = Map<Keyword, List<Size>>()

@@ -126,7 +126,8 @@ fn plain_read_programs(text: Str) -> List<Program> {
   all
 }
 
-// Returns the codes that match no program, which are either discontinued or mistyped.
+// Returns the codes that match no program, which are either discontinued or mistyped. Each comes
+// once, as it was first spelled.
 pub fn add_history(edit all: [Program], text: Str, this_year: Year) -> List<Text> {
   claim differ_only_in_history(old all, all)
   claim if have_distinct_codes(old all) { have_distinct_codes(all) }
@@ -138,7 +139,7 @@ pub fn add_history(edit all: [Program], text: Str, this_year: Year) -> List<Text
 simd fn scan_history(edit all: [Program], text: Str, this_year: Year) -> List<Text> {
   claim differ_only_in_history(old all, all)
 
-  var finder = Finder(all), unused = Set<(Text, Year)>(), unknown = Set<Text>()
+  var finder = Finder(all), unused = Set<(Text, Year)>(), unknown = Map<Text, Text>()
   rows.each_in_file(text, ["code", "year", "cutoff", "seats"], row => {
     code = rows.name(row[0])
     year = Year.of(rows.number(row[1])) else fail GaveUp {}
@@ -147,17 +148,18 @@ simd fn scan_history(edit all: [Program], text: Str, this_year: Year) -> List<Te
     if year >= this_year { fail GaveUp {} }
     years_ago = this_year - year
     if finder.file(edit all, code, years_ago, Admissions { cutoff, seats }) { return }
-    if not unused.put((unicode.name_key(code), year)) { fail GaveUp {} }
-    if years_ago <= history_years { unknown.add(code) }
+    key = unicode.name_key(code)
+    if not unused.put((key, year)) { fail GaveUp {} }
+    if years_ago <= history_years and not unknown.has(key) { unknown[key] = code }
   })
 
-  unknown.keys()
+  unknown.values()
 }
 
 fn plain_add_history(edit all: [Program], text: Str, this_year: Year) -> List<Text> {
   claim differ_only_in_history(old all, all)
 
-  var index_by_code = Map<Text, Int>(), seen = Set<(Text, Year)>(), unknown = Set<Text>()
+  var index_by_code = Map<Text, Int>(), seen = Set<(Text, Year)>(), unknown = Map<Text, Text>()
   for at, program in all { index_by_code[unicode.name_key(program.code)] = at }
 
   sheet.each_row<HistoryRow>(text, (row, line) => {
@@ -174,12 +176,12 @@ fn plain_add_history(edit all: [Program], text: Str, this_year: Year) -> List<Te
     if years_ago > history_years { return }
     if index_by_code.get(code) is some(at) {
       all[at].history[years_ago - 1] = Admissions { cutoff: row.cutoff, seats: row.seats }
-    } else {
-      _ = unknown.add(row.code)
+    } else if not unknown.has(code) {
+      unknown[code] = row.code
     }
   })
 
-  unknown.keys()
+  unknown.values()
 }
 
 type Job = other | scan(start: Size, List<u8>)
