@@ -182,6 +182,17 @@ test "a mistake names its file, and prints no results" with scenarios {
   })
 }
 
+test "a programs file with only its headings is refused" with scenarios {
+  with_tool(() => {
+    write_file("p", "code,university,name,field,seats,requires\n")
+    write_file("h", "code,year,cutoff,seats\n")
+    for command in ["cutoffs p h", "estimates p h s", "lists p h s"] {
+      expect run_command("{command} --year 2027")
+        == refused("h: no program has a cutoff in the five years before 2027")
+    }
+  })
+}
+
 test "a mistake among the students is found wherever it is" with scenarios {
   with_tool(() => {
     write_file("s", "{students_csv}\nANN,1,,\nCy,0,,")
