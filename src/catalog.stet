@@ -34,6 +34,9 @@ pub type Catalog {
 pub fn Catalog.new(take all: List<Program>) -> Catalog {
   proved require have_distinct_codes(all)
 
+  // Nobody is advised without a past cutoff to go by, and nothing else is refused.
+  claim succeeds == any program in all { program.has_history() }
+
   // It has every program, once.
   claim if succeeds {
     is_permutation(result.entries.map(entry => entry.program), all)

@@ -36,6 +36,7 @@ const erratic_ratio = 1.5
 
 // Returns a forecast for each program, in the same order.
 pub fn forecasts(all: [Program]) -> List<Forecast> {
+  claim succeeds == any program in all { program.has_history() }
   claim if succeeds { result.size == all.size }
   claim if succeeds {
     every at, program in all { result[at].respects(program) }
