@@ -1,6 +1,7 @@
 import ./helpers { program_with }
 import ./programs { Program }
 import ./students { Requirement }
+import ./forecast
 
 fn steady(code: Str, cutoff: Int, field: Str = "law") -> Program {
   Program { ..program_with([cutoff; 5]), code, field }
@@ -37,7 +38,7 @@ test "a list runs from ambitious to safe, and the shortest is safe" {
 test "the best student gets the most selective programs, and the last gets none" {
   expect codes(ladder(), student_with(1), 4) == ["P0", "P1", "P2", "P3"]
   expect codes(ladder(), student_with(50_000), 4).is_empty()
-  expect codes([], student_with(1), 4).is_empty()
+  expect codes([], student_with(1), 4) fails forecast.NoHistory {}
 }
 
 test "a new program is listed by its cutoff, and doesn't count as the safe choice" {

@@ -20,7 +20,7 @@ fn expect_plain_eligibility(known: Catalog, students: Str) {
 }
 
 test "the set has just the programs whose requirements a student meets" (seed: u64, count: u8) {
-  season = Season(seed, program_count: count, student_count: 10)
+  season = Season(seed, program_count: 1 + Int(count), student_count: 10)
   expect_plain_eligibility(season.catalog(), season.students)
 }
 

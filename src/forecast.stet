@@ -42,6 +42,7 @@ pub fn forecasts(all: [Program]) -> List<Forecast> {
     every at, program in all { result[at].respects(program) }
   }
 
+  if not all.any(program => program.has_history()) { fail NoHistory {} }
   adjusted = adjust.adjusted_cutoffs(all)
   peers = Peers(all, adjusted)
   var found = List<Forecast>()
@@ -132,7 +133,6 @@ fn Peers.forecast(self, program: Program) -> Forecast {
     return typical_of(cutoffs, doubt_of_new_program)
   }
 
-  if @everywhere.is_empty() { fail NoHistory {} }
   typical_of(@everywhere, doubt_of_new_university)
 }
 

@@ -60,7 +60,7 @@ test "a university is the same however it's spelled" {
 }
 
 expect forecasts([program_with([])]) fails NoHistory {}
-expect forecasts([]).is_empty()
+expect forecasts([]) fails NoHistory {}
 
 test "missing a past cutoff by one place is never safe" (program: Program) {
   for admissions in program.history {

@@ -245,7 +245,7 @@ test "each command prints what a plain version does" (
   length: Length,
 ) with scenarios {
   set_time_limit(120s)
-  expect_plain_output(Season(seed, program_count, student_count: 8), format, length)
+  expect_plain_output(Season(seed, 1 + Int(program_count), student_count: 8), format, length)
 }
 
 // Each word in angle brackets is put in either case, and may get spaces around it.

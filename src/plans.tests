@@ -24,7 +24,7 @@ test "each list is the one that the plain builder makes" (
   length: Length,
 ) {
   set_time_limit(120s)
-  expect_plain_lists(Season(seed, program_count, student_count: 30), [length, 1, 4, 7, 45])
+  expect_plain_lists(Season(seed, 1 + Int(program_count), student_count: 30), [length, 1, 4, 7, 45])
 }
 
 // These need several windows, have rare fields, and take each way of putting picks in order.
