@@ -22,6 +22,10 @@ test "a history is erratic if one cutoff is over one and a half times another" {
   expect forecast_of([4000, 9000]).warnings == [:thin, :erratic]
 }
 
+test "exactly one and a half times isn't erratic after a change of intake either" {
+  expect forecast_of([4000, 6000, 5000], seats: each(1..40)).warnings.is_empty()
+}
+
 test "a swing that a change of intake explains isn't erratic" {
   var program = program_with([1000, 1000, 1000])
   program.history[1] = programs.Admissions { cutoff: 2000, seats: 160 }
