@@ -1,3 +1,4 @@
+import random
 import ./helpers { program_with }
 
 fn forecast_of(cutoffs: [Int], seats: Int = 10) -> Forecast {
@@ -24,6 +25,31 @@ test "a history is erratic if one cutoff is over one and a half times another" {
 
 test "exactly one and a half times isn't erratic after a change of intake either" {
   expect forecast_of([4000, 6000, 5000], seats: each(1..40)).warnings.is_empty()
+}
+
+// The two years' seats differ by fourth powers, so that the limit falls on a whole rank.
+test "a history is erratic from one place past the limit, at any intake" (seed: u64) {
+  var rng = random.new(seed)
+  for _ in 0..50 {
+    (half, seats) = (1 + rng.below(10.pow(1 + rng.below(8))), 1 + rng.below(200))
+    (hard_root, easy_root) = (1 + rng.below(5), 1 + rng.below(5))
+    var program = program_with([], seats: 1 + rng.below(1000))
+    hard_year = rng.below(5)
+    easy_year = (hard_year + 1 + rng.below(4)) % 5
+    program.history[hard_year] = programs.Admissions {
+      cutoff: 2 * half * hard_root,
+      seats: seats * hard_root.pow(4),
+    }
+
+    for past_limit in [-1, 0, 1] {
+      program.history[easy_year] = programs.Admissions {
+        cutoff: 3 * half * easy_root + past_limit,
+        seats: seats * easy_root.pow(4),
+      }
+
+      expect forecasts([program])[0].warnings.has(:erratic) == (past_limit > 0)
+    }
+  }
 }
 
 test "a swing that a change of intake explains isn't erratic" {
