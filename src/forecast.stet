@@ -32,7 +32,9 @@ const doubt_of_new_university = 1024  // A factor of two.
 
 const full_weight = 15
 const enough_years = 3
-const erratic_ratio = 1.5
+
+// Adjusting rounds a cutoff by a few parts in 10^16, which mustn't tip a tie over the limit.
+const erratic_ratio = 1.5 + 1e-14
 
 // Returns a forecast for each program, in the same order.
 pub fn forecasts(all: [Program]) -> List<Forecast> {
