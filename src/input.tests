@@ -17,6 +17,13 @@ test "a spreadsheet's habits are accepted" {
   ) == read_programs(one_program)
 }
 
+test "other columns are ignored even if they have the same heading" {
+  notes = each("note,note", "note,Note ")
+  expect read_programs(
+    "code,university,name,seats,field,requires,{notes}\nA1,North,Law,12,law,,x,y"
+  ) == read_programs(one_program)
+}
+
 test "history may come in any order, and only the last five years count" {
   expect history_of("A1,2022,500,9\na1,2026,100,10\nA1,2021,600,8\n") == [
     Admissions { cutoff: 100, seats: 10 },
