@@ -20,9 +20,10 @@
 ## Other rules
 - Headings, codes, universities, students, subjects and fields are compared without regard to case
   or to spaces around them.
-- These stop the run before anything is printed, with the file and line: a missing column, a
-  program or student that's listed twice, two cutoffs for one program and year, and history from
-  `--year` or later. So does a history in which no program has any of the last five years.
+- These stop the run before anything is printed, with the file and line: a needed column that's
+  missing or repeated, a program or student that's listed twice, two cutoffs for one program and
+  year, and history from `--year` or later. So does a history in which no program has any of the
+  last five years, as when there are no programs.
 - A rank is from 1 to two billion, a year has four digits, and seats are at least 1. A program that
   admits nobody this year has to be left out of the programs file.
 - Recent history for a code that isn't a program, a subject that no program asks for and an

@@ -80,7 +80,8 @@ these on them. The times are for four cores, and vary by a third with the machin
 | `estimates` for 20,000 of the students, as CSV | 32 GB | 0.4 s | 11 s | 22 MB |
 
 - The files are scanned quickly (src/rows.stet), with the students on all cores. A file that has a
-  mistake, or a number such as `5.0`, is read again in a slower, plain way (src/sheet.stet).
+  mistake, a repeated heading or a number such as `5.0` is read again in a slower, plain way
+  (src/sheet.stet).
 - Lists are picked from sets of programs, for thousands of students at a time and in order of rank,
   so that each band of chances only has to be updated (src/sweep.stet, src/picking.stet).
 - A program's line is formatted once, and then copied in blocks (src/buffers.stet). All the cores
