@@ -50,3 +50,7 @@ test "other columns make no difference, whatever their headings and cells" (seed
 test "a column that's needed can't be there twice" {
   expect line_of_mistake("\na,b,{each("a", " A")}\nx,1,y\n") == 2
 }
+
+test "a missing column is reported at the line of the headings" {
+  expect line_of_mistake("\n\r\na,c\nx,1\n") == 3
+}
