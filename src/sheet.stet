@@ -43,7 +43,7 @@ fn wanted_headings(text: Str, wanted: [Text]) -> List<Text> {
   for column in wanted {
     count = keys.count(key => key == column)
     if count == 0 {
-      fail BadInput { line: 1, problem: "there's no {column} column" }
+      fail BadInput { line: reader.line, problem: "there's no {column} column" }
     }
 
     if count > 1 {
