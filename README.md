@@ -46,7 +46,9 @@ which means physics and also one of chemistry and biology.
    since then, so twice the seats ease it by 19%. The expected cutoff is their average, with
    weights from 5 for last year down to 1.
 2. Its spread combines the gap to the hardest of those cutoffs, adjusted or not, with a doubt that
-   grows as years are missing: 6% with all five, and 19% with only last year.
+   grows as years are missing: 6% with all five, and 19% with only last year. With no history, it
+   combines the gap from the median to the harder quartile with a doubt of 30%, or of a factor of
+   two if the university has no history either.
 3. The chance is an S-curve of the ratio of the student's rank to the cutoff: 50% at the cutoff,
    84% one spread ahead of it, and always from 1% to 99%. From 15% a program is **ambitious**, from
    50% **likely**, and from 90% **safe**. Below 15% it's **remote**, and never listed.

@@ -77,6 +77,36 @@ test "a new program borrows its university's median cutoff, or else everyone's" 
   expect found[6].cutoff == 3000 and found[6].warnings == [:no_history]
 }
 
+// The chance is 84% one spread ahead of the cutoff. A spread is a ratio's logarithm.
+fn expect_spread(found: Forecast, gap: F64, doubt: F64) {
+  spread = (gap.ln().powi(2) + doubt.ln().powi(2)).sqrt()
+  ahead = nearest_rank(F64(found.cutoff) / spread.exp())
+  expect 83 <= found.curve.chance(ahead) <= 85
+}
+
+// It follows README.md. The cutoffs are large, so that rounding them to ranks doesn't matter.
+test "a spread combines the gap to the hardest cutoff with the doubt of missing years" (seed: u64) {
+  var rng = random.new(seed)
+  (seats, noise) = ([10, 10, 5, 20][rng.below(4)], [1, 10_000, 200_000][rng.below(3)])
+  cutoffs = List.filled_by(5, _ => if rng.below(2) == 0 { 0 } else { 100_000 + rng.below(noise) })
+  lowest = cutoffs.filter(cutoff => cutoff > 0).min() else return
+  var weight = 0
+  for year, cutoff in cutoffs {
+    if cutoff > 0 { weight += 5 - year }
+  }
+
+  found = forecast_of(cutoffs, seats)
+  hardest = F64(lowest) * min(1.0, (F64(seats) / 10.0).pow(0.25))
+  expect_spread(found, F64(found.cutoff) / hardest, doubt: F64(1.06).pow(15.0 / F64(weight)))
+}
+
+test "a new program's spread is wide, and wider if its university is new too" {
+  north = [10_000, 15_000, 20_000, 25_000, 30_000, 0].map(cutoff => program_with([cutoff]))
+  found = forecasts(north + [Program { ..program_with([]), university: "West" }])
+  expect_spread(found[5], 20.0 / 15.0, doubt: 1.3)
+  expect_spread(found[6], 20.0 / 15.0, doubt: 2.0)
+}
+
 test "a university is the same however it's spelled" {
   all = [
     (1000, "North"),
