@@ -193,6 +193,12 @@ test "students keep their file's order, whichever core finishes first" {
   simulate(only: [], () => expect_students(text, 1))
 }
 
+test "a repeated student is refused, whichever groups the two are in" {
+  (first, second) = (each(0..6), each(6..12))
+  lines = List.filled_by(12, at => "S{if at == second { first } else { at }},1,,\n")
+  expect students_in("{student_headings}{lines.join("")}") fails BadInput { .. }
+}
+
 test "a row may be very long, and a group may have very many subjects and fields" {
   words = List.filled_by(400, number => "word {number}")
   lines = words.map(word => "{word},1,{word},{word}\n").join("")
