@@ -25,8 +25,8 @@ The other commands show each program's expected cutoff, and each student's chanc
     ../tmp/chances estimates programs.csv history.csv students.csv --year 2027 --format csv
 
 `--year` is the year of applying, and `--length` is the longest list allowed (45 by default). Every
-command takes `--format csv`. The exit code is 2 for a mistake in the input, and 3 if the output
-couldn't be written.
+command takes `--format csv`. The exit code is 2 for a mistake in the input, 3 if the output
+couldn't be written, and 141 if its reader went away, as with `| head`.
 
 ## The files
 They're CSV in UTF-8, with these headings in any order. Other columns are ignored.

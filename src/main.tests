@@ -224,6 +224,22 @@ test "a reader that goes away ends the tool with 141" with scenarios {
   })
 }
 
+test "if a read or a write fails, the output is whole or the exit code says why not"
+    with scenarios {
+  with_tool(() => {
+    whole = run_command("lists p h s --year 2027")
+    ran = simulate(only: [:error], () => run_command("lists p h s --year 2027"))
+    match ran.exit_code {
+      2 => { expect ran.stdout == "" and ran.stderr.count("\n") == 1 }
+      3 => {
+        expect whole.stdout.starts_with(ran.stdout)
+        expect ran.stderr.starts_with("chances: the output is incomplete")
+      }
+      else => { expect ran == whole }
+    }
+  })
+}
+
 fn expect_plain_output(season: Season, format: Format, length: Length) {
   (known, all) = (season.catalog(), plain.read_students(season.students))
   options = "--year 2027 --format {format.name}"
