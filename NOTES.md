@@ -6,6 +6,22 @@
 - "This year's numbers" is taken to mean each program's intake, since that's the only such number
   that advisers supply. A change in the number of candidates, or in other programs' intake, moves
   no cutoff.
+- Should an expected cutoff ever be harder than the intake? If a top program goes from 30 seats and
+  a cutoff of 30 to 60 seats, it's expected at 36. Rank 55 is sure of a seat, but gets 2%, and it
+  isn't on their list. The cutoff could be raised to the intake, though rule 6 would still keep it
+  from being called safe.
+- Should more seats ever lower a chance? They widen the spread as well as easing the cutoff. At a
+  steady cutoff of 10,000, rank 9,000 has 95%, but 92% with twice the seats, and 89% with four
+  times. A chance could be kept from falling below what it would be with the old intake.
+- Should one very hard year raise a poor rank's chance? The spread is the same on both sides. With
+  cutoffs of 10,000 but for 1,000 five years ago, rank 50,000 gets 22%, as an ambitious choice with
+  a warning of erratic history. The easiest past cutoff could set the spread on that side.
+- Should a required subject that no student has get a warning? `requires` of `phyiscs` or `none`, or
+  with a full-width `；`, keeps a program off every list without a sign. A warning would be noisy for
+  a file of only a few students.
+- Is CSV output for spreadsheets or for other programs? Codes and student numbers are written as
+  they are, so Excel shows 0301 as 301, and shortens a number of over 11 digits. A ' before them
+  would stop that, but other programs would read it as part of the code.
 
 ## Rules that must always hold
 1. My list never has the same program twice.
@@ -28,6 +44,7 @@
   admits nobody this year has to be left out of the programs file.
 - Recent history for a code that isn't a program, a subject that no program asks for and an
   interest that's no program's field each get one warning on standard error, and the run goes on.
+- The median of an even number of cutoffs is the harder of the middle two.
 - Interests aren't ranked: their order makes no difference.
 - Programs with the same expected cutoff are ordered by code, in lower case. Students keep their file's order.
 - `estimates` shows no chance at a program that the student is ineligible for.

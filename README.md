@@ -108,16 +108,17 @@ Of the chances and labels in both `lists` and `estimates` (src/verdicts.stet):
 
 Of what's been read (src/input.stet, src/catalog.stet, src/history.stet, src/roster.stet):
 - No two programs have the same code, in any case, and the catalog has each program once.
+- The programs are refused for lack of history just when none has a cutoff from the last five years.
 - Reading the history changes nothing else about a program. When the scanner files a cutoff, it goes
   under the program with that code and no other, and never replaces another cutoff.
 - A student comes out of their group with the name, rank and subjects that were put in.
 
 Of printing (src/report.stet, src/buffers.stet, src/printing.stet, src/portions.stet):
 - Each row is made of its own choice number, chance, label and program's line, and in CSV, its own
-  student. Copying rows in blocks leaves exactly those bytes, and harms none before them.
+  student's name, if that's ordinary (src/names.stet). Copying rows in blocks leaves exactly those
+  bytes, and harms none before them.
 - In CSV, a program's line starts with its own cutoff, code, university and name, or is what the CSV
-  library makes of them. In text it starts with its cutoff and code, if its names are ordinary
-  (src/names.stet).
+  library makes of them. In text it starts with its cutoff and code, if its names are ordinary.
 - Within a piece of output, each student comes once and in order. Dividing students into runs, and
   estimates into blocks, leaves none out, and repeats or moves none.
 
@@ -134,9 +135,10 @@ A failed check is a bug, and ends the run with exit code 101.
   `tested claim`s do that, since the libraries claim too little about CSV records for a proof.
 - **The model:** the expected cutoffs, the spreads and the warnings about history.
 - **The rest of a list:** which other programs it has, their order, how interests count and the
-  warning at its end. Lists are compared with those of a plain builder, src/application.stet.
-- **The rest of the output:** headings, the title that names a student in text, the rest of a
-  program's line, and how a number, a label or an odd name is spelled.
+  warning at its end. The proofs alone would allow a list of just one safe choice, or an empty one
+  where none is safe. Lists are compared with those of a plain builder, src/application.stet.
+- **The rest of the output:** headings, the title that names a student in text, a student's odd name
+  in CSV, the rest of a program's line, and how a number, a label or an odd name is spelled.
 - **Joining the parts:** that main passes on the options and what it read, that the two `print`
   methods go through every run and block, and that a plan comes back from another core unchanged.
   Each command's whole output is compared with a plain version's, and the list printer also runs with
