@@ -137,6 +137,51 @@ test "each command can write CSV, in which no name runs as a formula" with scena
   })
 }
 
+// Rows of a history file. Last year's cutoff comes first.
+fn past(code: Str, cutoffs: [Int], seats: Int = 50) -> Text {
+  List.filled_by(cutoffs.size, ago => "{code},{2026 - ago},{cutoffs[ago]},{seats}").join("\n")
+}
+
+fn write_rows(programs: [Text], history: [Text], students: [Text] = []) {
+  write_file("p", "code,university,name,field,seats,requires\n{programs.join("\n")}\n")
+  write_file("h", "code,year,cutoff,seats\n{history.join("\n")}\n")
+  write_file("s", "student,rank,subjects,interests\n{students.join("\n")}\n")
+}
+
+fn expect_csv(command: Str, expected: Str, stderr: Str = "") {
+  expect run_command("{command} --year 2027 --format csv")
+    == CommandResult { stdout: "\u{feff}{expected}\n", stderr }
+}
+
+test "more seats raise a chance, but only to 89% from a past cutoff on" with scenarios {
+  expected = """
+    student,chance,label,cutoff,code,university,name,warnings
+    Ann,95,safe,10000,A1,U,Same seats,
+    Ann,99,safe,11892,A2,U,Twice the seats,
+    Ann,99,safe,14142,A4,U,Four times the seats,
+    Bo,55,likely,10000,A1,U,Same seats,
+    Bo,99,safe,11892,A2,U,Twice the seats,
+    Bo,99,safe,14142,A4,U,Four times the seats,
+    Cy,50,likely,10000,A1,U,Same seats,
+    Cy,89,likely,11892,A2,U,Twice the seats,
+    Cy,89,likely,14142,A4,U,Four times the seats,
+    Di,2,remote,10000,A1,U,Same seats,
+    Di,73,likely,11892,A2,U,Twice the seats,
+    Di,89,likely,14142,A4,U,Four times the seats,
+    Ed,1,remote,10000,A1,U,Same seats,
+    Ed,1,remote,11892,A2,U,Twice the seats,
+    Ed,1,remote,14142,A4,U,Four times the seats,
+    """
+  with_tool(() => {
+    write_rows(
+      ["A1,U,Same seats,f,50,", "A2,U,Twice the seats,f,100,", "A4,U,Four times the seats,f,200,"],
+      ["A1", "A2", "A4"].map(code => past(code, [10_000; 5])),
+      ["Ann,9000,,", "Bo,9950,,", "Cy,10000,,", "Di,11500,,", "Ed,20000,,"],
+    )
+    expect_csv("estimates p h s", expected)
+  })
+}
+
 test "a name can't break a line of text or send codes to the terminal" with scenarios {
   with_tool(() => {
     write_file("p", "{programs_csv}\nS2,South,\"a\nb\u{1b}\",art,1,")
