@@ -128,3 +128,50 @@ test "missing a past cutoff by one place is never safe" (program: Program) {
     expect forecasts([program])[0].curve.chance(min(past.cutoff + 1, max_rank)) < 90
   }
 }
+
+// It has from one to `digits` digits, and short ones are as common as long ones.
+fn drawn_number(edit rng: random.Rng, digits: Int) -> Int {
+  1 + rng.below(10.pow(1 + rng.below(digits)))
+}
+
+// Its history may be steady, noisy or missing, and may have odd years and changes of intake.
+fn drawn_program(edit rng: random.Rng) -> Program {
+  (level, seats) = (drawn_number(edit rng, 9), drawn_number(edit rng, 3))
+  (noise, gap_percent) = ([0, 10, 100][rng.below(3)], [0, 0, 30, 70, 100][rng.below(5)])
+  var program = program_with([], seats: drawn_number(edit rng, 4))
+  for year in 0..5 {
+    if rng.below(100) < gap_percent { continue }
+    usual = level + rng.below(1 + level * noise / 100)
+    program.history[year] = programs.Admissions {
+      cutoff: if rng.below(6) == 0 { drawn_number(edit rng, 9) } else { usual },
+      seats: if rng.below(4) == 0 { drawn_number(edit rng, 3) } else { seats },
+    }
+  }
+
+  Program { ..program, university: ["North", "South", "West"][rng.below(3)] }
+}
+
+// It covers every rank, by finding where each curve falls under each percentage.
+fn expect_no_lower_chance(program: Program, others: [Program], more_seats: Int) {
+  intakes = [program, Program { ..program, seats: more_seats }]
+  curves =
+    chance.Curves(intakes.map(each => forecasts([each, program_with([5000])] + others)[0].curve))
+
+  for level in 1..=99 {
+    firsts = curves.first_positions_under(u8(level))
+    expect firsts[0] <= firsts[1]
+  }
+}
+
+test "more seats at a program never lower any rank's chance there" (seed: u64) {
+  var rng = random.new(seed)
+  (program, others) = (drawn_program(edit rng), List.filled_by(4, _ => drawn_program(edit rng)))
+  for added in [1, drawn_number(edit rng, 3), drawn_number(edit rng, 18)] {
+    expect_no_lower_chance(program, others, program.seats + added)
+  }
+}
+
+test "nor do they at the furthest cutoffs and intakes" (program: Program, seats: programs.Seats) {
+  fewer = Program { ..program, seats: min(program.seats, seats) }
+  expect_no_lower_chance(fewer, [], max(program.seats, seats))
+}
