@@ -10,9 +10,6 @@
   a cutoff of 30 to 60 seats, it's expected at 36. Rank 55 is sure of a seat, but gets 2%, and it
   isn't on their list. The cutoff could be raised to the intake, though rule 6 would still keep it
   from being called safe.
-- Should more seats ever lower a chance? They widen the spread as well as easing the cutoff. At a
-  steady cutoff of 10,000, rank 9,000 has 95%, but 92% with twice the seats, and 89% with four
-  times. A chance could be kept from falling below what it would be with the old intake.
 - Should one very hard year raise a poor rank's chance? The spread is the same on both sides. With
   cutoffs of 10,000 but for 1,000 five years ago, rank 50,000 gets 22%, as an ambitious choice with
   a warning of erratic history. The easiest past cutoff could set the spread on that side.
@@ -32,6 +29,7 @@
 6. I'm never told that a program is safe if my rank would have missed it in one of the last five
    years.
 7. If any program is safe for me and I'm eligible for it, my list has a safe choice.
+8. More seats at a program this year never lower my chance at that program.
 
 ## Other rules
 - Headings, codes, universities, students, subjects and fields are compared without regard to case

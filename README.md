@@ -12,9 +12,9 @@ The first student's list is:
 
     Li Wei, rank 8200
     choice  chance  label       cutoff  code  university           name                     warnings
-         1     34%  ambitious     7814  H01   Harbor Tech          Software Engineering
-         2     84%  likely        9800  L01   Lakeside University  Data Science             thin history
-         3     85%  likely       11945  H03   Harbor Tech          Civil Engineering        erratic history
+         1     24%  ambitious     7814  H01   Harbor Tech          Software Engineering
+         2     42%  ambitious     7814  H02   Harbor Tech          Artificial Intelligence  no history
+         3     84%  likely        9800  L01   Lakeside University  Data Science             thin history
          4     99%  safe         26300  R01   River College        Information Systems
          5     99%  safe         16933  L03   Lakeside University  Pharmacy
     warning: from choice 5 on, these are safe programs outside this student's interests
@@ -45,13 +45,15 @@ which means physics and also one of chemistry and biology.
 1. Each cutoff of the last five years is multiplied by the fourth root of the change in intake
    since then, so twice the seats ease it by 19%. The expected cutoff is their average, with
    weights from 5 for last year down to 1.
-2. Its spread combines the gap to the hardest of those cutoffs, adjusted or not, with a doubt that
-   grows as years are missing: 6% with all five, and 19% with only last year. With no history, it
-   combines the gap from the median to the harder quartile with a doubt of 30%, or of a factor of
-   two if the university has no history either.
+2. Its spread combines the gap from that average to the hardest adjusted cutoff with a doubt that
+   grows as years are missing: 6% with all five, and 19% with only last year. So this year's seats
+   never move it. With no history, it combines the gap from the median to the harder quartile with
+   a doubt of 30%, or of a factor of two if the university has no history either.
 3. The chance is an S-curve of the ratio of the student's rank to the cutoff: 50% at the cutoff,
    84% one spread ahead of it, and always from 1% to 99%. From 15% a program is **ambitious**, from
    50% **likely**, and from 90% **safe**. Below 15% it's **remote**, and never listed.
+4. A rank that equals or is worse than any actual cutoff of the last five years gets 89% at most, so
+   it's never safe. A rank within 0.2% of such a cutoff may count as equal to it.
 
 | Warning | Meaning |
 |-|-|

@@ -14,24 +14,29 @@ pub type Spread = Int where 64 <= it < 1 << 16
 const spreads_in_reach = 4
 const reach = 255
 
-// One program's chance, as a function of rank. The slope scales a distance, in 65,536ths.
-pub type Curve { center: Position, slope: u16 }
+// A position, or else one that's past them all.
+type Limit = i16 where 0 <= it <= position_count
 
-pub fn Curve.new(cutoff: Rank, spread: Spread) -> Curve {
-  Curve { center: position(cutoff), slope: u16((reach << 16) / (spreads_in_reach * spread)) }
+// One program's chance, as a function of rank. The slope scales a distance, in 65,536ths. From the
+// limit on, the chance stays short of safe.
+pub type Curve { center: Position, slope: u16, limit: Limit }
+
+pub fn Curve.new(cutoff: Rank, spread: Spread, unsafe_from: Rank? = none) -> Curve {
+  Curve {
+    center: position(cutoff),
+    slope: u16((reach << 16) / (spreads_in_reach * spread)),
+    limit: if unsafe_from is some(rank) { position(rank) } else { position_count },
+  }
 }
 
-pub fn Curve.chance(self, rank: Rank) -> Chance { chance_at(@center, @slope, position(rank)) }
-
-pub inline fn Curve.chance_from(self, student: Position) -> Chance {
-  chance_at(@center, @slope, student)
-}
+pub fn Curve.chance(self, rank: Rank) -> Chance { @chance_from(position(rank)) }
 
 // An S-curve that stays within three points of the normal distribution's, and needs only 16-bit
 // multiplications.
-inline fn chance_at(center: Position, slope: u16, student: Position) -> Chance {
-  upset = tail(u16(max(center, student) - min(center, student)), slope)
-  u8(if student <= center { 99 - upset } else { 1 + upset })
+pub inline fn Curve.chance_from(self, student: Position) -> Chance {
+  upset = tail(u16(max(@center, student) - min(@center, student)), @slope)
+  highest: u16 = if student < @limit { 99 } else { lowest_safe - 1 }
+  u8(if student <= @center { min(99 - upset, highest) } else { 1 + upset })
 }
 
 // Falls as a fourth power, from 49 at the cutoff to 0 at four spreads from it.
@@ -54,18 +59,42 @@ pub proof fn better_rank_never_lowers_chance(curve: Curve, better: Rank, worse: 
   claim curve.chance(better) >= curve.chance(worse)
 
   ranks.positions_keep_order(better, worse)
-  chance_falls(curve.center, curve.slope, position(better), position(worse))
+  chance_falls(curve, position(better), position(worse))
 }
 
-proof fn chance_falls(center: Position, slope: u16, better: Position, worse: Position) {
+proof fn chance_falls(curve: Curve, better: Position, worse: Position) {
   require better <= worse
 
-  claim chance_at(center, slope, better) >= chance_at(center, slope, worse)
+  claim curve.chance_from(better) >= curve.chance_from(worse)
 
+  Curve { center, slope, .. } = curve
   if worse <= center {
     tail_falls(u16(center - worse), u16(center - better), slope)
   } else if center < better {
     tail_falls(u16(better - center), u16(worse - center), slope)
+  }
+}
+
+// More seats ease the cutoff, and change nothing else about a curve.
+pub proof fn easier_cutoff_never_lowers_chance(
+  harder: Rank,
+  easier: Rank,
+  spread: Spread,
+  unsafe_from: Rank?,
+  rank: Rank,
+) {
+  require harder <= easier
+
+  claim Curve(easier, spread, unsafe_from).chance(rank)
+    >= Curve(harder, spread, unsafe_from).chance(rank)
+
+  ranks.positions_keep_order(harder, easier)
+  (low, high, student) = (position(harder), position(easier), position(rank))
+  curve = Curve(harder, spread, unsafe_from)
+  if student <= low {
+    tail_falls(u16(low - student), u16(high - student), curve.slope)
+  } else if high < student {
+    tail_falls(u16(student - high), u16(student - low), curve.slope)
   }
 }
 
@@ -75,21 +104,6 @@ proof fn tail_falls(closer: u16, further: u16, slope: u16) {
   claim tail(closer, slope) >= tail(further, slope)
 
   prove nearness(closer, slope) >= nearness(further, slope)
-}
-
-pub proof fn one_spread_ahead_is_not_safe(cutoff: Rank, spread: Spread, rank: Rank) {
-  require position(cutoff) - position(rank) <= spread
-
-  claim Curve(cutoff, spread).chance(rank) < lowest_safe
-
-  curve = Curve(cutoff, spread)
-  if position(rank) <= curve.center {
-    distance = u16(curve.center - position(rank))
-
-    // One spread is a quarter of the reach, where the chance is 84%.
-    prove nearness(distance, curve.slope) >= 192
-    prove tail(distance, curve.slope) >= 15
-  }
 }
 
 pub type Label = remote | ambitious | likely | safe
@@ -107,81 +121,71 @@ pub fn label(chance: Chance, has_history: Bool) -> Label {
 }
 
 // Many programs' curves, with a list for each field so that vector loads can read them.
-pub type Curves { pub readonly centers: List<Position>, pub readonly slopes: List<u16> }
-  where centers.size == slopes.size
+pub type Curves { pub readonly centers: List<Position>, slopes: List<u16>, limits: List<Limit> }
+  where slopes.size == centers.size and limits.size == centers.size
 
 pub fn Curves.new(curves: [Curve]) -> Curves {
   claim result.holds(curves)
 
-  Curves { centers: curves.map(curve => curve.center), slopes: curves.map(curve => curve.slope) }
+  Curves {
+    centers: curves.map(curve => curve.center),
+    slopes: curves.map(curve => curve.slope),
+    limits: curves.map(curve => curve.limit),
+  }
+}
+
+inline fn Curves.curve(self, at: Int) -> Curve {
+  require 0 <= at < @centers.size
+
+  Curve { center: @centers[at], slope: @slopes[at], limit: @limits[at] }
 }
 
 pub spec fn Curves.holds(self, curves: [Curve]) -> Bool {
-  @centers.size == curves.size
-    and every at, curve in curves { @centers[at] == curve.center and @slopes[at] == curve.slope }
+  @centers.size == curves.size and every at, curve in curves { @curve(at) == curve }
 }
 
 pub spec fn Curves.chance(self, at: Int, student: Position) -> Chance {
   require 0 <= at < @centers.size
 
-  chance_at(@centers[at], @slopes[at], student)
+  @curve(at).chance_from(student)
 }
 
 // Returns a student's chance at every program.
 pub fn Curves.chances(self, rank: Rank) -> List<Chance> {
   claim result.size == @centers.size
-  claim every at, chance in result {
-    chance == chance_at(@centers[at], @slopes[at], position(rank))
-  }
+  claim every at, chance in result { chance == @chance(at, position(rank)) }
 
-  var chances = List<Chance>.filled(@centers.size, 1)
-  fill_chances(@centers, @slopes, position(rank), edit chances)
-  chances
+  @chances_between(0, @centers.size, rank)
 }
 
 // Returns a student's chance at each program from `start` up to `end`.
-pub fn Curves.chances_between(self, start: Size, end: Size, rank: Rank) -> List<Chance> {
+pub simd fn Curves.chances_between(self, start: Size, end: Size, rank: Rank) -> List<Chance> {
   require start <= end <= @centers.size
   claim result.size == end - start
-  claim every at, chance in result {
-    chance == chance_at(@centers[start + at], @slopes[start + at], position(rank))
-  }
+  claim every at, chance in result { chance == @chance(start + at, position(rank)) }
 
+  student = position(rank)
   var chances = List<Chance>.filled(end - start, 1)
-  fill_chances(@centers[start..end], @slopes[start..end], position(rank), edit chances)
+  for at in 0..chances.size { chances[at] = @curve(start + at).chance_from(student) }
   chances
 }
 
-simd fn fill_chances(
-  centers: [Position],
-  slopes: [u16],
-  student: Position,
-  edit chances: [Chance],
-) {
-  require centers.size == chances.size, slopes.size == chances.size
-  claim every at, chance in chances { chance == chance_at(centers[at], slopes[at], student) }
-
-  for at in 0..chances.size { chances[at] = chance_at(centers[at], slopes[at], student) }
-}
-
 // The first position whose chance is under `level` is one of the `width` from `low` on.
-spec fn is_narrowed(center: Position, slope: u16, level: Chance, low: Int, width: Int) -> Bool {
+spec fn is_narrowed(curve: Curve, level: Chance, low: Int, width: Int) -> Bool {
   0 <= low <= position_count
     and width >= 1
-    and (low == 0 or chance_at(center, slope, i16(low - 1)) >= level)
-    and (low + width > position_count or chance_at(center, slope, i16(low + width - 1)) < level)
+    and (low == 0 or curve.chance_from(i16(low - 1)) >= level)
+    and (low + width > position_count or curve.chance_from(i16(low + width - 1)) < level)
 }
 
-proof fn narrowed_to_one(center: Position, slope: u16, level: Chance, first: Int) {
-  require is_narrowed(center, slope, level, first, 1)
+proof fn narrowed_to_one(curve: Curve, level: Chance, first: Int) {
+  require is_narrowed(curve, level, first, 1)
 
-  claim every student: Position {
-    (chance_at(center, slope, student) >= level) == (student < first)
-  } by {
+  claim every student: Position { (curve.chance_from(student) >= level) == (student < first) } by {
     if student < first {
-      chance_falls(center, slope, student, i16(first - 1))
+      chance_falls(curve, student, i16(first - 1))
     } else {
-      chance_falls(center, slope, i16(first), student)
+      chance_falls(curve, i16(first), student)
     }
   }
 }
@@ -194,15 +198,14 @@ pub simd fn Curves.first_positions_under(self, level: Chance) -> List<u16> {
     every student: Position { (@chance(at, student) >= level) == (student < first) }
   }
 
-  (centers, slopes) = (@centers[..], @slopes[..])
-  var found = List.filled(centers.size, u16(0))
+  var found = List.filled(@centers.size, u16(0))
   for bit in reverse 0..15 {
-    invariant every at, low in found { is_narrowed(centers[at], slopes[at], level, low, 1 << bit) }
+    invariant every at, low in found { is_narrowed(@curve(at), level, low, 1 << bit) }
 
     step = u16(1) << bit
     for at in 0..found.size {
       next = min(found[at], position_count - step) + step
-      is_reached = chance_at(centers[at], slopes[at], i16(max(next, 1) - 1)) >= level
+      is_reached = @curve(at).chance_from(i16(max(next, 1) - 1)) >= level
       found[at] = if is_reached { next } else { found[at] }
     }
   }
@@ -210,7 +213,7 @@ pub simd fn Curves.first_positions_under(self, level: Chance) -> List<u16> {
   prove every at, first in found {
     every student: Position { (@chance(at, student) >= level) == (student < first) }
   } by {
-    narrowed_to_one(centers[at], slopes[at], level, first)
+    narrowed_to_one(@curve(at), level, first)
   }
 
   found

@@ -1,3 +1,5 @@
+import random
+
 test "a student at the cutoff has an even chance" (cutoff: Rank, spread: Spread) {
   expect Curve(cutoff, spread).chance(cutoff) == 50
 }
@@ -39,8 +41,16 @@ test "the search finds just where a chance falls under a level" (
   level: Chance,
 ) {
   for at, first in Curves(curves).first_positions_under(level) {
-    Curve { center, slope } = curves[at]
-    expect first == position_count or chance_at(center, slope, i16(first)) < level
-    expect first == 0 or chance_at(center, slope, i16(first - 1)) >= level
+    expect first == position_count or curves[at].chance_from(i16(first)) < level
+    expect first == 0 or curves[at].chance_from(i16(first - 1)) >= level
+  }
+}
+
+test "the limit holds a chance to 89%, and spares any rank that's 0.2% better" (seed: u64) {
+  var rng = random.new(seed)
+  for _ in 0..50 {
+    limit = 2 + rng.below(10.pow(1 + rng.below(9)))
+    curve = Curve(ranks.max_rank, 64, unsafe_from: limit)
+    expect curve.chance(limit) == 89 and curve.chance(limit * 998 / 1000) == 99
   }
 }

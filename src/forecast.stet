@@ -3,7 +3,7 @@ import unicode
 import ./adjust { Adjusted }
 import ./chance { Curve, Spread }
 import ./programs { Program }
-import ./ranks { Rank, max_rank, position }
+import ./ranks { Rank, max_rank, position, steps_in }
 
 pub table Warning | text: Str {
   no_history      | "no history"
@@ -63,8 +63,8 @@ pub fn forecasts(all: [Program]) -> List<Forecast> {
 fn from_history(program: Program, adjusted: Adjusted) -> Forecast {
   claim result.respects(program)
 
-  // New seats may not ease the cutoff at all, so the unadjusted ones count as bad cases too.
-  var hardest = nearest_rank(adjusted.hardest), weight = 0
+  // New seats may not ease the cutoff at all, so it's the actual ones that limit who is safe.
+  var hardest = max_rank, weight = 0
   for year, admissions in program.history {
     past = admissions else continue
     hardest = min(hardest, past.cutoff)
@@ -73,22 +73,18 @@ fn from_history(program: Program, adjusted: Adjusted) -> Forecast {
 
   var warnings = List<Warning>()
   if is_thin(program) { warnings.push(:thin) }
-  if adjusted.easiest > erratic_ratio * adjusted.hardest { warnings.push(:erratic) }
+  if adjusted.swing > erratic_ratio { warnings.push(:erratic) }
 
   cutoff = nearest_rank(adjusted.average)
   doubt = doubt_of_full_history * full_weight / weight
+  curve = Curve(cutoff, spread(steps_in(adjusted.hard_gap), doubt), unsafe_from: hardest)
   prove every year in program.history {
-    if year is some(past) {
-      Curve(cutoff, spread(cutoff, hardest, doubt)).chance(past.cutoff) < 90
-    }
+    if year is some(past) { curve.chance(past.cutoff) < 90 }
   } by {
-    if year is some(past) {
-      ranks.positions_keep_order(hardest, past.cutoff)
-      chance.one_spread_ahead_is_not_safe(cutoff, spread(cutoff, hardest, doubt), past.cutoff)
-    }
+    if year is some(past) { ranks.positions_keep_order(hardest, past.cutoff) }
   }
 
-  Forecast { cutoff, curve: Curve(cutoff, spread(cutoff, hardest, doubt)), warnings }
+  Forecast { cutoff, curve, warnings }
 }
 
 fn is_thin(program: Program) -> Bool {
@@ -98,13 +94,7 @@ fn is_thin(program: Program) -> Bool {
 // A cut in intake can push a cutoff past rank 1, which still means that only the best get in.
 fn nearest_rank(cutoff: F64) -> Rank { cutoff.round().to_int_clamped(1, max_rank) }
 
-// The hardest cutoff is never more than one spread from the expected one.
-fn spread(cutoff: Rank, hardest: Rank, doubt: Doubt) -> Spread {
-  claim result >= position(cutoff) - position(hardest)
-
-  swing = Int(position(cutoff)) - position(hardest)
-  (swing * swing + doubt * doubt).isqrt()
-}
+fn spread(gap: Int, doubt: Doubt) -> Spread { (gap * gap + doubt * doubt).isqrt() }
 
 // The expected cutoffs of the programs that have a history, hardest first.
 type Peers { by_university: Map<Text, List<Rank>>, everywhere: List<Rank> }
@@ -143,7 +133,7 @@ fn typical_of(sorted_cutoffs: [Rank], doubt: Doubt) -> Forecast {
   (median, quartile) = (sorted_cutoffs[last / 2], sorted_cutoffs[last / 4])
   Forecast {
     cutoff: median,
-    curve: Curve(median, spread(median, quartile, doubt)),
+    curve: Curve(median, spread(Int(position(median)) - position(quartile), doubt)),
     warnings: [:no_history],
   }
 }

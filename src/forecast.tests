@@ -96,7 +96,7 @@ test "a spread combines the gap to the hardest cutoff with the doubt of missing 
   }
 
   found = forecast_of(cutoffs, seats)
-  hardest = F64(lowest) * min(1.0, (F64(seats) / 10.0).pow(0.25))
+  hardest = F64(lowest) * (F64(seats) / 10.0).pow(0.25)
   expect_spread(found, F64(found.cutoff) / hardest, doubt: F64(1.06).pow(15.0 / F64(weight)))
 }
 

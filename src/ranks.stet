@@ -18,8 +18,12 @@ type Step = i16 where 0 <= it < steps_per_doubling
 const steps_within_doubling: List<Step> = List.filled_by(steps_per_doubling, step_within_doubling)
 
 fn step_within_doubling(index: Int) -> Step {
-  steps = (1.0 + F64(index) / F64(steps_per_doubling)).log2() * F64(steps_per_doubling)
-  i16(steps.round().to_int() else panic("a logarithm of 1 to 2 is finite"))
+  i16(steps_in(1.0 + F64(index) / F64(steps_per_doubling)))
+}
+
+// How far apart two ranks are, given their ratio.
+pub fn steps_in(ratio: F64) -> Int {
+  (ratio.log2() * F64(steps_per_doubling)).round().to_int() else panic("a ratio is positive")
 }
 
 pub fn position(rank: Rank) -> Position {

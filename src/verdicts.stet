@@ -71,7 +71,7 @@ proof fn sum_is_verdict(verdict: u8, entry: Entry, rank: Rank) {
 }
 
 // It's eight bytes, for a single load.
-data Odds { curve: Curve, offset: u32 where it <= without_history }
+data Odds { curve: Curve, offset: u16 where it <= without_history }
 
 // It has each program's figures twice: in columns, to go through them all, and together, to choose.
 pub type Judge {
