@@ -153,6 +153,57 @@ fn expect_csv(command: Str, expected: Str, stderr: Str = "") {
     == CommandResult { stdout: "\u{feff}{expected}\n", stderr }
 }
 
+fn top_history() -> List<Text> {
+  [past("T1", [30; 5], seats: 30), past("T2", [200; 5], seats: 20), past("M1", [900; 5])]
+}
+
+test "a student who is sure of a seat has the program on their list" with scenarios {
+  expected = """
+    student,choice,chance,label,cutoff,code,university,name,warnings
+    Ann,1,89,likely,60,T1,Top,Physics,
+    Ann,2,99,safe,200,T2,Top,Law,
+    Ann,3,99,safe,900,M1,Mid,Law,
+    Bo,1,99,safe,60,T1,Top,Physics,
+    Bo,2,99,safe,200,T2,Top,Law,
+    Bo,3,99,safe,900,M1,Mid,Law,
+    Cy,1,50,likely,60,T1,Top,Physics,
+    Cy,2,99,safe,200,T2,Top,Law,
+    Cy,3,99,safe,900,M1,Mid,Law,
+    Di,1,99,safe,200,T2,Top,Law,
+    Di,2,99,safe,900,M1,Mid,Law,
+    """
+  with_tool(() => {
+    write_rows(
+      ["T1,Top,Physics,science,60,", "T2,Top,Law,law,20,", "M1,Mid,Law,law,50,"],
+      top_history(),
+      ["Ann,55,,", "Bo,25,,", "Cy,60,,", "Di,90,,"],
+    )
+    expect_csv("lists p h s --length 3", expected)
+  })
+}
+
+test "a new program borrows a raised cutoff, and is raised to its own seats" with scenarios {
+  programs: List<Text> = [
+    "T1,Top,Physics,science,60,",
+    "T2,Top,Law,law,20,",
+    "T3,Top,Robotics,science,100,",
+    "T4,Top,Music,arts,10,",
+    "M1,Mid,Law,law,50,",
+  ]
+  expected = """
+    cutoff,code,university,name,warnings
+    60,T1,Top,Physics,
+    60,T4,Top,Music,no history
+    100,T3,Top,Robotics,no history
+    200,T2,Top,Law,
+    900,M1,Mid,Law,
+    """
+  with_tool(() => {
+    write_rows(programs, top_history())
+    expect_csv("cutoffs p h", expected)
+  })
+}
+
 test "more seats raise a chance, but only to 89% from a past cutoff on" with scenarios {
   expected = """
     student,chance,label,cutoff,code,university,name,warnings
