@@ -13,9 +13,10 @@ pub table Warning | text: Str {
 
 pub data Forecast { cutoff: Rank, curve: Curve, warnings: List<Warning> }
 
-// Even a rank that only just got in, in some past year, falls short of safe.
+// A rank that's sure of a seat has at least an even chance. Even one that only just got in, in some
+// past year, falls short of safe.
 pub spec fn Forecast.respects(self, program: Program) -> Bool {
-  every year in program.history {
+  @curve.chance(min(program.seats, max_rank)) >= 50 and every year in program.history {
     if year is some(past) { @curve.chance(past.cutoff) < 90 }
   }
 }

@@ -2,7 +2,7 @@
 // enough for each to have a number, so that vector loops can give them.
 import ./catalog { Catalog, Entry }
 import ./chance { Chance, Curve, Curves, Label }
-import ./ranks { Rank, position }
+import ./ranks { Rank, max_rank, position }
 import ./subsets { contains }
 
 // The other verdicts are the chance, plus `without_history` if the program has none.
@@ -48,6 +48,17 @@ pub proof fn better_rank_lowers_no_verdict(entry: Entry, better: (Rank, u8), wor
   claim meaning(better.1) is some((high, _)) and meaning(worse.1) is some((low, _)) and high >= low
 
   chance.better_rank_never_lowers_chance(entry.forecast.curve, better.0, worse.0)
+}
+
+// A student who is sure of a seat is never told that they'll probably miss it.
+pub proof fn sure_seat_is_likely(judge: Judge, at: Size, rank: Rank, verdict: u8) {
+  require at < judge.entries.size, rank <= judge.entries[at].program.seats
+  require is_verdict(verdict, judge.entries[at], rank)
+
+  claim meaning(verdict) is some((percent, _)) and percent >= 50
+
+  Entry { program, forecast } = judge.entries[at]
+  chance.better_rank_never_lowers_chance(forecast.curve, rank, min(program.seats, max_rank))
 }
 
 spec fn offset_of(entry: Entry) -> Int {
