@@ -6,10 +6,6 @@
 - "This year's numbers" is taken to mean each program's intake, since that's the only such number
   that advisers supply. A change in the number of candidates, or in other programs' intake, moves
   no cutoff.
-- Should an expected cutoff ever be harder than the intake? If a top program goes from 30 seats and
-  a cutoff of 30 to 60 seats, it's expected at 36. Rank 55 is sure of a seat, but gets 2%, and it
-  isn't on their list. The cutoff could be raised to the intake, though rule 6 would still keep it
-  from being called safe.
 - Should one very hard year raise a poor rank's chance? The spread is the same on both sides. With
   cutoffs of 10,000 but for 1,000 five years ago, rank 50,000 gets 22%, as an ambitious choice with
   a warning of erratic history. The easiest past cutoff could set the spread on that side.
@@ -30,6 +26,7 @@
    years.
 7. If any program is safe for me and I'm eligible for it, my list has a safe choice.
 8. More seats at a program this year never lower my chance at that program.
+9. If I'm eligible and my rank is no worse than a program's seats, my chance there is at least 50%.
 
 ## Other rules
 - Headings, codes, universities, students, subjects and fields are compared without regard to case

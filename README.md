@@ -44,11 +44,13 @@ which means physics and also one of chemistry and biology.
 ## How a chance is estimated
 1. Each cutoff of the last five years is multiplied by the fourth root of the change in intake
    since then, so twice the seats ease it by 19%. The expected cutoff is their average, with
-   weights from 5 for last year down to 1.
+   weights from 5 for last year down to 1. If that's harder than this year's seats, it's raised to
+   the seats.
 2. Its spread combines the gap from that average to the hardest adjusted cutoff with a doubt that
-   grows as years are missing: 6% with all five, and 19% with only last year. So this year's seats
-   never move it. With no history, it combines the gap from the median to the harder quartile with
-   a doubt of 30%, or of a factor of two if the university has no history either.
+   grows as years are missing: 6% with all five, and 19% with only last year. The gap is taken
+   before any rounding or raising, so this year's seats never move it. With no history, it combines
+   the gap from the median to the harder quartile with a doubt of 30%, or of a factor of two if the
+   university has no history either.
 3. The chance is an S-curve of the ratio of the student's rank to the cutoff: 50% at the cutoff,
    84% one spread ahead of it, and always from 1% to 99%. From 15% a program is **ambitious**, from
    50% **likely**, and from 90% **safe**. Below 15% it's **remote**, and never listed.
@@ -59,7 +61,7 @@ which means physics and also one of chemistry and biology.
 |-|-|
 | thin history | It has fewer than three of the last five years, or lacks last year. |
 | erratic history | One adjusted cutoff is over one and a half times another. |
-| no history | It has none of the last five years. It gets its university's median cutoff, or else that of all programs, with a wide spread. It's labeled likely at best, whatever its chance. |
+| no history | It has none of the last five years. It gets its university's median expected cutoff, or else that of all programs, with a wide spread, and is then raised to its own seats. It's labeled likely at best, whatever its chance. |
 
 The chances are estimates from a model that hasn't been fitted to real admissions.
 
@@ -104,6 +106,7 @@ Of every list that `lists` builds (src/rules.stet, and `Planner.fill` in src/pla
 Of the chances and labels in both `lists` and `estimates` (src/verdicts.stet):
 - The two commands give a student the same chance and label at a program.
 - A better rank never lowers a chance.
+- A rank that's no worse than a program's seats has a chance of at least 50% there.
 - A program with no history is never labeled safe. Nor is one whose cutoff the student's rank would
   have missed in any of the last five years.
 - `estimates` calls a program ineligible just when the student doesn't meet its requirements.

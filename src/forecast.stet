@@ -76,9 +76,10 @@ fn from_history(program: Program, adjusted: Adjusted) -> Forecast {
   if is_thin(program) { warnings.push(:thin) }
   if adjusted.swing > erratic_ratio { warnings.push(:erratic) }
 
-  cutoff = nearest_rank(adjusted.average)
+  cutoff = raised_to_seats(nearest_rank(adjusted.average), program)
   doubt = doubt_of_full_history * full_weight / weight
   curve = Curve(cutoff, spread(steps_in(adjusted.hard_gap), doubt), unsafe_from: hardest)
+  proof ranks.positions_keep_order(min(program.seats, max_rank), cutoff)
   prove every year in program.history {
     if year is some(past) { curve.chance(past.cutoff) < 90 }
   } by {
@@ -95,6 +96,11 @@ fn is_thin(program: Program) -> Bool {
 // A cut in intake can push a cutoff past rank 1, which still means that only the best get in.
 fn nearest_rank(cutoff: F64) -> Rank { cutoff.round().to_int_clamped(1, max_rank) }
 
+// With 60 seats, the best 60 students can all get in.
+fn raised_to_seats(cutoff: Rank, program: Program) -> Rank {
+  max(cutoff, min(program.seats, max_rank))
+}
+
 fn spread(gap: Int, doubt: Doubt) -> Spread { (gap * gap + doubt * doubt).isqrt() }
 
 // The expected cutoffs of the programs that have a history, hardest first.
@@ -105,7 +111,7 @@ fn Peers.new(all: [Program], adjusted: [Adjusted?]) -> Peers {
   var by_spelling = Map<Text, List<Rank>>()
   for at, program in all {
     own = adjusted[at] else continue
-    cutoff = nearest_rank(own.average)
+    cutoff = raised_to_seats(nearest_rank(own.average), program)
     by_spelling.get_or_insert(program.university, []).push(cutoff)
     peers.everywhere.push(cutoff)
   }
@@ -123,18 +129,22 @@ fn Peers.new(all: [Program], adjusted: [Adjusted?]) -> Peers {
 // A program with no history is taken to be a typical one of its university, or else of them all.
 fn Peers.forecast(self, program: Program) -> Forecast {
   if @by_university.get(unicode.name_key(program.university)) is some(cutoffs) {
-    return typical_of(cutoffs, doubt_of_new_program)
+    return typical_of(program, cutoffs, doubt_of_new_program)
   }
 
-  typical_of(@everywhere, doubt_of_new_university)
+  typical_of(program, @everywhere, doubt_of_new_university)
 }
 
-fn typical_of(sorted_cutoffs: [Rank], doubt: Doubt) -> Forecast {
+fn typical_of(program: Program, sorted_cutoffs: [Rank], doubt: Doubt) -> Forecast {
+  claim if not program.has_history() { result.respects(program) }
+
   last = sorted_cutoffs.size - 1
   (median, quartile) = (sorted_cutoffs[last / 2], sorted_cutoffs[last / 4])
+  cutoff = raised_to_seats(median, program)
+  proof ranks.positions_keep_order(min(program.seats, max_rank), cutoff)
   Forecast {
-    cutoff: median,
-    curve: Curve(median, spread(Int(position(median)) - position(quartile), doubt)),
+    cutoff,
+    curve: Curve(cutoff, spread(Int(position(median)) - position(quartile), doubt)),
     warnings: [:no_history],
   }
 }

@@ -107,6 +107,24 @@ test "a new program's spread is wide, and wider if its university is new too" {
   expect_spread(found[6], 20.0 / 15.0, doubt: 2.0)
 }
 
+test "raising a cutoff to the seats changes no spread" {
+  var program = program_with([], seats: 10_000)
+  for year, cutoff in [9000, 9000, 9000, 9000, 6000] {
+    program.history[year] = programs.Admissions { cutoff, seats: 10_000 }
+  }
+
+  raised = forecasts([program])[0]
+  expect raised.cutoff == 10_000
+  expect_spread(raised, 8800.0 / 6000.0, doubt: 1.06)
+}
+
+test "a new program takes its quartile from raised cutoffs, and keeps that spread when raised" {
+  north = [15_000, 15_000, 20_000, 25_000, 30_000].map(seats => program_with([10], seats))
+  found = forecasts(north + [program_with([]), program_with([], seats: 90_000)])
+  expect found[5].cutoff == 20_000 and found[6].cutoff == 90_000
+  expect_spread(found[each(5, 6)], 20.0 / 15.0, doubt: 1.3)
+}
+
 test "a university is the same however it's spelled" {
   all = [
     (1000, "North"),
