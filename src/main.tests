@@ -233,6 +233,31 @@ test "more seats raise a chance, but only to 89% from a past cutoff on" with sce
   })
 }
 
+test "one very hard year gives no hope to a rank far behind every cutoff" with scenarios {
+  expected = """
+    student,chance,label,cutoff,code,university,name,warnings
+    Ann,62,likely,9400,A1,U,One hard year,erratic history
+    Ann,99,safe,10600,A2,U,One easier year,erratic history
+    Bo,26,ambitious,9400,A1,U,One hard year,erratic history
+    Bo,80,likely,10600,A2,U,One easier year,erratic history
+    Cy,1,remote,9400,A1,U,One hard year,erratic history
+    Cy,8,remote,10600,A2,U,One easier year,erratic history
+    Di,1,remote,9400,A1,U,One hard year,erratic history
+    Di,1,remote,10600,A2,U,One easier year,erratic history
+    """
+  with_tool(() => {
+    write_rows(
+      ["A1,U,One hard year,f,50,", "A2,U,One easier year,f,50,"],
+      [
+        past("A1", [10_000, 10_000, 10_000, 10_000, 1000]),
+        past("A2", [10_000, 10_000, 10_000, 10_000, 19_000]),
+      ],
+      ["Ann,5000,,", "Bo,9900,,", "Cy,12000,,", "Di,50000,,"],
+    )
+    expect_csv("estimates p h s", expected)
+  })
+}
+
 test "a name can't break a line of text or send codes to the terminal" with scenarios {
   with_tool(() => {
     write_file("p", "{programs_csv}\nS2,South,\"a\nb\u{1b}\",art,1,")
