@@ -105,6 +105,10 @@ test "a new program's spread is wide, and wider if its university is new too" {
   found = forecasts(north + [Program { ..program_with([]), university: "West" }])
   expect_spread(found[5], 20.0 / 15.0, doubt: 1.3)
   expect_spread(found[6], 20.0 / 15.0, doubt: 2.0)
+
+  // It's the same on both sides.
+  curve = found[each(5, 6)].curve
+  expect curve.chance(10_000) + curve.chance(40_000) == 100
 }
 
 test "raising a cutoff to the seats changes no spread" {
@@ -192,4 +196,53 @@ test "more seats at a program never lower any rank's chance there" (seed: u64) {
 test "nor do they at the furthest cutoffs and intakes" (program: Program, seats: programs.Seats) {
   fewer = Program { ..program, seats: min(program.seats, seats) }
   expect_no_lower_chance(fewer, [], max(program.seats, seats))
+}
+
+// The spreads are in doublings of the rank.
+data PlainForecast { cutoff: F64, spread_ahead: F64, spread_behind: F64 }
+
+// It follows README.md. It's none if the program has no history.
+fn plain_forecast(program: Program) -> PlainForecast? {
+  var years = List<(F64, F64)>()  // Each has a weight and an adjusted cutoff.
+  for ago, admissions in program.history {
+    past = admissions else continue
+    years.push((F64(5 - ago), F64(past.cutoff) * (F64(program.seats) / F64(past.seats)).pow(0.25)))
+  }
+
+  (hardest, easiest) = (try years.min_by(year => year.1), try years.max_by(year => year.1))
+  weight = years.sum(year => year.0)
+  average = years.sum(year => year.0 * year.1) / weight
+  (to_hardest, to_easiest) = ((average / hardest.1).log2(), (easiest.1 / average).log2())
+  doubt = F64(1.06).log2() * 15.0 / weight
+  PlainForecast {
+    cutoff: min(max(average, F64(program.seats)), F64(max_rank)),
+    spread_ahead: to_hardest.hypot(doubt),
+    spread_behind: min(to_hardest, to_easiest).hypot(doubt),
+  }
+}
+
+// It's none if that's beyond the best or the worst rank.
+fn Forecast.chance_past_cutoff(self, doublings: F64) -> Int? {
+  steps = try (doublings * F64(ranks.steps_per_doubling)).round().to_int()
+  Int(@curve.chance_from(try ranks.Position.of(position(@cutoff) + steps)))
+}
+
+test "the cutoff and the spread on each side of it match a plain model" (seed: u64) {
+  var rng = random.new(seed)
+  for _ in 0..20 {
+    program = drawn_program(edit rng)
+    expected = plain_forecast(program) else continue
+    found = forecasts([program])[0]
+    expect (F64(found.cutoff) - expected.cutoff).abs() <= 0.501
+    if found.chance_past_cutoff(-expected.spread_ahead) is some(ahead) { expect 83 <= ahead <= 85 }
+    if found.chance_past_cutoff(expected.spread_behind) is some(behind) {
+      expect 15 <= behind <= 17
+    }
+  }
+}
+
+test "a rank far behind every adjusted cutoff gets 1%, however hard the hardest was" (hard: Rank) {
+  var cutoffs = [10_000; 5]
+  cutoffs[each(0..5)] = min(hard, 10_000)
+  expect forecast_of(cutoffs).curve.chance(60_000) == 1
 }
