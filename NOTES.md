@@ -6,9 +6,6 @@
 - "This year's numbers" is taken to mean each program's intake, since that's the only such number
   that advisers supply. A change in the number of candidates, or in other programs' intake, moves
   no cutoff.
-- Should one very hard year raise a poor rank's chance? The spread is the same on both sides. With
-  cutoffs of 10,000 but for 1,000 five years ago, rank 50,000 gets 22%, as an ambitious choice with
-  a warning of erratic history. The easiest past cutoff could set the spread on that side.
 - Should a required subject that no student has get a warning? `requires` of `phyiscs` or `none`, or
   with a full-width `；`, keeps a program off every list without a sign. A warning would be noisy for
   a file of only a few students.

@@ -6,6 +6,7 @@ import ./programs { Program, Seats, history_years }
 pub data Adjusted {
   average: F64,   // As a rank.
   hard_gap: F64,  // The ratio of the average to the hardest cutoff.
+  easy_gap: F64,  // The ratio of the easiest cutoff to the average.
   swing: F64,     // The ratio of the easiest cutoff to the hardest.
 }
 
@@ -78,6 +79,7 @@ fn Totals.of_program(self, at: Int, easing: F64) -> Adjusted? {
   Adjusted {
     average: average * easing,
     hard_gap: average / @hardest[at],
+    easy_gap: @easiest[at] / average,
     swing: @easiest[at] / @hardest[at],
   }
 }

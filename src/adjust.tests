@@ -4,7 +4,7 @@ fn adjusted_alone(program: Program) -> Adjusted? { adjusted_cutoffs([program])[0
 
 test "recent years count for more, and a gap counts for nothing" {
   expect adjusted_alone(program_with([1000, 0, 1800]))
-    == Adjusted { average: 1300.0, hard_gap: 1.3, swing: 1.8 }
+    == Adjusted { average: 1300.0, hard_gap: 1.3, easy_gap: 1800.0 / 1300.0, swing: 1.8 }
 }
 
 test "more seats ease the cutoff, and fewer tighten it" {
@@ -31,6 +31,7 @@ fn plain_adjusted(program: Program) -> Adjusted? {
   Adjusted {
     average: sum / weights * fourth_root(program.seats, latest.seats),
     hard_gap: sum / weights / hardest,
+    easy_gap: easiest / (sum / weights),
     swing: easiest / hardest,
   }
 }

@@ -17,24 +17,28 @@ const reach = 255
 // A position, or else one that's past them all.
 type Limit = i16 where 0 <= it <= position_count
 
-// One program's chance, as a function of rank. The slope scales a distance, in 65,536ths. From the
-// limit on, the chance stays short of safe.
-pub type Curve { center: Position, slope: u16, limit: Limit }
+// One program's chance, as a function of rank. A slope scales a distance ahead of the center or
+// behind it, in 65,536ths. From the limit on, the chance stays short of safe.
+pub type Curve { center: Position, slope_ahead: u16, slope_behind: u16, limit: Limit }
 
-pub fn Curve.new(cutoff: Rank, spread: Spread, unsafe_from: Rank? = none) -> Curve {
+pub fn Curve.new(cutoff: Rank, ahead: Spread, behind: Spread, unsafe_from: Rank? = none) -> Curve {
   Curve {
     center: position(cutoff),
-    slope: u16((reach << 16) / (spreads_in_reach * spread)),
+    slope_ahead: slope_of(ahead),
+    slope_behind: slope_of(behind),
     limit: if unsafe_from is some(rank) { position(rank) } else { position_count },
   }
 }
+
+fn slope_of(spread: Spread) -> u16 { u16((reach << 16) / (spreads_in_reach * spread)) }
 
 pub fn Curve.chance(self, rank: Rank) -> Chance { @chance_from(position(rank)) }
 
 // An S-curve that stays within three points of the normal distribution's, and needs only 16-bit
 // multiplications.
 pub inline fn Curve.chance_from(self, student: Position) -> Chance {
-  upset = tail(u16(max(@center, student) - min(@center, student)), @slope)
+  slope = if student <= @center { @slope_ahead } else { @slope_behind }
+  upset = tail(u16(max(@center, student) - min(@center, student)), slope)
   highest: u16 = if student < @limit { 99 } else { lowest_safe - 1 }
   u8(if student <= @center { min(99 - upset, highest) } else { 1 + upset })
 }
@@ -67,11 +71,11 @@ proof fn chance_falls(curve: Curve, better: Position, worse: Position) {
 
   claim curve.chance_from(better) >= curve.chance_from(worse)
 
-  Curve { center, slope, .. } = curve
+  center = curve.center
   if worse <= center {
-    tail_falls(u16(center - worse), u16(center - better), slope)
+    tail_falls(u16(center - worse), u16(center - better), curve.slope_ahead)
   } else if center < better {
-    tail_falls(u16(better - center), u16(worse - center), slope)
+    tail_falls(u16(better - center), u16(worse - center), curve.slope_behind)
   }
 }
 
@@ -79,22 +83,22 @@ proof fn chance_falls(curve: Curve, better: Position, worse: Position) {
 pub proof fn easier_cutoff_never_lowers_chance(
   harder: Rank,
   easier: Rank,
-  spread: Spread,
+  ahead: Spread,
+  behind: Spread,
   unsafe_from: Rank?,
   rank: Rank,
 ) {
   require harder <= easier
 
-  claim Curve(easier, spread, unsafe_from).chance(rank)
-    >= Curve(harder, spread, unsafe_from).chance(rank)
+  claim Curve(easier, ahead, behind, unsafe_from).chance(rank)
+    >= Curve(harder, ahead, behind, unsafe_from).chance(rank)
 
   ranks.positions_keep_order(harder, easier)
   (low, high, student) = (position(harder), position(easier), position(rank))
-  curve = Curve(harder, spread, unsafe_from)
   if student <= low {
-    tail_falls(u16(low - student), u16(high - student), curve.slope)
+    tail_falls(u16(low - student), u16(high - student), slope_of(ahead))
   } else if high < student {
-    tail_falls(u16(student - high), u16(student - low), curve.slope)
+    tail_falls(u16(student - high), u16(student - low), slope_of(behind))
   }
 }
 
@@ -121,15 +125,20 @@ pub fn label(chance: Chance, has_history: Bool) -> Label {
 }
 
 // Many programs' curves, with a list for each field so that vector loads can read them.
-pub type Curves { pub readonly centers: List<Position>, slopes: List<u16>, limits: List<Limit> }
-  where slopes.size == centers.size and limits.size == centers.size
+pub type Curves {
+  pub readonly centers: List<Position>,
+  slopes_ahead: List<u16>,
+  slopes_behind: List<u16>,
+  limits: List<Limit>,
+} where centers.size == slopes_ahead.size == slopes_behind.size == limits.size
 
 pub fn Curves.new(curves: [Curve]) -> Curves {
   claim result.holds(curves)
 
   Curves {
     centers: curves.map(curve => curve.center),
-    slopes: curves.map(curve => curve.slope),
+    slopes_ahead: curves.map(curve => curve.slope_ahead),
+    slopes_behind: curves.map(curve => curve.slope_behind),
     limits: curves.map(curve => curve.limit),
   }
 }
@@ -137,7 +146,12 @@ pub fn Curves.new(curves: [Curve]) -> Curves {
 inline fn Curves.curve(self, at: Int) -> Curve {
   require 0 <= at < @centers.size
 
-  Curve { center: @centers[at], slope: @slopes[at], limit: @limits[at] }
+  Curve {
+    center: @centers[at],
+    slope_ahead: @slopes_ahead[at],
+    slope_behind: @slopes_behind[at],
+    limit: @limits[at],
+  }
 }
 
 pub spec fn Curves.holds(self, curves: [Curve]) -> Bool {

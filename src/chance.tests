@@ -1,11 +1,11 @@
 import random
 
-test "a student at the cutoff has an even chance" (cutoff: Rank, spread: Spread) {
-  expect Curve(cutoff, spread).chance(cutoff) == 50
+test "a student at the cutoff has an even chance" (cutoff: Rank, ahead: Spread, behind: Spread) {
+  expect Curve(cutoff, ahead, behind).chance(cutoff) == 50
 }
 
 test "the chance follows the normal distribution" {
-  curve = Curve(16_000, 1024)  // Each doubling of the rank is one standard deviation.
+  curve = Curve(16_000, 1024, 1024)  // Each doubling of the rank is one standard deviation.
   normal = [
     (1000, 100),
     (4000, 98),
@@ -19,8 +19,8 @@ test "the chance follows the normal distribution" {
 }
 
 test "the furthest ranks get 1% and 99%" {
-  expect Curve(1, 64).chance(ranks.max_rank) == 1
-  expect Curve(ranks.max_rank, 64).chance(1) == 99
+  expect Curve(1, 64, 64).chance(ranks.max_rank) == 1
+  expect Curve(ranks.max_rank, 64, 64).chance(1) == 99
 }
 
 // The copies make the list long enough for both whole vectors and a remainder.
@@ -50,7 +50,7 @@ test "the limit holds a chance to 89%, and spares any rank that's 0.2% better" (
   var rng = random.new(seed)
   for _ in 0..50 {
     limit = 2 + rng.below(10.pow(1 + rng.below(9)))
-    curve = Curve(ranks.max_rank, 64, unsafe_from: limit)
+    curve = Curve(ranks.max_rank, 64, 64, unsafe_from: limit)
     expect curve.chance(limit) == 89 and curve.chance(limit * 998 / 1000) == 99
   }
 }

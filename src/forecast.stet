@@ -78,7 +78,11 @@ fn from_history(program: Program, adjusted: Adjusted) -> Forecast {
 
   cutoff = raised_to_seats(nearest_rank(adjusted.average), program)
   doubt = doubt_of_full_history * full_weight / weight
-  curve = Curve(cutoff, spread(steps_in(adjusted.hard_gap), doubt), unsafe_from: hardest)
+  ahead = spread(steps_in(adjusted.hard_gap), doubt)
+
+  // A very hard year is no sign that the cutoff could be as far off the other way.
+  behind = min(ahead, spread(steps_in(adjusted.easy_gap), doubt))
+  curve = Curve(cutoff, ahead, behind, unsafe_from: hardest)
   proof ranks.positions_keep_order(min(program.seats, max_rank), cutoff)
   prove every year in program.history {
     if year is some(past) { curve.chance(past.cutoff) < 90 }
@@ -142,9 +146,6 @@ fn typical_of(program: Program, sorted_cutoffs: [Rank], doubt: Doubt) -> Forecas
   (median, quartile) = (sorted_cutoffs[last / 2], sorted_cutoffs[last / 4])
   cutoff = raised_to_seats(median, program)
   proof ranks.positions_keep_order(min(program.seats, max_rank), cutoff)
-  Forecast {
-    cutoff,
-    curve: Curve(cutoff, spread(Int(position(median)) - position(quartile), doubt)),
-    warnings: [:no_history],
-  }
+  both_sides = spread(Int(position(median)) - position(quartile), doubt)
+  Forecast { cutoff, curve: Curve(cutoff, both_sides, both_sides), warnings: [:no_history] }
 }

@@ -81,23 +81,19 @@ proof fn sum_is_verdict(verdict: u8, entry: Entry, rank: Rank) {
   }
 }
 
-// It's eight bytes, for a single load.
-data Odds { curve: Curve, offset: u16 where it <= without_history }
-
-// It has each program's figures twice: in columns, to go through them all, and together, to choose.
+// It has each program's curve twice: in columns, to go through them all, and together, to choose.
 pub type Judge {
   pub readonly entries: ProofOnly<List<Entry>>,
   curves: Curves,
   offsets: List<Offset>,
-  odds: List<Odds>,
+  whole_curves: List<Curve>,  // Each is eight bytes, for a single load.
 }
-  claim @offsets.size == @entries.size and @odds.size == @entries.size
+  claim @offsets.size == @entries.size and @whole_curves.size == @entries.size
   claim @curves.holds(@entries.map(entry => entry.forecast.curve))
   claim every at, entry in @entries {
     entry.forecast.respects(entry.program)
       and @offsets[at] == offset_of(entry)
-      and @odds[at].offset == offset_of(entry)
-      and @odds[at].curve == entry.forecast.curve
+      and @whole_curves[at] == entry.forecast.curve
   }
 
 pub fn Judge.new(known: Catalog) -> Judge {
@@ -105,12 +101,8 @@ pub fn Judge.new(known: Catalog) -> Judge {
 
   offsets: List<Offset> =
     known.entries.map(entry => if entry.program.has_history() { 0 } else { without_history })
-  odds = List.filled_by(offsets.size, at => Odds {
-    curve: known.entries[at].forecast.curve,
-    offset: offsets[at],
-  })
-
-  Judge { entries: proof_only(known.entries), curves: known.curves, offsets, odds }
+  whole_curves = known.entries.map(entry => entry.forecast.curve)
+  Judge { entries: proof_only(known.entries), curves: known.curves, offsets, whole_curves }
 }
 
 // A student's verdicts at the programs from `start` up to `end`. `open` has all the programs that
@@ -161,7 +153,7 @@ pub simd fn Judge.between(self, start: Size, end: Size, rank: Rank, open: [u64])
 }
 
 const lanes = 48
-const no_odds = Odds { curve: Curve(1, 64), offset: 0 }
+const no_curve = Curve(1, 64, 64)
 
 // A student's verdicts at some programs that they're eligible for.
 pub simd fn Judge.of_choices(self, chosen: [u32], rank: Rank) -> List<u8> {
@@ -175,18 +167,22 @@ pub simd fn Judge.of_choices(self, chosen: [u32], rank: Rank) -> List<u8> {
       and if is_safe(result[at]) { would_always_have_admitted(@entries[entry], rank) }
   }
 
-  (odds, student) = (@odds[..], position(rank))
-  var verdicts = List<u8>(), gathered = [no_odds; lanes], found = [u8(0); lanes]
+  (curves, offsets, student) = (@whole_curves[..], @offsets[..@whole_curves.size], position(rank))
+  var verdicts = List<u8>(), gathered = [no_curve; lanes], found = [u8(0); lanes]
+  var added: [Offset; lanes] = [0; lanes]
   for start in 0..chosen.size by lanes {
     invariant verdicts.size == start
     invariant every at in 0..min(verdicts.size, chosen.size) {
-      chosen[at] < odds.size
-        and verdicts[at] == odds[chosen[at]].curve.chance(rank) + odds[chosen[at]].offset
+      chosen[at] < curves.size
+        and verdicts[at] == curves[chosen[at]].chance(rank) + offsets[chosen[at]]
     }
 
-    for lane, at in chosen[start..min(start + lanes, chosen.size)] { gathered[lane] = odds[at] }
+    for lane, at in chosen[start..min(start + lanes, chosen.size)] {
+      (gathered[lane], added[lane]) = (curves[at], offsets[at])
+    }
+
     for lane in 0..lanes {
-      found[lane] = gathered[lane].curve.chance_from(student) + u8(gathered[lane].offset)
+      found[lane] = gathered[lane].chance_from(student) + added[lane]
     }
 
     verdicts.extend(found)
