@@ -209,6 +209,8 @@ fn plain_forecast(program: Program) -> PlainForecast? {
     years.push((F64(5 - ago), F64(past.cutoff) * (F64(program.seats) / F64(past.seats)).pow(0.25)))
   }
 
+  years.sort_by(year => -year.1)
+  if years.size >= 3 and years[0].1 > 2.000_000_000_001 * years[1].1 { _ = years.remove(0) }
   (hardest, easiest) = (try years.min_by(year => year.1), try years.max_by(year => year.1))
   weight = years.sum(year => year.0)
   average = years.sum(year => year.0 * year.1) / weight
@@ -245,4 +247,46 @@ test "a rank far behind every adjusted cutoff gets 1%, however hard the hardest 
   var cutoffs = [10_000; 5]
   cutoffs[each(0..5)] = min(hard, 10_000)
   expect forecast_of(cutoffs).curve.chance(60_000) == 1
+}
+
+fn Forecast.is_estimated_as(self, other: Forecast) -> Bool {
+  @cutoff == other.cutoff
+    and [-1.0, -0.3, -0.1, 0.1, 0.3, 1.0].all(
+      doublings => @chance_past_cutoff(doublings).map(percent => min(percent, 89))
+        == other.chance_past_cutoff(doublings).map(percent => min(percent, 89))
+    )
+}
+
+// The odd year's seats differ by a fourth power, so that the limit falls on a whole rank. The
+// cutoffs are large, so that raising them to the seats can't hide a difference.
+test "from one place past twice the others, a year counts as missing, at any intake" (seed: u64) {
+  var rng = random.new(seed)
+  for _ in 0..20 {
+    (unit, seats) = (200_000 + drawn_number(edit rng, 7), 1 + rng.below(200))
+    (root, odd_root) = (1 + rng.below(5), 1 + rng.below(5))
+    var without = program_with([], seats: [seats * root.pow(4), 1 + rng.below(1000)][rng.below(2)])
+    var years = [0, 1, 2, 3, 4]
+    rng.shuffle(edit years)
+    for at, year in years[1..3 + rng.below(3)] {
+      cutoff = unit * root - if at == 0 { 0 } else { rng.below(unit / 2) }
+      without.history[year] = programs.Admissions { cutoff, seats: seats * root.pow(4) }
+    }
+
+    for past_limit in [-1, 0, 1, drawn_number(edit rng, 9)] {
+      var program = copy without
+      program.history[years[0]] = programs.Admissions {
+        cutoff: 2 * unit * odd_root + past_limit,
+        seats: seats * odd_root.pow(4),
+      }
+
+      found = forecasts([program, without])
+      expect found[0].is_estimated_as(found[1]) == (past_limit > 0)
+      expect found[0].warnings.has(:erratic)
+    }
+  }
+}
+
+test "a year that's left out doesn't make a history thin, or reach a new program" {
+  found = forecasts([program_with([30_000, 5000, 5000]), program_with([])])
+  expect found[0].warnings == [:erratic] and found[1].cutoff == 5000
 }
