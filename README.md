@@ -46,16 +46,20 @@ which means physics and also one of chemistry and biology.
    since then, so twice the seats ease it by 19%. The expected cutoff is their average, with
    weights from 5 for last year down to 1. If that's harder than this year's seats, it's raised to
    the seats.
-2. Its spread combines a gap with a doubt that grows as years are missing: 6% with all five, and 19%
-   with only last year. The gap runs from that average to the hardest adjusted cutoff. For a rank
+2. If a program has three or more of those years, and one adjusted cutoff is over twice each of the
+   others, it's taken not to have filled that year. The year counts as missing for the average and
+   the spread, but not for the warnings or the limit in step 5. A very hard year always stays in.
+   A real, lasting drop in demand is mistaken for such a year until it repeats.
+3. The spread combines a gap with a doubt that grows as years are missing: 6% with all five, and 19%
+   with only last year. The gap runs from the average to the hardest adjusted cutoff. For a rank
    that's worse than the expected cutoff, it's the smaller of that and the gap to the easiest. Both
    are taken before any rounding or raising, so this year's seats never move them. A program with
    no history has one spread for both sides. It combines the gap from the median to the harder
    quartile with a doubt of 30%, or of a factor of two if the university has no history either.
-3. The chance is an S-curve of the ratio of the student's rank to the cutoff: 50% at the cutoff,
+4. The chance is an S-curve of the ratio of the student's rank to the cutoff: 50% at the cutoff,
    84% one spread ahead of it, and always from 1% to 99%. From 15% a program is **ambitious**, from
    50% **likely**, and from 90% **safe**. Below 15% it's **remote**, and never listed.
-4. A rank that equals or is worse than any actual cutoff of the last five years gets 89% at most, so
+5. A rank that equals or is worse than any actual cutoff of the last five years gets 89% at most, so
    it's never safe. A rank within 0.2% of such a cutoff may count as equal to it.
 
 | Warning | Meaning |

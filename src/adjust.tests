@@ -3,8 +3,11 @@ import ./helpers { program_with }
 fn adjusted_alone(program: Program) -> Adjusted? { adjusted_cutoffs([program])[0] }
 
 test "recent years count for more, and a gap counts for nothing" {
-  expect adjusted_alone(program_with([1000, 0, 1800]))
-    == Adjusted { average: 1300.0, hard_gap: 1.3, easy_gap: 1800.0 / 1300.0, swing: 1.8 }
+  var program = program_with([], seats: 16)  // Its fourth root is exact.
+  program.history[0] = programs.Admissions { cutoff: 1000, seats: 16 }
+  program.history[2] = programs.Admissions { cutoff: 1800, seats: 16 }
+  expect adjusted_alone(program)
+    == Adjusted { average: 1300.0, weight: 8, hard_gap: 1.3, easy_gap: 18.0 / 13.0, swing: 1.8 }
 }
 
 test "more seats ease the cutoff, and fewer tighten it" {
@@ -14,24 +17,31 @@ test "more seats ease the cutoff, and fewer tighten it" {
 
 expect adjusted_alone(program_with([])) is none
 
-fn fourth_root(after: Int, before: Int) -> F64 { (F64(after) / F64(before)).sqrt().sqrt() }
+data Year { weight: Int, now: F64, fixed: F64 }
 
 fn plain_adjusted(program: Program) -> Adjusted? {
-  latest = try program.history.filter_map(year => year).first()
-  var cutoffs = List<F64>(), sum = 0.0, weights = 0.0
-  for year, year_weight in [5.0, 4.0, 3.0, 2.0, 1.0] {
+  var all = List<Year>()
+  for year, year_weight in [5, 4, 3, 2, 1] {
     past = program.history[year] else continue
-    cutoff = F64(past.cutoff) * fourth_root(latest.seats, past.seats)
-    cutoffs.push(cutoff)
-    sum += year_weight * cutoff
-    weights += year_weight
+    all.push(Year {
+      weight: year_weight,
+      now: F64(past.cutoff) * (F64(program.seats) / F64(past.seats)).sqrt().sqrt(),
+      fixed: F64(past.cutoff) * (1.0 / F64(past.seats)).sqrt().sqrt(),
+    })
   }
 
-  (hardest, easiest) = (try cutoffs.min_by(cutoff => cutoff), try cutoffs.max_by(cutoff => cutoff))
+  if all.is_empty() { return none }
+  sorted = all.sorted_by(year => year.fixed).map(year => year.fixed)
+  (hardest, easiest) = (sorted[0], sorted[sorted.size - 1])
+  is_unfilled = all.size >= 3 and easiest > (2.0 + 1e-14) * sorted[sorted.size - 2]
+  kept = all.filter(year => not (is_unfilled and year.fixed == easiest))
+  weights = kept.sum(year => year.weight)
+  average = kept.sum(year => F64(year.weight) * year.fixed) / F64(weights)
   Adjusted {
-    average: sum / weights * fourth_root(program.seats, latest.seats),
-    hard_gap: sum / weights / hardest,
-    easy_gap: easiest / (sum / weights),
+    average: kept.sum(year => F64(year.weight) * year.now) / F64(weights),
+    weight: weights,
+    hard_gap: average / hardest,
+    easy_gap: sorted[kept.size - 1] / average,
     swing: easiest / hardest,
   }
 }

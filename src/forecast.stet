@@ -65,11 +65,9 @@ fn from_history(program: Program, adjusted: Adjusted) -> Forecast {
   claim result.respects(program)
 
   // New seats may not ease the cutoff at all, so it's the actual ones that limit who is safe.
-  var hardest = max_rank, weight = 0
-  for year, admissions in program.history {
-    past = admissions else continue
-    hardest = min(hardest, past.cutoff)
-    weight += adjust.weight(year)
+  var hardest = max_rank
+  for year in program.history {
+    if year is some(past) { hardest = min(hardest, past.cutoff) }
   }
 
   var warnings = List<Warning>()
@@ -77,7 +75,7 @@ fn from_history(program: Program, adjusted: Adjusted) -> Forecast {
   if adjusted.swing > erratic_ratio { warnings.push(:erratic) }
 
   cutoff = raised_to_seats(nearest_rank(adjusted.average), program)
-  doubt = doubt_of_full_history * full_weight / weight
+  doubt = doubt_of_full_history * full_weight / adjusted.weight
   ahead = spread(steps_in(adjusted.hard_gap), doubt)
 
   // A very hard year is no sign that the cutoff could be as far off the other way.

@@ -90,9 +90,11 @@ test "a spread combines the gap to the hardest cutoff with the doubt of missing 
   (seats, noise) = ([10, 10, 5, 20][rng.below(4)], [1, 10_000, 200_000][rng.below(3)])
   cutoffs = List.filled_by(5, _ => if rng.below(2) == 0 { 0 } else { 100_000 + rng.below(noise) })
   lowest = cutoffs.filter(cutoff => cutoff > 0).min() else return
+  known = cutoffs.filter(cutoff => cutoff > 0).sorted()
   var weight = 0
   for year, cutoff in cutoffs {
-    if cutoff > 0 { weight += 5 - year }
+    is_unfilled = known.size >= 3 and cutoff > 2 * known[known.size - 2]
+    if cutoff > 0 and not is_unfilled { weight += 5 - year }
   }
 
   found = forecast_of(cutoffs, seats)
