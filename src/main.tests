@@ -344,6 +344,21 @@ test "a subject or an interest that matches nothing gets one warning" with scena
   })
 }
 
+test "a required subject that no student has gets a warning, and the run goes on" with scenarios {
+  expected = """
+    student,choice,chance,label,cutoff,code,university,name,warnings
+    Ann,1,99,safe,20000,A2,U,Right,
+    """
+  with_tool(() => {
+    write_rows(
+      ["A1,U,Mistyped,f,50,Phyiscs", "A2,U,Right,f,50,physics"],
+      [past("A1", [10_000; 5]), past("A2", [20_000; 5])],
+      ["Ann,5000,physics,"],
+    )
+    expect_csv("lists p h s", expected, "chances: warning: p: no student has the subject phyiscs\n")
+  })
+}
+
 test "history for an unknown program gets a warning" with scenarios {
   with_tool(() => {
     write_file("h", "{history_csv}\nZ9,2026,5,5")
