@@ -463,6 +463,39 @@ test "each command prints what a plain version does" (
   expect_plain_output(Season(seed, 1 + Int(program_count), student_count: 8), format, length)
 }
 
+// Each word that only the programs or only the students have, with the warning that it should get.
+fn plain_warnings(season: Season) -> List<Text> {
+  programs = season.catalog().entries.map(entry => entry.program)
+  students = plain.read_students(season.students)
+  asked = Set.of(programs.flat_map(each => each.requirements.flat_map(need => need.alternatives)))
+  taken = Set.of(students.flat_map(student => student.subjects))
+  fields = Set.of(programs.map(program => program.field))
+  interests = Set.of(students.flat_map(student => student.interests))
+  taken.difference(asked).map(word => "s: no program asks for the subject {word}")
+    + interests.difference(fields).map(word => "s: no program is in the field {word}")
+    + asked.difference(taken).map(word => "p: no student has the subject {word}")
+}
+
+test "each word that matches nothing gets one warning, and those about programs come last" (
+  seed: u64,
+  format: Format,
+) with scenarios {
+  set_time_limit(120s)
+  season = Season(seed, program_count: 1 + Int(seed % 7), student_count: Int(seed % 4))
+  expected = plain_warnings(season).map(warning => "chances: warning: {warning}")
+  with_tool(() => {
+    write_file("p", season.programs)
+    write_file("h", season.history)
+    write_file("s", season.students)
+    for command in ["estimates", "lists"] {
+      ran = run_command("{command} p h s --year 2027 --format {format.name}")
+      warnings = ran.stderr.lines().map(line => Text(line))
+      expect ran.exit_code == 0 and warnings.sorted() == expected.sorted()
+      expect warnings.map(line => line.contains(" p: ")).is_sorted()
+    }
+  })
+}
+
 // Each word in angle brackets is put in either case, and may get spaces around it.
 fn respelled(text: Str, edit rng: random.Rng) -> Text {
   var spelled = ""
