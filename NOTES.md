@@ -6,9 +6,6 @@
 - "This year's numbers" is taken to mean each program's intake, since that's the only such number
   that advisers supply. A change in the number of candidates, or in other programs' intake, moves
   no cutoff.
-- Should a required subject that no student has get a warning? `requires` of `phyiscs` or `none`, or
-  with a full-width `；`, keeps a program off every list without a sign. A warning would be noisy for
-  a file of only a few students.
 - Is CSV output for spreadsheets or for other programs? Codes and student numbers are written as
   they are, so Excel shows 0301 as 301, and shortens a number of over 11 digits. A ' before them
   would stop that, but other programs would read it as part of the code.
@@ -36,6 +33,8 @@
   admits nobody this year has to be left out of the programs file.
 - Recent history for a code that isn't a program, a subject that no program asks for and an
   interest that's no program's field each get one warning on standard error, and the run goes on.
+- Warnings of required subjects that no student has come last, in the order of the most selective
+  program that asks for each.
 - The median of an even number of cutoffs is the harder of the middle two.
 - Interests aren't ranked: their order makes no difference.
 - Programs with the same expected cutoff are ordered by code, in lower case. Students keep their file's order.

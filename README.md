@@ -39,7 +39,9 @@ They're CSV in UTF-8, with these headings in any order. Other columns are ignore
 
 Subjects and interests are separated by `;`. An interest is a program's `field`, and a student with
 none is open to every field. `requires` is blank for none, or reads like `physics;chemistry|biology`,
-which means physics and also one of chemistry and biology.
+which means physics and also one of chemistry and biology. A typo there would take a program off
+every list, so `estimates` and `lists` warn once, on standard error, of each subject in `requires`
+that no student in the file has, even if it's one of several alternatives. The run goes on.
 
 ## How a chance is estimated
 1. Each cutoff of the last five years is multiplied by the fourth root of the change in intake

@@ -103,11 +103,20 @@ pub fn Catalog.vocabulary(self) -> Vocabulary {
   Vocabulary { subjects, fields: Set.of(@entries_by_field.keys()) }
 }
 
-// Returns the students' subjects that no program asks for.
-pub fn Vocabulary.unknown_subjects(self, groups: [Group]) -> List<Keyword> {
+fn taken_subjects(groups: [Group]) -> Set<Keyword> {
   var taken = Set<Keyword>()
   for group in groups { taken.add_all(group.subjects) }
-  taken.difference(@subjects).keys()
+  taken
+}
+
+// Returns the students' subjects that no program asks for.
+pub fn Vocabulary.unknown_subjects(self, groups: [Group]) -> List<Keyword> {
+  taken_subjects(groups).difference(@subjects).keys()
+}
+
+// Returns the subjects that a program asks for and no student has.
+pub fn Vocabulary.untaken_subjects(self, groups: [Group]) -> List<Keyword> {
+  @subjects.difference(taken_subjects(groups)).keys()
 }
 
 // Returns the students' interests that are no program's field.

@@ -161,6 +161,10 @@ fn load_with_students<T: Copy + Owned>(
     warn("{students.text()}: no program is in the field {field}")
   }
 
+  for subject in vocabulary.untaken_subjects(all) {
+    warn("{programs.text()}: no student has the subject {subject}")
+  }
+
   (prepared, all)
 }
 

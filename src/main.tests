@@ -131,9 +131,11 @@ test "each command can write CSV, in which no name runs as a formula" with scena
   with_tool(() => {
     write_file("s", "student,rank,subjects,interests\n\"=Bo, Jr\",9600,,")
     expect run_command("cutoffs p h --year 2027 --format csv") == CommandResult { stdout: cutoffs }
+    stderr = "chances: warning: p: no student has the subject physics\n"
     expect run_command("estimates p h s --year 2027 --format csv")
-      == CommandResult { stdout: estimates }
-    expect run_command("lists p h s --year 2027 --format csv") == CommandResult { stdout: lists }
+      == CommandResult { stdout: estimates, stderr }
+    expect run_command("lists p h s --year 2027 --format csv")
+      == CommandResult { stdout: lists, stderr }
   })
 }
 
