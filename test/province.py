@@ -37,12 +37,12 @@ def rows_by_student(name, students):
     return groups
 
 
-programs, history, requirements, past_cutoffs = [], [], {}, {}
+programs, history, requirements, past_cutoffs, intakes = [], [], {}, {}, {}
 for number in range(PROGRAMS):
     code, university, seats = f"P{number}", number // 20, rng.randint(2, 120)
     level = 50 + 0.4 * university**2 * rng.uniform(0.8, 1.25)
     noise = rng.choice([0.03, 0.06, 0.1, 0.3])
-    requirements[code], past_cutoffs[code] = rng.choice(REQUIREMENTS), []
+    requirements[code], past_cutoffs[code], intakes[code] = rng.choice(REQUIREMENTS), [], seats
     field = rng.choice(FIELDS)
     programs.append([code, f"University {university}", field.title(), field, seats, requirements[code]])
     for year in range(2027 - rng.choice([0, 1, 2, 3, 5, 5, 5, 5]), 2027):
@@ -66,7 +66,9 @@ def is_eligible(code, subjects):
 def check_label(row, rank):
     if row["label"] == "safe":
         cutoffs = past_cutoffs[row["code"]]
-        assert cutoffs and rank <= min(cutoffs), row
+        assert cutoffs and rank < min(cutoffs), row
+    if rank <= intakes[row["code"]]:
+        assert int(row["chance"]) >= 50, row
 
 
 checked = students[:: STUDENTS // CHECKED_STUDENTS]
@@ -80,7 +82,8 @@ for (_, rank, subjects, _), rows in zip(checked, rows_by_student("lists", checke
         check_label(row, rank)
 
 ranks = [1, 60, 5_000, 5_001, 5_100, 90_000, 400_000, 2_000_000_000]
-estimates = rows_by_student("estimates", [[f"S{rank}", rank, ";".join(SUBJECTS), ""] for rank in ranks])
+all_rounders = [[f"S{rank}", rank, ";".join(SUBJECTS), ""] for rank in ranks]
+estimates = rows_by_student("estimates", all_rounders)
 for rank, rows in zip(ranks, estimates):
     assert len(rows) == PROGRAMS
     for row in rows:
@@ -119,3 +122,12 @@ with subprocess.Popen(command("lists", "students.csv"), stdout=subprocess.PIPE) 
         seen.append(int(end.split(b"\n")[1].split(b",")[0][1:]))
 assert seen == sorted(seen)
 assert running.returncode == 0 and end.splitlines()[-1].startswith(b"S%d," % STUDENTS), end
+
+# A new program's spread goes by the others' cutoffs, so it gets its seats in a run of its own.
+for has_history in [True, False]:
+    grown = {code for code, cutoffs in past_cutoffs.items() if bool(cutoffs) == has_history}
+    more = [[*row[:4], row[4] + rng.randint(1, 300) * (row[0] in grown), row[5]] for row in programs]
+    write("programs.csv", "code,university,name,field,seats,requires", more)
+    for before, after in zip(estimates, rows_by_student("estimates", all_rounders)):
+        chances = {row["code"]: int(row["chance"]) for row in after}
+        assert all(chances[row["code"]] >= int(row["chance"]) for row in before if row["code"] in grown)
