@@ -1,14 +1,7 @@
 # Notes
 
 ## Open questions
-- SPEC.md gives no formula, thresholds or list length. The ones in README.md are our choice, and
-  nobody has fitted them to a real province's results.
-- "This year's numbers" is taken to mean each program's intake, since that's the only such number
-  that advisers supply. A change in the number of candidates, or in other programs' intake, moves
-  no cutoff.
-- Is CSV output for spreadsheets or for other programs? Codes and student numbers are written as
-  they are, so Excel shows 0301 as 301, and shortens a number of over 11 digits. A ' before them
-  would stop that, but other programs would read it as part of the code.
+None.
 
 ## Rules that must always hold
 1. My list never has the same program twice.
@@ -23,6 +16,7 @@
 9. If I'm eligible and my rank is no worse than a program's seats, my chance there is at least 50%.
 
 ## Other rules
+- "This year's numbers" in SPEC.md means intake alone. The number of candidates moves no cutoff.
 - Headings, codes, universities, students, subjects and fields are compared without regard to case
   or to spaces around them.
 - These stop the run before anything is printed, with the file and line: a needed column that's

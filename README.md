@@ -28,6 +28,9 @@ The other commands show each program's expected cutoff, and each student's chanc
 command takes `--format csv`. The exit code is 2 for a mistake in the input, 3 if the output
 couldn't be written, and 141 if its reader went away, as with `| head`.
 
+CSV output has codes and student numbers just as they were given. In a spreadsheet, import those
+columns as text, or it may turn 0301 into 301 and shorten a long number.
+
 ## The files
 They're CSV in UTF-8, with these headings in any order. Other columns are ignored.
 
@@ -118,6 +121,10 @@ Of the chances and labels in both `lists` and `estimates` (src/verdicts.stet):
   have missed in any of the last five years.
 - `estimates` calls a program ineligible just when the student doesn't meet its requirements.
 
+Of a program's curve of chances (src/chance.stet):
+- An easier expected cutoff never lowers a chance, if the spreads and the limit of 89% stay the same.
+  That more seats only ever ease the cutoff, and change nothing else, is only tested.
+
 Of what's been read (src/input.stet, src/catalog.stet, src/history.stet, src/roster.stet):
 - No two programs have the same code, in any case, and the catalog has each program once.
 - The programs are refused for lack of history just when none has a cutoff from the last five years.
@@ -145,7 +152,10 @@ A failed check is a bug, and ends the run with exit code 101.
   how the plain reader files the history, refusing a repeated student and keeping the students'
   order. The scanners are compared with the plain readers, on damaged files too. The two
   `tested claim`s do that, since the libraries claim too little about CSV records for a proof.
-- **The model:** the expected cutoffs, the spreads and the warnings about history.
+- **The model:** the expected cutoffs, which year is left out, the spreads and the warnings about
+  history. So the rule that more seats never lower a chance rests on tests, which compare whole
+  curves for drawn histories and intakes.
+- **The warnings about words** that only the programs or only the students have.
 - **The rest of a list:** which other programs it has, their order, how interests count and the
   warning at its end. The proofs alone would allow a list of just one safe choice, or an empty one
   where none is safe. Lists are compared with those of a plain builder, src/application.stet.
