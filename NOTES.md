@@ -1,7 +1,10 @@
 # Notes
 
 ## Open questions
-None.
+- Should more seats at one program ever lower a chance at another, which has no history? They can
+  ease the median that it borrows and leave the quartile, which widens its spread. If its university
+  has cutoffs of 5,000, 5,000 and 90,000, rank 3,000 has 96% there, but 93% once the second is
+  expected at 10,000. It's never labeled safe either way. Its gap could be taken at unchanged intakes.
 
 ## Rules that must always hold
 1. My list never has the same program twice.
