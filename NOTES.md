@@ -1,10 +1,7 @@
 # Notes
 
 ## Open questions
-- Should more seats at one program ever lower a chance at another, which has no history? They can
-  ease the median that it borrows and leave the quartile, which widens its spread. If its university
-  has cutoffs of 5,000, 5,000 and 90,000, rank 3,000 has 96% there, but 93% once the second is
-  expected at 10,000. It's never labeled safe either way. Its gap could be taken at unchanged intakes.
+None.
 
 ## Rules that must always hold
 1. My list never has the same program twice.
@@ -14,9 +11,12 @@
 5. A program with no history is never labeled safe.
 6. I'm never told that a program is safe if my rank would have missed it in one of the last five
    years.
-7. If any program is safe for me and I'm eligible for it, my list has a safe choice.
+7. If any program is safe for me, I'm eligible for it and I haven't ruled it out, my list has a safe
+   choice.
 8. More seats at a program this year never lower my chance at that program.
 9. If I'm eligible and my rank is no worse than a program's seats, my chance there is at least 50%.
+10. My list never has a program that I ruled out.
+11. Each program that I want is on my list, in my order, or a warning says why it isn't.
 
 ## Other rules
 - "This year's numbers" in SPEC.md means intake alone. The number of candidates moves no cutoff.
@@ -26,12 +26,19 @@
   missing or repeated, a program or student that's listed twice, two cutoffs for one program and
   year, and history from `--year` or later. So does a history in which no program has any of the
   last five years, as when there are no programs.
+- So do these in the wishes file, once the other files have no mistake: a student who isn't in the
+  students file or has two rows, even blank ones, a want that's no program's code, and an avoid that
+  matches no program. Only the first is reported.
+- A blank entry among the wishes is skipped. A `;` always separates entries, so a code, university
+  or field that has one can't be named there.
 - A rank is from 1 to two billion, a year has four digits, and seats are at least 1. A program that
   admits nobody this year has to be left out of the programs file.
 - Recent history for a code that isn't a program, a subject that no program asks for and an
   interest that's no program's field each get one warning on standard error, and the run goes on.
 - Warnings of required subjects that no student has come last, in the order of the most selective
   program that asks for each.
+- More seats at one program may lower a chance at another that has no history, by widening the
+  spread that it borrows.
 - The median of an even number of cutoffs is the harder of the middle two.
 - Interests aren't ranked: their order makes no difference.
 - Programs with the same expected cutoff are ordered by code, in lower case. Students keep their file's order.
