@@ -11,7 +11,7 @@ pub type Length = Int where it >= 1
 // `entry` is an index into the catalog's entries.
 pub data Choice { entry: Size, chance: Chance, label: Label, is_of_interest: Bool }
 
-const safe_choices_wanted = 3
+const most_safe_picks = 3
 
 spec fn is_eligible(known: Catalog, student: Student, at: Int) -> Bool {
   0 <= at < known.entries.size and student.qualifies(known.entries[at].program.requirements)
@@ -44,23 +44,23 @@ pub fn build(known: Catalog, student: Student, max_length: Length) -> List<Choic
   }
 
   chances = known.chances(student.rank)
-  wanted = within_interests(known, student, chances)
+  of_interest = within_interests(known, student, chances)
 
   // Safe choices are picked first, so that nothing crowds them out.
   var picks = List<Size>()
-  safe_count = min(safe_choices_wanted, max_length.ceil_div(3))
-  pick_safe(edit picks, known, student, wanted, safe_count)
+  safe_count = min(most_safe_picks, max_length.ceil_div(3))
+  pick_safe(edit picks, known, student, of_interest, safe_count)
   pick_safe(edit picks, known, student, chances, safe_count)
   spec safe_picks = picks
 
-  pick_in_turns(edit picks, known, student, wanted, max_length)
+  pick_in_turns(edit picks, known, student, of_interest, max_length)
 
-  picks.sort_by(at => if wanted[at] == chances[at] { at } else { at + chances.size })
+  picks.sort_by(at => if of_interest[at] == chances[at] { at } else { at + chances.size })
   choices = picks.map(at => Choice {
     entry: at,
     chance: chances[at],
     label: known.entries[at].label(chances[at]),
-    is_of_interest: wanted[at] == chances[at],
+    is_of_interest: of_interest[at] == chances[at],
   })
 
   proof entries_are_distinct(picks, choices)
@@ -90,12 +90,12 @@ fn within_interests(known: Catalog, student: Student, chances: [Chance]) -> List
 
   if student.interests.is_empty() { return copy chances }
 
-  var wanted = List<Chance>.filled(chances.size, 1)
+  var of_interest = List<Chance>.filled(chances.size, 1)
   for field in student.interests {
-    for at in known.in_field(field) { wanted[at] = chances[at] }
+    for at in known.in_field(field) { of_interest[at] = chances[at] }
   }
 
-  wanted
+  of_interest
 }
 
 // Adds the most selective safe programs, until there are `count` picks.

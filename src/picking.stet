@@ -7,7 +7,7 @@ import ./search { Search }
 import ./subsets { contains }
 import ./sweep { Sweep, band_count, bands_are_apart }
 
-const safe_choices_wanted = 3
+const most_safe_picks = 3
 
 // These are positions in `list_bands`.
 const lowest_band = list_bands.find_min_by(band => band.low) else panic("there are bands")
@@ -64,40 +64,42 @@ pub spec fn is_picked(
 }
 
 // Fills `choices` with the indexes of programs, in the list's order. `open` has those that the
-// student is eligible for, and `wanted` those of them that are of interest, less some on return.
+// student is eligible for, and `of_interest` those of them that are of interest, less some on
+// return.
 pub inline fn pick(
   sweep: Sweep,
   without_history: [u64],
   open: [u64],
-  edit wanted: [u64],
+  edit of_interest: [u64],
   length: Int,
   edit picks: [u32],
   edit choices: [u32],
 ) -> Summary {
   proved require length >= 1 and sweep.is_nested()
   proved require every at: Int {
-    if contains(wanted, at) and is_in_reach(sweep, at) { contains(open, at) }
+    if contains(of_interest, at) and is_in_reach(sweep, at) { contains(open, at) }
   }
 
   claim result.count <= choices.size
     and is_picked(choices[..result.count], result, sweep, without_history, open)
 
   // Safe choices are picked first, so that nothing crowds them out.
-  safe_wanted = min(safe_choices_wanted, length.ceil_div(3))
-  inside_count = pick_safe(sweep, without_history, edit wanted, edit picks, safe_wanted)
-  var outside = [u32(0); safe_choices_wanted]
+  safe_quota = min(most_safe_picks, length.ceil_div(3))
+  inside_count = pick_safe(sweep, without_history, edit of_interest, edit picks, safe_quota)
+  var outside = [u32(0); most_safe_picks]
   outside_count = pick_safe_outside(
     sweep,
     without_history,
     open,
-    edit wanted,
+    edit of_interest,
     picks[..inside_count],
-    edit outside[..safe_wanted - inside_count],
+    edit outside[..safe_quota - inside_count],
   )
 
   spec safe_picks = picks[..inside_count]
-  prove every at in safe_picks { not contains(wanted, at) }
-  count = pick_in_turns(sweep, wanted, edit picks[..choices.size - outside_count], inside_count)
+  prove every at in safe_picks { not contains(of_interest, at) }
+  count =
+    pick_in_turns(sweep, of_interest, edit picks[..choices.size - outside_count], inside_count)
   prove every at in picks[..count] {
     contains(open, at) and is_in_reach(sweep, at) and not outside[..outside_count].has(at)
   }
@@ -121,40 +123,47 @@ pub inline fn pick(
   }
 }
 
-// Moves up to `most` of the most selective safe programs from `wanted` to `picks`, and counts them.
+// Moves up to `most` of the most selective safe programs from `of_interest` to `picks`, and counts
+// them.
 inline fn pick_safe(
   sweep: Sweep,
   without_history: [u64],
-  edit wanted: [u64],
+  edit of_interest: [u64],
   edit picks: [u32],
   most: Size,
 ) -> Size {
   claim result <= most and result <= picks.size and are_distinct(picks[..result])
   claim every at in picks[..result] {
-    is_safe(sweep, without_history, at) and contains(old wanted, at) and not contains(wanted, at)
+    is_safe(sweep, without_history, at)
+      and contains(old of_interest, at)
+      and not contains(of_interest, at)
   }
 
   claim every at: Int {
-    if contains(wanted, at) { contains(old wanted, at) }
+    if contains(of_interest, at) { contains(old of_interest, at) }
   }
 
   reaching_safe = sweep.reaching(lowest_safe_band)
   var count: Size = 0, search = Search(first_block(sweep, lowest_safe_band))
-  while count < most and search.has_more(wanted, reaching_safe, without_history) {
+  while count < most and search.has_more(of_interest, reaching_safe, without_history) {
     invariant every at in picks[..count] {
-      is_safe(sweep, without_history, at) and contains(old wanted, at) and not contains(wanted, at)
+      is_safe(sweep, without_history, at)
+        and contains(old of_interest, at)
+        and not contains(of_interest, at)
     }
 
     invariant every at: Int {
-      if contains(wanted, at) { contains(old wanted, at) }
+      if contains(of_interest, at) { contains(old of_interest, at) }
     }
 
     invariant every at: Int {
-      if search.holds(at) { is_safe(sweep, without_history, at) and contains(wanted, at) }
+      if search.holds(at) {
+        is_safe(sweep, without_history, at) and contains(of_interest, at)
+      }
     }
 
     picks[count] = search.take_next()
-    subsets.remove(edit wanted, picks[count])
+    subsets.remove(edit of_interest, picks[count])
     count += 1
   }
 
@@ -162,12 +171,12 @@ inline fn pick_safe(
 }
 
 // Fills `outside` with the most selective safe programs that haven't been `picked`, as far as there
-// are any, and counts them. None of them is left in `wanted`.
+// are any, and counts them. None of them is left in `of_interest`.
 inline fn pick_safe_outside(
   sweep: Sweep,
   without_history: [u64],
   open: [u64],
-  edit wanted: [u64],
+  edit of_interest: [u64],
   picked: [u32],
   edit outside: [u32],
 ) -> Size {
@@ -176,11 +185,11 @@ inline fn pick_safe_outside(
     contains(open, at)
       and is_safe(sweep, without_history, at)
       and not picked.has(at)
-      and not contains(wanted, at)
+      and not contains(of_interest, at)
   }
 
   claim every at: Int {
-    if contains(wanted, at) { contains(old wanted, at) }
+    if contains(of_interest, at) { contains(old of_interest, at) }
   }
 
   claim if picked.size == 0 and result == 0 and outside.size > 0 {
@@ -209,7 +218,7 @@ inline fn pick_safe_outside(
         contains(open, at)
           and is_safe(sweep, without_history, at)
           and not picked.has(at)
-          and not contains(wanted, at)
+          and not contains(of_interest, at)
           and at < word * 64 + 64
           and not has_bit(safe, at - word * 64)
       }
@@ -227,7 +236,7 @@ inline fn pick_safe_outside(
       found = u32(word * 64 + masks.first_set_bit(safe))
       safe = masks.clear_first_set_bit(safe)
       if picked.has(found) { continue }
-      subsets.remove(edit wanted, found)
+      subsets.remove(edit of_interest, found)
       outside[count] = found
       count += 1
     }
@@ -238,38 +247,38 @@ inline fn pick_safe_outside(
 
 type Turn = u8 where it < band_count
 
-// Each search holds only wanted programs of its own band, and is past those that were picked.
-spec fn are_in_step(searches: [Search], sweep: Sweep, wanted: [u64], picked: [u32]) -> Bool {
+// Each search holds only programs of interest in its own band, and is past those that were picked.
+spec fn are_in_step(searches: [Search], sweep: Sweep, of_interest: [u64], picked: [u32]) -> Bool {
   every band, search in searches {
     (every at: Int {
-      if search.holds(at) { contains(wanted, at) and sweep.is_in(band, at) }
+      if search.holds(at) { contains(of_interest, at) and sweep.is_in(band, at) }
     })
       and every at in picked {
-        if contains(wanted, at) and sweep.is_in(band, at) { search.is_past(at) }
+        if contains(of_interest, at) and sweep.is_in(band, at) { search.is_past(at) }
       }
   }
 }
 
 // Each band in turn adds its most selective program, until `picks` is full or there are no more.
 // Returns how many picks there are then.
-inline fn pick_in_turns(sweep: Sweep, wanted: [u64], edit picks: [u32], first: Size) -> Size {
+inline fn pick_in_turns(sweep: Sweep, of_interest: [u64], edit picks: [u32], first: Size) -> Size {
   require first <= picks.size
   proved require sweep.is_nested()
   proved require if first <= picks.size {
-    are_distinct(picks[..first]) and every at in picks[..first] { not contains(wanted, at) }
+    are_distinct(picks[..first]) and every at in picks[..first] { not contains(of_interest, at) }
   }
 
   claim first <= result <= picks.size and are_distinct(picks[..result])
   claim every at in 0..first { picks[at] == (old picks)[at] }
   claim every at in first..result {
-    contains(wanted, picks[at]) and is_in_reach(sweep, picks[at])
+    contains(of_interest, picks[at]) and is_in_reach(sweep, picks[at])
   }
 
   var searches = [Search(0); band_count]
   for band in 0..band_count {
     searches[band].look_from(
       first_block(sweep, band),
-      wanted,
+      of_interest,
       sweep.reaching(band),
       sweep.above(band),
     )
@@ -278,12 +287,13 @@ inline fn pick_in_turns(sweep: Sweep, wanted: [u64], edit picks: [u32], first: S
   // The bands that haven't run out are linked in a ring.
   var after: [Turn; band_count] = [1, 2, 3, 4, 5, 0], last: Turn = band_count - 1
   for count in first..picks.size {
-    invariant are_in_step(searches, sweep, wanted, picks[..count]) and are_distinct(picks[..count])
+    invariant are_in_step(searches, sweep, of_interest, picks[..count])
+      and are_distinct(picks[..count])
 
     var band = after[last]
     while searches[band].words_left == 0
-        and not searches[band].has_more(wanted, sweep.reaching(band), sweep.above(band)) {
-      invariant are_in_step(searches, sweep, wanted, picks[..count])
+        and not searches[band].has_more(of_interest, sweep.reaching(band), sweep.above(band)) {
+      invariant are_in_step(searches, sweep, of_interest, picks[..count])
 
       if band == last { return count }
       band = after[band]

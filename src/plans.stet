@@ -128,7 +128,7 @@ pub simd fn Planner.fill(self, edit plan: Plan, group: Group, first: Size, count
 
   (open_sets, no_programs) = (OpenSets(@eligibility, group), Subset.sparse([]))
   fields = group.fields.map(field => @fields.get(field) else no_programs)
-  var current = Sweep(@timetable), wanted = List.filled(@without_history.size, u64(0))
+  var current = Sweep(@timetable), of_interest = List.filled(@without_history.size, u64(0))
   var picks = List.filled(most_choices + ordering.spare_picks, u32(0))
   for at, (student_position, number) in order {
     invariant plan.most_choices == most_choices and identical(current.timetable, @timetable)
@@ -148,12 +148,12 @@ pub simd fn Planner.fill(self, edit plan: Plan, group: Group, first: Size, count
     edit entries = plan.entries[start..start + most_choices]
     var summary = Summary {}
     open_sets.lend(student.subject_set, open => {
-      find_wanted(student, fields, open, picking.first_word(current), edit wanted)
+      find_of_interest(student, fields, open, picking.first_word(current), edit of_interest)
       summary = picking.pick(
         current,
         @without_history,
         open,
-        edit wanted,
+        edit of_interest,
         @length,
         edit picks,
         edit entries,
@@ -176,31 +176,31 @@ pub simd fn Planner.fill(self, edit plan: Plan, group: Group, first: Size, count
   }
 }
 
-// Leaves the open programs of the student's interests in `wanted`, from `first_word` on.
-inline fn find_wanted(
+// Leaves the open programs of the student's interests in `of_interest`, from `first_word` on.
+inline fn find_of_interest(
   student: Member,
   fields: [Subset],
   open: [u64],
   first_word: Size,
-  edit wanted: [u64],
+  edit of_interest: [u64],
 ) {
   proved require first_word % subsets.block_words == 0 and open.size % subsets.block_words == 0
   claim every at in first_word * 64..open.size * 64 {
-    if contains(wanted, at) { contains(open, at) }
+    if contains(of_interest, at) { contains(open, at) }
   }
 
   if student.has_interests() {
     var is_first = true
     student.each_interest(field => {
       invariant is_first or every at in first_word * 64..open.size * 64 {
-        if contains(wanted, at) { contains(open, at) }
+        if contains(of_interest, at) { contains(open, at) }
       }
 
-      fields[field].add_allowed(open, edit wanted, first_word, is_replacing: is_first)
+      fields[field].add_allowed(open, edit of_interest, first_word, is_replacing: is_first)
       is_first = false
     })
   } else {
-    wanted[first_word..open.size].copy_from(open[first_word..])
+    of_interest[first_word..open.size].copy_from(open[first_word..])
   }
 }
 
