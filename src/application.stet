@@ -1,9 +1,11 @@
 // Builds one student's application list in a plain way. The command gets the same lists far faster
 // from the `plans` module, which the tests compare with this one. Each has its own proof of the
 // rules.
+import unicode
 import ./bands { Band, list_bands, safe_band }
 import ./catalog { Catalog }
 import ./chance { Chance, Label }
+import ./programs { Program }
 import ./students { Student }
 
 pub type Length = Int where it >= 1
@@ -13,22 +15,52 @@ pub data Choice { entry: Size, chance: Chance, label: Label, is_of_interest: Boo
 
 const most_safe_picks = 3
 
-spec fn is_eligible(known: Catalog, student: Student, at: Int) -> Bool {
-  0 <= at < known.entries.size and student.qualifies(known.entries[at].program.requirements)
+pub fn is_ruled_out(program: Program, student: Student) -> Bool {
+  student.avoids.any(
+    word => word == unicode.name_key(program.code)
+      or word == unicode.name_key(program.university)
+      or word == program.field
+  )
+}
+
+spec fn is_allowed(known: Catalog, student: Student, at: Int) -> Bool {
+  0 <= at < known.entries.size
+    and student.qualifies(known.entries[at].program.requirements)
+    and not is_ruled_out(known.entries[at].program, student)
+}
+
+fn may_pick(known: Catalog, student: Student, at: Size) -> Bool {
+  claim result == is_allowed(known, student, at)
+
+  program = known.entries[at].program
+  student.meets(program.requirements) and not is_ruled_out(program, student)
+}
+
+// Returns indexes into the catalog's entries, in the student's order and each once.
+pub fn wanted_entries(known: Catalog, student: Student) -> List<Size> {
+  var wanted = List<Size>()
+  for code in student.wants {
+    wanted.push_unique(
+      known.entries.find_where(entry => unicode.name_key(entry.program.code) == code)
+        else panic("a want is a program's code")
+    )
+  }
+
+  wanted
 }
 
 spec fn are_allowed(picks: [Size], known: Catalog, student: Student) -> Bool {
   every at in picks {
-    is_eligible(known, student, at) and picks.count(each => each == at) == 1
+    is_allowed(known, student, at) and picks.count(each => each == at) == 1
   }
 }
 
-// A student is placed at the first choice whose cutoff they reach. So the most selective comes
-// first, and those outside their interests come last.
+// A student is placed at the first choice whose cutoff they reach. So those that they want come
+// first, then the most selective, and those outside their interests come last.
 pub fn build(known: Catalog, student: Student, max_length: Length) -> List<Choice> {
   claim result.size <= max_length
   claim every choice in result { result.count(each => each.entry == choice.entry) == 1 }
-  claim every choice in result { is_eligible(known, student, choice.entry) }
+  claim every choice in result { is_allowed(known, student, choice.entry) }
   claim every choice in result {
     entry = known.entries[choice.entry]
     choice.chance == entry.forecast.curve.chance(student.rank)
@@ -37,7 +69,7 @@ pub fn build(known: Catalog, student: Student, max_length: Length) -> List<Choic
 
   // A student who could be safe somewhere is never left without a safe choice.
   claim every at, entry in known.entries {
-    if is_eligible(known, student, at)
+    if is_allowed(known, student, at)
         and entry.label(entry.forecast.curve.chance(student.rank)) is :safe {
       any choice in result { choice.label is :safe }
     }
@@ -45,22 +77,26 @@ pub fn build(known: Catalog, student: Student, max_length: Length) -> List<Choic
 
   chances = known.chances(student.rank)
   of_interest = within_interests(known, student, chances)
+  wanted = wanted_entries(known, student)
 
   // Safe choices are picked first, so that nothing crowds them out.
   var picks = List<Size>()
   safe_count = min(most_safe_picks, max_length.ceil_div(3))
+  wanted_safe = wanted.filter(at => known.entries[at].label(chances[at]) is :safe)
+  pick_in_order(edit picks, known, student, wanted_safe, safe_count)
   pick_safe(edit picks, known, student, of_interest, safe_count)
   pick_safe(edit picks, known, student, chances, safe_count)
   spec safe_picks = picks
 
+  pick_in_order(edit picks, known, student, wanted, max_length)
   pick_in_turns(edit picks, known, student, of_interest, max_length)
 
-  picks.sort_by(at => if of_interest[at] == chances[at] { at } else { at + chances.size })
+  picks.sort_by(at => (wanted.find(at) else wanted.size, of_interest[at] != chances[at], at))
   choices = picks.map(at => Choice {
     entry: at,
     chance: chances[at],
     label: known.entries[at].label(chances[at]),
-    is_of_interest: of_interest[at] == chances[at],
+    is_of_interest: wanted.has(at) or of_interest[at] == chances[at],
   })
 
   proof entries_are_distinct(picks, choices)
@@ -98,6 +134,25 @@ fn within_interests(known: Catalog, student: Student, chances: [Chance]) -> List
   of_interest
 }
 
+// Adds the candidates in their own order, until there are `count` picks.
+fn pick_in_order(
+  edit picks: List<Size>,
+  known: Catalog,
+  student: Student,
+  candidates: [Size],
+  count: Int,
+) {
+  proved require are_allowed(picks, known, student)
+  claim are_allowed(picks, known, student)
+  claim picks.size <= max((old picks).size, count)
+  claim every at in old picks { picks.has(at) }
+  claim every at in picks { (old picks).has(at) or candidates.has(at) }
+
+  for at in candidates {
+    if picks.size < count and may_pick(known, student, at) and not picks.has(at) { picks.push(at) }
+  }
+}
+
 // Adds the most selective safe programs, until there are `count` picks.
 fn pick_safe(
   edit picks: List<Size>,
@@ -115,7 +170,7 @@ fn pick_safe(
 
   claim if count > 0 and picks.is_empty() {
     every at, entry in known.entries {
-      not (is_eligible(known, student, at) and entry.label(chances[at]) is :safe)
+      not (is_allowed(known, student, at) and entry.label(chances[at]) is :safe)
     }
   }
 
@@ -154,8 +209,8 @@ fn pick_in_turns(
   }
 }
 
-// Returns the first program in the band, from `start` on, that the student is eligible for and that
-// hasn't been picked, or else the number of programs.
+// Returns the first program in the band, from `start` on, that the student may have and that hasn't
+// been picked, or else the number of programs.
 fn next_open(
   picks: [Size],
   known: Catalog,
@@ -166,14 +221,14 @@ fn next_open(
 ) -> Size {
   require chances.size == known.entries.size, start <= chances.size
   claim start <= result <= chances.size
-  claim result == chances.size or (is_eligible(known, student, result) and not picks.has(result))
+  claim result == chances.size or (is_allowed(known, student, result) and not picks.has(result))
   claim every at in start..result {
-    not band.has(chances[at]) or not is_eligible(known, student, at) or picks.has(at)
+    not band.has(chances[at]) or not is_allowed(known, student, at) or picks.has(at)
   }
 
   var at = band.find(chances, start)
   while at < chances.size {
-    if student.meets(known.entries[at].program.requirements) and not picks.has(at) { break }
+    if may_pick(known, student, at) and not picks.has(at) { break }
     at = band.find(chances, at + 1)
   }
 

@@ -60,6 +60,19 @@ test "ties are broken by code, whatever its case" {
   expect codes([steady("B", 100), steady("a", 100)], student_with(1), 1) == ["a"]
 }
 
+test "wanted programs go first, in the student's order, and leave room for a safe choice" {
+  student = Student { ..student_with(10_000), wants: ["p100", "p0", "p100", "p50"] }
+  expect codes(ladder(), student, 3).first_items(2) == ["P100", "P0"]
+  expect build(Catalog(ladder()), student, 3).map(choice => choice.label)
+    == [:likely, :remote, :safe]
+}
+
+test "a program is ruled out by its code, university or field, even if it's wanted" {
+  all = [Program { ..steady("A", 100, field: "art"), university: "South" }, steady("B", 200)]
+  student = Student { ..student_with(1), wants: ["a"], avoids: [each("a", "south", "art")] }
+  expect codes(all, student, 2) == ["B"]
+}
+
 // With few subjects and fields, and cutoffs that are close together, every band gets programs.
 type Subject = physics | history | biology
 type Field = law | art | medicine
@@ -71,10 +84,15 @@ fn program_from(index: Int, sketch: Sketch) -> Program {
   Program {
     ..program_with(List.filled(sketch.years, 900 + 10 * sketch.offset)),
     code: "P{index}",
+    university: "U{index % 7}",
     field: sketch.field.name,
     requirements: Frozen.of(sketch.needs.first_items(2)
       .map(((a, b)) => Requirement { alternatives: [a.name, b.name] })),
   }
+}
+
+fn place_among_wants(known: Catalog, student: Student, choice: Choice) -> Size? {
+  student.wants.find(known.entries[choice.entry].program.code.lower_ascii())
 }
 
 // Follows README.md, one program at a time.
@@ -88,20 +106,37 @@ fn plain_build(known: Catalog, student: Student, length: Int) -> List<Choice> {
       continue
     }
 
+    names = [program.code, program.university, program.field].map(name => name.lower_ascii())
+    if names.any(name => student.avoids.has(name)) { continue }
+    is_wanted = student.wants.has(names[0])
     percent = entry.forecast.curve.chance(student.rank)
-    if percent < 15 { continue }
+    if percent < 15 and not is_wanted { continue }
     is_safe = percent >= 90 and program.history != [none; 5]
     open.push(Choice {
       entry: at,
       chance: percent,
-      label: if is_safe { :safe } else if percent >= 50 { :likely } else { :ambitious },
-      is_of_interest: student.interests.is_empty() or student.interests.has(program.field),
+      label: match percent {
+        _ if is_safe => :safe
+        1..=14 => :remote
+        15..=49 => :ambitious
+        else => :likely
+      },
+      is_of_interest: is_wanted
+        or student.interests.is_empty()
+        or student.interests.has(program.field),
     })
   }
 
   open.sort_by(choice => not choice.is_of_interest)
+  open.sort_by(choice => place_among_wants(known, student, choice) else student.wants.size)
   var picked = open.filter(choice => choice.label is :safe)
   picked.truncate(if length <= 3 { 1 } else if length <= 6 { 2 } else { 3 })
+  for choice in open {
+    if place_among_wants(known, student, choice) is not none and picked.size < length {
+      picked.push_unique(choice)
+    }
+  }
+
   for _ in 0..length {
     for (low, high) in [(70, 89), (30, 49), (97, 99), (50, 69), (15, 29), (90, 96)] {
       next = open.first_where(
@@ -120,6 +155,8 @@ test "a list matches a plain model" (
   subjects: List<Subject>,
   interests: List<Field>,
   extra_length: Offset,
+  wants: List<Offset>,
+  avoids: List<Offset>,
 ) {
   all = List.filled_by(40, index => program_from(index, sketches[index])) + [steady("last", 1000)]
   known = Catalog(all)
@@ -131,4 +168,13 @@ test "a list matches a plain model" (
   }
 
   expect build(known, student, 1 + extra_length) == plain_build(known, student, 1 + extra_length)
+
+  names: List<Text> = ["law", "art", "u1", "u2", "u3"]
+  wishing = Student {
+    ..student,
+    wants: wants.map(number => "p{number % 40}"),
+    avoids: avoids.first_items(4).map(number => names.get(number) else "p{number}"),
+  }
+
+  expect build(known, wishing, 1 + extra_length) == plain_build(known, wishing, 1 + extra_length)
 }

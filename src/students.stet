@@ -2,7 +2,7 @@
 import unicode
 import ./ranks { Rank }
 
-// A subject or a field, spelled as `unicode.name_key` gives it.
+// A subject, a field, a code or a university, spelled as `unicode.name_key` gives it.
 pub type Keyword = Text
 
 // Reads text such as "Physics; chemistry".
@@ -10,7 +10,14 @@ pub fn keywords(text: Str) -> List<Keyword> {
   text.split(';').map(word => unicode.name_key(word)).filter(word => not word.is_empty())
 }
 
-pub data Student { name: Text, rank: Rank, subjects: List<Keyword>, interests: List<Keyword> }
+pub data Student {
+  name: Text,
+  rank: Rank,
+  subjects: List<Keyword>,
+  interests: List<Keyword>,
+  wants: List<Keyword> = [],   // Codes, with the favorite first.
+  avoids: List<Keyword> = [],  // Codes, universities and fields.
+}
 
 // Any one of these subjects will do.
 pub data Requirement { alternatives: List<Keyword> }
