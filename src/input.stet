@@ -1,5 +1,5 @@
-// The formats of the advisers' files. Each is scanned quickly, and only read in the plain way if
-// that gives up, as it does at any mistake.
+// The formats of the advisers' files. Each but the wishes is scanned quickly, and only read in the
+// plain way if that gives up, as it does at any mistake.
 import cores
 import csv
 import unicode
@@ -13,7 +13,8 @@ import ./repeats { Fingerprints }
 import ./roster { Builder, Group }
 import ./rows { Columns, GaveUp }
 import ./sheet { BadInput, Name }
-import ./students { Requirement, keywords }
+import ./students { Keyword, Requirement, keywords }
+import ./wishes { Directory }
 
 pub type Year = Int where 1000 <= it <= 9999
 
@@ -28,10 +29,12 @@ data ProgramRow {
 
 data HistoryRow { code: Name, year: Year, cutoff: Rank, seats: Seats }
 data StudentRow { student: Name, rank: Rank, subjects: Text, interests: Text }
+data WishRow { student: Name, wants: Text, avoids: Text }
 
 ProgramRow is csv.Csv
 HistoryRow is csv.Csv
 StudentRow is csv.Csv
+WishRow is csv.Csv
 
 // Reads text such as "physics; chemistry|biology". It's none if an alternative is blank.
 fn parse_requirements(text: Str) -> Frozen<List<Requirement>>? {
@@ -292,4 +295,45 @@ pub fn read_students(text: Str, group_size: Size) -> List<Group> {
   })
 
   groups + [builder.finish()]
+}
+
+// Where a student is among the groups, and whether their row of wishes has been read.
+data Place { group: Size, number: Size, has_row: Bool = false }
+
+pub fn add_wishes(edit groups: [Group], text: Str, directory: Directory) {
+  var places = Map<Text, Place>()
+  places.reserve(groups.sum(group => group.size()))
+  for at, group in groups {
+    for number in 0..group.size() {
+      places[unicode.name_key(group.member(number).name.utf8_lossy())] = Place { group: at, number }
+    }
+  }
+
+  sheet.each_row<WishRow>(text, (row, line) => {
+    edit place = places.get(unicode.name_key(row.student))
+      else fail BadInput { line, problem: "there's no student {row.student}" }
+    if place.has_row {
+      fail BadInput { line, problem: "student {row.student} is listed twice" }
+    }
+
+    place.has_row = true
+
+    given = directory.wishes(keywords(row.wants), keywords(row.avoids)) catch unknown {
+      fail BadInput {
+        line,
+        problem: match unknown {
+          :want(code) => "wants: there's no program {spelling(code, row.wants)}"
+          :avoid(name) => "avoids: no code, university or field is {spelling(name, row.avoids)}"
+        },
+      }
+    }
+
+    groups[place.group].set_wishes(place.number, given)
+  })
+}
+
+// Returns one of the cell's keywords as it was typed.
+fn spelling(keyword: Keyword, cell: Str) -> Text {
+  typed = cell.split(';').first_where(word => unicode.name_key(word) == keyword)
+  unicode.trim(typed else panic("the keyword came from this cell"))
 }

@@ -3,6 +3,7 @@ import leb128
 import unicode
 import ./ranks { Rank, max_rank }
 import ./students { Keyword, Student, keywords }
+import ./wishes { Wishes, no_wishes }
 
 // A student as they were added to a group. `interests` is packed as in a record.
 pub spec data Listing { name: List<u8>, rank: Int, subject_set: u64, interests: List<u8> }
@@ -27,6 +28,9 @@ pub type Group {
   pub readonly subjects: Set<Keyword> = Set(),
   pub readonly subject_sets: Set<List<Keyword>> = Set(),
   pub readonly fields: Set<Keyword> = Set(),
+
+  // By a student's number. It ends with the last student who has a row in the wishes file.
+  wishes: List<Wishes> = [],
 
   // A record has a position in `subject_sets`, the size in bytes of the interests, a position in
   // `fields` for each interest, and then the name. The numbers are in LEB128.
@@ -78,9 +82,24 @@ pub inline fn Group.member(self, number: Size) -> Member {
   }
 }
 
+pub inline fn Group.wishes_of(self, number: Size) -> read Wishes {
+  @wishes.get(number) else no_wishes
+}
+
+pub fn Group.set_wishes(edit self, number: Size, take given: Wishes) {
+  claim identical(@wishes_of(number), old given)
+  claim every other: Size {
+    other == number or identical(@wishes_of(other), (old self).wishes_of(other))
+  }
+
+  @wishes.grow_to(number + 1, no_wishes)
+  @wishes[number] = given
+}
+
 pub inline fn Group.prefetch(self, number: Size) { @records.prefetch(@starts[number]) }
 
-// The same student, with their own copies of everything. Their subjects are in alphabetical order.
+// The same student, with their own copies of everything but their wishes. Their subjects are in
+// alphabetical order.
 pub fn Group.student(self, number: Size) -> Student {
   member = @member(number)
   var interests = List<Keyword>()

@@ -122,6 +122,17 @@ pub inline fn Subset.add_allowed(
   }
 }
 
+pub inline fn Subset.remove_from(self, edit words: [u64]) {
+  claim every at: Int {
+    contains(words, at) == (contains(old words, at) and not @contains(at))
+  }
+
+  match self {
+    :dense(members) => for at, word in members { words[at] &= ~word }
+    :sparse(members) => for at in members { remove(edit words, at) }
+  }
+}
+
 inline fn add_common(a: [u64], b: [u64], edit words: [u64], kept: u64) {
   require a.size == words.size, b.size == words.size
   proved require b.size % block_words == 0
