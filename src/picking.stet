@@ -15,8 +15,26 @@ const lowest_band = list_bands.find_min_by(band => band.low) else panic("there a
 const lowest_safe_band =
   list_bands.find_where(band => band.low == safe_band.low) else panic("one starts there")
 
-// The last `outside_count` of a list's choices are outside the student's interests.
-pub data Summary { count: u32 = 0, safe_count: u8 = 0, outside_count: u8 = 0 }
+// What a list would have had without the student's wishes, and lacks with them.
+pub type Loss = nothing | every_safe | every_in_reach
+
+// The first `wanted_count` of a list's choices are wanted, and the last `outside_count` are outside
+// the student's interests.
+pub data Summary {
+  count: u32 = 0,
+  wanted_count: u32 = 0,
+  safe_count: u8 = 0,
+  outside_count: u8 = 0,
+  loss: Loss = :nothing,
+}
+
+pub fn loss(without_wishes: Summary, with_wishes: Summary) -> Loss {
+  if with_wishes.safe_count == 0 and without_wishes.safe_count > 0 { return :every_safe }
+  if with_wishes.count == 0 and without_wishes.count > 0 { :every_in_reach } else { :nothing }
+}
+
+// How many safe choices are picked first.
+pub inline fn safe_quota(length: Int) -> Size { min(most_safe_picks, length.ceil_div(3)) }
 
 // No word before this one has a program that could be picked.
 pub inline fn first_word(sweep: Sweep) -> Size {
@@ -43,19 +61,28 @@ pub spec fn is_safe(sweep: Sweep, without_history: [u64], at: Int) -> Bool {
   sweep.has(lowest_safe_band, at) and not contains(without_history, at)
 }
 
-// The list has different programs that are open and in reach, with a safe one if any is open.
+pub inline fn is_safe_choice(sweep: Sweep, without_history: [u64], at: Size) -> Bool {
+  claim result == is_safe(sweep, without_history, at)
+
+  subsets.has(sweep.reaching(lowest_safe_band), at) and not subsets.has(without_history, at)
+}
+
+// The list has different programs that are open and in reach. If any safe ones were asked for,
+// it has one if any is open.
 pub spec fn is_picked(
   list: [u32],
   summary: Summary,
   sweep: Sweep,
   without_history: [u64],
   open: [u64],
+  safe_asked: Int,
 ) -> Bool {
   summary.count == list.size
+    and summary.wanted_count == 0
     and are_distinct(list)
     and (every at in list { contains(open, at) and is_in_reach(sweep, at) })
     and if summary.safe_count == 0 {
-      every at: Int {
+      safe_asked == 0 or every at: Int {
         not (contains(open, at) and is_safe(sweep, without_history, at))
       }
     } else {
@@ -66,26 +93,28 @@ pub spec fn is_picked(
 // Fills `choices` with the indexes of programs, in the list's order. `open` has those that the
 // student is eligible for, and `of_interest` those of them that are of interest, less some on
 // return.
+// Up to `safe_asked` safe choices are picked even if that's more than the `room` for the list.
 pub inline fn pick(
   sweep: Sweep,
   without_history: [u64],
   open: [u64],
   edit of_interest: [u64],
-  length: Int,
+  safe_asked: Size,
+  room: Size,
   edit picks: [u32],
   edit choices: [u32],
 ) -> Summary {
-  proved require length >= 1 and sweep.is_nested()
+  proved require sweep.is_nested()
   proved require every at: Int {
     if contains(of_interest, at) and is_in_reach(sweep, at) { contains(open, at) }
   }
 
   claim result.count <= choices.size
-    and is_picked(choices[..result.count], result, sweep, without_history, open)
+    and is_picked(choices[..result.count], result, sweep, without_history, open, safe_asked)
+  claim result.count <= max(room, safe_asked)
 
   // Safe choices are picked first, so that nothing crowds them out.
-  safe_quota = min(most_safe_picks, length.ceil_div(3))
-  inside_count = pick_safe(sweep, without_history, edit of_interest, edit picks, safe_quota)
+  inside_count = pick_safe(sweep, without_history, edit of_interest, edit picks, safe_asked)
   var outside = [u32(0); most_safe_picks]
   outside_count = pick_safe_outside(
     sweep,
@@ -93,13 +122,17 @@ pub inline fn pick(
     open,
     edit of_interest,
     picks[..inside_count],
-    edit outside[..safe_quota - inside_count],
+    edit outside[..safe_asked - inside_count],
   )
 
   spec safe_picks = picks[..inside_count]
   prove every at in safe_picks { not contains(of_interest, at) }
-  count =
-    pick_in_turns(sweep, of_interest, edit picks[..choices.size - outside_count], inside_count)
+  count = pick_in_turns(
+    sweep,
+    of_interest,
+    edit picks[..max(inside_count, room - outside_count)],
+    inside_count,
+  )
   prove every at in picks[..count] {
     contains(open, at) and is_in_reach(sweep, at) and not outside[..outside_count].has(at)
   }

@@ -6,12 +6,15 @@ import unicode
 import ./application { Choice, Length }
 import ./catalog { Catalog, Entry }
 import ./report { Format }
+import ./seasons { Season }
 import ./sheet
 import ./students { Student, keywords }
 
 data StudentRow { student: Text, rank: Int, subjects: Text, interests: Text }
+data WishRow { student: Text, wants: Text, avoids: Text }
 
 StudentRow is csv.Csv
+WishRow is csv.Csv
 
 pub fn read_students(text: Str) -> List<Student> {
   var all = List<Student>()
@@ -21,6 +24,20 @@ pub fn read_students(text: Str) -> List<Student> {
     subjects: keywords(row.subjects),
     interests: keywords(row.interests),
   }))
+
+  all
+}
+
+// The season's students, with their wishes.
+pub fn students_of(season: Season) -> List<Student> {
+  var all = read_students(season.students)
+  sheet.each_row<WishRow>(season.wishes, (row, _) => {
+    for edit student in all {
+      if unicode.name_key(student.name) == unicode.name_key(row.student) {
+        (student.wants, student.avoids) = (keywords(row.wants), keywords(row.avoids))
+      }
+    }
+  })
 
   all
 }

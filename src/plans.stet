@@ -1,15 +1,17 @@
 // Builds many students' application lists at once, in order of rank.
 import ./application { Length }
 import ./catalog { Catalog, Entry }
-import ./eligibility { Eligibility, OpenSets, is_open_set }
+import ./eligibility { Eligibility, OpenSets }
 import ./ordering
 import ./picking { Summary }
-import ./ranks { Rank, position }
+import ./ranks { position }
 import ./roster { Group, Member }
 import ./rules
 import ./students { Keyword }
 import ./subsets { Subset, contains }
 import ./sweep { Sweep, Timetable }
+import ./wanting
+import ./wishes { Wishes }
 
 // What's needed of the catalog, as sets of programs.
 pub type Planner {
@@ -60,18 +62,21 @@ pub data Choices { entries: [u32], next_entries: [u32], summary: Summary }
 
 pub fn Plan.new() -> Plan { Plan {} }
 
-// The list keeps the rules for this student, and its summary says whether it has a safe choice.
+// The list keeps the rules for this student, and its summary says whether it has a safe choice
+// and which choices are wanted.
 pub spec fn Planner.allows(
   self,
   list: [u32],
   summary: Summary,
   subjects: [Keyword],
+  wishes: Wishes,
   rank: Int,
 ) -> Bool {
   opaque
 
   1 <= rank <= ranks.max_rank
-    and rules.are_kept(list, @entries, subjects, rank, @length)
+    and rules.are_kept(list, @entries, subjects, wishes, rank, @length)
+    and rules.starts_with_wanted(list, wishes.wants, summary.wanted_count)
     and summary.count == list.size
     and (summary.safe_count > 0) == rules.has_safe_choice(list, @entries, rank)
 }
@@ -96,6 +101,7 @@ pub spec fn Planner.has_planned(self, plan: Plan, group: Group, first: Int, numb
       plan.list(number),
       plan.summaries[number],
       group.subjects_of(first + number),
+      group.wishes_of(first + number),
       group.listings[first + number].rank,
     )
 }
@@ -143,6 +149,7 @@ pub simd fn Planner.fill(self, edit plan: Plan, group: Group, first: Size, count
     }
 
     (student, start) = (group.member(first + number), number * most_choices)
+    wishes = group.wishes_of(first + number)
     current.move_to(student_position)
     spec before = plan
     edit entries = plan.entries[start..start + most_choices]
@@ -154,19 +161,47 @@ pub simd fn Planner.fill(self, edit plan: Plan, group: Group, first: Size, count
         @without_history,
         open,
         edit of_interest,
-        @length,
+        picking.safe_quota(@length),
+        most_choices,
         edit picks,
         edit entries,
       )
-      proof picks_are_allowed(
-        self,
-        current,
-        open,
-        entries[..summary.count],
-        summary,
-        group.subjects_of(first + number),
-        student.rank,
-      )
+
+      // The list without wishes is then only needed to say what they cost.
+      if not wishes.is_empty() {
+        allowed = wishes.allowed(open)
+        find_of_interest(student, fields, allowed, picking.first_word(current), edit of_interest)
+        wished = wanting.pick(
+          current,
+          @without_history,
+          allowed,
+          edit of_interest,
+          wishes.wants,
+          @length,
+          edit picks,
+          edit entries,
+        )
+        summary = Summary { ..wished, loss: picking.loss(summary, wished) }
+        proof picks_are_allowed(
+          self,
+          current,
+          allowed,
+          entries[..summary.count],
+          summary,
+          group,
+          first + number,
+        )
+      } else {
+        proof picks_are_allowed(
+          self,
+          current,
+          open,
+          entries[..summary.count],
+          summary,
+          group,
+          first + number,
+        )
+      }
     })
 
     plan.summaries[number] = summary
@@ -217,22 +252,32 @@ proof fn other_list_is_kept(before: Plan, after: Plan, changed: Int, other: Int)
   claim after.has(other) and after.list(other) == before.list(other)
 }
 
-// What `picking.pick` claims in terms of sets is what the rules say in terms of programs.
+// What `picking.pick` and `wanting.pick` claim in terms of sets is what the rules say in terms of
+// programs.
 proof fn picks_are_allowed(
   planner: Planner,
   current: Sweep,
-  open: [u64],
+  allowed: [u64],
   list: [u32],
   summary: Summary,
-  subjects: [Keyword],
-  rank: Rank,
+  group: Group,
+  number: Size,
 ) {
-  require identical(current.timetable, planner.timetable), current.is_at(position(rank))
-  require is_open_set(open, planner.entries, subjects)
-  require picking.is_picked(list, summary, current, planner.without_history, open)
-  require list.size <= planner.length
+  require number < group.listings.size
 
-  claim planner.allows(list, summary, subjects, rank)
+  spec (subjects, wishes, rank) =
+    (group.subjects_of(number), group.wishes_of(number), group.listings[number].rank)
+
+  require identical(current.timetable, planner.timetable), current.is_at(position(rank))
+  require every at: Int {
+    contains(allowed, at) == rules.is_allowed(at, planner.entries, subjects, wishes)
+  }
+
+  require wanting.is_picked(
+    list, summary, current, planner.without_history, allowed, wishes.wants, planner.length,
+  )
+
+  claim planner.allows(list, summary, subjects, wishes, rank)
 
   prove every at, entry in planner.entries {
     picking.is_in_reach(current, at) == (entry.label_for(rank) is not :remote)

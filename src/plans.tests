@@ -4,12 +4,13 @@ import ./plain
 import ./seasons { Season }
 
 fn expect_plain_lists(season: Season, lengths: [Length]) {
-  (known, group) = (season.catalog(), input.read_students(season.students, 1000)[0])
+  (known, all) = (season.catalog(), plain.students_of(season))
+  group = season.groups(known, 1000)[0]
   var plan = Plan()
   for length in lengths {
     Planner(known, length).fill(edit plan, group, 0, group.size())
     for number in 0..group.size() {
-      expected = application.build(known, group.student(number), length)
+      expected = application.build(known, all[number], length)
       Choices { entries, summary, .. } = plan.choices(number)
       expect entries == expected.map(choice => u32(choice.entry))
       expect summary.outside_count == expected.count(choice => not choice.is_of_interest)
@@ -27,12 +28,19 @@ test "each list is the one that the plain builder makes" (
   expect_plain_lists(Season(seed, 1 + Int(program_count), student_count: 30), [length, 1, 4, 7, 45])
 }
 
+test "so is each list of a student who has wishes" (seed: u64, program_count: u8, length: Length) {
+  set_time_limit(120s)
+  season = Season(seed, 1 + Int(program_count), student_count: 20).with_wishes(seed)
+  expect_plain_lists(season, [length, 1, 4, 7, 45])
+}
+
 // These need several windows, have rare fields, and take each way of putting picks in order.
 test "so is each list from thousands of programs" {
   set_time_limit(120s)
-  expect_plain_lists(Season(u64(each(0..4)), program_count: 4500, student_count: 30), [
-    45, 100, 500,
-  ])
+  seed = u64(each(0..4))
+  season = Season(seed, program_count: 4500, student_count: 30)
+  expect_plain_lists(season, [45, 100, 500])
+  expect_plain_lists(season.with_wishes(seed), [5, 45, 500])
 }
 
 test "no list repeats a program, is too long, or has one that the student is ineligible for" (

@@ -170,6 +170,7 @@ fn ListPrinter.add_lists(self, edit out: Buffer, groups: [Group], plan: RunPlan,
           choices.entries,
           choices.summary,
           groups[plan.run.of].subjects_of(number),
+          groups[plan.run.of].wishes_of(number),
           student.rank,
         )
       }

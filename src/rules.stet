@@ -2,6 +2,7 @@
 import ./catalog { Entry }
 import ./ranks { Rank }
 import ./students { Keyword }
+import ./wishes { Wishes }
 
 pub spec fn has_no_repeat(list: [u32]) -> Bool { list.all_distinct(at => at) }
 
@@ -9,19 +10,43 @@ pub spec fn has_only_eligible(list: [u32], entries: [Entry], subjects: [Keyword]
   every at in list { at < entries.size and entries[at].is_open_to(subjects) }
 }
 
-pub spec fn has_none_remote(list: [u32], entries: [Entry], rank: Rank) -> Bool {
+pub spec fn has_none_ruled_out(list: [u32], wishes: Wishes) -> Bool {
+  every at in list { not wishes.rules_out(at) }
+}
+
+pub spec fn has_only_wanted_remote(
+  list: [u32],
+  entries: [Entry],
+  wants: [u32],
+  rank: Rank,
+) -> Bool {
   every at in list {
-    at < entries.size and entries[at].label_for(rank) is not :remote
+    at < entries.size and (wants.has(at) or entries[at].label_for(rank) is not :remote)
   }
+}
+
+// The wanted programs that are on the list are its first `count`, in the student's order.
+pub spec fn starts_with_wanted(list: [u32], wants: [u32], count: Int) -> Bool {
+  0 <= count <= list.size and list[..count] == wants.filter(at => list.has(at))
+}
+
+// The student is eligible for the program, and hasn't ruled it out.
+pub spec fn is_allowed(at: Int, entries: [Entry], subjects: [Keyword], wishes: Wishes) -> Bool {
+  0 <= at < entries.size and entries[at].is_open_to(subjects) and not wishes.rules_out(at)
 }
 
 pub spec fn has_safe_choice(list: [u32], entries: [Entry], rank: Rank) -> Bool {
   any at in list { at < entries.size and entries[at].label_for(rank) is :safe }
 }
 
-pub spec fn could_be_safe(entries: [Entry], subjects: [Keyword], rank: Rank) -> Bool {
-  any entry in entries {
-    entry.is_open_to(subjects) and entry.label_for(rank) is :safe
+pub spec fn could_be_safe(
+  entries: [Entry],
+  subjects: [Keyword],
+  wishes: Wishes,
+  rank: Rank,
+) -> Bool {
+  any at, entry in entries {
+    is_allowed(at, entries, subjects, wishes) and entry.label_for(rank) is :safe
   }
 }
 
@@ -29,12 +54,17 @@ pub spec fn are_kept(
   list: [u32],
   entries: [Entry],
   subjects: [Keyword],
+  wishes: Wishes,
   rank: Rank,
   length: Int,
 ) -> Bool {
   has_no_repeat(list)
     and list.size <= length
     and has_only_eligible(list, entries, subjects)
-    and has_none_remote(list, entries, rank)
-    and has_safe_choice(list, entries, rank) == could_be_safe(entries, subjects, rank)
+    and has_none_ruled_out(list, wishes)
+    and has_only_wanted_remote(list, entries, wishes.wants, rank)
+    and has_safe_choice(list, entries, rank) == could_be_safe(entries, subjects, wishes, rank)
+    and every at in wishes.wants {
+      list.has(at) or not is_allowed(at, entries, subjects, wishes) or list.size == length
+    }
 }

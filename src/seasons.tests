@@ -2,8 +2,16 @@
 import random { Rng }
 import ./catalog { Catalog }
 import ./input
+import ./plain
+import ./roster { Group }
+import ./wishes { Directory }
 
-pub data Season { programs: Text, history: Text, students: Text }
+pub data Season {
+  programs: Text,
+  history: Text,
+  students: Text,
+  wishes: Text = "student,wants,avoids\n",
+}
 
 pub const odd_names: List<Text> = [
   "Ann",
@@ -125,4 +133,41 @@ pub fn Season.catalog(self) -> Catalog {
   var all = input.read_programs(@programs)
   _ = input.add_history(edit all, @history, 2027)
   Catalog(all)
+}
+
+// Most of the students get a row, in another order. Their wishes are often among the programs near
+// their rank, since those are the ones that a list would have had anyway.
+pub fn Season.with_wishes(self, seed: u64) -> Season {
+  var rng = random.new(seed)
+  var wishes = "avoids,student,wants\n"
+  var all = plain.read_students(@students)
+  rng.shuffle(edit all)
+  entries = @catalog().entries
+  for student in all {
+    if rng.below(6) == 0 { continue }
+    near = entries.partition_point(entry => entry.forecast.cutoff < student.rank)
+    spread = [2, 10, entries.size][rng.below(3)]
+    programs =
+      entries[max(0, near - spread)..min(near + spread, entries.size)].map(entry => entry.program)
+    codes = programs.map(program => program.code)
+    names = programs.flat_map(program => [program.code, program.university, program.field])
+    wishes.add(row(edit rng, [
+      some_entries(edit rng, names, [0, 2, 8][rng.below(3)]),
+      student.name.upper_ascii(),
+      some_entries(edit rng, codes, [0, 3, 12, 60][rng.below(4)]),
+    ]))
+  }
+
+  Season { ..self, wishes }
+}
+
+// A name with a semicolon can't be an entry.
+fn some_entries(edit rng: Rng, choices: [Text], most: Int) -> Text {
+  some_of(edit rng, choices.filter(choice => not choice.has(';')) + [" "], most)
+}
+
+pub fn Season.groups(self, known: Catalog, group_size: Size) -> List<Group> {
+  var groups = input.read_students(@students, group_size)
+  input.add_wishes(edit groups, @wishes, Directory(known))
+  groups
 }

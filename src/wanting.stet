@@ -1,0 +1,112 @@
+// Picks the list of a student who has wishes: the programs that they want, and then the usual picks
+// from among the others.
+import ./ordering { are_distinct }
+import ./picking { Summary, is_in_reach, is_safe }
+import ./rules
+import ./subsets { contains }
+import ./sweep { Sweep }
+
+// As `picking.is_picked`, but a wanted program may be out of reach. Those come first and in order,
+// and one that's allowed is only left off a full list.
+pub spec fn is_picked(
+  list: [u32],
+  summary: Summary,
+  sweep: Sweep,
+  without_history: [u64],
+  allowed: [u64],
+  wants: [u32],
+  length: Int,
+) -> Bool {
+  summary.count == list.size
+    and list.size <= length
+    and are_distinct(list)
+    and (every at in list {
+      contains(allowed, at) and (wants.has(at) or is_in_reach(sweep, at))
+    })
+    and rules.starts_with_wanted(list, wants, summary.wanted_count)
+    and (every at in wants {
+      list.has(at) or not contains(allowed, at) or list.size == length
+    })
+    and if summary.safe_count == 0 {
+      every at: Int {
+        not (contains(allowed, at) and is_safe(sweep, without_history, at))
+      }
+    } else {
+      any at in list { is_safe(sweep, without_history, at) }
+    }
+}
+
+// As `picking.pick`. `allowed` has the programs that the student is eligible for and hasn't ruled
+// out.
+pub simd fn pick(
+  sweep: Sweep,
+  without_history: [u64],
+  allowed: [u64],
+  edit of_interest: [u64],
+  wants: [u32],
+  length: Int,
+  edit picks: [u32],
+  edit choices: [u32],
+) -> Summary {
+  proved require length >= 1 and sweep.is_nested() and are_distinct(wants)
+  proved require every at: Int {
+    if contains(of_interest, at) and is_in_reach(sweep, at) { contains(allowed, at) }
+  }
+
+  claim result.count <= choices.size
+    and is_picked(choices[..result.count], result, sweep, without_history, allowed, wants, length)
+
+  var others = copy allowed
+  for at in wants {
+    subsets.remove(edit others, at)
+    subsets.remove(edit of_interest, at)
+  }
+
+  // The others make up the safe choices, and otherwise only get the room that no want needs.
+  candidates = wants.filter(at => subsets.has(allowed, at))
+  safe_quota = picking.safe_quota(length)
+  safe_count =
+    min(safe_quota, candidates.count(at => picking.is_safe_choice(sweep, without_history, at)))
+  rest = picking.pick(
+    sweep,
+    without_history,
+    others,
+    edit of_interest,
+    safe_quota - safe_count,
+    max(0, min(length, choices.size) - candidates.size),
+    edit picks,
+    edit choices,
+  )
+
+  top = pick_wanted(sweep, without_history, candidates, safe_count, length - rest.count)
+  choices.copy_items(0, top.size, rest.count)
+  choices[..top.size].copy_from(top)
+  Summary {
+    ..rest,
+    count: u32(top.size + rest.count),
+    wanted_count: u32(top.size),
+    safe_count: u8(safe_count + rest.safe_count),
+  }
+}
+
+// Returns up to `room` candidates, in their order: the first `safe_count` safe ones, and the first
+// of the others.
+fn pick_wanted(
+  sweep: Sweep,
+  without_history: [u64],
+  candidates: [u32],
+  safe_count: Size,
+  room: Int,
+) -> List<u32> {
+  var picked = List<u32>(), safe_left = safe_count
+  for at in candidates {
+    if safe_left > 0 and picking.is_safe_choice(sweep, without_history, at) {
+      safe_left -= 1
+      picked.push(at)
+    } else if picked.size + safe_left < room {
+      picked.push(at)
+    }
+  }
+
+  picked
+}
