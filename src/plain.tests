@@ -115,9 +115,9 @@ pub fn lists(known: Catalog, all: [Student], format: Format, length: Length) -> 
       out.add(lines[entry + 1])
     }
 
-    if list_warning(choices) is some(warning) {
+    for warning in warnings(known, student, choices, length) {
       out.add(match format {
-        :text => "warning: {warning}\n"
+        :text => "warning: {printf.replace_control_chars(warning)}\n"
         :csv => "{name_cell(student)},,,,,,,,{csv_line([warning])}"
       })
     }
@@ -128,14 +128,51 @@ pub fn lists(known: Catalog, all: [Student], format: Format, length: Length) -> 
   out
 }
 
-fn list_warning(choices: [Choice]) -> Text? {
+fn warnings(known: Catalog, student: Student, choices: [Choice], length: Length) -> List<Text> {
+  var all = List<Text>()
+  wanted = application.wanted_entries(known, student)
+  for at in wanted {
+    if choices.any(choice => choice.entry == at) { continue }
+    program = known.entries[at].program
+    reason = if not student.meets(program.requirements) {
+      "ineligible"
+    } else if application.is_ruled_out(program, student) {
+      "ruled out"
+    } else {
+      "no room"
+    }
+
+    all.push("wanted {program.code} is left off: {reason}")
+  }
+
+  cutoffs = choices.map(choice => known.entries[choice.entry].forecast.cutoff)
+  for at, choice in choices {
+    if wanted.has(choice.entry)
+        and choice.chance >= 90
+        and cutoffs[at + 1..].any(later => later < cutoffs[at]) {
+      all.push("choice {at + 1} has a high chance and comes before a more selective one")
+      break
+    }
+  }
+
+  without_wishes = application.build(known, Student { ..student, wants: [], avoids: [] }, length)
+  if closing_warning(choices, without_wishes) is some(warning) { all.push(warning) }
+  all
+}
+
+fn has_safe(choices: [Choice]) -> Bool { choices.any(choice => choice.label is :safe) }
+
+fn closing_warning(choices: [Choice], without_wishes: [Choice]) -> Text? {
+  if not has_safe(choices) and has_safe(without_wishes) { return "every safe program is ruled out" }
+  if choices.is_empty() and not without_wishes.is_empty() {
+    return "every program within reach is ruled out"
+  }
+
   if choices.is_empty() {
     return "no program that fits this student's subjects and interests is within reach"
   }
 
-  if not choices.any(choice => choice.label is :safe) {
-    return "no program is safe for this student"
-  }
+  if not has_safe(choices) { return "no program is safe for this student" }
 
   first_outside = try choices.find_where(choice => not choice.is_of_interest)
   "from choice {first_outside + 1} on, these are safe programs outside this student's interests"

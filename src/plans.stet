@@ -11,7 +11,7 @@ import ./students { Keyword }
 import ./subsets { Subset, contains }
 import ./sweep { Sweep, Timetable }
 import ./wanting
-import ./wishes { Wishes }
+import ./wishes { LeftOff, Wishes }
 
 // What's needed of the catalog, as sets of programs.
 pub type Planner {
@@ -209,6 +209,26 @@ pub simd fn Planner.fill(self, edit plan: Plan, group: Group, first: Size, count
       if order[done].1 != number { other_list_is_kept(before, plan, number, order[done].1) }
     }
   }
+}
+
+// Returns the programs that one of the group's students wants and that their list lacks.
+pub fn Planner.left_off(self, choices: Choices, group: Group, number: Size) -> List<LeftOff> {
+  wishes = group.wishes_of(number)
+  if wishes.wants.is_empty() { return [] }
+
+  listed = Set.of(choices.entries)
+  open = @eligibility.open_to(group.subject_sets.key_at(group.member(number).subject_set))
+  allowed = wishes.allowed(open)
+  wishes.wants.filter(at => not listed.has(at)).map(at => LeftOff {
+    entry: at,
+    reason: if not subsets.has(open, at) {
+      :ineligible
+    } else if subsets.has(allowed, at) {
+      :no_room
+    } else {
+      :ruled_out
+    },
+  })
 }
 
 // Leaves the open programs of the student's interests in `of_interest`, from `first_word` on.

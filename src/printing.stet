@@ -161,7 +161,7 @@ fn ListPrinter.add_lists(self, edit out: Buffer, groups: [Group], plan: RunPlan,
 
   // Each of them comes once and in order, with a list that keeps the rules for them.
   claim Layout.add_list.calls.size == part.count
-  claim before Layout.add_list(_, _, student, choices, _) {
+  claim before Layout.add_list(_, _, student, choices, _, _) {
     number = plan.run.first + part.first + Layout.add_list.calls.size
     plan.run.of < groups.size
       and groups[plan.run.of].has_at(number, student)
@@ -179,7 +179,9 @@ fn ListPrinter.add_lists(self, edit out: Buffer, groups: [Group], plan: RunPlan,
   group = groups[plan.run.of]
   for number in part.first..part.first + part.count {
     (student, choices) = (group.member(plan.run.first + number), plan.lists.choices(number))
-    @layout.add_list(edit out, student, choices, @judge.of_choices(choices.entries, student.rank))
+    found = @judge.of_choices(choices.entries, student.rank)
+    left_off = @planner.left_off(choices, group, plan.run.first + number)
+    @layout.add_list(edit out, student, choices, found, left_off)
   }
 }
 

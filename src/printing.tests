@@ -32,6 +32,21 @@ test "the sizes make no difference to what's printed" (seed: u64, format: Format
   }
 }
 
+test "lists with wishes have a plain version's warnings, whatever the sizes" (
+  seed: u64,
+  program_count: u8,
+  format: Format,
+) with Printed = Page {} {
+  set_time_limit(120s)
+  season = Season(seed, 1 + Int(program_count) / 4, student_count: 20).with_wishes(seed)
+  (known, all) = (season.catalog(), plain.students_of(season))
+  for (length, sizes) in [(2, Sizes { piece_bytes: 1, plan_choices: 12 }), (12, usual_sizes)] {
+    ListPrinter(known, format, length)
+      .print(season.groups(known, 7), sizes, bytes => Printed.add(bytes))
+    expect Printed.take_text() == plain.lists(known, all, format, length)
+  }
+}
+
 // The cores print one batch while they plan the next, and pass plans and buffers between them.
 test "each student is printed once and in order, however the cores interleave"
     with Printed = Page {} {

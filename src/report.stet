@@ -2,12 +2,15 @@
 import printf
 import ./buffers { Buffer, Cell, Cells, Lines, Rows }
 import ./catalog { Catalog, Entry }
+import ./chance { lowest_safe }
 import ./names
 import ./picking { Summary }
 import ./plans { Choices }
+import ./ranks { Rank }
 import ./roster { Member }
 import ./tables { Table, csv_line }
 import ./verdicts { is_ineligible, is_verdict }
+import ./wishes { LeftOff, Reason }
 
 pub type Format = text | csv
 
@@ -22,6 +25,8 @@ pub type Layout {
   program_lines: Lines,
   numbers: List<Cell>,  // By a choice's index.
   verdicts: Cells,
+  codes: List<Text>,
+  expected_cutoffs: List<Rank>,
 }
   claim @program_lines.count() == @entries.size and @verdicts.count == verdicts.count
   claim every at, entry in @entries { @format.describes(@program_lines.line(at), entry) }
@@ -71,6 +76,8 @@ pub fn Layout.new(known: Catalog, format: Format, most_choices: Size = 0) -> Lay
     program_lines: lines,
     numbers: List.filled_by(most_choices, at => Cell(format.number(at + 1))),
     verdicts: Cells(List.filled_by(verdicts.count, verdict => format.numbered_verdict(verdict))),
+    codes: known.entries.map(entry => entry.program.code),
+    expected_cutoffs: known.entries.map(entry => entry.forecast.cutoff),
   }
 }
 
@@ -118,8 +125,15 @@ pub fn Layout.add_estimates(self, edit out: Buffer, student: Member, first: Size
   if @format is :text and first + found.size == @program_lines.count() { out.add("\n") }
 }
 
-// A student's application list, with their verdict at each choice.
-pub fn Layout.add_list(self, edit out: Buffer, student: Member, choices: Choices, found: [u8]) {
+// A student's application list, with their verdict at each choice, and then its warnings.
+pub fn Layout.add_list(
+  self,
+  edit out: Buffer,
+  student: Member,
+  choices: Choices,
+  found: [u8],
+  left_off: [LeftOff],
+) {
   proved require found.size == choices.entries.size
   proved require every row, at in choices.entries {
     at < @entries.size and is_verdict(found[row], @entries[at], student.rank)
@@ -144,15 +158,45 @@ pub fn Layout.add_list(self, edit out: Buffer, student: Member, choices: Choices
   start = @line_start(student)
   rows = Rows { start, cells: @verdicts, choices: found, lines: @program_lines }
   out.add_numbered_rows(rows, @numbers, choices.entries, coming: choices.next_entries)
-  if list_warning(choices.summary) is some(warning) {
-    out.add(start)
-    match @format {
-      :text => out.add("warning: {warning}\n")
-      :csv => out.add(",,,,,,,{csv_line([warning])}")
-    }
+  for each in left_off {
+    @add_warning(edit out, start, @format.left_off(@codes[each.entry], each.reason))
   }
 
+  if @first_blocking(choices, found) is some(row) {
+    @add_warning(
+      edit out,
+      start,
+      "choice {row + 1} has a high chance and comes before a more selective one",
+    )
+  }
+
+  if list_warning(choices.summary) is some(warning) { @add_warning(edit out, start, warning) }
   if @format is :text { out.add("\n") }
+}
+
+fn Layout.add_warning(self, edit out: Buffer, start: [u8], warning: Str) {
+  out.add(start)
+  match @format {
+    :text => out.add("warning: {warning}\n")
+    :csv => out.add(",,,,,,,{csv_line([warning])}")
+  }
+}
+
+// Finds the first wanted choice that would probably place the student before they're considered for
+// a more selective one.
+fn Layout.first_blocking(self, choices: Choices, found: [u8]) -> Size? {
+  wanted_count = choices.summary.wanted_count
+  if wanted_count == 0 { return none }
+
+  var first: Size? = none, hardest_later: Rank = ranks.max_rank
+  for row, at in reverse choices.entries {
+    cutoff = @expected_cutoffs[at]
+    (percent, _) = verdicts.meaning(found[row]) else panic("a choice isn't ineligible")
+    if row < wanted_count and percent >= lowest_safe and hardest_later < cutoff { first = row }
+    hardest_later = min(hardest_later, cutoff)
+  }
+
+  first
 }
 
 // Text names the student in a title.
@@ -196,7 +240,18 @@ fn Format.verdict(self, chance: Int?, label: Str) -> Text {
   }
 }
 
+fn Format.left_off(self, code: Str, reason: Reason) -> Text {
+  shown = if self is :text { printf.replace_control_chars(code) } else { Text(code) }
+  "wanted {shown} is left off: {reason.text}"
+}
+
 fn list_warning(summary: Summary) -> Text? {
+  match summary.loss {
+    :every_safe => return "every safe program is ruled out"
+    :every_in_reach => return "every program within reach is ruled out"
+    :nothing => {}
+  }
+
   if summary.count == 0 {
     return "no program that fits this student's subjects and interests is within reach"
   }

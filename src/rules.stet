@@ -2,7 +2,7 @@
 import ./catalog { Entry }
 import ./ranks { Rank }
 import ./students { Keyword }
-import ./wishes { Wishes }
+import ./wishes { LeftOff, Wishes }
 
 pub spec fn has_no_repeat(list: [u32]) -> Bool { list.all_distinct(at => at) }
 
@@ -66,5 +66,25 @@ pub spec fn are_kept(
     and has_safe_choice(list, entries, rank) == could_be_safe(entries, subjects, wishes, rank)
     and every at in wishes.wants {
       list.has(at) or not is_allowed(at, entries, subjects, wishes) or list.size == length
+    }
+}
+
+// `left_off` has just the wanted programs that the list lacks, in order, each with a true reason.
+pub spec fn explains(
+  left_off: [LeftOff],
+  list: [u32],
+  entries: [Entry],
+  subjects: [Keyword],
+  wishes: Wishes,
+  length: Int,
+) -> Bool {
+  left_off.map(each => each.entry) == wishes.wants.filter(at => not list.has(at))
+    and every each in left_off {
+      is_eligible = each.entry < entries.size and entries[each.entry].is_open_to(subjects)
+      match each.reason {
+        :ineligible => not is_eligible
+        :ruled_out => is_eligible and wishes.rules_out(each.entry)
+        :no_room => is_eligible and not wishes.rules_out(each.entry) and list.size == length
+      }
     }
 }

@@ -32,6 +32,15 @@ pub fn Wishes.allowed(self, open: [u64]) -> List<u64> {
   allowed
 }
 
+// Why a wanted program isn't on a list.
+pub table Reason | text: Str {
+  ineligible     | "ineligible"
+  ruled_out      | "ruled out"
+  no_room        | "no room"
+}
+
+pub data LeftOff { entry: u32, reason: Reason }
+
 spec fn code_of(entry: Entry) -> Keyword { unicode.name_key(entry.program.code) }
 
 spec fn is_named(entry: Entry, name: Keyword) -> Bool {
