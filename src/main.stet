@@ -11,6 +11,7 @@ import ./report { Format, Layout }
 import ./roster { Group }
 import ./rows { GaveUp }
 import ./sheet { BadInput }
+import ./wishes { Directory }
 
 // Estimates students' chances at university programs, and builds their application lists.
 data Options {
@@ -28,9 +29,10 @@ type Command =
 
 data ListOptions {
   length: Length = 45,  // the most choices that a list may have
+  wishes: cli.File?,    // the programs that students want, and those that they won't attend
 }
 
-ListOptions is cli.Cli { length as "--length N" }
+ListOptions is cli.Cli { length as "--length N", wishes as "--wishes FILE" }
 
 Options is cli.Cli {
   year as "--year YEAR", format as "--format", command as "COMMAND"
@@ -168,6 +170,11 @@ fn load_with_students<T: Copy + Owned>(
   (prepared, all)
 }
 
+fn read_wishes(edit groups: [Group], file: cli.File, directory: Directory) {
+  text = read_text(file)
+  input.add_wishes(edit groups, text, directory) catch e { fail mistake_in(file, e) }
+}
+
 fn print(bytes: [u8]) {
   io.with_stdout(add => add(bytes)) catch e {
     fail Failure.write_failed("the output is incomplete: {e.text()}")
@@ -191,14 +198,22 @@ fn run(options: Options) {
       )
       printer.print(groups, printing.usual_sizes, bytes => print(bytes))
     }
-    :lists(programs, history, students, limits) => {
-      (printer, groups) = load_with_students(
+    :lists(programs, history, students, asked) => {
+      has_wishes = asked.wishes is not none
+      var ((printer, directory), groups) = load_with_students(
         programs,
         history,
         students,
         year,
-        known => ListPrinter(known, format, limits.length),
+        known => (
+          ListPrinter(known, format, asked.length),
+          if has_wishes { some(Directory(known)) } else { none },
+        ),
       )
+      if asked.wishes is some(file) {
+        read_wishes(edit groups, file, directory else panic("it's made whenever there are wishes"))
+      }
+
       printer.print(groups, printing.usual_sizes, bytes => print(bytes))
     }
   }
