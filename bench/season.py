@@ -28,6 +28,7 @@ WORDS = "North Harbor Lakeside Central River Applied Civil Data Marine Clinical 
 COMMANDS = [
     "lists programs.csv history.csv students.csv --format csv",
     "lists programs.csv history.csv students.csv --format text",
+    "lists programs.csv history.csv students.csv --format csv --wishes wishes.csv",
     "estimates programs.csv history.csv some.csv --format csv",
 ]
 
@@ -62,10 +63,18 @@ def write_season():
         interests = dict.fromkeys(rng.choices(FIELDS, POPULARITY, k=rng.randint(0, 4)))
         students.append([f"S{number:07}", rank, ";".join(rng.sample(SUBJECTS, 3)), ";".join(interests)])
 
+    wishes = []
+    for student, rank, *_ in rng.sample(students, STUDENTS):
+        near = PROGRAMS * min(1, rank / 480_000) ** (1 / 1.5)
+        wants = [programs[min(PROGRAMS - 1, int(near * rng.uniform(0.8, 1.2)))][0] for _ in range(rng.randint(1, 6))]
+        avoids = [rng.choice(programs)[rng.choice([0, 1, 3])] for _ in range(rng.randint(0, 4))]
+        wishes.append([student, ";".join(wants), ";".join(avoids)])
+
     write("programs.csv", "code,university,name,field,seats,requires", programs)
     write("history.csv", "code,year,cutoff,seats", history)
     write("some.csv", "student,rank,subjects,interests", students[:ESTIMATED_STUDENTS])
     write("students.csv", "student,rank,subjects,interests", students)
+    write("wishes.csv", "student,wants,avoids", wishes)
 
 
 def digest(command):
@@ -96,7 +105,7 @@ parser.add_argument("--compare", action="store_true")
 options = parser.parse_args()
 os.makedirs(options.folder, exist_ok=True)
 os.chdir(options.folder)
-if not os.path.exists("students.csv"):
+if not os.path.exists("wishes.csv"):
     # A child starts with its parent's peak memory, so the parent has to stay small.
     if os.fork() == 0:
         write_season()
