@@ -2,7 +2,7 @@
 import ./catalog { Entry }
 import ./roster { Group }
 import ./students { Keyword }
-import ./subsets { Subset, contains }
+import ./subsets { Subset, contains, is_listed, list_under }
 
 // The first requirement of every program, or the second of every one, and so on.
 type Hurdle { exempt: List<u64>, met_by: Map<Keyword, Subset> }
@@ -52,31 +52,6 @@ fn Hurdle.new(entries: [Entry], step: Size, asking: [Size], every_program: [u64]
   }
 
   Hurdle { exempt, met_by: subsets.by_key(members, entries.size) }
-}
-
-spec fn is_listed(members: Map<Keyword, List<Size>>, subject: Keyword, at: Int) -> Bool {
-  members.get(subject) is some(listed) and any member in listed { member == at }
-}
-
-fn list_under(edit members: Map<Keyword, List<Size>>, subjects: [Keyword], at: Size) {
-  claim every subject: Keyword {
-    every other: Size {
-      is_listed(members, subject, other)
-        == (is_listed(old members, subject, other) or (other == at and subjects.has(subject)))
-    }
-  }
-
-  for done, each in subjects {
-    invariant every subject: Keyword {
-      every other: Size {
-        is_listed(members, subject, other)
-          == (is_listed(old members, subject, other)
-            or (other == at and subjects[..done].has(subject)))
-      }
-    }
-
-    members.get_or_insert(each, []).push(at)
-  }
 }
 
 pub type Eligibility {

@@ -100,7 +100,7 @@ pub inline fn pick(
   open: [u64],
   edit of_interest: [u64],
   safe_asked: Size,
-  room: Size,
+  room: Int,
   edit picks: [u32],
   edit choices: [u32],
 ) -> Summary {
@@ -127,12 +127,8 @@ pub inline fn pick(
 
   spec safe_picks = picks[..inside_count]
   prove every at in safe_picks { not contains(of_interest, at) }
-  count = pick_in_turns(
-    sweep,
-    of_interest,
-    edit picks[..max(inside_count, room - outside_count)],
-    inside_count,
-  )
+  longest = min(max(room, inside_count + outside_count), choices.size)
+  count = pick_in_turns(sweep, of_interest, edit picks[..longest - outside_count], inside_count)
   prove every at in picks[..count] {
     contains(open, at) and is_in_reach(sweep, at) and not outside[..outside_count].has(at)
   }

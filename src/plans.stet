@@ -162,7 +162,7 @@ pub simd fn Planner.fill(self, edit plan: Plan, group: Group, first: Size, count
         open,
         edit of_interest,
         picking.safe_quota(@length),
-        most_choices,
+        @length,
         edit picks,
         edit entries,
       )
@@ -213,6 +213,13 @@ pub simd fn Planner.fill(self, edit plan: Plan, group: Group, first: Size, count
 
 // Returns the programs that one of the group's students wants and that their list lacks.
 pub fn Planner.left_off(self, choices: Choices, group: Group, number: Size) -> List<LeftOff> {
+  claim if number < group.listings.size {
+    (subjects, given) = (group.subjects_of(number), group.wishes_of(number))
+    if @allows(choices.entries, choices.summary, subjects, given, group.listings[number].rank) {
+      rules.explains(result, choices.entries, @entries, subjects, given, @length)
+    }
+  }
+
   wishes = group.wishes_of(number)
   if wishes.wants.is_empty() { return [] }
 

@@ -8,6 +8,7 @@ import ./plans { Plan, Planner }
 import ./portions { Block, Grid, Run }
 import ./report { Format, Layout }
 import ./roster { Group }
+import ./rules
 import ./verdicts { Judge, is_ineligible }
 
 // How much work is done at once, which makes no difference to what's printed.
@@ -159,20 +160,20 @@ fn ListPrinter.fill(self, edit plan: RunPlan, groups: [Group], run: Run) {
 fn ListPrinter.add_lists(self, edit out: Buffer, groups: [Group], plan: RunPlan, part: Run) {
   require part.first + part.count <= plan.run.count
 
-  // Each of them comes once and in order, with a list that keeps the rules for them.
+  // Each of them comes once and in order, with a list that keeps the rules for them, and the
+  // reasons for what it leaves off.
   claim Layout.add_list.calls.size == part.count
-  claim before Layout.add_list(_, _, student, choices, _, _) {
+  claim before Layout.add_list(_, _, student, choices, _, left_off) {
     number = plan.run.first + part.first + Layout.add_list.calls.size
     plan.run.of < groups.size
       and groups[plan.run.of].has_at(number, student)
       and if @has_filled(plan, groups) {
-        @planner.allows(
-          choices.entries,
-          choices.summary,
-          groups[plan.run.of].subjects_of(number),
-          groups[plan.run.of].wishes_of(number),
-          student.rank,
-        )
+        (subjects, wishes) =
+          (groups[plan.run.of].subjects_of(number), groups[plan.run.of].wishes_of(number))
+        @planner.allows(choices.entries, choices.summary, subjects, wishes, student.rank)
+          and rules.explains(
+            left_off, choices.entries, @planner.entries, subjects, wishes, @planner.length,
+          )
       }
   }
 

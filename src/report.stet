@@ -30,6 +30,7 @@ pub type Layout {
 }
   claim @program_lines.count() == @entries.size and @verdicts.count == verdicts.count
   claim every at, entry in @entries { @format.describes(@program_lines.line(at), entry) }
+  claim @codes == @entries.map(entry => entry.program.code)
   claim every at, number in @numbers { number.text() == @format.number(at + 1) }
   claim every verdict in 0..verdicts.count {
     @verdicts.text(u8(verdict)) == @format.numbered_verdict(verdict)
@@ -147,6 +148,15 @@ pub fn Layout.add_list(
       and every row, at in lines { @is_row_about(rows, row, student, at) }
   }
 
+  // Each program that's left off gets a warning, in order, with its own code and reason.
+  claim Layout.add_left_off.calls.size == left_off.size
+  claim before Layout.add_left_off(_, _, _, code, reason) {
+    left_off.get(Layout.add_left_off.calls.size) is some(each)
+      and each.entry < @entries.size
+      and code == @entries[each.entry].program.code
+      and reason == each.reason
+  }
+
   if @format is :text {
     add_title(edit out, student)
     if not choices.entries.is_empty() {
@@ -159,7 +169,7 @@ pub fn Layout.add_list(
   rows = Rows { start, cells: @verdicts, choices: found, lines: @program_lines }
   out.add_numbered_rows(rows, @numbers, choices.entries, coming: choices.next_entries)
   for each in left_off {
-    @add_warning(edit out, start, @format.left_off(@codes[each.entry], each.reason))
+    @add_left_off(edit out, start, @codes[each.entry], each.reason)
   }
 
   if @first_blocking(choices, found) is some(row) {
@@ -172,6 +182,11 @@ pub fn Layout.add_list(
 
   if list_warning(choices.summary) is some(warning) { @add_warning(edit out, start, warning) }
   if @format is :text { out.add("\n") }
+}
+
+fn Layout.add_left_off(self, edit out: Buffer, start: [u8], code: Str, reason: Reason) {
+  shown = if @format is :text { printf.replace_control_chars(code) } else { Text(code) }
+  @add_warning(edit out, start, "wanted {shown} is left off: {reason.text}")
 }
 
 fn Layout.add_warning(self, edit out: Buffer, start: [u8], warning: Str) {
@@ -238,11 +253,6 @@ fn Format.verdict(self, chance: Int?, label: Str) -> Text {
     :text => "{(chance.map(percent => "{percent}%") else "-").pad_start(6)}  {label.pad_end(10)}  "
     :csv => "{chance.map(percent => "{percent}") else ""},{label},"
   }
-}
-
-fn Format.left_off(self, code: Str, reason: Reason) -> Text {
-  shown = if self is :text { printf.replace_control_chars(code) } else { Text(code) }
-  "wanted {shown} is left off: {reason.text}"
 }
 
 fn list_warning(summary: Summary) -> Text? {

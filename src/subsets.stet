@@ -71,6 +71,30 @@ pub fn Subset.new(members: [Size], program_count: Size) -> Subset {
   :dense(words)
 }
 
+pub spec fn is_listed(members: Map<Text, List<Size>>, key: Text, at: Int) -> Bool {
+  members.get(key) is some(listed) and any member in listed { member == at }
+}
+
+pub fn list_under(edit members: Map<Text, List<Size>>, keys: [Text], at: Size) {
+  claim every key: Text {
+    every other: Size {
+      is_listed(members, key, other)
+        == (is_listed(old members, key, other) or (other == at and keys.has(key)))
+    }
+  }
+
+  for done, each in keys {
+    invariant every key: Text {
+      every other: Size {
+        is_listed(members, key, other)
+          == (is_listed(old members, key, other) or (other == at and keys[..done].has(key)))
+      }
+    }
+
+    members.get_or_insert(each, []).push(at)
+  }
+}
+
 pub fn by_key(members: Map<Text, List<Size>>, program_count: Size) -> Map<Text, Subset> {
   claim every key: Text {
     every at: Size {

@@ -57,7 +57,16 @@ pub simd fn pick(
     and is_picked(choices[..result.count], result, sweep, without_history, allowed, wants, length)
 
   var others = copy allowed
-  for at in wants {
+  for done, at in wants {
+    invariant every other: Int {
+      contains(others, other)
+        == (contains(allowed, other) and every each in wants[..done] { each != other })
+    }
+
+    invariant every other: Int {
+      if contains(of_interest, other) and is_in_reach(sweep, other) { contains(others, other) }
+    }
+
     subsets.remove(edit others, at)
     subsets.remove(edit of_interest, at)
   }
@@ -73,14 +82,29 @@ pub simd fn pick(
     others,
     edit of_interest,
     safe_quota - safe_count,
-    max(0, min(length, choices.size) - candidates.size),
+    length - candidates.size,
     edit picks,
     edit choices,
   )
 
   top = pick_wanted(sweep, without_history, candidates, safe_count, length - rest.count)
+  spec bottom = choices[..rest.count]
   choices.copy_items(0, top.size, rest.count)
   choices[..top.size].copy_from(top)
+  prove choices[..top.size + rest.count] == top + bottom
+  prove every at in bottom { contains(allowed, at) and not wants.has(at) }
+  proof wanted_come_first(top, bottom, wants, allowed)
+  prove are_distinct(top + bottom)
+  prove if safe_count == 0 {
+    every at in candidates { not is_safe(sweep, without_history, at) }
+  }
+
+  prove every at in wants {
+    if contains(allowed, at) { candidates.has(at) }
+  }
+
+  prove every at in top { choices[..top.size + rest.count].has(at) }
+  prove every at in bottom { choices[..top.size + rest.count].has(at) }
   Summary {
     ..rest,
     count: u32(top.size + rest.count),
@@ -98,8 +122,27 @@ fn pick_wanted(
   safe_count: Size,
   room: Int,
 ) -> List<u32> {
+  proved require are_distinct(candidates) and safe_count <= room
+  proved require safe_count <= candidates.count(at => is_safe(sweep, without_history, at))
+  claim result == candidates.filter(at => result.has(at)) and are_distinct(result)
+  claim result.size <= room and (result.size == room or every at in candidates { result.has(at) })
+  claim safe_count == 0 or any at in result { is_safe(sweep, without_history, at) }
+
   var picked = List<u32>(), safe_left = safe_count
-  for at in candidates {
+  for done, at in candidates {
+    invariant picked == candidates[..done].filter(each => picked.has(each)) and are_distinct(picked)
+    invariant safe_left <= candidates[done..].count(each => is_safe(sweep, without_history, each))
+    invariant picked.size + safe_left <= room
+    invariant picked.size + safe_left == room
+      or every each in candidates[..done] { picked.has(each) }
+    invariant safe_left == safe_count
+      or any each in picked { is_safe(sweep, without_history, each) }
+
+    proof filter_same(
+      candidates[..done],
+      each => picked.has(each),
+      each => (picked + [at]).has(each),
+    )
     if safe_left > 0 and picking.is_safe_choice(sweep, without_history, at) {
       safe_left -= 1
       picked.push(at)
@@ -109,4 +152,20 @@ fn pick_wanted(
   }
 
   picked
+}
+
+proof fn wanted_come_first(top: [u32], bottom: [u32], wants: [u32], allowed: [u64]) {
+  require top == wants.filter(at => contains(allowed, at)).filter(at => top.has(at))
+  require every at in bottom { not wants.has(at) }
+
+  claim rules.starts_with_wanted(top + bottom, wants, top.size)
+
+  prove every at in top { contains(allowed, at) }
+
+  filter_twice(wants, at => contains(allowed, at), at => top.has(at))
+  filter_same(wants, at => contains(allowed, at) and top.has(at), at => (top + bottom).has(at))
+}
+
+proof fn filter_twice(all: [u32], first: fn(u32) -> Bool, second: fn(u32) -> Bool) {
+  claim all.filter(first).filter(second) == all.filter(at => first(at) and second(at))
 }

@@ -3,7 +3,7 @@ import unicode
 import ./catalog { Catalog, Entry }
 import ./ordering { are_distinct }
 import ./students { Keyword }
-import ./subsets { Subset, contains }
+import ./subsets { Subset, contains, is_listed }
 
 // Programs are indexes into the catalog's entries.
 pub type Wishes {
@@ -56,7 +56,8 @@ pub type Directory {
   by_name: Map<Keyword, Frozen<Subset>>,
 }
   claim every code, at in @by_code { at < @entries.size and code_of(@entries[at]) == code }
-  claim every at, entry in @entries { @by_code.get(code_of(entry)) is some(found) and found == at }
+  claim every entry in @entries { @by_code.has(code_of(entry)) }
+  claim every entry in @entries { unicode.name_key(entry.program.university) returns _ }
   claim every name: Keyword {
     every at, entry in @entries {
       (@by_name.get(name) is some(programs) and programs.value.contains(at))
@@ -69,19 +70,35 @@ pub fn Directory.new(known: Catalog) -> Directory {
 
   var by_code = Map<Keyword, u32>(), members = Map<Keyword, List<Size>>()
   for at, entry in known.entries {
-    code = unicode.name_key(entry.program.code)
-    by_code[code] = u32(at)
-    for name in [code, unicode.name_key(entry.program.university), entry.program.field] {
-      members.get_or_insert(name, []).push(at)
+    invariant every code, done in by_code { done < at and code_of(known.entries[done]) == code }
+    invariant every done in 0..at { by_code.has(code_of(known.entries[done])) }
+    invariant every done in 0..at {
+      unicode.name_key(known.entries[done].program.university) returns _
     }
+
+    invariant every name: Keyword {
+      every other, each in known.entries {
+        is_listed(members, name, other) == (other < at and is_named(each, name))
+      }
+    }
+
+    (code, university) =
+      (unicode.name_key(entry.program.code), unicode.name_key(entry.program.university))
+    by_code[code] = u32(at)
+    subsets.list_under(edit members, [code, university, entry.program.field], at)
   }
 
-  var by_name = Map<Keyword, Frozen<Subset>>()
-  for name, listed in members {
-    by_name[name] = Frozen.of(Subset(listed, known.entries.size))
-  }
-
+  by_name = frozen(subsets.by_key(members, known.entries.size))
   Directory { entries: proof_only(known.entries), by_code, by_name }
+}
+
+fn frozen(sets: Map<Keyword, Subset>) -> Map<Keyword, Frozen<Subset>> {
+  claim every name, programs in result { sets.get(name) == programs.value }
+  claim every name, _ in sets { result.has(name) }
+
+  var found = Map<Keyword, Frozen<Subset>>()
+  for name, programs in sets { found[name] = Frozen.of(programs) }
+  found
 }
 
 pub type Unknown = want(Keyword) | avoid(Keyword)
@@ -90,17 +107,53 @@ pub type Unknown = want(Keyword) | avoid(Keyword)
 pub fn Directory.wishes(self, wants: [Keyword], avoids: [Keyword]) -> Wishes {
   claim if succeeds {
     every at, entry in @entries {
-      result.rules_out(at) == any name in avoids { is_named(entry, name) }
+      result.rules_out(at)
+        == (avoids.has(unicode.name_key(entry.program.code))
+          or avoids.has(unicode.name_key(entry.program.university))
+          or avoids.has(entry.program.field))
     }
   }
 
-  var wanted = Set<u32>()
-  for code in wants { wanted.add(@by_code.get(code) else fail Unknown.want(code)) }
+  // The wants are the programs with those codes, each at its first place.
+  claim if succeeds {
+    result.wants.size == without_repeats(wants).size and every place, at in result.wants {
+      at < @entries.size and code_of(@entries[at]) == without_repeats(wants)[place]
+    }
+  }
+
+  var wanted = List<u32>(), seen = Set<u32>()
+  for done, code in wants {
+    invariant wanted.size == without_repeats(wants[..done]).size
+      and every place, at in wanted { @by_code.get(without_repeats(wants[..done])[place]) == at }
+    invariant are_distinct(wanted) and every at: u32 { seen.has(at) == wanted.has(at) }
+
+    at = @by_code.get(code) else fail Unknown.want(code)
+    if seen.add(at) { wanted.push(at) }
+  }
 
   var avoided = List<Frozen<Subset>>()
-  for name in avoids {
+  for done, name in avoids {
+    invariant avoided.size == done and every at, programs in avoided {
+      @by_name.get(avoids[at]) is some(found) and identical(found, programs)
+    }
+
     avoided.push(@by_name.get(name) else fail Unknown.avoid(name))
   }
 
-  Wishes { wants: wanted.keys(), avoided }
+  prove every at, entry in @entries {
+    every place, programs in avoided {
+      programs.value.contains(at) == is_named(entry, avoids[place])
+    }
+  }
+
+  Wishes { wants: wanted, avoided }
+}
+
+spec fn without_repeats(words: [Keyword]) -> [Keyword] {
+  claim every word in words { result.has(word) }
+  claim every word in result { words.has(word) }
+
+  last = words.last() else return []
+  earlier = without_repeats(words[..words.size - 1])
+  if earlier.has(last) { earlier } else { earlier + [last] }
 }
