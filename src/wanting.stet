@@ -160,8 +160,6 @@ proof fn wanted_come_first(top: [u32], bottom: [u32], wants: [u32], allowed: [u6
 
   claim rules.starts_with_wanted(top + bottom, wants, top.size)
 
-  prove every at in top { contains(allowed, at) }
-
   filter_twice(wants, at => contains(allowed, at), at => top.has(at))
   filter_same(wants, at => contains(allowed, at) and top.has(at), at => (top + bottom).has(at))
 }
