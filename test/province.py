@@ -28,9 +28,9 @@ def command(name, students_file, *options):
     return [os.environ["PROGRAM"], name, *files, "--year", "2027", "--format", "csv", *options]
 
 
-def rows_by_student(name, students):
+def rows_by_student(name, students, *options):
     write_students("some.csv", students)
-    printed = subprocess.run(command(name, "some.csv"), stdout=subprocess.PIPE, check=True).stdout
+    printed = subprocess.run(command(name, "some.csv", *options), stdout=subprocess.PIPE, check=True).stdout
     rows = csv.DictReader(io.StringIO(printed.decode("utf-8-sig")))
     groups = [list(group) for _, group in itertools.groupby(rows, lambda row: row["student"])]
     assert [group[0]["student"] for group in groups] == [student[0] for student in students]
@@ -122,6 +122,58 @@ with subprocess.Popen(command("lists", "students.csv"), stdout=subprocess.PIPE) 
         seen.append(int(end.split(b"\n")[1].split(b",")[0][1:]))
 assert seen == sorted(seen)
 assert running.returncode == 0 and end.splitlines()[-1].startswith(b"S%d," % STUDENTS), end
+
+names_of = {code: {code, university, field} for code, university, _, field, *_ in programs}
+
+
+def check_wishes(student, rows, wants, avoids, length):
+    _, rank, subjects, _ = student
+    choices = [row for row in rows if row["choice"]]
+    codes = [row["code"] for row in choices]
+    listed = set(codes)
+    assert len(listed) == len(codes) <= length, student
+    for row in choices:
+        assert is_eligible(row["code"], subjects) and avoids.isdisjoint(names_of[row["code"]]), row
+        check_label(row, rank)
+
+    top = [code for code in wants if code in listed]
+    assert codes[: len(top)] == top and all(row["label"] != "remote" for row in choices[len(top) :]), student
+
+    def reason(code):
+        if not is_eligible(code, subjects):
+            return "ineligible"
+        if not avoids.isdisjoint(names_of[code]):
+            return "ruled out"
+        assert len(codes) == length and all(row["label"] == "safe" for row in choices[len(top) :]), student
+        return "no room"
+
+    warnings = [row["warnings"] for row in rows if not row["choice"] and row["warnings"].startswith("wanted ")]
+    assert warnings == [f"wanted {code} is left off: {reason(code)}" for code in wants if code not in listed], student
+
+
+# Every student has a few wishes, and their rows are in another order than the students' own.
+all_codes = list(names_of)
+all_names = [name for code, university, _, field, *_ in programs for name in (code, university, field)]
+wishes = {name: (rng.sample(all_codes, rng.randint(0, 4)), rng.sample(all_names, rng.randint(0, 4))) for name, *_ in students}
+write("wishes.csv", "student,wants,avoids", [[name, *map(";".join, cells)] for name, cells in wishes.items()])
+with subprocess.Popen(command("lists", "shuffled.csv", "--length", "3", "--wishes", "wishes.csv"), stdout=subprocess.PIPE) as running:
+    rows = csv.DictReader(io.TextIOWrapper(running.stdout, "utf-8-sig", newline=""))
+    lists = itertools.groupby(rows, lambda row: row["student"])
+    for student, (name, group) in zip(shuffled, lists, strict=True):
+        assert name == student[0]
+        group, wants, avoids = list(group), wishes[name][0], set(wishes[name][1])
+        check_wishes(student, group, wants, avoids, 3)
+        if name in sampled:
+            could_be_safe = any(row["label"] == "safe" and avoids.isdisjoint(names_of[row["code"]]) for row in estimated[name])
+            assert any(row["label"] == "safe" for row in group) == could_be_safe, name
+assert running.returncode == 0
+
+# One student wants every program, and rules out half of them one by one.
+student, wants, avoids = students[999], rng.sample(all_codes, PROGRAMS), all_codes[::2]
+write("wishes.csv", "student,wants,avoids", [[student[0], ";".join(wants), ";".join(avoids)]])
+for length in [LENGTH, PROGRAMS]:
+    [rows] = rows_by_student("lists", [student], "--length", str(length), "--wishes", "wishes.csv")
+    check_wishes(student, rows, wants, set(avoids), length)
 
 # A new program's spread goes by the others' cutoffs, so it gets its seats in a run of its own.
 for has_history in [True, False]:
