@@ -733,6 +733,20 @@ test "a wanted choice with a high chance gets a warning if a harder one comes af
   })
 }
 
+test "a choice that isn't wanted gets no warning for coming before a harder one" with scenarios {
+  expected = """
+    student,choice,chance,label,cutoff,code,university,name,warnings
+    Ann,1,50,likely,10000,B2,Harbor,Data,
+    Ann,2,99,safe,40000,D1,River,Teaching,
+    Ann,3,99,safe,14000,B4,Harbor,Robotics,
+    Ann,,,,,,,,"from choice 3 on, these are safe programs outside this student's interests"
+    """
+  with_tool(() => {
+    write_wishes(["Ann,10000,physics,education"], ["Ann,B2,"])
+    expect_csv("lists p h s --length 4 --wishes w", expected, no_chemistry)
+  })
+}
+
 test "the closing warning says when the student's own avoids are the cause" with scenarios {
   expected = """
     student,choice,chance,label,cutoff,code,university,name,warnings
