@@ -39,12 +39,41 @@ They're CSV in UTF-8, with these headings in any order. Other columns are ignore
 | programs | `code`, `university`, `name`, `field`, `seats` (this year's intake), `requires` |
 | history | `code`, `year`, `cutoff` (the rank of the last student admitted), `seats` (that year's intake) |
 | students | `student` (a unique name or number), `rank` (1 is best), `subjects`, `interests` |
+| wishes (optional) | `student`, `wants`, `avoids` |
 
 Subjects and interests are separated by `;`. An interest is a program's `field`, and a student with
 none is open to every field. `requires` is blank for none, or reads like `physics;chemistry|biology`,
 which means physics and also one of chemistry and biology. A typo there would take a program off
 every list, so `estimates` and `lists` warn once, on standard error, of each subject in `requires`
 that no student in the file has, even if it's one of several alternatives. The run goes on.
+
+## Wishes
+With `--wishes FILE`, `lists` follows what students want and what they won't attend. `wants` has
+program codes, favorite first. `avoids` has codes, universities or fields, and rules out every
+program that an entry matches in any of those ways, even a wanted one. Entries are separated by `;`,
+and either cell may be blank. example/wishes.csv has:
+
+    student,wants,avoids
+    Li Wei,L01;C01;L02,River College
+
+So after
+
+    ../tmp/chances lists programs.csv history.csv students.csv --year 2027 --length 5 --wishes wishes.csv
+
+the other students keep their lists, and the first gets:
+
+    Li Wei, rank 8200
+    choice  chance  label       cutoff  code  university           name                     warnings
+         1     84%  likely        9800  L01   Lakeside University  Data Science             thin history
+         2      1%  remote        2163  C01   Capital University   Computer Science
+         3     42%  ambitious     7814  H02   Harbor Tech          Artificial Intelligence  no history
+         4     85%  likely       11945  H03   Harbor Tech          Civil Engineering        erratic history
+         5     99%  safe         16933  L03   Lakeside University  Pharmacy
+    warning: wanted L02 is left off: ineligible
+    warning: from choice 5 on, these are safe programs outside this student's interests
+
+Wishes change no chance, label or cutoff. An unknown or repeated student, or an entry that matches no
+program, stops the run with the file and line.
 
 ## How a chance is estimated
 1. Each cutoff of the last five years is multiplied by the fourth root of the change in intake
@@ -63,7 +92,7 @@ that no student in the file has, even if it's one of several alternatives. The r
    quartile with a doubt of 30%, or of a factor of two if the university has no history either.
 4. The chance is an S-curve of the ratio of the student's rank to the cutoff: 50% at the cutoff,
    84% one spread ahead of it, and always from 1% to 99%. From 15% a program is **ambitious**, from
-   50% **likely**, and from 90% **safe**. Below 15% it's **remote**, and never listed.
+   50% **likely**, and from 90% **safe**. Below 15% it's **remote**, and only listed if wanted.
 5. A rank that equals or is worse than any actual cutoff of the last five years gets 89% at most, so
    it's never safe. A rank within 0.2% of such a cutoff may count as equal to it.
 
@@ -76,14 +105,26 @@ that no student in the file has, even if it's one of several alternatives. The r
 The chances are estimates from a model that hasn't been fitted to real admissions.
 
 ## How a list is built
-1. Three safe choices are picked first, or a third of the length, rounded up, if that's fewer. Only
-   these may come from outside the student's interests, and only if the interests have too few.
-2. Six bands of chances take turns to add their most selective program: 70–89%, 30–49%, 97–99%,
+Only programs that the student is eligible for, and hasn't ruled out, are picked.
+1. Three safe choices are picked first, or a third of the length, rounded up, if that's fewer. Wanted
+   ones are taken first, in the student's order, and then the most selective. Only these may come
+   from outside the student's interests, and only if the interests have too few. A wanted program
+   counts as inside them.
+2. The other wanted programs are added in the student's order, while there's room.
+3. Six bands of chances take turns to add their most selective program: 70–89%, 30–49%, 97–99%,
    50–69%, 15–29% and 90–96%. A band that runs out leaves its turns to the others.
-3. The most selective choice goes first, and any outside the student's interests go last. This
-   assumes that a student is placed at the first choice whose cutoff they reach.
+4. Wanted programs go at the top, in the student's order. Of the rest, the most selective goes first,
+   and any outside the student's interests go last. This assumes that a student is placed at the
+   first choice whose cutoff they reach.
 
-A list that is empty, has no safe choice or goes outside the student's interests ends with a warning.
+Warnings follow the list, in this order:
+1. One for each wanted program that's left off, with the first of these reasons that applies:
+   `ineligible`, `ruled out` or `no room`.
+2. One for the first wanted choice that has a chance of 90% or more and comes anywhere before a choice
+   with a harder expected cutoff, since the student would probably never reach that one.
+3. One if the list is empty, has no safe choice or goes outside the student's interests. If it only
+   lacks a safe choice because of the student's wishes, that's `every safe program is ruled out`.
+   Otherwise, if it's only empty because of them, it's `every program within reach is ruled out`.
 
 ## Speed
 `bench/season.py tmp/season tmp/chances` makes up 20,000 programs and 500,000 students, and times
@@ -93,11 +134,12 @@ these on them. The times are for four cores, and vary by a third with the machin
 |-|-|-|-|-|
 | `lists`, as CSV | 1.8 GB | 0.2 s | 0.8 s | 43 MB |
 | `lists`, as text | 2.5 GB | 0.2 s | 1.2 s | 44 MB |
+| `lists`, as CSV, with a few wishes for every student | 1.9 GB | 1.3 s | 1.8 s | 175 MB |
 | `estimates` for 20,000 of the students, as CSV | 32 GB | 0.4 s | 11 s | 22 MB |
 
 - The files are scanned quickly (src/rows.stet), with the students on all cores. A file that has a
   mistake, a repeated heading or a number such as `5.0` is read again in a slower, plain way
-  (src/sheet.stet).
+  (src/sheet.stet). The wishes are always read that way.
 - Lists are picked from sets of programs, for thousands of students at a time and in order of rank,
   so that each band of chances only has to be updated (src/sweep.stet, src/picking.stet).
 - A program's line is formatted once, and then copied in blocks (src/buffers.stet). All the cores
@@ -105,13 +147,18 @@ these on them. The times are for four cores, and vary by a third with the machin
 
 ## What's proved, and what's tested
 The proofs are about the code that the commands run, for every run that doesn't panic. They start
-from the programs, history and students as they've been read.
+from the programs, history, students and wishes as they've been read.
 
 ### Proved
 Of every list that `lists` builds (src/rules.stet, and `Planner.fill` in src/plans.stet):
 - It never has the same program twice, and is never longer than `--length`.
-- It has no program whose subject requirements the student doesn't meet, and none that's remote.
-- If some program is safe for a student who is eligible for it, their list has a safe choice.
+- It has no program whose subject requirements the student doesn't meet, none that they've ruled
+  out, and none that's remote unless they want it.
+- If some program is safe for a student who is eligible for it and hasn't ruled it out, their list
+  has a safe choice.
+- The wanted programs that it has are at its top, in the student's order.
+- Each other wanted program, and no other, is passed on for a warning, with its own code and a true
+  reason. `no room` is only given if the list is full. Writing that warning's line is only tested.
 
 Of the chances and labels in both `lists` and `estimates` (src/verdicts.stet):
 - The two commands give a student the same chance and label at a program.
@@ -125,12 +172,16 @@ Of a program's curve of chances (src/chance.stet):
 - An easier expected cutoff never lowers a chance, if the spreads and the limit of 89% stay the same.
   That more seats only ever ease the cutoff, and change nothing else, is only tested.
 
-Of what's been read (src/input.stet, src/catalog.stet, src/history.stet, src/roster.stet):
+Of what's been read (src/input.stet, src/catalog.stet, src/history.stet, src/roster.stet,
+src/wishes.stet):
 - No two programs have the same code, in any case, and the catalog has each program once.
 - The programs are refused for lack of history just when none has a cutoff from the last five years.
 - Reading the history changes nothing else about a program. When the scanner files a cutoff, it goes
   under the program with that code and no other, and never replaces another cutoff.
 - A student comes out of their group with the name, rank and subjects that were put in.
+- If the entries of a row of wishes are accepted, they rule out just the programs whose code,
+  university or field is among its avoids. Its wants become the programs with those codes, each at
+  its first place.
 
 Of printing (src/report.stet, src/buffers.stet, src/printing.stet, src/portions.stet):
 - Each row is made of its own choice number, chance, label and program's line, and in CSV, its own
@@ -152,17 +203,20 @@ A failed check is a bug, and ends the run with exit code 101.
   how the plain reader files the history, refusing a repeated student and keeping the students'
   order. The scanners are compared with the plain readers, on damaged files too. The two
   `tested claim`s do that, since the libraries claim too little about CSV records for a proof.
+  Giving each row of wishes to its own student, and which rows are refused, are only tested too.
 - **The model:** the expected cutoffs, which year is left out, the spreads and the warnings about
   history. So the rule that more seats never lower a chance rests on tests, which compare whole
   curves for drawn histories and intakes.
 - **The warnings about words** that only the programs or only the students have.
-- **The rest of a list:** which other programs it has, their order, how interests count and the
-  warning at its end. The proofs alone would allow a list of just one safe choice, or an empty one
-  where none is safe. Lists are compared with those of a plain builder, src/application.stet.
+- **The rest of a list:** which other programs it has, their order, how interests count, which
+  choices get the room on a full list, the warning of a high chance and the closing warning. The
+  proofs alone would allow a list of just one safe choice, or an empty one where none is safe, and
+  a full one that left a wanted program off for one that isn't. Lists are compared with those of a
+  plain builder, src/application.stet.
 - **The rest of the output:** headings, the title that names a student in text, a student's odd name
   in CSV, the rest of a program's line, and how a number, a label or an odd name is spelled.
 - **Joining the parts:** that main passes on the options and what it read, that the two `print`
   methods go through every run and block, and that a plan comes back from another core unchanged.
   Each command's whole output is compared with a plain version's, and the list printer also runs with
   its cores interleaved. test/province.py checks the rules and the students' order on a whole
-  province's printed lists.
+  province's printed lists, with wishes and without.

@@ -92,8 +92,7 @@ pub spec fn is_picked(
 
 // Fills `choices` with the indexes of programs, in the list's order. `open` has those that the
 // student is eligible for, and `of_interest` those of them that are of interest, less some on
-// return.
-// Up to `safe_asked` safe choices are picked even if that's more than the `room` for the list.
+// return. Up to `safe_asked` safe choices are picked, even if the list has less `room` than that.
 pub inline fn pick(
   sweep: Sweep,
   without_history: [u64],

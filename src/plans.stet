@@ -167,7 +167,7 @@ pub simd fn Planner.fill(self, edit plan: Plan, group: Group, first: Size, count
         edit entries,
       )
 
-      // The list without wishes is then only needed to say what they cost.
+      // With wishes, that list is replaced, and only serves to say what they cost.
       if not wishes.is_empty() {
         allowed = wishes.allowed(open)
         find_of_interest(student, fields, allowed, picking.first_word(current), edit of_interest)

@@ -1,0 +1,2 @@
+student,wants,avoids
+Li Wei,L01;C01;L02,River College
