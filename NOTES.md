@@ -1,7 +1,10 @@
 # Notes
 
 ## Open questions
-None.
+- With `--safe-from` under 90, may a program be safe for a rank that only just got in, in its hardest
+  year? Rule 6 only forbids a rank that missed. But a rank that equals that cutoff, or is up to 0.2%
+  better and counts as equal, has never been safe, and the ticket doesn't mention it. So it's still
+  likely at best.
 
 ## Rules that must always hold
 1. My list never has the same program twice.
@@ -10,13 +13,16 @@ None.
 4. A better rank never lowers my chance at a program.
 5. A program with no history is never labeled safe.
 6. I'm never told that a program is safe if my rank would have missed it in one of the last five
-   years.
+   years, however low `--safe-from` is.
 7. If any program is safe for me, I'm eligible for it and I haven't ruled it out, my list has a safe
    choice.
 8. More seats at a program this year never lower my chance at that program.
 9. If I'm eligible and my rank is no worse than a program's seats, my chance there is at least 50%.
 10. My list never has a program that I ruled out.
 11. Each program that I want is on my list, in my order, or a warning says why it isn't.
+12. No program is labeled safe for me when my chance there is under `--safe-from`.
+13. `--safe-from` changes no chance or cutoff, and both commands give me the same label at a program.
+14. Without `--safe-from`, every answer is the same as with 90.
 
 ## Other rules
 - "This year's numbers" in SPEC.md means intake alone. The number of candidates moves no cutoff.
@@ -40,6 +46,8 @@ None.
 - More seats at one program may lower a chance at another that has no history, by widening the
   spread that it borrows.
 - The median of an even number of cutoffs is the harder of the middle two.
+- Rules 5 and 6 outrank `--safe-from`. A program that they keep from being safe keeps its chance, and
+  is likely even if that's N or more. It isn't picked as a safe choice, and no warning counts it as one.
 - Interests aren't ranked: their order makes no difference.
 - Programs with the same expected cutoff are ordered by code, in lower case. Students keep their file's order.
 - `estimates` shows no chance at a program that the student is ineligible for.
