@@ -3,19 +3,25 @@ import unicode
 import ./chance { Chance, Curves, Label }
 import ./forecast { Forecast }
 import ./programs { Admissions, Program, have_distinct_codes }
-import ./ranks { Rank }
+import ./ranks { Rank, position }
 import ./roster { Group }
 import ./students { Keyword }
 
 pub data Entry { program: Program, forecast: Forecast }
 
-pub fn Entry.label(self, estimate: Chance) -> Label {
-  claim (result is :safe) == (estimate >= 90 and any year in @program.history { year is not none })
-
-  chance.label(estimate, @program.has_history())
+// No chance is high enough without a history, or for a rank that didn't beat each past cutoff.
+pub fn Entry.may_be_safe(self, rank: Rank) -> Bool {
+  @program.has_history() and @forecast.curve.is_before_limit(position(rank))
 }
 
-pub spec fn Entry.label_for(self, rank: Rank) -> Label { @label(@forecast.curve.chance(rank)) }
+pub fn Entry.label_for(self, rank: Rank) -> Label {
+  claim (result is :safe)
+    == (@forecast.curve.chance(rank) >= 90
+      and @forecast.curve.is_before_limit(position(rank))
+      and any year in @program.history { year is not none })
+
+  chance.label(@forecast.curve.chance(rank), @may_be_safe(rank))
+}
 
 pub spec fn Entry.is_open_to(self, subjects: [Keyword]) -> Bool {
   every requirement in @program.requirements { requirement.is_met_by(subjects) }
@@ -83,9 +89,9 @@ pub proof fn missing_a_past_cutoff_is_never_safe(
 ) {
   require at < known.entries.size, known.entries[at].program.history.has(past), rank > past.cutoff
 
-  claim known.entries[at].label(known.chances(rank)[at]) is not :safe
+  claim known.entries[at].label_for(rank) is not :safe
 
-  chance.better_rank_never_lowers_chance(known.entries[at].forecast.curve, past.cutoff, rank)
+  ranks.positions_keep_order(past.cutoff, rank)
 }
 
 // Returns indexes into `entries`.

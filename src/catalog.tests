@@ -25,3 +25,10 @@ test "a required subject is only untaken if no student in any group has it" {
     Catalog([Program { ..program_with([100]), requirements: Frozen.of(needs) }]).vocabulary()
   expect vocabulary.untaken_subjects(input.read_students(text, each(1, 2, 3))) == ["atr"]
 }
+
+test "only a rank that beat every past cutoff may be safe, however high its chance" {
+  entry = Catalog([program_with([10_000, 12_000, 11_000], seats: 1000)]).entries[0]
+  expect entry.may_be_safe(9980) and entry.forecast.curve.chance(9980) == 99
+  rank = each(10_000, 10_001, 11_500)
+  expect not entry.may_be_safe(rank) and entry.forecast.curve.chance(rank) == 89
+}

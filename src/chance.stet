@@ -17,8 +17,10 @@ const reach = 255
 // A position, or else one that's past them all.
 type Limit = i16 where 0 <= it <= position_count
 
+const highest_from_limit = 89
+
 // One program's chance, as a function of rank. A slope scales a distance ahead of the center or
-// behind it, in 65,536ths. From the limit on, the chance stays short of safe.
+// behind it, in 65,536ths. From the limit on, the chance is held down, and nobody is safe.
 pub type Curve { center: Position, slope_ahead: u16, slope_behind: u16, limit: Limit }
 
 pub fn Curve.new(cutoff: Rank, ahead: Spread, behind: Spread, unsafe_from: Rank? = none) -> Curve {
@@ -34,12 +36,14 @@ fn slope_of(spread: Spread) -> u16 { u16((reach << 16) / (spreads_in_reach * spr
 
 pub fn Curve.chance(self, rank: Rank) -> Chance { @chance_from(position(rank)) }
 
+pub inline fn Curve.is_before_limit(self, student: Position) -> Bool { student < @limit }
+
 // An S-curve that stays within three points of the normal distribution's, and needs only 16-bit
 // multiplications.
 pub inline fn Curve.chance_from(self, student: Position) -> Chance {
   slope = if student <= @center { @slope_ahead } else { @slope_behind }
   upset = tail(u16(max(@center, student) - min(@center, student)), slope)
-  highest: u16 = if student < @limit { 99 } else { lowest_safe - 1 }
+  highest: u16 = if @is_before_limit(student) { 99 } else { highest_from_limit }
   u8(if student <= @center { min(99 - upset, highest) } else { 1 + upset })
 }
 
@@ -116,10 +120,10 @@ pub const lowest_ambitious = 15
 pub const lowest_likely = 50
 pub const lowest_safe = 90
 
-pub fn label(chance: Chance, has_history: Bool) -> Label {
-  claim (result is :safe) == (chance >= 90 and has_history)
+pub fn label(chance: Chance, may_be_safe: Bool) -> Label {
+  claim (result is :safe) == (chance >= 90 and may_be_safe)
 
-  if chance >= lowest_safe and has_history { return :safe }
+  if chance >= lowest_safe and may_be_safe { return :safe }
   if chance >= lowest_likely { return :likely }
   if chance >= lowest_ambitious { :ambitious } else { :remote }
 }
@@ -162,6 +166,12 @@ pub spec fn Curves.chance(self, at: Int, student: Position) -> Chance {
   require 0 <= at < @centers.size
 
   @curve(at).chance_from(student)
+}
+
+pub inline fn Curves.is_before_limit(self, at: Int, student: Position) -> Bool {
+  require 0 <= at < @centers.size
+
+  @curve(at).is_before_limit(student)
 }
 
 // Returns a student's chance at every program.

@@ -17,7 +17,9 @@ pub data Forecast { cutoff: Rank, curve: Curve, warnings: List<Warning> }
 // past year, falls short of safe.
 pub spec fn Forecast.respects(self, program: Program) -> Bool {
   @curve.chance(min(program.seats, max_rank)) >= 50 and every year in program.history {
-    if year is some(past) { @curve.chance(past.cutoff) < 90 }
+    if year is some(past) {
+      @curve.chance(past.cutoff) < 90 and not @curve.is_before_limit(position(past.cutoff))
+    }
   }
 }
 
@@ -83,7 +85,7 @@ fn from_history(program: Program, adjusted: Adjusted) -> Forecast {
   curve = Curve(cutoff, ahead, behind, unsafe_from: hardest)
   proof ranks.positions_keep_order(min(program.seats, max_rank), cutoff)
   prove every year in program.history {
-    if year is some(past) { curve.chance(past.cutoff) < 90 }
+    if year is some(past) { not curve.is_before_limit(position(past.cutoff)) }
   } by {
     if year is some(past) { ranks.positions_keep_order(hardest, past.cutoff) }
   }

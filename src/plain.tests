@@ -84,7 +84,7 @@ pub fn estimates(known: Catalog, all: [Student], format: Format) -> Text {
     for at, entry in known.entries {
       chance = entry.forecast.curve.chance(student.rank)
       is_eligible = student.meets(entry.program.requirements)
-      label = if is_eligible { entry.label(chance).name } else { "ineligible" }
+      label = if is_eligible { entry.label_for(student.rank).name } else { "ineligible" }
       out.add(match format {
         :text => "{(if is_eligible { "{chance}%" } else { "-" }).pad_start(6)}  {label.pad_end(12)}"
         :csv => "{name_cell(student)},{if is_eligible { "{chance}" } else { "" }},{label},"

@@ -5,21 +5,21 @@ import ./chance { Chance, Curve, Curves, Label }
 import ./ranks { Rank, max_rank, position }
 import ./subsets { contains }
 
-// The other verdicts are the chance, plus `without_history` if the program has none.
+// The other verdicts are the chance, plus `never_safe` if no chance would be high enough.
 const ineligible = 0
-const without_history = 100
-pub const count = 2 * without_history
+const never_safe = 100
+pub const count = 2 * never_safe
 
-type Offset = u8 where it <= without_history
+type Offset = u8 where it <= never_safe
 
 // Returns none if the student is ineligible.
 pub fn meaning(verdict: Size) -> (Chance, Label)? {
   claim if result is some((percent, label)) {
-    percent == verdict % without_history and (label is :safe) == (90 <= verdict <= 99)
+    percent == verdict % never_safe and (label is :safe) == (90 <= verdict <= 99)
   }
 
-  percent = try Chance.of(verdict % without_history)
-  (percent, chance.label(percent, has_history: verdict < without_history))
+  percent = try Chance.of(verdict % never_safe)
+  (percent, chance.label(percent, may_be_safe: verdict < never_safe))
 }
 
 // It means the entry's own chance and label for this rank.
@@ -27,7 +27,7 @@ pub spec fn is_verdict(verdict: u8, entry: Entry, rank: Rank) -> Bool {
   verdict < count
     and meaning(verdict) is some((percent, label))
     and percent == entry.forecast.curve.chance(rank)
-    and label == entry.label(percent)
+    and label == entry.label_for(rank)
 }
 
 pub spec fn is_ineligible(verdict: u8) -> Bool { verdict < count and meaning(verdict) is none }
@@ -61,23 +61,30 @@ pub proof fn sure_seat_is_likely(judge: Judge, at: Size, rank: Rank, verdict: u8
   chance.better_rank_never_lowers_chance(forecast.curve, rank, min(program.seats, max_rank))
 }
 
-spec fn offset_of(entry: Entry) -> Int {
-  if entry.program.has_history() { 0 } else { without_history }
+spec fn offset_of(entry: Entry) -> Offset {
+  if entry.program.has_history() { 0 } else { never_safe }
+}
+
+// `offset` is the program's own, which only says whether it has a history.
+inline fn verdict_of(percent: Chance, offset: Offset, is_before_limit: Bool) -> u8 {
+  percent + if is_before_limit { offset } else { never_safe }
+}
+
+spec fn verdict_at(curve: Curve, offset: Offset, rank: Rank) -> u8 {
+  verdict_of(curve.chance(rank), offset, curve.is_before_limit(position(rank)))
 }
 
 proof fn sum_is_verdict(verdict: u8, entry: Entry, rank: Rank) {
-  require verdict == entry.forecast.curve.chance(rank) + offset_of(entry)
+  require verdict == verdict_at(entry.forecast.curve, offset_of(entry), rank)
   require entry.forecast.respects(entry.program)
 
   claim is_verdict(verdict, entry, rank)
   claim if is_safe(verdict) { would_always_have_admitted(entry, rank) }
 
   prove every year in entry.program.history {
-    if year is some(past) and rank > past.cutoff { entry.forecast.curve.chance(rank) < 90 }
+    if year is some(past) and rank > past.cutoff { not entry.may_be_safe(rank) }
   } by {
-    if year is some(past) and rank > past.cutoff {
-      chance.better_rank_never_lowers_chance(entry.forecast.curve, past.cutoff, rank)
-    }
+    if year is some(past) and rank > past.cutoff { ranks.positions_keep_order(past.cutoff, rank) }
   }
 }
 
@@ -100,7 +107,7 @@ pub fn Judge.new(known: Catalog) -> Judge {
   claim identical(result.entries, known.entries)
 
   offsets: List<Offset> =
-    known.entries.map(entry => if entry.program.has_history() { 0 } else { without_history })
+    known.entries.map(entry => if entry.program.has_history() { 0 } else { never_safe })
   whole_curves = known.entries.map(entry => entry.forecast.curve)
   Judge { entries: proof_only(known.entries), curves: known.curves, offsets, whole_curves }
 }
@@ -124,7 +131,12 @@ pub simd fn Judge.between(self, start: Size, end: Size, rank: Rank, open: [u64])
 
   (chances, offsets) = (@curves.chances_between(start, end, rank), @offsets[start..end])
   var verdicts = List.filled(chances.size.round_up(64), u8(ineligible))
-  for at in 0..chances.size { verdicts[at] = chances[at] + offsets[at] }
+  student = position(rank)
+  for at in 0..chances.size {
+    verdicts[at] =
+      verdict_of(chances[at], offsets[at], @curves.is_before_limit(start + at, student))
+  }
+
   spec unmasked = verdicts
   for word in 0..verdicts.size / 64 {
     invariant every at, verdict in verdicts {
@@ -174,7 +186,7 @@ pub simd fn Judge.of_choices(self, chosen: [u32], rank: Rank) -> List<u8> {
     invariant verdicts.size == start
     invariant every at in 0..min(verdicts.size, chosen.size) {
       chosen[at] < curves.size
-        and verdicts[at] == curves[chosen[at]].chance(rank) + offsets[chosen[at]]
+        and verdicts[at] == verdict_at(curves[chosen[at]], offsets[chosen[at]], rank)
     }
 
     for lane, at in chosen[start..min(start + lanes, chosen.size)] {
@@ -182,7 +194,9 @@ pub simd fn Judge.of_choices(self, chosen: [u32], rank: Rank) -> List<u8> {
     }
 
     for lane in 0..lanes {
-      found[lane] = gathered[lane].chance_from(student) + added[lane]
+      curve = gathered[lane]
+      found[lane] =
+        verdict_of(curve.chance_from(student), added[lane], curve.is_before_limit(student))
     }
 
     verdicts.extend(found)

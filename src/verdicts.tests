@@ -6,7 +6,7 @@ test "each verdict is the entry's own chance and label" (seed: u64, chosen_count
   (judge, rank) = (Judge(known), 700 + Int(lead))
   expected = known.entries.map(entry => {
     percent = entry.forecast.curve.chance(rank)
-    some((percent, entry.label(percent)))
+    some((percent, entry.label_for(rank)))
   })
 
   chosen = List.filled_by(chosen_count, at => u32(at * at % 150))
