@@ -64,12 +64,12 @@ pub fn build(known: Catalog, student: Student, max_length: Length) -> List<Choic
   claim every choice in result {
     entry = known.entries[choice.entry]
     choice.chance == entry.forecast.curve.chance(student.rank)
-      and choice.label == entry.label_for(student.rank)
+      and choice.label == entry.label_for(student.rank, 90)
   }
 
   // A student who could be safe somewhere is never left without a safe choice.
   claim every at, entry in known.entries {
-    if is_allowed(known, student, at) and entry.label_for(student.rank) is :safe {
+    if is_allowed(known, student, at) and entry.label_for(student.rank, 90) is :safe {
       any choice in result { choice.label is :safe }
     }
   }
@@ -81,7 +81,7 @@ pub fn build(known: Catalog, student: Student, max_length: Length) -> List<Choic
   // Safe choices are picked first, so that nothing crowds them out.
   var picks = List<Size>()
   safe_count = min(most_safe_picks, max_length.ceil_div(3))
-  wanted_safe = wanted.filter(at => known.entries[at].label_for(student.rank) is :safe)
+  wanted_safe = wanted.filter(at => known.entries[at].label_for(student.rank, 90) is :safe)
   pick_in_order(edit picks, known, student, wanted_safe, safe_count)
   pick_safe(edit picks, known, student, of_interest, safe_count)
   pick_safe(edit picks, known, student, chances, safe_count)
@@ -94,7 +94,7 @@ pub fn build(known: Catalog, student: Student, max_length: Length) -> List<Choic
   choices = picks.map(at => Choice {
     entry: at,
     chance: chances[at],
-    label: known.entries[at].label_for(student.rank),
+    label: known.entries[at].label_for(student.rank, 90),
     is_of_interest: wanted.has(at) or of_interest[at] == chances[at],
   })
 
@@ -164,14 +164,14 @@ fn pick_safe(
   claim are_allowed(picks, known, student)
   claim (old picks).size <= picks.size <= max((old picks).size, count)
   claim every at in picks {
-    (old picks).has(at) or known.entries[at].label_for(student.rank) is :safe
+    (old picks).has(at) or known.entries[at].label_for(student.rank, 90) is :safe
   }
 
   claim if count > 0 and picks.is_empty() {
     every at, entry in known.entries {
       not (is_allowed(known, student, at)
         and safe_band.has(chances[at])
-        and entry.label_for(student.rank) is :safe)
+        and entry.label_for(student.rank, 90) is :safe)
     }
   }
 
@@ -181,7 +181,7 @@ fn pick_safe(
 
     at = next_open(picks, known, student, chances, safe_band, start)
     if at == chances.size { return }
-    if known.entries[at].label_for(student.rank) is :safe { picks.push(at) }
+    if known.entries[at].label_for(student.rank, 90) is :safe { picks.push(at) }
     start = at + 1
   }
 }

@@ -1,23 +1,23 @@
 // Ranges of chances, and a vector search for the programs that fall in one.
 import masks
-import ./chance { Chance, lowest_ambitious, lowest_likely, lowest_safe }
+import ./chance { Chance, lowest_ambitious, lowest_likely }
 
 // Both ends are included.
 pub data Band { low: Chance, high: Chance }
 
 pub inline fn Band.has(self, estimate: Chance) -> Bool { (@low <= estimate) & (estimate <= @high) }
 
-pub const safe_band = Band { low: lowest_safe, high: 99 }
+pub const safe_band = Band { low: 90, high: 99 }
 
-// Each label's range is split in two, so that a list's choices don't all sit at its riskiest edge.
-// They take turns in this order.
+// Each label's usual range is split in two, so that a list's choices don't all sit at its riskiest
+// edge. They take turns in this order, wherever safe starts.
 pub const list_bands = [
-  Band { low: 70, high: lowest_safe - 1 },
+  Band { low: 70, high: 89 },
   Band { low: 30, high: lowest_likely - 1 },
   Band { low: 97, high: 99 },
   Band { low: lowest_likely, high: 69 },
   Band { low: lowest_ambitious, high: 29 },
-  Band { low: lowest_safe, high: 96 },
+  Band { low: 90, high: 96 },
 ]
 
 // Returns the first index, from `start` on, whose chance is in the band, or else the list's size.

@@ -1,6 +1,6 @@
 // All the programs with their forecasts, prepared once for every student.
 import unicode
-import ./chance { Chance, Curves, Label }
+import ./chance { Chance, Curves, Label, SafeFrom }
 import ./forecast { Forecast }
 import ./programs { Admissions, Program, have_distinct_codes }
 import ./ranks { Rank, position }
@@ -14,13 +14,13 @@ pub fn Entry.may_be_safe(self, rank: Rank) -> Bool {
   @program.has_history() and @forecast.curve.is_before_limit(position(rank))
 }
 
-pub fn Entry.label_for(self, rank: Rank) -> Label {
+pub fn Entry.label_for(self, rank: Rank, safe_from: SafeFrom) -> Label {
   claim (result is :safe)
-    == (@forecast.curve.chance(rank) >= 90
+    == (@forecast.curve.chance(rank) >= safe_from
       and @forecast.curve.is_before_limit(position(rank))
       and any year in @program.history { year is not none })
 
-  chance.label(@forecast.curve.chance(rank), @may_be_safe(rank))
+  chance.label(@forecast.curve.chance(rank), @may_be_safe(rank), safe_from)
 }
 
 pub spec fn Entry.is_open_to(self, subjects: [Keyword]) -> Bool {
@@ -86,10 +86,11 @@ pub proof fn missing_a_past_cutoff_is_never_safe(
   at: Size,
   past: Admissions,
   rank: Rank,
+  safe_from: SafeFrom,
 ) {
   require at < known.entries.size, known.entries[at].program.history.has(past), rank > past.cutoff
 
-  claim known.entries[at].label_for(rank) is not :safe
+  claim known.entries[at].label_for(rank, safe_from) is not :safe
 
   ranks.positions_keep_order(past.cutoff, rank)
 }

@@ -118,12 +118,17 @@ pub type Label = remote | ambitious | likely | safe
 
 pub const lowest_ambitious = 15
 pub const lowest_likely = 50
-pub const lowest_safe = 90
 
-pub fn label(chance: Chance, may_be_safe: Bool) -> Label {
-  claim (result is :safe) == (chance >= 90 and may_be_safe)
+// The lowest chance at which a program can be labeled safe.
+pub type SafeFrom = Int where 60 <= it <= 99
 
-  if chance >= lowest_safe and may_be_safe { return :safe }
+pub const usual_safe_from: SafeFrom = 90
+
+pub fn label(chance: Chance, may_be_safe: Bool, safe_from: SafeFrom) -> Label {
+  claim (result is :safe) == (chance >= safe_from and may_be_safe)
+  claim (result is :likely | :safe) == (chance >= 50) and (result is :remote) == (chance < 15)
+
+  if chance >= safe_from and may_be_safe { return :safe }
   if chance >= lowest_likely { return :likely }
   if chance >= lowest_ambitious { :ambitious } else { :remote }
 }

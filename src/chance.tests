@@ -29,11 +29,12 @@ test "the vector loop agrees with one curve at a time" (some_curves: List<Curve>
   expect Curves(curves).chances(rank) == curves.map(curve => curve.chance(rank))
 }
 
-test "labels change at 15%, 50% and 90%" {
-  expect label(14, true) == :remote and label(15, true) == :ambitious
-  expect label(49, true) == :ambitious and label(50, true) == :likely
-  expect label(89, true) == :likely and label(90, true) == :safe
-  expect label(99, false) == :likely
+test "labels change at 15%, 50% and where safe starts" {
+  from = each(60..100)
+  expect label(14, true, from) == :remote and label(15, true, from) == :ambitious
+  expect label(49, true, from) == :ambitious and label(50, true, from) == :likely
+  expect label(u8(from - 1), true, from) == :likely and label(u8(from), true, from) == :safe
+  expect label(99, false, from) == :likely
 }
 
 test "the search finds just where a chance falls under a level" (

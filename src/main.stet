@@ -5,6 +5,7 @@ import io
 import system
 import ./application { Length }
 import ./catalog { Catalog, Vocabulary }
+import ./chance { SafeFrom, usual_safe_from }
 import ./input { Year }
 import ./printing { EstimatePrinter, ListPrinter }
 import ./report { Format, Layout }
@@ -23,15 +24,20 @@ data Options {
 type Command =
   | cutoffs(programs: cli.File, history: cli.File)  // forecast every program's cutoff
   // show each student's chance at every program
-  | estimates(programs: cli.File, history: cli.File, students: cli.File)
+  | estimates(programs: cli.File, history: cli.File, students: cli.File, EstimateOptions)
   // build each student's application list
   | lists(programs: cli.File, history: cli.File, students: cli.File, ListOptions)
+
+data EstimateOptions {
+  safe_from: SafeFrom = usual_safe_from,  // the lowest chance that can be labeled safe
+}
 
 data ListOptions {
   length: Length = 45,  // the most choices that a list may have
   wishes: cli.File?,    // the programs that students want, and those that they won't attend
 }
 
+EstimateOptions is cli.Cli { safe_from as "--safe-from N" }
 ListOptions is cli.Cli { length as "--length N", wishes as "--wishes FILE" }
 
 Options is cli.Cli {
@@ -188,13 +194,13 @@ fn run(options: Options) {
       loaded = load(read_text(programs), read_text(history), year, known => Layout(known, format))
       print(accept(loaded, programs, history, year).0.cutoffs())
     }
-    :estimates(programs, history, students) => {
+    :estimates(programs, history, students, asked) => {
       (printer, groups) = load_with_students(
         programs,
         history,
         students,
         year,
-        known => EstimatePrinter(known, format),
+        known => EstimatePrinter(known, format, asked.safe_from),
       )
       printer.print(groups, printing.usual_sizes, bytes => print(bytes))
     }

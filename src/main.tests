@@ -449,7 +449,8 @@ fn expect_plain_output(season: Season, format: Format, length: Length) {
     write_file("h", season.history)
     write_file("s", season.students)
     expect run_command("cutoffs p h {options}").stdout == plain.cutoffs(known, format)
-    expect run_command("estimates p h s {options}").stdout == plain.estimates(known, all, format)
+    expect run_command("estimates p h s {options}").stdout
+      == plain.estimates(known, all, format, 90)
     expect run_command("lists p h s {options} --length {length}").stdout
       == plain.lists(known, all, format, length)
   })
@@ -818,5 +819,133 @@ test "lists with wishes are what a plain version prints" (
     expect run_command(
       "lists p h s --year 2027 --format {format.name} --length {length} --wishes w"
     ).stdout == plain.lists(season.catalog(), plain.students_of(season), format, length)
+  })
+}
+
+// Each program had the same cutoff every year.
+fn write_steady(programs: [(Str, Int)], students: [Text]) {
+  write_rows(
+    programs.map(((row, _)) => Text(row)),
+    programs.map(((row, cutoff)) => past(row.cut(',').0, [cutoff; 5], seats: 30)),
+    students,
+  )
+}
+
+// For rank 10,000, their chances are on both sides of 80% and of 95%.
+const close_programs = [
+  ("A1,North,Law,law,30,", 8000),
+  ("A2,North,History,arts,30,", 9730),
+  ("A3,North,Physics,science,30,physics", 10_300),
+  ("B1,East,Law,law,30,", 10_480),
+  ("B2,East,History,arts,30,", 10_510),
+  ("B3,East,Music,arts,30,", 10_830),
+  ("C1,South,Law,law,30,", 11_050),
+  ("C2,South,History,arts,30,", 11_120),
+  ("C3,South,Music,arts,30,", 20_000),
+]
+
+const no_physics = "chances: warning: p: no student has the subject physics\n"
+const unasked_history = "chances: warning: s: no program asks for the subject history\n"
+
+test "--safe-from is the lowest chance that estimates labels safe" with scenarios {
+  from_95 = """
+    student,chance,label,cutoff,code,university,name,warnings
+    Ann,1,remote,8000,A1,North,Law,
+    Ann,30,ambitious,9730,A2,North,History,
+    Ann,,ineligible,10300,A3,North,Physics,
+    Ann,79,likely,10480,B1,East,Law,
+    Ann,80,likely,10510,B2,East,History,
+    Ann,90,likely,10830,B3,East,Music,
+    Ann,94,likely,11050,C1,South,Law,
+    Ann,95,safe,11120,C2,South,History,
+    Ann,99,safe,20000,C3,South,Music,
+    """
+  from_80 = """
+    student,chance,label,cutoff,code,university,name,warnings
+    Ann,1,remote,8000,A1,North,Law,
+    Ann,30,ambitious,9730,A2,North,History,
+    Ann,,ineligible,10300,A3,North,Physics,
+    Ann,79,likely,10480,B1,East,Law,
+    Ann,80,safe,10510,B2,East,History,
+    Ann,90,safe,10830,B3,East,Music,
+    Ann,94,safe,11050,C1,South,Law,
+    Ann,95,safe,11120,C2,South,History,
+    Ann,99,safe,20000,C3,South,Music,
+    """
+  warnings = unasked_history + no_physics
+  with_tool(() => {
+    write_steady(close_programs, ["Ann,10000,history,"])
+    expect_csv("estimates p h s --safe-from 95", from_95, warnings)
+    expect_csv("estimates p h s --safe-from 80", from_80, warnings)
+  })
+}
+
+// A1 has twice the seats that it had, A2 had one hard year, and A3 is new.
+fn write_doubtful_programs(students: [Text]) {
+  write_rows(
+    ["A1,U,Grown,f,100,", "A2,U,Hard year,f,50,", "A3,V,New,f,50,", "A4,V,Steady,f,50,"],
+    [
+      past("A1", [10_000; 5]),
+      past("A2", [13_000, 13_000, 13_000, 13_000, 9990]),
+      past("A4", [30_000; 5]),
+    ],
+    students,
+  )
+}
+
+test "no --safe-from makes a new program safe, or one that the rank didn't always beat"
+    with scenarios {
+  expected = """
+    student,chance,label,cutoff,code,university,name,warnings
+    Ann,99,safe,11892,A1,U,Grown,
+    Ann,84,safe,12799,A2,U,Hard year,
+    Ann,99,likely,30000,A3,V,New,no history
+    Ann,99,safe,30000,A4,V,Steady,
+    Bo,89,likely,11892,A1,U,Grown,
+    Bo,83,likely,12799,A2,U,Hard year,
+    Bo,99,likely,30000,A3,V,New,no history
+    Bo,99,safe,30000,A4,V,Steady,
+    Cy,89,likely,11892,A1,U,Grown,
+    Cy,83,likely,12799,A2,U,Hard year,
+    Cy,99,likely,30000,A3,V,New,no history
+    Cy,99,safe,30000,A4,V,Steady,
+    """
+  with_tool(() => {
+    write_doubtful_programs(["Ann,9950,,", "Bo,10000,,", "Cy,10001,,"])
+    expect_csv("estimates p h s --safe-from 60", expected)
+  })
+}
+
+test "estimates with --safe-from are what a plain version prints" (
+  seed: u64,
+  program_count: u8,
+  format: Format,
+  safe_from: SafeFrom,
+) with scenarios {
+  set_time_limit(120s)
+  season = Season(seed, 1 + Int(program_count), student_count: 8)
+  (known, all) = (season.catalog(), plain.students_of(season))
+  options = "--year 2027 --format {format.name} --safe-from {safe_from}"
+  with_tool(() => {
+    write_file("p", season.programs)
+    write_file("h", season.history)
+    write_file("s", season.students)
+    expect run_command("estimates p h s {options}").stdout
+      == plain.estimates(known, all, format, safe_from)
+  })
+}
+
+test "--safe-from has to be a whole number from 60 to 99, and cutoffs doesn't take it"
+    with scenarios {
+  values = ["59", "100", "0", "-90", "346", "99999999999999999999", "90.5", "90%", "high", ""]
+  commands = values.map(value => "estimates p h s --year 2027 --safe-from {value}")
+  with_tool(() => {
+    for command in commands + ["cutoffs p h --year 2027 --safe-from 90"] {
+      ran = run_command(command.trim())
+      expect ran.exit_code == 2 and ran.stdout == "" and ran.stderr.contains("--safe-from")
+    }
+
+    expect run_command("estimates p h s --year 2027 --safe-from 346")
+      == refused("--safe-from must be 60 to 99 (see --help)")
   })
 }

@@ -5,6 +5,8 @@ import printf
 import unicode
 import ./application { Choice, Length }
 import ./catalog { Catalog, Entry }
+import ./chance { SafeFrom }
+import ./ranks
 import ./report { Format }
 import ./seasons { Season }
 import ./sheet
@@ -76,7 +78,21 @@ pub fn cutoffs(known: Catalog, format: Format) -> Text {
   "{if format is :csv { "\u{feff}" } else { "" }}{program_lines(known, format).join("")}"
 }
 
-pub fn estimates(known: Catalog, all: [Student], format: Format) -> Text {
+fn label_of(entry: Entry, student: Student, safe_from: SafeFrom) -> Str {
+  chance = entry.forecast.curve.chance(student.rank)
+  hardest = entry.program.history.filter_map(year => year?.cutoff).min()
+  match chance {
+    _
+      if chance >= safe_from
+        and hardest is some(cutoff)
+        and ranks.position(student.rank) < ranks.position(cutoff) => "safe"
+    1..=14 => "remote"
+    15..=49 => "ambitious"
+    else => "likely"
+  }
+}
+
+pub fn estimates(known: Catalog, all: [Student], format: Format, safe_from: SafeFrom) -> Text {
   lines = program_lines(known, format)
   var out = if format is :csv { "\u{feff}student,chance,label,{lines[0]}" } else { "" }
   for student in all {
@@ -84,7 +100,7 @@ pub fn estimates(known: Catalog, all: [Student], format: Format) -> Text {
     for at, entry in known.entries {
       chance = entry.forecast.curve.chance(student.rank)
       is_eligible = student.meets(entry.program.requirements)
-      label = if is_eligible { entry.label_for(student.rank).name } else { "ineligible" }
+      label = if is_eligible { label_of(entry, student, safe_from) } else { "ineligible" }
       out.add(match format {
         :text => "{(if is_eligible { "{chance}%" } else { "-" }).pad_start(6)}  {label.pad_end(12)}"
         :csv => "{name_cell(student)},{if is_eligible { "{chance}" } else { "" }},{label},"

@@ -307,7 +307,8 @@ proof fn picks_are_allowed(
   claim planner.allows(list, summary, subjects, wishes, rank)
 
   prove every at, entry in planner.entries {
-    picking.is_in_reach(current, at) == (entry.label_for(rank) is not :remote)
-      and picking.is_safe(current, planner.without_history, at) == (entry.label_for(rank) is :safe)
+    picking.is_in_reach(current, at) == (entry.label_for(rank, 90) is not :remote)
+      and picking.is_safe(current, planner.without_history, at)
+        == (entry.label_for(rank, 90) is :safe)
   }
 }

@@ -2,6 +2,7 @@
 import ./application { Length }
 import ./buffers { Buffer }
 import ./catalog { Catalog }
+import ./chance { SafeFrom }
 import ./eligibility { Eligibility, OpenSets }
 import ./pieces
 import ./plans { Plan, Planner }
@@ -27,11 +28,11 @@ pub type EstimatePrinter {
     and identical(@eligibility.entries, @judge.entries)
   claim @program_count == @judge.entries.size
 
-pub fn EstimatePrinter.new(known: Catalog, format: Format) -> EstimatePrinter {
-  claim identical(result.judge.entries, known.entries)
+pub fn EstimatePrinter.new(known: Catalog, format: Format, safe_from: SafeFrom) -> EstimatePrinter {
+  claim identical(result.judge.entries, known.entries) and result.layout.safe_from == safe_from
 
   EstimatePrinter {
-    layout: Layout(known, format),
+    layout: Layout(known, format, safe_from),
     judge: Judge(known),
     program_count: known.entries.size,
     eligibility: Eligibility(known.entries),
@@ -91,7 +92,7 @@ pub fn ListPrinter.new(known: Catalog, format: Format, length: Length) -> ListPr
 
   planner = Planner(known, length)
   ListPrinter {
-    layout: Layout(known, format, planner.most_choices()),
+    layout: Layout(known, format, chance.usual_safe_from, planner.most_choices()),
     judge: Judge(known),
     planner,
   }

@@ -9,8 +9,11 @@ fn Page.take_text(edit self) -> Text { @bytes.take().utf8_lossy() }
 
 locked port Printed = Page { add, take_text }
 
-test "the sizes make no difference to what's printed" (seed: u64, format: Format)
-    with Printed = Page {} {
+test "the sizes make no difference to what's printed" (
+  seed: u64,
+  format: Format,
+  safe_from: SafeFrom,
+) with Printed = Page {} {
   set_time_limit(120s)
   season = Season(seed, program_count: 150, student_count: 9)
   (known, groups, all) = (
@@ -19,13 +22,13 @@ test "the sizes make no difference to what's printed" (seed: u64, format: Format
     plain.read_students(season.students),
   )
   (expected_estimates, expected_lists) =
-    (plain.estimates(known, all, format), plain.lists(known, all, format, 12))
+    (plain.estimates(known, all, format, safe_from), plain.lists(known, all, format, 12))
   for sizes in [
     Sizes { piece_bytes: 1, plan_choices: 1000 },
     Sizes { piece_bytes: 12_000, plan_choices: 42 },
     Sizes { piece_bytes: 80_000, plan_choices: 1 },
   ] {
-    EstimatePrinter(known, format).print(groups, sizes, bytes => Printed.add(bytes))
+    EstimatePrinter(known, format, safe_from).print(groups, sizes, bytes => Printed.add(bytes))
     expect Printed.take_text() == expected_estimates
     ListPrinter(known, format, 12).print(groups, sizes, bytes => Printed.add(bytes))
     expect Printed.take_text() == expected_lists

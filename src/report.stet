@@ -2,7 +2,7 @@
 import printf
 import ./buffers { Buffer, Cell, Cells, Lines, Rows }
 import ./catalog { Catalog, Entry }
-import ./chance { lowest_safe }
+import ./chance { SafeFrom }
 import ./names
 import ./picking { Summary }
 import ./plans { Choices }
@@ -17,9 +17,13 @@ pub type Format = text | csv
 // Without this, Excel misreads any letter that isn't ASCII.
 const byte_order_mark = "\u{feff}"
 
+// A wanted choice with this chance would probably place the student, wherever safe starts.
+const high_chance = 90
+
 // The parts of a line that are the same for every student, so that they're formatted only once.
 pub type Layout {
   pub readonly entries: ProofOnly<List<Entry>>,
+  pub readonly safe_from: ProofOnly<SafeFrom>,
   format: Format,
   program_heading: Text,
   program_lines: Lines,
@@ -33,7 +37,7 @@ pub type Layout {
   claim @codes == @entries.map(entry => entry.program.code)
   claim every at, number in @numbers { number.text() == @format.number(at + 1) }
   claim every verdict in 0..verdicts.count {
-    @verdicts.text(u8(verdict)) == @format.numbered_verdict(verdict)
+    @verdicts.text(u8(verdict)) == @format.numbered_verdict(verdict, @safe_from)
   }
 
 spec fn Format.describes(self, line: [u8], entry: Entry) -> Bool {
@@ -55,15 +59,20 @@ spec fn Layout.is_row_about(self, rows: Rows, row: Int, student: Member, at: Int
         } else {
           @format.verdict(
             entry.forecast.curve.chance(student.rank),
-            entry.label_for(student.rank).name,
+            entry.label_for(student.rank, @safe_from).name,
           )
         }
   }
 }
 
 // It can number up to `most_choices` lines for a student.
-pub fn Layout.new(known: Catalog, format: Format, most_choices: Size = 0) -> Layout {
-  claim identical(result.entries, known.entries)
+pub fn Layout.new(
+  known: Catalog,
+  format: Format,
+  safe_from: SafeFrom = chance.usual_safe_from,
+  most_choices: Size = 0,
+) -> Layout {
+  claim identical(result.entries, known.entries) and result.safe_from == safe_from
 
   Table { heading, lines } = match format {
     :text => tables.as_text(known.entries)
@@ -72,11 +81,14 @@ pub fn Layout.new(known: Catalog, format: Format, most_choices: Size = 0) -> Lay
 
   Layout {
     entries: proof_only(known.entries),
+    safe_from: proof_only(safe_from),
     format,
     program_heading: heading,
     program_lines: lines,
     numbers: List.filled_by(most_choices, at => Cell(format.number(at + 1))),
-    verdicts: Cells(List.filled_by(verdicts.count, verdict => format.numbered_verdict(verdict))),
+    verdicts: Cells(
+      List.filled_by(verdicts.count, verdict => format.numbered_verdict(verdict, safe_from))
+    ),
     codes: known.entries.map(entry => entry.program.code),
     expected_cutoffs: known.entries.map(entry => entry.forecast.cutoff),
   }
@@ -206,8 +218,8 @@ fn Layout.first_blocking(self, choices: Choices, found: [u8]) -> Size? {
   var first: Size? = none, hardest_later: Rank = ranks.max_rank
   for row, at in reverse choices.entries {
     cutoff = @expected_cutoffs[at]
-    (percent, _) = verdicts.meaning(found[row]) else panic("a choice isn't ineligible")
-    if row < wanted_count and percent >= lowest_safe and hardest_later < cutoff { first = row }
+    percent = verdicts.chance_of(found[row]) else panic("a choice isn't ineligible")
+    if row < wanted_count and percent >= high_chance and hardest_later < cutoff { first = row }
     hardest_later = min(hardest_later, cutoff)
   }
 
@@ -241,8 +253,8 @@ fn Format.number(self, choice: Int) -> Text {
   }
 }
 
-fn Format.numbered_verdict(self, verdict: Size) -> Text {
-  match verdicts.meaning(verdict) {
+fn Format.numbered_verdict(self, verdict: Size, safe_from: SafeFrom) -> Text {
+  match verdicts.meaning(verdict, safe_from) {
     some((percent, label)) => @verdict(percent, label.name)
     none => @verdict(none, "ineligible")
   }

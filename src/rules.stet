@@ -21,7 +21,7 @@ pub spec fn has_only_wanted_remote(
   rank: Rank,
 ) -> Bool {
   every at in list {
-    at < entries.size and (wants.has(at) or entries[at].label_for(rank) is not :remote)
+    at < entries.size and (wants.has(at) or entries[at].label_for(rank, 90) is not :remote)
   }
 }
 
@@ -36,7 +36,9 @@ pub spec fn is_allowed(at: Int, entries: [Entry], subjects: [Keyword], wishes: W
 }
 
 pub spec fn has_safe_choice(list: [u32], entries: [Entry], rank: Rank) -> Bool {
-  any at in list { at < entries.size and entries[at].label_for(rank) is :safe }
+  any at in list {
+    at < entries.size and entries[at].label_for(rank, 90) is :safe
+  }
 }
 
 pub spec fn could_be_safe(
@@ -46,7 +48,7 @@ pub spec fn could_be_safe(
   rank: Rank,
 ) -> Bool {
   any at, entry in entries {
-    is_allowed(at, entries, subjects, wishes) and entry.label_for(rank) is :safe
+    is_allowed(at, entries, subjects, wishes) and entry.label_for(rank, 90) is :safe
   }
 }
 

@@ -1,7 +1,7 @@
-// A verdict is a chance with its label, or else that the student is ineligible. There are few
-// enough for each to have a number, so that vector loops can give them.
+// A verdict is a chance and whether it may count as safe, or else that the student is ineligible.
+// There are few enough for each to have a number, so that vector loops can give them.
 import ./catalog { Catalog, Entry }
-import ./chance { Chance, Curve, Curves, Label }
+import ./chance { Chance, Curve, Curves, Label, SafeFrom }
 import ./ranks { Rank, max_rank, position }
 import ./subsets { contains }
 
@@ -12,26 +12,34 @@ pub const count = 2 * never_safe
 
 type Offset = u8 where it <= never_safe
 
-// Returns none if the student is ineligible.
-pub fn meaning(verdict: Size) -> (Chance, Label)? {
+// Both return none if the student is ineligible.
+pub fn chance_of(verdict: Size) -> Chance? { Chance.of(verdict % never_safe) }
+
+pub fn meaning(verdict: Size, safe_from: SafeFrom) -> (Chance, Label)? {
   claim if result is some((percent, label)) {
-    percent == verdict % never_safe and (label is :safe) == (90 <= verdict <= 99)
+    percent == verdict % never_safe and (label is :safe) == (safe_from <= verdict <= 99)
   }
 
-  percent = try Chance.of(verdict % never_safe)
-  (percent, chance.label(percent, may_be_safe: verdict < never_safe))
+  percent = try chance_of(verdict)
+  (percent, chance.label(percent, may_be_safe: verdict < never_safe, safe_from))
 }
 
-// It means the entry's own chance and label for this rank.
+// It means the entry's own chance and label for this rank, wherever safe starts.
 pub spec fn is_verdict(verdict: u8, entry: Entry, rank: Rank) -> Bool {
   verdict < count
-    and meaning(verdict) is some((percent, label))
-    and percent == entry.forecast.curve.chance(rank)
-    and label == entry.label_for(rank)
+    and chance_of(verdict) == entry.forecast.curve.chance(rank)
+    and every safe_from: SafeFrom {
+      meaning(verdict, safe_from) is some((percent, label))
+        and percent == entry.forecast.curve.chance(rank)
+        and label == entry.label_for(rank, safe_from)
+    }
 }
 
-pub spec fn is_ineligible(verdict: u8) -> Bool { verdict < count and meaning(verdict) is none }
-pub spec fn is_safe(verdict: u8) -> Bool { meaning(verdict) is some((_, :safe)) }
+pub spec fn is_ineligible(verdict: u8) -> Bool { verdict < count and chance_of(verdict) is none }
+
+pub spec fn is_ever_safe(verdict: u8) -> Bool {
+  any safe_from: SafeFrom { meaning(verdict, safe_from) is some((_, :safe)) }
+}
 
 // The program has a history, and this rank would have got in every year of it.
 pub spec fn would_always_have_admitted(entry: Entry, rank: Rank) -> Bool {
@@ -45,7 +53,7 @@ pub proof fn better_rank_lowers_no_verdict(entry: Entry, better: (Rank, u8), wor
   require better.0 <= worse.0
   require is_verdict(better.1, entry, better.0), is_verdict(worse.1, entry, worse.0)
 
-  claim meaning(better.1) is some((high, _)) and meaning(worse.1) is some((low, _)) and high >= low
+  claim chance_of(better.1) is some(high) and chance_of(worse.1) is some(low) and high >= low
 
   chance.better_rank_never_lowers_chance(entry.forecast.curve, better.0, worse.0)
 }
@@ -55,7 +63,7 @@ pub proof fn sure_seat_is_likely(judge: Judge, at: Size, rank: Rank, verdict: u8
   require at < judge.entries.size, rank <= judge.entries[at].program.seats
   require is_verdict(verdict, judge.entries[at], rank)
 
-  claim meaning(verdict) is some((percent, _)) and percent >= 50
+  claim chance_of(verdict) is some(percent) and percent >= 50
 
   Entry { program, forecast } = judge.entries[at]
   chance.better_rank_never_lowers_chance(forecast.curve, rank, min(program.seats, max_rank))
@@ -79,7 +87,7 @@ proof fn sum_is_verdict(verdict: u8, entry: Entry, rank: Rank) {
   require entry.forecast.respects(entry.program)
 
   claim is_verdict(verdict, entry, rank)
-  claim if is_safe(verdict) { would_always_have_admitted(entry, rank) }
+  claim if is_ever_safe(verdict) { would_always_have_admitted(entry, rank) }
 
   prove every year in entry.program.history {
     if year is some(past) and rank > past.cutoff { not entry.may_be_safe(rank) }
@@ -126,7 +134,7 @@ pub simd fn Judge.between(self, start: Size, end: Size, rank: Rank, open: [u64])
   }
 
   claim every at, verdict in result {
-    if is_safe(verdict) { would_always_have_admitted(@entries[start + at], rank) }
+    if is_ever_safe(verdict) { would_always_have_admitted(@entries[start + at], rank) }
   }
 
   (chances, offsets) = (@curves.chances_between(start, end, rank), @offsets[start..end])
@@ -155,7 +163,7 @@ pub simd fn Judge.between(self, start: Size, end: Size, rank: Rank, open: [u64])
   prove every at, verdict in verdicts {
     if contains(open, start + at) {
       is_verdict(verdict, @entries[start + at], rank)
-        and if is_safe(verdict) { would_always_have_admitted(@entries[start + at], rank) }
+        and if is_ever_safe(verdict) { would_always_have_admitted(@entries[start + at], rank) }
     }
   } by {
     sum_is_verdict(verdict, @entries[start + at], rank)
@@ -176,7 +184,7 @@ pub simd fn Judge.of_choices(self, chosen: [u32], rank: Rank) -> List<u8> {
 
   claim every at, entry in chosen {
     entry < @entries.size
-      and if is_safe(result[at]) { would_always_have_admitted(@entries[entry], rank) }
+      and if is_ever_safe(result[at]) { would_always_have_admitted(@entries[entry], rank) }
   }
 
   (curves, offsets, student) = (@whole_curves[..], @offsets[..@whole_curves.size], position(rank))
@@ -206,7 +214,7 @@ pub simd fn Judge.of_choices(self, chosen: [u32], rank: Rank) -> List<u8> {
   prove every at, entry in chosen {
     entry < @entries.size
       and is_verdict(verdicts[at], @entries[entry], rank)
-      and if is_safe(verdicts[at]) { would_always_have_admitted(@entries[entry], rank) }
+      and if is_ever_safe(verdicts[at]) { would_always_have_admitted(@entries[entry], rank) }
   } by {
     sum_is_verdict(verdicts[at], @entries[entry], rank)
   }
