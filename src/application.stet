@@ -4,7 +4,7 @@
 import unicode
 import ./bands { Band, list_bands, safe_band }
 import ./catalog { Catalog }
-import ./chance { Chance, Label }
+import ./chance { Chance, Label, SafeFrom }
 import ./programs { Program }
 import ./students { Student }
 
@@ -57,19 +57,24 @@ spec fn are_allowed(picks: [Size], known: Catalog, student: Student) -> Bool {
 
 // A student is placed at the first choice whose cutoff they reach. So those that they want come
 // first, then the most selective, and those outside their interests come last.
-pub fn build(known: Catalog, student: Student, max_length: Length) -> List<Choice> {
+pub fn build(
+  known: Catalog,
+  student: Student,
+  max_length: Length,
+  safe_from: SafeFrom,
+) -> List<Choice> {
   claim result.size <= max_length
   claim every choice in result { result.count(each => each.entry == choice.entry) == 1 }
   claim every choice in result { is_allowed(known, student, choice.entry) }
   claim every choice in result {
     entry = known.entries[choice.entry]
     choice.chance == entry.forecast.curve.chance(student.rank)
-      and choice.label == entry.label_for(student.rank, 90)
+      and choice.label == entry.label_for(student.rank, safe_from)
   }
 
   // A student who could be safe somewhere is never left without a safe choice.
   claim every at, entry in known.entries {
-    if is_allowed(known, student, at) and entry.label_for(student.rank, 90) is :safe {
+    if is_allowed(known, student, at) and entry.label_for(student.rank, safe_from) is :safe {
       any choice in result { choice.label is :safe }
     }
   }
@@ -81,10 +86,10 @@ pub fn build(known: Catalog, student: Student, max_length: Length) -> List<Choic
   // Safe choices are picked first, so that nothing crowds them out.
   var picks = List<Size>()
   safe_count = min(most_safe_picks, max_length.ceil_div(3))
-  wanted_safe = wanted.filter(at => known.entries[at].label_for(student.rank, 90) is :safe)
+  wanted_safe = wanted.filter(at => known.entries[at].label_for(student.rank, safe_from) is :safe)
   pick_in_order(edit picks, known, student, wanted_safe, safe_count)
-  pick_safe(edit picks, known, student, of_interest, safe_count)
-  pick_safe(edit picks, known, student, chances, safe_count)
+  pick_safe(edit picks, known, student, of_interest, safe_count, safe_from)
+  pick_safe(edit picks, known, student, chances, safe_count, safe_from)
   spec safe_picks = picks
 
   pick_in_order(edit picks, known, student, wanted, max_length)
@@ -94,7 +99,7 @@ pub fn build(known: Catalog, student: Student, max_length: Length) -> List<Choic
   choices = picks.map(at => Choice {
     entry: at,
     chance: chances[at],
-    label: known.entries[at].label_for(student.rank, 90),
+    label: known.entries[at].label_for(student.rank, safe_from),
     is_of_interest: wanted.has(at) or of_interest[at] == chances[at],
   })
 
@@ -159,19 +164,20 @@ fn pick_safe(
   student: Student,
   chances: [Chance],
   count: Int,
+  safe_from: SafeFrom,
 ) {
   proved require chances.size == known.entries.size, are_allowed(picks, known, student)
   claim are_allowed(picks, known, student)
   claim (old picks).size <= picks.size <= max((old picks).size, count)
   claim every at in picks {
-    (old picks).has(at) or known.entries[at].label_for(student.rank, 90) is :safe
+    (old picks).has(at) or known.entries[at].label_for(student.rank, safe_from) is :safe
   }
 
   claim if count > 0 and picks.is_empty() {
     every at, entry in known.entries {
       not (is_allowed(known, student, at)
-        and safe_band.has(chances[at])
-        and entry.label_for(student.rank, 90) is :safe)
+        and safe_band(safe_from).has(chances[at])
+        and entry.label_for(student.rank, safe_from) is :safe)
     }
   }
 
@@ -179,9 +185,9 @@ fn pick_safe(
   while picks.size < count {
     decreases chances.size - start
 
-    at = next_open(picks, known, student, chances, safe_band, start)
+    at = next_open(picks, known, student, chances, safe_band(safe_from), start)
     if at == chances.size { return }
-    if known.entries[at].label_for(student.rank, 90) is :safe { picks.push(at) }
+    if known.entries[at].label_for(student.rank, safe_from) is :safe { picks.push(at) }
     start = at + 1
   }
 }

@@ -16,13 +16,13 @@ fn student_with(rank: Int, interests: List<Text> = []) -> Student {
   Student { name: "Ann", rank, subjects: [], interests }
 }
 
-fn labels(all: [Program], rank: Int, length: Length) -> List<Label> {
-  build(Catalog(all), student_with(rank), length).map(choice => choice.label)
+fn labels(all: [Program], rank: Int, length: Length, safe_from: SafeFrom = 90) -> List<Label> {
+  build(Catalog(all), student_with(rank), length, safe_from).map(choice => choice.label)
 }
 
-fn codes(all: [Program], student: Student, length: Length) -> List<Text> {
+fn codes(all: [Program], student: Student, length: Length, safe_from: SafeFrom = 90) -> List<Text> {
   known = Catalog(all)
-  build(known, student, length).map(choice => known.entries[choice.entry].program.code)
+  build(known, student, length, safe_from).map(choice => known.entries[choice.entry].program.code)
 }
 
 test "a list runs from ambitious to safe, and the shortest is safe" {
@@ -63,7 +63,7 @@ test "ties are broken by code, whatever its case" {
 test "wanted programs go first, in the student's order, and leave room for a safe choice" {
   student = Student { ..student_with(10_000), wants: ["p100", "p0", "p100", "p50"] }
   expect codes(ladder(), student, 3).first_items(2) == ["P100", "P0"]
-  expect build(Catalog(ladder()), student, 3).map(choice => choice.label)
+  expect build(Catalog(ladder()), student, 3, 90).map(choice => choice.label)
     == [:likely, :remote, :safe]
 }
 
@@ -73,16 +73,39 @@ test "a program is ruled out by its code, university or field, even if it's want
   expect codes(all, student, 2) == ["B"]
 }
 
+test "the safe choice is the most selective program that's safe from the given chance" {
+  (known, safe_from) = (Catalog(ladder()), each(60, 75, 90, 98))
+  [choice] = build(known, student_with(10_000), 1, safe_from) else panic("it has one choice")
+  chances = known.chances(10_000)
+  expect choice.label is :safe and chances[choice.entry - 1] < safe_from <= choice.chance
+}
+
+test "a program whose past cutoff the student missed is never the safe choice" {
+  all = [Program { ..steady("grown", 9990), seats: 20 }, steady("easy", 30_000)]
+  expect labels(all, 10_000, 2, safe_from: 60) == [:likely, :safe]
+  expect codes(all, student_with(10_000), 1, safe_from: 60) == ["easy"]
+}
+
 // With few subjects and fields, and cutoffs that are close together, every band gets programs.
 type Subject = physics | history | biology
 type Field = law | art | medicine
 type Offset = Int where 0 <= it <= 40
 type Years = Int where 0 <= it <= 5
-data Sketch { offset: Offset, years: Years, field: Field, needs: List<(Subject, Subject)> }
+
+data Sketch {
+  offset: Offset,
+  years: Years,
+  has_grown: Bool,
+  field: Field,
+  needs: List<(Subject, Subject)>,
+}
 
 fn program_from(index: Int, sketch: Sketch) -> Program {
   Program {
-    ..program_with(List.filled(sketch.years, 900 + 10 * sketch.offset)),
+    ..program_with(
+      List.filled(sketch.years, 900 + 10 * sketch.offset),
+      seats: if sketch.has_grown { 16 } else { 10 },
+    ),
     code: "P{index}",
     university: "U{index % 7}",
     field: sketch.field.name,
@@ -96,7 +119,7 @@ fn place_among_wants(known: Catalog, student: Student, choice: Choice) -> Size? 
 }
 
 // Follows README.md, one program at a time.
-fn plain_build(known: Catalog, student: Student, length: Int) -> List<Choice> {
+fn plain_build(known: Catalog, student: Student, length: Int, safe_from: Int) -> List<Choice> {
   var open = List<Choice>()
   for at, entry in known.entries {
     program = entry.program
@@ -111,7 +134,8 @@ fn plain_build(known: Catalog, student: Student, length: Int) -> List<Choice> {
     is_wanted = student.wants.has(names[0])
     percent = entry.forecast.curve.chance(student.rank)
     if percent < 15 and not is_wanted { continue }
-    is_safe = percent >= 90 and program.history != [none; 5]
+    cutoffs = program.history.filter_map(year => year?.cutoff)
+    is_safe = percent >= safe_from and cutoffs.min() is some(hardest) and student.rank < hardest
     open.push(Choice {
       entry: at,
       chance: percent,
@@ -157,6 +181,7 @@ test "a list matches a plain model" (
   extra_length: Offset,
   wants: List<Offset>,
   avoids: List<Offset>,
+  safe_from: SafeFrom,
 ) {
   all = List.filled_by(40, index => program_from(index, sketches[index])) + [steady("last", 1000)]
   known = Catalog(all)
@@ -167,8 +192,6 @@ test "a list matches a plain model" (
     interests: interests.map(field => Text(field.name)),
   }
 
-  expect build(known, student, 1 + extra_length) == plain_build(known, student, 1 + extra_length)
-
   names: List<Text> = ["law", "art", "u1", "u2", "u3"]
   wishing = Student {
     ..student,
@@ -176,5 +199,9 @@ test "a list matches a plain model" (
     avoids: avoids.first_items(4).map(number => names.get(number) else "p{number}"),
   }
 
-  expect build(known, wishing, 1 + extra_length) == plain_build(known, wishing, 1 + extra_length)
+  length = 1 + extra_length
+  for from in [90, safe_from] {
+    expect build(known, student, length, from) == plain_build(known, student, length, from)
+    expect build(known, wishing, length, from) == plain_build(known, wishing, length, from)
+  }
 }

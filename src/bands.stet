@@ -1,13 +1,13 @@
 // Ranges of chances, and a vector search for the programs that fall in one.
 import masks
-import ./chance { Chance, lowest_ambitious, lowest_likely }
+import ./chance { Chance, SafeFrom, lowest_ambitious, lowest_likely }
 
 // Both ends are included.
 pub data Band { low: Chance, high: Chance }
 
 pub inline fn Band.has(self, estimate: Chance) -> Bool { (@low <= estimate) & (estimate <= @high) }
 
-pub const safe_band = Band { low: 90, high: 99 }
+pub fn safe_band(safe_from: SafeFrom) -> Band { Band { low: u8(safe_from), high: 99 } }
 
 // Each label's usual range is split in two, so that a list's choices don't all sit at its riskiest
 // edge. They take turns in this order, wherever safe starts.

@@ -9,7 +9,7 @@ test "a lone match is found in a whole vector or in the remainder, unless it's b
     var chances = List<Chance>.filled(70, 89)
     chances[at] = 90
     for start in 0..=70 {
-      expect safe_band.find(chances, start) == if start <= at { at } else { 70 }
+      expect safe_band(90).find(chances, start) == if start <= at { at } else { 70 }
     }
   }
 }

@@ -452,7 +452,7 @@ fn expect_plain_output(season: Season, format: Format, length: Length) {
     expect run_command("estimates p h s {options}").stdout
       == plain.estimates(known, all, format, 90)
     expect run_command("lists p h s {options} --length {length}").stdout
-      == plain.lists(known, all, format, length)
+      == plain.lists(known, all, format, length, 90)
   })
 }
 
@@ -818,7 +818,7 @@ test "lists with wishes are what a plain version prints" (
     write_file("w", season.wishes)
     expect run_command(
       "lists p h s --year 2027 --format {format.name} --length {length} --wishes w"
-    ).stdout == plain.lists(season.catalog(), plain.students_of(season), format, length)
+    ).stdout == plain.lists(season.catalog(), plain.students_of(season), format, length, 90)
   })
 }
 

@@ -13,7 +13,7 @@ const most_safe_picks = 3
 const lowest_band = list_bands.find_min_by(band => band.low) else panic("there are bands")
 
 const lowest_safe_band =
-  list_bands.find_where(band => band.low == safe_band.low) else panic("one starts there")
+  list_bands.find_where(band => band.low == safe_band(90).low) else panic("one starts there")
 
 // What a list would have had without the student's wishes, and lacks with them.
 pub type Loss = nothing | every_safe | every_in_reach

@@ -115,11 +115,17 @@ pub fn estimates(known: Catalog, all: [Student], format: Format, safe_from: Safe
   out
 }
 
-pub fn lists(known: Catalog, all: [Student], format: Format, length: Length) -> Text {
+pub fn lists(
+  known: Catalog,
+  all: [Student],
+  format: Format,
+  length: Length,
+  safe_from: SafeFrom,
+) -> Text {
   lines = program_lines(known, format)
   var out = if format is :csv { "\u{feff}student,choice,chance,label,{lines[0]}" } else { "" }
   for student in all {
-    choices = application.build(known, student, length)
+    choices = application.build(known, student, length, safe_from)
     if format is :text { out.add(title(student)) }
     if format is :text and choices.size > 0 { out.add("choice  chance  label       {lines[0]}") }
     for at, Choice { entry, chance, label, .. } in choices {
@@ -131,7 +137,7 @@ pub fn lists(known: Catalog, all: [Student], format: Format, length: Length) -> 
       out.add(lines[entry + 1])
     }
 
-    for warning in warnings(known, student, choices, length) {
+    for warning in warnings(known, student, choices, length, safe_from) {
       out.add(match format {
         :text => "warning: {printf.replace_control_chars(warning)}\n"
         :csv => "{name_cell(student)},,,,,,,,{csv_line([warning])}"
@@ -144,7 +150,13 @@ pub fn lists(known: Catalog, all: [Student], format: Format, length: Length) -> 
   out
 }
 
-fn warnings(known: Catalog, student: Student, choices: [Choice], length: Length) -> List<Text> {
+fn warnings(
+  known: Catalog,
+  student: Student,
+  choices: [Choice],
+  length: Length,
+  safe_from: SafeFrom,
+) -> List<Text> {
   var all = List<Text>()
   wanted = application.wanted_entries(known, student)
   for at in wanted {
@@ -171,7 +183,8 @@ fn warnings(known: Catalog, student: Student, choices: [Choice], length: Length)
     }
   }
 
-  without_wishes = application.build(known, Student { ..student, wants: [], avoids: [] }, length)
+  without_wishes =
+    application.build(known, Student { ..student, wants: [], avoids: [] }, length, safe_from)
   if closing_warning(choices, without_wishes) is some(warning) { all.push(warning) }
   all
 }

@@ -10,7 +10,7 @@ fn expect_plain_lists(season: Season, lengths: [Length]) {
   for length in lengths {
     Planner(known, length).fill(edit plan, group, 0, group.size())
     for number in 0..group.size() {
-      expected = application.build(known, all[number], length)
+      expected = application.build(known, all[number], length, 90)
       Choices { entries, summary, .. } = plan.choices(number)
       expect entries == expected.map(choice => u32(choice.entry))
       expect summary.outside_count == expected.count(choice => not choice.is_of_interest)

@@ -22,7 +22,7 @@ test "the sizes make no difference to what's printed" (
     plain.read_students(season.students),
   )
   (expected_estimates, expected_lists) =
-    (plain.estimates(known, all, format, safe_from), plain.lists(known, all, format, 12))
+    (plain.estimates(known, all, format, safe_from), plain.lists(known, all, format, 12, 90))
   for sizes in [
     Sizes { piece_bytes: 1, plan_choices: 1000 },
     Sizes { piece_bytes: 12_000, plan_choices: 42 },
@@ -46,7 +46,7 @@ test "lists with wishes have a plain version's warnings, whatever the sizes" (
   for (length, sizes) in [(2, Sizes { piece_bytes: 1, plan_choices: 12 }), (12, usual_sizes)] {
     ListPrinter(known, format, length)
       .print(season.groups(known, 7), sizes, bytes => Printed.add(bytes))
-    expect Printed.take_text() == plain.lists(known, all, format, length)
+    expect Printed.take_text() == plain.lists(known, all, format, length, 90)
   }
 }
 
@@ -58,5 +58,6 @@ test "each student is printed once and in order, however the cores interleave"
   (known, groups) = (season.catalog(), input.read_students(season.students, 5))
   (printer, sizes) = (ListPrinter(known, :csv, 3), Sizes { piece_bytes: 1, plan_choices: 10 })
   simulate(only: [], () => printer.print(groups, sizes, bytes => Printed.add(bytes)))
-  expect Printed.take_text() == plain.lists(known, plain.read_students(season.students), :csv, 3)
+  expect Printed.take_text()
+    == plain.lists(known, plain.read_students(season.students), :csv, 3, 90)
 }
