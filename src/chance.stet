@@ -247,3 +247,16 @@ pub simd fn Curves.first_positions_under(self, level: Chance) -> List<u16> {
 
   found
 }
+
+// Returns the best position at which each program can't be safe, even if it has a history.
+pub fn Curves.first_unsafe_positions(self, safe_from: SafeFrom) -> List<u16> {
+  claim result.size == @centers.size
+  claim every at, first in result {
+    every student: Position {
+      (@chance(at, student) >= safe_from and @is_before_limit(at, student)) == (student < first)
+    }
+  }
+
+  under = @first_positions_under(u8(safe_from))
+  List.filled_by(under.size, at => min(under[at], u16(@limits[at])))
+}

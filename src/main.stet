@@ -34,11 +34,15 @@ data EstimateOptions {
 
 data ListOptions {
   length: Length = 45,  // the most choices that a list may have
-  wishes: cli.File?,    // the programs that students want, and those that they won't attend
+  wishes: cli.File?,  // the programs that students want, and those that they won't attend
+  safe_from: SafeFrom = usual_safe_from,  // the lowest chance that can be labeled safe
 }
 
 EstimateOptions is cli.Cli { safe_from as "--safe-from N" }
-ListOptions is cli.Cli { length as "--length N", wishes as "--wishes FILE" }
+
+ListOptions is cli.Cli {
+  length as "--length N", wishes as "--wishes FILE", safe_from as "--safe-from N"
+}
 
 Options is cli.Cli {
   year as "--year YEAR", format as "--format", command as "COMMAND"
@@ -212,7 +216,7 @@ fn run(options: Options) {
         students,
         year,
         known => (
-          ListPrinter(known, format, asked.length),
+          ListPrinter(known, format, asked.length, asked.safe_from),
           if has_wishes { some(Directory(known)) } else { none },
         ),
       )

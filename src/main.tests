@@ -916,29 +916,35 @@ test "no --safe-from makes a new program safe, or one that the rank didn't alway
   })
 }
 
-test "estimates with --safe-from are what a plain version prints" (
+test "with --safe-from, both commands print what a plain version does" (
   seed: u64,
   program_count: u8,
   format: Format,
+  length: Length,
   safe_from: SafeFrom,
 ) with scenarios {
   set_time_limit(120s)
-  season = Season(seed, 1 + Int(program_count), student_count: 8)
+  season = Season(seed, 1 + Int(program_count), student_count: 8).with_wishes(seed)
   (known, all) = (season.catalog(), plain.students_of(season))
   options = "--year 2027 --format {format.name} --safe-from {safe_from}"
   with_tool(() => {
     write_file("p", season.programs)
     write_file("h", season.history)
     write_file("s", season.students)
+    write_file("w", season.wishes)
     expect run_command("estimates p h s {options}").stdout
       == plain.estimates(known, all, format, safe_from)
+    expect run_command("lists p h s {options} --length {length} --wishes w").stdout
+      == plain.lists(known, all, format, length, safe_from)
   })
 }
 
 test "--safe-from has to be a whole number from 60 to 99, and cutoffs doesn't take it"
     with scenarios {
   values = ["59", "100", "0", "-90", "346", "99999999999999999999", "90.5", "90%", "high", ""]
-  commands = values.map(value => "estimates p h s --year 2027 --safe-from {value}")
+  commands = ["estimates", "lists"].flat_map(
+    name => values.map(value => "{name} p h s --year 2027 --safe-from {value}")
+  )
   with_tool(() => {
     for command in commands + ["cutoffs p h --year 2027 --safe-from 90"] {
       ran = run_command(command.trim())
@@ -947,5 +953,114 @@ test "--safe-from has to be a whole number from 60 to 99, and cutoffs doesn't ta
 
     expect run_command("estimates p h s --year 2027 --safe-from 346")
       == refused("--safe-from must be 60 to 99 (see --help)")
+  })
+}
+
+const law_programs = [
+  ("A1,North,Law,law,30,", 9810),
+  ("B1,East,Law,law,30,", 10_390),
+  ("C1,South,Law,law,30,", 10_550),
+  ("D1,West,Law,law,30,", 10_990),
+  ("E1,Lake,Law,law,30,", 11_330),
+  ("E2,Lake,History,arts,30,", 13_000),
+]
+
+test "a higher --safe-from may send a list outside the interests, or leave it no safe choice"
+    with scenarios {
+  expected = """
+    Ann, rank 10000
+    choice  chance  label       cutoff  code  university  name     warnings
+         1     35%  ambitious     9810  A1    North       Law
+         2     75%  likely       10390  B1    East        Law
+         3     97%  safe         11330  E1    Lake        Law
+
+    Bo, rank 10500
+    choice  chance  label       cutoff  code  university  name     warnings
+         1     42%  ambitious    10390  B1    East        Law
+         2     79%  likely       10990  D1    West        Law
+         3     99%  safe         13000  E2    Lake        History
+    warning: from choice 3 on, these are safe programs outside this student's interests
+
+    Cy, rank 12200
+    choice  chance  label       cutoff  code  university  name     warnings
+         1     86%  likely       13000  E2    Lake        History
+    warning: no program is safe for this student
+
+
+    """
+  with_tool(() => {
+    write_steady(law_programs, [
+      "Ann,10000,history,law", "Bo,10500,history,law", "Cy,12200,history,",
+    ])
+    expect run_command("lists p h s --year 2027 --length 3 --safe-from 97")
+      == CommandResult { stdout: expected, stderr: unasked_history }
+  })
+}
+
+test "a lower --safe-from may keep a list within the interests, or give it a safe choice"
+    with scenarios {
+  expected = """
+    student,choice,chance,label,cutoff,code,university,name,warnings
+    Bo,1,33,ambitious,10550,C1,South,Law,
+    Bo,2,63,likely,10990,D1,West,Law,
+    Bo,3,80,safe,11330,E1,Lake,Law,
+    Cy,1,86,safe,13000,E2,Lake,History,
+    """
+  with_tool(() => {
+    write_steady(law_programs, ["Bo,10800,history,law", "Cy,12200,history,"])
+    expect_csv("lists p h s --length 3 --safe-from 70", expected, unasked_history)
+  })
+}
+
+test "wishes go by --safe-from, but a high chance still starts at 90%" with scenarios {
+  expected = """
+    student,choice,chance,label,cutoff,code,university,name,warnings
+    Ann,1,93,likely,10990,D1,West,Law,
+    Ann,2,35,ambitious,9810,A1,North,Law,
+    Ann,3,97,safe,11330,E1,Lake,Law,
+    Ann,,,,,,,,choice 1 has a high chance and comes before a more selective one
+    Dee,1,35,ambitious,9810,A1,North,Law,
+    Dee,2,75,likely,10390,B1,East,Law,
+    Dee,3,93,likely,10990,D1,West,Law,
+    Dee,,,,,,,,every safe program is ruled out
+    """
+  with_tool(() => {
+    write_steady(law_programs, ["Ann,10000,history,law", "Dee,10000,history,law"])
+    write_file("w", "student,wants,avoids\nAnn,D1;A1,\nDee,,Lake\n")
+    expect_csv("lists p h s --length 3 --safe-from 97 --wishes w", expected, unasked_history)
+  })
+}
+
+test "the bands still add programs whose high chance isn't safe" with scenarios {
+  expected = """
+    student,choice,chance,label,cutoff,code,university,name,warnings
+    Ann,1,35,ambitious,9810,A1,North,Law,
+    Ann,2,75,likely,10390,B1,East,Law,
+    Ann,3,82,likely,10550,C1,South,Law,
+    Ann,4,93,likely,10990,D1,West,Law,
+    Ann,5,97,likely,11330,E1,Lake,Law,
+    Ann,6,99,safe,13000,E2,Lake,History,
+    Ann,,,,,,,,"from choice 6 on, these are safe programs outside this student's interests"
+    """
+  with_tool(() => {
+    write_steady(law_programs, ["Ann,10000,history,law"])
+    expect_csv("lists p h s --length 6 --safe-from 99", expected, unasked_history)
+  })
+}
+
+test "no --safe-from makes a missed cutoff the safe choice, even if it's wanted" with scenarios {
+  expected = """
+    student,choice,chance,label,cutoff,code,university,name,warnings
+    Ann,1,84,safe,12799,A2,U,Hard year,
+    Bo,1,99,safe,30000,A4,V,Steady,
+    Cy,1,99,safe,30000,A4,V,Steady,
+    Cy,,,,,,,,wanted A1 is left off: no room
+    Di,1,89,likely,11892,A1,U,Grown,
+    Di,,,,,,,,every safe program is ruled out
+    """
+  with_tool(() => {
+    write_doubtful_programs(["Ann,9950,,", "Bo,10001,,", "Cy,10001,,", "Di,10001,,"])
+    write_file("w", "student,wants,avoids\nAnn,A2,\nCy,A1,\nDi,,A4\n")
+    expect_csv("lists p h s --length 1 --safe-from 60 --wishes w", expected)
   })
 }

@@ -1,19 +1,16 @@
 // Picks the programs of one student's list, from sets of programs. It follows the same rules as
 // `application.build`.
 import masks
-import ./bands { list_bands, safe_band }
+import ./bands { list_bands }
 import ./ordering { are_distinct }
 import ./search { Search }
 import ./subsets { contains }
-import ./sweep { Sweep, band_count, bands_are_apart }
+import ./sweep { Sweep, band_count, bands_are_apart, safe_row }
 
 const most_safe_picks = 3
 
-// These are positions in `list_bands`.
+// This is a position in `list_bands`.
 const lowest_band = list_bands.find_min_by(band => band.low) else panic("there are bands")
-
-const lowest_safe_band =
-  list_bands.find_where(band => band.low == safe_band(90).low) else panic("one starts there")
 
 // What a list would have had without the student's wishes, and lacks with them.
 pub type Loss = nothing | every_safe | every_in_reach
@@ -46,25 +43,25 @@ pub inline fn first_word(sweep: Sweep) -> Size {
   first_block(sweep, lowest_band)
 }
 
-inline fn first_block(sweep: Sweep, band: Size) -> Size {
+inline fn first_block(sweep: Sweep, row: Size) -> Size {
   claim result % subsets.block_words == 0
   claim every at: Int {
-    if sweep.has(band, at) { at >= result * 64 }
+    if sweep.has(row, at) { at >= result * 64 }
   }
 
-  sweep.first_words[band] & ~(subsets.block_words - 1)
+  sweep.first_words[row] & ~(subsets.block_words - 1)
 }
 
 pub spec fn is_in_reach(sweep: Sweep, at: Int) -> Bool { sweep.has(lowest_band, at) }
 
 pub spec fn is_safe(sweep: Sweep, without_history: [u64], at: Int) -> Bool {
-  sweep.has(lowest_safe_band, at) and not contains(without_history, at)
+  sweep.has(safe_row, at) and not contains(without_history, at)
 }
 
 pub inline fn is_safe_choice(sweep: Sweep, without_history: [u64], at: Size) -> Bool {
   claim result == is_safe(sweep, without_history, at)
 
-  subsets.has(sweep.reaching(lowest_safe_band), at) and not subsets.has(without_history, at)
+  subsets.has(sweep.reaching(safe_row), at) and not subsets.has(without_history, at)
 }
 
 // The list has different programs that are open and in reach. If any safe ones were asked for,
@@ -171,8 +168,8 @@ inline fn pick_safe(
     if contains(of_interest, at) { contains(old of_interest, at) }
   }
 
-  reaching_safe = sweep.reaching(lowest_safe_band)
-  var count: Size = 0, search = Search(first_block(sweep, lowest_safe_band))
+  reaching_safe = sweep.reaching(safe_row)
+  var count: Size = 0, search = Search(first_block(sweep, safe_row))
   while count < most and search.has_more(of_interest, reaching_safe, without_history) {
     invariant every at in picks[..count] {
       is_safe(sweep, without_history, at)
@@ -226,9 +223,9 @@ inline fn pick_safe_outside(
     }
   }
 
-  reaching_safe = sweep.reaching(lowest_safe_band)
+  reaching_safe = sweep.reaching(safe_row)
   var count: Size = 0
-  for word in first_block(sweep, lowest_safe_band)..open.size {
+  for word in first_block(sweep, safe_row)..open.size {
     invariant count <= outside.size and are_distinct(outside[..count])
 
     invariant if picked.size == 0 and count == 0 {

@@ -1,6 +1,7 @@
 // Builds many students' application lists at once, in order of rank.
 import ./application { Length }
 import ./catalog { Catalog, Entry }
+import ./chance { SafeFrom }
 import ./eligibility { Eligibility, OpenSets }
 import ./ordering
 import ./picking { Summary }
@@ -17,20 +18,22 @@ import ./wishes { LeftOff, Wishes }
 pub type Planner {
   pub readonly entries: ProofOnly<List<Entry>>,
   pub readonly length: Length,
+  pub readonly safe_from: ProofOnly<SafeFrom>,
   program_count: Size,
   timetable: Timetable,
   eligibility: Eligibility,
   fields: Map<Keyword, Subset>,
   without_history: List<u64>,
 }
-  claim identical(@eligibility.entries, @entries)
+  claim identical(@eligibility.entries, @entries) and @timetable.safe_from == @safe_from
   claim @timetable.curves.holds(@entries.map(entry => entry.forecast.curve))
   claim every at, entry in @entries {
     contains(@without_history, at) == not entry.program.has_history()
   }
 
-pub fn Planner.new(known: Catalog, length: Length) -> Planner {
+pub fn Planner.new(known: Catalog, length: Length, safe_from: SafeFrom) -> Planner {
   claim identical(result.entries, known.entries) and result.length == length
+  claim result.safe_from == safe_from
 
   program_count = known.entries.size
   var without_history =
@@ -39,8 +42,9 @@ pub fn Planner.new(known: Catalog, length: Length) -> Planner {
   Planner {
     entries: proof_only(known.entries),
     length,
+    safe_from: proof_only(safe_from),
     program_count,
-    timetable: Timetable(known.curves),
+    timetable: Timetable(known.curves, safe_from),
     eligibility: Eligibility(known.entries),
     fields: subsets.by_key(known.entries_by_field, program_count),
     without_history,
@@ -75,10 +79,10 @@ pub spec fn Planner.allows(
   opaque
 
   1 <= rank <= ranks.max_rank
-    and rules.are_kept(list, @entries, subjects, wishes, rank, @length)
+    and rules.are_kept(list, @entries, subjects, wishes, rank, @safe_from, @length)
     and rules.starts_with_wanted(list, wishes.wants, summary.wanted_count)
     and summary.count == list.size
-    and (summary.safe_count > 0) == rules.has_safe_choice(list, @entries, rank)
+    and (summary.safe_count > 0) == rules.has_safe_choice(list, @entries, rank, @safe_from)
 }
 
 spec fn Plan.has(self, number: Int) -> Bool {
@@ -307,8 +311,8 @@ proof fn picks_are_allowed(
   claim planner.allows(list, summary, subjects, wishes, rank)
 
   prove every at, entry in planner.entries {
-    picking.is_in_reach(current, at) == (entry.label_for(rank, 90) is not :remote)
+    picking.is_in_reach(current, at) == (entry.label_for(rank, planner.safe_from) is not :remote)
       and picking.is_safe(current, planner.without_history, at)
-        == (entry.label_for(rank, 90) is :safe)
+        == (entry.label_for(rank, planner.safe_from) is :safe)
   }
 }

@@ -3,14 +3,14 @@ import ./input
 import ./plain
 import ./seasons { Season }
 
-fn expect_plain_lists(season: Season, lengths: [Length]) {
+fn expect_plain_lists(season: Season, lengths: [Length], safe_from: SafeFrom = 90) {
   (known, all) = (season.catalog(), plain.students_of(season))
   group = season.groups(known, 1000)[0]
   var plan = Plan()
   for length in lengths {
-    Planner(known, length).fill(edit plan, group, 0, group.size())
+    Planner(known, length, safe_from).fill(edit plan, group, 0, group.size())
     for number in 0..group.size() {
-      expected = application.build(known, all[number], length, 90)
+      expected = application.build(known, all[number], length, safe_from)
       Choices { entries, summary, .. } = plan.choices(number)
       expect entries == expected.map(choice => u32(choice.entry))
       expect summary.outside_count == expected.count(choice => not choice.is_of_interest)
@@ -34,6 +34,12 @@ test "so is each list of a student who has wishes" (seed: u64, program_count: u8
   expect_plain_lists(season, [length, 1, 4, 7, 45])
 }
 
+test "so is each list, wherever safe starts" (seed: u64, program_count: u8, safe_from: SafeFrom) {
+  set_time_limit(120s)
+  season = Season(seed, 1 + Int(program_count), student_count: 20).with_wishes(seed)
+  expect_plain_lists(season, [1, 4, 7, 45], safe_from)
+}
+
 // These need several windows, have rare fields, and take each way of putting picks in order.
 test "so is each list from thousands of programs" {
   set_time_limit(120s)
@@ -41,16 +47,18 @@ test "so is each list from thousands of programs" {
   season = Season(seed, program_count: 4500, student_count: 30)
   expect_plain_lists(season, [45, 100, 500])
   expect_plain_lists(season.with_wishes(seed), [5, 45, 500])
+  expect_plain_lists(season.with_wishes(seed), [5, 45], safe_from: [60, 80, 95, 99][Int(seed)])
 }
 
 test "no list repeats a program, is too long, or has one that the student is ineligible for" (
   seed: u64,
   length: Length,
+  safe_from: SafeFrom,
 ) {
   season = Season(seed, program_count: 100, student_count: 30)
   (known, group) = (season.catalog(), input.read_students(season.students, 1000)[0])
   var plan = Plan()
-  Planner(known, length).fill(edit plan, group, 0, group.size())
+  Planner(known, length, safe_from).fill(edit plan, group, 0, group.size())
   for number, student in plain.read_students(season.students) {
     entries = plan.choices(number).entries
     expect Set.of(entries).size == entries.size <= length

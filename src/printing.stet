@@ -87,12 +87,21 @@ fn EstimatePrinter.add_block(self, edit out: Buffer, open_sets: OpenSets, block:
 pub type ListPrinter { layout: Layout, judge: Judge, planner: Planner }
   claim identical(@layout.entries, @judge.entries) and identical(@planner.entries, @judge.entries)
 
-pub fn ListPrinter.new(known: Catalog, format: Format, length: Length) -> ListPrinter {
-  claim identical(result.planner.entries, known.entries) and result.planner.length == length
+  // A list is picked by the labels that it's printed with.
+  claim @layout.safe_from == @planner.safe_from
 
-  planner = Planner(known, length)
+pub fn ListPrinter.new(
+  known: Catalog,
+  format: Format,
+  length: Length,
+  safe_from: SafeFrom,
+) -> ListPrinter {
+  claim identical(result.planner.entries, known.entries) and result.planner.length == length
+  claim result.layout.safe_from == safe_from
+
+  planner = Planner(known, length, safe_from)
   ListPrinter {
-    layout: Layout(known, format, chance.usual_safe_from, planner.most_choices()),
+    layout: Layout(known, format, safe_from, planner.most_choices()),
     judge: Judge(known),
     planner,
   }

@@ -1,5 +1,6 @@
 // The rules about an application list, as NOTES.md gives them. A list has indexes into `entries`.
 import ./catalog { Entry }
+import ./chance { SafeFrom }
 import ./ranks { Rank }
 import ./students { Keyword }
 import ./wishes { LeftOff, Wishes }
@@ -19,9 +20,10 @@ pub spec fn has_only_wanted_remote(
   entries: [Entry],
   wants: [u32],
   rank: Rank,
+  safe_from: SafeFrom,
 ) -> Bool {
   every at in list {
-    at < entries.size and (wants.has(at) or entries[at].label_for(rank, 90) is not :remote)
+    at < entries.size and (wants.has(at) or entries[at].label_for(rank, safe_from) is not :remote)
   }
 }
 
@@ -35,9 +37,14 @@ pub spec fn is_allowed(at: Int, entries: [Entry], subjects: [Keyword], wishes: W
   0 <= at < entries.size and entries[at].is_open_to(subjects) and not wishes.rules_out(at)
 }
 
-pub spec fn has_safe_choice(list: [u32], entries: [Entry], rank: Rank) -> Bool {
+pub spec fn has_safe_choice(
+  list: [u32],
+  entries: [Entry],
+  rank: Rank,
+  safe_from: SafeFrom,
+) -> Bool {
   any at in list {
-    at < entries.size and entries[at].label_for(rank, 90) is :safe
+    at < entries.size and entries[at].label_for(rank, safe_from) is :safe
   }
 }
 
@@ -46,9 +53,10 @@ pub spec fn could_be_safe(
   subjects: [Keyword],
   wishes: Wishes,
   rank: Rank,
+  safe_from: SafeFrom,
 ) -> Bool {
   any at, entry in entries {
-    is_allowed(at, entries, subjects, wishes) and entry.label_for(rank, 90) is :safe
+    is_allowed(at, entries, subjects, wishes) and entry.label_for(rank, safe_from) is :safe
   }
 }
 
@@ -58,14 +66,16 @@ pub spec fn are_kept(
   subjects: [Keyword],
   wishes: Wishes,
   rank: Rank,
+  safe_from: SafeFrom,
   length: Int,
 ) -> Bool {
   has_no_repeat(list)
     and list.size <= length
     and has_only_eligible(list, entries, subjects)
     and has_none_ruled_out(list, wishes)
-    and has_only_wanted_remote(list, entries, wishes.wants, rank)
-    and has_safe_choice(list, entries, rank) == could_be_safe(entries, subjects, wishes, rank)
+    and has_only_wanted_remote(list, entries, wishes.wants, rank, safe_from)
+    and has_safe_choice(list, entries, rank, safe_from)
+      == could_be_safe(entries, subjects, wishes, rank, safe_from)
     and every at in wishes.wants {
       list.has(at) or not is_allowed(at, entries, subjects, wishes) or list.size == length
     }

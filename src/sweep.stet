@@ -1,7 +1,7 @@
 // Keeps the set of programs in each band of chances, while going from the best rank to the worst.
 // A program leaves each band only once, so that's far less work than finding them for each student.
 import ./bands { list_bands }
-import ./chance { Chance, Curves }
+import ./chance { Chance, Curves, SafeFrom }
 import ./counting { Sorted }
 import ./ranks { Position, position_count }
 import ./subsets { contains }
@@ -11,8 +11,11 @@ pub const band_count = 6
 // Each set is followed by this many empty words, so that a search can read past its end.
 pub const spare_words = 32
 
-// Row `band` has the programs whose chance is in that band or higher, and one more row is empty.
-const empty_row = band_count
+// Row `band` has the programs whose chance is in that band or higher. The next has those that are
+// safe if they have a history, and one more row is empty.
+pub const safe_row = band_count
+const timed_rows = safe_row + 1
+const empty_row = timed_rows
 const rows_above: List<Size> = list_bands.map(band => row_from(band.high + 1))
 
 fn row_from(chance: u8) -> Size {
@@ -21,18 +24,34 @@ fn row_from(chance: u8) -> Size {
 
 pub fn row_size(program_count: Size) -> Size { subsets.word_count(program_count) + spare_words }
 
-spec fn is_reached(curves: Curves, row: Int, at: Int, student: Position) -> Bool {
-  0 <= row < band_count
+spec fn is_reached(
+  curves: Curves,
+  safe_from: SafeFrom,
+  row: Int,
+  at: Int,
+  student: Position,
+) -> Bool {
+  0 <= row < timed_rows
     and 0 <= at < curves.centers.size
-    and curves.chance(at, student) >= list_bands[row].low
+    and if row == safe_row {
+      curves.chance(at, student) >= safe_from and curves.is_before_limit(at, student)
+    } else {
+      curves.chance(at, student) >= list_bands[row].low
+    }
 }
 
 // `ends` has an item for each bit of the first rows, which is the first position that lacks it.
-spec fn are_ends(ends: [u16], curves: Curves, row_count: Int, row_bits: Int) -> Bool {
-  0 <= row_count <= band_count and ends.size == row_count * row_bits and every row in 0..row_count {
+spec fn are_ends(
+  ends: [u16],
+  curves: Curves,
+  safe_from: SafeFrom,
+  row_count: Int,
+  row_bits: Int,
+) -> Bool {
+  0 <= row_count <= timed_rows and ends.size == row_count * row_bits and every row in 0..row_count {
     every at in 0..row_bits {
       row * row_bits + at < ends.size and every student: Position {
-        (student < ends[row * row_bits + at]) == is_reached(curves, row, at, student)
+        (student < ends[row * row_bits + at]) == is_reached(curves, safe_from, row, at, student)
       }
     }
   }
@@ -41,22 +60,29 @@ spec fn are_ends(ends: [u16], curves: Curves, row_count: Int, row_bits: Int) -> 
 // When each program drops out of each row.
 pub type Timetable {
   pub readonly curves: ProofOnly<Curves>,
+  pub readonly safe_from: ProofOnly<SafeFrom>,
   ends: ProofOnly<List<u16>>,
   row_size: Size,
   drops: Sorted,  // Bits of a Sweep's rows, in order of position.
 }
   claim @curves.centers.size <= @row_size * 64
-  claim are_ends(@ends, @curves, band_count, @row_size * 64)
+  claim are_ends(@ends, @curves, @safe_from, timed_rows, @row_size * 64)
   claim @drops.sorts(@ends)
 
-pub fn Timetable.new(curves: Curves) -> Timetable {
-  claim identical(result.curves, curves)
+pub fn Timetable.new(curves: Curves, safe_from: SafeFrom) -> Timetable {
+  claim identical(result.curves, curves) and result.safe_from == safe_from
 
   size = row_size(curves.centers.size)
   var ends = List<u16>()
-  ends.reserve(band_count * size * 64)
-  for band in list_bands {
-    ends.extend(curves.first_positions_under(band.low))
+  ends.reserve(timed_rows * size * 64)
+  for row in 0..timed_rows {
+    ends.extend(
+      if row == safe_row {
+        curves.first_unsafe_positions(safe_from)
+      } else {
+        curves.first_positions_under(list_bands[row].low)
+      }
+    )
 
     // The bits past the last program drop out at once.
     ends.grow_by(size * 64 - curves.centers.size, 0)
@@ -64,6 +90,7 @@ pub fn Timetable.new(curves: Curves) -> Timetable {
 
   Timetable {
     curves: proof_only(curves),
+    safe_from: proof_only(safe_from),
     ends: proof_only(ends),
     row_size: size,
     drops: counting.sort(ends, position_count + 1),
@@ -77,16 +104,16 @@ pub type Sweep {
   rows: List<u64>,
 
   // The words before these are empty in each row.
-  pub readonly first_words: [Size; band_count] = [0; band_count],
+  pub readonly first_words: [Size; timed_rows] = [0; timed_rows],
 }
-  claim @row_size == @timetable.row_size and @rows.size == (band_count + 1) * @row_size
+  claim @row_size == @timetable.row_size and @rows.size == (timed_rows + 1) * @row_size
   claim @drops_done <= @timetable.drops.order.size
   claim every bit: Int {
     contains(@rows, bit)
       == (0 <= bit < @timetable.ends.size
         and every done in 0..@drops_done { @timetable.drops.order[done] != bit })
   }
-  claim every row in 0..band_count { starts_empty(@rows, row * @row_size, @first_words[row]) }
+  claim every row in 0..timed_rows { starts_empty(@rows, row * @row_size, @first_words[row]) }
 
 spec fn starts_empty(rows: [u64], start: Int, word_count: Int) -> Bool {
   every bit in start * 64..(start + word_count) * 64 { not contains(rows, bit) }
@@ -98,9 +125,9 @@ pub spec fn Sweep.has(self, row: Int, at: Int) -> Bool {
 
 // Each row has just the programs that a student at this position reaches it at.
 pub spec fn Sweep.is_at(self, student: Position) -> Bool {
-  every row in 0..band_count + 1 {
+  every row in 0..timed_rows + 1 {
     every at: Int {
-      @has(row, at) == is_reached(@timetable.curves, row, at, student)
+      @has(row, at) == is_reached(@timetable.curves, @timetable.safe_from, row, at, student)
     }
   }
 }
@@ -110,12 +137,17 @@ pub spec fn Sweep.is_in(self, band: Int, at: Int) -> Bool {
   0 <= band < band_count and @has(band, at) and not @has(rows_above[band], at)
 }
 
-// A program that reaches a band reaches the lower ones too.
+// No program in the row has a lower chance.
+spec fn floor_of(row: Int) -> Int {
+  if 0 <= row < band_count { list_bands[row].low } else { 60 }
+}
+
+// A program that's in a row is in the lower bands too.
 pub spec fn Sweep.is_nested(self) -> Bool {
-  every high in 0..band_count {
+  every high in 0..timed_rows {
     every low in 0..band_count {
       every at: Int {
-        if @has(high, at) and list_bands[low].low <= list_bands[high].low { @has(low, at) }
+        if @has(high, at) and list_bands[low].low <= floor_of(high) { @has(low, at) }
       }
     }
   }
@@ -133,7 +165,7 @@ pub proof fn bands_are_apart(sweep: Sweep, band: Int, at: Size) {
 pub fn Sweep.new(timetable: Timetable) -> Sweep {
   claim identical(result.timetable, timetable)
 
-  var rows = List.filled(band_count * timetable.row_size, u64.max_value())
+  var rows = List.filled(timed_rows * timetable.row_size, u64.max_value())
   rows.grow_by(timetable.row_size, 0)
   Sweep { timetable, row_size: timetable.row_size, rows }
 }
@@ -145,8 +177,8 @@ pub inline fn Sweep.move_to(edit self, position: Position) {
   drops = @timetable.drops.order[@drops_done..@timetable.drops.ends[position]]
   remove_all(edit @rows, drops)
   @drops_done += drops.size
-  for row in 0..band_count {
-    invariant every each in 0..band_count {
+  for row in 0..timed_rows {
+    invariant every each in 0..timed_rows {
       starts_empty(@rows, each * @row_size, @first_words[each])
     }
 
@@ -178,11 +210,11 @@ inline fn skip_empty(rows: [u64], start: Size, known: Size, most: Int) -> Size {
   count
 }
 
-// The programs whose chance is in one of `list_bands`, or higher.
-pub inline fn Sweep.reaching(self, band: Size) -> [u64] {
-  claim every at: Int { contains(result, at) == @has(band, at) }
+// The programs whose chance is in one of `list_bands` or higher, or else those of the `safe_row`.
+pub inline fn Sweep.reaching(self, row: Size) -> [u64] {
+  claim every at: Int { contains(result, at) == @has(row, at) }
 
-  @rows.chunk(band, @row_size)
+  @rows.chunk(row, @row_size)
 }
 
 // The programs whose chance is higher than any in the band.

@@ -1,11 +1,12 @@
 import ./chance { Curve }
 import ./ranks { Rank, position }
 
-test "each band has just the programs whose chance is in it" (
+test "each band has just the programs whose chance is in it, and so has the safe row" (
   curves: [Curve; 70],
   ranks: List<Rank>,
+  safe_from: SafeFrom,
 ) {
-  timetable = Timetable(Curves(curves))
+  timetable = Timetable(Curves(curves), safe_from)
   var sweep = Sweep(timetable)
   for rank in (ranks + [1, 30, 1000, 2_000_000_000]).sorted() {
     sweep.move_to(position(rank))
@@ -16,6 +17,12 @@ test "each band has just the programs whose chance is in it" (
         expect subsets.has(sweep.above(number), at) == (chance > band.high)
         expect chance < band.low or at / 64 >= sweep.first_words[number]
       }
+    }
+
+    for at, curve in curves {
+      is_safe = curve.chance(rank) >= safe_from and curve.is_before_limit(position(rank))
+      expect subsets.has(sweep.reaching(safe_row), at) == is_safe
+      expect not is_safe or at / 64 >= sweep.first_words[safe_row]
     }
   }
 }
