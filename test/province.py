@@ -63,10 +63,12 @@ def is_eligible(code, subjects):
     return all(set(need) & set(subjects.split(";")) for need in needs)
 
 
-def check_label(row, rank):
+def check_label(row, rank, safe_from=90):
+    cutoffs = past_cutoffs[row["code"]]
     if row["label"] == "safe":
-        cutoffs = past_cutoffs[row["code"]]
-        assert cutoffs and rank < min(cutoffs), row
+        assert cutoffs and rank < min(cutoffs) and int(row["chance"]) >= safe_from, row
+    elif int(row["chance"]) >= safe_from:
+        assert row["label"] == "likely" and (not cutoffs or rank > 0.998 * min(cutoffs)), row
     if rank <= intakes[row["code"]]:
         assert int(row["chance"]) >= 50, row
 
@@ -112,6 +114,31 @@ with subprocess.Popen(command("lists", "shuffled.csv", "--length", "2"), stdout=
             assert all((label != "ineligible") == is_eligible(code, subjects) for code, (_, label) in verdicts.items())
             could_be_safe = any(label == "safe" for _, label in verdicts.values())
             assert any(row["label"] == "safe" for row in choices) == could_be_safe, name
+assert running.returncode == 0
+
+# --safe-from changes no chance or cutoff, and lists go by the labels that estimates gives.
+for safe_from in [60, 99]:
+    option, some = ["--safe-from", str(safe_from)], list(sampled.values())
+    relabeled, lists = rows_by_student("estimates", some, *option), rows_by_student("lists", some, *option)
+    for (name, rank, *_), rows, listed in zip(some, relabeled, lists, strict=True):
+        for row, usual in zip(rows, estimated[name], strict=True):
+            assert row == usual or (row | {"label": usual["label"]} == usual and {row["label"], usual["label"]} == {"likely", "safe"}), row
+            if row["label"] != "ineligible":
+                check_label(row, rank, safe_from)
+        verdicts = {row["code"]: (row["chance"], row["label"]) for row in rows}
+        assert all(verdicts[row["code"]] == (row["chance"], row["label"]) for row in listed if row["choice"]), name
+        safe_in_all, safe_listed = (sum(row["label"] == "safe" for row in each) for each in (rows, listed))
+        assert safe_listed >= min(3, safe_in_all), name
+
+# Every student of the province gets one choice, which is safe unless a warning says otherwise.
+with subprocess.Popen(command("lists", "shuffled.csv", "--length", "1", "--safe-from", "70"), stdout=subprocess.PIPE) as running:
+    rows = csv.DictReader(io.TextIOWrapper(running.stdout, "utf-8-sig", newline=""))
+    lists = itertools.groupby(rows, lambda row: row["student"])
+    for (name, rank, *_), (printed_name, (first, *rest)) in zip(shuffled, lists, strict=True):
+        assert printed_name == name
+        if first["choice"]:
+            check_label(first, rank, 70)
+            assert (first["label"] == "safe") != any(row["warnings"] == "no program is safe for this student" for row in rest), name
 assert running.returncode == 0
 
 # The whole province's lists come to over a gigabyte, so only their order and their end are checked.
