@@ -75,6 +75,28 @@ the other students keep their lists, and the first gets:
 Wishes change no chance, label or cutoff. An unknown or repeated student, or an entry that matches no
 program, stops the run with the file and line.
 
+## Where safe starts
+`estimates` and `lists` take `--safe-from N`, the lowest chance at which a program can be labeled safe.
+It's a whole number from 60 to 99, and 90 by default. Raise it for a family that can't risk a year
+without a place, or lower it to keep a list within a student's interests. After
+
+    ../tmp/chances lists programs.csv history.csv students.csv --year 2027 --length 5 --safe-from 80
+
+the first student no longer needs Pharmacy as a safe choice:
+
+    Li Wei, rank 8200
+    choice  chance  label       cutoff  code  university           name                     warnings
+         1     24%  ambitious     7814  H01   Harbor Tech          Software Engineering
+         2     42%  ambitious     7814  H02   Harbor Tech          Artificial Intelligence  no history
+         3     84%  safe          9800  L01   Lakeside University  Data Science             thin history
+         4     85%  safe         11945  H03   Harbor Tech          Civil Engineering        erratic history
+         5     99%  safe         26300  R01   River College        Information Systems
+
+N is compared with the chance as printed, and changes no chance or cutoff. A list's safe choices and
+its closing warning follow the labels, but the six bands and the warning of a high chance (both below)
+don't move. However low N is, a program is likely at best if it has no history, or if the student's
+rank didn't beat each of its cutoffs of the last five years.
+
 ## How a chance is estimated
 1. Each cutoff of the last five years is multiplied by the fourth root of the change in intake
    since then, so twice the seats ease it by 19%. The expected cutoff is their average, with
@@ -92,9 +114,11 @@ program, stops the run with the file and line.
    quartile with a doubt of 30%, or of a factor of two if the university has no history either.
 4. The chance is an S-curve of the ratio of the student's rank to the cutoff: 50% at the cutoff,
    84% one spread ahead of it, and always from 1% to 99%. From 15% a program is **ambitious**, from
-   50% **likely**, and from 90% **safe**. Below 15% it's **remote**, and only listed if wanted.
-5. A rank that equals or is worse than any actual cutoff of the last five years gets 89% at most, so
-   it's never safe. A rank within 0.2% of such a cutoff may count as equal to it.
+   50% **likely**, and from 90%, or `--safe-from`, **safe**. Below 15% it's **remote**, and only listed
+   if wanted.
+5. A rank that equals or is worse than any actual cutoff of the last five years gets 89% at most, and
+   is never safe, whatever `--safe-from` is. A rank within 0.2% of such a cutoff may count as equal
+   to it.
 
 | Warning | Meaning |
 |-|-|
@@ -137,6 +161,8 @@ these on them. The times are for four cores, and vary by a third with the machin
 | `lists`, as CSV, with a few wishes for every student | 1.9 GB | 1.3 s | 1.8 s | 175 MB |
 | `estimates` for 20,000 of the students, as CSV | 32 GB | 0.4 s | 11 s | 22 MB |
 
+`--safe-from` makes no difference to these times.
+
 - The files are scanned quickly (src/rows.stet), with the students on all cores. A file that has a
   mistake, a repeated heading or a number such as `5.0` is read again in a slower, plain way
   (src/sheet.stet). The wishes are always read that way.
@@ -147,7 +173,8 @@ these on them. The times are for four cores, and vary by a third with the machin
 
 ## What's proved, and what's tested
 The proofs are about the code that the commands run, for every run that doesn't panic. They start
-from the programs, history, students and wishes as they've been read.
+from the programs, history, students and wishes as they've been read, and hold for every
+`--safe-from`.
 
 ### Proved
 Of every list that `lists` builds (src/rules.stet, and `Planner.fill` in src/plans.stet):
@@ -161,7 +188,9 @@ Of every list that `lists` builds (src/rules.stet, and `Planner.fill` in src/pla
   reason. `no room` is only given if the list is full. Writing that warning's line is only tested.
 
 Of the chances and labels in both `lists` and `estimates` (src/verdicts.stet):
-- The two commands give a student the same chance and label at a program.
+- With the same `--safe-from`, the two commands give a student the same chance and label at a program.
+- No program is labeled safe at a chance under `--safe-from`. The option changes no chance, and only
+  moves labels between likely and safe.
 - A better rank never lowers a chance.
 - A rank that's no worse than a program's seats has a chance of at least 50% there.
 - A program with no history is never labeled safe. Nor is one whose cutoff the student's rank would
@@ -206,7 +235,8 @@ A failed check is a bug, and ends the run with exit code 101.
   Giving each row of wishes to its own student, and which rows are refused, are only tested too.
 - **The model:** the expected cutoffs, which year is left out, the spreads and the warnings about
   history. So the rule that more seats never lower a chance rests on tests, which compare whole
-  curves for drawn histories and intakes.
+  curves for drawn histories and intakes. That a rank which clearly beat every past cutoff is safe
+  once its chance is high enough is only tested too.
 - **The warnings about words** that only the programs or only the students have.
 - **The rest of a list:** which other programs it has, their order, how interests count, which
   choices get the room on a full list, the warning of a high chance and the closing warning. The
@@ -219,4 +249,4 @@ A failed check is a bug, and ends the run with exit code 101.
   methods go through every run and block, and that a plan comes back from another core unchanged.
   Each command's whole output is compared with a plain version's, and the list printer also runs with
   its cores interleaved. test/province.py checks the rules and the students' order on a whole
-  province's printed lists, with wishes and without.
+  province's printed lists, with wishes and without, and with `--safe-from`.
