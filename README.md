@@ -174,7 +174,7 @@ these on them. The times are for four cores, and vary by a third with the machin
 ## What's proved, and what's tested
 The proofs are about the code that the commands run, for every run that doesn't panic. They start
 from the programs, history, students and wishes as they've been read, and hold for every
-`--safe-from`.
+`--safe-from`. So they know nothing of a past cutoff that's under a mistyped code.
 
 ### Proved
 Of every list that `lists` builds (src/rules.stet, and `Planner.fill` in src/plans.stet):
@@ -184,8 +184,8 @@ Of every list that `lists` builds (src/rules.stet, and `Planner.fill` in src/pla
 - If some program is safe for a student who is eligible for it and hasn't ruled it out, their list
   has a safe choice.
 - The wanted programs that it has are at its top, in the student's order.
-- Each other wanted program, and no other, is passed on for a warning, with its own code and a true
-  reason. `no room` is only given if the list is full. Writing that warning's line is only tested.
+- Each wanted program that's left off, and no other, gets a warning with its own code and a true
+  reason. `no room` is only given if the list is full. Printing the warning is only tested.
 
 Of the chances and labels in both `lists` and `estimates` (src/verdicts.stet):
 - With the same `--safe-from`, the two commands give a student the same chance and label at a program.
@@ -197,56 +197,60 @@ Of the chances and labels in both `lists` and `estimates` (src/verdicts.stet):
   have missed in any of the last five years.
 - `estimates` calls a program ineligible just when the student doesn't meet its requirements.
 
-Of a program's curve of chances (src/chance.stet):
-- An easier expected cutoff never lowers a chance, if the spreads and the limit of 89% stay the same.
-  That more seats only ever ease the cutoff, and change nothing else, is only tested.
+Of a change in a program's seats (src/chance.stet):
+- An easier expected cutoff never lowers a chance there, if nothing else changes. That more seats
+  only ever ease the program's cutoff, and change nothing else about it, is only tested.
 
 Of what's been read (src/input.stet, src/catalog.stet, src/history.stet, src/roster.stet,
 src/wishes.stet):
-- No two programs have the same code, in any case, and the catalog has each program once.
+- No two programs have the same code, even in different capitals. Sorting the programs loses and
+  repeats none.
 - The programs are refused for lack of history just when none has a cutoff from the last five years.
-- Reading the history changes nothing else about a program. When the scanner files a cutoff, it goes
-  under the program with that code and no other, and never replaces another cutoff.
-- A student comes out of their group with the name, rank and subjects that were put in.
-- If the entries of a row of wishes are accepted, they rule out just the programs whose code,
-  university or field is among its avoids. Its wants become the programs with those codes, each at
-  its first place.
+- Reading the history changes nothing else about a program. When it's scanned quickly (see Speed),
+  a cutoff goes to the program with that code and no other, and never replaces another cutoff.
+- Storing a student doesn't change their name, rank or subjects. For interests, that's only tested.
+- A row of wishes that's accepted rules out just the programs whose code, university or field is
+  among its avoids. Its wants keep their order, and a repeated one counts where it first appears.
 
-Of printing (src/report.stet, src/buffers.stet, src/printing.stet, src/portions.stet):
-- Each row is made of its own choice number, chance, label and program's line, and in CSV, its own
-  student's name, if that's ordinary (src/names.stet). Copying rows in blocks leaves exactly those
-  bytes, and harms none before them.
-- In CSV, a program's line starts with its own cutoff, code, university and name, or is what the CSV
-  library makes of them. In text it starts with its cutoff and code, if its names are ordinary.
-- Within a piece of output, each student comes once and in order. Dividing students into runs, and
-  estimates into blocks, leaves none out, and repeats or moves none.
+Of printing `lists` and `estimates` (src/report.stet, src/tables.stet, src/buffers.stet,
+src/printing.stet, src/portions.stet):
+- Each row has its own chance and label, and in a list its own choice number. Writing a row never
+  damages an earlier one.
+- Each row has its own program's cutoff and code. In CSV it has the right student, university and
+  program name too. This is only tested where a name or code is odd, or in CSV where the program has
+  two warnings. An odd name has a comma, an accent or anything else beyond English letters, digits,
+  Chinese characters and a few signs (src/names.stet).
+- The output is made in pieces. Dividing it up leaves out, repeats or moves no student or estimate,
+  and each piece has its own students, once and in order.
 
 ### Checked at run time
 A failed check is a bug, and ends the run with exit code 101.
-- Each batch of lists gets back from the other cores the plans for its own students.
-- Pieces are written in order, and none is left over.
-- Indexes and arithmetic that aren't proved safe.
+- The lists that come back from another core are for the students that it was given.
+- The pieces of output are written in order, and none is left over.
+- Indexes and arithmetic stay in range, where that isn't proved.
 
 ### Only tested
-- **Reading the files:** finding their rows and cells, what a cell means, that every row is used,
-  how the plain reader files the history, refusing a repeated student and keeping the students'
-  order. The scanners are compared with the plain readers, on damaged files too. The two
-  `tested claim`s do that, since the libraries claim too little about CSV records for a proof.
-  Giving each row of wishes to its own student, and which rows are refused, are only tested too.
-- **The model:** the expected cutoffs, which year is left out, the spreads and the warnings about
-  history. So the rule that more seats never lower a chance rests on tests, which compare whole
-  curves for drawn histories and intakes. That a rank which clearly beat every past cutoff is safe
-  once its chance is high enough is only tested too.
+- **Reading the files:** finding their rows and cells, what a cell means (such as the `;` and `|` in
+  `requires`), that every row is used, which year a cutoff counts for, which program the plain reader
+  gives it to, refusing a repeated student, keeping the students' order, giving each row of
+  wishes to its own student, and which of those rows are refused. The quick scanners are compared
+  with the plain readers, on damaged files too. The two `tested claim`s do that, since the libraries
+  claim too little about CSV records for a proof.
+- **The model:** the expected cutoffs, which year is left out, the spreads, the shape of the S-curve
+  and the warnings about history. So the rule that more seats at a program never lower a chance at
+  that program rests on tests, with drawn histories and intakes. More seats can lower a chance at
+  another program that has no history. That a rank which clearly beat every past cutoff is safe once
+  its chance is high enough is only tested too.
 - **The warnings about words** that only the programs or only the students have.
 - **The rest of a list:** which other programs it has, their order, how interests count, which
   choices get the room on a full list, the warning of a high chance and the closing warning. The
   proofs alone would allow a list of just one safe choice, or an empty one where none is safe, and
   a full one that left a wanted program off for one that isn't. Lists are compared with those of a
   plain builder, src/application.stet.
-- **The rest of the output:** headings, the title that names a student in text, a student's odd name
-  in CSV, the rest of a program's line, and how a number, a label or an odd name is spelled.
-- **Joining the parts:** that main passes on the options and what it read, that the two `print`
-  methods go through every run and block, and that a plan comes back from another core unchanged.
+- **The rest of the output:** the `cutoffs` command, headings, the title that names a student in text,
+  the rest of each row, and how a number or a label is spelled.
+- **Joining the parts:** that the options and what was read reach the proved code, that every piece
+  of output is made, and that a list comes back from another core unchanged.
   Each command's whole output is compared with a plain version's, and the list printer also runs with
   its cores interleaved. test/province.py checks the rules and the students' order on a whole
   province's printed lists, with wishes and without, and with `--safe-from`.
