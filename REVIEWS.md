@@ -41,3 +41,49 @@ to 2026, with the same seats every year.
    without chemistry. The only sign would be the missing line ending.
 8. **The open question in NOTES.md.** With 10000 and then four years at 12000, and `--safe-from 60`,
    ranks 9999 and 10000 both get 83%. The first is safe and the second likely, which is the cautious side.
+
+## 2027-01-09, at 242d7a9
+No bug was found. This review looked where the one above didn't.
+
+### What was tried
+- About 7,500 students files of 1.3 MB, damaged where they're divided among the cores. The quick
+  scanner and the plain reader gave the same lists, or the same mistake at the same line.
+- About 340 drawn seasons with odd codes and names (line breaks, quotes, formulas, terminal codes,
+  emoji, Uyghur), in all three commands and both formats. Each row had the same chance, label and
+  cutoff as with plain names, CSV kept the names, and no name broke a line of text.
+- Provinces of 20,000 and 80,000 programs, with 40 subjects, up to 20,000 fields and up to 120 wants each.
+  For 1,050 of their students, the list and its warnings were what README.md's rules make of `estimates`.
+- Unusual sizes: 300,000 programs, different subjects for nearly every student, free text as interests,
+  96 wants for each of 200,000 students, 16,384 columns and a million blank rows. Each took under 4 s.
+- The output was the same bytes with `STET_CORES` from 1 to 256, under valgrind, to a terminal, a socket
+  and a non-blocking pipe, when paused and resumed, and with a reader or writer that stalled for over a
+  minute. An interrupted run never exited with 0.
+- By hand: ways to write and repeat the options, odd file names, closed streams, numbers such as
+  `12.000` and `1.2E+04` (refused), and a mistake's line number after blank lines and cells of two lines.
+
+### For the owner to decide
+Each of these was seen, and could hurt a student, but no written rule clearly forbids it. The eight above
+still stand.
+
+9. **A typo in this year's seats can make a program safe, with no warning.** After five years at 10000
+   with 50 seats, 500 in place of 50 takes rank 9950 from likely at 55% to safe at 99%, and rank 15000
+   from 1% to 89%. Should so large a change in intake get a warning?
+10. **A repeated option silently keeps only its last value.** With the example's files,
+    `--wishes wishes.csv --wishes other.csv` ignores the first file, so River College is back on Li Wei's
+    list. `--safe-from x --safe-from 95` is accepted too. Should a repeat stop the run?
+11. **Ambitious choices are mostly the programs that least is known about.** A band takes its most
+    selective programs, which on that side have the widest spreads. In the benchmark's season (some.csv),
+    89% of the ambitious choices had an erratic history or none, against 26% of the programs.
+12. **Two years when a program didn't fill both count.** With 10000 in 2022, 2025 and 2026, and 60000 in
+    2023 and 2024, rank 20000 is likely at 63%. With 60000 in 2024 alone it gets 1%. Both say
+    `erratic history`.
+13. **A program's university and field are never checked.** A new program at the example's
+    `Capital University` gives Li Wei 2%. Typed as `Capital Univ.`, it borrows everyone's median and is
+    likely at 63%, with the same `no history`. Giving Data Science the field `computing;engineering` takes
+    it off Li Wei's list, though those are Li Wei's two interests. Neither gets a warning.
+14. **`every program within reach is ruled out` can be untrue as it reads.** With the example's programs
+    and `--safe-from 99`, the student `S,34500,biology,education` who avoids R03 gets it. Nursing, at 97%,
+    isn't ruled out, and is only outside their interests.
+15. **Two ditto marks in an ignored column hide the rows between them.** In a hand-written wishes file
+    with a `note` column, the rows `Chen Yu,C02,,"` and `Li Wei,,River College,"` are one row of valid
+    CSV. So River College stays on Li Wei's list, with no warning.
