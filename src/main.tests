@@ -1064,3 +1064,88 @@ test "no --safe-from makes a missed cutoff the safe choice, even if it's wanted"
     expect_csv("lists p h s --length 1 --safe-from 60 --wishes w", expected)
   })
 }
+
+// For rank 10,000, their chances are 35%, 76%, 91% and three of 97%.
+const almost_safe_programs = [
+  ("A,Harbor Tech,Robotics,computing,30,", 9800),
+  ("B,Harbor Tech,Networks,computing,30,", 10_400),
+  ("C,Lakeside University,Pharmacy,medicine,30,", 10_900),
+  ("D,River College,Nursing,medicine,30,", 11_300),
+  ("E,River College,Teaching,education,30,", 11_310),
+  ("F,Lakeside University,Geology,science,30,", 11_320),
+]
+
+test "when --safe-from leaves nothing safe, the list still has the best chance" with scenarios {
+  expected = """
+    Ann, rank 10000
+    choice  chance  label       cutoff  code  university           name      warnings
+         1     76%  likely       10400  B     Harbor Tech          Networks
+         2     97%  likely       11300  D     River College        Nursing
+    warning: no program is safe for this student
+
+    Bo, rank 10500
+    warning: no program that fits this student's subjects and interests is within reach
+
+    Cai, rank 10000
+    choice  chance  label       cutoff  code  university           name      warnings
+         1     97%  likely       11310  E     River College        Teaching
+    warning: no program is safe for this student
+
+    Dee, rank 10000
+    choice  chance  label       cutoff  code  university           name      warnings
+         1     97%  likely       11300  D     River College        Nursing
+    warning: no program is safe for this student
+
+    Eli, rank 8000
+    choice  chance  label       cutoff  code  university           name      warnings
+         1     99%  safe          9800  A     Harbor Tech          Robotics
+         2     99%  safe         10400  B     Harbor Tech          Networks
+
+
+    """
+  with_tool(() => {
+    write_steady(almost_safe_programs, [
+      "Ann,10000,,computing", "Bo,10500,,law", "Cai,10000,,education", "Dee,10000,,law",
+      "Eli,8000,,computing",
+    ])
+    expect run_command("lists p h s --year 2027 --length 2 --safe-from 99")
+      == CommandResult { stdout: expected, stderr: no_law }
+  })
+}
+
+const no_law = "chances: warning: s: no program is in the field law\n"
+
+test "that best chance comes before wants, goes to a wanted program in a tie, and can be ruled out"
+    with scenarios {
+  expected = """
+    student,choice,chance,label,cutoff,code,university,name,warnings
+    Ann,1,35,ambitious,9800,A,Harbor Tech,Robotics,
+    Ann,2,97,likely,11300,D,River College,Nursing,
+    Ann,,,,,,,,wanted B is left off: no room
+    Ann,,,,,,,,no program is safe for this student
+    Bo,1,76,likely,10400,B,Harbor Tech,Networks,
+    Bo,2,91,likely,10900,C,Lakeside University,Pharmacy,
+    Bo,,,,,,,,no program is safe for this student
+    Cai,1,97,likely,11320,F,Lakeside University,Geology,
+    Cai,2,76,likely,10400,B,Harbor Tech,Networks,
+    Cai,,,,,,,,choice 1 has a high chance and comes before a more selective one
+    Cai,,,,,,,,no program is safe for this student
+    Dee,,,,,,,,every program within reach is ruled out
+    """
+  with_tool(() => {
+    write_steady(almost_safe_programs, [
+      "Ann,10000,,computing", "Bo,10000,,computing", "Cai,10000,,computing", "Dee,10000,,law",
+    ])
+    write_file(
+      "w",
+      """
+        student,wants,avoids
+        Ann,A;B,
+        Bo,,River College;F
+        Cai,F,
+        Dee,,medicine;education;science
+        """,
+    )
+    expect_csv("lists p h s --length 2 --safe-from 99 --wishes w", expected, no_law)
+  })
+}

@@ -31,5 +31,10 @@ expect_text err 'no such file or folder'
 expect_exit 0 "$PROGRAM" lists programs.csv history.csv students.csv --year 2027
 cat students.csv | "$PROGRAM" lists programs.csv history.csv /dev/stdin --year 2027 | cmp - out
 
+# Nothing is safe for this student at 99, and their best chance is outside their interests.
+printf 'student,rank,subjects,interests\nS,34500,biology,law\n' > one.csv
+expect_exit 0 "$PROGRAM" lists programs.csv history.csv one.csv --year 2027 --safe-from 99
+expect_text out '1     97%  likely       40875  R02'
+
 expect_exit 0 "$PROGRAM" --help
 expect_text out usage
