@@ -1,10 +1,9 @@
 # Notes
 
 ## Open questions
-- With `--safe-from` under 90, may a program be safe for a rank that only just got in, in its hardest
-  year? Rule 6 only forbids a rank that missed. But a rank that equals that cutoff, or is up to 0.2%
-  better and counts as equal, has never been safe, and the ticket doesn't mention it. So it's still
-  likely at best.
+- Should rule 15 also hold with `--safe-from` under 90? The ticket says "however high", and leaves
+  REVIEWS.md's case 2 as it is. So with 60, a short list's safe choice may be at 65%, and a program
+  at 99% may be left off.
 
 ## Rules that must always hold
 1. My list never has the same program twice.
@@ -23,6 +22,8 @@
 12. No program is labeled safe for me when my chance there is under `--safe-from`.
 13. `--safe-from` changes no chance or cutoff, and both commands give me the same label at a program.
 14. Without `--safe-from`, every answer is the same as with 90.
+15. If a program would be safe for me at 90, I'm eligible for it and I haven't ruled it out, my list
+    has a choice of 90% or more, however far above 90 `--safe-from` is.
 
 ## Other rules
 - "This year's numbers" in SPEC.md means intake alone. The number of candidates moves no cutoff.
