@@ -95,7 +95,8 @@ the first student no longer needs Pharmacy as a safe choice:
 N is compared with the chance as printed, and changes no chance or cutoff. A list's safe choices and
 its closing warning follow the labels, but the six bands and the warning of a high chance (both below)
 don't move. However low N is, a program is likely at best if it has no history, or if the student's
-rank didn't beat each of its cutoffs of the last five years.
+rank didn't beat each of its cutoffs of the last five years. If a high N leaves nothing safe, the list
+still has the best chance that would be safe at 90 (see How a list is built).
 
 ## How a chance is estimated
 1. Each cutoff of the last five years is multiplied by the fourth root of the change in intake
@@ -134,6 +135,10 @@ Only programs that the student is eligible for, and hasn't ruled out, are picked
    ones are taken first, in the student's order, and then the most selective. Only these may come
    from outside the student's interests, and only if the interests have too few. A wanted program
    counts as inside them.
+
+   If no program is safe, one is picked in their place, even from outside the interests: of those
+   that would be safe at 90, the one with the highest chance. Ties go in the same order as the safe
+   choices. It keeps its label, and doesn't count as safe for the closing warning.
 2. The other wanted programs are added in the student's order, while there's room.
 3. Six bands of chances take turns to add their most selective program: 70–89%, 30–49%, 97–99%,
    50–69%, 15–29% and 90–96%. A band that runs out leaves its turns to the others.
@@ -183,6 +188,9 @@ Of every list that `lists` builds (src/rules.stet, and `Planner.fill` in src/pla
   out, and none that's remote unless they want it.
 - If some program is safe for a student who is eligible for it and hasn't ruled it out, their list
   has a safe choice.
+- If such a program would be safe at 90, and `--safe-from` is 90 or more, their list has a choice of
+  90% or more. If none is safe, it has one with the highest chance of those that would be safe at 90.
+  Which of several it gets is only tested.
 - The wanted programs that it has are at its top, in the student's order.
 - Each wanted program that's left off, and no other, gets a warning with its own code and a true
   reason. `no room` is only given if the list is full. Printing the warning is only tested.
@@ -244,9 +252,9 @@ A failed check is a bug, and ends the run with exit code 101.
 - **The warnings about words** that only the programs or only the students have.
 - **The rest of a list:** which other programs it has, their order, how interests count, which
   choices get the room on a full list, the warning of a high chance and the closing warning. The
-  proofs alone would allow a list of just one safe choice, or an empty one where none is safe, and
-  a full one that left a wanted program off for one that isn't. Lists are compared with those of a
-  plain builder, src/application.stet.
+  proofs alone would allow a list of just one choice, or an empty one where nothing is safe and
+  nothing would be at 90, and a full one that left a wanted program off for one that isn't. Lists are
+  compared with those of a plain builder, src/application.stet.
 - **The rest of the output:** the `cutoffs` command, headings, the title that names a student in text,
   the rest of each row, and how a number or a label is spelled.
 - **Joining the parts:** that the options and what was read reach the proved code, that every piece

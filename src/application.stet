@@ -4,7 +4,7 @@
 import unicode
 import ./bands { Band, list_bands, safe_band }
 import ./catalog { Catalog }
-import ./chance { Chance, Label, SafeFrom }
+import ./chance { Chance, Label, SafeFrom, usual_safe_from }
 import ./programs { Program }
 import ./students { Student }
 
@@ -79,17 +79,28 @@ pub fn build(
     }
   }
 
+  // Asking for more safety never costs them their last choice of 90% or more.
+  claim if safe_from >= 90 and could_be_safe(known, student, 90) {
+    any choice in result { choice.chance >= 90 }
+  }
+
   chances = known.chances(student.rank)
   of_interest = within_interests(known, student, chances)
   wanted = wanted_entries(known, student)
 
   // Safe choices are picked first, so that nothing crowds them out.
   var picks = List<Size>()
-  safe_count = min(most_safe_picks, max_length.ceil_div(3))
-  wanted_safe = wanted.filter(at => known.entries[at].label_for(student.rank, safe_from) is :safe)
+  picked_from = strictest_safe_from(known, student, safe_from)
+  safe_count = if picked_from < safe_from {
+    1
+  } else {
+    min(most_safe_picks, max_length.ceil_div(3))
+  }
+
+  wanted_safe = wanted.filter(at => known.entries[at].label_for(student.rank, picked_from) is :safe)
   pick_in_order(edit picks, known, student, wanted_safe, safe_count)
-  pick_safe(edit picks, known, student, of_interest, safe_count, safe_from)
-  pick_safe(edit picks, known, student, chances, safe_count, safe_from)
+  pick_safe(edit picks, known, student, of_interest, safe_count, picked_from)
+  pick_safe(edit picks, known, student, chances, safe_count, picked_from)
   spec safe_picks = picks
 
   pick_in_order(edit picks, known, student, wanted, max_length)
@@ -107,7 +118,9 @@ pub fn build(
 
   // The later picks and the sort keep the first safe pick.
   prove if not safe_picks.is_empty() {
-    any choice in choices { choice.label is :safe }
+    any choice in choices {
+      known.entries[choice.entry].label_for(student.rank, picked_from) is :safe
+    }
   } by {
     // The first safe pick is the choice that shows it.
     prove picks.has(safe_picks[0])
@@ -121,6 +134,36 @@ proof fn entries_are_distinct(picks: [Size], choices: [Choice]) {
   require every at in picks { picks.count(each => each == at) == 1 }
 
   claim every choice in choices { choices.count(each => each.entry == choice.entry) == 1 }
+}
+
+// If nothing is safe for the student, returns the highest chance that something would be safe from,
+// but no less than the usual one.
+fn strictest_safe_from(known: Catalog, student: Student, safe_from: SafeFrom) -> SafeFrom {
+  claim min(safe_from, 90) <= result <= safe_from
+  claim result <= 90 or could_be_safe(known, student, result)
+  claim every at, entry in known.entries {
+    if is_allowed(known, student, at) and entry.label_for(student.rank, safe_from) is :safe {
+      result == safe_from
+    }
+  }
+
+  var from = safe_from
+  while from > usual_safe_from and not could_be_safe(known, student, from) { from -= 1 }
+  from
+}
+
+fn could_be_safe(known: Catalog, student: Student, safe_from: SafeFrom) -> Bool {
+  claim result == any at, entry in known.entries {
+    is_allowed(known, student, at) and entry.label_for(student.rank, safe_from) is :safe
+  }
+
+  for at, entry in known.entries {
+    if entry.label_for(student.rank, safe_from) is :safe and may_pick(known, student, at) {
+      return true
+    }
+  }
+
+  false
 }
 
 // Programs outside the student's interests get the lowest chance, which is in no band.

@@ -86,6 +86,20 @@ test "a program whose past cutoff the student missed is never the safe choice" {
   expect codes(all, student_with(10_000), 1, safe_from: 60) == ["easy"]
 }
 
+test "if nothing is safe, the highest chance that would be safe at 90 is picked first" {
+  all = [steady("91", 10_900), steady("97", 11_300, field: "art"), steady("76", 10_400)]
+  student = student_with(10_000, interests: ["law"])
+  expect codes(all, student, 1, safe_from: each(98, 99)) == ["97"]
+  expect codes(all, student, 45, safe_from: 99) == ["76", "91", "97"]
+  expect codes(all, Student { ..student, avoids: ["art"] }, 1, safe_from: 99) == ["91"]
+}
+
+test "only one program stands in for the safe choices, and never a new one" {
+  new = Program { ..program_with([]), code: "new", field: "art", seats: 50_000 }
+  all = [new, steady("A", 11_300, field: "art"), steady("B", 11_310, field: "art")]
+  expect codes(all, student_with(10_000, interests: ["law"]), 45, safe_from: 99) == ["A"]
+}
+
 // With few subjects and fields, and cutoffs that are close together, every band gets programs.
 type Subject = physics | history | biology
 type Field = law | art | medicine
@@ -120,7 +134,7 @@ fn place_among_wants(known: Catalog, student: Student, choice: Choice) -> Size? 
 
 // Follows README.md, one program at a time.
 fn plain_build(known: Catalog, student: Student, length: Int, safe_from: Int) -> List<Choice> {
-  var open = List<Choice>()
+  var open = List<Choice>(), safe_at_90 = Set<Size>()
   for at, entry in known.entries {
     program = entry.program
     if program.requirements.any(
@@ -135,7 +149,9 @@ fn plain_build(known: Catalog, student: Student, length: Int, safe_from: Int) ->
     percent = entry.forecast.curve.chance(student.rank)
     if percent < 15 and not is_wanted { continue }
     cutoffs = program.history.filter_map(year => year?.cutoff)
-    is_safe = percent >= safe_from and cutoffs.min() is some(hardest) and student.rank < hardest
+    beat_all = cutoffs.min() is some(hardest) and student.rank < hardest
+    is_safe = percent >= safe_from and beat_all
+    if percent >= 90 and beat_all { safe_at_90.add(at) }
     open.push(Choice {
       entry: at,
       chance: percent,
@@ -155,6 +171,12 @@ fn plain_build(known: Catalog, student: Student, length: Int, safe_from: Int) ->
   open.sort_by(choice => place_among_wants(known, student, choice) else student.wants.size)
   var picked = open.filter(choice => choice.label is :safe)
   picked.truncate(if length <= 3 { 1 } else if length <= 6 { 2 } else { 3 })
+  if picked.is_empty() {
+    picked = open.filter(choice => safe_at_90.has(choice.entry))
+    picked.sort_by(choice => 99 - choice.chance)
+    picked.truncate(1)
+  }
+
   for choice in open {
     if place_among_wants(known, student, choice) is not none and picked.size < length {
       picked.push_unique(choice)
@@ -200,7 +222,7 @@ test "a list matches a plain model" (
   }
 
   length = 1 + extra_length
-  for from in [90, safe_from] {
+  for from in [90, 99, safe_from] {
     expect build(known, student, length, from) == plain_build(known, student, length, from)
     expect build(known, wishing, length, from) == plain_build(known, wishing, length, from)
   }

@@ -5,7 +5,7 @@ import ./bands { list_bands }
 import ./ordering { are_distinct }
 import ./search { Search }
 import ./subsets { contains }
-import ./sweep { Sweep, band_count, bands_are_apart, safe_row }
+import ./sweep { SafeRow, Sweep, band_count, bands_are_apart, safe_row }
 
 const most_safe_picks = 3
 
@@ -16,22 +16,69 @@ const lowest_band = list_bands.find_min_by(band => band.low) else panic("there a
 pub type Loss = nothing | every_safe | every_in_reach
 
 // The first `wanted_count` of a list's choices are wanted, and the last `outside_count` are outside
-// the student's interests.
+// the student's interests. With `is_fallback`, `safe_count` is of what was picked in place of the
+// safe choices.
 pub data Summary {
   count: u32 = 0,
   wanted_count: u32 = 0,
   safe_count: u8 = 0,
   outside_count: u8 = 0,
+  is_fallback: Bool = false,
   loss: Loss = :nothing,
 }
 
+pub fn Summary.has_safe_choice(self) -> Bool { @safe_count > 0 and not @is_fallback }
+
 pub fn loss(without_wishes: Summary, with_wishes: Summary) -> Loss {
-  if with_wishes.safe_count == 0 and without_wishes.safe_count > 0 { return :every_safe }
+  if without_wishes.has_safe_choice() and not with_wishes.has_safe_choice() { return :every_safe }
   if with_wishes.count == 0 and without_wishes.count > 0 { :every_in_reach } else { :nothing }
 }
 
+// What counts as safe while one list is picked: the programs in a row that have a history.
+pub data Safety { row: SafeRow, without_history: [u64] }
+
+// If no open program is safe, it falls back on the first row that has one. Those there all have the
+// same chance, which is the highest of any that would usually be safe.
+pub inline fn Safety.new(sweep: Sweep, without_history: [u64], open: [u64]) -> Safety {
+  claim result.without_history == without_history and is_strictest(sweep, result, open)
+
+  var row: SafeRow = safe_row
+  while row < sweep.timetable.last_row
+      and not has_safe(sweep, Safety { row, without_history }, open) {
+    row += 1
+  }
+
+  Safety { row, without_history }
+}
+
+// It's the first row that has an open program with a history, or else the last.
+pub spec fn is_strictest(sweep: Sweep, safety: Safety, open: [u64]) -> Bool {
+  safety.row <= sweep.timetable.last_row
+    and (safety.row == sweep.timetable.last_row or not has_no_safe(sweep, safety, open))
+    and every row in safe_row..safety.row { has_no_safe(sweep, Safety { ..safety, row }, open) }
+}
+
+spec fn has_no_safe(sweep: Sweep, safety: Safety, open: [u64]) -> Bool {
+  every at: Int { not (contains(open, at) and is_safe(sweep, safety, at)) }
+}
+
+inline fn has_safe(sweep: Sweep, safety: Safety, open: [u64]) -> Bool {
+  claim result == not has_no_safe(sweep, safety, open)
+
+  reaching_safe = sweep.reaching(safety.row)
+  for word in first_block(sweep, safety.row)..open.size {
+    if (open[word] & reaching_safe[word] & ~safety.without_history[word]) != 0 { return true }
+  }
+
+  false
+}
+
+pub inline fn Safety.is_fallback(self) -> Bool { @row != safe_row }
+
 // How many safe choices are picked first.
-pub inline fn safe_quota(length: Int) -> Size { min(most_safe_picks, length.ceil_div(3)) }
+pub inline fn Safety.quota(self, length: Int) -> Size {
+  if @is_fallback() { 1 } else { min(most_safe_picks, length.ceil_div(3)) }
+}
 
 // No word before this one has a program that could be picked.
 pub inline fn first_word(sweep: Sweep) -> Size {
@@ -54,14 +101,14 @@ inline fn first_block(sweep: Sweep, row: Size) -> Size {
 
 pub spec fn is_in_reach(sweep: Sweep, at: Int) -> Bool { sweep.has(lowest_band, at) }
 
-pub spec fn is_safe(sweep: Sweep, without_history: [u64], at: Int) -> Bool {
-  sweep.has(safe_row, at) and not contains(without_history, at)
+pub spec fn is_safe(sweep: Sweep, safety: Safety, at: Int) -> Bool {
+  sweep.has(safety.row, at) and not contains(safety.without_history, at)
 }
 
-pub inline fn is_safe_choice(sweep: Sweep, without_history: [u64], at: Size) -> Bool {
-  claim result == is_safe(sweep, without_history, at)
+pub inline fn is_safe_choice(sweep: Sweep, safety: Safety, at: Size) -> Bool {
+  claim result == is_safe(sweep, safety, at)
 
-  subsets.has(sweep.reaching(safe_row), at) and not subsets.has(without_history, at)
+  subsets.has(sweep.reaching(safety.row), at) and not subsets.has(safety.without_history, at)
 }
 
 // The list has different programs that are open and in reach. If any safe ones were asked for,
@@ -70,20 +117,19 @@ pub spec fn is_picked(
   list: [u32],
   summary: Summary,
   sweep: Sweep,
-  without_history: [u64],
+  safety: Safety,
   open: [u64],
   safe_asked: Int,
 ) -> Bool {
   summary.count == list.size
     and summary.wanted_count == 0
+    and summary.is_fallback == safety.is_fallback()
     and are_distinct(list)
     and (every at in list { contains(open, at) and is_in_reach(sweep, at) })
     and if summary.safe_count == 0 {
-      safe_asked == 0 or every at: Int {
-        not (contains(open, at) and is_safe(sweep, without_history, at))
-      }
+      safe_asked == 0 or every at: Int { not (contains(open, at) and is_safe(sweep, safety, at)) }
     } else {
-      any at in list { is_safe(sweep, without_history, at) }
+      any at in list { is_safe(sweep, safety, at) }
     }
 }
 
@@ -92,7 +138,7 @@ pub spec fn is_picked(
 // return. Up to `safe_asked` safe choices are picked, even if the list has less `room` than that.
 pub inline fn pick(
   sweep: Sweep,
-  without_history: [u64],
+  safety: Safety,
   open: [u64],
   edit of_interest: [u64],
   safe_asked: Size,
@@ -106,15 +152,15 @@ pub inline fn pick(
   }
 
   claim result.count <= choices.size
-    and is_picked(choices[..result.count], result, sweep, without_history, open, safe_asked)
+    and is_picked(choices[..result.count], result, sweep, safety, open, safe_asked)
   claim result.count <= max(room, safe_asked)
 
   // Safe choices are picked first, so that nothing crowds them out.
-  inside_count = pick_safe(sweep, without_history, edit of_interest, edit picks, safe_asked)
+  inside_count = pick_safe(sweep, safety, edit of_interest, edit picks, safe_asked)
   var outside = [u32(0); most_safe_picks]
   outside_count = pick_safe_outside(
     sweep,
-    without_history,
+    safety,
     open,
     edit of_interest,
     picks[..inside_count],
@@ -145,6 +191,7 @@ pub inline fn pick(
     count: u32(count + outside_count),
     safe_count: u8(inside_count + outside_count),
     outside_count: u8(outside_count),
+    is_fallback: safety.is_fallback(),
   }
 }
 
@@ -152,29 +199,25 @@ pub inline fn pick(
 // them.
 inline fn pick_safe(
   sweep: Sweep,
-  without_history: [u64],
+  safety: Safety,
   edit of_interest: [u64],
   edit picks: [u32],
   most: Size,
 ) -> Size {
   claim result <= most and result <= picks.size and are_distinct(picks[..result])
   claim every at in picks[..result] {
-    is_safe(sweep, without_history, at)
-      and contains(old of_interest, at)
-      and not contains(of_interest, at)
+    is_safe(sweep, safety, at) and contains(old of_interest, at) and not contains(of_interest, at)
   }
 
   claim every at: Int {
     if contains(of_interest, at) { contains(old of_interest, at) }
   }
 
-  reaching_safe = sweep.reaching(safe_row)
-  var count: Size = 0, search = Search(first_block(sweep, safe_row))
-  while count < most and search.has_more(of_interest, reaching_safe, without_history) {
+  reaching_safe = sweep.reaching(safety.row)
+  var count: Size = 0, search = Search(first_block(sweep, safety.row))
+  while count < most and search.has_more(of_interest, reaching_safe, safety.without_history) {
     invariant every at in picks[..count] {
-      is_safe(sweep, without_history, at)
-        and contains(old of_interest, at)
-        and not contains(of_interest, at)
+      is_safe(sweep, safety, at) and contains(old of_interest, at) and not contains(of_interest, at)
     }
 
     invariant every at: Int {
@@ -182,9 +225,7 @@ inline fn pick_safe(
     }
 
     invariant every at: Int {
-      if search.holds(at) {
-        is_safe(sweep, without_history, at) and contains(of_interest, at)
-      }
+      if search.holds(at) { is_safe(sweep, safety, at) and contains(of_interest, at) }
     }
 
     picks[count] = search.take_next()
@@ -199,7 +240,7 @@ inline fn pick_safe(
 // are any, and counts them. None of them is left in `of_interest`.
 inline fn pick_safe_outside(
   sweep: Sweep,
-  without_history: [u64],
+  safety: Safety,
   open: [u64],
   edit of_interest: [u64],
   picked: [u32],
@@ -208,7 +249,7 @@ inline fn pick_safe_outside(
   claim result <= outside.size and are_distinct(outside[..result])
   claim every at in outside[..result] {
     contains(open, at)
-      and is_safe(sweep, without_history, at)
+      and is_safe(sweep, safety, at)
       and not picked.has(at)
       and not contains(of_interest, at)
   }
@@ -218,30 +259,26 @@ inline fn pick_safe_outside(
   }
 
   claim if picked.size == 0 and result == 0 and outside.size > 0 {
-    every at: Int {
-      not (contains(open, at) and is_safe(sweep, without_history, at))
-    }
+    every at: Int { not (contains(open, at) and is_safe(sweep, safety, at)) }
   }
 
-  reaching_safe = sweep.reaching(safe_row)
+  reaching_safe = sweep.reaching(safety.row)
   var count: Size = 0
-  for word in first_block(sweep, safe_row)..open.size {
+  for word in first_block(sweep, safety.row)..open.size {
     invariant count <= outside.size and are_distinct(outside[..count])
 
     invariant if picked.size == 0 and count == 0 {
-      every at in 0..word * 64 {
-        not (contains(open, at) and is_safe(sweep, without_history, at))
-      }
+      every at in 0..word * 64 { not (contains(open, at) and is_safe(sweep, safety, at)) }
     }
 
     if count == outside.size { break }
-    var safe = open[word] & reaching_safe[word] & ~without_history[word]
+    var safe = open[word] & reaching_safe[word] & ~safety.without_history[word]
     spec whole = safe
 
     while safe != 0 and count < outside.size {
       invariant every at in outside[..count] {
         contains(open, at)
-          and is_safe(sweep, without_history, at)
+          and is_safe(sweep, safety, at)
           and not picked.has(at)
           and not contains(of_interest, at)
           and at < word * 64 + 64
@@ -253,9 +290,8 @@ inline fn pick_safe_outside(
       }
 
       invariant if picked.size == 0 and count == 0 {
-        safe == whole and every at in 0..word * 64 {
-          not (contains(open, at) and is_safe(sweep, without_history, at))
-        }
+        safe == whole
+          and every at in 0..word * 64 { not (contains(open, at) and is_safe(sweep, safety, at)) }
       }
 
       found = u32(word * 64 + masks.first_set_bit(safe))

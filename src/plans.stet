@@ -4,7 +4,7 @@ import ./catalog { Catalog, Entry }
 import ./chance { SafeFrom }
 import ./eligibility { Eligibility, OpenSets }
 import ./ordering
-import ./picking { Summary }
+import ./picking { Safety, Summary }
 import ./ranks { position }
 import ./roster { Group, Member }
 import ./rules
@@ -82,7 +82,7 @@ pub spec fn Planner.allows(
     and rules.are_kept(list, @entries, subjects, wishes, rank, @safe_from, @length)
     and rules.starts_with_wanted(list, wishes.wants, summary.wanted_count)
     and summary.count == list.size
-    and (summary.safe_count > 0) == rules.has_safe_choice(list, @entries, rank, @safe_from)
+    and summary.has_safe_choice() == rules.has_safe_choice(list, @entries, rank, @safe_from)
 }
 
 spec fn Plan.has(self, number: Int) -> Bool {
@@ -160,12 +160,13 @@ pub simd fn Planner.fill(self, edit plan: Plan, group: Group, first: Size, count
     var summary = Summary {}
     open_sets.lend(student.subject_set, open => {
       find_of_interest(student, fields, open, picking.first_word(current), edit of_interest)
+      safety = Safety(current, @without_history, open)
       summary = picking.pick(
         current,
-        @without_history,
+        safety,
         open,
         edit of_interest,
-        picking.safe_quota(@length),
+        safety.quota(@length),
         @length,
         edit picks,
         edit entries,
@@ -175,9 +176,10 @@ pub simd fn Planner.fill(self, edit plan: Plan, group: Group, first: Size, count
       if not wishes.is_empty() {
         allowed = wishes.allowed(open)
         find_of_interest(student, fields, allowed, picking.first_word(current), edit of_interest)
+        wished_safety = Safety(current, @without_history, allowed)
         wished = wanting.pick(
           current,
-          @without_history,
+          wished_safety,
           allowed,
           edit of_interest,
           wishes.wants,
@@ -189,6 +191,7 @@ pub simd fn Planner.fill(self, edit plan: Plan, group: Group, first: Size, count
         proof picks_are_allowed(
           self,
           current,
+          wished_safety,
           allowed,
           entries[..summary.count],
           summary,
@@ -199,6 +202,7 @@ pub simd fn Planner.fill(self, edit plan: Plan, group: Group, first: Size, count
         proof picks_are_allowed(
           self,
           current,
+          safety,
           open,
           entries[..summary.count],
           summary,
@@ -288,6 +292,7 @@ proof fn other_list_is_kept(before: Plan, after: Plan, changed: Int, other: Int)
 proof fn picks_are_allowed(
   planner: Planner,
   current: Sweep,
+  safety: Safety,
   allowed: [u64],
   list: [u32],
   summary: Summary,
@@ -304,15 +309,17 @@ proof fn picks_are_allowed(
     contains(allowed, at) == rules.is_allowed(at, planner.entries, subjects, wishes)
   }
 
-  require wanting.is_picked(
-    list, summary, current, planner.without_history, allowed, wishes.wants, planner.length,
-  )
+  require safety.without_history == planner.without_history
+  require picking.is_strictest(current, safety, allowed)
+  require wanting.is_picked(list, summary, current, safety, allowed, wishes.wants, planner.length)
 
   claim planner.allows(list, summary, subjects, wishes, rank)
 
   prove every at, entry in planner.entries {
     picking.is_in_reach(current, at) == (entry.label_for(rank, planner.safe_from) is not :remote)
-      and picking.is_safe(current, planner.without_history, at)
-        == (entry.label_for(rank, planner.safe_from) is :safe)
+      and every row in sweep.safe_row..planner.timetable.last_row + 1 {
+        picking.is_safe(current, Safety { ..safety, row }, at)
+          == (entry.label_for(rank, planner.safe_from - (row - sweep.safe_row)) is :safe)
+      }
   }
 }

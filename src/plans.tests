@@ -14,7 +14,7 @@ fn expect_plain_lists(season: Season, lengths: [Length], safe_from: SafeFrom = 9
       Choices { entries, summary, .. } = plan.choices(number)
       expect entries == expected.map(choice => u32(choice.entry))
       expect summary.outside_count == expected.count(choice => not choice.is_of_interest)
-      expect (summary.safe_count > 0) == expected.any(choice => choice.label is :safe)
+      expect summary.has_safe_choice() == expected.any(choice => choice.label is :safe)
     }
   }
 }
@@ -38,6 +38,20 @@ test "so is each list, wherever safe starts" (seed: u64, program_count: u8, safe
   set_time_limit(120s)
   season = Season(seed, 1 + Int(program_count), student_count: 20).with_wishes(seed)
   expect_plain_lists(season, [1, 4, 7, 45], safe_from)
+}
+
+// Between these ranks, the easiest programs go from safe to under 90%.
+test "so is each list of a student who has nothing that's safe" (seed: u64) {
+  set_time_limit(120s)
+  drawn = Season(seed, program_count: 1 + Int(seed % 100), student_count: 0)
+  easiest = drawn.catalog().entries.last()?.forecast.cutoff else panic("there are programs")
+  rows = List.filled_by(
+    20,
+    at => "S{at},{easiest * (75 + at) / 100},physics,{["", "law", "art", "lwa"][at % 4]}\n",
+  )
+  season = Season { ..drawn, students: "student,rank,subjects,interests\n{rows.join("")}" }
+  expect_plain_lists(season.with_wishes(seed), [1, 4, 45], safe_from: 91 + Int(seed % 9))
+  expect_plain_lists(season.with_wishes(seed), [1, 4, 45], safe_from: 99)
 }
 
 // These need several windows, have rare fields, and take each way of putting picks in order.

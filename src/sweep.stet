@@ -1,7 +1,7 @@
 // Keeps the set of programs in each band of chances, while going from the best rank to the worst.
 // A program leaves each band only once, so that's far less work than finding them for each student.
 import ./bands { list_bands }
-import ./chance { Chance, Curves, SafeFrom }
+import ./chance { Chance, Curves, SafeFrom, usual_safe_from }
 import ./counting { Sorted }
 import ./ranks { Position, position_count }
 import ./subsets { contains }
@@ -12,11 +12,15 @@ pub const band_count = 6
 pub const spare_words = 32
 
 // Row `band` has the programs whose chance is in that band or higher. The next has those that are
-// safe if they have a history, and one more row is empty.
+// safe if they have a history. Each one after it has those that would be if safe started a point
+// lower, down to where it usually does. The other rows are empty, and the last always is.
 pub const safe_row = band_count
-const timed_rows = safe_row + 1
-const empty_row = timed_rows
+const empty_row = safe_row + 1 + (99 - usual_safe_from)
 const rows_above: List<Size> = list_bands.map(band => row_from(band.high + 1))
+
+pub type SafeRow = Int where safe_row <= it < empty_row
+
+fn timed_rows(safe_from: SafeFrom) -> Size { safe_row + 1 + max(0, safe_from - usual_safe_from) }
 
 fn row_from(chance: u8) -> Size {
   list_bands.find_where(band => band.low == chance) else empty_row
@@ -31,10 +35,11 @@ spec fn is_reached(
   at: Int,
   student: Position,
 ) -> Bool {
-  0 <= row < timed_rows
+  0 <= row < timed_rows(safe_from)
     and 0 <= at < curves.centers.size
-    and if row == safe_row {
-      curves.chance(at, student) >= safe_from and curves.is_before_limit(at, student)
+    and if row >= safe_row {
+      curves.chance(at, student) >= safe_from - (row - safe_row)
+        and curves.is_before_limit(at, student)
     } else {
       curves.chance(at, student) >= list_bands[row].low
     }
@@ -48,37 +53,41 @@ spec fn are_ends(
   row_count: Int,
   row_bits: Int,
 ) -> Bool {
-  0 <= row_count <= timed_rows and ends.size == row_count * row_bits and every row in 0..row_count {
-    every at in 0..row_bits {
-      row * row_bits + at < ends.size and every student: Position {
-        (student < ends[row * row_bits + at]) == is_reached(curves, safe_from, row, at, student)
+  0 <= row_count <= timed_rows(safe_from)
+    and ends.size == row_count * row_bits
+    and every row in 0..row_count {
+      every at in 0..row_bits {
+        row * row_bits + at < ends.size and every student: Position {
+          (student < ends[row * row_bits + at]) == is_reached(curves, safe_from, row, at, student)
+        }
       }
     }
-  }
 }
 
 // When each program drops out of each row.
 pub type Timetable {
   pub readonly curves: ProofOnly<Curves>,
   pub readonly safe_from: ProofOnly<SafeFrom>,
+  pub readonly last_row: SafeRow,
   ends: ProofOnly<List<u16>>,
   row_size: Size,
   drops: Sorted,  // Bits of a Sweep's rows, in order of position.
 }
   claim @curves.centers.size <= @row_size * 64
-  claim are_ends(@ends, @curves, @safe_from, timed_rows, @row_size * 64)
+  claim @last_row + 1 == timed_rows(@safe_from)
+  claim are_ends(@ends, @curves, @safe_from, @last_row + 1, @row_size * 64)
   claim @drops.sorts(@ends)
 
 pub fn Timetable.new(curves: Curves, safe_from: SafeFrom) -> Timetable {
   claim identical(result.curves, curves) and result.safe_from == safe_from
 
-  size = row_size(curves.centers.size)
+  (row_count, size) = (timed_rows(safe_from), row_size(curves.centers.size))
   var ends = List<u16>()
-  ends.reserve(timed_rows * size * 64)
-  for row in 0..timed_rows {
+  ends.reserve(row_count * size * 64)
+  for row in 0..row_count {
     ends.extend(
-      if row == safe_row {
-        curves.first_unsafe_positions(safe_from)
+      if row >= safe_row {
+        curves.first_unsafe_positions(safe_from - (row - safe_row))
       } else {
         curves.first_positions_under(list_bands[row].low)
       }
@@ -91,6 +100,7 @@ pub fn Timetable.new(curves: Curves, safe_from: SafeFrom) -> Timetable {
   Timetable {
     curves: proof_only(curves),
     safe_from: proof_only(safe_from),
+    last_row: row_count - 1,
     ends: proof_only(ends),
     row_size: size,
     drops: counting.sort(ends, position_count + 1),
@@ -104,16 +114,16 @@ pub type Sweep {
   rows: List<u64>,
 
   // The words before these are empty in each row.
-  pub readonly first_words: [Size; timed_rows] = [0; timed_rows],
+  pub readonly first_words: [Size; empty_row] = [0; empty_row],
 }
-  claim @row_size == @timetable.row_size and @rows.size == (timed_rows + 1) * @row_size
+  claim @row_size == @timetable.row_size and @rows.size == (empty_row + 1) * @row_size
   claim @drops_done <= @timetable.drops.order.size
   claim every bit: Int {
     contains(@rows, bit)
       == (0 <= bit < @timetable.ends.size
         and every done in 0..@drops_done { @timetable.drops.order[done] != bit })
   }
-  claim every row in 0..timed_rows { starts_empty(@rows, row * @row_size, @first_words[row]) }
+  claim every row in 0..empty_row { starts_empty(@rows, row * @row_size, @first_words[row]) }
 
 spec fn starts_empty(rows: [u64], start: Int, word_count: Int) -> Bool {
   every bit in start * 64..(start + word_count) * 64 { not contains(rows, bit) }
@@ -125,7 +135,7 @@ pub spec fn Sweep.has(self, row: Int, at: Int) -> Bool {
 
 // Each row has just the programs that a student at this position reaches it at.
 pub spec fn Sweep.is_at(self, student: Position) -> Bool {
-  every row in 0..timed_rows + 1 {
+  every row in 0..empty_row + 1 {
     every at: Int {
       @has(row, at) == is_reached(@timetable.curves, @timetable.safe_from, row, at, student)
     }
@@ -144,7 +154,7 @@ spec fn floor_of(row: Int) -> Int {
 
 // A program that's in a row is in the lower bands too.
 pub spec fn Sweep.is_nested(self) -> Bool {
-  every high in 0..timed_rows {
+  every high in 0..empty_row {
     every low in 0..band_count {
       every at: Int {
         if @has(high, at) and list_bands[low].low <= floor_of(high) { @has(low, at) }
@@ -165,8 +175,8 @@ pub proof fn bands_are_apart(sweep: Sweep, band: Int, at: Size) {
 pub fn Sweep.new(timetable: Timetable) -> Sweep {
   claim identical(result.timetable, timetable)
 
-  var rows = List.filled(timed_rows * timetable.row_size, u64.max_value())
-  rows.grow_by(timetable.row_size, 0)
+  var rows = List.filled((timetable.last_row + 1) * timetable.row_size, u64.max_value())
+  rows.grow_to((empty_row + 1) * timetable.row_size, 0)
   Sweep { timetable, row_size: timetable.row_size, rows }
 }
 
@@ -177,8 +187,8 @@ pub inline fn Sweep.move_to(edit self, position: Position) {
   drops = @timetable.drops.order[@drops_done..@timetable.drops.ends[position]]
   remove_all(edit @rows, drops)
   @drops_done += drops.size
-  for row in 0..timed_rows {
-    invariant every each in 0..timed_rows {
+  for row in 0..@timetable.last_row + 1 {
+    invariant every each in 0..empty_row {
       starts_empty(@rows, each * @row_size, @first_words[each])
     }
 
@@ -210,7 +220,7 @@ inline fn skip_empty(rows: [u64], start: Size, known: Size, most: Int) -> Size {
   count
 }
 
-// The programs whose chance is in one of `list_bands` or higher, or else those of the `safe_row`.
+// The programs whose chance is in one of `list_bands` or higher, or else those of a SafeRow.
 pub inline fn Sweep.reaching(self, row: Size) -> [u64] {
   claim every at: Int { contains(result, at) == @has(row, at) }
 

@@ -1,7 +1,7 @@
 import ./chance { Curve }
 import ./ranks { Rank, position }
 
-test "each band has just the programs whose chance is in it, and so has the safe row" (
+test "each band has just the programs whose chance is in it, and so has each safe row" (
   curves: [Curve; 70],
   ranks: List<Rank>,
   safe_from: SafeFrom,
@@ -19,10 +19,13 @@ test "each band has just the programs whose chance is in it, and so has the safe
       }
     }
 
-    for at, curve in curves {
-      is_safe = curve.chance(rank) >= safe_from and curve.is_before_limit(position(rank))
-      expect subsets.has(sweep.reaching(safe_row), at) == is_safe
-      expect not is_safe or at / 64 >= sweep.first_words[safe_row]
+    for from in min(safe_from, 90)..=safe_from {
+      row = safe_row + safe_from - from
+      for at, curve in curves {
+        is_safe = curve.chance(rank) >= from and curve.is_before_limit(position(rank))
+        expect subsets.has(sweep.reaching(row), at) == is_safe
+        expect not is_safe or at / 64 >= sweep.first_words[row]
+      }
     }
   }
 }

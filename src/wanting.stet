@@ -1,7 +1,7 @@
 // Picks the list of a student who has wishes: the programs that they want, and then the usual picks
 // from among the others.
 import ./ordering { are_distinct }
-import ./picking { Summary, is_in_reach, is_safe }
+import ./picking { Safety, Summary, is_in_reach, is_safe }
 import ./rules
 import ./subsets { contains }
 import ./sweep { Sweep }
@@ -12,12 +12,13 @@ pub spec fn is_picked(
   list: [u32],
   summary: Summary,
   sweep: Sweep,
-  without_history: [u64],
+  safety: Safety,
   allowed: [u64],
   wants: [u32],
   length: Int,
 ) -> Bool {
   summary.count == list.size
+    and summary.is_fallback == safety.is_fallback()
     and list.size <= length
     and are_distinct(list)
     and (every at in list {
@@ -28,11 +29,9 @@ pub spec fn is_picked(
       list.has(at) or not contains(allowed, at) or list.size == length
     })
     and if summary.safe_count == 0 {
-      every at: Int {
-        not (contains(allowed, at) and is_safe(sweep, without_history, at))
-      }
+      every at: Int { not (contains(allowed, at) and is_safe(sweep, safety, at)) }
     } else {
-      any at in list { is_safe(sweep, without_history, at) }
+      any at in list { is_safe(sweep, safety, at) }
     }
 }
 
@@ -40,7 +39,7 @@ pub spec fn is_picked(
 // out.
 pub simd fn pick(
   sweep: Sweep,
-  without_history: [u64],
+  safety: Safety,
   allowed: [u64],
   edit of_interest: [u64],
   wants: [u32],
@@ -54,7 +53,7 @@ pub simd fn pick(
   }
 
   claim result.count <= choices.size
-    and is_picked(choices[..result.count], result, sweep, without_history, allowed, wants, length)
+    and is_picked(choices[..result.count], result, sweep, safety, allowed, wants, length)
 
   var others = copy allowed
   for done, at in wants {
@@ -73,12 +72,11 @@ pub simd fn pick(
 
   // The others make up the safe choices, and otherwise only get the room that no want needs.
   candidates = wants.filter(at => subsets.has(allowed, at))
-  safe_quota = picking.safe_quota(length)
-  safe_count =
-    min(safe_quota, candidates.count(at => picking.is_safe_choice(sweep, without_history, at)))
+  safe_quota = safety.quota(length)
+  safe_count = min(safe_quota, candidates.count(at => picking.is_safe_choice(sweep, safety, at)))
   rest = picking.pick(
     sweep,
-    without_history,
+    safety,
     others,
     edit of_interest,
     safe_quota - safe_count,
@@ -87,7 +85,7 @@ pub simd fn pick(
     edit choices,
   )
 
-  top = pick_wanted(sweep, without_history, candidates, safe_count, length - rest.count)
+  top = pick_wanted(sweep, safety, candidates, safe_count, length - rest.count)
   spec bottom = choices[..rest.count]
   choices.copy_items(0, top.size, rest.count)
   choices[..top.size].copy_from(top)
@@ -96,7 +94,7 @@ pub simd fn pick(
   proof wanted_come_first(top, bottom, wants, allowed)
   prove are_distinct(top + bottom)
   prove if safe_count == 0 {
-    every at in candidates { not is_safe(sweep, without_history, at) }
+    every at in candidates { not is_safe(sweep, safety, at) }
   }
 
   prove every at in wants {
@@ -117,33 +115,32 @@ pub simd fn pick(
 // of the others.
 fn pick_wanted(
   sweep: Sweep,
-  without_history: [u64],
+  safety: Safety,
   candidates: [u32],
   safe_count: Size,
   room: Int,
 ) -> List<u32> {
   proved require are_distinct(candidates) and safe_count <= room
-  proved require safe_count <= candidates.count(at => is_safe(sweep, without_history, at))
+  proved require safe_count <= candidates.count(at => is_safe(sweep, safety, at))
   claim result == candidates.filter(at => result.has(at)) and are_distinct(result)
   claim result.size <= room and (result.size == room or every at in candidates { result.has(at) })
-  claim safe_count == 0 or any at in result { is_safe(sweep, without_history, at) }
+  claim safe_count == 0 or any at in result { is_safe(sweep, safety, at) }
 
   var picked = List<u32>(), safe_left = safe_count
   for done, at in candidates {
     invariant picked == candidates[..done].filter(each => picked.has(each)) and are_distinct(picked)
-    invariant safe_left <= candidates[done..].count(each => is_safe(sweep, without_history, each))
+    invariant safe_left <= candidates[done..].count(each => is_safe(sweep, safety, each))
     invariant picked.size + safe_left <= room
     invariant picked.size + safe_left == room
       or every each in candidates[..done] { picked.has(each) }
-    invariant safe_left == safe_count
-      or any each in picked { is_safe(sweep, without_history, each) }
+    invariant safe_left == safe_count or any each in picked { is_safe(sweep, safety, each) }
 
     proof filter_same(
       candidates[..done],
       each => picked.has(each),
       each => (picked + [at]).has(each),
     )
-    if safe_left > 0 and picking.is_safe_choice(sweep, without_history, at) {
+    if safe_left > 0 and picking.is_safe_choice(sweep, safety, at) {
       safe_left -= 1
       picked.push(at)
     } else if picked.size + safe_left < room {

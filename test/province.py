@@ -130,6 +130,17 @@ for safe_from in [60, 99]:
         safe_in_all, safe_listed = (sum(row["label"] == "safe" for row in each) for each in (rows, listed))
         assert safe_listed >= min(3, safe_in_all), name
 
+# Where a high --safe-from leaves nothing safe, a list of one is the best that would be safe at 90.
+strugglers = [[f"S{rank}", rank, ";".join(SUBJECTS), FIELDS[0]] for rank in range(540_000, 700_000, 10_000)]
+lists, fallbacks = rows_by_student("lists", strugglers, "--length", "1", "--safe-from", "99"), 0
+for (name, *_), rows, (first, *rest) in zip(strugglers, rows_by_student("estimates", strugglers), lists, strict=True):
+    best = max((int(row["chance"]) for row in rows if row["label"] == "safe"), default=0)
+    if 90 <= best < 99:
+        assert (int(first["chance"]), first["label"]) == (best, "likely"), name
+        assert [row["warnings"] for row in rest] == ["no program is safe for this student"], name
+        fallbacks += 1
+assert fallbacks >= 10
+
 # Every student of the province gets one choice, which is safe unless a warning says otherwise.
 with subprocess.Popen(command("lists", "shuffled.csv", "--length", "1", "--safe-from", "70"), stdout=subprocess.PIPE) as running:
     rows = csv.DictReader(io.TextIOWrapper(running.stdout, "utf-8-sig", newline=""))
