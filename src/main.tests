@@ -1149,3 +1149,44 @@ test "that best chance comes before wants, goes to a wanted program in a tie, an
     expect_csv("lists p h s --length 2 --safe-from 99 --wishes w", expected, no_law)
   })
 }
+
+test "recent history under a code that lost its leading zero is refused" with scenarios {
+  with_tool(() => {
+    write_rows(
+      ["0301,Harbor Tech,Robotics,computing,50,"],
+      ["301,2026,5000,50"] + [2025, 2024, 2023, 2022].map(year => "0301,{year},10000,50"),
+      ["Ann,7000,,"],
+    )
+    for command in ["cutoffs p h", "estimates p h s", "lists p h s"] {
+      expect run_command("{command} --year 2027")
+        == refused("h:2: there's no program 301, but 0301 differs only in leading zeros")
+    }
+  })
+}
+
+test "two programs' codes may differ only in leading zeros, and so may an old row's"
+    with scenarios {
+  expected = """
+    cutoff,code,university,name,warnings
+    10000,0301,Harbor Tech,Robotics,
+    12000,301,harbor tech,Networks,
+    20000,0402,River College,Nursing,
+    """
+  with_tool(() => {
+    write_rows(
+      [
+        "0301,Harbor Tech,Robotics,computing,50,",
+        "301,harbor tech,Networks,Computing,50,",
+        "0402,River College,Nursing,medicine,50,",
+      ],
+      [
+        past("0301", [10_000; 5]),
+        past("301", [12_000; 5]),
+        past("0402", [20_000; 5]),
+        "402,2021,5000,50",
+        "4020,2026,5000,50",
+      ],
+    )
+    expect_csv("cutoffs p h", expected, "chances: warning: h: there's no program 4020 this year\n")
+  })
+}
