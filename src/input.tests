@@ -47,6 +47,39 @@ test "an unknown program is reported once, however its code is spelled" {
   expect add_history(edit all, "code,year,cutoff,seats\n{rows}", 2027) == ["B2"]
 }
 
+// A code is one of a few stems, after some zeros that a spreadsheet may add or drop.
+type Few = Int where 0 <= it <= 3
+type YearsAgo = Int where 1 <= it <= 7
+
+data PaddedCode { zeros: Few, stem: Few }
+
+fn PaddedCode.typed(self) -> Text { "{"0".repeat(@zeros)}{["0", "31", "301", "310A"][@stem]}" }
+
+test "a recent cutoff counts or is refused, unless no zeros would make its code a program's" (
+  first: PaddedCode,
+  others: List<PaddedCode>,
+  code: PaddedCode,
+  years_ago: YearsAgo,
+  is_scannable: Bool,
+) {
+  codes = Set.of([first] + others.first_items(2)).keys()
+  lines = codes.map(each => "{each.typed()},North,Law,12,law,\n")
+  var all = read_programs("code,university,name,seats,field,requires\n{lines.join("")}")
+  typed = code.typed().lower_ascii()
+  row = "{typed},{2027 - years_ago},100,{if is_scannable { "10" } else { "10.0" }}"
+  history = "code,year,cutoff,seats\ngone,2026,1,1\n{row}"
+  if years_ago > 5 {
+    expect add_history(edit all, history, 2027) == ["gone"]
+  } else if codes.find(code) is some(at) {
+    expect add_history(edit all, history, 2027) == ["gone"] and all[at].has_history()
+  } else if codes.first_where(each => each.stem == code.stem) is some(meant) {
+    problem = "there's no program {typed}, but {meant.typed()} differs only in leading zeros"
+    expect add_history(edit all, history, 2027) fails BadInput { line: 3, problem }
+  } else {
+    expect add_history(edit all, history, 2027) == ["gone", typed]
+  }
+}
+
 test "mistakes in the programs are refused" {
   expect read_programs("") fails BadInput { line: 1, problem: "there's no code column" }
   expect read_programs("{one_program}a1,South,Art,3,art,") fails BadInput {
