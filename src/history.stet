@@ -1,11 +1,12 @@
-// Files each row of a history under its own program and year, for the scanner.
+// Matches the rows of a history with their programs.
 import unicode
 import ./programs {
   Admissions, Program, differ_only_in_history, have_distinct_codes, history_years,
 }
 import ./rows { GaveUp }
 
-// Finds a program by its code. Its rows usually come together, and then it's only looked up once.
+// Files each row under its own program and year, for the scanner. A program's rows usually come
+// together, and then it's only looked up once.
 pub type Finder {
   pub readonly known: ProofOnly<List<Program>>,
   index_by_code: Map<Text, Size>,
@@ -76,4 +77,24 @@ pub inline fn Finder.file(
   if all[at].history[years_ago - 1] is not none { fail GaveUp {} }
   all[at].history[years_ago - 1] = admissions
   true
+}
+
+// A spreadsheet may add zeros to the front of a code, or drop them.
+pub type UnpaddedCodes { as_typed: Map<Text, Text> = Map() }
+
+pub fn UnpaddedCodes.new() -> UnpaddedCodes { UnpaddedCodes {} }
+
+// Returns the first program's code that's this one but for leading zeros. Most histories have no
+// unknown code, so the programs are only indexed at the first call.
+pub fn UnpaddedCodes.like(edit self, all: [Program], code: Str) -> Text? {
+  if @as_typed.is_empty() {
+    for program in reverse all { @as_typed[unpadded(program.code)] = program.code }
+  }
+
+  @as_typed.get(unpadded(code))
+}
+
+fn unpadded(code: Str) -> Text {
+  key = unicode.name_key(code)
+  unicode.split_prefix_where(key, character => character == '0').1
 }

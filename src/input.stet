@@ -4,7 +4,7 @@ import cores
 import csv
 import unicode
 import csv/split
-import ./history { Finder }
+import ./history { Finder, UnpaddedCodes }
 import ./programs {
   Admissions, Program, Seats, differ_only_in_history, have_distinct_codes, history_years,
 }
@@ -130,7 +130,7 @@ fn plain_read_programs(text: Str) -> List<Program> {
 }
 
 // Returns the codes that match no program, which are either discontinued or mistyped. Each comes
-// once, as it was first spelled.
+// once, as it was first spelled. One that only misses by its leading zeros is refused.
 pub fn add_history(edit all: [Program], text: Str, this_year: Year) -> List<Text> {
   claim differ_only_in_history(old all, all)
   claim if have_distinct_codes(old all) { have_distinct_codes(all) }
@@ -143,6 +143,7 @@ simd fn scan_history(edit all: [Program], text: Str, this_year: Year) -> List<Te
   claim differ_only_in_history(old all, all)
 
   var finder = Finder(all), unused = Set<(Text, Year)>(), unknown = Map<Text, Text>()
+  var unpadded = UnpaddedCodes()
   rows.each_in_file(text, ["code", "year", "cutoff", "seats"], row => {
     code = rows.name(row[0])
     year = Year.of(rows.number(row[1])) else fail GaveUp {}
@@ -153,7 +154,9 @@ simd fn scan_history(edit all: [Program], text: Str, this_year: Year) -> List<Te
     if finder.file(edit all, code, years_ago, Admissions { cutoff, seats }) { return }
     key = unicode.name_key(code)
     if not unused.put((key, year)) { fail GaveUp {} }
-    if years_ago <= history_years and not unknown.has(key) { unknown[key] = code }
+    if years_ago > history_years or unknown.has(key) { return }
+    if unpadded.like(all, code) is not none { fail GaveUp {} }
+    unknown[key] = code
   })
 
   unknown.values()
@@ -163,6 +166,7 @@ fn plain_add_history(edit all: [Program], text: Str, this_year: Year) -> List<Te
   claim differ_only_in_history(old all, all)
 
   var index_by_code = Map<Text, Int>(), seen = Set<(Text, Year)>(), unknown = Map<Text, Text>()
+  var unpadded = UnpaddedCodes()
   for at, program in all { index_by_code[unicode.name_key(program.code)] = at }
 
   sheet.each_row<HistoryRow>(text, (row, line) => {
@@ -179,6 +183,9 @@ fn plain_add_history(edit all: [Program], text: Str, this_year: Year) -> List<Te
     if years_ago > history_years { return }
     if index_by_code.get(code) is some(at) {
       all[at].history[years_ago - 1] = Admissions { cutoff: row.cutoff, seats: row.seats }
+    } else if unpadded.like(all, code) is some(meant) {
+      problem = "there's no program {row.code}, but {meant} differs only in leading zeros"
+      fail BadInput { line, problem }
     } else if not unknown.has(code) {
       unknown[code] = row.code
     }
