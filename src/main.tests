@@ -1190,3 +1190,39 @@ test "two programs' codes may differ only in leading zeros, and so may an old ro
     expect_csv("cutoffs p h", expected, "chances: warning: h: there's no program 4020 this year\n")
   })
 }
+
+test "a university that's spaced in two ways is refused, since an avoid would miss one"
+    with scenarios {
+  with_tool(() => {
+    write_steady(
+      [
+        ("A,River College,Nursing,medicine,30,", 12_000),
+        ("B,Harbor Tech,Robotics,computing,30,", 12_000),
+        ("C,river  college,Teaching,education,30,", 12_000),
+      ],
+      ["Ann,9000,,"],
+    )
+    write_file("w", "student,wants,avoids\nAnn,,River College\n")
+    for command in ["cutoffs p h", "estimates p h s", "lists p h s --wishes w"] {
+      expect run_command("{command} --year 2027") == refused(
+        `p:4: university: "river  college" differs from "River College" only in white space`
+      )
+    }
+  })
+}
+
+test "a program with two fields is refused, since an avoid would match neither" with scenarios {
+  with_tool(() => {
+    write_steady(
+      [
+        ("A,Harbor Tech,Law,law,30,", 12_000),
+        ("B,Harbor Tech,Business Law,law;business,30,", 12_000),
+      ],
+      ["Ann,9000,,"],
+    )
+    for command in ["cutoffs p h", "estimates p h s", "lists p h s"] {
+      expect run_command("{command} --year 2027")
+        == refused("p:3: field: a program has one field, so it can't have a ;")
+    }
+  })
+}
