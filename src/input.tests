@@ -1,4 +1,5 @@
 import random
+import ./application
 import ./catalog { Catalog }
 import ./plain
 import ./seasons { Season }
@@ -100,6 +101,65 @@ test "mistakes in the programs are refused" {
   expect read_programs("{one_program}B2,South") fails BadInput {
     line: 3,
     problem: "a row has a different number of cells than the header",
+  }
+}
+
+table Gap         | text: Str {
+  missing         | ""
+  space           | " "
+  two_spaces      | "  "
+  tab             | "\t"
+  line_break      | "\n"
+  no_break        | "\u{a0}"
+  narrow_no_break | "\u{202f}"
+  full_width      | "\u{3000}"
+}
+
+// Two words, which read the same whatever the gaps and the case.
+data Spelling { is_law: Bool, gap: Gap, is_upper: Bool, is_padded: Bool }
+
+fn Spelling.typed(self) -> Text {
+  words = "Café{@gap.text}{if @is_law { "Law" } else { "Art" }}"
+  "{if @is_upper { unicode.upper(words) } else { words }}{if @is_padded { "\u{a0}" } else { "" }}"
+}
+
+test "an avoid rules out every program whose name reads the same, or the programs are refused" (
+  first: Spelling,
+  others: List<Spelling>,
+  is_field: Bool,
+  is_scannable: Bool,
+) {
+  (spellings, column) =
+    ([first] + others.first_items(3), if is_field { "field" } else { "university" })
+  var text = "code,{column},{if is_field { "university" } else { "field" }},name,seats,requires\n"
+  for at, spelling in spellings {
+    line = text.count("\n") + 1
+    text.add("P{at},\"{spelling.typed()}\",CaféLaw,Law,{if is_scannable { "9" } else { "9.0" }},\n")
+    earlier = spellings.first_where(each => each.is_law == spelling.is_law) else continue
+    if earlier.gap != spelling.gap {
+      problem =
+        "{column}: \"{spelling.typed()}\" differs from \"{earlier.typed()}\" only in white space"
+      expect read_programs(text) fails BadInput { line, problem }
+      return
+    }
+  }
+
+  avoids = keywords(first.typed())
+  student = Student { name: "Ann", rank: 1, subjects: [], interests: [], avoids }
+  for at, program in read_programs(text) {
+    if spellings[at].is_law == first.is_law { expect application.is_ruled_out(program, student) }
+  }
+}
+
+test "a program's field can be named in a list of words, or the program is refused" (
+  parts: List<Few>,
+) {
+  field = parts.first_items(4).map(part => ["law", ";", " ", "|"][part]).join("")
+  text = "{one_program}B2,South,Art,3,{field},"
+  if field.is_blank() or field.has(';') {
+    expect read_programs(text) fails BadInput { line: 3, .. }
+  } else {
+    expect keywords(field) == [read_programs(text)[1].field]
   }
 }
 
