@@ -36,8 +36,8 @@
 - So do these in the wishes file, once the other files have no mistake: a student who isn't in the
   students file or has two rows, even blank ones, a want that's no program's code, and an avoid that
   matches no program. Only the first is reported.
-- A blank entry among the wishes is skipped. A `;` always separates entries, so a code, university
-  or field that has one can't be named there.
+- A blank entry among the wishes is skipped. A `;` always separates entries, so a code or
+  university that has one can't be named there.
 - A rank is from 1 to two billion, a year has four digits, and seats are at least 1. A program that
   admits nobody this year has to be left out of the programs file.
 - Recent history for a code that isn't a program, a subject that no program asks for and an

@@ -47,6 +47,11 @@ which means physics and also one of chemistry and biology. A typo there would ta
 every list, so `estimates` and `lists` warn once, on standard error, of each subject in `requires`
 that no student in the file has, even if it's one of several alternatives. The run goes on.
 
+A program has one field, so a `;` there stops the run. So does a university that differs from an
+earlier program's only in white space, such as `River College` and `RiverCollege`, or the same with
+two spaces or a no-break or full-width one. The same goes for fields. Other misspellings aren't
+noticed: `River Colege` is another university, which avoiding `River College` doesn't rule out.
+
 A history row from the last five years stops the run if its code is no program's, but differs from
 one only in leading zeros, as when a spreadsheet saves 0301 as 301. Both may be programs. Any other
 unknown code gets a warning, since its program may have closed, and its cutoffs don't count.
@@ -244,10 +249,11 @@ A failed check is a bug, and ends the run with exit code 101.
 ### Only tested
 - **Reading the files:** finding their rows and cells, what a cell means (such as the `;` and `|` in
   `requires`), that every row is used, which year a cutoff counts for, which program the plain reader
-  gives it to, refusing a code that's only off by leading zeros, refusing a repeated student, keeping
-  the students' order, giving each row of wishes to its own student, and which of those rows are
-  refused. The quick scanners are compared with the plain readers, on damaged files too. The two
-  `tested claim`s do that, since the libraries claim too little about CSV records for a proof.
+  gives it to, refusing a code that's only off by leading zeros, a field with a `;` or a name that's
+  spaced in two ways, refusing a repeated student, keeping the students' order, giving each row of
+  wishes to its own student, and which of those rows are refused. The quick scanners are compared with
+  the plain readers, on damaged files too. The two `tested claim`s do that, since the libraries claim
+  too little about CSV records for a proof.
 - **The model:** the expected cutoffs, which year is left out, the spreads, the shape of the S-curve
   and the warnings about history. So the rule that more seats at a program never lower a chance at
   that program rests on tests, with drawn histories and intakes. More seats can lower a chance at

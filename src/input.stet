@@ -13,6 +13,7 @@ import ./repeats { Fingerprints }
 import ./roster { Builder, Group }
 import ./rows { Columns, GaveUp }
 import ./sheet { BadInput, Name }
+import ./spellings { Spellings }
 import ./students { Keyword, Requirement, keywords }
 import ./wishes { Directory }
 
@@ -79,7 +80,7 @@ simd fn scan_programs(text: Str) -> List<Program> {
 
   var all = List<Program>()
   var codes = Set<Text>()
-  var parsed = ParsedRequirements {}
+  var parsed = ParsedRequirements {}, universities = Spellings(), fields = Spellings()
   most_rows = min(text.bytes.count(byte => byte == '\n'), text.size / "A,B,C,D,1,".size)
   all.reserve(most_rows)
   codes.reserve(most_rows)
@@ -87,7 +88,8 @@ simd fn scan_programs(text: Str) -> List<Program> {
     invariant are_listed_once(all, codes)
 
     [code, university, name, field, seats, requires] = row
-    if not codes.put(unicode.name_key(code)) { fail GaveUp {} }
+    if not codes.put(unicode.name_key(code)) or field.has(';') { fail GaveUp {} }
+    if universities.add(university) is not none or fields.add(field) is not none { fail GaveUp {} }
     all.push(Program {
       code: rows.name(code),
       university: rows.name(university),
@@ -105,7 +107,7 @@ simd fn scan_programs(text: Str) -> List<Program> {
 fn plain_read_programs(text: Str) -> List<Program> {
   claim if succeeds { are_new(result) }
 
-  var all = List<Program>(), codes = Set<Text>()
+  var all = List<Program>(), codes = Set<Text>(), universities = Spellings(), fields = Spellings()
   sheet.each_row<ProgramRow>(text, (row, line) => {
     invariant are_listed_once(all, codes)
 
@@ -115,6 +117,12 @@ fn plain_read_programs(text: Str) -> List<Program> {
 
     requirements = parse_requirements(row.requires)
       else fail BadInput { line, problem: "requires: a | needs a subject on each side" }
+    if row.field.has(';') {
+      fail BadInput { line, problem: "field: a program has one field, so it can't have a ;" }
+    }
+
+    check_spelling(edit universities, "university", row.university, line)
+    check_spelling(edit fields, "field", row.field, line)
     all.push(Program {
       code: row.code,
       university: row.university,
@@ -127,6 +135,12 @@ fn plain_read_programs(text: Str) -> List<Program> {
   })
 
   all
+}
+
+fn check_spelling(edit earlier: Spellings, column: Str, typed: Str, line: Int) {
+  other = earlier.add(typed) else return
+  problem = "{column}: \"{typed}\" differs from \"{other}\" only in white space"
+  fail BadInput { line, problem }
 }
 
 // Returns the codes that match no program, which are either discontinued or mistyped. Each comes

@@ -21,7 +21,7 @@ pub const odd_names: List<Text> = [
   "ID",
   "007",
   "a-b",
-  "a - b",
+  "a - c",
   "=1+1",
   "-5",
   "a@b",
@@ -30,7 +30,7 @@ pub const odd_names: List<Text> = [
   "say \"hi\"",
   "a;b",
   "two\nlines",
-  "two\r\nlines",
+  "two\r\nrows",
   "tab\tbed",
   "\u{1b}[0m",
   "É",
