@@ -1226,3 +1226,23 @@ test "a program with two fields is refused, since an avoid would match neither" 
     }
   })
 }
+
+test "an option that's given twice is refused, however and wherever it's written" with scenarios {
+  with_tool(() => {
+    write_wishes(classmates(["Ann", "Bo"]), ["Ann,,Lakeside"])
+    write_file("other", "student,wants,avoids\nBo,A1,\n")
+    for (option, command) in [
+      ("--wishes", "lists p h s --year 2027 --wishes w --wishes other"),
+      ("--wishes", "lists --wishes=w p h s --year 2027 --wishes w"),
+      ("--safe-from", "lists p h s --year 2027 --safe-from x --safe-from 95"),
+      ("--safe-from", "estimates p h s --year 2027 --safe-from 90 --safe-from=90"),
+      ("--length", "lists p h s --length=45 --year 2027 --length=45"),
+      ("--year", "cutoffs p h --year 2027 --year 2028"),
+      ("--year", "--year 2027 lists p h s --year 2027"),
+      ("--format", "--format=csv --format text cutoffs p h --year 2027"),
+      ("--format", "--format csv estimates p h s --year 2027 --format csv"),
+    ] {
+      expect run_command(command) == refused("{option} was given twice (see --help)")
+    }
+  })
+}
