@@ -24,6 +24,7 @@
 14. Without `--safe-from`, every answer is the same as with 90.
 15. If a program would be safe for me at 90, I'm eligible for it and I haven't ruled it out, my list
     has a choice of 90% or more, however far above 90 `--safe-from` is.
+16. No option that I give is silently ignored.
 
 ## Other rules
 - "This year's numbers" in SPEC.md means intake alone. The number of candidates moves no cutoff.

@@ -25,8 +25,8 @@ The other commands show each program's expected cutoff, and each student's chanc
     ../tmp/chances estimates programs.csv history.csv students.csv --year 2027 --format csv
 
 `--year` is the year of applying, and `--length` is the longest list allowed (45 by default). Every
-command takes `--format csv`. The exit code is 2 for a mistake in the input, 3 if the output
-couldn't be written, and 141 if its reader went away, as with `| head`.
+command takes `--format csv`. No option may be given twice. The exit code is 2 for a mistake in the
+input, 3 if the output couldn't be written, and 141 if its reader went away, as with `| head`.
 
 CSV output has codes and student numbers just as they were given. In a spreadsheet, import those
 columns as text, or it may turn 0301 into 301 and shorten a long number.
