@@ -1246,3 +1246,31 @@ test "an option that's given twice is refused, however and wherever it's written
     }
   })
 }
+
+test "ten times last year's seats get a warning, and the same chance as without it" with scenarios {
+  expected = """
+    student,chance,label,cutoff,code,university,name,warnings
+    Ann,99,safe,17783,A,U,Law,
+    """
+  with_tool(() => {
+    write_rows(["A,U,Law,law,500,"], [past("A", [10_000; 5])], ["Ann,9950,,"])
+    warning = "chances: warning: program A has 500 seats, but had 50 in 2026\n"
+    expect_csv("estimates p h s", expected, warning)
+  })
+}
+
+test "seats are warned of from five times those of the latest year that there is" with scenarios {
+  expected = """
+    cutoff,code,university,name,warnings
+    14953,A,Harbor Tech,Robotics,thin history
+    29877,B,Harbor Tech,Networks,
+    """
+  with_tool(() => {
+    write_rows(
+      ["A,Harbor Tech,Robotics,computing,250,", "B,Harbor Tech,Networks,computing,249,"],
+      [2025, 2024, 2023, 2022].map(year => "A,{year},10000,50") + [past("B", [20_000; 5])],
+    )
+    warning = "chances: warning: program A has 250 seats, but had 50 in 2025\n"
+    expect_csv("cutoffs p h", expected, warning)
+  })
+}
