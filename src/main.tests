@@ -1274,3 +1274,40 @@ test "seats are warned of from five times those of the latest year that there is
     expect_csv("cutoffs p h", expected, warning)
   })
 }
+
+// They're on both sides of five times each other, and the largest can't be multiplied.
+const intakes = [1, 4, 5, 10, 11, 49, 50, 54, 249, 250, Int.max_value() / 5, Int.max_value()]
+
+test "every command warns once of each leap or plunge in seats, most selective first" (seed: u64)
+    with scenarios {
+  set_time_limit(120s)
+  var rng = random.new(seed), programs = List<Text>(), history = List<Text>()
+  var doubts = Map<Text, Text>()
+  for number in 0..8 {
+    (code, seats) = ("P{number}", intakes[rng.below(intakes.size)])
+    programs.push("{code},U,Law,law,{seats},physics")
+    for year in 2020..2027 {
+      if number > 0 and rng.below(3) > 0 { continue }
+      had = intakes[rng.below(intakes.size)]
+      history.push("p{number},{year},{1 + rng.below(9000)},{had}")
+      _ = doubts.swap_remove(code)
+      if year >= 2022 and (i128(seats) >= 5 * i128(had) or i128(had) >= 5 * i128(seats)) {
+        doubts[code] = "program {code} has {seats} seats, but had {had} in {year}"
+      }
+    }
+  }
+
+  rng.shuffle(edit history)
+  with_tool(() => {
+    write_rows(programs, history, ["Ann,5000,,"])
+    cutoffs = run_command("cutoffs p h --year 2027")
+    codes = cutoffs.stdout.lines()[1..].filter_map(line => line.words().get(1))
+    expected =
+      codes.filter_map(code => doubts.get(code).map(doubt => "chances: warning: {doubt}\n"))
+    expect codes.size == 8 and cutoffs.stderr == expected.join("")
+    for command in ["estimates", "lists"] {
+      ran = run_command("{command} p h s --year 2027")
+      expect ran.exit_code == 0 and ran.stderr == cutoffs.stderr + no_physics
+    }
+  })
+}
