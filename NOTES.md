@@ -43,6 +43,9 @@
   admits nobody this year has to be left out of the programs file.
 - Recent history for a code that isn't a program, a subject that no program asks for and an
   interest that's no program's field each get one warning on standard error, and the run goes on.
+- A warning that can't be written to standard error is lost, and the run goes on.
+- Warnings of seats come after those of unknown codes, and before any about the students. They name
+  no file, and are given even if the students or wishes then stop the run.
 - Warnings of required subjects that no student has come last, in the order of the most selective
   program that asks for each.
 - More seats at one program may lower a chance at another that has no history, by widening the

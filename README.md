@@ -56,6 +56,12 @@ A history row from the last five years stops the run if its code is no program's
 one only in leading zeros, as when a spreadsheet saves 0301 as 301. Both may be programs. Any other
 unknown code gets a warning, since its program may have closed, and its cutoffs don't count.
 
+A slip in `seats` could make a program look safe. So if they're five or more times those of the
+latest of its last five years, or a fifth or less, every command warns once on standard error, most
+selective program first. The run goes on with the seats as they were typed.
+
+    chances: warning: program A has 500 seats, but had 50 in 2026
+
 ## Wishes
 With `--wishes FILE`, `lists` follows what students want and what they won't attend. `wants` has
 program codes, favorite first. `avoids` has codes, universities or fields, and rules out every
@@ -259,7 +265,8 @@ A failed check is a bug, and ends the run with exit code 101.
   that program rests on tests, with drawn histories and intakes. More seats can lower a chance at
   another program that has no history. That a rank which clearly beat every past cutoff is safe once
   its chance is high enough is only tested too.
-- **The warnings about words** that only the programs or only the students have.
+- **The warnings on standard error:** about seats, and about words that only the programs or only the
+  students have.
 - **The rest of a list:** which other programs it has, their order, how interests count, which
   choices get the room on a full list, the warning of a high chance and the closing warning. The
   proofs alone would allow a list of just one choice, or an empty one where nothing is safe and
@@ -267,8 +274,9 @@ A failed check is a bug, and ends the run with exit code 101.
   compared with those of a plain builder, src/application.stet.
 - **The rest of the output:** the `cutoffs` command, headings, the title that names a student in text,
   the rest of each row, and how a number or a label is spelled.
-- **Joining the parts:** that the options and what was read reach the proved code, that every piece
-  of output is made, and that a list comes back from another core unchanged.
+- **Joining the parts:** that a repeated option is refused, that the options and what was read reach
+  the proved code, that every piece of output is made, and that a list comes back from another core
+  unchanged.
   Each command's whole output is compared with a plain version's, and the list printer also runs with
   its cores interleaved. test/province.py checks the rules and the students' order on a whole
   province's printed lists, with wishes and without, and with `--safe-from`.

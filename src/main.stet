@@ -8,6 +8,7 @@ import ./catalog { Catalog, Vocabulary }
 import ./chance { SafeFrom, usual_safe_from }
 import ./input { Year }
 import ./printing { EstimatePrinter, ListPrinter }
+import ./programs { DoubtfulSeats }
 import ./report { Format, Layout }
 import ./roster { Group }
 import ./rows { GaveUp }
@@ -71,7 +72,12 @@ fn warn(message: Str) {
 
 // What a command needs of the catalog, which is far smaller than the catalog itself.
 type Outcome<T> = ready(T, Vocabulary) | bad_programs(BadInput) | bad_history(BadInput) | no_history
-data Loaded<T> { unknown_codes: List<Text> = [], outcome: Outcome<T> }
+
+data Loaded<T> {
+  unknown_codes: List<Text> = [],
+  doubtful_seats: List<DoubtfulSeats> = [],
+  outcome: Outcome<T>,
+}
 
 fn load<T: Owned>(
   programs: Str,
@@ -85,7 +91,8 @@ fn load<T: Owned>(
   }
 
   known = Catalog(all) catch _ { return Loaded { unknown_codes, outcome: :no_history } }
-  Loaded { unknown_codes, outcome: :ready(prepare(known), known.vocabulary()) }
+  doubtful_seats = known.entries.filter_map(entry => entry.program.doubtful_seats())
+  Loaded { unknown_codes, doubtful_seats, outcome: :ready(prepare(known), known.vocabulary()) }
 }
 
 fn accept<T: Owned>(
@@ -96,6 +103,10 @@ fn accept<T: Owned>(
 ) -> (T, Vocabulary) {
   for code in loaded.unknown_codes {
     warn("{history.text()}: there's no program {code} this year")
+  }
+
+  for DoubtfulSeats { code, seats, had, years_ago } in loaded.doubtful_seats {
+    warn("program {code} has {seats} seats, but had {had} in {year - years_ago}")
   }
 
   match take loaded.outcome {

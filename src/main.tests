@@ -38,8 +38,10 @@ fn with_tool(scene: fn()) {
   )
 }
 
-fn refused(message: Str) -> CommandResult {
-  CommandResult { exit_code: 2, stderr: "chances: {message}\n" }
+const more_seats = "chances: warning: program N2 has 160 seats, but had 10 in 2026\n"
+
+fn refused(message: Str, warnings: Str = "") -> CommandResult {
+  CommandResult { exit_code: 2, stderr: "{warnings}chances: {message}\n" }
 }
 
 test "cutoffs prints each forecast, most selective first" with scenarios {
@@ -52,7 +54,8 @@ test "cutoffs prints each forecast, most selective first" with scenarios {
 
     """
   with_tool(() => {
-    expect run_command("cutoffs p h --year 2027") == CommandResult { stdout: expected }
+    expect run_command("cutoffs p h --year 2027")
+      == CommandResult { stdout: expected, stderr: more_seats }
   })
 }
 
@@ -75,7 +78,8 @@ test "estimates prints each student's chance at every program" with scenarios {
 
     """
   with_tool(() => {
-    expect run_command("estimates p h s --year 2027") == CommandResult { stdout: expected }
+    expect run_command("estimates p h s --year 2027")
+      == CommandResult { stdout: expected, stderr: more_seats }
   })
 }
 
@@ -100,7 +104,8 @@ test "lists prints each student's choices, and what's wrong with the list" with 
     """
   with_tool(() => {
     write_file("s", "{students_csv}\nCy,90000,,")
-    expect run_command("lists p h s --year 2027 --length 6") == CommandResult { stdout: expected }
+    expect run_command("lists p h s --year 2027 --length 6")
+      == CommandResult { stdout: expected, stderr: more_seats }
     expect run_command("lists p h s --year 2027 --length 0").exit_code == 2
   })
 }
@@ -130,8 +135,9 @@ test "each command can write CSV, in which no name runs as a formula" with scena
     """
   with_tool(() => {
     write_file("s", "student,rank,subjects,interests\n\"=Bo, Jr\",9600,,")
-    expect run_command("cutoffs p h --year 2027 --format csv") == CommandResult { stdout: cutoffs }
-    stderr = "chances: warning: p: no student has the subject physics\n"
+    expect run_command("cutoffs p h --year 2027 --format csv")
+      == CommandResult { stdout: cutoffs, stderr: more_seats }
+    stderr = "{more_seats}chances: warning: p: no student has the subject physics\n"
     expect run_command("estimates p h s --year 2027 --format csv")
       == CommandResult { stdout: estimates, stderr }
     expect run_command("lists p h s --year 2027 --format csv")
@@ -342,7 +348,7 @@ test "a subject or an interest that matches nothing gets one warning" with scena
   with_tool(() => {
     write_file("s", "{students_csv}\nCy,1,phyiscs,lwa\nDi,2,phyiscs,lwa")
     ran = run_command("lists p h s --year 2027")
-    expect ran.exit_code == 0 and ran.stderr == expected
+    expect ran.exit_code == 0 and ran.stderr == more_seats + expected
   })
 }
 
@@ -366,7 +372,7 @@ test "history for an unknown program gets a warning" with scenarios {
     write_file("h", "{history_csv}\nZ9,2026,5,5")
     ran = run_command("cutoffs p h --year 2027")
     expect ran.exit_code == 0
-    expect ran.stderr == "chances: warning: h: there's no program Z9 this year\n"
+    expect ran.stderr == "chances: warning: h: there's no program Z9 this year\n{more_seats}"
   })
 }
 
@@ -377,7 +383,8 @@ test "a mistake names its file, and prints no results" with scenarios {
     expect run_command("cutoffs p h --year 2026") == refused("h:2: year 2026 isn't before 2026")
     expect run_command("cutoffs p h --year 2072")
       == refused("h: no program has a cutoff in the five years before 2072")
-    expect run_command("estimates p h p --year 2027") == refused("p:1: there's no student column")
+    expect run_command("estimates p h p --year 2027")
+      == refused("p:1: there's no student column", more_seats)
     expect run_command("cutoffs p h").exit_code == 2
     expect run_command("--help").stdout.contains("usage")
   })
@@ -397,9 +404,10 @@ test "a programs file with only its headings is refused" with scenarios {
 test "a mistake among the students is found wherever it is" with scenarios {
   with_tool(() => {
     write_file("s", "{students_csv}\nANN,1,,\nCy,0,,")
-    expect run_command("lists p h s --year 2027") == refused("s:4: student ANN is listed twice")
+    expect run_command("lists p h s --year 2027")
+      == refused("s:4: student ANN is listed twice", more_seats)
     write_file("s", concat([students_csv, "\nCy,0,,\n", [0xff]]))
-    expect run_command("lists p h s --year 2027") == refused("s: it isn't UTF-8 text")
+    expect run_command("lists p h s --year 2027") == refused("s: it isn't UTF-8 text", more_seats)
   })
 }
 
@@ -408,7 +416,7 @@ test "warnings and mistakes about the catalog come before those about the studen
   with_tool(() => {
     write_file("h", "{history_csv}\nZ9,2026,5,5")
     expect run_command("lists p h x --year 2027").stderr
-      == "{warning}chances: x: no such file or folder\n"
+      == "{warning}{more_seats}chances: x: no such file or folder\n"
     expect run_command("lists h h x --year 2027") == refused("h:1: there's no university column")
     expect run_command("lists p h s --year 2026") == refused("h:2: year 2026 isn't before 2026")
     write_file("h", "code,year,cutoff,seats\nZ9,2026,5,5")
@@ -428,6 +436,7 @@ test "a reader that goes away ends the tool with 141" with scenarios {
 test "if a read or a write fails, the output is whole or the exit code says why not"
     with scenarios {
   with_tool(() => {
+    write_file("p", programs_csv.replace(",160,", ",10,"))  // So that there's nothing to warn of.
     whole = run_command("lists p h s --year 2027")
     ran = simulate(only: [:error], () => run_command("lists p h s --year 2027"))
     match ran.exit_code {
@@ -438,6 +447,18 @@ test "if a read or a write fails, the output is whole or the exit code says why 
       }
       else => { expect ran == whole }
     }
+  })
+}
+
+test "a warning that can't be written doesn't stop the run" with scenarios {
+  with_tool(() => {
+    whole = run_command("lists p h s --year 2027")
+    ran = simulate(
+      only: [:error],
+      replay: "error(Stderr.write, 1, failed(other))",
+      () => run_command("lists p h s --year 2027"),
+    )
+    expect ran == CommandResult { stdout: whole.stdout }
   })
 }
 
@@ -793,13 +814,14 @@ test "a mistake among the wishes names its line, and prints no results" with sce
 
 test "the other files' mistakes come before those of the wishes" with scenarios {
   with_tool(() => {
-    expect run_command("lists p h s --year 2027 --wishes w") == refused("w: no such file or folder")
+    expect run_command("lists p h s --year 2027 --wishes w")
+      == refused("w: no such file or folder", more_seats)
     expect run_command("lists p h s --year 2026 --wishes w")
       == refused("h:2: year 2026 isn't before 2026")
     write_file("s", "{students_csv}\nANN,1,,")
     write_file("w", "student,wants,avoids\nAnne,,")
     expect run_command("lists p h s --year 2027 --wishes w")
-      == refused("s:4: student ANN is listed twice")
+      == refused("s:4: student ANN is listed twice", more_seats)
   })
 }
 

@@ -23,6 +23,22 @@ pub data Program {
 
 pub fn Program.has_history(self) -> Bool { @history.any(year => year is not none) }
 
+// Seats that are this many times as many, or as few, as before may well be mistyped.
+const doubtful_change = 5
+
+pub data DoubtfulSeats { code: Text, seats: Seats, had: Seats, years_ago: Int }
+
+// Compares this year's seats with those of the program's latest year.
+pub fn Program.doubtful_seats(self) -> DoubtfulSeats? {
+  for at, year in @history {
+    past = year else continue
+    if max(@seats, past.seats) / doubtful_change < min(@seats, past.seats) { return none }
+    return DoubtfulSeats { code: @code, seats: @seats, had: past.seats, years_ago: at + 1 }
+  }
+
+  none
+}
+
 // No two have the same code, even in another case.
 pub spec fn have_distinct_codes(all: [Program]) -> Bool {
   all.all_distinct(program => unicode.name_key(program.code))

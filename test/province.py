@@ -221,3 +221,13 @@ for has_history in [True, False]:
     for before, after in zip(estimates, rows_by_student("estimates", all_rounders)):
         chances = {row["code"]: int(row["chance"]) for row in after}
         assert all(chances[row["code"]] >= int(row["chance"]) for row in before if row["code"] in grown)
+
+# Every program's seats have a zero too many.
+write("programs.csv", "code,university,name,field,seats,requires", [[*row[:4], row[4] * 10, row[5]] for row in programs])
+ran = subprocess.run([os.environ["PROGRAM"], "cutoffs", "programs.csv", "history.csv", "--year", "2027"], capture_output=True, text=True, check=True)
+latest = {code: seats for code, year, _, seats in history if year == 2026}
+assert ran.stderr.splitlines() == [
+    f"chances: warning: program {code} has {intakes[code] * 10} seats, but had {latest[code]} in 2026"
+    for _, code, *_ in map(str.split, ran.stdout.splitlines()[1:])
+    if code in latest
+]
