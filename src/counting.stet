@@ -23,12 +23,6 @@ proof fn below_next(keys: [u16], key: Int) {
   claim below(keys, key + 1) == below(keys, key) + equal(keys, key)
 }
 
-proof fn below_grows(keys: [u16], low: Int, high: Int) {
-  require low <= high
-
-  claim below(keys, low) <= below(keys, high)
-}
-
 // Every key has to be under `key_count`.
 pub fn sort(keys: [u16], key_count: Size) -> Sorted {
   claim result.sorts(keys) and result.ends.size >= key_count
@@ -94,7 +88,6 @@ proof fn room_for(keys: [u16], item: Int) {
     }
   } by {
     below_next(keys, key)
-    if key > keys[item] { below_grows(keys, keys[item] + 1, key) }
   }
 }
 

@@ -91,7 +91,6 @@ pub simd fn Eligibility.open_to(self, subjects: [Keyword]) -> List<u64> {
 
   var open = @every_program
   for step, hurdle in @hurdles {
-    invariant open.size == @every_program.size
     invariant every at: Int {
       contains(open, at)
         == (0 <= at < @entries.size

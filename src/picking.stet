@@ -348,6 +348,7 @@ inline fn pick_in_turns(sweep: Sweep, of_interest: [u64], edit picks: [u32], fir
   // The bands that haven't run out are linked in a ring.
   var after: [Turn; band_count] = [1, 2, 3, 4, 5, 0], last: Turn = band_count - 1
   for count in first..picks.size {
+    // No search can give a program that's been picked, which is why none is picked twice.
     invariant are_in_step(searches, sweep, of_interest, picks[..count])
       and are_distinct(picks[..count])
 

@@ -141,8 +141,6 @@ pub simd fn Planner.fill(self, edit plan: Plan, group: Group, first: Size, count
   var current = Sweep(@timetable), of_interest = List.filled(@without_history.size, u64(0))
   var picks = List.filled(most_choices + ordering.spare_picks, u32(0))
   for at, (student_position, number) in order {
-    invariant plan.most_choices == most_choices and identical(current.timetable, @timetable)
-
     // Each list has its own part of the plan, so those that are done stay as they are.
     invariant every done in 0..at { @has_planned(plan, group, first, order[done].1) }
 

@@ -130,7 +130,6 @@ fn pick_wanted(
   for done, at in candidates {
     invariant picked == candidates[..done].filter(each => picked.has(each)) and are_distinct(picked)
     invariant safe_left <= candidates[done..].count(each => is_safe(sweep, safety, each))
-    invariant picked.size + safe_left <= room
     invariant picked.size + safe_left == room
       or every each in candidates[..done] { picked.has(each) }
     invariant safe_left == safe_count or any each in picked { is_safe(sweep, safety, each) }
