@@ -1,3 +1,4 @@
+import random
 import ./application
 import ./input
 import ./plain
@@ -52,6 +53,32 @@ test "so is each list of a student who has nothing that's safe" (seed: u64) {
   season = Season { ..drawn, students: "student,rank,subjects,interests\n{rows.join("")}" }
   expect_plain_lists(season.with_wishes(seed), [1, 4, 45], safe_from: 91 + Int(seed % 9))
   expect_plain_lists(season.with_wishes(seed), [1, 4, 45], safe_from: 99)
+}
+
+// The programs have only a few cutoffs, so that many tie for the best chance, which is under 99%.
+fn close_season(seed: u64) -> Season {
+  var rng = random.new(seed), programs = "code,university,name,field,seats,requires\n"
+  var history = "code,year,cutoff,seats\n", students = "student,rank,subjects,interests\n"
+  for number in 0..80 {
+    requires = ["", "art"][rng.below(2)]
+    programs.add("P{number},U{rng.below(5)},Law,f{rng.below(9)},10,{requires}\n")
+    if number % 7 == 3 { continue }
+    cutoff = 9900 + 200 * rng.below(8)
+    for year in 2022..2027 { history.add("P{number},{year},{cutoff},10\n") }
+  }
+
+  for number in 0..20 {
+    students.add("S{number},{9900 + 30 * number},{["", "art"][rng.below(2)]},f{rng.below(10)}\n")
+  }
+
+  Season { programs, history, students }
+}
+
+test "so is each list where several programs could stand in for the safe choices" (seed: u64) {
+  set_time_limit(120s)
+  for safe_from in [91 + Int(seed % 8), 99] {
+    expect_plain_lists(close_season(seed).with_wishes(seed), [1, 2, 4, 45], safe_from)
+  }
 }
 
 // These need several windows, have rare fields, and take each way of putting picks in order.
