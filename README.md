@@ -181,7 +181,7 @@ these on them. The times are for four cores, and vary by a third with the machin
 | `lists`, as CSV, with a few wishes for every student | 1.9 GB | 1.3 s | 1.8 s | 175 MB |
 | `estimates` for 20,000 of the students, as CSV | 32 GB | 0.4 s | 11 s | 22 MB |
 
-`--safe-from` makes no difference to these times.
+A `--safe-from` over 90 adds up to a few hundredths of a second to `lists`.
 
 - The files are scanned quickly (src/rows.stet), with the students on all cores. A file that has a
   mistake, a repeated heading or a number such as `5.0` is read again in a slower, plain way
@@ -194,7 +194,8 @@ these on them. The times are for four cores, and vary by a third with the machin
 ## What's proved, and what's tested
 The proofs are about the code that the commands run, for every run that doesn't panic. They start
 from the programs, history, students and wishes as they've been read, and hold for every
-`--safe-from`. So they know nothing of a past cutoff that's under a mistyped code.
+`--safe-from`. So they know nothing of a past cutoff that's under a mistyped code, or of a misspelled
+university or field.
 
 ### Proved
 Of every list that `lists` builds (src/rules.stet, and `Planner.fill` in src/plans.stet):
@@ -203,9 +204,9 @@ Of every list that `lists` builds (src/rules.stet, and `Planner.fill` in src/pla
   out, and none that's remote unless they want it.
 - If some program is safe for a student who is eligible for it and hasn't ruled it out, their list
   has a safe choice.
-- If such a program would be safe at 90, and `--safe-from` is 90 or more, their list has a choice of
-  90% or more. If none is safe, it has one with the highest chance of those that would be safe at 90.
-  Which of several it gets is only tested.
+- If one that they're eligible for and haven't ruled out would be safe at 90, and `--safe-from` is 90
+  or more, their list has a choice of 90% or more. If none of those is safe, it has the one with the
+  highest chance. Which it gets in a tie is only tested.
 - The wanted programs that it has are at its top, in the student's order.
 - Each wanted program that's left off, and no other, gets a warning with its own code and a true
   reason. `no room` is only given if the list is full. Printing the warning is only tested.

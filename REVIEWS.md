@@ -1,4 +1,6 @@
 # Reviews
+Each review is as it was written. The owner has since decided cases 1, 3, 4, 9 and 10, which are
+mended as README.md describes. Case 8 is settled as it was, and the others stay as they are.
 
 ## 2027-01-09, at 99e7e32
 No bug was found.
