@@ -170,6 +170,22 @@ Warnings follow the list, in this order:
    lacks a safe choice because of the student's wishes, that's `every safe program is ruled out`.
    Otherwise, if it's only empty because of them, it's `every program within reach is ruled out`.
 
+## Known limits
+- A low `--safe-from` may leave the surest choice off a short list. With 60, a list of three may have
+  35%, 65% and 76%, and leave out a program at 99%.
+- A steady trend in cutoffs isn't followed. The expected cutoff is an average, so a program that gets
+  harder every year looks easier than it is.
+- Two years when a program didn't fill both count, so it looks easier than it is. Only a single such
+  year is left out.
+- Ambitious choices lean to programs with an erratic history or none. Their wide spreads give a small
+  chance from further away, and a list takes the most selective program in each band.
+- More seats at one program may lower a chance at another that has no history, by widening the spread
+  that it borrows.
+- A file that's cut short in its last cell may be accepted, and so lose an avoid or a requirement.
+- Two ditto marks (`"`) may hide the rows between them, since CSV reads all of that as one quoted
+  cell. That happens even in a column that's ignored.
+- A name of many kilobytes can take gigabytes of memory.
+
 ## Speed
 `bench/season.py tmp/season tmp/chances` makes up 20,000 programs and 500,000 students, and times
 these on them. The times are for four cores, and vary by a third with the machine's load.
