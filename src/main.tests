@@ -4,10 +4,11 @@ import server/scenarios { CommandResult, run_command, start_command, write_file 
 import ./plain
 import ./seasons { Season }
 
+// These files have nothing to warn of on standard error.
 const programs_csv = """
   code,university,name,field,seats,requires
   N1,North,Law,law,10,
-  N2,North,Physics,science,160,physics
+  N2,North,Physics,science,10,physics
   N3,North,Biology,science,10,
   S1,South,Art,art,10,
   """
@@ -17,7 +18,7 @@ const history_csv = """
   N1,2026,1000,10
   N1,2025,1000,10
   N1,2024,1000,10
-  N2,2026,1500,10
+  N2,2026,3000,10
   S1,2026,8000,10
   S1,2025,12800,10
   S1,2024,8000,10
@@ -38,10 +39,13 @@ fn with_tool(scene: fn()) {
   )
 }
 
-const more_seats = "chances: warning: program N2 has 160 seats, but had 10 in 2026\n"
+// What's printed on standard error for these warnings.
+fn warned(warnings: [Text]) -> Text {
+  warnings.map(warning => "chances: warning: {warning}\n").join("")
+}
 
-fn refused(message: Str, warnings: Str = "") -> CommandResult {
-  CommandResult { exit_code: 2, stderr: "{warnings}chances: {message}\n" }
+fn refused(message: Str, warnings: List<Text> = []) -> CommandResult {
+  CommandResult { exit_code: 2, stderr: "{warned(warnings)}chances: {message}\n" }
 }
 
 test "cutoffs prints each forecast, most selective first" with scenarios {
@@ -54,8 +58,7 @@ test "cutoffs prints each forecast, most selective first" with scenarios {
 
     """
   with_tool(() => {
-    expect run_command("cutoffs p h --year 2027")
-      == CommandResult { stdout: expected, stderr: more_seats }
+    expect run_command("cutoffs p h --year 2027") == CommandResult { stdout: expected }
   })
 }
 
@@ -78,8 +81,7 @@ test "estimates prints each student's chance at every program" with scenarios {
 
     """
   with_tool(() => {
-    expect run_command("estimates p h s --year 2027")
-      == CommandResult { stdout: expected, stderr: more_seats }
+    expect run_command("estimates p h s --year 2027") == CommandResult { stdout: expected }
   })
 }
 
@@ -104,8 +106,7 @@ test "lists prints each student's choices, and what's wrong with the list" with 
     """
   with_tool(() => {
     write_file("s", "{students_csv}\nCy,90000,,")
-    expect run_command("lists p h s --year 2027 --length 6")
-      == CommandResult { stdout: expected, stderr: more_seats }
+    expect run_command("lists p h s --year 2027 --length 6") == CommandResult { stdout: expected }
     expect run_command("lists p h s --year 2027 --length 0").exit_code == 2
   })
 }
@@ -121,6 +122,10 @@ test "each command can write CSV, in which no name runs as a formula" with scena
     """
   estimates = """
     \u{feff}student,chance,label,cutoff,code,university,name,warnings
+    Ann,99,safe,1000,N1,North,Law,
+    Ann,99,likely,1000,N3,North,Biology,no history
+    Ann,99,safe,3000,N2,North,Physics,thin history
+    Ann,99,safe,9600,S1,South,Art,erratic history
     "'=Bo, Jr",1,remote,1000,N1,North,Law,
     "'=Bo, Jr",1,remote,1000,N3,North,Biology,no history
     "'=Bo, Jr",,ineligible,3000,N2,North,Physics,thin history
@@ -129,19 +134,20 @@ test "each command can write CSV, in which no name runs as a formula" with scena
     """
   lists = """
     \u{feff}student,choice,chance,label,cutoff,code,university,name,warnings
+    Ann,1,99,safe,1000,N1,North,Law,
+    Ann,2,99,likely,1000,N3,North,Biology,no history
+    Ann,3,99,safe,3000,N2,North,Physics,thin history
+    Ann,4,99,safe,9600,S1,South,Art,erratic history
     "'=Bo, Jr",1,50,likely,9600,S1,South,Art,erratic history
     "'=Bo, Jr",,,,,,,,no program is safe for this student
 
     """
   with_tool(() => {
-    write_file("s", "student,rank,subjects,interests\n\"=Bo, Jr\",9600,,")
-    expect run_command("cutoffs p h --year 2027 --format csv")
-      == CommandResult { stdout: cutoffs, stderr: more_seats }
-    stderr = "{more_seats}chances: warning: p: no student has the subject physics\n"
+    write_file("s", "student,rank,subjects,interests\nAnn,500,physics,\n\"=Bo, Jr\",9600,,")
+    expect run_command("cutoffs p h --year 2027 --format csv") == CommandResult { stdout: cutoffs }
     expect run_command("estimates p h s --year 2027 --format csv")
-      == CommandResult { stdout: estimates, stderr }
-    expect run_command("lists p h s --year 2027 --format csv")
-      == CommandResult { stdout: lists, stderr }
+      == CommandResult { stdout: estimates }
+    expect run_command("lists p h s --year 2027 --format csv") == CommandResult { stdout: lists }
   })
 }
 
@@ -156,9 +162,9 @@ fn write_rows(programs: [Text], history: [Text], students: [Text] = []) {
   write_file("s", "student,rank,subjects,interests\n{students.join("\n")}\n")
 }
 
-fn expect_csv(command: Str, expected: Str, stderr: Str = "") {
+fn expect_csv(command: Str, expected: Str, warnings: List<Text> = []) {
   expect run_command("{command} --year 2027 --format csv")
-    == CommandResult { stdout: "\u{feff}{expected}\n", stderr }
+    == CommandResult { stdout: "\u{feff}{expected}\n", stderr: warned(warnings) }
 }
 
 fn top_history() -> List<Text> {
@@ -348,7 +354,7 @@ test "a subject or an interest that matches nothing gets one warning" with scena
   with_tool(() => {
     write_file("s", "{students_csv}\nCy,1,phyiscs,lwa\nDi,2,phyiscs,lwa")
     ran = run_command("lists p h s --year 2027")
-    expect ran.exit_code == 0 and ran.stderr == more_seats + expected
+    expect ran.exit_code == 0 and ran.stderr == expected
   })
 }
 
@@ -363,7 +369,7 @@ test "a required subject that no student has gets a warning, and the run goes on
       [past("A1", [10_000; 5]), past("A2", [20_000; 5])],
       ["Ann,5000,physics,"],
     )
-    expect_csv("lists p h s", expected, "chances: warning: p: no student has the subject phyiscs\n")
+    expect_csv("lists p h s", expected, ["p: no student has the subject phyiscs"])
   })
 }
 
@@ -372,7 +378,7 @@ test "history for an unknown program gets a warning" with scenarios {
     write_file("h", "{history_csv}\nZ9,2026,5,5")
     ran = run_command("cutoffs p h --year 2027")
     expect ran.exit_code == 0
-    expect ran.stderr == "chances: warning: h: there's no program Z9 this year\n{more_seats}"
+    expect ran.stderr == warned(["h: there's no program Z9 this year"])
   })
 }
 
@@ -383,8 +389,7 @@ test "a mistake names its file, and prints no results" with scenarios {
     expect run_command("cutoffs p h --year 2026") == refused("h:2: year 2026 isn't before 2026")
     expect run_command("cutoffs p h --year 2072")
       == refused("h: no program has a cutoff in the five years before 2072")
-    expect run_command("estimates p h p --year 2027")
-      == refused("p:1: there's no student column", more_seats)
+    expect run_command("estimates p h p --year 2027") == refused("p:1: there's no student column")
     expect run_command("cutoffs p h").exit_code == 2
     expect run_command("--help").stdout.contains("usage")
   })
@@ -404,24 +409,22 @@ test "a programs file with only its headings is refused" with scenarios {
 test "a mistake among the students is found wherever it is" with scenarios {
   with_tool(() => {
     write_file("s", "{students_csv}\nANN,1,,\nCy,0,,")
-    expect run_command("lists p h s --year 2027")
-      == refused("s:4: student ANN is listed twice", more_seats)
+    expect run_command("lists p h s --year 2027") == refused("s:4: student ANN is listed twice")
     write_file("s", concat([students_csv, "\nCy,0,,\n", [0xff]]))
-    expect run_command("lists p h s --year 2027") == refused("s: it isn't UTF-8 text", more_seats)
+    expect run_command("lists p h s --year 2027") == refused("s: it isn't UTF-8 text")
   })
 }
 
 test "warnings and mistakes about the catalog come before those about the students" with scenarios {
-  warning = "chances: warning: h: there's no program Z9 this year\n"
+  warning = "h: there's no program Z9 this year"
   with_tool(() => {
     write_file("h", "{history_csv}\nZ9,2026,5,5")
-    expect run_command("lists p h x --year 2027").stderr
-      == "{warning}{more_seats}chances: x: no such file or folder\n"
+    expect run_command("lists p h x --year 2027") == refused("x: no such file or folder", [warning])
     expect run_command("lists h h x --year 2027") == refused("h:1: there's no university column")
     expect run_command("lists p h s --year 2026") == refused("h:2: year 2026 isn't before 2026")
     write_file("h", "code,year,cutoff,seats\nZ9,2026,5,5")
-    expect run_command("lists p h s --year 2027").stderr
-      == "{warning}chances: h: no program has a cutoff in the five years before 2027\n"
+    expect run_command("lists p h s --year 2027")
+      == refused("h: no program has a cutoff in the five years before 2027", [warning])
   })
 }
 
@@ -436,7 +439,6 @@ test "a reader that goes away ends the tool with 141" with scenarios {
 test "if a read or a write fails, the output is whole or the exit code says why not"
     with scenarios {
   with_tool(() => {
-    write_file("p", programs_csv.replace(",160,", ",10,"))  // So that there's nothing to warn of.
     whole = run_command("lists p h s --year 2027")
     ran = simulate(only: [:error], () => run_command("lists p h s --year 2027"))
     match ran.exit_code {
@@ -452,7 +454,9 @@ test "if a read or a write fails, the output is whole or the exit code says why 
 
 test "a warning that can't be written doesn't stop the run" with scenarios {
   with_tool(() => {
+    write_file("h", "{history_csv}\nZ9,2026,5,5")
     whole = run_command("lists p h s --year 2027")
+    expect whole.stderr == warned(["h: there's no program Z9 this year"])
     ran = simulate(
       only: [:error],
       replay: "error(Stderr.write, 1, failed(other))",
@@ -604,7 +608,11 @@ const steady_programs = [
 ]
 
 // Students who differ only in their wishes.
-fn classmates(names: [Text]) -> List<Text> { names.map(name => "{name},10000,physics,computing") }
+fn classmates(names: [Text]) -> List<Text> {
+  names.map(name => "{name},10000,physics;chemistry,computing")
+}
+
+const ineligible_ann = "Ann,10000,physics,computing"  // A2 requires chemistry.
 
 fn write_wishes(students: [Text], wishes: [Text], new_programs: List<Text> = []) {
   write_rows(
@@ -614,8 +622,6 @@ fn write_wishes(students: [Text], wishes: [Text], new_programs: List<Text> = [])
   )
   write_file("w", "student,wants,avoids\n{wishes.join("\n")}\n")
 }
-
-const no_chemistry = "chances: warning: p: no student has the subject chemistry\n"
 
 test "wanted programs go at the top, even remote ones, and other students' lists don't change"
     with scenarios {
@@ -649,9 +655,9 @@ test "wanted programs go at the top, even remote ones, and other students' lists
 
     """
   with_tool(() => {
-    write_wishes(classmates(["Ann", "Bo", "Cy"]), ["Cy,,", "Ann,B3;A1;A2,B4"])
+    write_wishes([Text(ineligible_ann)] + classmates(["Bo", "Cy"]), ["Cy,,", "Ann,B3;A1;A2,B4"])
     expect run_command("lists p h s --year 2027 --length 5 --wishes w")
-      == CommandResult { stdout: expected, stderr: no_chemistry }
+      == CommandResult { stdout: expected }
   })
 }
 
@@ -704,7 +710,7 @@ test "safe choices come before wants, and wanted ones before others" with scenar
     write_wishes(classmates(["Ann", "Bo", "Cy"]), [
       "Ann,B3;B2;B1;A1,", "Bo,A1;B2;B3;C2;D1,", "Cy,B1;C1;D1,",
     ])
-    expect_csv("lists p h s --length 3 --wishes w", expected, no_chemistry)
+    expect_csv("lists p h s --length 3 --wishes w", expected)
   })
 }
 
@@ -721,8 +727,10 @@ test "each wanted program that's left off gets a warning, with the first reason 
     Bo,,,,,,,,wanted C1 is left off: no room
     """
   with_tool(() => {
-    write_wishes(classmates(["Ann", "Bo"]), ["Ann,a2;B2;b3;A2;B1,Capital;B3", "Bo,D1;C1,"])
-    expect_csv("lists p h s --length 1 --wishes w", expected, no_chemistry)
+    write_wishes([Text(ineligible_ann)] + classmates(["Bo"]), [
+      "Ann,a2;B2;b3;A2;B1,Capital;B3", "Bo,D1;C1,",
+    ])
+    expect_csv("lists p h s --length 1 --wishes w", expected)
   })
 }
 
@@ -751,7 +759,7 @@ test "a wanted choice with a high chance gets a warning if a harder one comes af
       ["Ann,B2;C2;D1,", "Bo,D2;B1;B2,", "Cy,C1;C2;D1,Harbor"],
       new_programs: ["D2,River,Media,arts,20,"],
     )
-    expect_csv("lists p h s --length 4 --wishes w", expected, no_chemistry)
+    expect_csv("lists p h s --length 4 --wishes w", expected)
   })
 }
 
@@ -764,8 +772,8 @@ test "a choice that isn't wanted gets no warning for coming before a harder one"
     Ann,,,,,,,,"from choice 3 on, these are safe programs outside this student's interests"
     """
   with_tool(() => {
-    write_wishes(["Ann,10000,physics,education"], ["Ann,B2,"])
-    expect_csv("lists p h s --length 4 --wishes w", expected, no_chemistry)
+    write_wishes(["Ann,10000,physics;chemistry,education"], ["Ann,B2,"])
+    expect_csv("lists p h s --length 4 --wishes w", expected)
   })
 }
 
@@ -794,13 +802,12 @@ test "the closing warning says when the student's own avoids are the cause" with
         "Ed,,River", "Fay,D1,",
       ],
     )
-    expect_csv("lists p h s --length 5 --wishes w", expected, no_chemistry)
+    expect_csv("lists p h s --length 5 --wishes w", expected)
   })
 }
 
 fn expect_wishes_refused(message: Str) {
-  expect run_command("lists p h s --year 2027 --format csv --wishes w")
-    == CommandResult { exit_code: 2, stderr: "{no_chemistry}chances: {message}\n" }
+  expect run_command("lists p h s --year 2027 --format csv --wishes w") == refused(message)
 }
 
 test "a mistake among the wishes names its line, and prints no results" with scenarios {
@@ -814,14 +821,13 @@ test "a mistake among the wishes names its line, and prints no results" with sce
 
 test "the other files' mistakes come before those of the wishes" with scenarios {
   with_tool(() => {
-    expect run_command("lists p h s --year 2027 --wishes w")
-      == refused("w: no such file or folder", more_seats)
+    expect run_command("lists p h s --year 2027 --wishes w") == refused("w: no such file or folder")
     expect run_command("lists p h s --year 2026 --wishes w")
       == refused("h:2: year 2026 isn't before 2026")
     write_file("s", "{students_csv}\nANN,1,,")
     write_file("w", "student,wants,avoids\nAnne,,")
     expect run_command("lists p h s --year 2027 --wishes w")
-      == refused("s:4: student ANN is listed twice", more_seats)
+      == refused("s:4: student ANN is listed twice")
   })
 }
 
@@ -857,7 +863,6 @@ fn write_steady(programs: [(Str, Int)], students: [Text]) {
 const close_programs = [
   ("A1,North,Law,law,30,", 8000),
   ("A2,North,History,arts,30,", 9730),
-  ("A3,North,Physics,science,30,physics", 10_300),
   ("B1,East,Law,law,30,", 10_480),
   ("B2,East,History,arts,30,", 10_510),
   ("B3,East,Music,arts,30,", 10_830),
@@ -866,15 +871,11 @@ const close_programs = [
   ("C3,South,Music,arts,30,", 20_000),
 ]
 
-const no_physics = "chances: warning: p: no student has the subject physics\n"
-const unasked_history = "chances: warning: s: no program asks for the subject history\n"
-
 test "--safe-from is the lowest chance that estimates labels safe" with scenarios {
   from_95 = """
     student,chance,label,cutoff,code,university,name,warnings
     Ann,1,remote,8000,A1,North,Law,
     Ann,30,ambitious,9730,A2,North,History,
-    Ann,,ineligible,10300,A3,North,Physics,
     Ann,79,likely,10480,B1,East,Law,
     Ann,80,likely,10510,B2,East,History,
     Ann,90,likely,10830,B3,East,Music,
@@ -886,7 +887,6 @@ test "--safe-from is the lowest chance that estimates labels safe" with scenario
     student,chance,label,cutoff,code,university,name,warnings
     Ann,1,remote,8000,A1,North,Law,
     Ann,30,ambitious,9730,A2,North,History,
-    Ann,,ineligible,10300,A3,North,Physics,
     Ann,79,likely,10480,B1,East,Law,
     Ann,80,safe,10510,B2,East,History,
     Ann,90,safe,10830,B3,East,Music,
@@ -894,11 +894,25 @@ test "--safe-from is the lowest chance that estimates labels safe" with scenario
     Ann,95,safe,11120,C2,South,History,
     Ann,99,safe,20000,C3,South,Music,
     """
-  warnings = unasked_history + no_physics
   with_tool(() => {
-    write_steady(close_programs, ["Ann,10000,history,"])
-    expect_csv("estimates p h s --safe-from 95", from_95, warnings)
-    expect_csv("estimates p h s --safe-from 80", from_80, warnings)
+    write_steady(close_programs, ["Ann,10000,,"])
+    expect_csv("estimates p h s --safe-from 95", from_95)
+    expect_csv("estimates p h s --safe-from 80", from_80)
+  })
+}
+
+test "no --safe-from gives a chance to a student who is ineligible" with scenarios {
+  expected = """
+    student,chance,label,cutoff,code,university,name,warnings
+    Ann,,ineligible,11120,A,North,Physics,
+    Bo,95,safe,11120,A,North,Physics,
+    """
+  with_tool(() => {
+    write_steady(
+      [("A,North,Physics,science,30,physics", 11_120)],
+      ["Ann,10000,,", "Bo,10000,physics,"],
+    )
+    for from in [80, 95] { expect_csv("estimates p h s --safe-from {from}", expected) }
   })
 }
 
@@ -1011,11 +1025,9 @@ test "a higher --safe-from may send a list outside the interests, or leave it no
 
     """
   with_tool(() => {
-    write_steady(law_programs, [
-      "Ann,10000,history,law", "Bo,10500,history,law", "Cy,12200,history,",
-    ])
+    write_steady(law_programs, ["Ann,10000,,law", "Bo,10500,,law", "Cy,12200,,"])
     expect run_command("lists p h s --year 2027 --length 3 --safe-from 97")
-      == CommandResult { stdout: expected, stderr: unasked_history }
+      == CommandResult { stdout: expected }
   })
 }
 
@@ -1029,8 +1041,8 @@ test "a lower --safe-from may keep a list within the interests, or give it a saf
     Cy,1,86,safe,13000,E2,Lake,History,
     """
   with_tool(() => {
-    write_steady(law_programs, ["Bo,10800,history,law", "Cy,12200,history,"])
-    expect_csv("lists p h s --length 3 --safe-from 70", expected, unasked_history)
+    write_steady(law_programs, ["Bo,10800,,law", "Cy,12200,,"])
+    expect_csv("lists p h s --length 3 --safe-from 70", expected)
   })
 }
 
@@ -1047,9 +1059,9 @@ test "wishes go by --safe-from, but a high chance still starts at 90%" with scen
     Dee,,,,,,,,every safe program is ruled out
     """
   with_tool(() => {
-    write_steady(law_programs, ["Ann,10000,history,law", "Dee,10000,history,law"])
+    write_steady(law_programs, ["Ann,10000,,law", "Dee,10000,,law"])
     write_file("w", "student,wants,avoids\nAnn,D1;A1,\nDee,,Lake\n")
-    expect_csv("lists p h s --length 3 --safe-from 97 --wishes w", expected, unasked_history)
+    expect_csv("lists p h s --length 3 --safe-from 97 --wishes w", expected)
   })
 }
 
@@ -1065,8 +1077,8 @@ test "the bands still add programs whose high chance isn't safe" with scenarios 
     Ann,,,,,,,,"from choice 6 on, these are safe programs outside this student's interests"
     """
   with_tool(() => {
-    write_steady(law_programs, ["Ann,10000,history,law"])
-    expect_csv("lists p h s --length 6 --safe-from 99", expected, unasked_history)
+    write_steady(law_programs, ["Ann,10000,,law"])
+    expect_csv("lists p h s --length 6 --safe-from 99", expected)
   })
 }
 
@@ -1087,8 +1099,9 @@ test "no --safe-from makes a missed cutoff the safe choice, even if it's wanted"
   })
 }
 
-// For rank 10,000, their chances are 35%, 76%, 91% and three of 97%.
+// For rank 10,000, their chances are 1%, 35%, 76%, 91% and three of 97%.
 const almost_safe_programs = [
+  ("L,Capital University,Law,law,30,", 2000),
   ("A,Harbor Tech,Robotics,computing,30,", 9800),
   ("B,Harbor Tech,Networks,computing,30,", 10_400),
   ("C,Lakeside University,Pharmacy,medicine,30,", 10_900),
@@ -1131,11 +1144,9 @@ test "when --safe-from leaves nothing safe, the list still has the best chance" 
       "Eli,8000,,computing",
     ])
     expect run_command("lists p h s --year 2027 --length 2 --safe-from 99")
-      == CommandResult { stdout: expected, stderr: no_law }
+      == CommandResult { stdout: expected }
   })
 }
-
-const no_law = "chances: warning: s: no program is in the field law\n"
 
 test "that best chance comes before wants, goes to a wanted program in a tie, and can be ruled out"
     with scenarios {
@@ -1168,7 +1179,7 @@ test "that best chance comes before wants, goes to a wanted program in a tie, an
         Dee,,medicine;education;science
         """,
     )
-    expect_csv("lists p h s --length 2 --safe-from 99 --wishes w", expected, no_law)
+    expect_csv("lists p h s --length 2 --safe-from 99 --wishes w", expected)
   })
 }
 
@@ -1209,7 +1220,7 @@ test "two programs' codes may differ only in leading zeros, and so may an old ro
         "4020,2026,5000,50",
       ],
     )
-    expect_csv("cutoffs p h", expected, "chances: warning: h: there's no program 4020 this year\n")
+    expect_csv("cutoffs p h", expected, ["h: there's no program 4020 this year"])
   })
 }
 
@@ -1276,8 +1287,8 @@ test "ten times last year's seats get a warning, and the same chance as without 
     """
   with_tool(() => {
     write_rows(["A,U,Law,law,500,"], [past("A", [10_000; 5])], ["Ann,9950,,"])
-    warning = "chances: warning: program A has 500 seats, but had 50 in 2026\n"
-    expect_csv("estimates p h s", expected, warning)
+    warning = "program A has 500 seats, but had 50 in 2026"
+    expect_csv("estimates p h s", expected, [warning])
   })
 }
 
@@ -1292,8 +1303,8 @@ test "seats are warned of from five times those of the latest year that there is
       ["A,Harbor Tech,Robotics,computing,250,", "B,Harbor Tech,Networks,computing,249,"],
       [2025, 2024, 2023, 2022].map(year => "A,{year},10000,50") + [past("B", [20_000; 5])],
     )
-    warning = "chances: warning: program A has 250 seats, but had 50 in 2025\n"
-    expect_csv("cutoffs p h", expected, warning)
+    warning = "program A has 250 seats, but had 50 in 2025"
+    expect_csv("cutoffs p h", expected, [warning])
   })
 }
 
@@ -1307,7 +1318,7 @@ test "every command warns once of each leap or plunge in seats, most selective f
   var doubts = Map<Text, Text>()
   for number in 0..8 {
     (code, seats) = ("P{number}", intakes[rng.below(intakes.size)])
-    programs.push("{code},U,Law,law,{seats},physics")
+    programs.push("{code},U,Law,law,{seats},")
     for year in 2020..2027 {
       if number > 0 and rng.below(3) > 0 { continue }
       had = intakes[rng.below(intakes.size)]
@@ -1324,12 +1335,70 @@ test "every command warns once of each leap or plunge in seats, most selective f
     write_rows(programs, history, ["Ann,5000,,"])
     cutoffs = run_command("cutoffs p h --year 2027")
     codes = cutoffs.stdout.lines()[1..].filter_map(line => line.words().get(1))
-    expected =
-      codes.filter_map(code => doubts.get(code).map(doubt => "chances: warning: {doubt}\n"))
-    expect codes.size == 8 and cutoffs.stderr == expected.join("")
+    expected = codes.filter_map(code => doubts.get(code).map(doubt => Text(doubt)))
+    expect codes.size == 8 and cutoffs.stderr == warned(expected)
     for command in ["estimates", "lists"] {
       ran = run_command("{command} p h s --year 2027")
-      expect ran.exit_code == 0 and ran.stderr == cutoffs.stderr + no_physics
+      expect ran.exit_code == 0 and ran.stderr == cutoffs.stderr
     }
+  })
+}
+
+// Sixteen times the seats double a cutoff, so N2's is expected to be just what it usually is.
+fn write_grown_program() {
+  write_file("p", programs_csv.replace("science,10,physics", "science,160,physics"))
+  write_file("h", history_csv.replace("N2,2026,3000", "N2,2026,1500"))
+}
+
+const more_seats = "program N2 has 160 seats, but had 10 in 2026"
+
+test "a warning of seats changes nothing that a command prints" with scenarios {
+  command = "{each("cutoffs p h", "estimates p h s", "lists p h s")} --year 2027"
+  format = each(Format.all)
+  with_tool(() => {
+    usual = run_command("{command} --format {format.name}")
+    write_grown_program()
+    expect run_command("{command} --format {format.name}")
+      == CommandResult { stdout: usual.stdout, stderr: warned([more_seats]) }
+  })
+}
+
+test "seats are warned of even if the students or the wishes then stop the run" with scenarios {
+  with_tool(() => {
+    write_grown_program()
+    expect run_command("lists p h x --year 2027")
+      == refused("x: no such file or folder", [more_seats])
+    expect run_command("estimates p h p --year 2027")
+      == refused("p:1: there's no student column", [more_seats])
+    expect run_command("lists p h s --year 2027 --wishes w")
+      == refused("w: no such file or folder", [more_seats])
+    write_file("s", "{students_csv}\nANN,1,,")
+    expect run_command("lists p h s --year 2027")
+      == refused("s:4: student ANN is listed twice", [more_seats])
+    write_file("s", concat([students_csv, [0xff]]))
+    expect run_command("lists p h s --year 2027") == refused("s: it isn't UTF-8 text", [more_seats])
+  })
+}
+
+test "warnings go from codes to seats, students and programs, before a mistake in the wishes"
+    with scenarios {
+  warnings: List<Text> = [
+    "h: there's no program Z9 this year",
+    "program A has 500 seats, but had 50 in 2026",
+    "s: no program asks for the subject latin",
+    "s: no program is in the field lwa",
+    "p: no student has the subject physics",
+  ]
+  with_tool(() => {
+    write_rows(["A,U,Law,law,500,physics"], [past("A", [900]), "Z9,2026,5,5"], ["Ann,1,latin,lwa"])
+    expect run_command("cutoffs p h --year 2027").stderr == warned(warnings[..2])
+    for command in ["estimates", "lists"] {
+      ran = run_command("{command} p h s --year 2027")
+      expect ran.exit_code == 0 and ran.stderr == warned(warnings)
+    }
+
+    write_file("w", "student,wants,avoids\nAnne,,")
+    expect run_command("lists p h s --year 2027 --wishes w")
+      == refused("w:2: there's no student Anne", warnings)
   })
 }
