@@ -466,18 +466,31 @@ test "a warning that can't be written doesn't stop the run" with scenarios {
   })
 }
 
-fn expect_plain_output(season: Season, format: Format, length: Length) {
-  (known, all) = (season.catalog(), plain.read_students(season.students))
+fn write_season(season: Season) {
+  write_file("p", season.programs)
+  write_file("h", season.history)
+  write_file("s", season.students)
+  if season.has_wishes() { write_file("w", season.wishes) }
+}
+
+// `--wishes` and `--safe-from` are only given if there are any.
+fn expect_plain_output(
+  season: Season,
+  format: Format,
+  length: Length,
+  safe_from: SafeFrom? = none,
+) {
+  (known, all) = (season.catalog(), plain.students_of(season))
   options = "--year 2027 --format {format.name}"
+  safe_option = safe_from.map(from => " --safe-from {from}") else ""
+  list_options = " --length {length}{if season.has_wishes() { " --wishes w" } else { "" }}"
   with_tool(() => {
-    write_file("p", season.programs)
-    write_file("h", season.history)
-    write_file("s", season.students)
+    write_season(season)
     expect run_command("cutoffs p h {options}").stdout == plain.cutoffs(known, format)
-    expect run_command("estimates p h s {options}").stdout
-      == plain.estimates(known, all, format, 90)
-    expect run_command("lists p h s {options} --length {length}").stdout
-      == plain.lists(known, all, format, length, 90)
+    expect run_command("estimates p h s {options}{safe_option}").stdout
+      == plain.estimates(known, all, format, safe_from else 90)
+    expect run_command("lists p h s {options}{safe_option}{list_options}").stdout
+      == plain.lists(known, all, format, length, safe_from else 90)
   })
 }
 
@@ -512,9 +525,7 @@ test "each word that matches nothing gets one warning, and those about programs 
   season = Season(seed, program_count: 1 + Int(seed % 7), student_count: Int(seed % 4))
   expected = plain_warnings(season).map(warning => "chances: warning: {warning}")
   with_tool(() => {
-    write_file("p", season.programs)
-    write_file("h", season.history)
-    write_file("s", season.students)
+    write_season(season)
     for command in ["estimates", "lists"] {
       ran = run_command("{command} p h s --year 2027 --format {format.name}")
       warnings = ran.stderr.lines().map(line => Text(line))
@@ -594,8 +605,7 @@ test "the case of a word and the spaces around it change only how it's printed" 
   })
 }
 
-// These programs had the same cutoff every year.
-const steady_programs = [
+const varied_programs = [
   ("A1,Capital,Law,law,20,", 3000),
   ("A2,Capital,Medicine,medicine,20,chemistry", 9200),
   ("B1,Harbor,Software,computing,20,physics", 9600),
@@ -614,12 +624,17 @@ fn classmates(names: [Text]) -> List<Text> {
 
 const ineligible_ann = "Ann,10000,physics,computing"  // A2 requires chemistry.
 
-fn write_wishes(students: [Text], wishes: [Text], new_programs: List<Text> = []) {
-  write_rows(
-    steady_programs.map(((row, _)) => Text(row)) + new_programs,
-    steady_programs.map(((row, cutoff)) => past(row.cut(',').0, [cutoff; 5], seats: 20)),
-    students,
-  )
+// Each of `programs` had the same cutoff in all five years, and the same seats as it has now.
+fn write_steady(programs: [(Str, Int)], students: [Text], new_programs: List<Text> = []) {
+  history = programs.map(((row, cutoff)) => {
+    [code, _, _, _, seats, _] = row.split(',').list() else panic("a program has six cells")
+    past(code, [cutoff; 5], seats.to_int() else panic("seats are a number"))
+  })
+
+  write_rows(programs.map(((row, _)) => Text(row)) + new_programs, history, students)
+}
+
+fn write_wishes(wishes: [Text]) {
   write_file("w", "student,wants,avoids\n{wishes.join("\n")}\n")
 }
 
@@ -655,7 +670,8 @@ test "wanted programs go at the top, even remote ones, and other students' lists
 
     """
   with_tool(() => {
-    write_wishes([Text(ineligible_ann)] + classmates(["Bo", "Cy"]), ["Cy,,", "Ann,B3;A1;A2,B4"])
+    write_steady(varied_programs, [Text(ineligible_ann)] + classmates(["Bo", "Cy"]))
+    write_wishes(["Cy,,", "Ann,B3;A1;A2,B4"])
     expect run_command("lists p h s --year 2027 --length 5 --wishes w")
       == CommandResult { stdout: expected }
   })
@@ -682,7 +698,8 @@ test "an avoid may be a code, a university or a field" with scenarios {
     Di,4,99,safe,20000,C1,Lakeside,Systems,
     """
   with_tool(() => {
-    write_wishes(classmates(["Ann", "Bo", "Cy"]) + ["Di,10000,physics;chemistry,"], [
+    write_steady(varied_programs, classmates(["Ann", "Bo", "Cy"]) + ["Di,10000,physics;chemistry,"])
+    write_wishes([
       " ann ,, b2 ;C1", "Bo,,HARBOR", "Cy,,computing;Lakeside", "Di,,medicine;River;;B1",
     ])
     expect_csv("lists p h s --length 7 --wishes w", expected)
@@ -707,9 +724,8 @@ test "safe choices come before wants, and wanted ones before others" with scenar
     Cy,3,99,safe,40000,D1,River,Teaching,
     """
   with_tool(() => {
-    write_wishes(classmates(["Ann", "Bo", "Cy"]), [
-      "Ann,B3;B2;B1;A1,", "Bo,A1;B2;B3;C2;D1,", "Cy,B1;C1;D1,",
-    ])
+    write_steady(varied_programs, classmates(["Ann", "Bo", "Cy"]))
+    write_wishes(["Ann,B3;B2;B1;A1,", "Bo,A1;B2;B3;C2;D1,", "Cy,B1;C1;D1,"])
     expect_csv("lists p h s --length 3 --wishes w", expected)
   })
 }
@@ -727,9 +743,8 @@ test "each wanted program that's left off gets a warning, with the first reason 
     Bo,,,,,,,,wanted C1 is left off: no room
     """
   with_tool(() => {
-    write_wishes([Text(ineligible_ann)] + classmates(["Bo"]), [
-      "Ann,a2;B2;b3;A2;B1,Capital;B3", "Bo,D1;C1,",
-    ])
+    write_steady(varied_programs, [Text(ineligible_ann)] + classmates(["Bo"]))
+    write_wishes(["Ann,a2;B2;b3;A2;B1,Capital;B3", "Bo,D1;C1,"])
     expect_csv("lists p h s --length 1 --wishes w", expected)
   })
 }
@@ -754,11 +769,8 @@ test "a wanted choice with a high chance gets a warning if a harder one comes af
     Cy,3,99,safe,40000,D1,River,Teaching,
     """
   with_tool(() => {
-    write_wishes(
-      classmates(["Ann", "Bo", "Cy"]),
-      ["Ann,B2;C2;D1,", "Bo,D2;B1;B2,", "Cy,C1;C2;D1,Harbor"],
-      new_programs: ["D2,River,Media,arts,20,"],
-    )
+    write_steady(varied_programs, classmates(["Ann", "Bo", "Cy"]), ["D2,River,Media,arts,20,"])
+    write_wishes(["Ann,B2;C2;D1,", "Bo,D2;B1;B2,", "Cy,C1;C2;D1,Harbor"])
     expect_csv("lists p h s --length 4 --wishes w", expected)
   })
 }
@@ -772,7 +784,8 @@ test "a choice that isn't wanted gets no warning for coming before a harder one"
     Ann,,,,,,,,"from choice 3 on, these are safe programs outside this student's interests"
     """
   with_tool(() => {
-    write_wishes(["Ann,10000,physics;chemistry,education"], ["Ann,B2,"])
+    write_steady(varied_programs, ["Ann,10000,physics;chemistry,education"])
+    write_wishes(["Ann,B2,"])
     expect_csv("lists p h s --length 4 --wishes w", expected)
   })
 }
@@ -794,14 +807,14 @@ test "the closing warning says when the student's own avoids are the cause" with
     Fay,,,,,,,,no program is safe for this student
     """
   with_tool(() => {
-    write_wishes(
-      classmates(["Ann", "Bo"])
-        + ["Cy,41000,physics,", "Di,41000,physics,", "Ed,90000,physics,", "Fay,90000,physics,"],
-      [
-        "Ann,C1,B4;Lakeside;River", "Bo,,Harbor;Lakeside;River", "Cy,,River", "Di,,Capital",
-        "Ed,,River", "Fay,D1,",
-      ],
-    )
+    behind: List<Text> = [
+      "Cy,41000,physics,", "Di,41000,physics,", "Ed,90000,physics,", "Fay,90000,physics,",
+    ]
+    write_steady(varied_programs, classmates(["Ann", "Bo"]) + behind)
+    write_wishes([
+      "Ann,C1,B4;Lakeside;River", "Bo,,Harbor;Lakeside;River", "Cy,,River", "Di,,Capital",
+      "Ed,,River", "Fay,D1,",
+    ])
     expect_csv("lists p h s --length 5 --wishes w", expected)
   })
 }
@@ -812,9 +825,10 @@ fn expect_wishes_refused(message: Str) {
 
 test "a mistake among the wishes names its line, and prints no results" with scenarios {
   with_tool(() => {
-    write_wishes(classmates(["Ann", "Bo"]), ["Ann,B1,River", "Bo,B2,Harbour"])
+    write_steady(varied_programs, classmates(["Ann", "Bo"]))
+    write_wishes(["Ann,B1,River", "Bo,B2,Harbour"])
     expect_wishes_refused("w:3: avoids: no code, university or field is Harbour")
-    write_wishes(classmates(["Ann", "Bo"]), ["Anne,B1,River", "Bo,B2,"])
+    write_wishes(["Anne,B1,River", "Bo,B2,"])
     expect_wishes_refused("w:2: there's no student Anne")
   })
 }
@@ -825,7 +839,7 @@ test "the other files' mistakes come before those of the wishes" with scenarios 
     expect run_command("lists p h s --year 2026 --wishes w")
       == refused("h:2: year 2026 isn't before 2026")
     write_file("s", "{students_csv}\nANN,1,,")
-    write_file("w", "student,wants,avoids\nAnne,,")
+    write_wishes(["Anne,,"])
     expect run_command("lists p h s --year 2027 --wishes w")
       == refused("s:4: student ANN is listed twice")
   })
@@ -839,24 +853,7 @@ test "lists with wishes are what a plain version prints" (
 ) with scenarios {
   set_time_limit(120s)
   season = Season(seed, 1 + Int(program_count), student_count: 8).with_wishes(seed)
-  with_tool(() => {
-    write_file("p", season.programs)
-    write_file("h", season.history)
-    write_file("s", season.students)
-    write_file("w", season.wishes)
-    expect run_command(
-      "lists p h s --year 2027 --format {format.name} --length {length} --wishes w"
-    ).stdout == plain.lists(season.catalog(), plain.students_of(season), format, length, 90)
-  })
-}
-
-// Each program had the same cutoff every year.
-fn write_steady(programs: [(Str, Int)], students: [Text]) {
-  write_rows(
-    programs.map(((row, _)) => Text(row)),
-    programs.map(((row, cutoff)) => past(row.cut(',').0, [cutoff; 5], seats: 30)),
-    students,
-  )
+  expect_plain_output(season, format, length)
 }
 
 // For rank 10,000, their chances are on both sides of 80% and of 95%.
@@ -961,18 +958,7 @@ test "with --safe-from, both commands print what a plain version does" (
 ) with scenarios {
   set_time_limit(120s)
   season = Season(seed, 1 + Int(program_count), student_count: 8).with_wishes(seed)
-  (known, all) = (season.catalog(), plain.students_of(season))
-  options = "--year 2027 --format {format.name} --safe-from {safe_from}"
-  with_tool(() => {
-    write_file("p", season.programs)
-    write_file("h", season.history)
-    write_file("s", season.students)
-    write_file("w", season.wishes)
-    expect run_command("estimates p h s {options}").stdout
-      == plain.estimates(known, all, format, safe_from)
-    expect run_command("lists p h s {options} --length {length} --wishes w").stdout
-      == plain.lists(known, all, format, length, safe_from)
-  })
+  expect_plain_output(season, format, length, safe_from)
 }
 
 test "--safe-from has to be a whole number from 60 to 99, and cutoffs doesn't take it"
@@ -1060,7 +1046,7 @@ test "wishes go by --safe-from, but a high chance still starts at 90%" with scen
     """
   with_tool(() => {
     write_steady(law_programs, ["Ann,10000,,law", "Dee,10000,,law"])
-    write_file("w", "student,wants,avoids\nAnn,D1;A1,\nDee,,Lake\n")
+    write_wishes(["Ann,D1;A1,", "Dee,,Lake"])
     expect_csv("lists p h s --length 3 --safe-from 97 --wishes w", expected)
   })
 }
@@ -1094,7 +1080,7 @@ test "no --safe-from makes a missed cutoff the safe choice, even if it's wanted"
     """
   with_tool(() => {
     write_doubtful_programs(["Ann,9950,,", "Bo,10001,,", "Cy,10001,,", "Di,10001,,"])
-    write_file("w", "student,wants,avoids\nAnn,A2,\nCy,A1,\nDi,,A4\n")
+    write_wishes(["Ann,A2,", "Cy,A1,", "Di,,A4"])
     expect_csv("lists p h s --length 1 --safe-from 60 --wishes w", expected)
   })
 }
@@ -1169,16 +1155,7 @@ test "that best chance comes before wants, goes to a wanted program in a tie, an
     write_steady(almost_safe_programs, [
       "Ann,10000,,computing", "Bo,10000,,computing", "Cai,10000,,computing", "Dee,10000,,law",
     ])
-    write_file(
-      "w",
-      """
-        student,wants,avoids
-        Ann,A;B,
-        Bo,,River College;F
-        Cai,F,
-        Dee,,medicine;education;science
-        """,
-    )
+    write_wishes(["Ann,A;B,", "Bo,,River College;F", "Cai,F,", "Dee,,medicine;education;science"])
     expect_csv("lists p h s --length 2 --safe-from 99 --wishes w", expected)
   })
 }
@@ -1235,7 +1212,7 @@ test "a university that's spaced in two ways is refused, since an avoid would mi
       ],
       ["Ann,9000,,"],
     )
-    write_file("w", "student,wants,avoids\nAnn,,River College\n")
+    write_wishes(["Ann,,River College"])
     for command in ["cutoffs p h", "estimates p h s", "lists p h s --wishes w"] {
       expect run_command("{command} --year 2027") == refused(
         `p:4: university: "river  college" differs from "River College" only in white space`
@@ -1262,7 +1239,8 @@ test "a program with two fields is refused, since an avoid would match neither" 
 
 test "an option that's given twice is refused, however and wherever it's written" with scenarios {
   with_tool(() => {
-    write_wishes(classmates(["Ann", "Bo"]), ["Ann,,Lakeside"])
+    write_steady(varied_programs, classmates(["Ann", "Bo"]))
+    write_wishes(["Ann,,Lakeside"])
     write_file("other", "student,wants,avoids\nBo,A1,\n")
     for (option, command) in [
       ("--wishes", "lists p h s --year 2027 --wishes w --wishes other"),
@@ -1397,7 +1375,7 @@ test "warnings go from codes to seats, students and programs, before a mistake i
       expect ran.exit_code == 0 and ran.stderr == warned(warnings)
     }
 
-    write_file("w", "student,wants,avoids\nAnne,,")
+    write_wishes(["Anne,,"])
     expect run_command("lists p h s --year 2027 --wishes w")
       == refused("w:2: there's no student Anne", warnings)
   })

@@ -6,12 +6,11 @@ import ./plain
 import ./roster { Group }
 import ./wishes { Directory }
 
-pub data Season {
-  programs: Text,
-  history: Text,
-  students: Text,
-  wishes: Text = "student,wants,avoids\n",
-}
+pub data Season { programs: Text, history: Text, students: Text, wishes: Text = no_wishes }
+
+const no_wishes = "student,wants,avoids\n"
+
+pub fn Season.has_wishes(self) -> Bool { @wishes != no_wishes }
 
 pub const odd_names: List<Text> = [
   "Ann",
