@@ -3,49 +3,9 @@ import random
 import server/scenarios { CommandResult, run_command, start_command, write_file }
 import ./plain
 import ./seasons { Season }
-
-// These files have nothing to warn of on standard error.
-const programs_csv = """
-  code,university,name,field,seats,requires
-  N1,North,Law,law,10,
-  N2,North,Physics,science,10,physics
-  N3,North,Biology,science,10,
-  S1,South,Art,art,10,
-  """
-
-const history_csv = """
-  code,year,cutoff,seats
-  N1,2026,1000,10
-  N1,2025,1000,10
-  N1,2024,1000,10
-  N2,2026,3000,10
-  S1,2026,8000,10
-  S1,2025,12800,10
-  S1,2024,8000,10
-  """
-
-const students_csv = """
-  student,rank,subjects,interests
-  Ann,500,physics,science
-  Bo,9600,,
-  """
-
-fn with_tool(scene: fn()) {
-  scenarios.run(
-    main,
-    autostart: false,
-    files: [("p", programs_csv), ("h", history_csv), ("s", students_csv)],
-    scene,
-  )
-}
-
-// What's printed on standard error for these warnings.
-fn warned(warnings: [Text]) -> Text {
-  warnings.map(warning => "chances: warning: {warning}\n").join("")
-}
-
-fn refused(message: Str, warnings: List<Text> = []) -> CommandResult {
-  CommandResult { exit_code: 2, stderr: "{warned(warnings)}chances: {message}\n" }
+import ./command/tool {
+  expect_csv, history_csv, past, programs_csv, refused, students_csv, warned, with_tool, write_rows,
+  write_season, write_steady, write_wishes,
 }
 
 test "cutoffs prints each forecast, most selective first" with scenarios {
@@ -148,190 +108,6 @@ test "each command can write CSV, in which no name runs as a formula" with scena
     expect run_command("estimates p h s --year 2027 --format csv")
       == CommandResult { stdout: estimates }
     expect run_command("lists p h s --year 2027 --format csv") == CommandResult { stdout: lists }
-  })
-}
-
-// Rows of a history file. Last year's cutoff comes first.
-fn past(code: Str, cutoffs: [Int], seats: Int = 50) -> Text {
-  List.filled_by(cutoffs.size, ago => "{code},{2026 - ago},{cutoffs[ago]},{seats}").join("\n")
-}
-
-fn write_rows(programs: [Text], history: [Text], students: [Text] = []) {
-  write_file("p", "code,university,name,field,seats,requires\n{programs.join("\n")}\n")
-  write_file("h", "code,year,cutoff,seats\n{history.join("\n")}\n")
-  write_file("s", "student,rank,subjects,interests\n{students.join("\n")}\n")
-}
-
-fn expect_csv(command: Str, expected: Str, warnings: List<Text> = []) {
-  expect run_command("{command} --year 2027 --format csv")
-    == CommandResult { stdout: "\u{feff}{expected}\n", stderr: warned(warnings) }
-}
-
-fn top_history() -> List<Text> {
-  [past("T1", [30; 5], seats: 30), past("T2", [200; 5], seats: 20), past("M1", [900; 5])]
-}
-
-test "a student who is sure of a seat has the program on their list" with scenarios {
-  expected = """
-    student,choice,chance,label,cutoff,code,university,name,warnings
-    Ann,1,89,likely,60,T1,Top,Physics,
-    Ann,2,99,safe,200,T2,Top,Law,
-    Ann,3,99,safe,900,M1,Mid,Law,
-    Bo,1,99,safe,60,T1,Top,Physics,
-    Bo,2,99,safe,200,T2,Top,Law,
-    Bo,3,99,safe,900,M1,Mid,Law,
-    Cy,1,50,likely,60,T1,Top,Physics,
-    Cy,2,99,safe,200,T2,Top,Law,
-    Cy,3,99,safe,900,M1,Mid,Law,
-    Di,1,99,safe,200,T2,Top,Law,
-    Di,2,99,safe,900,M1,Mid,Law,
-    """
-  with_tool(() => {
-    write_rows(
-      ["T1,Top,Physics,science,60,", "T2,Top,Law,law,20,", "M1,Mid,Law,law,50,"],
-      top_history(),
-      ["Ann,55,,", "Bo,25,,", "Cy,60,,", "Di,90,,"],
-    )
-    expect_csv("lists p h s --length 3", expected)
-  })
-}
-
-test "a new program borrows a raised cutoff, and is raised to its own seats" with scenarios {
-  programs: List<Text> = [
-    "T1,Top,Physics,science,60,",
-    "T2,Top,Law,law,20,",
-    "T3,Top,Robotics,science,100,",
-    "T4,Top,Music,arts,10,",
-    "M1,Mid,Law,law,50,",
-  ]
-  expected = """
-    cutoff,code,university,name,warnings
-    60,T1,Top,Physics,
-    60,T4,Top,Music,no history
-    100,T3,Top,Robotics,no history
-    200,T2,Top,Law,
-    900,M1,Mid,Law,
-    """
-  with_tool(() => {
-    write_rows(programs, top_history())
-    expect_csv("cutoffs p h", expected)
-  })
-}
-
-test "more seats raise a chance, but only to 89% from a past cutoff on" with scenarios {
-  expected = """
-    student,chance,label,cutoff,code,university,name,warnings
-    Ann,95,safe,10000,A1,U,Same seats,
-    Ann,99,safe,11892,A2,U,Twice the seats,
-    Ann,99,safe,14142,A4,U,Four times the seats,
-    Bo,55,likely,10000,A1,U,Same seats,
-    Bo,99,safe,11892,A2,U,Twice the seats,
-    Bo,99,safe,14142,A4,U,Four times the seats,
-    Cy,50,likely,10000,A1,U,Same seats,
-    Cy,89,likely,11892,A2,U,Twice the seats,
-    Cy,89,likely,14142,A4,U,Four times the seats,
-    Di,2,remote,10000,A1,U,Same seats,
-    Di,73,likely,11892,A2,U,Twice the seats,
-    Di,89,likely,14142,A4,U,Four times the seats,
-    Ed,1,remote,10000,A1,U,Same seats,
-    Ed,1,remote,11892,A2,U,Twice the seats,
-    Ed,1,remote,14142,A4,U,Four times the seats,
-    """
-  with_tool(() => {
-    write_rows(
-      ["A1,U,Same seats,f,50,", "A2,U,Twice the seats,f,100,", "A4,U,Four times the seats,f,200,"],
-      ["A1", "A2", "A4"].map(code => past(code, [10_000; 5])),
-      ["Ann,9000,,", "Bo,9950,,", "Cy,10000,,", "Di,11500,,", "Ed,20000,,"],
-    )
-    expect_csv("estimates p h s", expected)
-  })
-}
-
-test "one very hard year gives no hope to a rank far behind every cutoff" with scenarios {
-  expected = """
-    student,chance,label,cutoff,code,university,name,warnings
-    Ann,62,likely,9400,A1,U,One hard year,erratic history
-    Ann,99,safe,10600,A2,U,One easier year,erratic history
-    Bo,26,ambitious,9400,A1,U,One hard year,erratic history
-    Bo,80,likely,10600,A2,U,One easier year,erratic history
-    Cy,1,remote,9400,A1,U,One hard year,erratic history
-    Cy,8,remote,10600,A2,U,One easier year,erratic history
-    Di,1,remote,9400,A1,U,One hard year,erratic history
-    Di,1,remote,10600,A2,U,One easier year,erratic history
-    """
-  with_tool(() => {
-    write_rows(
-      ["A1,U,One hard year,f,50,", "A2,U,One easier year,f,50,"],
-      [
-        past("A1", [10_000, 10_000, 10_000, 10_000, 1000]),
-        past("A2", [10_000, 10_000, 10_000, 10_000, 19_000]),
-      ],
-      ["Ann,5000,,", "Bo,9900,,", "Cy,12000,,", "Di,50000,,"],
-    )
-    expect_csv("estimates p h s", expected)
-  })
-}
-
-test "one year when a program didn't fill doesn't make it look easy" with scenarios {
-  expected = """
-    student,choice,chance,label,cutoff,code,university,name,warnings
-    Ann,1,99,safe,20000,A2,U,Steady,
-    Bo,1,99,safe,5010,A1,U,Freak year,erratic history
-    Bo,2,99,safe,20000,A2,U,Steady,
-    """
-  with_tool(() => {
-    write_rows(
-      ["A1,U,Freak year,f,50,", "A2,U,Steady,f,50,"],
-      [past("A1", [30_000, 5000, 5100, 4900, 5000]), past("A2", [20_000; 5])],
-      ["Ann,13000,,", "Bo,3000,,"],
-    )
-    expect_csv("lists p h s", expected)
-  })
-}
-
-test "a year is only left out if it's over twice each of two or more others" with scenarios {
-  programs: List<Text> = [
-    "B1,U,Exactly twice,f,50,",
-    "B2,U,Just over twice,f,50,",
-    "B3,U,Two years,f,50,",
-    "B4,U,Two easy years,f,50,",
-    "B5,U,Exactly twice with new seats,f,70,",
-  ]
-  history: List<Text> = [
-    past("B1", [10_000, 5000, 5000]),
-    past("B2", [10_001, 5000, 5000]),
-    past("B3", [30_000, 5000]),
-    past("B4", [30_000, 20_000, 5000, 5000, 5000]),
-    past("B5", [8000, 4000, 4000], seats: 30),
-  ]
-  expected = """
-    cutoff,code,university,name,warnings
-    5000,B2,U,Just over twice,erratic history
-    7004,B5,U,Exactly twice with new seats,erratic history
-    7083,B1,U,Exactly twice,erratic history
-    17333,B4,U,Two easy years,erratic history
-    "18889","B3","U","Two years","thin history; erratic history"
-    """
-  with_tool(() => {
-    write_rows(programs, history)
-    expect_csv("cutoffs p h", expected)
-  })
-}
-
-test "a year that's left out still gives its warning, and its limit of 89%" with scenarios {
-  expected = """
-    student,chance,label,cutoff,code,university,name,warnings
-    Ann,99,safe,10000,A1,U,Once had one seat,erratic history
-    Bo,89,likely,10000,A1,U,Once had one seat,erratic history
-    Cy,1,remote,10000,A1,U,Once had one seat,erratic history
-    """
-  with_tool(() => {
-    write_rows(
-      ["A1,U,Once had one seat,f,81,"],
-      [past("A1", [10_000; 4], seats: 81), "A1,2022,9000,1"],
-      ["Ann,8000,,", "Bo,9000,,", "Cy,13000,,"],
-    )
-    expect_csv("estimates p h s", expected)
   })
 }
 
@@ -464,13 +240,6 @@ test "a warning that can't be written doesn't stop the run" with scenarios {
     )
     expect ran == CommandResult { stdout: whole.stdout }
   })
-}
-
-fn write_season(season: Season) {
-  write_file("p", season.programs)
-  write_file("h", season.history)
-  write_file("s", season.students)
-  if season.has_wishes() { write_file("w", season.wishes) }
 }
 
 // `--wishes` and `--safe-from` are only given if there are any.
@@ -623,20 +392,6 @@ fn classmates(names: [Text]) -> List<Text> {
 }
 
 const ineligible_ann = "Ann,10000,physics,computing"  // A2 requires chemistry.
-
-// Each of `programs` had the same cutoff in all five years, and the same seats as it has now.
-fn write_steady(programs: [(Str, Int)], students: [Text], new_programs: List<Text> = []) {
-  history = programs.map(((row, cutoff)) => {
-    [code, _, _, _, seats, _] = row.split(',').list() else panic("a program has six cells")
-    past(code, [cutoff; 5], seats.to_int() else panic("seats are a number"))
-  })
-
-  write_rows(programs.map(((row, _)) => Text(row)) + new_programs, history, students)
-}
-
-fn write_wishes(wishes: [Text]) {
-  write_file("w", "student,wants,avoids\n{wishes.join("\n")}\n")
-}
 
 test "wanted programs go at the top, even remote ones, and other students' lists don't change"
     with scenarios {
@@ -1255,106 +1010,6 @@ test "an option that's given twice is refused, however and wherever it's written
     ] {
       expect run_command(command) == refused("{option} was given twice (see --help)")
     }
-  })
-}
-
-test "ten times last year's seats get a warning, and the same chance as without it" with scenarios {
-  expected = """
-    student,chance,label,cutoff,code,university,name,warnings
-    Ann,99,safe,17783,A,U,Law,
-    """
-  with_tool(() => {
-    write_rows(["A,U,Law,law,500,"], [past("A", [10_000; 5])], ["Ann,9950,,"])
-    warning = "program A has 500 seats, but had 50 in 2026"
-    expect_csv("estimates p h s", expected, [warning])
-  })
-}
-
-test "seats are warned of from five times those of the latest year that there is" with scenarios {
-  expected = """
-    cutoff,code,university,name,warnings
-    14953,A,Harbor Tech,Robotics,thin history
-    29877,B,Harbor Tech,Networks,
-    """
-  with_tool(() => {
-    write_rows(
-      ["A,Harbor Tech,Robotics,computing,250,", "B,Harbor Tech,Networks,computing,249,"],
-      [2025, 2024, 2023, 2022].map(year => "A,{year},10000,50") + [past("B", [20_000; 5])],
-    )
-    warning = "program A has 250 seats, but had 50 in 2025"
-    expect_csv("cutoffs p h", expected, [warning])
-  })
-}
-
-// They're on both sides of five times each other, and the largest can't be multiplied.
-const intakes = [1, 4, 5, 10, 11, 49, 50, 54, 249, 250, Int.max_value() / 5, Int.max_value()]
-
-test "every command warns once of each leap or plunge in seats, most selective first" (seed: u64)
-    with scenarios {
-  set_time_limit(120s)
-  var rng = random.new(seed), programs = List<Text>(), history = List<Text>()
-  var doubts = Map<Text, Text>()
-  for number in 0..8 {
-    (code, seats) = ("P{number}", intakes[rng.below(intakes.size)])
-    programs.push("{code},U,Law,law,{seats},")
-    for year in 2020..2027 {
-      if number > 0 and rng.below(3) > 0 { continue }
-      had = intakes[rng.below(intakes.size)]
-      history.push("p{number},{year},{1 + rng.below(9000)},{had}")
-      _ = doubts.swap_remove(code)
-      if year >= 2022 and (i128(seats) >= 5 * i128(had) or i128(had) >= 5 * i128(seats)) {
-        doubts[code] = "program {code} has {seats} seats, but had {had} in {year}"
-      }
-    }
-  }
-
-  rng.shuffle(edit history)
-  with_tool(() => {
-    write_rows(programs, history, ["Ann,5000,,"])
-    cutoffs = run_command("cutoffs p h --year 2027")
-    codes = cutoffs.stdout.lines()[1..].filter_map(line => line.words().get(1))
-    expected = codes.filter_map(code => doubts.get(code).map(doubt => Text(doubt)))
-    expect codes.size == 8 and cutoffs.stderr == warned(expected)
-    for command in ["estimates", "lists"] {
-      ran = run_command("{command} p h s --year 2027")
-      expect ran.exit_code == 0 and ran.stderr == cutoffs.stderr
-    }
-  })
-}
-
-// Sixteen times the seats double a cutoff, so N2's is expected to be just what it usually is.
-fn write_grown_program() {
-  write_file("p", programs_csv.replace("science,10,physics", "science,160,physics"))
-  write_file("h", history_csv.replace("N2,2026,3000", "N2,2026,1500"))
-}
-
-const more_seats = "program N2 has 160 seats, but had 10 in 2026"
-
-test "a warning of seats changes nothing that a command prints" with scenarios {
-  command = "{each("cutoffs p h", "estimates p h s", "lists p h s")} --year 2027"
-  format = each(Format.all)
-  with_tool(() => {
-    usual = run_command("{command} --format {format.name}")
-    write_grown_program()
-    expect run_command("{command} --format {format.name}")
-      == CommandResult { stdout: usual.stdout, stderr: warned([more_seats]) }
-  })
-}
-
-test "seats are warned of even if the students or the wishes then stop the run" with scenarios {
-  with_tool(() => {
-    write_grown_program()
-    expect run_command("lists p h x --year 2027")
-      == refused("x: no such file or folder", [more_seats])
-    expect run_command("estimates p h p --year 2027")
-      == refused("p:1: there's no student column", [more_seats])
-    expect run_command("lists p h s --year 2027 --wishes w")
-      == refused("w: no such file or folder", [more_seats])
-    write_file("s", "{students_csv}\nANN,1,,")
-    expect run_command("lists p h s --year 2027")
-      == refused("s:4: student ANN is listed twice", [more_seats])
-    write_file("s", concat([students_csv, [0xff]]))
-    expect run_command("lists p h s --year 2027") == refused("s: it isn't UTF-8 text", [more_seats])
   })
 }
 
