@@ -1,6 +1,6 @@
 // How each command lays out its results. The tests of each rule are in command/.
 import server/scenarios { CommandResult, run_command, write_file }
-import ./command/tool { programs_csv, students_csv, with_tool }
+import ./command/tool { past, programs_csv, students_csv, with_tool, write_rows }
 
 test "cutoffs prints each forecast, most selective first" with scenarios {
   expected = """
@@ -102,6 +102,27 @@ test "each command can write CSV, in which no name runs as a formula" with scena
     expect run_command("estimates p h s --year 2027 --format csv")
       == CommandResult { stdout: estimates }
     expect run_command("lists p h s --year 2027 --format csv") == CommandResult { stdout: lists }
+  })
+}
+
+test "text lines up wide characters, and gives all of a program's warnings" with scenarios {
+  expected = """
+    cutoff  code  university   name      warnings
+       900  A     北方大学     法学
+       900  C     New College  Music     no history
+     13000  B     Harbor Tech  Robotics  thin history; erratic history
+
+    """
+  with_tool(() => {
+    write_rows(
+      [
+        "A,北方大学,法学,law,50,",
+        "B,Harbor Tech,Robotics,computing,50,",
+        "C,New College,Music,arts,50,",
+      ],
+      [past("A", [900; 5]), past("B", [9000, 18_000])],
+    )
+    expect run_command("cutoffs p h --year 2027") == CommandResult { stdout: expected }
   })
 }
 

@@ -66,6 +66,14 @@ test "a program with two fields is refused, since an avoid would match neither" 
   })
 }
 
+test "a cutoff from the year of applying is refused, even after five good ones" with scenarios {
+  with_tool(() => {
+    write_rows(["A,North,Law,law,30,"], [past("A", [10_000; 5], seats: 30), "A,2027,9000,30"])
+    expect run_command("cutoffs p h --year 2027 --format csv")
+      == refused("h:7: year 2027 isn't before 2027")
+  })
+}
+
 test "recent history under a code that lost its leading zero is refused" with scenarios {
   with_tool(() => {
     write_rows(
@@ -113,6 +121,14 @@ test "a mistake among the students is found wherever it is" with scenarios {
     expect run_command("lists p h s --year 2027") == refused("s:4: student ANN is listed twice")
     write_file("s", concat([students_csv, "\nCy,0,,\n", [0xff]]))
     expect run_command("lists p h s --year 2027") == refused("s: it isn't UTF-8 text")
+  })
+}
+
+test "a student is listed twice even if the name has other capitals and spaces" with scenarios {
+  with_tool(() => {
+    write_steady([("A,North,Law,law,30,", 10_000)], ["Ann,9000,,", "Bo,9500,,", " ANN ,100,,"])
+    expect run_command("lists p h s --year 2027 --format csv")
+      == refused("s:4: student ANN is listed twice")
   })
 }
 

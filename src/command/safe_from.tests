@@ -132,6 +132,27 @@ test "no --safe-from makes a new program safe, or one that the rank didn't alway
   })
 }
 
+test "a rank that only equals a past cutoff isn't safe, though one a little better is"
+    with scenarios {
+  expected = """
+    student,chance,label,cutoff,code,university,name,warnings
+    Ann,99,safe,11892,A,North,Law,
+    Ann,99,safe,30000,B,South,Art,
+    Ann,99,likely,30000,C,South,Music,no history
+    Bo,89,likely,11892,A,North,Law,
+    Bo,99,safe,30000,B,South,Art,
+    Bo,99,likely,30000,C,South,Music,no history
+    """
+  with_tool(() => {
+    write_rows(
+      ["A,North,Law,law,100,", "B,South,Art,arts,50,", "C,South,Music,arts,50,"],
+      [past("A", [10_000; 5]), past("B", [30_000; 5])],
+      ["Ann,9900,,", "Bo,10000,,"],
+    )
+    expect_csv("estimates p h s --safe-from 60", expected)
+  })
+}
+
 test "no --safe-from makes a missed cutoff the safe choice, even if it's wanted" with scenarios {
   expected = """
     student,choice,chance,label,cutoff,code,university,name,warnings
@@ -191,6 +212,25 @@ test "a lower --safe-from may keep a list within the interests, or give it a saf
   with_tool(() => {
     write_steady(law_programs, ["Bo,10800,,law", "Cy,12200,,"])
     expect_csv("lists p h s --length 3 --safe-from 70", expected)
+  })
+}
+
+test "a low --safe-from may leave the surest choice off a short list" with scenarios {
+  expected = """
+    student,choice,chance,label,cutoff,code,university,name,warnings
+    Ann,1,35,ambitious,9800,A,North,Law,
+    Ann,2,65,safe,10200,B,North,History,
+    Ann,3,76,safe,10400,C,North,Music,
+    """
+  programs = [
+    ("A,North,Law,law,30,", 9800),
+    ("B,North,History,law,30,", 10_200),
+    ("C,North,Music,law,30,", 10_400),
+    ("D,North,Art,law,30,", 20_000),
+  ]
+  with_tool(() => {
+    write_steady(programs, ["Ann,10000,,"])
+    expect_csv("lists p h s --length 3 --safe-from 60", expected)
   })
 }
 

@@ -125,6 +125,22 @@ test "seats are warned of from five times those of the latest year that there is
   })
 }
 
+test "seats are warned of from a fifth of last year's down" with scenarios {
+  expected = """
+    student,choice,chance,label,cutoff,code,university,name,warnings
+    Ann,1,99,safe,6687,A,North,Law,
+    Ann,2,99,safe,13697,B,South,Art,
+    """
+  with_tool(() => {
+    write_rows(
+      ["A,North,Law,law,10,", "B,South,Art,arts,11,"],
+      [past("A", [10_000; 5]), past("B", [20_000; 5])],
+      ["Ann,3000,,"],
+    )
+    expect_csv("lists p h s", expected, ["program A has 10 seats, but had 50 in 2026"])
+  })
+}
+
 test "every command warns once of each leap or plunge in seats, most selective first" (seed: u64)
     with scenarios {
   set_time_limit(120s)

@@ -1,12 +1,12 @@
-// How the files' words are matched, and the warnings for those that match nothing.
+// How the files' headings and words are matched, and the warnings for those that match nothing.
 import random
-import server/scenarios { run_command, write_file }
+import server/scenarios { CommandResult, run_command, write_file }
 import ../report { Format }
 import ../seasons { Season }
 import ../plain
 import ./tool {
   expect_csv, history_csv, past, refused, students_csv, warned, with_tool, write_rows, write_season,
-  write_wishes,
+  write_steady, write_wishes,
 }
 
 // It has ties, programs with no history, and a code, a subject and a field that match nothing.
@@ -78,6 +78,55 @@ fn plain_warnings(season: Season) -> List<Text> {
   taken.difference(asked).map(word => "s: no program asks for the subject {word}")
     + interests.difference(fields).map(word => "s: no program is in the field {word}")
     + asked.difference(taken).map(word => "p: no student has the subject {word}")
+}
+
+test "a student needs every required subject, or one of its alternatives" with scenarios {
+  expected = """
+    Ann, rank 10000
+    chance  label       cutoff  code  university  name      warnings
+       50%  likely       10000  A     North       Medicine
+       99%  safe         20000  B     South       Law
+
+    Bo, rank 20000
+    chance  label       cutoff  code  university  name      warnings
+         -  ineligible   10000  A     North       Medicine
+       50%  likely       20000  B     South       Law
+
+
+    """
+  with_tool(() => {
+    write_steady(
+      [
+        ("A,North,Medicine,medicine,30,physics;chemistry|biology", 10_000),
+        ("B,South,Law,law,30,", 20_000),
+      ],
+      ["Ann,10000,Biology; physics,law", "Bo,20000,chemistry;biology,"],
+    )
+    expect run_command("estimates p h s --year 2027") == CommandResult { stdout: expected }
+  })
+}
+
+test "files are read as a spreadsheet saves them, with their columns in any order" with scenarios {
+  expected = """
+    student,choice,chance,label,cutoff,code,university,name,warnings
+    "'=Bo, Jr",1,50,likely,10000,A,North,Law,
+    "'=Bo, Jr",2,99,safe,20000,B,South,Art,
+    """
+  programs: List<Text> = [
+    "\u{feff}Seats, Name ,note,CODE,university,field,requires",
+    "30,Law,x,A,North,LAW,",
+    ",,,,,,",
+    "30.0,Art,,B,South,arts,",
+  ]
+  with_tool(() => {
+    write_rows(
+      [],
+      [past("a", [10_000; 5], seats: 30), past("b", [20_000; 5], seats: 30), "a,2021,5,30"],
+    )
+    write_file("p", "{programs.join("\r\n")}\r\n")
+    write_file("s", "rank,interests,subjects,student\n10000,,,\"=Bo, Jr\"\n")
+    expect_csv("lists p h s", expected)
+  })
 }
 
 test "the case of a word and the spaces around it change only how it's printed" (seed: u64)
