@@ -120,8 +120,10 @@ pub const lowest_ambitious = 15
 pub const lowest_likely = 50
 
 // The lowest chance at which a program can be labeled safe.
-pub type SafeFrom = Int where 60 <= it <= 99
+pub type SafeFrom = Int where lowest_safe_from <= it <= highest_safe_from
 
+pub const lowest_safe_from = 60
+pub const highest_safe_from = 99
 pub const usual_safe_from: SafeFrom = 90
 
 pub fn label(chance: Chance, may_be_safe: Bool, safe_from: SafeFrom) -> Label {

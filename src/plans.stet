@@ -317,7 +317,7 @@ proof fn picks_are_allowed(
     picking.is_in_reach(current, at) == (entry.label_for(rank, planner.safe_from) is not :remote)
       and every row in sweep.safe_row..planner.timetable.last_row + 1 {
         picking.is_safe(current, Safety { ..safety, row }, at)
-          == (entry.label_for(rank, planner.safe_from - (row - sweep.safe_row)) is :safe)
+          == (entry.label_for(rank, sweep.threshold(row, planner.safe_from)) is :safe)
       }
   }
 }

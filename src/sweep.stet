@@ -1,7 +1,7 @@
 // Keeps the set of programs in each band of chances, while going from the best rank to the worst.
 // A program leaves each band only once, so that's far less work than finding them for each student.
 import ./bands { list_bands }
-import ./chance { Chance, Curves, SafeFrom, usual_safe_from }
+import ./chance { Chance, Curves, SafeFrom, highest_safe_from, lowest_safe_from, usual_safe_from }
 import ./counting { Sorted }
 import ./ranks { Position, position_count }
 import ./subsets { contains }
@@ -11,16 +11,25 @@ pub const band_count = 6
 // Each set is followed by this many empty words, so that a search can read past its end.
 pub const spare_words = 32
 
-// Row `band` has the programs whose chance is in that band or higher. The next has those that are
-// safe if they have a history. Each one after it has those that would be if safe started a point
-// lower, down to where it usually does. The other rows are empty, and the last always is.
+// The rows are, in order:
+// - One for each band, with the programs whose chance is in that band or higher.
+// - `safe_row`, with those that are safe if they have a history.
+// - One for each point that safe starts above where it usually does. Each has the programs that
+//   would be safe if it started a point lower than for the row before.
+// - Any that are left over, which are empty. The last, `empty_row`, always is.
 pub const safe_row = band_count
-const empty_row = safe_row + 1 + (99 - usual_safe_from)
+const most_timed_rows = safe_row + 1 + (highest_safe_from - usual_safe_from)
+const row_count = most_timed_rows + 1
+const empty_row = row_count - 1
 const rows_above: List<Size> = list_bands.map(band => row_from(band.high + 1))
 
-pub type SafeRow = Int where safe_row <= it < empty_row
+pub type SafeRow = Int where safe_row <= it < most_timed_rows
 
+// How many rows aren't left over.
 fn timed_rows(safe_from: SafeFrom) -> Size { safe_row + 1 + max(0, safe_from - usual_safe_from) }
+
+// The lowest chance that a program in this row can have.
+pub fn threshold(row: SafeRow, safe_from: SafeFrom) -> Int { safe_from - (row - safe_row) }
 
 fn row_from(chance: u8) -> Size {
   list_bands.find_where(band => band.low == chance) else empty_row
@@ -38,7 +47,7 @@ spec fn is_reached(
   0 <= row < timed_rows(safe_from)
     and 0 <= at < curves.centers.size
     and if row >= safe_row {
-      curves.chance(at, student) >= safe_from - (row - safe_row)
+      curves.chance(at, student) >= threshold(row, safe_from)
         and curves.is_before_limit(at, student)
     } else {
       curves.chance(at, student) >= list_bands[row].low
@@ -50,12 +59,12 @@ spec fn are_ends(
   ends: [u16],
   curves: Curves,
   safe_from: SafeFrom,
-  row_count: Int,
+  timed_count: Int,
   row_bits: Int,
 ) -> Bool {
-  0 <= row_count <= timed_rows(safe_from)
-    and ends.size == row_count * row_bits
-    and every row in 0..row_count {
+  0 <= timed_count <= timed_rows(safe_from)
+    and ends.size == timed_count * row_bits
+    and every row in 0..timed_count {
       every at in 0..row_bits {
         row * row_bits + at < ends.size and every student: Position {
           (student < ends[row * row_bits + at]) == is_reached(curves, safe_from, row, at, student)
@@ -81,13 +90,13 @@ pub type Timetable {
 pub fn Timetable.new(curves: Curves, safe_from: SafeFrom) -> Timetable {
   claim identical(result.curves, curves) and result.safe_from == safe_from
 
-  (row_count, size) = (timed_rows(safe_from), row_size(curves.centers.size))
+  (timed_count, size) = (timed_rows(safe_from), row_size(curves.centers.size))
   var ends = List<u16>()
-  ends.reserve(row_count * size * 64)
-  for row in 0..row_count {
+  ends.reserve(timed_count * size * 64)
+  for row in 0..timed_count {
     ends.extend(
       if row >= safe_row {
-        curves.first_unsafe_positions(safe_from - (row - safe_row))
+        curves.first_unsafe_positions(threshold(row, safe_from))
       } else {
         curves.first_positions_under(list_bands[row].low)
       }
@@ -100,7 +109,7 @@ pub fn Timetable.new(curves: Curves, safe_from: SafeFrom) -> Timetable {
   Timetable {
     curves: proof_only(curves),
     safe_from: proof_only(safe_from),
-    last_row: row_count - 1,
+    last_row: timed_count - 1,
     ends: proof_only(ends),
     row_size: size,
     drops: counting.sort(ends, position_count + 1),
@@ -114,16 +123,16 @@ pub type Sweep {
   rows: List<u64>,
 
   // The words before these are empty in each row.
-  pub readonly first_words: [Size; empty_row] = [0; empty_row],
+  pub readonly first_words: [Size; most_timed_rows] = [0; most_timed_rows],
 }
-  claim @row_size == @timetable.row_size and @rows.size == (empty_row + 1) * @row_size
+  claim @row_size == @timetable.row_size and @rows.size == row_count * @row_size
   claim @drops_done <= @timetable.drops.order.size
   claim every bit: Int {
     contains(@rows, bit)
       == (0 <= bit < @timetable.ends.size
         and every done in 0..@drops_done { @timetable.drops.order[done] != bit })
   }
-  claim every row in 0..empty_row { starts_empty(@rows, row * @row_size, @first_words[row]) }
+  claim every row in 0..most_timed_rows { starts_empty(@rows, row * @row_size, @first_words[row]) }
 
 spec fn starts_empty(rows: [u64], start: Int, word_count: Int) -> Bool {
   every bit in start * 64..(start + word_count) * 64 { not contains(rows, bit) }
@@ -135,7 +144,7 @@ pub spec fn Sweep.has(self, row: Int, at: Int) -> Bool {
 
 // Each row has just the programs that a student at this position reaches it at.
 pub spec fn Sweep.is_at(self, student: Position) -> Bool {
-  every row in 0..empty_row + 1 {
+  every row in 0..row_count {
     every at: Int {
       @has(row, at) == is_reached(@timetable.curves, @timetable.safe_from, row, at, student)
     }
@@ -147,14 +156,14 @@ pub spec fn Sweep.is_in(self, band: Int, at: Int) -> Bool {
   0 <= band < band_count and @has(band, at) and not @has(rows_above[band], at)
 }
 
-// No program in the row has a lower chance.
+// No program in the row has a lower chance, wherever safe starts.
 spec fn floor_of(row: Int) -> Int {
-  if 0 <= row < band_count { list_bands[row].low } else { 60 }
+  if 0 <= row < band_count { list_bands[row].low } else { lowest_safe_from }
 }
 
 // A program that's in a row is in the lower bands too.
 pub spec fn Sweep.is_nested(self) -> Bool {
-  every high in 0..empty_row {
+  every high in 0..most_timed_rows {
     every low in 0..band_count {
       every at: Int {
         if @has(high, at) and list_bands[low].low <= floor_of(high) { @has(low, at) }
@@ -176,7 +185,7 @@ pub fn Sweep.new(timetable: Timetable) -> Sweep {
   claim identical(result.timetable, timetable)
 
   var rows = List.filled((timetable.last_row + 1) * timetable.row_size, u64.max_value())
-  rows.grow_to((empty_row + 1) * timetable.row_size, 0)
+  rows.grow_to(row_count * timetable.row_size, 0)
   Sweep { timetable, row_size: timetable.row_size, rows }
 }
 
@@ -188,7 +197,7 @@ pub inline fn Sweep.move_to(edit self, position: Position) {
   remove_all(edit @rows, drops)
   @drops_done += drops.size
   for row in 0..@timetable.last_row + 1 {
-    invariant every each in 0..empty_row {
+    invariant every each in 0..most_timed_rows {
       starts_empty(@rows, each * @row_size, @first_words[each])
     }
 
