@@ -1,10 +1,11 @@
 // Builds many students' application lists at once, in order of rank.
+import ./anchoring { Anchors }
 import ./application { Length }
 import ./catalog { Catalog, Entry }
 import ./chance { SafeFrom }
 import ./eligibility { Eligibility, OpenSets }
 import ./ordering
-import ./picking { Safety, Summary }
+import ./picking { Summary }
 import ./ranks { position }
 import ./roster { Group, Member }
 import ./rules
@@ -82,7 +83,7 @@ pub spec fn Planner.allows(
     and rules.are_kept(list, @entries, subjects, wishes, rank, @safe_from, @length)
     and rules.starts_with_wanted(list, wishes.wants, summary.wanted_count)
     and summary.count == list.size
-    and summary.has_safe_choice() == rules.has_safe_choice(list, @entries, rank, @safe_from)
+    and summary.has_safe_choice == rules.has_safe_choice(list, @entries, rank, @safe_from)
 }
 
 spec fn Plan.has(self, number: Int) -> Bool {
@@ -158,13 +159,13 @@ pub simd fn Planner.fill(self, edit plan: Plan, group: Group, first: Size, count
     var summary = Summary {}
     open_sets.lend(student.subject_set, open => {
       find_of_interest(student, fields, open, picking.first_word(current), edit of_interest)
-      safety = Safety(current, @without_history, open)
+      anchors = Anchors(current, @without_history, open)
       summary = picking.pick(
         current,
-        safety,
+        anchors,
         open,
         edit of_interest,
-        safety.quota(@length),
+        anchors.quota(@length),
         @length,
         edit picks,
         edit entries,
@@ -174,10 +175,10 @@ pub simd fn Planner.fill(self, edit plan: Plan, group: Group, first: Size, count
       if not wishes.is_empty() {
         allowed = wishes.allowed(open)
         find_of_interest(student, fields, allowed, picking.first_word(current), edit of_interest)
-        wished_safety = Safety(current, @without_history, allowed)
+        wished_anchors = Anchors(current, @without_history, allowed)
         wished = wanting.pick(
           current,
-          wished_safety,
+          wished_anchors,
           allowed,
           edit of_interest,
           wishes.wants,
@@ -189,7 +190,7 @@ pub simd fn Planner.fill(self, edit plan: Plan, group: Group, first: Size, count
         proof picks_are_allowed(
           self,
           current,
-          wished_safety,
+          wished_anchors,
           allowed,
           entries[..summary.count],
           summary,
@@ -200,7 +201,7 @@ pub simd fn Planner.fill(self, edit plan: Plan, group: Group, first: Size, count
         proof picks_are_allowed(
           self,
           current,
-          safety,
+          anchors,
           open,
           entries[..summary.count],
           summary,
@@ -290,7 +291,7 @@ proof fn other_list_is_kept(before: Plan, after: Plan, changed: Int, other: Int)
 proof fn picks_are_allowed(
   planner: Planner,
   current: Sweep,
-  safety: Safety,
+  anchors: Anchors,
   allowed: [u64],
   list: [u32],
   summary: Summary,
@@ -307,16 +308,16 @@ proof fn picks_are_allowed(
     contains(allowed, at) == rules.is_allowed(at, planner.entries, subjects, wishes)
   }
 
-  require safety.without_history == planner.without_history
-  require picking.is_strictest(current, safety, allowed)
-  require wanting.is_picked(list, summary, current, safety, allowed, wishes.wants, planner.length)
+  require anchors.without_history == planner.without_history
+  require anchors.are_strictest(current, allowed)
+  require wanting.is_picked(list, summary, current, anchors, allowed, wishes.wants, planner.length)
 
   claim planner.allows(list, summary, subjects, wishes, rank)
 
   prove every at, entry in planner.entries {
     picking.is_in_reach(current, at) == (entry.label_for(rank, planner.safe_from) is not :remote)
       and every row in sweep.safe_row..planner.timetable.last_row + 1 {
-        picking.is_safe(current, Safety { ..safety, row }, at)
+        Anchors { ..anchors, row }.contains(current, at)
           == (entry.label_for(rank, sweep.threshold(row, planner.safe_from)) is :safe)
       }
   }

@@ -15,7 +15,7 @@ fn expect_plain_lists(season: Season, lengths: [Length], safe_from: SafeFrom = 9
       Choices { entries, summary, .. } = plan.choices(number)
       expect entries == expected.map(choice => u32(choice.entry))
       expect summary.outside_count == expected.count(choice => not choice.is_of_interest)
-      expect summary.has_safe_choice() == expected.any(choice => choice.label is :safe)
+      expect summary.has_safe_choice == expected.any(choice => choice.label is :safe)
     }
   }
 }

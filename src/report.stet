@@ -278,7 +278,7 @@ fn list_warning(summary: Summary) -> Text? {
     return "no program that fits this student's subjects and interests is within reach"
   }
 
-  if not summary.has_safe_choice() { return "no program is safe for this student" }
+  if not summary.has_safe_choice { return "no program is safe for this student" }
   if summary.outside_count == 0 { return none }
   first_outside = summary.count - summary.outside_count + 1
   "from choice {first_outside} on, these are safe programs outside this student's interests"

@@ -23,13 +23,14 @@ const row_count = most_timed_rows + 1
 const empty_row = row_count - 1
 const rows_above: List<Size> = list_bands.map(band => row_from(band.high + 1))
 
-pub type SafeRow = Int where safe_row <= it < most_timed_rows
+// The safe row, or one after it. A list's anchors come from one of these.
+pub type AnchorRow = Int where safe_row <= it < most_timed_rows
 
 // How many rows aren't left over.
 fn timed_rows(safe_from: SafeFrom) -> Size { safe_row + 1 + max(0, safe_from - usual_safe_from) }
 
 // The lowest chance that a program in this row can have.
-pub fn threshold(row: SafeRow, safe_from: SafeFrom) -> Int { safe_from - (row - safe_row) }
+pub fn threshold(row: AnchorRow, safe_from: SafeFrom) -> Int { safe_from - (row - safe_row) }
 
 fn row_from(chance: u8) -> Size {
   list_bands.find_where(band => band.low == chance) else empty_row
@@ -77,7 +78,7 @@ spec fn are_ends(
 pub type Timetable {
   pub readonly curves: ProofOnly<Curves>,
   pub readonly safe_from: ProofOnly<SafeFrom>,
-  pub readonly last_row: SafeRow,
+  pub readonly last_row: AnchorRow,
   ends: ProofOnly<List<u16>>,
   row_size: Size,
   drops: Sorted,  // Bits of a Sweep's rows, in order of position.
@@ -229,7 +230,7 @@ inline fn skip_empty(rows: [u64], start: Size, known: Size, most: Int) -> Size {
   count
 }
 
-// The programs whose chance is in one of `list_bands` or higher, or else those of a SafeRow.
+// The programs whose chance is in one of `list_bands` or higher, or else those of an AnchorRow.
 pub inline fn Sweep.reaching(self, row: Size) -> [u64] {
   claim every at: Int { contains(result, at) == @has(row, at) }
 
@@ -241,4 +242,14 @@ pub inline fn Sweep.above(self, band: Size) -> [u64] {
   claim band < band_count and every at: Int { contains(result, at) == @has(rows_above[band], at) }
 
   @reaching(rows_above[band])
+}
+
+// No word before this one, which starts a block, has a program of the row.
+pub inline fn Sweep.first_block(self, row: Size) -> Size {
+  claim result % subsets.block_words == 0
+  claim every at: Int {
+    if @has(row, at) { at >= result * 64 }
+  }
+
+  @first_words[row] & ~(subsets.block_words - 1)
 }

@@ -1,7 +1,8 @@
 // Picks the list of a student who has wishes: the programs that they want, and then the usual picks
 // from among the others.
+import ./anchoring { Anchors }
 import ./ordering { are_distinct }
-import ./picking { Safety, Summary, is_in_reach, is_safe }
+import ./picking { Summary, is_in_reach }
 import ./rules
 import ./subsets { contains }
 import ./sweep { Sweep }
@@ -12,13 +13,12 @@ pub spec fn is_picked(
   list: [u32],
   summary: Summary,
   sweep: Sweep,
-  safety: Safety,
+  anchors: Anchors,
   allowed: [u64],
   wants: [u32],
   length: Int,
 ) -> Bool {
   summary.count == list.size
-    and summary.is_fallback == safety.is_fallback()
     and list.size <= length
     and are_distinct(list)
     and (every at in list {
@@ -28,18 +28,14 @@ pub spec fn is_picked(
     and (every at in wants {
       list.has(at) or not contains(allowed, at) or list.size == length
     })
-    and if summary.safe_count == 0 {
-      every at: Int { not (contains(allowed, at) and is_safe(sweep, safety, at)) }
-    } else {
-      any at in list { is_safe(sweep, safety, at) }
-    }
+    and picking.is_anchored(list, summary, sweep, anchors, allowed)
 }
 
 // As `picking.pick`. `allowed` has the programs that the student is eligible for and hasn't ruled
 // out.
 pub simd fn pick(
   sweep: Sweep,
-  safety: Safety,
+  anchors: Anchors,
   allowed: [u64],
   edit of_interest: [u64],
   wants: [u32],
@@ -53,7 +49,7 @@ pub simd fn pick(
   }
 
   claim result.count <= choices.size
-    and is_picked(choices[..result.count], result, sweep, safety, allowed, wants, length)
+    and is_picked(choices[..result.count], result, sweep, anchors, allowed, wants, length)
 
   var others = copy allowed
   for done, at in wants {
@@ -70,22 +66,26 @@ pub simd fn pick(
     subsets.remove(edit of_interest, at)
   }
 
-  // The others make up the safe choices, and otherwise only get the room that no want needs.
+  // The others make up the anchors, and otherwise only get the room that no want needs.
   candidates = wants.filter(at => subsets.has(allowed, at))
-  safe_quota = safety.quota(length)
-  safe_count = min(safe_quota, candidates.count(at => picking.is_safe_choice(sweep, safety, at)))
+  quota = anchors.quota(length)
+  anchor_count = min(quota, candidates.count(at => anchors.has(sweep, at)))
+  prove if anchor_count == 0 {
+    every at in candidates { not anchors.contains(sweep, at) }
+  }
+
   rest = picking.pick(
     sweep,
-    safety,
+    anchors,
     others,
     edit of_interest,
-    safe_quota - safe_count,
+    quota - anchor_count,
     length - candidates.size,
     edit picks,
     edit choices,
   )
 
-  top = pick_wanted(sweep, safety, candidates, safe_count, length - rest.count)
+  top = pick_wanted(sweep, anchors, candidates, anchor_count, length - rest.count)
   spec bottom = choices[..rest.count]
   choices.copy_items(0, top.size, rest.count)
   choices[..top.size].copy_from(top)
@@ -93,10 +93,6 @@ pub simd fn pick(
   prove every at in bottom { contains(allowed, at) and not wants.has(at) }
   proof wanted_come_first(top, bottom, wants, allowed)
   prove are_distinct(top + bottom)
-  prove if safe_count == 0 {
-    every at in candidates { not is_safe(sweep, safety, at) }
-  }
-
   prove every at in wants {
     if contains(allowed, at) { candidates.has(at) }
   }
@@ -107,42 +103,42 @@ pub simd fn pick(
     ..rest,
     count: u32(top.size + rest.count),
     wanted_count: u32(top.size),
-    safe_count: u8(safe_count + rest.safe_count),
+    has_safe_choice: rest.has_safe_choice or (anchors.are_safe() and anchor_count > 0),
   }
 }
 
-// Returns up to `room` candidates, in their order: the first `safe_count` safe ones, and the first
+// Returns up to `room` candidates, in their order: the first `anchor_count` anchors, and the first
 // of the others.
 fn pick_wanted(
   sweep: Sweep,
-  safety: Safety,
+  anchors: Anchors,
   candidates: [u32],
-  safe_count: Size,
+  anchor_count: Size,
   room: Int,
 ) -> List<u32> {
-  proved require are_distinct(candidates) and safe_count <= room
-  proved require safe_count <= candidates.count(at => is_safe(sweep, safety, at))
+  proved require are_distinct(candidates) and anchor_count <= room
+  proved require anchor_count <= candidates.count(at => anchors.contains(sweep, at))
   claim result == candidates.filter(at => result.has(at)) and are_distinct(result)
   claim result.size <= room and (result.size == room or every at in candidates { result.has(at) })
-  claim safe_count == 0 or any at in result { is_safe(sweep, safety, at) }
+  claim anchor_count == 0 or any at in result { anchors.contains(sweep, at) }
 
-  var picked = List<u32>(), safe_left = safe_count
+  var picked = List<u32>(), anchors_left = anchor_count
   for done, at in candidates {
     invariant picked == candidates[..done].filter(each => picked.has(each)) and are_distinct(picked)
-    invariant safe_left <= candidates[done..].count(each => is_safe(sweep, safety, each))
-    invariant picked.size + safe_left == room
+    invariant anchors_left <= candidates[done..].count(each => anchors.contains(sweep, each))
+    invariant picked.size + anchors_left == room
       or every each in candidates[..done] { picked.has(each) }
-    invariant safe_left == safe_count or any each in picked { is_safe(sweep, safety, each) }
+    invariant anchors_left == anchor_count or any each in picked { anchors.contains(sweep, each) }
 
     proof filter_same(
       candidates[..done],
       each => picked.has(each),
       each => (picked + [at]).has(each),
     )
-    if safe_left > 0 and picking.is_safe_choice(sweep, safety, at) {
-      safe_left -= 1
+    if anchors_left > 0 and anchors.has(sweep, at) {
+      anchors_left -= 1
       picked.push(at)
-    } else if picked.size + safe_left < room {
+    } else if picked.size + anchors_left < room {
       picked.push(at)
     }
   }
