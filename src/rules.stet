@@ -60,22 +60,6 @@ pub spec fn could_be_safe(
   }
 }
 
-// Asking for more safety never costs a student their last choice of 90% or more.
-pub spec fn keeps_high_chance(
-  list: [u32],
-  entries: [Entry],
-  subjects: [Keyword],
-  wishes: Wishes,
-  rank: Rank,
-  safe_from: SafeFrom,
-) -> Bool {
-  if safe_from >= 90 and could_be_safe(entries, subjects, wishes, rank, 90) {
-    any at in list {
-      at < entries.size and entries[at].forecast.curve.chance(rank) >= 90
-    }
-  }
-}
-
 // A program that would be safe from 90, or from higher up to `safe_from`, is never left off the
 // list unless another such program is on it. So if none is safe, the list has the best of them.
 pub spec fn keeps_best_chance(
@@ -90,6 +74,23 @@ pub spec fn keeps_best_chance(
     if 90 <= lower <= safe_from and could_be_safe(entries, subjects, wishes, rank, lower) {
       has_safe_choice(list, entries, rank, lower)
     }
+  }
+}
+
+// It follows that asking for more safety never costs a student their last choice of 90% or more.
+pub proof fn best_chance_is_high(
+  list: [u32],
+  entries: [Entry],
+  subjects: [Keyword],
+  wishes: Wishes,
+  rank: Rank,
+  safe_from: SafeFrom,
+) {
+  require keeps_best_chance(list, entries, subjects, wishes, rank, safe_from)
+  require safe_from >= 90, could_be_safe(entries, subjects, wishes, rank, 90)
+
+  claim any at in list {
+    at < entries.size and entries[at].forecast.curve.chance(rank) >= 90
   }
 }
 
@@ -109,7 +110,6 @@ pub spec fn are_kept(
     and has_only_wanted_remote(list, entries, wishes.wants, rank, safe_from)
     and has_safe_choice(list, entries, rank, safe_from)
       == could_be_safe(entries, subjects, wishes, rank, safe_from)
-    and keeps_high_chance(list, entries, subjects, wishes, rank, safe_from)
     and keeps_best_chance(list, entries, subjects, wishes, rank, safe_from)
     and every at in wishes.wants {
       list.has(at) or not is_allowed(at, entries, subjects, wishes) or list.size == length
