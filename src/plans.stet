@@ -3,17 +3,17 @@ import ./anchoring { Anchors }
 import ./application { Length }
 import ./catalog { Catalog, Entry }
 import ./chance { SafeFrom }
-import ./eligibility { Eligibility, OpenSets }
+import ./eligibility { Eligibility, OpenSets, is_open_set }
 import ./ordering
 import ./picking { Summary }
-import ./ranks { position }
+import ./ranks { Position, position }
 import ./roster { Group, Member }
 import ./rules
 import ./students { Keyword }
 import ./subsets { Subset, contains }
 import ./sweep { Sweep, Timetable }
 import ./wanting
-import ./wishes { LeftOff, Wishes }
+import ./wishes { LeftOff, Wishes, no_wishes }
 
 // What's needed of the catalog, as sets of programs.
 pub type Planner {
@@ -125,6 +125,19 @@ pub inline fn Plan.choices(self, number: Size) -> Choices {
   }
 }
 
+// In order of rank, the students' records and lists are scattered in memory. So each one's are
+// fetched this many students before their turn.
+const students_ahead = 4
+
+const choices_per_cache_line = 16
+const cache_lines_per_list = 3  // That's enough for the usual length of 45.
+
+inline fn Plan.prefetch(self, number: Size) {
+  for line in 0..cache_lines_per_list {
+    @entries.prefetch(number * @most_choices + line * choices_per_cache_line)
+  }
+}
+
 // Replaces the plan's lists with those of `count` of the group's students, from `first` on.
 pub simd fn Planner.fill(self, edit plan: Plan, group: Group, first: Size, count: Size) {
   claim every number in 0..count { @has_planned(plan, group, first, number) }
@@ -134,88 +147,171 @@ pub simd fn Planner.fill(self, edit plan: Plan, group: Group, first: Size, count
   plan.summaries.grow_to(count, Summary {})
   plan.entries.grow_to((count + 1) * most_choices, 0)
 
-  var order = List.filled_by(count, number => (position(group.ranks[first + number]), u32(number)))
-  order.sort_by_int(each => each.0)
-
-  (open_sets, no_programs) = (OpenSets(@eligibility, group), Subset.sparse([]))
-  fields = group.fields.map(field => @fields.get(field) else no_programs)
-  var current = Sweep(@timetable), of_interest = List.filled(@without_history.size, u64(0))
-  var picks = List.filled(most_choices + ordering.spare_picks, u32(0))
+  (order, open_sets) = (in_rank_order(group, first, count), OpenSets(@eligibility, group))
+  var current = Sweep(@timetable), workspace = Workspace(self, group)
   for at, (student_position, number) in order {
     // Each list has its own part of the plan, so those that are done stay as they are.
     invariant every done in 0..at { @has_planned(plan, group, first, order[done].1) }
 
-    // In order of rank, the students' records and lists are scattered.
-    if order.get(at + 4) is some((_, later)) {
+    if order.get(at + students_ahead) is some((_, later)) {
       group.prefetch(first + later)
-      for line in 0..3 { plan.entries.prefetch(later * most_choices + 16 * line) }
+      plan.prefetch(later)
     }
 
-    (student, start) = (group.member(first + number), number * most_choices)
-    wishes = group.wishes_of(first + number)
     current.move_to(student_position)
     spec before = plan
-    edit entries = plan.entries[start..start + most_choices]
-    var summary = Summary {}
-    open_sets.lend(student.subject_set, open => {
-      find_of_interest(student, fields, open, picking.first_word(current), edit of_interest)
-      anchors = Anchors(current, @without_history, open)
-      summary = picking.pick(
-        current,
-        anchors,
-        open,
-        edit of_interest,
-        anchors.quota(@length),
-        @length,
-        edit picks,
-        edit entries,
-      )
-
-      // With wishes, that list is replaced, and only serves to say what they cost.
-      if not wishes.is_empty() {
-        allowed = wishes.allowed(open)
-        find_of_interest(student, fields, allowed, picking.first_word(current), edit of_interest)
-        wished_anchors = Anchors(current, @without_history, allowed)
-        wished = wanting.pick(
-          current,
-          wished_anchors,
-          allowed,
-          edit of_interest,
-          wishes.wants,
-          @length,
-          edit picks,
-          edit entries,
-        )
-        summary = Summary { ..wished, loss: picking.loss(summary, wished) }
-        proof picks_are_allowed(
-          self,
-          current,
-          wished_anchors,
-          allowed,
-          entries[..summary.count],
-          summary,
-          group,
-          first + number,
-        )
-      } else {
-        proof picks_are_allowed(
-          self,
-          current,
-          anchors,
-          open,
-          entries[..summary.count],
-          summary,
-          group,
-          first + number,
-        )
-      }
-    })
-
+    start = number * most_choices
+    edit list = plan.entries[start..start + most_choices]
+    summary = @build_list(current, open_sets, first + number, edit workspace, edit list)
     plan.summaries[number] = summary
     prove every done in 0..at { @has_planned(plan, group, first, order[done].1) } by {
       if order[done].1 != number { other_list_is_kept(before, plan, number, order[done].1) }
     }
   }
+}
+
+// Returns each student's position and their number counting from `first`, with the best rank first.
+inline fn in_rank_order(group: Group, first: Size, count: Size) -> List<(Position, u32)> {
+  var order = List.filled_by(count, number => (position(group.ranks[first + number]), u32(number)))
+  order.sort_by_int(each => each.0)
+  order
+}
+
+// What the lists of a group's students are picked with. It's made once for them all.
+type Workspace {
+  fields: List<Subset>,  // The programs in each of the group's fields.
+  of_interest: List<u64>,
+  picks: List<u32>,
+}
+
+inline fn Workspace.new(planner: Planner, group: Group) -> Workspace {
+  no_programs = Subset.sparse([])
+  Workspace {
+    fields: group.fields.map(field => planner.fields.get(field) else no_programs),
+    of_interest: List.filled(planner.without_history.size, u64(0)),
+    picks: List.filled(planner.most_choices() + ordering.spare_picks, u32(0)),
+  }
+}
+
+spec fn Planner.is_swept_to(self, current: Sweep, rank: Int) -> Bool {
+  1 <= rank <= ranks.max_rank
+    and identical(current.timetable, @timetable)
+    and current.is_at(position(rank))
+    and current.is_nested()
+}
+
+// Puts the choices of the group's student `number` at the start of `list`.
+inline fn Planner.build_list(
+  self,
+  current: Sweep,
+  open_sets: OpenSets,
+  number: Size,
+  edit workspace: Workspace,
+  edit list: [u32],
+) -> Summary {
+  spec group = open_sets.group
+  proved require identical(open_sets.eligibility, @eligibility) and number < group.listings.size
+  proved require @is_swept_to(current, group.listings[number].rank)
+  claim result.count <= list.size
+    and @allows(
+      list[..result.count],
+      result,
+      group.subjects_of(number),
+      group.wishes_of(number),
+      group.listings[number].rank,
+    )
+
+  (student, wishes) = (open_sets.group.member(number), open_sets.group.wishes_of(number))
+  subjects: ProofOnly<List<Keyword>> = proof_only(group.subjects_of(number))
+  var summary = Summary {}
+  open_sets.lend(student.subject_set, open => {
+    summary = @pick(current, student, subjects, no_wishes, open, edit workspace, edit list)
+    if wishes.is_empty() { return }
+
+    // That list is replaced, and only serves to say what the wishes cost.
+    wished = @pick_with_wishes(current, student, subjects, wishes, open, edit workspace, edit list)
+    summary = Summary { ..wished, loss: picking.loss(summary, wished) }
+  })
+
+  summary
+}
+
+// This isn't inline, since that would slow the loop for the students who have no wishes.
+simd fn Planner.pick_with_wishes(
+  self,
+  current: Sweep,
+  student: Member,
+  subjects: ProofOnly<List<Keyword>>,
+  wishes: Wishes,
+  open: [u64],
+  edit workspace: Workspace,
+  edit list: [u32],
+) -> Summary {
+  proved require @is_swept_to(current, student.rank) and is_open_set(open, @entries, subjects)
+  claim result.count <= list.size
+    and @allows(list[..result.count], result, subjects, wishes, student.rank)
+
+  @pick(current, student, subjects, wishes, wishes.allowed(open), edit workspace, edit list)
+}
+
+// Picks a list from the `allowed` programs, which the student is eligible for and hasn't ruled out.
+// `subjects` are the student's, and are only there for the claims.
+inline fn Planner.pick(
+  self,
+  current: Sweep,
+  student: Member,
+  subjects: ProofOnly<List<Keyword>>,
+  wishes: Wishes,
+  allowed: [u64],
+  edit workspace: Workspace,
+  edit list: [u32],
+) -> Summary {
+  proved require @is_swept_to(current, student.rank) and allowed.size % subsets.block_words == 0
+  proved require @entries.size <= allowed.size * 64 and every at: Int {
+    contains(allowed, at) == rules.is_allowed(at, @entries, subjects, wishes)
+  }
+
+  claim result.count <= list.size
+    and @allows(list[..result.count], result, subjects, wishes, student.rank)
+
+  edit of_interest = workspace.of_interest
+  edit picks = workspace.picks
+  find_of_interest(
+    student,
+    workspace.fields,
+    allowed,
+    picking.first_word(current),
+    edit of_interest,
+  )
+  anchors = Anchors(current, @without_history, allowed)
+  summary = if wishes.is_empty() {
+    quota = anchors.quota(@length)
+    picking.pick(current, anchors, allowed, edit of_interest, quota, @length, edit picks, edit list)
+  } else {
+    wanting.pick(
+      current,
+      anchors,
+      allowed,
+      edit of_interest,
+      wishes.wants,
+      @length,
+      edit picks,
+      edit list,
+    )
+  }
+
+  proof picks_are_allowed(
+    self,
+    current,
+    anchors,
+    allowed,
+    list[..summary.count],
+    summary,
+    subjects,
+    wishes,
+    student.rank,
+  )
+  summary
 }
 
 // Returns the programs that one of the group's students wants and that their list lacks.
@@ -295,15 +391,11 @@ proof fn picks_are_allowed(
   allowed: [u64],
   list: [u32],
   summary: Summary,
-  group: Group,
-  number: Size,
+  subjects: [Keyword],
+  wishes: Wishes,
+  rank: Int,
 ) {
-  require number < group.listings.size
-
-  spec (subjects, wishes, rank) =
-    (group.subjects_of(number), group.wishes_of(number), group.listings[number].rank)
-
-  require identical(current.timetable, planner.timetable), current.is_at(position(rank))
+  require planner.is_swept_to(current, rank)
   require every at: Int {
     contains(allowed, at) == rules.is_allowed(at, planner.entries, subjects, wishes)
   }
