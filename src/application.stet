@@ -2,7 +2,7 @@
 // from the `plans` module, which the tests compare with this one. Each has its own proof of the
 // rules.
 import unicode
-import ./bands { Band, list_bands, safe_band }
+import ./bands { Band, list_bands }
 import ./catalog { Catalog }
 import ./chance { Chance, Label, SafeFrom, usual_safe_from }
 import ./programs { Program }
@@ -14,6 +14,10 @@ pub type Length = Int where it >= 1
 pub data Choice { entry: Size, chance: Chance, label: Label, is_of_interest: Bool }
 
 const most_safe_picks = 3
+
+fn safe_band(safe_from: SafeFrom) -> Band { Band { low: u8(safe_from), high: 99 } }
+
+fn is_in(band: Band, estimate: Chance) -> Bool { band.low <= estimate <= band.high }
 
 pub fn is_ruled_out(program: Program, student: Student) -> Bool {
   student.avoids.any(
@@ -84,7 +88,7 @@ pub fn build(
     any choice in result { choice.chance >= 90 }
   }
 
-  chances = known.chances(student.rank)
+  chances = known.entries.map(entry => entry.forecast.curve.chance(student.rank))
   of_interest = within_interests(known, student, chances)
   wanted = wanted_entries(known, student)
 
@@ -173,12 +177,10 @@ fn within_interests(known: Catalog, student: Student, chances: [Chance]) -> List
 
   if student.interests.is_empty() { return copy chances }
 
-  var of_interest = List<Chance>.filled(chances.size, 1)
-  for field in student.interests {
-    for at in known.in_field(field) { of_interest[at] = chances[at] }
-  }
-
-  of_interest
+  List<Chance>.filled_by(
+    chances.size,
+    at => if student.interests.has(known.entries[at].program.field) { chances[at] } else { 1 },
+  )
 }
 
 // Adds the candidates in their own order, until there are `count` picks.
@@ -219,7 +221,7 @@ fn pick_safe(
   claim if count > 0 and picks.is_empty() {
     every at, entry in known.entries {
       not (is_allowed(known, student, at)
-        and safe_band(safe_from).has(chances[at])
+        and is_in(safe_band(safe_from), chances[at])
         and entry.label_for(student.rank, safe_from) is :safe)
     }
   }
@@ -273,14 +275,12 @@ fn next_open(
   claim start <= result <= chances.size
   claim result == chances.size or (is_allowed(known, student, result) and not picks.has(result))
   claim every at in start..result {
-    not band.has(chances[at]) or not is_allowed(known, student, at) or picks.has(at)
+    not is_in(band, chances[at]) or not is_allowed(known, student, at) or picks.has(at)
   }
 
-  var at = band.find(chances, start)
-  while at < chances.size {
-    if may_pick(known, student, at) and not picks.has(at) { break }
-    at = band.find(chances, at + 1)
+  for at in start..chances.size {
+    if is_in(band, chances[at]) and may_pick(known, student, at) and not picks.has(at) { return at }
   }
 
-  at
+  chances.size
 }

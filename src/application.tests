@@ -76,8 +76,8 @@ test "a program is ruled out by its code, university or field, even if it's want
 test "the safe choice is the most selective program that's safe from the given chance" {
   (known, safe_from) = (Catalog(ladder()), each(60, 75, 90, 98))
   [choice] = build(known, student_with(10_000), 1, safe_from) else panic("it has one choice")
-  chances = known.chances(10_000)
-  expect choice.label is :safe and chances[choice.entry - 1] < safe_from <= choice.chance
+  harder = known.entries[choice.entry - 1].forecast.curve
+  expect choice.label is :safe and harder.chance(10_000) < safe_from <= choice.chance
 }
 
 test "a program whose past cutoff the student missed is never the safe choice" {

@@ -1,6 +1,6 @@
 // All the programs with their forecasts, prepared once for every student.
 import unicode
-import ./chance { Chance, Curves, Label, SafeFrom }
+import ./chance { Curves, Label, SafeFrom }
 import ./forecast { Forecast }
 import ./programs { Admissions, Program, have_distinct_codes }
 import ./ranks { Rank, position }
@@ -65,22 +65,6 @@ pub fn Catalog.new(take all: List<Program>) -> Catalog {
   Catalog { entries, curves, entries_by_field }
 }
 
-// Returns the chance at each entry, whatever subjects it requires.
-pub fn Catalog.chances(self, rank: Rank) -> List<Chance> {
-  claim result.size == @entries.size
-  claim every at, entry in @entries { result[at] == entry.forecast.curve.chance(rank) }
-
-  @curves.chances(rank)
-}
-
-pub proof fn better_rank_lowers_no_chance(known: Catalog, at: Size, better: Rank, worse: Rank) {
-  require at < known.entries.size, better <= worse
-
-  claim known.chances(better)[at] >= known.chances(worse)[at]
-
-  chance.better_rank_never_lowers_chance(known.entries[at].forecast.curve, better, worse)
-}
-
 pub proof fn missing_a_past_cutoff_is_never_safe(
   known: Catalog,
   at: Size,
@@ -94,9 +78,6 @@ pub proof fn missing_a_past_cutoff_is_never_safe(
 
   ranks.positions_keep_order(past.cutoff, rank)
 }
-
-// Returns indexes into `entries`.
-pub fn Catalog.in_field(self, field: Str) -> [Size] { @entries_by_field.get(field) else [] }
 
 // The subjects that any program asks for, and the fields that any is in.
 pub type Vocabulary { subjects: Set<Keyword>, fields: Set<Keyword> }

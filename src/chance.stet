@@ -181,14 +181,6 @@ pub inline fn Curves.is_before_limit(self, at: Int, student: Position) -> Bool {
   @curve(at).is_before_limit(student)
 }
 
-// Returns a student's chance at every program.
-pub fn Curves.chances(self, rank: Rank) -> List<Chance> {
-  claim result.size == @centers.size
-  claim every at, chance in result { chance == @chance(at, position(rank)) }
-
-  @chances_between(0, @centers.size, rank)
-}
-
 // Returns a student's chance at each program from `start` up to `end`.
 pub simd fn Curves.chances_between(self, start: Size, end: Size, rank: Rank) -> List<Chance> {
   require start <= end <= @centers.size

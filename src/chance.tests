@@ -26,7 +26,8 @@ test "the furthest ranks get 1% and 99%" {
 // The copies make the list long enough for both whole vectors and a remainder.
 test "the vector loop agrees with one curve at a time" (some_curves: List<Curve>, rank: Rank) {
   curves = List.filled(11, some_curves).flat_map(copies => copies)
-  expect Curves(curves).chances(rank) == curves.map(curve => curve.chance(rank))
+  expect Curves(curves).chances_between(0, curves.size, rank)
+    == curves.map(curve => curve.chance(rank))
 }
 
 test "labels change at 15%, 50% and where safe starts" {
