@@ -288,7 +288,7 @@ A failed check is a bug, and ends the run with exit code 101.
   choices get the room on a full list, the warning of a high chance and the closing warning. The
   proofs alone would allow a list of just one choice, or an empty one where nothing is safe and
   nothing would be at 90, and a full one that left a wanted program off for one that isn't. Lists are
-  compared with those of a plain builder, src/application.stet.
+  compared with those of a plain builder, src/checks/application.stet.
 - **The rest of the output:** the `cutoffs` command, headings, the title that names a student in text,
   the rest of each row, and how a number or a label is spelled.
 - **Joining the parts:** that a repeated option is refused, that the options and what was read reach

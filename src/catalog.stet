@@ -2,13 +2,16 @@
 import unicode
 import ./chance { Curves, Label, SafeFrom }
 import ./forecast { Forecast }
+import ./keywords { Keyword }
 import ./programs { Admissions, Program, have_distinct_codes }
 import ./ranks { Rank, position }
 import ./roster { Group }
-import ./students { Keyword }
 
 pub data Entry { program: Program, forecast: Forecast }
 
+// These two define a label, for the claims and the plain builder. No command calls them: `verdicts`
+// is proved to give the same labels.
+//
 // No chance is high enough without a history, or for a rank that didn't beat each past cutoff.
 pub fn Entry.may_be_safe(self, rank: Rank) -> Bool {
   @program.has_history() and @forecast.curve.is_before_limit(position(rank))

@@ -1,6 +1,6 @@
 import ./helpers { program_with }
 import ./input
-import ./students { Requirement }
+import ./programs { Requirement }
 
 test "a word that matches nothing is found once, in whichever group it is" {
   text = """

@@ -34,6 +34,7 @@ pub fn Curve.new(cutoff: Rank, ahead: Spread, behind: Spread, unsafe_from: Rank?
 
 fn slope_of(spread: Spread) -> u16 { u16((reach << 16) / (spreads_in_reach * spread)) }
 
+// This is for claims and checks. The commands find a position once, and use `chance_from`.
 pub fn Curve.chance(self, rank: Rank) -> Chance { @chance_from(position(rank)) }
 
 pub inline fn Curve.is_before_limit(self, student: Position) -> Bool { student < @limit }

@@ -1,7 +1,7 @@
 // Finds all the programs that a student is eligible for at once, as a set.
 import ./catalog { Entry }
+import ./keywords { Keyword }
 import ./roster { Group }
-import ./students { Keyword }
 import ./subsets { Subset, contains, is_listed, list_under }
 
 // The first requirement of every program, or the second of every one, and so on.

@@ -1,15 +1,15 @@
 import ./catalog { Catalog }
 import ./helpers { program_with }
 import ./input
-import ./programs { Program }
+import ./plain
+import ./programs { Program, Requirement }
 import ./seasons { Season }
-import ./students { Requirement }
 
 fn expect_plain_eligibility(known: Catalog, students: Str) {
   (eligibility, group) = (Eligibility(known.entries), input.read_students(students, 1000)[0])
   open_sets = OpenSets(eligibility, group)
   for number in 0..group.size() {
-    student = group.student(number)
+    student = plain.unpack(group, number)
     expected = subsets.words_where(
       known.entries.size,
       at => student.meets(known.entries[at].program.requirements),

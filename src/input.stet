@@ -5,8 +5,10 @@ import csv
 import unicode
 import csv/split
 import ./history { Finder, UnpaddedCodes }
+import ./keywords { Keyword, keywords }
 import ./programs {
-  Admissions, Program, Seats, differ_only_in_history, have_distinct_codes, history_years,
+  Admissions, Program, Requirement, Seats, differ_only_in_history, have_distinct_codes,
+  history_years,
 }
 import ./ranks { Rank }
 import ./repeats { Fingerprints }
@@ -14,7 +16,6 @@ import ./roster { Builder, Group }
 import ./rows { Columns, GaveUp }
 import ./sheet { BadInput, Name }
 import ./spellings { Spellings }
-import ./students { Keyword, Requirement, keywords }
 import ./wishes { Directory }
 
 pub type Year = Int where 1000 <= it <= 9999

@@ -1,9 +1,8 @@
 import random
-import ./application
 import ./catalog { Catalog }
+import ./checks/application { Student }
 import ./plain
 import ./seasons { Season }
-import ./students { Student }
 import ./subsets
 
 const one_program = "code,university,name,seats,field,requires\nA1,North,Law,12,law,\n"
@@ -188,7 +187,7 @@ test "mistakes in the history are refused" {
 const student_headings = "student,rank,subjects,interests\n"
 
 fn unpacked(groups: [Group]) -> List<Student> {
-  groups.flat_map(group => List.filled_by(group.size(), number => group.student(number)))
+  groups.flat_map(group => List.filled_by(group.size(), number => plain.unpack(group, number)))
 }
 
 fn scanned_students(text: Str, group_bytes: Size) -> List<Student> {

@@ -3,10 +3,10 @@ import cli
 import cores
 import io
 import system
-import ./application { Length }
 import ./catalog { Catalog, Vocabulary }
 import ./chance { SafeFrom, usual_safe_from }
 import ./input { Year }
+import ./plans { Length }
 import ./printing { EstimatePrinter, ListPrinter }
 import ./programs { DoubtfulSeats }
 import ./report { Format, Layout }

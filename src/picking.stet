@@ -1,5 +1,5 @@
 // Picks the programs of one student's list, from sets of programs. It follows the same rules as
-// `application.build`.
+// the plain builder in checks/application.stet.
 import masks
 import ./anchoring { Anchors, most_anchors }
 import ./bands { list_bands }

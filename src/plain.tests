@@ -3,14 +3,16 @@
 import csv
 import printf
 import unicode
-import ./application { Choice, Length }
 import ./catalog { Catalog, Entry }
 import ./chance { SafeFrom }
+import ./checks/application { Choice, Student }
+import ./keywords { Keyword, keywords }
+import ./plans { Length }
 import ./ranks
 import ./report { Format }
+import ./roster { Group }
 import ./seasons { Season }
 import ./sheet
-import ./students { Student, keywords }
 
 data StudentRow { student: Text, rank: Int, subjects: Text, interests: Text }
 data WishRow { student: Text, wants: Text, avoids: Text }
@@ -28,6 +30,15 @@ pub fn read_students(text: Str) -> List<Student> {
   }))
 
   all
+}
+
+// One of a group's students, without their wishes. Their subjects are in alphabetical order.
+pub fn unpack(group: Group, number: Size) -> Student {
+  member = group.member(number)
+  var interests = List<Keyword>()
+  member.each_interest(field => interests.push(group.fields.key_at(field)))
+  subjects = group.subject_sets.key_at(member.subject_set)
+  Student { name: member.name.utf8_lossy(), rank: member.rank, subjects, interests }
 }
 
 // The season's students, with their wishes.

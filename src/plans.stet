@@ -1,19 +1,21 @@
 // Builds many students' application lists at once, in order of rank.
 import ./anchoring { Anchors }
-import ./application { Length }
 import ./catalog { Catalog, Entry }
 import ./chance { SafeFrom }
 import ./eligibility { Eligibility, OpenSets, is_open_set }
+import ./keywords { Keyword }
 import ./ordering
 import ./picking { Summary }
 import ./ranks { Position, position }
 import ./roster { Group, Member }
 import ./rules
-import ./students { Keyword }
 import ./subsets { Subset, contains }
 import ./sweep { Sweep, Timetable }
 import ./wanting
 import ./wishes { LeftOff, Wishes, no_wishes }
+
+// The most choices that a list may have.
+pub type Length = Int where it >= 1
 
 // What's needed of the catalog, as sets of programs.
 pub type Planner {

@@ -1,5 +1,5 @@
 import random
-import ./application
+import ./checks/application
 import ./input
 import ./plain
 import ./seasons { Season }

@@ -1,11 +1,10 @@
 // Divides the students' estimates and lists among the cores.
-import ./application { Length }
 import ./buffers { Buffer }
 import ./catalog { Catalog }
 import ./chance { SafeFrom }
 import ./eligibility { Eligibility, OpenSets }
 import ./pieces
-import ./plans { Plan, Planner }
+import ./plans { Length, Plan, Planner }
 import ./portions { Block, Grid, Run }
 import ./report { Format, Layout }
 import ./roster { Group }

@@ -1,7 +1,7 @@
 // What advisers know about a program.
 import unicode
+import ./keywords { Keyword }
 import ./ranks { Rank }
-import ./students { Keyword, Requirement }
 
 // How many past years count.
 pub const history_years = 5
@@ -10,6 +10,13 @@ pub type Seats = Int where it >= 1
 
 // One year's admissions. The cutoff is the rank of the last student who got in.
 pub data Admissions { cutoff: Rank, seats: Seats }
+
+// Any one of these subjects will do.
+pub data Requirement { alternatives: List<Keyword> }
+
+pub spec fn Requirement.is_met_by(self, subjects: [Keyword]) -> Bool {
+  any subject in @alternatives { subjects.has(subject) }
+}
 
 pub data Program {
   code: Text,

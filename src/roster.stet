@@ -1,8 +1,8 @@
 // The students, packed into about 20 bytes each.
 import leb128
 import unicode
+import ./keywords { Keyword, keywords }
 import ./ranks { Rank, max_rank }
-import ./students { Keyword, Student, keywords }
 import ./wishes { Wishes, no_wishes }
 
 // A student as they were added to a group. `interests` is packed as in a record.
@@ -97,16 +97,6 @@ pub fn Group.set_wishes(edit self, number: Size, take given: Wishes) {
 }
 
 pub inline fn Group.prefetch(self, number: Size) { @records.prefetch(@starts[number]) }
-
-// The same student, with their own copies of everything but their wishes. Their subjects are in
-// alphabetical order.
-pub fn Group.student(self, number: Size) -> Student {
-  member = @member(number)
-  var interests = List<Keyword>()
-  member.each_interest(field => interests.push(@fields.key_at(field)))
-  subjects = @subject_sets.key_at(member.subject_set)
-  Student { name: member.name.utf8_lossy(), rank: member.rank, subjects, interests }
-}
 
 pub fn Member.has_interests(self) -> Bool { not @interests.is_empty() }
 

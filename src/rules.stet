@@ -1,8 +1,9 @@
-// The rules about an application list, as NOTES.md gives them. A list has indexes into `entries`.
+// The rules about an application list, as NOTES.md gives them. They're for claims, and never run. A
+// list has indexes into `entries`.
 import ./catalog { Entry }
 import ./chance { SafeFrom }
+import ./keywords { Keyword }
 import ./ranks { Rank }
-import ./students { Keyword }
 import ./wishes { LeftOff, Wishes }
 
 pub spec fn has_no_repeat(list: [u32]) -> Bool { list.all_distinct(at => at) }

@@ -1,8 +1,8 @@
 // The programs that a student wants, and those that they won't attend.
 import unicode
 import ./catalog { Catalog, Entry }
+import ./keywords { Keyword }
 import ./ordering { are_distinct }
-import ./students { Keyword }
 import ./subsets { Subset, contains, is_listed }
 
 // Programs are indexes into the catalog's entries.

@@ -1,10 +1,10 @@
 // Compares each command's whole output with a plain version's, on drawn seasons.
 import server/scenarios { run_command }
 import ../chance { SafeFrom }
-import ../application { Length }
+import ../plain
+import ../plans { Length }
 import ../report { Format }
 import ../seasons { Season }
-import ../plain
 import ./tool { with_tool, write_season }
 
 // `--wishes` and `--safe-from` are only given if there are any.

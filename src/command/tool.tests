@@ -1,8 +1,8 @@
 // Runs the real main on a simulated machine, for the tests in this folder and in main.tests. The
 // programs are in the file p, the history in h, the students in s and the wishes in w.
 import server/scenarios { CommandResult, run_command, write_file }
-import ../seasons { Season }
 import ../main
+import ../seasons { Season }
 
 // These files have nothing to warn of on standard error.
 pub const programs_csv = """

@@ -1,9 +1,9 @@
 // How the files' headings and words are matched, and the warnings for those that match nothing.
 import random
 import server/scenarios { CommandResult, run_command, write_file }
+import ../plain
 import ../report { Format }
 import ../seasons { Season }
-import ../plain
 import ./tool {
   expect_csv, history_csv, past, refused, students_csv, warned, with_tool, write_rows, write_season,
   write_steady, write_wishes,

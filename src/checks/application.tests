@@ -1,7 +1,6 @@
-import ./helpers { program_with }
-import ./programs { Program }
-import ./students { Requirement }
-import ./forecast
+import ../forecast
+import ../helpers { program_with }
+import ../programs { Program }
 
 fn steady(code: Str, cutoff: Int, field: Str = "law") -> Program {
   Program { ..program_with([cutoff; 5]), code, field }

@@ -1,14 +1,34 @@
-// Builds one student's application list in a plain way. The command gets the same lists far faster
-// from the `plans` module, which the tests compare with this one. Each has its own proof of the
-// rules.
+// Builds one student's application list in a plain way, as an independent check. No command runs
+// it. They get the same lists far faster from the `plans` module, which the tests compare with this
+// one. Each has its own proof of the rules.
 import unicode
-import ./bands { Band, list_bands }
-import ./catalog { Catalog }
-import ./chance { Chance, Label, SafeFrom, usual_safe_from }
-import ./programs { Program }
-import ./students { Student }
+import ../bands { Band, list_bands }
+import ../catalog { Catalog }
+import ../chance { Chance, Label, SafeFrom, usual_safe_from }
+import ../keywords { Keyword }
+import ../plans { Length }
+import ../programs { Program, Requirement }
+import ../ranks { Rank }
 
-pub type Length = Int where it >= 1
+// The commands keep students packed in a `roster.Group` instead.
+pub data Student {
+  name: Text,
+  rank: Rank,
+  subjects: List<Keyword>,
+  interests: List<Keyword>,
+  wants: List<Keyword> = [],   // Codes, with the favorite first.
+  avoids: List<Keyword> = [],  // Codes, universities and fields.
+}
+
+pub spec fn Student.qualifies(self, requirements: [Requirement]) -> Bool {
+  every requirement in requirements { requirement.is_met_by(@subjects) }
+}
+
+pub fn Student.meets(self, requirements: [Requirement]) -> Bool {
+  claim result == @qualifies(requirements)
+
+  requirements.all(requirement => requirement.alternatives.any(subject => @subjects.has(subject)))
+}
 
 // `entry` is an index into the catalog's entries.
 pub data Choice { entry: Size, chance: Chance, label: Label, is_of_interest: Bool }
