@@ -1,5 +1,5 @@
 import ./helpers { program_with }
-import ./input
+import ./input/student_file
 import ./programs { Requirement }
 
 test "a word that matches nothing is found once, in whichever group it is" {
@@ -9,7 +9,7 @@ test "a word that matches nothing is found once, in whichever group it is" {
     Bo,2,,lwa
     Cy,3,greek;latin,lwa;art
     """
-  groups = input.read_students(text, each(1, 2, 3))
+  groups = student_file.plain_read_students(text, each(1, 2, 3))
   vocabulary = Catalog([program_with([100])]).vocabulary()
   expect vocabulary.unknown_subjects(groups) == ["latin", "greek"]
   expect vocabulary.unknown_interests(groups) == ["lwa", "art"]
@@ -23,7 +23,8 @@ test "a required subject is only untaken if no student in any group has it" {
   ]
   vocabulary =
     Catalog([Program { ..program_with([100]), requirements: Frozen.of(needs) }]).vocabulary()
-  expect vocabulary.untaken_subjects(input.read_students(text, each(1, 2, 3))) == ["atr"]
+  expect vocabulary.untaken_subjects(student_file.plain_read_students(text, each(1, 2, 3)))
+    == ["atr"]
 }
 
 test "only a rank that beat every past cutoff may be safe, however high its chance" {

@@ -1,12 +1,13 @@
 import ./catalog { Catalog }
 import ./helpers { program_with }
-import ./input
+import ./input/student_file
 import ./plain
 import ./programs { Program, Requirement }
 import ./seasons { Season }
 
 fn expect_plain_eligibility(known: Catalog, students: Str) {
-  (eligibility, group) = (Eligibility(known.entries), input.read_students(students, 1000)[0])
+  (eligibility, group) =
+    (Eligibility(known.entries), student_file.plain_read_students(students, 1000)[0])
   open_sets = OpenSets(eligibility, group)
   for number in 0..group.size() {
     student = plain.unpack(group, number)

@@ -5,14 +5,17 @@ import io
 import system
 import ./catalog { Catalog, Vocabulary }
 import ./chance { SafeFrom, usual_safe_from }
-import ./input { Year }
+import ./input/history_file { Year }
+import ./input/program_file
+import ./input/rows { GaveUp }
+import ./input/sheet { BadInput }
+import ./input/student_file
+import ./input/wish_file
 import ./plans { Length }
 import ./printing { EstimatePrinter, ListPrinter }
 import ./programs { DoubtfulSeats }
 import ./report { Format, Layout }
 import ./roster { Group }
-import ./rows { GaveUp }
-import ./sheet { BadInput }
 import ./wishes { Directory }
 
 // Estimates students' chances at university programs, and builds their application lists.
@@ -85,8 +88,11 @@ fn load<T: Owned>(
   year: Year,
   prepare: pure fn(Catalog) -> T,
 ) -> Loaded<T> {
-  var all = input.read_programs(programs) catch e { return Loaded { outcome: :bad_programs(e) } }
-  unknown_codes = input.add_history(edit all, history, year) catch e {
+  var all = program_file.read_programs(programs) catch e {
+    return Loaded { outcome: :bad_programs(e) }
+  }
+
+  unknown_codes = history_file.add_history(edit all, history, year) catch e {
     return Loaded { outcome: :bad_history(e) }
   }
 
@@ -131,7 +137,7 @@ fn scan_students<T: Copy + Owned>(
   if other_bytes + stat.size < single_core_bytes { cores.at_most(1) }
   file = io.open(path)
   file.fail_if_changed(
-    () => input.scan_students(group_bytes, (start, size) => {
+    () => student_file.scan_students(group_bytes, (start, size) => {
       var bytes = List.filled(size, u8(0))
       bytes.truncate(file.read_at(start, edit bytes) catch _ { fail GaveUp {} })
       bytes
@@ -141,12 +147,14 @@ fn scan_students<T: Copy + Owned>(
 
 fn read_students(file: cli.File) -> List<Group> {
   text = read_text(file)
-  (groups, _) = input.scan_students(
+  (groups, _) = student_file.scan_students(
     group_bytes,
     (start, size) => copy text.bytes[start..].first_items(size),
     () => true,
   ) catch _ {
-    return input.read_students(text, plain_group_size) catch e { fail mistake_in(file, e) }
+    return student_file.plain_read_students(text, plain_group_size) catch e {
+      fail mistake_in(file, e)
+    }
   }
 
   groups
@@ -193,7 +201,7 @@ fn load_with_students<T: Copy + Owned>(
 
 fn read_wishes(edit groups: [Group], file: cli.File, directory: Directory) {
   text = read_text(file)
-  input.add_wishes(edit groups, text, directory) catch e { fail mistake_in(file, e) }
+  wish_file.add_wishes(edit groups, text, directory) catch e { fail mistake_in(file, e) }
 }
 
 fn print(bytes: [u8]) {

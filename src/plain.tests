@@ -6,13 +6,13 @@ import unicode
 import ./catalog { Catalog, Entry }
 import ./chance { SafeFrom }
 import ./checks/application { Choice, Student }
+import ./input/sheet
 import ./keywords { Keyword, keywords }
 import ./plans { Length }
 import ./ranks
 import ./report { Format }
 import ./roster { Group }
 import ./seasons { Season }
-import ./sheet
 
 data StudentRow { student: Text, rank: Int, subjects: Text, interests: Text }
 data WishRow { student: Text, wants: Text, avoids: Text }

@@ -1,6 +1,6 @@
 import random
 import ./checks/application
-import ./input
+import ./input/student_file
 import ./plain
 import ./seasons { Season }
 
@@ -97,7 +97,7 @@ test "no list repeats a program, is too long, or has one that the student is ine
   safe_from: SafeFrom,
 ) {
   season = Season(seed, program_count: 100, student_count: 30)
-  (known, group) = (season.catalog(), input.read_students(season.students, 1000)[0])
+  (known, group) = (season.catalog(), student_file.plain_read_students(season.students, 1000)[0])
   var plan = Plan()
   Planner(known, length, safe_from).fill(edit plan, group, 0, group.size())
   for number, student in plain.read_students(season.students) {

@@ -1,4 +1,4 @@
-import ./input
+import ./input/student_file
 import ./plain
 import ./seasons { Season }
 
@@ -18,7 +18,7 @@ test "the sizes make no difference to what's printed" (
   season = Season(seed, program_count: 150, student_count: 9)
   (known, groups, all) = (
     season.catalog(),
-    input.read_students(season.students, 4),
+    student_file.plain_read_students(season.students, 4),
     plain.read_students(season.students),
   )
   (expected_estimates, expected_lists) =
@@ -56,7 +56,7 @@ test "each student is printed once and in order, however the cores interleave"
     with Printed = Page {} {
   set_time_limit(120s)
   season = Season(7, program_count: 8, student_count: 11)
-  (known, groups) = (season.catalog(), input.read_students(season.students, 5))
+  (known, groups) = (season.catalog(), student_file.plain_read_students(season.students, 5))
   (printer, sizes) = (ListPrinter(known, :csv, 3, 90), Sizes { piece_bytes: 1, plan_choices: 10 })
   simulate(only: [], () => printer.print(groups, sizes, bytes => Printed.add(bytes)))
   expect Printed.take_text()

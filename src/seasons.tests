@@ -1,7 +1,10 @@
 // Makes up the files of a season, with the odd names and habits that real ones have.
 import random { Rng }
 import ./catalog { Catalog }
-import ./input
+import ./input/history_file
+import ./input/program_file
+import ./input/student_file
+import ./input/wish_file
 import ./plain
 import ./roster { Group }
 import ./wishes { Directory }
@@ -129,8 +132,8 @@ pub fn Season.new(seed: u64, program_count: Int, student_count: Int) -> Season {
 }
 
 pub fn Season.catalog(self) -> Catalog {
-  var all = input.read_programs(@programs)
-  _ = input.add_history(edit all, @history, 2027)
+  var all = program_file.read_programs(@programs)
+  _ = history_file.add_history(edit all, @history, 2027)
   Catalog(all)
 }
 
@@ -166,7 +169,15 @@ fn some_entries(edit rng: Rng, choices: [Text], most: Int) -> Text {
 }
 
 pub fn Season.groups(self, known: Catalog, group_size: Size) -> List<Group> {
-  var groups = input.read_students(@students, group_size)
-  input.add_wishes(edit groups, @wishes, Directory(known))
+  var groups = student_file.plain_read_students(@students, group_size)
+  wish_file.add_wishes(edit groups, @wishes, Directory(known))
   groups
+}
+
+// One character is added, or replaces up to two others, or those are just dropped.
+pub fn damaged(text: Str, edit rng: Rng) -> Text {
+  at = rng.below(text.char_count())
+  added =
+    ["", ",", "\"", "\n", "\r", " ", "0", "1", "-", ";", "|", "\u{feff}", "\u{3000}"][rng.below(13)]
+  "{text.first_chars(at)}{added}{text.trim_prefix(text.first_chars(at + rng.below(3)))}"
 }

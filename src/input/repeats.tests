@@ -1,4 +1,4 @@
-import ./seasons { odd_names }
+import ../seasons { odd_names }
 
 fn fingerprints_of(all: [Text]) -> Fingerprints {
   var scratch = List<u8>()

@@ -2,7 +2,7 @@
 import parallel
 import unicode
 import xxh
-import ./names
+import ../names
 
 const bucket_bits = 6
 const bucket_count = 1 << bucket_bits

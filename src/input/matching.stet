@@ -1,6 +1,6 @@
 // Matches the rows of a history with their programs.
 import unicode
-import ./programs {
+import ../programs {
   Admissions, Program, differ_only_in_history, have_distinct_codes, history_years,
 }
 import ./rows { GaveUp }
@@ -86,7 +86,7 @@ pub fn UnpaddedCodes.new() -> UnpaddedCodes { UnpaddedCodes {} }
 
 // Returns the first program's code that's this one but for leading zeros. Most histories have no
 // unknown code, so the programs are only indexed at the first call.
-pub fn UnpaddedCodes.like(edit self, all: [Program], code: Str) -> Text? {
+pub fn UnpaddedCodes.find_program_code(edit self, all: [Program], code: Str) -> Text? {
   if @as_typed.is_empty() {
     for program in reverse all { @as_typed[unpadded(program.code)] = program.code }
   }
