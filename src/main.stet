@@ -52,10 +52,6 @@ Options is cli.Cli {
   year as "--year YEAR", format as "--format", command as "COMMAND"
 }
 
-// A group is planned in one sweep, which pays for itself with several thousand students.
-const group_bytes = 512 * 1024
-const plain_group_size = 8192
-
 // With less input than this, starting other cores takes longer than the work.
 const single_core_bytes = 16 * 1024
 
@@ -125,9 +121,10 @@ fn accept<T: Owned>(
   }
 }
 
-// Fails if the file has a mistake, changes while it's read or can only be read once, like a pipe.
-// `other_bytes` is the size of the programs' file.
-fn scan_students<T: Copy + Owned>(
+// Scans the students straight from the disk, beside `other_work`. `other_bytes` is the size of the
+// programs' file. Fails if the file has a mistake, changes while it's read or can only be read
+// once, like a pipe.
+fn stream_students<T: Copy + Owned>(
   path: Path,
   other_bytes: Size,
   other_work: pure fn() -> T,
@@ -137,7 +134,7 @@ fn scan_students<T: Copy + Owned>(
   if other_bytes + stat.size < single_core_bytes { cores.at_most(1) }
   file = io.open(path)
   file.fail_if_changed(
-    () => student_file.scan_students(group_bytes, (start, size) => {
+    () => student_file.scan_students(student_file.usual_group_bytes, (start, size) => {
       var bytes = List.filled(size, u8(0))
       bytes.truncate(file.read_at(start, edit bytes) catch _ { fail GaveUp {} })
       bytes
@@ -145,19 +142,10 @@ fn scan_students<T: Copy + Owned>(
   )
 }
 
-fn read_students(file: cli.File) -> List<Group> {
+// For a file that `stream_students` has given up on.
+fn read_whole_student_file(file: cli.File) -> List<Group> {
   text = read_text(file)
-  (groups, _) = student_file.scan_students(
-    group_bytes,
-    (start, size) => copy text.bytes[start..].first_items(size),
-    () => true,
-  ) catch _ {
-    return student_file.plain_read_students(text, plain_group_size) catch e {
-      fail mistake_in(file, e)
-    }
-  }
-
-  groups
+  student_file.read_students(text) catch e { fail mistake_in(file, e) }
 }
 
 // The catalog is built while the students are scanned, but its mistakes are still reported first.
@@ -170,7 +158,7 @@ fn load_with_students<T: Copy + Owned>(
 ) -> (T, List<Group>) {
   (programs_text, history_text) = (read_text(programs), read_text(history))
   (scanned, loaded) = {
-    (groups, both) = scan_students(
+    (groups, both) = stream_students(
       students.path(),
       programs_text.size,
       () => load(programs_text, history_text, year, prepare),
@@ -181,7 +169,7 @@ fn load_with_students<T: Copy + Owned>(
   }
 
   (prepared, vocabulary) = accept(loaded, programs, history, year)
-  all = take scanned else read_students(students)
+  all = take scanned else read_whole_student_file(students)
 
   // A mistyped word would otherwise take programs off a list without a sign.
   for subject in vocabulary.unknown_subjects(all) {

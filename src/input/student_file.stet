@@ -1,11 +1,10 @@
 // Reads the students file. It's scanned quickly, and only read in the plain way if that gives up,
 // as it does at any mistake.
-import cores
 import csv
 import unicode
-import csv/split
 import ../ranks { Rank }
 import ../roster { Builder, Group }
+import ./dividing
 import ./repeats { Fingerprints }
 import ./rows { Columns, GaveUp }
 import ./sheet { BadInput, Name }
@@ -14,81 +13,51 @@ data StudentRow { student: Name, rank: Rank, subjects: Text, interests: Text }
 
 StudentRow is csv.Csv
 
-type Job = other | scan(start: Size, List<u8>)
-type Finished<T> = other(T) | scanned(start: Size, Group, Fingerprints)
+// A group is planned in one sweep, which pays for itself with several thousand students.
+pub const usual_group_bytes = 512 * 1024
+const plain_group_size = 8192
 
-type Progress<T> {
-  other: T? = none,
-  groups: List<(Size, Group)> = [],
-  names: List<Fingerprints> = [],
+// For a file that's already in memory.
+pub fn read_students(text: Str) -> List<Group> {
+  scan_text(text, usual_group_bytes) catch _ { plain_read_students(text, plain_group_size) }
 }
 
-// Scans the students on all cores, about `group_bytes` of the file at a time, so that it's never
-// all in memory. `read_at` returns that many bytes from an offset, or fewer at the end. One of the
-// cores first runs `other_work`, whose result is returned too.
+fn scan_text(text: Str, group_bytes: Size) -> List<Group> {
+  (groups, _) = scan_students(
+    group_bytes,
+    (start, size) => copy text.bytes[start..].first_items(size),
+    other_work: () => (),  // There's nothing else to do meanwhile.
+  )
+
+  groups
+}
+
+// Scans the students on all cores, with a group for about every `group_bytes` of the file.
+// `read_at` and `other_work` are as for `dividing.scan_parts`.
 pub fn scan_students<T: Copy + Owned>(
   group_bytes: Size,
   read_at: concurrent fn(Size, Size) -> List<u8> fails GaveUp,
   other_work: pure fn() -> T,
 ) -> (List<Group>, T) {
-  heading_row = whole_rows(0, 1, read_at)
+  heading_row = dividing.whole_rows(0, 1, read_at)
   columns =
     Columns(heading_row.utf8() else fail GaveUp {}, ["student", "rank", "subjects", "interests"])
-
-  first_offset: Size? = none
-  (progress, _) = cores.fold_stream(
-    first_offset,
-    (edit offset) => {
-      start = offset else {
-        offset = heading_row.size
-        return some(Job.other)
-      }
-
-      bytes = whole_rows(start, group_bytes, read_at)
-      offset = start + bytes.size
-      if bytes.is_empty() { none } else { some(Job.scan(start, bytes)) }
-    },
-    :any_order,
-    Progress<T> {},
-    (take job) => match job {
-      :other => Finished<T>.other(other_work())
-      :scan(start, bytes) => {
-        (group, fingerprints) = scan_group(bytes.utf8() else fail GaveUp {}, columns)
-        :scanned(start, group, fingerprints)
-      }
-    },
-    (edit so_far, take finished) => match take finished {
-      :other(result) => so_far.other = result
-      :scanned(start, group, fingerprints) => {
-        so_far.groups.push((start, group))
-        so_far.names.push(fingerprints)
-      }
-    },
+  (parts, other) = dividing.scan_parts(
+    heading_row.size,
+    group_bytes,
+    read_at,
+    bytes => scan_group(bytes.utf8() else fail GaveUp {}, columns),
+    other_work,
   )
 
-  if repeats.has_repeat(progress.names) { fail GaveUp {} }
-  var groups = List<Group>()
-  for (_, group) in (take progress.groups).sorted_by(each => each.0) { groups.push(group) }
-  (groups, take progress.other else panic("the other work was the first job"))
-}
-
-// Returns the rows from `start` up to the first that ends over `size` bytes on.
-fn whole_rows(
-  start: Size,
-  size: Size,
-  read_at: fn(Size, Size) -> List<u8> fails GaveUp,
-) -> List<u8> {
-  var asked = size + 1024
-  loop {
-    var bytes = read_at(start, asked)
-    if split.split_offsets(bytes, size).first() is some(end) {
-      bytes.truncate(end)
-      return bytes
-    }
-
-    if bytes.size < asked { return bytes }
-    asked *= 2
+  var groups = List<Group>(), names = List<Fingerprints>()
+  for (group, fingerprints) in take parts {
+    groups.push(group)
+    names.push(fingerprints)
   }
+
+  if repeats.has_repeat(names) { fail GaveUp {} }
+  (groups, other)
 }
 
 simd fn scan_group(text: Str, columns: Columns<4>) -> (Group, Fingerprints) {

@@ -10,13 +10,7 @@ fn unpacked(groups: [Group]) -> List<Student> {
 }
 
 fn scanned_students(text: Str, group_bytes: Size) -> List<Student> {
-  unpacked(
-    scan_students(
-      group_bytes,
-      (start, size) => copy text.bytes[start..].first_items(size),
-      () => true,
-    ).0
-  )
+  unpacked(scan_text(text, group_bytes))
 }
 
 // The scanner has to give up on whatever the plain reader refuses.
