@@ -187,9 +187,14 @@ fn load_with_students<T: Copy + Owned>(
   (prepared, all)
 }
 
-fn read_wishes(edit groups: [Group], file: cli.File, directory: Directory) {
-  text = read_text(file)
-  wish_file.add_wishes(edit groups, text, directory) catch e { fail mistake_in(file, e) }
+// A directory is only worth making if there are wishes to look up in it.
+data WishSource { file: cli.File, directory: Directory }
+
+fn read_wishes(edit groups: [Group], source: WishSource) {
+  text = read_text(source.file)
+  wish_file.add_wishes(edit groups, text, source.directory) catch e {
+    fail mistake_in(source.file, e)
+  }
 }
 
 fn print(bytes: [u8]) {
@@ -216,21 +221,17 @@ fn run(options: Options) {
       printer.print(groups, printing.usual_sizes, bytes => print(bytes))
     }
     :lists(programs, history, students, asked) => {
-      has_wishes = asked.wishes is not none
-      var ((printer, directory), groups) = load_with_students(
+      var ((printer, wish_source), groups) = load_with_students(
         programs,
         history,
         students,
         year,
         known => (
           ListPrinter(known, format, asked.length, asked.safe_from),
-          if has_wishes { some(Directory(known)) } else { none },
+          asked.wishes.map(file => WishSource { file, directory: Directory(known) }),
         ),
       )
-      if asked.wishes is some(file) {
-        read_wishes(edit groups, file, directory else panic("it's made whenever there are wishes"))
-      }
-
+      if wish_source is some(source) { read_wishes(edit groups, source) }
       printer.print(groups, printing.usual_sizes, bytes => print(bytes))
     }
   }
