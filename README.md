@@ -1,14 +1,23 @@
 # chances
 
-Estimates a student's chance at every university program from past cutoff ranks, and builds an
-application list of ambitious, likely and safe choices.
+`chances` is a command for placement advisers, who help students choose among thousands of university
+programs after a provincial exam. From each program's past cutoff ranks, it estimates a student's
+chance of getting in. Then it builds that student's application list, with ambitious, likely and safe
+choices.
 
-Build it with `stet build -o tmp/chances`, and try it on the made-up data in example/:
+The chances are estimates, from a model that hasn't been fitted to real admissions. Before you advise
+anyone by them, read [what you can rely on](#what-you-can-rely-on) and the
+[known limits](#known-limits).
 
+## Building students' lists
+You need three CSV files: this year's programs, their past cutoffs and the students. There are made-up
+ones in example/. From the project's top, build the command and run it on them:
+
+    stet build -o tmp/chances
     cd example
     ../tmp/chances lists programs.csv history.csv students.csv --year 2027 --length 5
 
-The first student's list is:
+It prints a list for each student, in the order in which they should apply:
 
     Li Wei, rank 8200
     choice  chance  label       cutoff  code  university           name                     warnings
@@ -19,20 +28,100 @@ The first student's list is:
          5     99%  safe         16933  L03   Lakeside University  Pharmacy
     warning: from choice 5 on, these are safe programs outside this student's interests
 
-The other commands show each program's expected cutoff, and each student's chance at every program:
+    Chen Yu, rank 3950
+    choice  chance  label       cutoff  code  university           name                     warnings
+         1     39%  ambitious     3880  C02   Capital University   Law
+         2     99%  safe         12925  L02   Lakeside University  Law
+         3     99%  safe         16933  L03   Lakeside University  Pharmacy
+    warning: from choice 3 on, these are safe programs outside this student's interests
+
+    Wang Fang, rank 42000
+    choice  chance  label       cutoff  code  university           name                     warnings
+         1     35%  ambitious    40875  R02   River College        Nursing
+    warning: no program is safe for this student
+
+A `cutoff` is the rank that's expected to be the last one admitted this year, and rank 1 is the best.
+`--year` is the year of applying, and `--length` is the longest list allowed, which is 45 by default.
+
+Two other commands show each program's expected cutoff, and each student's chance at every program.
+Like all the examples below, these run in example/.
 
     ../tmp/chances cutoffs programs.csv history.csv --year 2027
     ../tmp/chances estimates programs.csv history.csv students.csv --year 2027 --format csv
 
-`--year` is the year of applying, and `--length` is the longest list allowed (45 by default). Every
-command takes `--format csv`. No option may be given twice. The exit code is 2 for a mistake in the
-input, 3 if the output couldn't be written, and 141 if its reader went away, as with `| head`.
+Every command takes `--format csv`, and no option may be given twice. The exit code is 2 for a mistake
+in the input, 3 if the output couldn't be written, and 141 if its reader went away, as with `| head`.
 
 CSV output has codes and student numbers just as they were given. In a spreadsheet, import those
 columns as text, or it may turn 0301 into 301 and shorten a long number.
 
+## What you can rely on
+Some rules are proved: the compiler has checked them for every input and every `--safe-from`, on the
+code that the commands run. The rest is only tested, on many examples.
+
+### What's proved
+These hold for every list:
+- It never has the same program twice, and is never longer than `--length`.
+- It has no program that the student is ineligible for or has ruled out, and no remote one unless they
+  want it.
+- It has a safe choice whenever a program is safe for the student, they're eligible for it and they
+  haven't ruled it out.
+- If a `--safe-from` over 90 leaves no such program, but some would be safe at 90, the list has one of
+  those with the highest chance. So it still has a choice of 90% or more.
+- The wanted programs on it are at the top, in the student's order. Each one that's left off gets a
+  true reason, and that's only `no room` if the list is full.
+
+These hold for every chance and label, in both `lists` and `estimates`:
+- A program is never labeled safe if it has no history, if the student's rank would have missed it in
+  one of the last five years, or if the chance is under `--safe-from`.
+- A better rank never lowers a chance.
+- An eligible student whose rank is no worse than a program's seats has at least a 50% chance there.
+- With the same `--safe-from`, the two commands give the same chance and label. That option changes no
+  chance, and only moves labels between likely and safe.
+- `estimates` calls a program ineligible just when the student doesn't meet its requirements.
+
+The proofs start from what was read from the files, so they can't know of a mistyped code, rank or
+university. They cover the runs that finish. A few things are checked as the program runs instead,
+such as that its output comes in order. If such a check fails, that's a bug, and the exit code is 101.
+
+### What's only tested
+- **The model is only tested.** That covers the expected cutoffs, the spreads, the shape of the curve
+  and the warnings about history. So it's only tested that more seats at a program never lower a chance
+  there, and that a rank which clearly beat every past cutoff is safe once its chance is high enough.
+- **The rest of a list is only tested.** That covers which other programs it has, their order, how
+  interests count, who gets the room on a full list, and its other warnings. The proofs alone would
+  allow a list of one choice, or an empty one where nothing is safe or would be at 90. The tests
+  compare lists with those of a separate, plain builder.
+- **Most of reading the files is only tested.** That covers finding every row, what each cell means,
+  whose it is, which rows are refused and the warnings on standard error. The quick scanners are
+  compared with plain readers, on damaged files too.
+- **Most of printing is only tested.** It's proved that each row has its own chance, label and choice
+  number. The names, codes and cutoffs beside them are only partly proved, and the headings, the
+  warnings and the `cutoffs` command are only tested.
+- **Joining the parts is only tested.** That covers passing the options and files to the proved code,
+  and its results between cores. Each command's whole output is compared with a plain version's, and
+  test/province.py checks the rules on the printed lists of 500,000 students.
+
+`stet prove --list-claims` lists every claim, including the smaller ones about reading and printing.
+
+## Known limits
+- A low `--safe-from` may leave the surest choice off a short list. With 60, a list of three may have
+  35%, 65% and 76%, and leave out a program at 99%.
+- A steady trend in cutoffs isn't followed. The expected cutoff is an average, so a program that gets
+  harder every year looks easier than it is.
+- Two years when a program didn't fill both count, so it looks easier than it is. Only a single such
+  year is left out.
+- Ambitious choices lean to programs with an erratic history or none. Their wide spreads give a small
+  chance from further away, and a list takes the most selective program in each band.
+- More seats at one program may lower a chance at another that has no history, by widening the spread
+  that it borrows.
+- A file that's cut short in its last cell may be accepted, and so lose an avoid or a requirement.
+- Two ditto marks (`"`) may hide the rows between them, since CSV reads all of that as one quoted
+  cell. That happens even in a column that's ignored.
+- A name of many kilobytes can take gigabytes of memory.
+
 ## The files
-They're CSV in UTF-8, with these headings in any order. Other columns are ignored.
+The files are CSV in UTF-8, with these headings in any order. Other columns are ignored.
 
 | File | Columns |
 |-|-|
@@ -142,8 +231,6 @@ still has the best chance that would be safe at 90 (see How a list is built).
 | erratic history | One adjusted cutoff is over one and a half times another. |
 | no history | It has none of the last five years. It gets its university's median expected cutoff, or else that of all programs, with a wide spread, and is then raised to its own seats. It's labeled likely at best, whatever its chance. |
 
-The chances are estimates from a model that hasn't been fitted to real admissions.
-
 ## How a list is built
 Only programs that the student is eligible for, and hasn't ruled out, are picked.
 1. Three safe choices are picked first, or a third of the length, rounded up, if that's fewer. Wanted
@@ -170,22 +257,6 @@ Warnings follow the list, in this order:
    lacks a safe choice because of the student's wishes, that's `every safe program is ruled out`.
    Otherwise, if it's only empty because of them, it's `every program within reach is ruled out`.
 
-## Known limits
-- A low `--safe-from` may leave the surest choice off a short list. With 60, a list of three may have
-  35%, 65% and 76%, and leave out a program at 99%.
-- A steady trend in cutoffs isn't followed. The expected cutoff is an average, so a program that gets
-  harder every year looks easier than it is.
-- Two years when a program didn't fill both count, so it looks easier than it is. Only a single such
-  year is left out.
-- Ambitious choices lean to programs with an erratic history or none. Their wide spreads give a small
-  chance from further away, and a list takes the most selective program in each band.
-- More seats at one program may lower a chance at another that has no history, by widening the spread
-  that it borrows.
-- A file that's cut short in its last cell may be accepted, and so lose an avoid or a requirement.
-- Two ditto marks (`"`) may hide the rows between them, since CSV reads all of that as one quoted
-  cell. That happens even in a column that's ignored.
-- A name of many kilobytes can take gigabytes of memory.
-
 ## Speed
 `bench/season.py tmp/season tmp/chances` makes up 20,000 programs and 500,000 students, and times
 these on them. The times are for four cores, and vary by a third with the machine's load.
@@ -199,101 +270,20 @@ these on them. The times are for four cores, and vary by a third with the machin
 
 A `--safe-from` over 90 adds up to a few hundredths of a second to `lists`.
 
-- The files are scanned quickly (src/rows.stet), with the students on all cores. A file that has a
-  mistake, a repeated heading or a number such as `5.0` is read again in a slower, plain way
-  (src/sheet.stet). The wishes are always read that way.
-- Lists are picked from sets of programs, for thousands of students at a time and in order of rank,
-  so that each band of chances only has to be updated (src/sweep.stet, src/picking.stet).
-- A program's line is formatted once, and then copied in blocks (src/buffers.stet). All the cores
-  make pieces of output, which are written in order (src/pieces.stet).
+## Working on the code
+`stet prove --thorough` proves the claims, and `stet test --thorough --scripts` runs all the tests.
+NOTES.md has the rules that must always hold.
 
-## What's proved, and what's tested
-The proofs are about the code that the commands run, for every run that doesn't panic. They start
-from the programs, history, students and wishes as they've been read, and hold for every
-`--safe-from`. So they know nothing of a past cutoff that's under a mistyped code, or of a misspelled
-university or field.
-
-### Proved
-Of every list that `lists` builds (src/rules.stet, and `Planner.fill` in src/plans.stet):
-- It never has the same program twice, and is never longer than `--length`.
-- It has no program whose subject requirements the student doesn't meet, none that they've ruled
-  out, and none that's remote unless they want it.
-- If some program is safe for a student who is eligible for it and hasn't ruled it out, their list
-  has a safe choice.
-- If one that they're eligible for and haven't ruled out would be safe at 90, and `--safe-from` is 90
-  or more, their list has a choice of 90% or more. If none of those is safe, it has the one with the
-  highest chance. Which it gets in a tie is only tested.
-- The wanted programs that it has are at its top, in the student's order.
-- Each wanted program that's left off, and no other, gets a warning with its own code and a true
-  reason. `no room` is only given if the list is full. Printing the warning is only tested.
-
-Of the chances and labels in both `lists` and `estimates` (src/verdicts.stet):
-- With the same `--safe-from`, the two commands give a student the same chance and label at a program.
-- No program is labeled safe at a chance under `--safe-from`. The option changes no chance, and only
-  moves labels between likely and safe.
-- A better rank never lowers a chance.
-- A rank that's no worse than a program's seats has a chance of at least 50% there.
-- A program with no history is never labeled safe. Nor is one whose cutoff the student's rank would
-  have missed in any of the last five years.
-- `estimates` calls a program ineligible just when the student doesn't meet its requirements.
-
-Of a change in a program's seats (src/chance.stet):
-- An easier expected cutoff never lowers a chance there, if nothing else changes. That more seats
-  only ever ease the program's cutoff, and change nothing else about it, is only tested.
-
-Of what's been read (src/input.stet, src/catalog.stet, src/history.stet, src/roster.stet,
-src/wishes.stet):
-- No two programs have the same code, even in different capitals. Sorting the programs loses and
-  repeats none.
-- The programs are refused for lack of history just when none has a cutoff from the last five years.
-- Reading the history changes nothing else about a program. When it's scanned quickly (see Speed),
-  a cutoff goes to the program with that code and no other, and never replaces another cutoff.
-- Storing a student doesn't change their name, rank or subjects. For interests, that's only tested.
-- A row of wishes that's accepted rules out just the programs whose code, university or field is
-  among its avoids. Its wants keep their order, and a repeated one counts where it first appears.
-
-Of printing `lists` and `estimates` (src/report.stet, src/tables.stet, src/buffers.stet,
-src/printing.stet, src/portions.stet):
-- Each row has its own chance and label, and in a list its own choice number. Writing a row never
-  damages an earlier one.
-- Each row has its own program's cutoff and code. In CSV it has the right student, university and
-  program name too. This is only tested where a name or code is odd, or in CSV where the program has
-  two warnings. An odd name has a comma, an accent or anything else beyond English letters, digits,
-  Chinese characters and a few signs (src/names.stet).
-- The output is made in pieces. Dividing it up leaves out, repeats or moves no student or estimate,
-  and each piece has its own students, once and in order.
-
-### Checked at run time
-A failed check is a bug, and ends the run with exit code 101.
-- The lists that come back from another core are for the students that it was given.
-- The pieces of output are written in order, and none is left over.
-- Indexes and arithmetic stay in range, where that isn't proved.
-
-### Only tested
-- **Reading the files:** finding their rows and cells, what a cell means (such as the `;` and `|` in
-  `requires`), that every row is used, which year a cutoff counts for, which program the plain reader
-  gives it to, refusing a code that's only off by leading zeros, a field with a `;` or a name that's
-  spaced in two ways, refusing a repeated student, keeping the students' order, giving each row of
-  wishes to its own student, and which of those rows are refused. The quick scanners are compared with
-  the plain readers, on damaged files too. The two `tested claim`s do that, since the libraries claim
-  too little about CSV records for a proof.
-- **The model:** the expected cutoffs, which year is left out, the spreads, the shape of the S-curve
-  and the warnings about history. So the rule that more seats at a program never lower a chance at
-  that program rests on tests, with drawn histories and intakes. More seats can lower a chance at
-  another program that has no history. That a rank which clearly beat every past cutoff is safe once
-  its chance is high enough is only tested too.
-- **The warnings on standard error:** about seats, and about words that only the programs or only the
-  students have.
-- **The rest of a list:** which other programs it has, their order, how interests count, which
-  choices get the room on a full list, the warning of a high chance and the closing warning. The
-  proofs alone would allow a list of just one choice, or an empty one where nothing is safe and
-  nothing would be at 90, and a full one that left a wanted program off for one that isn't. Lists are
-  compared with those of a plain builder, src/checks/application.stet.
-- **The rest of the output:** the `cutoffs` command, headings, the title that names a student in text,
-  the rest of each row, and how a number or a label is spelled.
-- **Joining the parts:** that a repeated option is refused, that the options and what was read reach
-  the proved code, that every piece of output is made, and that a list comes back from another core
-  unchanged.
-  Each command's whole output is compared with a plain version's, and the list printer also runs with
-  its cores interleaved. test/province.py checks the rules and the students' order on a whole
-  province's printed lists, with wishes and without, and with `--safe-from`.
+- src/main.stet is the command line, and the only module that reads files or prints.
+- src/input/ has a module for each file. All but the wishes are scanned quickly, with the students on
+  all cores. A file that has a mistake, a repeated heading or a number such as `5.0` is read again in a
+  slower, plain way.
+- src/forecast.stet, src/chance.stet and src/verdicts.stet work out cutoffs, chances and labels.
+- src/plans.stet builds the lists, and src/rules.stet says what's proved of them. They're picked from
+  sets of programs, for thousands of students at a time and in order of rank, so that each band of
+  chances only has to be updated (src/sweep.stet, src/picking.stet).
+- src/printing.stet has all the cores make pieces of output, which are written in order. A program's
+  line is formatted once (src/report.stet), and then copied in blocks (src/buffers.stet).
+- src/checks/ has the plain list builder. No command runs it, and it's only there to be compared with.
+- src/command/ tests the whole command, with a file for each subject. The scripts in test/ try the
+  built program.
