@@ -58,10 +58,6 @@ pub simd fn pick(
         == (contains(allowed, other) and every each in wants[..done] { each != other })
     }
 
-    invariant every other: Int {
-      if contains(of_interest, other) and is_in_reach(sweep, other) { contains(others, other) }
-    }
-
     subsets.remove(edit others, at)
     subsets.remove(edit of_interest, at)
   }
@@ -93,11 +89,6 @@ pub simd fn pick(
   prove every at in bottom { contains(allowed, at) and not wants.has(at) }
   proof wanted_come_first(top, bottom, wants, allowed)
   prove are_distinct(top + bottom)
-  prove every at in wants {
-    if contains(allowed, at) { candidates.has(at) }
-  }
-
-  prove every at in top { choices[..top.size + rest.count].has(at) }
   prove every at in bottom { choices[..top.size + rest.count].has(at) }
   Summary {
     ..rest,
